@@ -1,0 +1,1 @@
+// Divides noisy ball positions into flights, touches and rallies.
