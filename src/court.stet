@@ -1,0 +1,18 @@
+// The court's coordinates, and what the cameras report in them.
+
+import vectors { Vec3 }
+
+// A position in meters, or a velocity in meters per second. The origin is on the floor under the
+// middle of the net. x runs along the court, y runs along the net, and z is up.
+pub type Point = Vec3<F64>
+
+// One position that the cameras reported, for the center of a ball.
+pub data Observation {
+  // Positions are numbered from 0, in the order that they were pushed.
+  id: Int,
+  time: Moment,
+  position: Point,
+}
+
+pub const ball_radius = 0.105
+pub const gravity = Point { x: 0.0, y: 0.0, z: -9.81 }

@@ -1,0 +1,88 @@
+// A simulated gym. It flies a ball a millisecond at a time, by its own physics, and films it.
+
+import random
+import /src/court { Observation, Point }
+
+pub const floor_height = 0.105
+
+pub fn point(x: F64, y: F64, z: F64) -> Point { Point { x, y, z } }
+
+pub fn at_ms(ms: Int) -> Moment { Moment.epoch() + ms * 1ms }
+
+// A player sends the ball off, and it flies until it has come down to `until_height`.
+pub data Hit {
+  velocity: Point,
+  until_height: F64,
+  // The axis of spin, as long as the speed of the ball's surface.
+  spin: Point = Point { x: 0.0, y: 0.0, z: 0.0 },
+  // The sideways acceleration of a float serve, which swings to and fro.
+  wobble: F64 = 0.0,
+  drag: F64 = 0.036,
+}
+
+// Where the ball really was in each millisecond, and when each flight ended.
+pub data Play { positions: List<Point>, contacts: List<Moment> = [] }
+
+pub fn Play.new(start: Point, hits: [Hit]) -> Play {
+  var play = Play { positions: [start] }
+  for hit in hits { _ = play.fly(hit) }
+  play
+}
+
+// Adds a flight, and returns the velocity at its end.
+pub fn Play.fly(edit self, hit: Hit) -> Point {
+  var position = @positions[@positions.size - 1], velocity = hit.velocity
+  while velocity.z > 0.0 or position.z > hit.until_height {
+    swing = hit.wobble * (F64(@positions.size) * 0.008).sin()
+    acceleration = point(0.0, swing, -9.81)
+      - velocity * (hit.drag * velocity.length())
+      + hit.spin.cross(velocity) * 0.05
+
+    position += velocity * 0.001 + acceleration * 0.000_000_5
+    velocity += acceleration * 0.001
+    @positions.push(position)
+  }
+
+  @contacts.push(@end())
+  velocity
+}
+
+pub fn Play.end(self) -> Moment { at_ms(@positions.size - 1) }
+
+pub fn Play.position_at(self, time: Moment) -> Point {
+  ms = time.ms()
+  @positions[ms].mix(
+    @positions[min(ms + 1, @positions.size - 1)],
+    F64(time.micros() % 1000) / 1000.0,
+  )
+}
+
+pub data Camera { interval: Duration = 16_667us, noise: F64 = 0.02, seed: Int = 0 }
+
+// Returns one noisy observation for each frame.
+pub fn Camera.film(self, play: Play) -> List<Observation> {
+  var rng = random.new(@seed), seen = List<Observation>()
+  var time = Moment.epoch() + rng.below(@interval.micros()) * 1us
+  while time <= play.end() {
+    error = point(rng.normal(), rng.normal(), rng.normal()) * @noise
+    seen.push(Observation { id: seen.size, time, position: play.position_at(time) + error })
+    time += @interval
+  }
+
+  seen
+}
+
+pub const jump_serve = Hit {
+  velocity: point(29.0, 1.5, 1.5),
+  spin: point(0.0, 5.0, 0.0),
+  until_height: floor_height,
+}
+
+pub const float_serve = Hit {
+  velocity: point(18.0, -1.0, 3.0),
+  wobble: 2.0,
+  drag: 0.042,
+  until_height: floor_height,
+}
+
+pub const high_ball = Hit { velocity: point(2.0, 1.0, 14.0), until_height: floor_height }
