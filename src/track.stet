@@ -1,0 +1,120 @@
+// A run of observations that lie on one falling arc.
+
+import ./arc { Fit }
+import ./court { Observation, ball_radius }
+
+// It takes this many observations to show an arc, and so to declare a touch.
+pub const confirmations = 4
+
+// The squared distance, in standard deviations, beyond which a position departs from an arc. About
+// one true observation in 2,000 is farther.
+pub const gate = 18.0
+
+// A ball that's held, carried or rolling soon strains an arc more than this.
+const max_strain = 50.0
+
+// In meters per second. It's above any serve or spike on record.
+pub const max_speed = 45.0
+
+// The fastest that someone carries a ball, in meters per second.
+const carrying_speed = 2.5
+
+pub type Track { pub readonly observations: List<Observation>, pub readonly fit: Fit }
+  claim @observations.size >= confirmations
+  claim in_time_order(@observations)
+
+// A ball is in one place at a time, so no two of its observations are from the same frame.
+pub spec fn in_time_order(observations: [Observation]) -> Bool {
+  every i in 1..observations.size { observations[i - 1].time < observations[i].time }
+}
+
+// Returns none unless there are enough observations, in time order, and a ball could fly that way.
+pub fn Track.of(take observations: List<Observation>, noise: F64) -> Track? {
+  claim if result is some(track) { identical(track.observations, observations) }
+
+  if observations.size < confirmations { return none }
+  for i in 1..observations.size {
+    if observations[i - 1].time >= observations[i].time { return none }
+  }
+
+  fit = Fit(observations, noise)
+  if fit.strain <= max_strain { Track { observations, fit } } else { none }
+}
+
+// Starts a track from observations that nothing else vouches for, so each of them has to be where
+// the others say that it should be.
+pub fn Track.start(take observations: List<Observation>, noise: F64) -> Track? {
+  track = try Track.of(observations, noise)
+  for i, observation in track.observations {
+    others = Fit(track.observations[..i] + track.observations[i + 1..], noise)
+    if departure(others, observation) > gate or not is_pinned(others, observation.time) {
+      return none
+    }
+  }
+
+  track
+}
+
+pub fn Track.first(self) -> Observation { @observations[0] }
+
+pub fn Track.last(self) -> Observation { @observations[@observations.size - 1] }
+
+// Takes the observation that continues the arc out of one frame's, if there is one.
+pub fn Track.follow(edit self, edit frame: List<Observation>) {
+  nearest = frame.find_min_by(it => departure(@fit, it)) else return
+  observation = frame[nearest]
+  if departure(@fit, observation) > gate or not is_pinned(@fit, observation.time) { return }
+
+  longer = (copy @observations) + [observation]
+  self = Track.of(longer, @fit.noise) else return
+  _ = frame.remove(nearest)
+}
+
+// Returns the squared distance from an arc to an observation that it wasn't fitted to, in standard
+// deviations.
+pub fn departure(fit: Fit, observation: Observation) -> F64 {
+  error = observation.position - fit.arc.position_at(observation.time)
+  error.length_squared() / (fit.noise * fit.noise + fit.position_variance(observation.time))
+}
+
+// Whether an arc is known well enough at this time to vouch for a single position. After a gap it
+// isn't, and a stray would get through the gate as easily as the ball.
+fn is_pinned(fit: Fit, time: Moment) -> Bool {
+  fit.position_variance(time).sqrt() <= 2.0 * fit.noise + 0.03
+}
+
+// Whether the ball is plainly in free flight. For a moment, one that's held or rolling fits an arc
+// just as well.
+pub fn Track.is_flying(self) -> Bool {
+  // Half of the observations have to be off the floor, so that a stray can't decide it.
+  clear_height = ball_radius + 3.0 * @fit.noise
+  if 2 * @observations.count(it => it.position.z > clear_height) < @observations.size {
+    return false
+  }
+
+  middle = @fit.arc.origin
+  doubt = @fit.velocity_variance(middle).sqrt()
+  doubt <= 0.8
+    and (@fit.arc.velocity_at(middle).length() > carrying_speed + 4.0 * doubt or @is_falling())
+}
+
+// Whether the arc explains the heights much better than a steady climb or descent does.
+fn Track.is_falling(self) -> Bool {
+  count = F64(@observations.size)
+  seconds = @observations.map(it => (it.time - @fit.arc.origin).float_seconds())
+  mean_time = seconds.sum() / count
+  mean_height = @observations.sum(it => it.position.z) / count
+
+  var time_squares = 0.0, products = 0.0, height_squares = 0.0, arc_error = 0.0
+  for i, observation in @observations {
+    time = seconds[i] - mean_time
+    height = observation.position.z - mean_height
+    time_squares += time * time
+    products += time * height
+    height_squares += height * height
+    arc_error += (observation.position.z - @fit.arc.position_at(observation.time).z).powi(2)
+  }
+
+  line_error = height_squares - products * products / time_squares
+  line_error - arc_error > 2.0 * gate * @fit.noise * @fit.noise
+}

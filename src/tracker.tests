@@ -1,0 +1,35 @@
+import random
+import /tests/gym { Camera, Play, at_ms, float_serve, high_ball, jump_serve, point }
+
+test "a flight becomes one track" {
+  camera = Camera { interval: each(5ms, 16_667us, 40ms), seed: each(0..3) }
+  seen = camera.film(Play(point(-9.0, 0.0, 3.2), [each(jump_serve, float_serve, high_ball)]))
+  var tracker = Tracker(0.02)
+  for observation in seen { tracker.add(observation.time, [observation]) }
+
+  expect tracker.tracks.size == 1
+  expect tracker.tracks[0].observations.size >= seen.size - 2
+}
+
+test "two balls in the same frames get a track each" {
+  served = Camera {}.film(Play(point(-9.0, 0.0, 3.2), [jump_serve]))
+  lobbed = Camera {}.film(Play(point(-9.0, 1.0, 3.2), [high_ball]))[..served.size]
+    .map(it => Observation { ..it, id: it.id + served.size })
+
+  var tracker = Tracker(0.02)
+  for i, observation in served { tracker.add(observation.time, [observation, lobbed[i]]) }
+  expect tracker.tracks.map(track => track.observations) == [served, lobbed]
+}
+
+test "scattered positions make no track" {
+  var rng = random.new(each(0..3)), tracker = Tracker(0.02)
+  for frame in 0..200 {
+    time = at_ms(frame * 16)
+    tracker.add(time, List.filled_by(5, i => {
+      position = point(18.0 * rng.float(), 9.0 * rng.float(), 6.0 * rng.float())
+      Observation { id: frame * 5 + i, time, position }
+    }))
+  }
+
+  expect tracker.tracks.is_empty()
+}
