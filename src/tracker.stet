@@ -2,6 +2,7 @@
 // and the arcs that the ball in play may have moved on to.
 
 import ./court { Observation, gravity }
+import ./link
 import ./track { Track, confirmations, max_speed }
 
 // A track starts from observations that are all this recent.
@@ -30,6 +31,22 @@ pub fn Tracker.add(edit self, now: Moment, take frame: List<Observation>) {
       @tracks.push(track)
     } else {
       @loose.push(observation)
+    }
+  }
+
+  @bridge_a_gap(now)
+}
+
+// If a track that was just seen continues one that went out of sight, makes them one.
+fn Tracker.bridge_a_gap(edit self, now: Moment) {
+  for later, after in @tracks {
+    if after.last().time != now { continue }
+    for earlier, before in @tracks {
+      if before.last().time < now and link.join(before, after) is some(joined) {
+        @tracks[earlier] = joined
+        _ = @tracks.remove(later)
+        return
+      }
     }
   }
 }

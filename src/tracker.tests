@@ -33,3 +33,13 @@ test "scattered positions make no track" {
 
   expect tracker.tracks.is_empty()
 }
+
+test "a flight that's hidden for a while is still one track" {
+  seen = Camera { seed: each(0..5) }.film(Play(point(-9.0, 0.0, 1.0), [high_ball]))
+  shown = seen[..40] + seen[90..]
+  var tracker = Tracker(0.02)
+  for observation in shown { tracker.add(observation.time, [observation]) }
+
+  expect tracker.tracks.size == 1
+  expect tracker.tracks[0].observations.size >= shown.size - 2
+}

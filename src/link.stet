@@ -1,0 +1,162 @@
+// Decides how one track leads to the next: as the same flight, through a contact, or not at all.
+
+import ./arc { Fit }
+import ./court { Point, ball_radius }
+import ./track { Track, confirmations, departure, gate }
+
+// How much worse one arc may fit than two do. Two have six more free numbers, so chance alone
+// exceeds this about once in 25,000 times.
+const max_joining_cost = 30.0
+
+// An arc that has ended may still pick up a position or two, for about this long.
+const max_overlap = 100ms
+
+// The smallest change of velocity that counts as a touch, in meters per second.
+const min_kick = 1.5
+
+// Hands hold the ball for a moment, so even perfect arcs miss each other by up to this many meters.
+const hand_reach = 0.15
+
+// However vague two arcs are, they don't meet if they pass farther apart than this.
+const max_miss = 1.0
+
+// Returns the two tracks as one, if a single arc explains them both. It may leave out one stray.
+pub fn join(before: Track, after: Track) -> Track? {
+  rest = try part_after(after, before.last().time)
+  if not rest.is_flying() or departure(before.fit, rest.last()) > 4.0 * gate { return none }
+
+  noise = before.fit.noise
+  limit = before.fit.cost() + rest.fit.cost() + max_joining_cost
+  var all = before.observations + rest.observations
+  fit = Fit(all, noise)
+  if fit.cost() > limit {
+    worst = try all.find_max_by(it => (it.position - fit.arc.position_at(it.time)).length())
+    _ = all.remove(worst)
+  }
+
+  joined = try Track.of(all, noise)
+  if joined.fit.cost() <= limit { joined } else { none }
+}
+
+// Where two arcs meet, with their observations shared out between them.
+pub data Meeting { before: Track, after: Track, time: Moment, position: Point, is_on_floor: Bool }
+
+// Returns the contact that turned the ball from one track onto the other, if there was one.
+pub fn meet(before: Track, after: Track) -> Meeting? {
+  claim if result is some(meeting) { is_confirmed(meeting) }
+
+  // A ball that was already flying alongside is another ball.
+  if before.last().time - after.first().time > max_overlap or not after.is_flying() { return none }
+
+  // What one arc explains is never a touch.
+  if join(before, after) is not none { return none }
+
+  // A stray that lies on either arc, just past the contact, would hide where they meet.
+  if meet_exactly(before, after) is some(meeting) { return meeting }
+  if part_before(before, before.last().time) is some(shorter)
+      and meet_exactly(shorter, after) is some(meeting) {
+    return meeting
+  }
+
+  meet_exactly(before, try part_after(after, after.first().time))
+}
+
+// The ball was seen in several frames on its way in, and in several more on its way out.
+pub spec fn is_confirmed(meeting: Meeting) -> Bool {
+  meeting.before.observations.size >= 4
+    and meeting.after.observations.size >= 4
+    and meeting.before.last().time <= meeting.time < meeting.after.first().time
+}
+
+fn meet_exactly(earlier: Track, later: Track) -> Meeting? {
+  claim if result is some(meeting) { is_confirmed(meeting) }
+
+  (before, after) = try best_split(earlier, try part_after(later, earlier.last().time))
+  if before.last().time >= after.first().time { return none }
+  time = closest_approach(before.fit, after.fit, before.last().time, after.first().time - 1us)
+
+  // An arc is followed back into a gap only once a fair part of it has been seen.
+  seen_for = after.last().time - after.first().time
+  if seen_for < min((after.first().time - time) / 2, 200ms) { return none }
+
+  kick = after.fit.arc.velocity_at(time) - before.fit.arc.velocity_at(time)
+  kick_variance = before.fit.velocity_variance(time) + after.fit.velocity_variance(time)
+  if kick.length() < max(min_kick, (gate * kick_variance).sqrt()) { return none }
+
+  (arriving, leaving) = (before.fit.arc.position_at(time), after.fit.arc.position_at(time))
+  arriving_variance = before.fit.position_variance(time)
+  variance = arriving_variance + after.fit.position_variance(time)
+  if (leaving - arriving).length() > min(hand_reach + (gate * variance).sqrt(), max_miss) {
+    return none
+  }
+
+  // The arc that's better known has more say.
+  share = arriving_variance / variance
+  position = arriving.mix(leaving, share)
+  floor_margin = 0.05 + 2.0 * (arriving_variance * (1.0 - share)).sqrt()
+  if position.z < ball_radius - floor_margin - hand_reach { return none }
+
+  if position.z <= ball_radius + floor_margin {
+    Meeting {
+      before,
+      after,
+      time,
+      position: Point { ..position, z: ball_radius },
+      is_on_floor: true,
+    }
+  } else {
+    Meeting { before, after, time, position, is_on_floor: false }
+  }
+}
+
+// Moves the boundary between two tracks to where their arcs fit best. Just after a touch the ball
+// is still close to its old arc, so the first few departures tend to be in the wrong track.
+fn best_split(before: Track, after: Track) -> (Track, Track)? {
+  all = before.observations + after.observations
+  noise = before.fit.noise
+  var best = before.observations.size, best_cost = before.fit.cost() + after.fit.cost()
+  for step in [-1, 1] {
+    var at = before.observations.size + step
+    while confirmations <= at <= all.size - confirmations {
+      cost = Fit(all[..at], noise).cost() + Fit(all[at..], noise).cost()
+      if cost > best_cost + gate { break }
+      if cost < best_cost { (best, best_cost) = (at, cost) }
+      at += step
+    }
+  }
+
+  (try Track.of(all[..best], noise), try Track.of(all[best..], noise))
+}
+
+// Returns the time from `from` to `to` at which two arcs are closest.
+fn closest_approach(a: Fit, b: Fit, from: Moment, to: Moment) -> Moment {
+  require from <= to
+  claim from <= result <= to
+
+  // Gravity pulls on both alike, so the distance between them has a single low point.
+  var low = from, high = to
+  while high - low > 2us {
+    invariant from <= low <= high <= to
+
+    third = (high - low) / 3
+    if distance_at(a, b, low + third) < distance_at(a, b, high - third) {
+      high -= third
+    } else {
+      low += third
+    }
+  }
+
+  low
+}
+
+fn distance_at(a: Fit, b: Fit, time: Moment) -> F64 {
+  (a.arc.position_at(time) - b.arc.position_at(time)).length()
+}
+
+fn part_before(track: Track, time: Moment) -> Track? {
+  Track.of(track.observations.filter(it => it.time < time), track.fit.noise)
+}
+
+fn part_after(track: Track, time: Moment) -> Track? {
+  Track.of(track.observations.filter(it => it.time > time), track.fit.noise)
+}

@@ -1,0 +1,84 @@
+import ./court { Observation }
+import /tests/gym { Camera, Hit, Play, floor_height, jump_serve, point }
+
+const start = point(-9.0, 0.0, 3.2)
+const pass = Hit { velocity: point(-3.0, 0.5, 8.0), until_height: 2.5 }
+
+fn serve_and_pass() -> Play { Play(start, [Hit { ..jump_serve, until_height: 0.8 }, pass]) }
+
+fn track_of(observations: [Observation]) -> Track {
+  Track.of(observations, 0.02) else panic("these make a track")
+}
+
+// Returns the tracks on either side of a play's first contact, which is hidden for a while.
+fn tracks_around(play: Play, hidden: Duration, seed: Int) -> (Track, Track) {
+  seen = Camera { seed }.film(play)
+  before = seen.filter(it => it.time <= play.contacts[0] - hidden / 2)
+  after = seen.filter(it => it.time > play.contacts[0] + hidden / 2)
+  (track_of(before), track_of(after[..15]))
+}
+
+test "two parts of one flight join, and don't meet" {
+  seen = Camera { seed: each(0..10) }.film(Play(start, [jump_serve]))
+  (before, after) = (track_of(seen[..12]), track_of(seen[30..]))
+  expect join(before, after)?.observations == seen[..12] + seen[30..]
+  expect meet(before, after) is none
+}
+
+test "a stray at the end of a track is left out of a join" {
+  seen = Camera {}.film(Play(start, [jump_serve]))
+  stray = Observation { ..seen[12], position: seen[12].position + point(0.0, 0.25, 0.0) }
+  joined = join(track_of(seen[..12] + [stray]), track_of(seen[13..]))
+  expect joined?.observations == seen[..12] + seen[13..]
+}
+
+test "arcs meet where the ball was touched, even if that was hidden" {
+  (hidden, max_delay, max_distance) = each((0ms, 3ms, 0.05), (300ms, 15ms, 0.2))
+  play = serve_and_pass()
+  (before, after) = tracks_around(play, hidden, each(0..10))
+  expect join(before, after) is none
+
+  meeting = meet(before, after) else panic("they should meet")
+  expect not meeting.is_on_floor
+  expect (meeting.time - play.contacts[0]).abs() <= max_delay
+  expect (meeting.position - play.position_at(play.contacts[0])).length() <= max_distance
+}
+
+test "arcs that meet at the floor are a bounce, and a low dig isn't" {
+  height = each(floor_height, 0.3)
+  play = Play(start, [Hit { ..jump_serve, until_height: height }, pass])
+  (before, after) = tracks_around(play, 0ms, each(0..10))
+  expect meet(before, after)?.is_on_floor == (height == floor_height)
+}
+
+test "departures that the old arc took go to the new one" {
+  graze = Hit { ..jump_serve, velocity: point(19.0, 1.0, -1.0) }
+
+  // The graze comes midway between two frames, since a frame right at it would be on both arcs.
+  play = Play(start, [Hit { ..jump_serve, until_height: 2.675 }, graze])
+  seen = Camera { noise: 0.005 }.film(play)
+  count = seen.count(it => it.time <= play.contacts[0])
+
+  meeting = meet(track_of(seen[..count + 2]), track_of(seen[count + 2..]))
+  expect meeting?.before.observations == seen[..count]
+  expect meeting?.after.observations == seen[count..]
+}
+
+test "a stray on the old arc, past the touch, doesn't hide it" {
+  play = serve_and_pass()
+  (before, after) = tracks_around(play, 0ms, 0)
+  time = after.observations[2].time
+  stray = Observation { id: 999, time, position: before.fit.arc.position_at(time) }
+
+  meeting = meet(track_of(before.observations + [stray]), after)
+  expect meeting?.before.observations == before.observations
+}
+
+test "an arc that passes a meter away is another ball" {
+  (before, after) = tracks_around(serve_and_pass(), 0ms, 0)
+  beside = after.observations.map(it => {
+    Observation { ..it, position: it.position + point(0.0, 1.0, 0.0) }
+  })
+
+  expect meet(before, track_of(beside)) is none and join(before, track_of(beside)) is none
+}
