@@ -22,6 +22,21 @@ pub fn Arc.position_at(self, time: Moment) -> Point { @derivative_at(0, time) }
 
 pub fn Arc.velocity_at(self, time: Moment) -> Point { @derivative_at(1, time) }
 
+// Returns when a condition on the ball's position changes, or none if it's the same at both
+// ends.
+pub fn Arc.time_of_change(self, from: Moment, to: Moment, is_met: fn(Point) -> Bool) -> Moment? {
+  at_first = is_met(@position_at(from))
+  if is_met(@position_at(to)) == at_first { return none }
+
+  var low = from, high = to
+  while high - low > 1us {
+    middle = low + (high - low) / 2
+    if is_met(@position_at(middle)) == at_first { low = middle } else { high = middle }
+  }
+
+  high
+}
+
 fn Arc.derivative_at(self, order: Size, time: Moment) -> Point {
   terms = terms_at(time - @origin)
   var sum = Point.zero()

@@ -1,0 +1,129 @@
+// A finished flight, with what the graphics need to draw and caption it.
+
+import ./arc { Arc, Fit }
+import ./court { Observation, Point, ball_radius }
+import ./settings { Settings }
+
+// `touch` is a player or the net. `unseen` means that the ball came into sight or went out of it,
+// and that nothing is known of what it met.
+pub type ContactKind = touch | floor | unseen
+
+// Where a flight starts or ends.
+pub data Contact {
+  kind: ContactKind,
+  time: Moment,
+  position: Point,
+  // The cameras missed the frames around it.
+  is_estimate: Bool,
+}
+
+// A span of time, which includes both of its ends.
+pub data Stretch { from: Moment, to: Moment }
+
+pub data Speed {
+  meters_per_second: F64,
+  // The launch was hidden. If the flight starts `unseen`, this is the speed at its first sighting.
+  is_estimate: Bool,
+}
+
+// Where the ball's center passed through the plane of the net.
+pub data NetCrossing {
+  time: Moment,
+  position: Point,
+  // Meters from the top of the net up to the bottom of the ball. It's negative if the ball was
+  // lower.
+  clearance: F64,
+  is_estimate: Bool,
+}
+
+pub data PathPoint { position: Point, is_estimate: Bool }
+
+// The ball's way from one contact to the next.
+pub data Flight {
+  start: Contact,
+  end: Contact,
+  arc: Arc,
+  // The accepted observations, in time order.
+  observations: List<Observation>,
+  // The stretches where the ball wasn't seen, so that the arc is an estimate.
+  bridged: List<Stretch>,
+  // It's none if there are too few observations.
+  launch_speed: Speed?,
+  // It's none if the ball stayed on one side.
+  net_crossing: NetCrossing?,
+}
+
+// Returns where to draw the ball, or none if the time is outside the flight.
+export fn Flight.point_at(self, time: Moment) -> PathPoint? {
+  claim (result is not none) == (@start.time <= time <= @end.time)
+  claim if result is some(point) { point.is_estimate == is_within(time, @bridged) }
+
+  if not @start.time <= time <= @end.time { return none }
+  PathPoint { position: @arc.position_at(time), is_estimate: covers(@bridged, time) }
+}
+
+pub spec fn is_within(time: Moment, stretches: [Stretch]) -> Bool {
+  any stretch in stretches { stretch.from <= time <= stretch.to }
+}
+
+fn covers(stretches: [Stretch], time: Moment) -> Bool {
+  stretches.any(stretch => stretch.from <= time <= stretch.to)
+}
+
+pub fn Flight.new(
+  start: Contact,
+  take observations: List<Observation>,
+  end: Contact,
+  settings: Settings,
+) -> Flight {
+  arc = arc_through(start, observations, end, settings.arc_noise())
+  bridged = bridged_stretches(start, observations, end, settings.longest_step())
+  launch_speed: Speed? = if observations.size >= settings.min_speed_observations {
+    Speed {
+      meters_per_second: arc.velocity_at(start.time).length(),
+      is_estimate: start.is_estimate,
+    }
+  } else {
+    none
+  }
+
+  time_at_net = arc.time_of_change(start.time, end.time, position => position.x < 0.0)
+  net_crossing = time_at_net.map(time => {
+    position = arc.position_at(time)
+    clearance = position.z - ball_radius - settings.net_height
+    NetCrossing { time, position, clearance, is_estimate: covers(bridged, time) }
+  })
+
+  Flight { start, end, arc, observations, bridged, launch_speed, net_crossing }
+}
+
+// The contacts are fitted like observations, so that adjoining arcs are drawn to the same place.
+fn arc_through(start: Contact, observations: [Observation], end: Contact, noise: F64) -> Arc {
+  first = Observation { id: -1, time: start.time, position: start.position }
+  last = Observation { id: -1, time: end.time, position: end.position }
+  Fit([first] + observations + [last], noise).arc
+}
+
+fn bridged_stretches(
+  start: Contact,
+  observations: [Observation],
+  end: Contact,
+  longest_step: Duration,
+) -> List<Stretch> {
+  var bridged = List<Stretch>(), from = start.time
+  for i, observation in observations {
+    step = observation.time - from
+    if step > longest_step or (i == 0 and start.is_estimate and step > 0s) {
+      bridged.push(Stretch { from, to: observation.time })
+    }
+
+    from = observation.time
+  }
+
+  last_step = end.time - from
+  if last_step > longest_step or (end.is_estimate and last_step > 0s) {
+    bridged.push(Stretch { from, to: end.time })
+  }
+
+  bridged
+}
