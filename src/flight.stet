@@ -40,6 +40,9 @@ pub data PathPoint { position: Point, is_estimate: Bool }
 
 // The ball's way from one contact to the next.
 pub data Flight {
+  // Its rally's number.
+  rally: Int,
+  is_serve: Bool,
   start: Contact,
   end: Contact,
   arc: Arc,
@@ -71,6 +74,8 @@ fn covers(stretches: [Stretch], time: Moment) -> Bool {
 }
 
 pub fn Flight.new(
+  rally: Int,
+  is_serve: Bool,
   start: Contact,
   take observations: List<Observation>,
   end: Contact,
@@ -94,7 +99,7 @@ pub fn Flight.new(
     NetCrossing { time, position, clearance, is_estimate: covers(bridged, time) }
   })
 
-  Flight { start, end, arc, observations, bridged, launch_speed, net_crossing }
+  Flight { rally, is_serve, start, end, arc, observations, bridged, launch_speed, net_crossing }
 }
 
 // The contacts are fitted like observations, so that adjoining arcs are drawn to the same place.
