@@ -1,1 +1,233 @@
 // Divides noisy ball positions into flights, touches and rallies.
+//
+// The tracker sorts positions into arcs. This module follows the ball in play from one arc to the
+// next, and hands each to the ledger once it knows how that flight ended.
+
+import ./src/court { Point }
+import ./src/flight { Contact }
+import ./src/ledger { Ledger, Report }
+import ./src/link { Meeting }
+import ./src/play
+import ./src/settings { BadSetting, Settings }
+import ./src/track { Track }
+import ./src/tracker { Tracker }
+
+// A track's first few observations give a rough arc, and a decision is final. So a track is watched
+// for this long before the ball in play moves on to it, and longer if it isn't solid.
+const time_to_settle = 100ms
+
+// A ball that comes into sight needs up to this long to show where it came from.
+const time_to_confirm = 300ms
+
+// A rally ends if its ball has been lost for this long.
+const rally_timeout = 3s
+
+// For this long after a landing, the ball may still be bouncing, so only a serve starts a rally.
+const dead_time = 5s
+
+// A frame's time wasn't after `latest`.
+pub data OutOfOrder { latest: Moment }
+
+// Follows the ball on one court.
+pub type Splitter {
+  settings: Settings,
+  ledger: Ledger,
+  tracker: Tracker,
+  // The flight that's under way.
+  ball: Ball? = none,
+  last_landing: Moment? = none,
+}
+
+type Ball { track: Track, is_serve: Bool = false }
+
+export fn default_settings() -> Settings { Settings {} }
+
+export fn Splitter.new(settings: Settings) -> Splitter fails BadSetting {
+  settings.check()
+  Splitter { settings, ledger: Ledger(settings), tracker: Tracker(settings) }
+}
+
+// Takes the positions of all the balls in one frame, in any order, and returns what that decides.
+// Push a frame even if it has none, so that the splitter knows that time has passed.
+export fn Splitter.push(edit self, time: Moment, positions: [Point]) -> Report fails OutOfOrder {
+  if @ledger.now is some(latest) and time <= latest { fail OutOfOrder { latest } }
+
+  var frame = @ledger.receive(time, positions).filter(it => is_in_hall(it.position))
+  if edit @ball is some(ball) { ball.track.follow(edit frame) }
+  @tracker.add(time, frame)
+
+  while @decide(time) {}
+
+  @tracker.forget(time - @patience())
+  if @ball is none {
+    @ledger.reject_until(@tracker.oldest().map(it => it - 1us) else time)
+  }
+
+  @ledger.take_report()
+}
+
+// Reports all that's still undecided, as if the ball was never seen again.
+export fn Splitter.finish(take self) -> Report {
+  while @decide(none) {}
+
+  if @ledger.now is some(now) { @ledger.reject_until(now) }
+  @ledger.take_report()
+}
+
+// Anything else is a camera's way of saying that it has no idea, such as a NaN.
+fn is_in_hall(position: Point) -> Bool {
+  position.x.abs() <= 100.0 and position.y.abs() <= 100.0 and -1.0 <= position.z <= 100.0
+}
+
+fn Splitter.patience(self) -> Duration { @settings.max_gap + time_to_confirm }
+
+// Makes the next decision, or returns false if that has to wait. `now` is none after the last
+// frame.
+fn Splitter.decide(edit self, now: Moment?) -> Bool {
+  if copy @ball is some(ball) {
+    if @follow_to_next_track(ball, now) { return true }
+    if not has_passed(ball.track.last().time + @patience(), now) { return false }
+    @give_up_on(ball)
+    return true
+  }
+
+  if @find_ball(now) { return true }
+  if @ledger.rally is some(rally) and has_passed(rally.end + rally_timeout + time_to_confirm, now) {
+    @end_rally(none)
+    return true
+  }
+
+  false
+}
+
+fn has_passed(deadline: Moment, now: Moment?) -> Bool { now is not some(time) or time > deadline }
+
+// Moves on to the track that the ball's own leads to, if there is one yet.
+fn Splitter.follow_to_next_track(edit self, ball: Ball, now: Moment?) -> Bool {
+  for next in @successors(ball.track) {
+    wait = if next.is_solid() { time_to_settle } else { time_to_confirm }
+    if not has_passed(next.first().time + wait, now) { continue }
+
+    if link.join(ball.track, next) is some(track) {
+      @tracker.remove(next)
+      @ball = Ball { ..ball, track }
+      return true
+    }
+
+    if link.meet(ball.track, next) is some(meeting) {
+      @tracker.remove(next)
+      @pass_through(meeting, ball.is_serve)
+      return true
+    }
+  }
+
+  false
+}
+
+// Returns the tracks that may come next, the solid and early ones first. If a whole flight over the
+// court lies between two tracks, one doesn't lead to the other, even if their arcs happen to cross.
+fn Splitter.successors(self, track: Track) -> List<Track> {
+  later = @tracker.tracks.filter(it => link.may_follow(track, it, @settings.max_gap))
+  between = later.filter(it => it.first().time > track.last().time and play.is_over_court(it))
+  later
+    .filter(next => between.all(it => it.last().time >= next.first().time))
+    .sorted_by(it => (not it.is_solid(), it.first().time))
+}
+
+// Ends a flight at a contact. The ball goes on, unless that was with the floor.
+fn Splitter.pass_through(edit self, meeting: Meeting, is_serve: Bool) {
+  unseen_for = meeting.after.first().time - meeting.before.last().time
+  contact = Contact {
+    kind: if meeting.is_on_floor { :floor } else { :touch },
+    time: meeting.time,
+    position: meeting.position,
+    is_estimate: unseen_for > @settings.longest_step(),
+  }
+
+  @ledger.add_flight(meeting.before, contact, is_serve)
+  if meeting.is_on_floor {
+    @ball = none
+    @end_rally(contact)
+  } else {
+    @ball = Ball { track: meeting.after }
+  }
+}
+
+// Ends a flight that nothing was seen to follow.
+fn Splitter.give_up_on(edit self, ball: Ball) {
+  last = ball.track.last().time
+  is_still_played = @tracker.tracks.any(it => it.first().time > last and play.is_over_court(it))
+  @ball = none
+
+  if play.landing_after(ball.track, @settings.longest_step()) is some(landing)
+      and not (landing.is_estimate and is_still_played) {
+    @ledger.add_flight(ball.track, landing, ball.is_serve)
+    @end_rally(landing)
+  } else {
+    position = ball.track.fit.arc.position_at(last)
+    end = Contact { kind: :unseen, time: last, position, is_estimate: true }
+    @ledger.add_flight(ball.track, end, ball.is_serve)
+  }
+}
+
+fn Splitter.end_rally(edit self, landing: Contact?) {
+  @ledger.end_rally(landing)
+  @last_landing = landing?.time
+}
+
+// Looks for the ball in play, at the start of a rally or after it was lost.
+fn Splitter.find_ball(edit self, now: Moment?) -> Bool {
+  free = @tracker.tracks.filter(it => @ledger.is_free(it)).sorted_by(it => it.first().time)
+  for track in free {
+    if not has_passed(track.first().time + time_to_confirm, now) { break }
+
+    if @ledger.rally is some(rally) {
+      if track.first().time > rally.end + rally_timeout or not play.is_over_court(track) {
+        continue
+      }
+
+      @resume_rally(track, lost_at: rally.end)
+      return true
+    }
+
+    if play.can_start_rally(track) and @start_rally(track, free) { return true }
+  }
+
+  false
+}
+
+fn Splitter.resume_rally(edit self, track: Track, lost_at: Moment) {
+  @tracker.remove(track)
+  earliest = max(lost_at, track.first().time - @settings.longest_step())
+  if play.bounce_before(track, earliest) is some(landing) {
+    @end_rally(landing)
+  } else {
+    @ball = Ball { track }
+  }
+}
+
+// The flight that led up to the track comes first, if it was seen. That's how a serve's toss gives
+// the moment of its launch.
+fn Splitter.start_rally(edit self, track: Track, others: [Track]) -> Bool {
+  var lead_ins = others
+    .filter(
+      it => link.may_follow(it, track, @settings.max_gap) and it.is_solid() and it.is_flying()
+    )
+    .filter_map(it => link.meet(it, track))
+    .sorted_by(it => it.before.observations.size)
+
+  toss = lead_ins.pop()
+  is_serve = play.is_serve(track, launch: toss?.position else track.first().position)
+  is_dead = @last_landing is some(landing) and track.first().time < landing + dead_time
+  if toss?.is_on_floor == true or (is_dead and not is_serve) { return false }
+
+  @tracker.remove(track)
+  if toss is some(meeting) {
+    @pass_through(meeting, is_serve: false)
+    @ball = Ball { track: meeting.after, is_serve }
+  } else {
+    @ball = Ball { track, is_serve }
+  }
+
+  true
+}

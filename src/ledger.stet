@@ -31,7 +31,7 @@ pub data Report {
 
 pub type Ledger {
   settings: Settings,
-  // The time of the latest frame.
+  // The time of the latest frame, unless a flight was followed beyond that to the floor.
   pub readonly now: Moment? = none,
   // Observations are settled in the order that they came. This many have been.
   pub readonly settled: Size = 0,
@@ -67,8 +67,6 @@ pub fn Ledger.is_free(self, track: Track) -> Bool { track.first().id >= @settled
 // Makes a flight of a track, and rejects every other observation up to its end. If the last flight
 // ended with a touch, this one starts there.
 pub fn Ledger.add_flight(edit self, track: Track, end: Contact, is_serve: Bool) {
-  require @now is some(now) and end.time <= now
-
   ids = Set.of(track.observations.map(it => it.id))
   due = @pending.first_items(count_until(@pending, end.time))
   accepted = due.filter(it => ids.has(it.id))
@@ -92,6 +90,7 @@ pub fn Ledger.add_flight(edit self, track: Track, end: Contact, is_serve: Bool) 
   @pending.remove_range(0, count)
   @settled += count
   @last_end = end
+  @now = max(@now else end.time, end.time)
   @rally = rally
 }
 

@@ -17,8 +17,16 @@ const min_kick = 1.5
 // Hands hold the ball for a moment, so even perfect arcs miss each other by up to this many meters.
 const hand_reach = 0.15
 
+// No hand fits under a ball that's this close to the floor, in meters.
+const floor_margin = 0.03
+
 // However vague two arcs are, they don't meet if they pass farther apart than this.
 const max_miss = 1.0
+
+// Whether two tracks' times allow one to lead to the other.
+pub fn may_follow(before: Track, after: Track, max_gap: Duration) -> Bool {
+  before.last().time < after.last().time and after.first().time - before.last().time <= max_gap
+}
 
 // Returns the two tracks as one, if a single arc explains them both. It may leave out one stray.
 pub fn join(before: Track, after: Track) -> Track? {
@@ -79,34 +87,37 @@ fn meet_exactly(earlier: Track, later: Track) -> Meeting? {
   seen_for = after.last().time - after.first().time
   if seen_for < min((after.first().time - time) / 2, 200ms) { return none }
 
-  kick = after.fit.arc.velocity_at(time) - before.fit.arc.velocity_at(time)
+  // A stray that got through the gate can bend an arc that far, so a touch has to be plainer.
+  (incoming, outgoing) = (before.fit.arc.velocity_at(time), after.fit.arc.velocity_at(time))
   kick_variance = before.fit.velocity_variance(time) + after.fit.velocity_variance(time)
-  if kick.length() < max(min_kick, (gate * kick_variance).sqrt()) { return none }
+  if (outgoing - incoming).length() < max(min_kick, (2.0 * gate * kick_variance).sqrt()) {
+    return none
+  }
 
   (arriving, leaving) = (before.fit.arc.position_at(time), after.fit.arc.position_at(time))
   arriving_variance = before.fit.position_variance(time)
   variance = arriving_variance + after.fit.position_variance(time)
-  if (leaving - arriving).length() > min(hand_reach + (gate * variance).sqrt(), max_miss) {
-    return none
-  }
+  doubt = min(hand_reach + (gate * variance).sqrt(), max_miss)
+  if (leaving - arriving).length() > doubt { return none }
 
   // The arc that's better known has more say.
-  share = arriving_variance / variance
-  position = arriving.mix(leaving, share)
-  floor_margin = 0.05 + 2.0 * (arriving_variance * (1.0 - share)).sqrt()
-  if position.z < ball_radius - floor_margin - hand_reach { return none }
+  var position = arriving.mix(leaving, arriving_variance / variance)
+  height = position.z - ball_radius
+  if height < -doubt { return none }
 
-  if position.z <= ball_radius + floor_margin {
-    Meeting {
-      before,
-      after,
-      time,
-      position: Point { ..position, z: ball_radius },
-      is_on_floor: true,
-    }
-  } else {
-    Meeting { before, after, time, position, is_on_floor: false }
-  }
+  // Near the floor, the height alone can't tell a dig from a bounce.
+  is_on_floor = height <= floor_margin
+    or (height <= doubt and could_be_bounce(incoming, outgoing, kick_variance.sqrt()))
+  if is_on_floor { position.z = ball_radius }
+  Meeting { before, after, time, position, is_on_floor }
+}
+
+// A floor sends the ball up and onward, and takes some of its speed. Spin may add a little.
+fn could_be_bounce(incoming: Point, outgoing: Point, deviation: F64) -> Bool {
+  slack = 1.5 + 2.0 * deviation
+  onward = incoming.xy() * 0.7
+  outgoing.z <= slack - incoming.z
+    and (outgoing.xy() - onward).length() <= slack + 0.5 * onward.length()
 }
 
 // Moves the boundary between two tracks to where their arcs fit best. Just after a touch the ball

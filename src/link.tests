@@ -45,8 +45,9 @@ test "arcs meet where the ball was touched, even if that was hidden" {
 }
 
 test "arcs that meet at the floor are a bounce, and a low dig isn't" {
-  height = each(floor_height, 0.3)
-  play = Play(start, [Hit { ..jump_serve, until_height: height }, pass])
+  bounce = Hit { ..pass, velocity: point(10.0, 0.5, 6.0) }
+  (height, next) = each((floor_height, pass), (floor_height, bounce), (0.2, pass), (0.4, bounce))
+  play = Play(start, [Hit { ..jump_serve, until_height: height }, next])
   (before, after) = tracks_around(play, 0ms, each(0..10))
   expect meet(before, after)?.is_on_floor == (height == floor_height)
 }

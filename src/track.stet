@@ -83,6 +83,10 @@ fn is_pinned(fit: Fit, time: Moment) -> Bool {
   fit.position_variance(time).sqrt() <= 2.0 * fit.noise + 0.03
 }
 
+// Whether the arc went on to predict more than it started with. A couple of strays and a couple of
+// true positions can start a track by chance, but it gets no further.
+pub fn Track.is_solid(self) -> Bool { @observations.size >= confirmations + 2 }
+
 // Whether the ball is plainly in free flight. For a moment, one that's held or rolling fits an arc
 // just as well.
 pub fn Track.is_flying(self) -> Bool {

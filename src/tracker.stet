@@ -3,23 +3,24 @@
 
 import ./court { Observation, gravity }
 import ./link
+import ./settings { Settings }
 import ./track { Track, confirmations, max_speed }
 
-// A track starts from observations that are all this recent.
-const start_window = 250ms
+// A track starts from observations in this many frames. Over more, strays would line up by chance.
+const start_frames = 8
 
 pub type Tracker {
-  noise: F64,
+  settings: Settings,
   pub readonly tracks: List<Track> = [],
   // Recent observations that are in no track, oldest first.
   loose: List<Observation> = [],
 }
 
-pub fn Tracker.new(noise: F64) -> Tracker { Tracker { noise } }
+pub fn Tracker.new(settings: Settings) -> Tracker { Tracker { settings } }
 
 // Adds the observations from the frame at `now`.
 pub fn Tracker.add(edit self, now: Moment, take frame: List<Observation>) {
-  @loose.retain(it => now - it.time <= start_window)
+  @loose.retain(it => now - it.time < @settings.frame_interval * start_frames)
 
   // The tracks that were seen last choose first, so an arc that has ended can't rob its successor.
   @tracks.sort_by(track => now - track.last().time)
@@ -37,12 +38,25 @@ pub fn Tracker.add(edit self, now: Moment, take frame: List<Observation>) {
   @bridge_a_gap(now)
 }
 
+pub fn Tracker.remove(edit self, track: Track) {
+  @tracks.retain(it => it.last().id != track.last().id)
+}
+
+// Forgets the tracks that were last seen before a time.
+pub fn Tracker.forget(edit self, time: Moment) { @tracks.retain(it => it.last().time >= time) }
+
+// The time of the oldest observation that may yet go into a flight.
+pub fn Tracker.oldest(self) -> Moment? {
+  (@tracks.map(it => it.first().time) + @loose.first_items(1).map(it => it.time)).min()
+}
+
 // If a track that was just seen continues one that went out of sight, makes them one.
 fn Tracker.bridge_a_gap(edit self, now: Moment) {
   for later, after in @tracks {
     if after.last().time != now { continue }
     for earlier, before in @tracks {
-      if before.last().time < now and link.join(before, after) is some(joined) {
+      if link.may_follow(before, after, @settings.max_gap)
+          and link.join(before, after) is some(joined) {
         @tracks[earlier] = joined
         _ = @tracks.remove(later)
         return
@@ -53,14 +67,15 @@ fn Tracker.bridge_a_gap(edit self, now: Moment) {
 
 // Looks for loose observations that lead up to a new one, trying the shortest runs first.
 fn Tracker.track_ending_at(self, last: Observation) -> Track? {
+  noise = @settings.arc_noise()
   for at, first in reverse @loose {
     seconds = (last.time - first.time).float_seconds()
     if seconds <= 0.0 or (last.position - first.position).length() > max_speed * seconds {
       continue
     }
 
-    run = run_between(first, @loose[at + 1..], last, @noise)
-    if run.size >= confirmations and Track.start(run, @noise) is some(track) { return track }
+    run = run_between(first, @loose[at + 1..], last, noise)
+    if run.size >= confirmations and Track.start(run, noise) is some(track) { return track }
   }
 
   none

@@ -86,3 +86,36 @@ pub const float_serve = Hit {
 }
 
 pub const high_ball = Hit { velocity: point(2.0, 1.0, 14.0), until_height: floor_height }
+
+// Lets a ball that has reached the floor bounce twice.
+pub fn Play.bounce(edit self) {
+  size = @positions.size
+  var velocity = (@positions[size - 1] - @positions[size - 2]) * 1000.0
+  for _ in 0..2 {
+    rebound = point(0.6 * velocity.x, 0.6 * velocity.y, -0.75 * velocity.z)
+    velocity = @fly(Hit { velocity: rebound, until_height: floor_height })
+  }
+}
+
+pub const toss_start = point(-10.5, 0.0, 1.5)
+pub const toss = Hit { velocity: point(1.2, 0.0, 8.0), until_height: 3.2 }
+
+// A toss, a jump serve, a pass, a set and a spike.
+pub const side_out: List<Hit> = [
+  toss,
+  Hit { ..jump_serve, until_height: 0.8 },
+  Hit { velocity: point(-3.2, 0.3, 8.5), until_height: 2.5 },
+  Hit { velocity: point(0.2, -3.5, 7.0), until_height: 3.2 },
+  Hit {
+    velocity: point(-23.0, 8.0, -7.0),
+    spin: point(0.0, -4.0, 0.0),
+    until_height: floor_height,
+  },
+]
+
+// The hits, from the toss on, and then two bounces.
+pub fn rally_of(hits: [Hit]) -> Play {
+  var play = Play(toss_start, hits)
+  play.bounce()
+  play
+}

@@ -1,0 +1,69 @@
+// What volleyball says about a track: whether it's the ball in play, a serve or a landing.
+
+import ./court { Point, ball_radius }
+import ./flight { Contact }
+import ./track { Track }
+
+// Half of the court's length, and half of its width with room for a ball that hugs the line.
+const end_line = 9.0
+const side_line = 5.0
+
+// A server's toss stays farther from the net than this, and the serve is hit from there.
+const service_line = 7.0
+
+// Balls that are handed or thrown to the server mostly stay lower than this.
+const playing_height = 2.0
+
+// In meters per second, toward the net.
+const min_serve_speed = 6.0
+
+// A ball that goes out of sight is taken to have landed only if it was this close to the floor.
+const max_unseen_fall = 150ms
+
+// Spare balls stay beside the court, so a ball that flies over it during a rally is the one in
+// play.
+pub fn is_over_court(track: Track) -> Bool {
+  track.observations.any(it => it.position.x.abs() <= end_line and it.position.y.abs() <= side_line)
+    and track.is_solid()
+    and track.is_flying()
+}
+
+pub fn can_start_rally(track: Track) -> Bool {
+  track.observations.any(it => {
+    Point { x, y, z } = it.position
+    x.abs() <= service_line and y.abs() <= side_line and z >= playing_height
+  })
+    and track.is_solid()
+    and track.is_flying()
+}
+
+// Whether a track that starts a rally, and was launched from `launch`, is a serve.
+pub fn is_serve(track: Track, launch: Point) -> Bool {
+  toward_net = -launch.x.sign() * track.fit.arc.velocity_at(track.fit.arc.origin).x
+  launch.x.abs() >= service_line and toward_net >= min_serve_speed
+}
+
+// Returns where a ball landed, if it was at the floor or about to be when it was last seen.
+pub fn landing_after(track: Track, longest_step: Duration) -> Contact? {
+  last = track.last().time
+  time = if is_down(track.fit.arc.position_at(last)) {
+    last
+  } else {
+    try track.fit.arc.time_of_change(last, last + max_unseen_fall, is_down)
+  }
+
+  on_floor(track, time, is_estimate: time - last > longest_step)
+}
+
+// Returns where a ball bounced, if it was just leaving the floor when it was first seen.
+pub fn bounce_before(track: Track, earliest: Moment) -> Contact? {
+  time = try track.fit.arc.time_of_change(earliest, track.observations[1].time, is_down)
+  on_floor(track, time, is_estimate: true)
+}
+
+fn is_down(position: Point) -> Bool { position.z <= ball_radius }
+
+fn on_floor(track: Track, time: Moment, is_estimate: Bool) -> Contact {
+  position = Point { ..track.fit.arc.position_at(time), z: ball_radius }
+  Contact { kind: :floor, time, position, is_estimate }
+}

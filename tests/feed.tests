@@ -1,0 +1,77 @@
+// Feeds frames to a splitter, and checks the rules that hold whatever is in them.
+
+import /src/court { Observation, Point }
+import /src/flight { Flight }
+import /src/ledger { Report }
+import /src/settings { Settings }
+import /volley { Splitter }
+
+pub data Frame { time: Moment, positions: List<Point> }
+
+pub fn frames_of(seen: [Observation]) -> List<Frame> {
+  seen.map(it => Frame { time: it.time, positions: [it.position] })
+}
+
+// Empties the frames from `from` to `to`.
+pub fn hide(edit frames: List<Frame>, from: Moment, to: Moment) {
+  for edit frame in frames {
+    if from <= frame.time <= to { frame.positions.clear() }
+  }
+}
+
+// Returns all the reports as one.
+pub fn split(frames: [Frame], settings: Settings = Settings {}) -> Report {
+  var splitter = Splitter(settings), all = Report {}
+  for frame in frames { add(edit all, splitter.push(frame.time, frame.positions)) }
+  add(edit all, splitter.finish())
+
+  ids = all.flights.flat_map(flight => flight.observations.map(it => it.id))
+    + all.rejected.map(it => it.id)
+  expect ids.sorted() == List.filled_by(frames.sum(frame => frame.positions.size), id => id)
+
+  for i, flight in all.flights {
+    check_flight(flight, settings)
+    if i > 0 { check_order(all.flights[i - 1], flight) }
+  }
+
+  expect all.flights.last()?.end.kind != :touch
+  expect all.rallies.sum(it => it.flight_count) == all.flights.size
+  expect all.rallies.sum(it => it.touch_count) == touch_times(all).size
+  expect all.rallies.count(it => it.ends_on_floor) == all.floor_contacts.size
+  all
+}
+
+pub fn touch_times(report: Report) -> List<Moment> {
+  report.flights.filter(it => it.end.kind == :touch).map(it => it.end.time)
+}
+
+fn add(edit all: Report, take report: Report) {
+  all.flights.extend(report.flights)
+  all.floor_contacts.extend(report.floor_contacts)
+  all.rallies.extend(report.rallies)
+  all.rejected.extend(report.rejected)
+}
+
+fn check_flight(flight: Flight, settings: Settings) {
+  seen = flight.observations
+  expect seen.size >= 4 and seen.all(it => flight.start.time <= it.time <= flight.end.time)
+  expect (flight.launch_speed is none) == (seen.size < settings.min_speed_observations)
+  expect flight.arc.derivatives.all(it => it.is_finite())
+
+  for i in 1..seen.size {
+    step = seen[i].time - seen[i - 1].time
+    expect step > 0s
+    if step >= 2us {
+      is_missed = step * 2 > settings.frame_interval * 3
+      expect flight.point_at(seen[i].time - step / 2)?.is_estimate == is_missed
+    }
+  }
+}
+
+fn check_order(before: Flight, after: Flight) {
+  if before.end.kind == :touch or after.start.kind == :touch {
+    expect before.end == after.start and before.rally == after.rally
+  } else {
+    expect before.end.time < after.start.time
+  }
+}

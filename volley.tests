@@ -1,0 +1,60 @@
+import ./tests/feed { Frame, frames_of, split, touch_times }
+import ./tests/gym { Camera, Play, at_ms, float_serve, jump_serve, point, rally_of, side_out, toss }
+
+test "a rally is split at its touches, and ends on the floor" {
+  real = rally_of(side_out)
+  (interval, max_delay) = each((5ms, 5ms), (16_667us, 5ms), (40ms, 10ms))
+  camera = Camera { interval, seed: each(0..3) }
+  report = split(frames_of(camera.film(real)), Settings { frame_interval: camera.interval })
+
+  expect report.flights.map(it => it.is_serve) == [false, true, false, false, false]
+  expect report.flights.map(it => it.net_crossing is not none) == [false, true, false, false, true]
+  for i, flight in report.flights {
+    expect (flight.end.time - real.contacts[i]).abs() <= max_delay
+    expect (flight.end.position - real.position_at(real.contacts[i])).length() <= 0.08
+  }
+
+  expect report.flights[1].launch_speed?.meters_per_second.round() == 29.0
+  expect report.floor_contacts.map(it => it.time) == [report.flights[4].end.time]
+  expect report.rallies.map(it => (it.number, it.touch_count, it.ends_on_floor)) == [(1, 4, true)]
+}
+
+test "an ace is reported within 150 ms of landing" {
+  real = rally_of([toss, each(jump_serve, float_serve)])
+  var splitter = Splitter(default_settings()), reported_at = List<Moment>()
+  for frame in frames_of(Camera { seed: each(0..5) }.film(real)) {
+    report = splitter.push(frame.time, frame.positions)
+    if report.flights.any(it => it.is_serve) {
+      expect report.floor_contacts.size == 1 and report.rallies.size == 1
+      reported_at.push(frame.time)
+    }
+  }
+
+  expect reported_at.size == 1 and reported_at[0] - real.contacts[1] <= 150ms
+}
+
+test "a serve whose toss wasn't seen has an estimated speed" {
+  real = rally_of([toss, jump_serve])
+  report = split(frames_of(Camera {}.film(real).filter(it => it.time > real.contacts[0])))
+  expect report.flights.map(it => (it.is_serve, it.start.kind)) == [(true, :unseen)]
+  expect report.flights[0].launch_speed?.is_estimate == true
+}
+
+test "a second serve starts a second rally" {
+  first = frames_of(Camera {}.film(rally_of([toss, jump_serve])))
+  delay = each(5s, 1h)
+  report = split(first + first.map(frame => Frame { ..frame, time: frame.time + delay }))
+  expect report.flights.map(it => (it.rally, it.is_serve))
+    == [(1, false), (1, true), (2, false), (2, true)]
+}
+
+test "a frame that's out of order is refused, and changes nothing" {
+  var splitter = Splitter(Settings {})
+  _ = splitter.push(at_ms(10), [point(0.0, 0.0, 1.0)])
+  expect splitter.push(at_ms(each(9, 10)), [point(0.0, 0.0, 2.0)]) fails OutOfOrder { .. }
+  expect splitter.finish().rejected.map(it => it.position.z) == [1.0]
+}
+
+test "a splitter that saw nothing reports nothing" {
+  expect Splitter(Settings {}).finish() == Report {}
+}
