@@ -13,10 +13,10 @@ import ./src/track { Track }
 import ./src/tracker { Tracker }
 
 // A track's first few observations give a rough arc, and a decision is final. So a track is watched
-// for this long before the ball in play moves on to it, and longer if it isn't solid.
+// for this long before the ball in play moves on to it.
 const time_to_settle = 100ms
 
-// A ball that comes into sight needs up to this long to show where it came from.
+// A track is watched for this long if it isn't solid, or if the ball was out of sight before it.
 const time_to_confirm = 300ms
 
 // A rally ends if its ball has been lost for this long.
@@ -105,7 +105,8 @@ fn has_passed(deadline: Moment, now: Moment?) -> Bool { now is not some(time) or
 // Moves on to the track that the ball's own leads to, if there is one yet.
 fn Splitter.follow_to_next_track(edit self, ball: Ball, now: Moment?) -> Bool {
   for next in @successors(ball.track) {
-    wait = if next.is_solid() { time_to_settle } else { time_to_confirm }
+    is_close = next.first().time - ball.track.last().time <= time_to_settle
+    wait = if is_close and next.is_solid() { time_to_settle } else { time_to_confirm }
     if not has_passed(next.first().time + wait, now) { continue }
 
     if link.join(ball.track, next) is some(track) {

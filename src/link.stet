@@ -53,11 +53,8 @@ pub data Meeting { before: Track, after: Track, time: Moment, position: Point, i
 pub fn meet(before: Track, after: Track) -> Meeting? {
   claim if result is some(meeting) { is_confirmed(meeting) }
 
-  // A ball that was already flying alongside is another ball.
-  if before.last().time - after.first().time > max_overlap or not after.is_flying() { return none }
-
   // What one arc explains is never a touch.
-  if join(before, after) is not none { return none }
+  if not after.is_flying() or join(before, after) is not none { return none }
 
   // A stray that lies on either arc, just past the contact, would hide where they meet.
   if meet_exactly(before, after) is some(meeting) { return meeting }
@@ -79,13 +76,12 @@ pub spec fn is_confirmed(meeting: Meeting) -> Bool {
 fn meet_exactly(earlier: Track, later: Track) -> Meeting? {
   claim if result is some(meeting) { is_confirmed(meeting) }
 
+  // A ball that was already flying alongside is another ball.
+  if earlier.last().time - later.first().time > max_overlap { return none }
+
   (before, after) = try best_split(earlier, try part_after(later, earlier.last().time))
   if before.last().time >= after.first().time { return none }
   time = closest_approach(before.fit, after.fit, before.last().time, after.first().time - 1us)
-
-  // An arc is followed back into a gap only once a fair part of it has been seen.
-  seen_for = after.last().time - after.first().time
-  if seen_for < min((after.first().time - time) / 2, 200ms) { return none }
 
   // A stray that got through the gate can bend an arc that far, so a touch has to be plainer.
   (incoming, outgoing) = (before.fit.arc.velocity_at(time), after.fit.arc.velocity_at(time))
@@ -123,6 +119,9 @@ fn could_be_bounce(incoming: Point, outgoing: Point, deviation: F64) -> Bool {
 // Moves the boundary between two tracks to where their arcs fit best. Just after a touch the ball
 // is still close to its old arc, so the first few departures tend to be in the wrong track.
 fn best_split(before: Track, after: Track) -> (Track, Track)? {
+  // Across a gap an arc is so vague that it would take any observation that it was offered.
+  if after.first().time - before.last().time > max_overlap { return (before, after) }
+
   all = before.observations + after.observations
   noise = before.fit.noise
   var best = before.observations.size, best_cost = before.fit.cost() + after.fit.cost()

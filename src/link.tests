@@ -68,7 +68,7 @@ test "departures that the old arc took go to the new one" {
 test "a stray on the old arc, past the touch, doesn't hide it" {
   play = serve_and_pass()
   (before, after) = tracks_around(play, 0ms, 0)
-  time = after.observations[2].time
+  time = after.observations[each(2, 9)].time
   stray = Observation { id: 999, time, position: before.fit.arc.position_at(time) }
 
   meeting = meet(track_of(before.observations + [stray]), after)
@@ -82,4 +82,15 @@ test "an arc that passes a meter away is another ball" {
   })
 
   expect meet(before, track_of(beside)) is none and join(before, track_of(beside)) is none
+}
+
+test "a noisy observation stays on its own side of a gap" {
+  bounce = Hit { ..pass, velocity: point(10.0, 0.5, 7.0) }
+  play = Play(start, [jump_serve, Hit { ..bounce, until_height: floor_height }])
+  var seen = Camera { seed: each(0..10) }.film(play)
+  count = seen.count(it => it.time < play.contacts[0] - 40ms)
+  seen[count - 1].position.z += 0.07
+
+  meeting = meet(track_of(seen[..count]), track_of(seen[count + 30..count + 45]))
+  expect meeting?.before.observations == seen[..count] and meeting?.is_on_floor == true
 }
