@@ -1,0 +1,107 @@
+// Rallies in which the cameras lose the ball.
+
+import ./feed { Frame, frames_of, hide, split, touch_times }
+import ./gym {
+  Camera, Hit, Play, floor_height, high_ball, jump_serve, point, rally_of, side_out, toss,
+}
+
+fn filmed(play: Play, seed: Int = 0) -> List<Frame> { frames_of(Camera { seed }.film(play)) }
+
+test "a hidden contact is found, and marked as an estimate on both sides" {
+  real = rally_of(side_out)
+  hidden = each(0..5)
+  var frames = filmed(real, each(0..2))
+  hide(edit frames, real.contacts[hidden] - 100ms, real.contacts[hidden] + 100ms)
+  report = split(frames)
+
+  expect report.flights.map(it => it.end.is_estimate) == List.filled_by(5, i => i == hidden)
+  flight = report.flights[hidden]
+  expect (flight.end.time - real.contacts[hidden]).abs() <= 20ms
+  expect flight.point_at(flight.end.time - 50ms)?.is_estimate == true
+  if report.flights.get(hidden + 1) is some(next) {
+    expect next.launch_speed?.is_estimate == true
+    expect next.point_at(next.start.time + 50ms)?.is_estimate == true
+    expect (
+      next.arc.position_at(next.start.time) - flight.arc.position_at(flight.end.time)
+    ).length() < 0.05
+  } else {
+    expect report.floor_contacts.map(it => it.is_estimate) == [true]
+  }
+}
+
+test "a ball that flies out of the picture and back is one flight, drawn where it really was" {
+  real = rally_of(side_out)
+  var frames = filmed(real, each(0..3))
+  hide(edit frames, real.contacts[1] + 300ms, real.contacts[1] + 1100ms)
+  report = split(frames)
+
+  expect touch_times(report).size == 4 and report.flights[2].bridged.size == 1
+  apex = real.contacts[1] + 750ms
+  drawn = report.flights[2].point_at(apex) else panic("that's in the flight")
+  expect drawn.is_estimate and (drawn.position - real.position_at(apex)).length() < 0.1
+}
+
+test "a ball that's gone for too long is lost, and the rally goes on when it's back" {
+  real = rally_of(side_out[..2] + [Hit { ..high_ball, velocity: point(-2.0, 0.0, 14.0) }])
+  var frames = filmed(real)
+  hide(edit frames, real.contacts[1] + 400ms, real.contacts[1] + 2000ms)
+  report = split(frames)
+
+  expect report.flights.map(it => it.end.kind) == [:touch, :touch, :unseen, :floor]
+  expect report.rallies.size == 1
+}
+
+test "a spike and a block that are hidden together make no touch" {
+  spike = Hit { ..side_out[4], until_height: 2.8 }
+  rebound = Hit { velocity: point(7.0, 2.0, -1.0), until_height: floor_height }
+  real = rally_of(side_out[..4] + [spike, rebound])
+  var frames = filmed(real, each(0..3))
+  hide(edit frames, real.contacts[3], real.contacts[4])
+  report = split(frames)
+
+  expect report.flights.map(it => it.end.kind) == [:touch, :touch, :touch, :unseen, :floor]
+  expect report.rallies.map(it => it.touch_count) == [3]
+}
+
+test "a flight that's seen for only six frames is kept, and gets no speed" {
+  spike = Hit { ..side_out[4], until_height: 2.45 }
+  rebound = Hit { velocity: point(7.0, 2.0, 3.0), until_height: floor_height }
+  report = split(filmed(rally_of(side_out[..4] + [spike, rebound]), each(0..3)))
+
+  expect touch_times(report).size == 5
+  expect report.flights.map(it => it.launch_speed is none)
+    == [false, false, false, false, true, false]
+}
+
+test "a hidden spike's bounce ends the rally, and isn't a flight" {
+  real = rally_of(side_out)
+  var frames = filmed(real, each(0..3))
+  hide(edit frames, real.contacts[3], real.contacts[4])
+  report = split(frames)
+
+  expect report.flights.map(it => it.end.kind) == [:touch, :touch, :touch, :unseen]
+  expect report.floor_contacts.map(it => it.is_estimate) == [true]
+  expect (report.floor_contacts[0].position - real.position_at(real.contacts[4])).length() < 0.15
+}
+
+test "a ball that's never seen again has landed only if it was about to" {
+  (early, has_landed) = each((0ms, true), (100ms, true), (400ms, false))
+  real = rally_of([toss, jump_serve])
+  var frames = filmed(real)
+  hide(edit frames, real.contacts[1] - early, real.end())
+  report = split(frames)
+
+  expect report.rallies.map(it => it.ends_on_floor) == [has_landed]
+  for landing in report.floor_contacts {
+    expect landing.is_estimate == (early > 0ms)
+    expect (landing.position - real.position_at(real.contacts[1])).length() < 0.15
+  }
+}
+
+test "a rally ends when its ball stays lost" {
+  real = rally_of([toss, jump_serve])
+  frames = filmed(real).filter(it => it.time < real.contacts[1] - 300ms)
+  later = frames.map(frame => Frame { ..frame, time: frame.time + 10s })
+  expect split(frames + later).rallies.map(it => (it.flight_count, it.ends_on_floor))
+    == [(2, false), (2, false)]
+}
