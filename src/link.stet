@@ -2,7 +2,7 @@
 
 import ./arc { Fit }
 import ./court { Point, ball_radius }
-import ./track { Track, confirmations, departure, gate }
+import ./track { Track, confirmations, gate }
 
 // How much worse one arc may fit than two do. Two have six more free numbers, so chance alone
 // exceeds this about once in 25,000 times.
@@ -29,9 +29,10 @@ pub fn may_follow(before: Track, after: Track, max_gap: Duration) -> Bool {
 }
 
 // Returns the two tracks as one, if a single arc explains them both. It may leave out one stray.
+// That can have bent the first arc badly, so the first arc's own prediction is no guide.
 pub fn join(before: Track, after: Track) -> Track? {
   rest = try part_after(after, before.last().time)
-  if not rest.is_flying() or departure(before.fit, rest.last()) > 4.0 * gate { return none }
+  if not rest.is_flying() { return none }
 
   noise = before.fit.noise
   limit = before.fit.cost() + rest.fit.cost() + max_joining_cost
@@ -83,7 +84,7 @@ fn meet_exactly(earlier: Track, later: Track) -> Meeting? {
   if before.last().time >= after.first().time { return none }
   time = closest_approach(before.fit, after.fit, before.last().time, after.first().time - 1us)
 
-  // A stray that got through the gate can bend an arc that far, so a touch has to be plainer.
+  // A false touch can't be taken back, so the change has to be well beyond the gate.
   (incoming, outgoing) = (before.fit.arc.velocity_at(time), after.fit.arc.velocity_at(time))
   kick_variance = before.fit.velocity_variance(time) + after.fit.velocity_variance(time)
   if (outgoing - incoming).length() < max(min_kick, (2.0 * gate * kick_variance).sqrt()) {

@@ -72,7 +72,7 @@ pub fn Track.follow(edit self, edit frame: List<Observation>) {
 
 // Returns the squared distance from an arc to an observation that it wasn't fitted to, in standard
 // deviations.
-pub fn departure(fit: Fit, observation: Observation) -> F64 {
+fn departure(fit: Fit, observation: Observation) -> F64 {
   error = observation.position - fit.arc.position_at(observation.time)
   error.length_squared() / (fit.noise * fit.noise + fit.position_variance(observation.time))
 }

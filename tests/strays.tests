@@ -1,0 +1,173 @@
+// Rallies with positions that aren't the ball in play.
+
+import random
+import /src/court { Point }
+import /src/settings { Settings }
+import /volley { Splitter }
+import ./feed { frames_of, hide, split, touch_times }
+import ./gym { Camera, Hit, Play, at_ms, floor_height, jump_serve, point, rally_of, side_out, toss }
+
+type Centimeters = Int where -40 <= it <= 40
+
+data Stray {
+  frame: u8,
+  offset: [Centimeters; 3],
+  is_far: Bool,
+  // It's reported in place of the ball, and not beside it.
+  hides_ball: Bool,
+  // How many frames are missed just before it, and just after it.
+  missed: [Missed; 2],
+}
+
+type Missed = Int where 0 <= it <= 6
+
+test "one stray position never creates a touch" (stray: Stray, seed: u16) { try_stray(stray, seed) }
+
+test "nor does one that gets through the gate after a gap, and bends the arc" {
+  try_stray(
+    Stray { frame: 226, offset: [12, 19, 8], is_far: false, hides_ball: true, missed: [5, 0] },
+    25_000,
+  )
+}
+
+fn try_stray(stray: Stray, seed: Int) {
+  real = rally_of([toss, jump_serve])
+  var frames = frames_of(Camera { seed }.film(real)).filter(it => it.time <= at_ms(2300))
+  at = 7 + Int(stray.frame) % 122
+  for i in at - stray.missed[0]..=at + stray.missed[1] {
+    if i != at or stray.hides_ball { frames[i].positions.clear() }
+  }
+
+  clean = touch_times(split(frames))
+  offset = point(F64(stray.offset[0]), F64(stray.offset[1]), F64(stray.offset[2]))
+  frames[at].positions.push(
+    real.position_at(frames[at].time) + offset * if stray.is_far { 0.1 } else { 0.01 }
+  )
+
+  // The server's hit is the only real touch.
+  touches = touch_times(split(frames))
+  expect touches.size <= 1 and touches.all(time => (time - real.contacts[0]).abs() <= 50ms)
+  expect touches.size >= clean.size
+}
+
+test "a touch takes four departures" {
+  real = rally_of(side_out)
+  seen = Camera {}.film(real)
+
+  // For its first few milliseconds the ball is still on the old arc, so that's no departure.
+  count = seen.count(it => it.time <= real.contacts[1] + 5ms)
+  departures = each(0..=5)
+  expect touch_times(split(frames_of(seen[..count + departures]))).size
+    == if departures >= 4 { 2 } else { 1 }
+}
+
+test "a rally survives missed frames and strays in every frame" {
+  seed = each(0..4)
+  var rng = random.new(seed), frames = frames_of(Camera { seed }.film(rally_of(side_out)))
+  for edit frame in frames {
+    if rng.chance(0.15) { frame.positions.clear() }
+    for _ in 0..2 {
+      frame.positions.push(
+        point(20.0 * rng.float() - 10.0, 10.0 * rng.float() - 5.0, 5.0 * rng.float())
+      )
+    }
+  }
+
+  expect split(frames).rallies.map(it => (it.touch_count, it.ends_on_floor)) == [(4, true)]
+}
+
+type Spare = on_rack | carried | rolling | juggled | thrown_along | lying_on_court
+
+// Where a spare ball is, at a number of seconds into the rally.
+fn Spare.position(self, seconds: F64) -> Point {
+  lap = seconds.floor_mod(1.2)
+  hop = 1.0 + 4.905 * lap * (1.2 - lap)
+  match self {
+    :on_rack => point(0.5, -6.0, 1.0)
+    :carried => point(-6.0 + 1.5 * seconds, 5.5, 1.1)
+    :rolling => point(9.0 - 3.0 * seconds, 6.0, floor_height)
+    :juggled => point(3.0, -6.5, hop)
+    :thrown_along => point(-12.0 + 4.0 * seconds, 6.5, hop)
+    :lying_on_court => point(4.0, 1.0, floor_height)
+  }
+}
+
+test "a spare ball is never part of a rally, even while the ball in play is hidden" {
+  real = rally_of(side_out)
+  var frames = frames_of(Camera {}.film(real))
+  hide(edit frames, real.contacts[1] - 100ms, real.contacts[1] + 200ms)
+
+  // The second is long enough for the ball to be lost.
+  hide(edit frames, real.contacts[2] - 900ms, real.contacts[2] + each(-500ms, 600ms))
+  alone = split(frames)
+
+  spare = each(Spare.all)
+  var rng = random.new(1)
+  for edit frame in frames {
+    error = point(rng.normal(), rng.normal(), rng.normal()) * 0.02
+    frame.positions.insert(0, spare.position((frame.time - at_ms(0)).float_seconds()) + error)
+  }
+
+  together = split(frames)
+  expect together.rallies == alone.rallies and alone.rallies.size == 1
+  expect together.flights.map(it => it.arc) == alone.flights.map(it => it.arc)
+}
+
+test "a spare ball alone makes no rally, and is rejected as time goes by" {
+  spare = each(Spare.all)
+  var splitter = Splitter(Settings {}), rejected = 0
+  for i in 0..300 {
+    report = splitter.push(at_ms(0) + i * 16_667us, [spare.position(F64(i) / 60.0)])
+    expect report.flights.is_empty()
+    rejected += report.rejected.size
+  }
+
+  expect rejected >= 130
+}
+
+test "a ball that crosses the path of the one in play doesn't touch it" {
+  real = rally_of(side_out)
+  var frames = frames_of(Camera {}.film(real))
+  meeting = real.contacts[1] + 700ms
+  hide(edit frames, meeting - 100ms, meeting + 200ms)
+  for edit frame in frames {
+    seconds = (frame.time - meeting).float_seconds()
+    if seconds.abs() < 0.6 {
+      frame.positions.push(
+        real.position_at(meeting) + point(0.3, 5.0 * seconds, -4.905 * seconds * seconds)
+      )
+    }
+  }
+
+  expect split(frames).flights.map(it => it.end.kind) == [:touch, :touch, :touch, :touch, :floor]
+}
+
+test "a server who bounces the ball first starts no rally until the serve" {
+  var real = Play(point(-10.5, 0.0, 1.2), [])
+  for _ in 0..2 {
+    _ = real.fly(Hit { velocity: point(0.0, 0.0, -5.0), until_height: floor_height })
+    _ = real.fly(Hit { velocity: point(0.0, 0.0, 5.5), until_height: 1.5 })
+  }
+
+  for hit in [toss, jump_serve] { _ = real.fly(hit) }
+  real.bounce()
+  report = split(frames_of(Camera { seed: each(0..3) }.film(real)))
+  expect report.flights.map(it => (it.is_serve, it.end.kind)) == [(false, :touch), (true, :floor)]
+}
+
+test "a ball that's reported twice in each frame is still one ball" {
+  real = rally_of(side_out)
+  var frames = frames_of(Camera {}.film(real))
+  for edit frame in frames {
+    frame.positions.push(frame.positions[0] + point(0.01, 0.0, 0.0))
+  }
+
+  expect split(frames).rallies.map(it => (it.touch_count, it.ends_on_floor)) == [(4, true)]
+}
+
+test "a position that can't be a ball is rejected" {
+  var frames = frames_of(Camera {}.film(rally_of([toss, jump_serve])))
+  bad = each(F64.nan(), F64.infinity(), F64.max_value(), -1000.0)
+  for edit frame in frames { frame.positions.insert(0, point(0.0, 0.0, bad)) }
+  expect split(frames).rallies.map(it => (it.touch_count, it.ends_on_floor)) == [(1, true)]
+}
