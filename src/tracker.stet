@@ -53,7 +53,7 @@ pub fn Tracker.oldest(self) -> Moment? {
 // If a track that was just seen continues one that went out of sight, makes them one.
 fn Tracker.bridge_a_gap(edit self, now: Moment) {
   for later, after in @tracks {
-    if after.last().time != now { continue }
+    if after.last().time != now or not after.is_flying() { continue }
     for earlier, before in @tracks {
       if link.may_follow(before, after, @settings.max_gap)
           and link.join(before, after) is some(joined) {

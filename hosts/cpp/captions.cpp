@@ -1,0 +1,74 @@
+// A small caller. It reads frames from standard input, and prints what a broadcast would show.
+// Each line is a frame: a time in microseconds, and then x, y and z for each ball in it.
+#include <cstdio>
+#include <iostream>
+#include <sstream>
+
+#include "splitter.hpp"
+
+static double seconds(volley::Microseconds time) { return double(time) / 1e6; }
+
+static const char *mark(bool is_estimate) { return is_estimate ? " (estimate)" : ""; }
+
+// Prints the ball's heights along the way, with a ~ on those that are estimates.
+static void show_path(const volley::Flight &flight) {
+  std::printf("  heights");
+  for (int step = 0; step <= 8; step++) {
+    auto point = volley::point_at(flight, flight.start.time + (flight.end.time - flight.start.time) * step / 8);
+    std::printf(" %s%.1f", point->is_estimate ? "~" : "", point->position.z);
+  }
+  std::printf("\n");
+}
+
+static void show(const volley::Report &report) {
+  for (const auto &flight : report.flights()) {
+    std::printf("%s from %.2f s to %.2f s", flight.is_serve ? "Serve" : "Flight", seconds(flight.start.time),
+                seconds(flight.end.time));
+    if (flight.launch_speed.is_some) {
+      const auto &speed = flight.launch_speed.value;
+      std::printf(", %.0f km/h%s", speed.meters_per_second * 3.6, mark(speed.is_estimate));
+    }
+    if (flight.net_crossing.is_some) {
+      const auto &crossing = flight.net_crossing.value;
+      std::printf(", %.2f m over the net%s", crossing.clearance, mark(crossing.is_estimate));
+    }
+    std::printf("\n");
+    if (flight.is_serve) show_path(flight);
+  }
+  for (const auto &landing : report.floor_contacts()) {
+    std::printf("Landed at x = %.2f, y = %.2f%s\n", landing.position.x, landing.position.y, mark(landing.is_estimate));
+  }
+  for (const auto &rally : report.rallies()) {
+    std::printf("Rally %lld is over. Touches: %lld\n", (long long)rally.number, (long long)rally.touch_count);
+  }
+  std::fflush(stdout);
+}
+
+static volley::Report push_line(volley::Splitter &splitter, const std::string &line) {
+  std::istringstream fields(line);
+  volley::Microseconds time;
+  if (!(fields >> time)) throw std::invalid_argument("expected a time");
+
+  std::vector<volley::Point> positions;
+  while (!(fields >> std::ws).eof()) {
+    volley::Point point;
+    if (!(fields >> point.x >> point.y >> point.z)) throw std::invalid_argument("expected x, y and z");
+    positions.push_back(point);
+  }
+  return splitter.push(time, positions);
+}
+
+int main() {
+  volley::Splitter splitter;
+  std::string line;
+  for (long number = 1; std::getline(std::cin, line); number++) {
+    if (line.empty() || line[0] == '#') continue;
+    try {
+      show(push_line(splitter, line));
+    } catch (const std::exception &error) {
+      std::fprintf(stderr, "line %ld: %s\n", number, error.what());
+      return 1;
+    }
+  }
+  show(splitter.finish());
+}
