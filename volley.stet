@@ -53,7 +53,11 @@ export fn Splitter.push(edit self, time: Moment, positions: [Point]) -> Report f
   if @ledger.now is some(latest) and time <= latest { fail OutOfOrder { latest } }
 
   var frame = @ledger.receive(time, positions).filter(it => is_in_hall(it.position))
-  if edit @ball is some(ball) { ball.track.follow(edit frame) }
+  if edit @ball is some(ball) {
+    @tracker.follow(edit frame, since: ball.track.last().time)
+    ball.track.follow(edit frame)
+  }
+
   @tracker.add(time, frame)
 
   while @decide(time) {}

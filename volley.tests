@@ -1,5 +1,8 @@
 import ./tests/feed { Frame, frames_of, split, touch_times }
-import ./tests/gym { Camera, Play, at_ms, float_serve, jump_serve, point, rally_of, side_out, toss }
+import ./tests/gym {
+  Camera, Hit, Play, at_ms, float_serve, floor_height, jump_serve, point, rally_of, side_out, toss,
+  toss_start,
+}
 
 test "a rally is split at its touches, and ends on the floor" {
   real = rally_of(side_out)
@@ -57,4 +60,34 @@ test "a frame that's out of order is refused, and changes nothing" {
 
 test "a splitter that saw nothing reports nothing" {
   expect Splitter(Settings {}).finish() == Report {}
+}
+
+test "a serve into the net is touched there, and has no height over it" {
+  serve = Hit { ..jump_serve, velocity: point(29.0, 0.0, -1.0), until_height: 1.91 }
+  drop = Hit { velocity: point(-0.8, 0.0, -0.5), until_height: floor_height }
+  real = rally_of([toss, serve, drop])
+  report = split(frames_of(Camera { seed: each(0..5) }.film(real)))
+
+  expect report.flights.map(it => it.end.kind) == [:touch, :touch, :floor]
+  expect -0.6 < report.flights[1].end.position.x < 0.0
+  expect report.flights.all(it => it.net_crossing is none)
+}
+
+test "a graze that changes the ball's velocity by 5 m/s is a touch" {
+  var real = Play(toss_start, [toss])
+  velocity = real.fly(Hit { ..jump_serve, until_height: 2.6 })
+  _ = real.fly(Hit { ..jump_serve, velocity: velocity + point(-3.0, 0.0, 4.0) })
+  real.bounce()
+  report = split(frames_of(Camera { seed: each(0..10) }.film(real)))
+
+  expect report.flights.map(it => it.end.kind) == [:touch, :touch, :floor]
+  expect (report.flights[1].end.time - real.contacts[1]).abs() <= 25ms
+}
+
+test "the arc before a lighter graze doesn't take the ball back, and lose its landing" {
+  var real = Play(toss_start, [toss])
+  velocity = real.fly(Hit { ..jump_serve, until_height: 2.6 })
+  _ = real.fly(Hit { ..jump_serve, velocity: velocity + point(-2.4, 0.0, 3.2) })
+  real.bounce()
+  expect split(frames_of(Camera { seed: each(0..60) }.film(real))).floor_contacts.size == 1
 }

@@ -18,13 +18,19 @@ pub type Tracker {
 
 pub fn Tracker.new(settings: Settings) -> Tracker { Tracker { settings } }
 
+// Lets each track that was seen after `since` take its observation out of a frame. Those that were
+// seen last choose first, so an arc that has ended can't rob its successor.
+pub fn Tracker.follow(edit self, edit frame: List<Observation>, since: Moment?) {
+  @tracks.sort_with((a, b) => a.last().time > b.last().time)
+  for edit track in @tracks {
+    if since is not some(time) or track.last().time > time { track.follow(edit frame) }
+  }
+}
+
 // Adds the observations from the frame at `now`.
 pub fn Tracker.add(edit self, now: Moment, take frame: List<Observation>) {
   @loose.retain(it => now - it.time < @settings.frame_interval * start_frames)
-
-  // The tracks that were seen last choose first, so an arc that has ended can't rob its successor.
-  @tracks.sort_by(track => now - track.last().time)
-  for edit track in @tracks { track.follow(edit frame) }
+  @follow(edit frame, since: none)
 
   for observation in frame {
     if @track_ending_at(observation) is some(track) {
