@@ -4,7 +4,7 @@
 The brief leaves these open. Each has the answer that the library goes by today.
 
 - **What do the cameras send?** Frames in time order, each with any number of 3D positions in meters. They don't say which ball is which.
-- **How many departures are "several"?** Four, in four different frames.
+- **How many departures are "several"?** Six, in six different frames, and all on one new arc.
 - **How few observations are "too few" for a speed?** Fewer than eight, unless the caller sets another number.
 - **What if two touches are hidden together,** as in a spike that's blocked at once? The arcs on either side don't meet, so no touch is made up. One flight ends unseen, and the next starts unseen, in the same rally.
 - **Is a ball that hits the net touched?** Yes. Positions alone can't tell the net from a block.

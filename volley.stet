@@ -16,7 +16,7 @@ import ./src/tracker { Tracker }
 // for this long before the ball in play moves on to it.
 const time_to_settle = 100ms
 
-// A track is watched for this long if it isn't solid, or if the ball was out of sight before it.
+// A track is watched for this long if the ball was out of sight before it.
 const time_to_confirm = 300ms
 
 // A rally ends if its ball has been lost for this long.
@@ -110,7 +110,7 @@ fn has_passed(deadline: Moment, now: Moment?) -> Bool { now is not some(time) or
 fn Splitter.follow_to_next_track(edit self, ball: Ball, now: Moment?) -> Bool {
   for next in @successors(ball.track) {
     is_close = next.first().time - ball.track.last().time <= time_to_settle
-    wait = if is_close and next.is_solid() { time_to_settle } else { time_to_confirm }
+    wait = if is_close { time_to_settle } else { time_to_confirm }
     if not has_passed(next.first().time + wait, now) { continue }
 
     if link.join(ball.track, next) is some(track) {
@@ -129,14 +129,14 @@ fn Splitter.follow_to_next_track(edit self, ball: Ball, now: Moment?) -> Bool {
   false
 }
 
-// Returns the tracks that may come next, the solid and early ones first. If a whole flight over the
+// Returns the tracks that may come next, earliest first. If a whole flight over the
 // court lies between two tracks, one doesn't lead to the other, even if their arcs happen to cross.
 fn Splitter.successors(self, track: Track) -> List<Track> {
   later = @tracker.tracks.filter(it => link.may_follow(track, it, @settings.max_gap))
   between = later.filter(it => it.first().time > track.last().time and play.is_over_court(it))
   later
     .filter(next => between.all(it => it.last().time >= next.first().time))
-    .sorted_by(it => (not it.is_solid(), it.first().time))
+    .sorted_by(it => it.first().time)
 }
 
 // Ends a flight at a contact. The ball goes on, unless that was with the floor.

@@ -110,6 +110,13 @@ pub fn Fit.new(observations: [Observation], noise: F64) -> Fit {
 // Lower is likelier. Fits of the same observations can be compared by it.
 pub fn Fit.cost(self) -> F64 { @misfit + @strain }
 
+// How much the cost would fall if one of the arc's own observations were left out. One that stands
+// alone at an end pulls the arc toward itself, so its distance would understate that.
+pub fn Fit.strangeness(self, observation: Observation) -> F64 {
+  error = observation.position - @arc.position_at(observation.time)
+  error.length_squared() / (@noise * @noise - @position_variance(observation.time))
+}
+
 // The variance of the arc's position along each axis. It grows quickly beyond the observations.
 pub fn Fit.position_variance(self, time: Moment) -> F64 { @variance(0, time) }
 

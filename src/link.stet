@@ -39,7 +39,7 @@ pub fn join(before: Track, after: Track) -> Track? {
   var all = before.observations + rest.observations
   fit = Fit(all, noise)
   if fit.cost() > limit {
-    worst = try all.find_max_by(it => (it.position - fit.arc.position_at(it.time)).length())
+    worst = try all.find_max_by(it => fit.strangeness(it))
     _ = all.remove(worst)
   }
 
@@ -54,8 +54,10 @@ pub data Meeting { before: Track, after: Track, time: Moment, position: Point, i
 pub fn meet(before: Track, after: Track) -> Meeting? {
   claim if result is some(meeting) { is_confirmed(meeting) }
 
+  if not (after.is_solid() and after.is_flying()) { return none }
+
   // What one arc explains is never a touch.
-  if not after.is_flying() or join(before, after) is not none { return none }
+  if join(before, after) is not none { return none }
 
   // A stray that lies on either arc, just past the contact, would hide where they meet.
   if meet_exactly(before, after) is some(meeting) { return meeting }

@@ -3,7 +3,7 @@
 import ./arc { Fit }
 import ./court { Observation, ball_radius }
 
-// It takes this many observations to show an arc, and so to declare a touch.
+// It takes this many observations to start a track, and no flight has fewer.
 pub const confirmations = 4
 
 // The squared distance, in standard deviations, beyond which a position departs from an arc. About

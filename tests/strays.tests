@@ -5,7 +5,9 @@ import /src/court { Point }
 import /src/settings { Settings }
 import /volley { Splitter }
 import ./feed { frames_of, hide, split, touch_times }
-import ./gym { Camera, Hit, Play, at_ms, floor_height, jump_serve, point, rally_of, side_out, toss }
+import ./gym {
+  Camera, Hit, Play, at_ms, float_serve, floor_height, jump_serve, point, rally_of, side_out, toss,
+}
 
 type Centimeters = Int where -40 <= it <= 40
 
@@ -30,6 +32,15 @@ test "nor does one that gets through the gate after a gap, and bends the arc" {
   )
 }
 
+test "nor does one that starts a short track, with three true positions after a hidden touch" {
+  real = rally_of(side_out[..1] + [Hit { ..float_serve, until_height: 0.8 }] + side_out[2..])
+  var frames = frames_of(Camera { interval: 40ms, seed: 272_583 }.film(real))
+  hide(edit frames, at_ms(2170), at_ms(2500))
+  edit frame = frames.first_where(it => it.time > at_ms(2400)) else panic("it's in the rally")
+  frame.positions.push(real.position_at(frame.time) + point(-0.199, -0.208, 0.122))
+  expect touch_times(split(frames, Settings { frame_interval: 40ms })).size == 4
+}
+
 fn try_stray(stray: Stray, seed: Int) {
   real = rally_of([toss, jump_serve])
   var frames = frames_of(Camera { seed }.film(real)).filter(it => it.time <= at_ms(2300))
@@ -50,15 +61,15 @@ fn try_stray(stray: Stray, seed: Int) {
   expect touches.size >= clean.size
 }
 
-test "a touch takes four departures" {
+test "a touch takes six departures" {
   real = rally_of(side_out)
   seen = Camera {}.film(real)
 
   // For its first few milliseconds the ball is still on the old arc, so that's no departure.
   count = seen.count(it => it.time <= real.contacts[1] + 5ms)
-  departures = each(0..=5)
+  departures = each(0..=7)
   expect touch_times(split(frames_of(seen[..count + departures]))).size
-    == if departures >= 4 { 2 } else { 1 }
+    == if departures >= 6 { 2 } else { 1 }
 }
 
 test "a rally survives missed frames and strays in every frame" {
