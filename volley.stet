@@ -5,7 +5,7 @@
 
 import ./src/court { Point }
 import ./src/flight { Contact }
-import ./src/ledger { Ledger, Report }
+import ./src/ledger { Ledger, Report, accounts_for, is_chain, is_sound }
 import ./src/link { Meeting }
 import ./src/play
 import ./src/settings { BadSetting, Settings }
@@ -37,12 +37,21 @@ pub type Splitter {
   ball: Ball? = none,
   last_landing: Moment? = none,
 }
+  // A touch is always followed by a flight.
+  claim if @ledger.last_end is some(end) and end.kind == :touch { @ball is not none }
 
 type Ball { track: Track, is_serve: Bool = false }
 
 export fn default_settings() -> Settings { Settings {} }
 
 export fn Splitter.new(settings: Settings) -> Splitter fails BadSetting {
+  claim if succeeds {
+    identical(result.ledger.settings, settings)
+      and result.ledger.received == 0
+      and result.ledger.reported == 0
+      and result.ledger.reported_end is none
+  }
+
   settings.check()
   Splitter { settings, ledger: Ledger(settings), tracker: Tracker(settings) }
 }
@@ -50,6 +59,21 @@ export fn Splitter.new(settings: Settings) -> Splitter fails BadSetting {
 // Takes the positions of all the balls in one frame, in any order, and returns what that decides.
 // Push a frame even if it has none, so that the splitter knows that time has passed.
 export fn Splitter.push(edit self, time: Moment, positions: [Point]) -> Report fails OutOfOrder {
+  claim fails == (old @ledger.now is some(latest) and time <= latest)
+  claim if fails { identical(self, old self) }
+  claim identical(@ledger.settings, old @ledger.settings)
+
+  // Each report takes up where the last one left off.
+  claim if succeeds { @ledger.received == old @ledger.received + positions.size }
+  claim if succeeds { accounts_for(result, old @ledger.reported, @ledger.reported) }
+  claim if succeeds {
+    is_chain(old @ledger.reported_end, result.flights, @ledger.reported_end)
+  }
+
+  claim if succeeds {
+    every flight in result.flights { is_sound(flight, @ledger.settings) }
+  }
+
   if @ledger.now is some(latest) and time <= latest { fail OutOfOrder { latest } }
 
   var frame = @ledger.receive(time, positions).filter(it => is_in_hall(it.position))
@@ -72,6 +96,15 @@ export fn Splitter.push(edit self, time: Moment, positions: [Point]) -> Report f
 
 // Reports all that's still undecided, as if the ball was never seen again.
 export fn Splitter.finish(take self) -> Report {
+  spec books = old @ledger
+  spec last_end = result.flights.last()?.end else books.reported_end
+
+  // No observation is left over, and no touch is left without its next flight.
+  claim accounts_for(result, books.reported, books.received)
+  claim is_chain(books.reported_end, result.flights, last_end)
+  claim last_end is not some(end) or end.kind != :touch
+  claim every flight in result.flights { is_sound(flight, books.settings) }
+
   while @decide(none) {}
 
   if @ledger.now is some(now) { @ledger.reject_until(now) }

@@ -69,6 +69,52 @@ pub spec fn is_within(time: Moment, stretches: [Stretch]) -> Bool {
   any stretch in stretches { stretch.from <= time <= stretch.to }
 }
 
+pub spec fn has_speed_if_seen_enough(flight: Flight, settings: Settings) -> Bool {
+  (flight.launch_speed is not none) == (flight.observations.size >= settings.min_speed_observations)
+}
+
+// Each gap in the observations is bridged, and no moment is passed off as seen unless the ball was
+// seen just then.
+pub spec fn marks_its_estimates(flight: Flight, settings: Settings) -> Bool {
+  bridges_each_gap(flight.observations, flight.bridged, settings.frame_interval)
+    and is_seen_or_bridged(
+      flight.start.time, flight.end.time, flight.observations, flight.bridged,
+      settings.frame_interval,
+    )
+    and (flight.launch_speed is not some(speed) or speed.is_estimate == flight.start.is_estimate)
+    and (flight.net_crossing is not some(net)
+      or net.is_estimate == is_within(net.time, flight.bridged))
+}
+
+spec fn bridges_each_gap(seen: [Observation], bridged: [Stretch], interval: Duration) -> Bool {
+  every i in 1..seen.size {
+    if misses_a_frame(seen[i - 1].time, seen[i].time, interval) {
+      bridged.has(Stretch { from: seen[i - 1].time, to: seen[i].time })
+    }
+  }
+}
+
+spec fn is_seen_or_bridged(
+  from: Moment,
+  to: Moment,
+  seen: [Observation],
+  bridged: [Stretch],
+  interval: Duration,
+) -> Bool {
+  every time: Moment {
+    if from <= time <= to and not is_within(time, bridged) {
+      any it in seen {
+        not misses_a_frame(min(time, it.time), max(time, it.time), interval)
+      }
+    }
+  }
+}
+
+// The two times are more than a frame and a half apart.
+spec fn misses_a_frame(from: Moment, to: Moment, interval: Duration) -> Bool {
+  2 * (to.micros() - from.micros()) > 3 * interval.micros()
+}
+
 fn covers(stretches: [Stretch], time: Moment) -> Bool {
   stretches.any(stretch => stretch.from <= time <= stretch.to)
 }
@@ -81,8 +127,14 @@ pub fn Flight.new(
   end: Contact,
   settings: Settings,
 ) -> Flight {
+  proved require not observations.is_empty() and settings.frame_interval > 0s
+  claim identical(result.start, start) and identical(result.end, end)
+  claim identical(result.observations, observations)
+  claim has_speed_if_seen_enough(result, settings)
+  claim marks_its_estimates(result, settings)
+
   arc = arc_through(start, observations, end, settings.arc_noise())
-  bridged = bridged_stretches(start, observations, end, settings.longest_step())
+  bridged = bridged_stretches(start, observations, end, settings)
   launch_speed: Speed? = if observations.size >= settings.min_speed_observations {
     Speed {
       meters_per_second: arc.velocity_at(start.time).length(),
@@ -113,10 +165,20 @@ fn bridged_stretches(
   start: Contact,
   observations: [Observation],
   end: Contact,
-  longest_step: Duration,
+  settings: Settings,
 ) -> List<Stretch> {
+  proved require not observations.is_empty() and settings.frame_interval > 0s
+  claim bridges_each_gap(observations, result, settings.frame_interval)
+  claim is_seen_or_bridged(start.time, end.time, observations, result, settings.frame_interval)
+
+  longest_step = settings.longest_step()
   var bridged = List<Stretch>(), from = start.time
   for i, observation in observations {
+    invariant from == if i == 0 { start.time } else { observations[i - 1].time }
+    invariant bridges_each_gap(observations[..i], bridged, settings.frame_interval)
+    invariant i == 0
+      or is_seen_or_bridged(start.time, from, observations, bridged, settings.frame_interval)
+
     step = observation.time - from
     if step > longest_step or (i == 0 and start.is_estimate and step > 0s) {
       bridged.push(Stretch { from, to: observation.time })

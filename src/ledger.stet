@@ -2,7 +2,7 @@
 // of each observation, and where each flight starts.
 
 import ./court { Observation, Point }
-import ./flight { Contact, Flight }
+import ./flight { Contact, Flight, has_speed_if_seen_enough, marks_its_estimates }
 import ./settings { Settings }
 import ./track { Track }
 
@@ -30,10 +30,12 @@ pub data Report {
 }
 
 pub type Ledger {
-  settings: Settings,
+  pub readonly settings: Settings,
   // The time of the latest frame, unless a flight was followed beyond that to the floor.
   pub readonly now: Moment? = none,
-  // Observations are settled in the order that they came. This many have been.
+  // How many observations have come.
+  pub readonly received: Size = 0,
+  // They're settled in the order that they came. This many have been.
   pub readonly settled: Size = 0,
   // The rest of them.
   pub readonly pending: List<Observation> = [],
@@ -43,20 +45,86 @@ pub type Ledger {
   pub readonly rally: Rally? = none,
   rally_count: Size = 0,
   report: Report = Report {},
+  // What `settled` and `last_end` were when the last report was taken.
+  pub readonly reported: Size = 0,
+  pub readonly reported_end: Contact? = none,
+}
+  claim @settings.frame_interval > 0s
+  claim @reported <= @settled and @settled + @pending.size == @received
+  claim every i, it in @pending { it.id == @settled + i }
+  claim is_oldest_first(@pending)
+  claim every it in @pending { @now is some(now) and it.time <= now }
+  claim if @last_end is some(end) { @now is some(now) and end.time <= now }
+  claim if @last_end is some(end) {
+    every it in @pending { end.time < it.time }
+  }
+  claim accounts_for(@report, @reported, @settled)
+  claim is_chain(@reported_end, @report.flights, @last_end)
+  claim every flight in @report.flights { is_sound(flight, @settings) }
+
+spec fn is_oldest_first(seen: [Observation]) -> Bool {
+  every i in 0..seen.size, j in i..seen.size { seen[i].time <= seen[j].time }
 }
 
-pub fn Ledger.new(settings: Settings) -> Ledger { Ledger { settings } }
+// The report has each observation with an id in from..to exactly once, and no others.
+pub spec fn accounts_for(report: Report, from: Int, to: Int) -> Bool {
+  every id: Int {
+    mentions(report, id) == if from <= id < to { 1 } else { 0 }
+  }
+}
+
+spec fn mentions(report: Report, id: Int) -> Int {
+  report.flights.sum(flight => times_in(flight.observations, id)) + times_in(report.rejected, id)
+}
+
+spec fn times_in(observations: [Observation], id: Int) -> Int {
+  observations.count(it => it.id == id)
+}
+
+// The flights lead, one after another, from the end of an earlier flight to `last_end`.
+pub spec fn is_chain(earlier_end: Contact?, flights: [Flight], last_end: Contact?) -> Bool {
+  if flights.is_empty() { return identical(last_end, earlier_end) }
+  may_start(flights[0].start, earlier_end)
+    and (every i in 1..flights.size { may_start(flights[i].start, flights[i - 1].end) })
+    and last_end is some(end)
+    and identical(end, flights[flights.size - 1].end)
+}
+
+// A touch is shared by the flights on both sides of it. Other flights are apart in time.
+spec fn may_start(start: Contact, previous_end: Contact?) -> Bool {
+  end = previous_end else return start.kind == :unseen
+  if end.kind == :touch {
+    identical(start, end)
+  } else {
+    start.kind == :unseen and end.time < start.time
+  }
+}
+
+pub spec fn is_sound(flight: Flight, settings: Settings) -> Bool {
+  flight.observations.size >= 4
+    and (every it in flight.observations { flight.start.time <= it.time <= flight.end.time })
+    and has_speed_if_seen_enough(flight, settings)
+    and marks_its_estimates(flight, settings)
+}
+
+pub fn Ledger.new(settings: Settings) -> Ledger {
+  proved require settings.frame_interval > 0s
+
+  Ledger { settings }
+}
 
 // Numbers the positions in a frame.
 pub fn Ledger.receive(edit self, time: Moment, positions: [Point]) -> List<Observation> {
-  require @now is not some(latest) or latest < time
+  proved require @now is not some(latest) or latest < time
+  claim @received == old @received + positions.size
 
-  first_id = @settled + @pending.size
+  first_id = @received
   frame = List.filled_by(positions.size, i => {
     Observation { id: first_id + i, time, position: positions[i] }
   })
 
   @now = time
+  @received += frame.size
   @pending.extend(frame)
   frame
 }
@@ -67,9 +135,10 @@ pub fn Ledger.is_free(self, track: Track) -> Bool { track.first().id >= @settled
 // Makes a flight of a track, and rejects every other observation up to its end. If the last flight
 // ended with a touch, this one starts there.
 pub fn Ledger.add_flight(edit self, track: Track, end: Contact, is_serve: Bool) {
-  ids = Set.of(track.observations.map(it => it.id))
-  due = @pending.first_items(count_until(@pending, end.time))
-  accepted = due.filter(it => ids.has(it.id))
+  claim @last_end is some(last) and identical(last, end)
+
+  count = count_until(@pending, end.time)
+  (accepted, rejected) = sort_out(@pending[..count], track, @settled)
   if accepted.size != track.observations.size { panic("a flight's observations were pending") }
 
   start = if @last_end is some(contact) and contact.kind == :touch {
@@ -84,9 +153,7 @@ pub fn Ledger.add_flight(edit self, track: Track, end: Contact, is_serve: Bool) 
   rally.flight_count += 1
   if end.kind == :touch { rally.touch_count += 1 }
 
-  @report.flights.push(Flight(rally.number, is_serve, start, accepted, end, @settings))
-  @report.rejected.extend(due.filter(it => not ids.has(it.id)))
-  count = due.size
+  @report.add(Flight(rally.number, is_serve, start, accepted, end, @settings), rejected)
   @pending.remove_range(0, count)
   @settled += count
   @last_end = end
@@ -94,8 +161,58 @@ pub fn Ledger.add_flight(edit self, track: Track, end: Contact, is_serve: Bool) 
   @rally = rally
 }
 
+// Divides consecutive observations into those that are in a track, and the rest.
+fn sort_out(
+  due: [Observation],
+  track: Track,
+  first_id: Size,
+) -> (List<Observation>, List<Observation>) {
+  proved require every i, it in due { it.id == first_id + i }
+  proved require is_oldest_first(due)
+  claim is_oldest_first(result.0)
+  claim every it in result.0 {
+    any other in due { other.time == it.time }
+  }
+
+  claim every id: Int {
+    times_in(result.0, id) + times_in(result.1, id)
+      == if first_id <= id < first_id + due.size { 1 } else { 0 }
+  }
+
+  ids = Set.of(track.observations.map(it => it.id))
+  var accepted = List<Observation>(), rejected = List<Observation>()
+  for i, observation in due {
+    invariant is_oldest_first(accepted)
+    invariant every it in accepted {
+      any other in due[..i] { other.time == it.time }
+    }
+
+    invariant every id: Int {
+      times_in(accepted, id) + times_in(rejected, id)
+        == if first_id <= id < first_id + i { 1 } else { 0 }
+    }
+
+    if ids.has(observation.id) { accepted.push(observation) } else { rejected.push(observation) }
+  }
+
+  (accepted, rejected)
+}
+
+fn Report.add(edit self, take flight: Flight, rejected: [Observation]) {
+  claim identical(@flights, old @flights + [old flight])
+  claim every id: Int {
+    mentions(self, id)
+      == mentions(old self, id) + times_in((old flight).observations, id) + times_in(rejected, id)
+  }
+
+  @flights.push(flight)
+  @rejected.extend(rejected)
+}
+
 // Rejects the pending observations up to and including a time.
 pub fn Ledger.reject_until(edit self, time: Moment) {
+  claim every it in @pending { it.time > time }
+
   count = count_until(@pending, time)
   @report.rejected.extend(@pending[..count])
   @pending.remove_range(0, count)
@@ -120,4 +237,13 @@ pub fn Ledger.end_rally(edit self, landing: Contact?) {
   @rally = none
 }
 
-pub fn Ledger.take_report(edit self) -> Report { replace(edit @report, Report {}) }
+pub fn Ledger.take_report(edit self) -> Report {
+  claim @reported == @settled and identical(@reported_end, @last_end)
+  claim accounts_for(result, old @reported, @reported)
+  claim is_chain(old @reported_end, result.flights, @reported_end)
+  claim every flight in result.flights { is_sound(flight, @settings) }
+
+  @reported = @settled
+  @reported_end = @last_end
+  replace(edit @report, Report {})
+}

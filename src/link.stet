@@ -52,7 +52,7 @@ pub data Meeting { before: Track, after: Track, time: Moment, position: Point, i
 
 // Returns the contact that turned the ball from one track onto the other, if there was one.
 pub fn meet(before: Track, after: Track) -> Meeting? {
-  claim if result is some(meeting) { is_confirmed(meeting) }
+  claim if result is some(meeting) { is_confirmed(meeting) and after.observations.size >= 6 }
 
   if not (after.is_solid() and after.is_flying()) { return none }
 
