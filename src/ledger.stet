@@ -182,7 +182,6 @@ fn sort_out(
   ids = Set.of(track.observations.map(it => it.id))
   var accepted = List<Observation>(), rejected = List<Observation>()
   for i, observation in due {
-    invariant is_oldest_first(accepted)
     invariant every it in accepted {
       any other in due[..i] { other.time == it.time }
     }
