@@ -42,9 +42,18 @@ pub type Splitter {
 
 type Ball { track: Track, is_serve: Bool = false }
 
+// Suits men's play, filmed at 60 frames a second with 2 cm of noise.
 export fn default_settings() -> Settings { Settings {} }
 
+// Fails if a setting is outside the range that its comment gives.
 export fn Splitter.new(settings: Settings) -> Splitter fails BadSetting {
+  claim succeeds
+    == (1ms <= settings.frame_interval <= 50ms
+      and 0.0 <= settings.noise <= 0.1
+      and 0.0 < settings.net_height < F64.infinity()
+      and 200ms <= settings.max_gap <= 2s
+      and settings.min_speed_observations >= 4)
+
   claim if succeeds {
     identical(result.ledger.settings, settings)
       and result.ledger.received == 0
@@ -162,8 +171,8 @@ fn Splitter.follow_to_next_track(edit self, ball: Ball, now: Moment?) -> Bool {
   false
 }
 
-// Returns the tracks that may come next, earliest first. If a whole flight over the
-// court lies between two tracks, one doesn't lead to the other, even if their arcs happen to cross.
+// Returns the tracks that may come next, earliest first. If a whole flight over the court lies
+// between two tracks, one doesn't lead to the other, even if their arcs happen to cross.
 fn Splitter.successors(self, track: Track) -> List<Track> {
   later = @tracker.tracks.filter(it => link.may_follow(track, it, @settings.max_gap))
   between = later.filter(it => it.first().time > track.last().time and play.is_over_court(it))

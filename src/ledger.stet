@@ -16,7 +16,7 @@ pub data Rally {
   end: Moment,
   flight_count: Int = 0,
   touch_count: Int = 0,
-  // It's false if the ball went out of sight for good, or the caller ended the rally.
+  // It's false if the ball went out of sight for good, or the frames stopped first.
   ends_on_floor: Bool = false,
 }
 
