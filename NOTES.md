@@ -6,7 +6,8 @@ The brief leaves these open. Each has the answer that the library goes by today.
 - **What do the cameras send?** Frames in time order, each with any number of 3D positions in meters. They don't say which ball is which.
 - **How many departures are "several"?** Six, in six different frames, and all on one new arc.
 - **How few observations are "too few" for a speed?** Fewer than eight, unless the caller sets another number.
-- **What if two touches are hidden together,** as in a spike that's blocked at once? The arcs on either side don't meet, so no touch is made up. One flight ends unseen, and the next starts unseen, in the same rally.
+- **What if two touches are hidden together,** as in a spike that's blocked at once? The arcs on either side don't meet, so no touch is made up. The same goes for a flight between them that's seen fewer than six times. One flight ends unseen, and the next starts unseen, in the same rally.
+- **What about a ball that's thrown across the court between rallies?** If it flies high enough it looks like play, so it becomes a rally with no serve. A caller that only wants real points can look for `is_serve`.
 - **Is a ball that hits the net touched?** Yes. Positions alone can't tell the net from a block.
 
 ## Rules that must always hold
@@ -17,3 +18,15 @@ The brief leaves these open. Each has the answer that the library goes by today.
 5. A flight with too few observations gets no speed.
 6. A spare ball beside the court never becomes part of a rally.
 7. A flight is reported moments after it ends, and is never taken back.
+
+## Other rules
+- A rally starts with a ball that flies over the court, at least 2 m up and within 7 m of the net. The flight that led to it, such as the toss, is its first flight if that was seen.
+- That ball is a serve if it was launched 7 m or more from the net, and heads toward it at 6 m/s or more.
+- A rally's touches include the server's hit, if the toss was seen.
+- A rally ends at its first floor contact. The bounces aren't flights, and for 5 s only a serve starts another rally.
+- A ball that's lost is picked up again when one flies over the court. After 3 s without that, the rally ends with no floor contact.
+- A ball that's never seen again has landed if its arc reaches the floor within 150 ms. If a lost ball is next seen leaving the floor, it landed there. Both are estimates, unless the ball was seen to the last frame.
+- A touch within 3 cm of the floor is a floor contact, so a pancake dig ends the rally. A little higher, it's the floor only if the ball leaves as a bounce would.
+- A flight whose start wasn't seen gives its speed at its first sighting, as an estimate.
+- A net crossing is reported wherever the ball passes the plane of the net, even under it or outside the antennas.
+- A position that isn't a number, is over 100 m away along any axis, or is over 1 m below the floor is rejected like any other stray.

@@ -1,2 +1,94 @@
 # Volleyball flight splitter
-A library for C++ that divides noisy ball positions into flights and touches. SPEC.md has the brief, and NOTES.md the rules.
+A library for a C++ graphics system. You push noisy ball positions, a frame at a time, and it gives back flights, floor contacts and rallies. Each flight has an arc to draw, a launch speed and a height over the net. It bridges moments when the ball is hidden, and leaves out strays and spare balls.
+
+## Try it
+    stet release volley.stet --lib c -o dist/c
+    cc -O2 -c dist/c/volley_rt.c -o dist/volley_rt.o
+    cc -O2 -c dist/c/volley_try.c -o dist/volley_try.o
+    c++ -std=c++17 -O2 -isystem dist/c hosts/cpp/captions.cpp dist/volley_rt.o dist/volley_try.o dist/c/libvolley.a -pthread -o dist/captions
+    dist/captions < hosts/cpp/ace.txt
+
+That replays a toss and an ace, which is hidden as it crosses the net:
+
+    Flight from 0.00 s to 1.26 s, 29 km/h (estimate)
+    Serve from 1.26 s to 2.06 s, 100 km/h, 0.11 m over the net (estimate)
+      heights 3.2 3.3 3.2 3.0 ~2.6 2.1 1.5 0.9 0.1
+    Landed at x = 7.01, y = 1.37
+    Rally 1 is over. Touches: 1
+
+test/hosts.sh builds the same caller, and runs the C++ tests.
+
+## Use it
+Include hosts/cpp/splitter.hpp. The generated dist/c/volley.h describes every field.
+
+```cpp
+#include "splitter.hpp"
+
+void draw_dot(volley::Point position, bool is_estimate);
+void show_speed(double km_per_hour, bool is_estimate);
+
+// Call this for every frame, even one with no ball in it.
+void on_frame(volley::Splitter &splitter, volley::Microseconds time, const std::vector<volley::Point> &balls) {
+  volley::Report report = splitter.push(time, balls);
+  for (const volley::Flight &flight : report.flights()) {
+    if (!flight.is_serve) continue;
+    for (auto at = flight.start.time; auto point = volley::point_at(flight, at); at += 10'000) {
+      draw_dot(point->position, point->is_estimate);
+    }
+    if (flight.launch_speed.is_some) {
+      show_speed(flight.launch_speed.value.meters_per_second * 3.6, flight.launch_speed.value.is_estimate);
+    }
+  }
+}
+```
+
+Positions are the ball's center, in meters. The origin is on the floor under the middle of the net, x runs along the court, y runs along the net, and z is up. Times are in microseconds from any origin, and each frame has to be later than the one before. When the frames stop, `finish()` reports what's left.
+
+Start from `volley_default_settings()`, and pass your own to the constructor:
+
+| Setting | Default | What it is |
+|-|-|-|
+| `frame_interval` | 16,667 µs | The time between frames, from 1 to 50 ms |
+| `noise` | 0.02 m | A position's standard deviation along each axis, up to 0.1. If in doubt, set it high |
+| `net_height` | 2.43 m | Use 2.24 for women's play |
+| `max_gap` | 1 s | The longest hidden stretch that's bridged, from 0.2 to 2 s |
+| `min_speed_observations` | 8 | A flight with fewer gets no speed. It's at least 4 |
+
+## What to expect
+These figures come from simulated rallies with the default settings. It hasn't been tried on real cameras.
+
+- A flight is reported about 0.12 s after its end. That's 0.3 s after the ball comes back if its end was hidden, and 1.3 s after the last sighting if nothing follows it.
+- In 19 cases of 20, a contact is within 3 ms and 4 cm, a serve's speed within 0.5 m/s, and its height at the net within 1 cm.
+- A graze that changes a jump serve's velocity by less than about 4 m/s is often missed, and the serve is then one flight.
+- With five spare balls in view, a push takes about 0.02 ms, or 0.15 ms at 1,000 frames a second. A hundred strays in every frame take about 25 ms.
+
+## What's proved
+These hold for any frames, across all of a splitter's reports.
+
+- Once `finish` has returned, each pushed position's id has been reported exactly once, in one flight or as rejected. A flight's observations are all within its times.
+- A flight that ends with a touch is followed by one that starts with the very same contact. Any other flight starts after the one before it has ended.
+- A gap of more than a frame and a half between a flight's observations is a bridged stretch. `point_at` marks every moment in one as an estimate, as it does any moment that has no observation within a frame and a half. A net crossing in a bridged stretch is marked too.
+- A flight has a speed exactly when it has `min_speed_observations` or more.
+- A frame is refused only if it's out of order, and then nothing changes. Settings are refused only if they're out of range.
+
+Two arcs are found to meet only if six observations in different frames were on the new one, and at least four stay on each side of the contact. That's proved of the function that finds contacts. That a flight then gets all of its arc's observations is checked on every call.
+
+## What's only tested
+- **That one stray never creates a touch.** The proof rules out a touch on one position's word, but not that a stray bends a true arc until it looks like two. Generated strays test that.
+- That spare balls are left out, and that the right touches, landings, serves and rallies are found at all, and soon enough.
+- That a contact is marked as an estimate when the frames around it were missed.
+- Every position, speed and height, against a simulated ball with drag, spin and wobble.
+- That no call panics or runs forever, and the C++ wrapper, which turns a panic into an exception.
+
+## Where things are
+| File | What it does |
+|-|-|
+| volley.stet | The exports. Follows the ball in play from arc to arc |
+| src/arc.stet | Fits an arc |
+| src/track.stet, src/tracker.stet | Sort positions into arcs |
+| src/link.stet | Joins two arcs across a gap, or finds where they meet |
+| src/play.stet | Recognizes serves, landings and the ball in play |
+| src/flight.stet | Works out a flight's speed, net crossing and bridged stretches |
+| src/ledger.stet | Accounts for each observation, and builds the reports |
+| tests/ | A simulated gym, and whole rallies in it |
+| hosts/cpp/ | The C++ wrapper, the small caller and their tests |
