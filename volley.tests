@@ -5,7 +5,7 @@ import ./tests/gym {
 }
 
 test "a rally is split at its touches, and ends on the floor" {
-  real = rally_of(side_out)
+  real = each(rally_of(side_out), rally_of(side_out).turned())
   (interval, max_delay) = each((5ms, 5ms), (16_667us, 5ms), (40ms, 10ms))
   camera = Camera { interval, seed: each(0..3) }
   report = split(frames_of(camera.film(real)), Settings { frame_interval: camera.interval })
@@ -20,6 +20,16 @@ test "a rally is split at its touches, and ends on the floor" {
   expect report.flights[1].launch_speed?.meters_per_second.round() == 29.0
   expect report.floor_contacts.map(it => it.time) == [report.flights[4].end.time]
   expect report.rallies.map(it => (it.number, it.touch_count, it.ends_on_floor)) == [(1, 4, true)]
+}
+
+test "the height over the net is measured from the net that the caller set" {
+  real = each(rally_of([toss, jump_serve]), rally_of([toss, jump_serve]).turned())
+  net_height = each(2.24, 2.43)
+  report = split(frames_of(Camera {}.film(real)), Settings { net_height })
+
+  at_net = real.positions.min_by(it => it.x.abs()) else panic("it has positions")
+  crossing = report.flights[1].net_crossing else panic("the serve crosses the net")
+  expect crossing.clearance.is_near(at_net.z - 0.105 - net_height, 0.02)
 }
 
 test "an ace is reported within 150 ms of landing" {

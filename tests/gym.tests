@@ -57,6 +57,11 @@ pub fn Play.position_at(self, time: Moment) -> Point {
   )
 }
 
+// The same play from the other end of the court.
+pub fn Play.turned(self) -> Play {
+  Play { ..self, positions: @positions.map(it => point(-it.x, -it.y, it.z)) }
+}
+
 pub data Camera { interval: Duration = 16_667us, noise: F64 = 0.02, seed: Int = 0 }
 
 // Returns one noisy observation for each frame.

@@ -51,6 +51,18 @@ test "a ball that's gone for too long is lost, and the rally goes on when it's b
   expect report.rallies.size == 1
 }
 
+test "a lost ball is picked up again only inside the end line" {
+  (x, flights) = each((8.85, 3), (9.25, 2))
+  end = each(-1.0, 1.0)
+  real = rally_of([toss, jump_serve])
+  lost = filmed(real).filter(it => it.time < real.contacts[1] - 300ms)
+  found = filmed(Play(point(end * x, 0.0, 1.0), [
+    Hit { ..high_ball, velocity: point(0.0, 1.0, 5.0) },
+  ])).map(frame => Frame { ..frame, time: frame.time + 3.5s })
+
+  expect split(lost + found).rallies.map(it => it.flight_count) == [flights]
+}
+
 test "a spike and a block that are hidden together make no touch" {
   spike = Hit { ..side_out[4], until_height: 2.8 }
   rebound = Hit { velocity: point(7.0, 2.0, -1.0), until_height: floor_height }

@@ -1,0 +1,51 @@
+// What starts a rally, and what counts as a serve. Each limit in NOTES.md is tried from both sides,
+// and at both ends of the court.
+
+import /src/court { Point }
+import /src/ledger { Report }
+import ./feed { frames_of, split }
+import ./gym { Camera, Hit, Play, floor_height, point }
+
+fn at_either_end(play: Play) -> Report {
+  split(frames_of(Camera { seed: each(0..2) }.film(each(play, play.turned()))))
+}
+
+// A ball that's tossed straight up, and hit as it comes down through 3 m.
+fn tossed_and_hit(from_net: F64, velocity: Point) -> Play {
+  Play(point(-from_net, 0.0, 1.5), [
+    Hit { velocity: point(0.0, 0.0, 7.0), until_height: 3.0 },
+    Hit { velocity, until_height: floor_height },
+  ])
+}
+
+fn thrown(from: Point, velocity: Point) -> Play {
+  Play(from, [Hit { velocity, until_height: floor_height }])
+}
+
+fn serves_in(report: Report) -> List<Bool> { report.flights.map(it => it.is_serve) }
+
+test "a serve is hit 7 m or more from the net" {
+  (from_net, is_serve) = each((12.0, true), (7.15, true), (6.85, false), (4.5, false))
+  report = at_either_end(tossed_and_hit(from_net, point(18.0, 0.0, 2.0)))
+  expect serves_in(report) == [false, is_serve]
+}
+
+test "a serve heads toward the net at 6 m/s or more" {
+  (velocity, is_serve) =
+    each((point(6.8, 0.0, 4.0), true), (point(5.7, 0.0, 4.0), false), (point(4.0, 7.0, 4.0), false))
+
+  expect serves_in(at_either_end(tossed_and_hit(7.5, velocity))) == [false, is_serve]
+}
+
+test "a rally starts with a ball that's at least 2 m up" {
+  // It rises by 45 cm.
+  (height, rallies) = each((1.65, 1), (1.45, 0), (0.5, 0))
+  expect at_either_end(thrown(point(-5.0, 0.0, height), point(4.0, 0.0, 3.0))).rallies.size
+    == rallies
+}
+
+test "a rally starts with a ball that's within 7 m of the net" {
+  (from_net, rallies) = each((6.85, 1), (7.15, 0))
+  expect at_either_end(thrown(point(-from_net, 0.0, 1.5), point(0.0, 1.0, 6.0))).rallies.size
+    == rallies
+}
