@@ -3,7 +3,8 @@
 ## Open questions
 The brief leaves these open. Each has the answer that the library goes by today.
 
-- **What do the cameras send?** Frames in time order, each with any number of 3D positions in meters. They don't say which ball is which.
+- **Can the cameras say which ball is which?** Without that, rule 6 can't hold if a spare turns up just where the ball in play would be. One that appears on the hidden ball's own arc, or where that ball would have bounced, or within a meter of it at a touch, can be taken for it. README.md says how often.
+- **What do the cameras send?** Frames in time order, each with any number of 3D positions in meters, and nothing else.
 - **How many departures are "several"?** Six, in six different frames, and all on one new arc.
 - **How few observations are "too few" for a speed?** Fewer than eight, unless the caller sets another number.
 - **What if two touches are hidden together,** as in a spike that's blocked at once? The arcs on either side don't meet, so no touch is made up. The same goes for a flight between them that's seen fewer than six times. One flight ends unseen, and the next starts unseen, in the same rally.
@@ -20,10 +21,12 @@ The brief leaves these open. Each has the answer that the library goes by today.
 7. A flight is reported moments after it ends, and is never taken back.
 
 ## Other rules
-- A rally starts with a ball that flies over the court, at least 2 m up and within 7 m of the net. The flight that led to it, such as the toss, is its first flight if that was seen.
+- A ball is over the court if some of it is inside the lines, by more than noise could explain. Otherwise it's beside the court.
+- A rally starts with a ball that flies over the court, and gets at least 2 m up within 7 m of the net and half a meter of the sidelines. The flight that led to it, such as the toss, is its first flight if that was seen.
 - That ball is a serve if it was launched 7 m or more from the net, and heads toward it at 6 m/s or more.
 - A rally's touches include the server's hit, if the toss was seen.
 - A rally ends at its first floor contact. The bounces aren't flights, and for 5 s only a serve starts another rally.
+- A touch that's hidden for over 0.1 s is found only if the ball then flies over the court, within `max_gap` and 0.3 s of going out of sight. Otherwise the flight ends unseen. A hidden bounce counts anywhere, unless it's beside the court and another ball was seen falling into it.
 - A ball that's lost is picked up again when one flies over the court. After 3 s without that, the rally ends with no floor contact.
 - A ball that's never seen again has landed if its arc reaches the floor within 150 ms. If a lost ball is next seen leaving the floor, it landed there. Both are estimates, unless the ball was seen to the last frame.
 - A touch within 3 cm of the floor is a floor contact, so a pancake dig ends the rally. A little higher, it's the floor only if the ball leaves as a bounce would.

@@ -161,7 +161,8 @@ fn Splitter.follow_to_next_track(edit self, ball: Ball, now: Moment?) -> Bool {
       return true
     }
 
-    if link.meet(ball.track, next) is some(meeting) {
+    if link.meet(ball.track, next) is some(meeting)
+        and play.rules_out_spare(meeting, @tracker.tracks) {
       @tracker.remove(next)
       @pass_through(meeting, ball.is_serve)
       return true

@@ -48,7 +48,15 @@ pub fn join(before: Track, after: Track) -> Track? {
 }
 
 // Where two arcs meet, with their observations shared out between them.
-pub data Meeting { before: Track, after: Track, time: Moment, position: Point, is_on_floor: Bool }
+pub data Meeting {
+  before: Track,
+  after: Track,
+  time: Moment,
+  position: Point,
+  is_on_floor: Bool,
+  // It's on the floor, and the ball leaves at a velocity that suits the one it came with.
+  is_like_bounce: Bool,
+}
 
 // Returns the contact that turned the ball from one track onto the other, if there was one.
 pub fn meet(before: Track, after: Track) -> Meeting? {
@@ -105,10 +113,10 @@ fn meet_exactly(earlier: Track, later: Track) -> Meeting? {
   if height < -doubt { return none }
 
   // Near the floor, the height alone can't tell a dig from a bounce.
-  is_on_floor = height <= floor_margin
-    or (height <= doubt and could_be_bounce(incoming, outgoing, kick_variance.sqrt()))
+  is_like_bounce = height <= doubt and could_be_bounce(incoming, outgoing, kick_variance.sqrt())
+  is_on_floor = height <= floor_margin or is_like_bounce
   if is_on_floor { position.z = ball_radius }
-  Meeting { before, after, time, position, is_on_floor }
+  Meeting { before, after, time, position, is_on_floor, is_like_bounce }
 }
 
 // A floor sends the ball up and onward, and takes some of its speed. Spin may add a little.

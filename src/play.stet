@@ -2,11 +2,15 @@
 
 import ./court { Point, ball_radius }
 import ./flight { Contact }
-import ./track { Track }
+import ./link { Meeting }
+import ./track { Track, gate }
 
-// Half of the court's length, and half of its width with room for a ball that hugs the line.
+// Half of the court's length, and half of its width.
 const end_line = 9.0
-const side_line = 5.0
+const side_line = 4.5
+
+// A serve that goes wide may have drifted this far outside the sideline when it's first in play.
+const max_drift = 0.5
 
 // A server's toss stays farther from the net than this, and the serve is hit from there.
 const service_line = 7.0
@@ -20,21 +24,46 @@ const min_serve_speed = 6.0
 // A ball that goes out of sight is taken to have landed only if it was this close to the floor.
 const max_unseen_fall = 150ms
 
+// A ball that's out of sight for no longer than this can't be mistaken for another.
+const max_blink = 100ms
+
 // Spare balls stay beside the court, so a ball that flies over it during a rally is the one in
 // play.
 pub fn is_over_court(track: Track) -> Bool {
-  track.observations.any(it => it.position.x.abs() <= end_line and it.position.y.abs() <= side_line)
+  // Noise puts a position inside the line now and then, so the arc has to be there beyond doubt.
+  track.observations.any(it => {
+    is_inside(it.position, doubt: 0.0)
+      and is_inside(
+        track.fit.arc.position_at(it.time),
+        doubt: (gate * track.fit.position_variance(it.time)).sqrt(),
+      )
+  })
     and track.is_solid()
     and track.is_flying()
+}
+
+// Whether some of the ball is over the court, even if its position is out by `doubt` meters.
+fn is_inside(position: Point, doubt: F64) -> Bool {
+  max(position.x.abs() - end_line, position.y.abs() - side_line) + doubt <= ball_radius
+}
+
+// Whether the ball that comes out of a contact can be told from a spare. If the contact was hidden,
+// the arcs are vague there, and a spare that's let go near the line meets them as well as the ball
+// in play would. So beside the court only a bounce is believed, unless another ball fell into it.
+pub fn rules_out_spare(meeting: Meeting, others: [Track]) -> Bool {
+  Meeting { before, after, is_like_bounce, .. } = meeting
+  if after.first().time - before.last().time <= max_blink or is_over_court(after) { return true }
+
+  is_like_bounce and not others.any(it => {
+    before.last().time < it.last().time < after.last().time and link.meet(it, after) is not none
+  })
 }
 
 pub fn can_start_rally(track: Track) -> Bool {
   track.observations.any(it => {
     Point { x, y, z } = it.position
-    x.abs() <= service_line and y.abs() <= side_line and z >= playing_height
-  })
-    and track.is_solid()
-    and track.is_flying()
+    x.abs() <= service_line and y.abs() <= side_line + max_drift and z >= playing_height
+  }) and is_over_court(track)
 }
 
 // Whether a track that starts a rally, and was launched from `launch`, is a serve.

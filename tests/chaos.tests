@@ -2,19 +2,12 @@
 // that hold for any input.
 
 import random
-import /src/settings { Settings }
 import ./feed { Frame, split }
-import ./gym { at_ms, point }
+import ./gym { Rig, at_ms, point }
 
 // Something that happens to one of two balls, or to the cameras.
 type Event = hit(Bool) | nudge(Bool) | jump(Bool) | hide(Bool) | twin | stall | nothing
 type Events = List<(Event, u8)> where it.size <= 12
-
-table Rig | interval: Duration | noise: F64 {
-  fast    | 4ms                | 0.01
-  usual   | 16_667us           | 0.02
-  poor    | 50ms               | 0.1
-}
 
 test "the books are right whatever the balls do" (
   events: Events,
@@ -58,7 +51,7 @@ test "the books are right whatever the balls do" (
     }
   }
 
-  report = split(frames, Settings { frame_interval: rig.interval, noise: rig.noise })
+  report = split(frames, rig.settings())
   expect report.flights.all(it => it.start.time < it.end.time)
 }
 

@@ -2,6 +2,7 @@
 
 import random
 import /src/court { Observation, Point }
+import /src/settings { Settings }
 
 pub const floor_height = 0.105
 
@@ -124,3 +125,46 @@ pub fn rally_of(hits: [Hit]) -> Play {
   play.bounce()
   play
 }
+
+pub fn between(edit rng: random.Rng, low: F64, high: F64) -> F64 {
+  low + (high - low) * rng.float()
+}
+
+// Sends the ball to about `target`, where it comes down after about `seconds`.
+pub fn Play.aim(edit self, target: Point, seconds: F64, style: Hit = high_ball) {
+  way = target - @positions[@positions.size - 1]
+  velocity =
+    way * ((1.0 + 0.5 * style.drag * way.length()) / seconds) + point(0.0, 0.0, 4.905 * seconds)
+
+  _ = @fly(Hit { ..style, velocity, until_height: target.z })
+}
+
+// A toss, a serve, a pass, a set, an attack and two bounces, from either end and all over the
+// court. Some passes and attacks go out.
+pub fn any_rally(edit rng: random.Rng) -> Play {
+  var play = Play(point(between(edit rng, -11.5, -10.0), between(edit rng, -4.2, 4.2), 1.5), [toss])
+  (serve, seconds) = if rng.chance(0.5) { (jump_serve, 0.8) } else { (float_serve, 1.1) }
+  play.aim(spot(edit rng, 5.0, 8.5, 4.4, 0.8), seconds, serve)
+  play.aim(spot(edit rng, 1.0, 4.0, 6.0, 2.3), between(edit rng, 1.2, 1.9))
+  play.aim(spot(edit rng, 0.8, 2.0, 4.4, 3.1), between(edit rng, 0.9, 1.5))
+  play.aim(spot(edit rng, -9.5, -3.0, 5.0, floor_height), between(edit rng, 0.4, 1.2))
+  play.bounce()
+  if rng.chance(0.5) { play.turned() } else { play }
+}
+
+fn spot(edit rng: random.Rng, from_x: F64, to_x: F64, max_y: F64, z: F64) -> Point {
+  point(between(edit rng, from_x, to_x), between(edit rng, -max_y, max_y), z)
+}
+
+// Cameras from one end of what the settings allow to the other.
+pub table Rig | interval: Duration | noise: F64 {
+  fast        | 4ms                | 0.01
+  usual       | 16_667us           | 0.02
+  noisy       | 16_667us           | 0.06
+  slow        | 40ms               | 0.02
+  poor        | 50ms               | 0.1
+}
+
+pub fn Rig.camera(self, seed: Int) -> Camera { Camera { interval: @interval, noise: @noise, seed } }
+
+pub fn Rig.settings(self) -> Settings { Settings { frame_interval: @interval, noise: @noise } }

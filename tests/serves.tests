@@ -49,3 +49,10 @@ test "a rally starts with a ball that's within 7 m of the net" {
   expect at_either_end(thrown(point(-from_net, 0.0, 1.5), point(0.0, 1.0, 6.0))).rallies.size
     == rallies
 }
+
+test "a rally starts with a ball that has drifted up to half a meter wide" {
+  (y, rallies) = each((4.0, 1), (4.35, 0))
+
+  // It leaves the court at the back, and is 80 cm farther out by the time it's 7 m from the net.
+  expect at_either_end(thrown(point(-9.0, y, 3.0), point(15.0, 6.0, 2.0))).rallies.size == rallies
+}
