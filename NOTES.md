@@ -9,6 +9,7 @@ The brief leaves these open. Each has the answer that the library goes by today.
 - **How few observations are "too few" for a speed?** Fewer than eight, unless the caller sets another number.
 - **What if two touches are hidden together,** as in a spike that's blocked at once? The arcs on either side don't meet, so no touch is made up. The same goes for a flight between them that's seen fewer than six times. One flight ends unseen, and the next starts unseen, in the same rally.
 - **What about a ball that's thrown across the court between rallies?** If it flies high enough it looks like play, so it becomes a rally with no serve. A caller that only wants real points can look for `is_serve`.
+- **Is a ball a serve if nobody saw it hit?** Only if it looks like nothing else (see Other rules). A serve that's first seen within 3 m of the net looks like a spike, and a slow one that's first seen within 7 m looks like a throw, so neither is marked.
 - **Is a ball that hits the net touched?** Yes. Positions alone can't tell the net from a block.
 
 ## Rules that must always hold
@@ -24,6 +25,7 @@ The brief leaves these open. Each has the answer that the library goes by today.
 - A ball is over the court if some of it is inside the lines, by more than noise could explain. Otherwise it's beside the court.
 - A rally starts with a ball that flies over the court, and gets at least 2 m up within 7 m of the net and half a meter of the sidelines. The flight that led to it, such as the toss, is its first flight if that was seen.
 - That ball is a serve if it was launched 7 m or more from the net, and heads toward it at 6 m/s or more.
+- If its launch wasn't found, it's judged by its first sighting. It's then also a serve if it was first seen 3 m or more from the net, at 12 m/s or more, and its arc leads back to between 2 and 4.5 m up at the 7 m line.
 - A rally's touches include the server's hit, if the toss was seen.
 - A rally ends at its first floor contact. The bounces aren't flights, and for 5 s only a serve starts another rally.
 - A touch that's hidden for over 0.1 s is found only if the ball then flies over the court, within `max_gap` and 0.3 s of going out of sight. Otherwise the flight ends unseen. A hidden bounce counts anywhere, unless it's beside the court and another ball was seen falling into it.

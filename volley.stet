@@ -265,7 +265,7 @@ fn Splitter.start_rally(edit self, track: Track, others: [Track]) -> Bool {
     .sorted_by(it => it.before.observations.size)
 
   toss = lead_ins.pop()
-  is_serve = play.is_serve(track, launch: toss?.position else track.first().position)
+  is_serve = play.is_serve(track, launch: toss?.position)
   is_dead = @last_landing is some(landing) and track.first().time < landing + dead_time
   if toss?.is_on_floor == true or (is_dead and not is_serve) { return false }
 

@@ -21,6 +21,12 @@ const playing_height = 2.0
 // In meters per second, toward the net.
 const min_serve_speed = 6.0
 
+// These tell a serve whose launch wasn't seen from a spike, which is hit nearer to the net than the
+// attack line, and from a ball that's thrown back, which is slower or lower.
+const attack_line = 3.0
+const max_throw_speed = 12.0
+const max_serve_height = 4.5
+
 // A ball that goes out of sight is taken to have landed only if it was this close to the floor.
 const max_unseen_fall = 150ms
 
@@ -66,10 +72,27 @@ pub fn can_start_rally(track: Track) -> Bool {
   }) and is_over_court(track)
 }
 
-// Whether a track that starts a rally, and was launched from `launch`, is a serve.
-pub fn is_serve(track: Track, launch: Point) -> Bool {
-  toward_net = -launch.x.sign() * track.fit.arc.velocity_at(track.fit.arc.origin).x
-  launch.x.abs() >= service_line and toward_net >= min_serve_speed
+// Whether a track that starts a rally is a serve. `launch` is none if the hit wasn't found.
+pub fn is_serve(track: Track, launch: Point?) -> Bool {
+  from = launch else track.first().position
+  toward_net = -from.x.sign() * track.fit.arc.velocity_at(track.fit.arc.origin).x
+  if from.x.abs() >= service_line { return toward_net >= min_serve_speed }
+
+  // A hard serve is past the service line within a few frames, so it may be first seen inside it.
+  launch is none
+    and from.x.abs() >= attack_line
+    and toward_net >= max_throw_speed
+    and height_at_service_line(track) is some(height)
+    and playing_height <= height <= max_serve_height
+}
+
+// Follows a fast ball's arc back from its first sighting. That's noisy, so if it's close to the
+// line the arc may only get there just afterward.
+fn height_at_service_line(track: Track) -> F64? {
+  first = track.first().time
+  time =
+    try track.fit.arc.time_of_change(first - 400ms, first + 100ms, it => it.x.abs() < service_line)
+  track.fit.arc.position_at(time).z
 }
 
 // Returns where a ball landed, if it was at the floor or about to be when it was last seen.

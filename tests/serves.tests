@@ -3,8 +3,8 @@
 
 import /src/court { Point }
 import /src/ledger { Report }
-import ./feed { frames_of, split }
-import ./gym { Camera, Hit, Play, floor_height, point }
+import ./feed { Frame, frames_of, hide, split }
+import ./gym { Camera, Hit, Play, Rig, at_ms, floor_height, jump_serve, point, rally_of, toss }
 
 fn at_either_end(play: Play) -> Report {
   split(frames_of(Camera { seed: each(0..2) }.film(each(play, play.turned()))))
@@ -35,6 +35,44 @@ test "a serve heads toward the net at 6 m/s or more" {
     each((point(6.8, 0.0, 4.0), true), (point(5.7, 0.0, 4.0), false), (point(4.0, 7.0, 4.0), false))
 
   expect serves_in(at_either_end(tossed_and_hit(7.5, velocity))) == [false, is_serve]
+}
+
+// It's hit 8.6 m from the net, at 117 km/h.
+fn hard_serve() -> Play {
+  Play(point(-8.6, 0.0, 3.3), [Hit { ..jump_serve, velocity: point(32.5, 0.0, 0.5) }])
+}
+
+test "a hard serve counts even if it's first seen inside the service line" {
+  (rig, real) = (each(Rig.all), each(hard_serve(), hard_serve().turned()))
+  var frames = frames_of(rig.camera(each(0..3)).film(real))
+  hide(edit frames, at_ms(0), at_ms(each(0, 50, 100, 140)))
+  expect serves_in(split(frames, rig.settings())) == [true]
+}
+
+test "so it starts a rally while the last one's ball may still be bouncing" {
+  var frames = frames_of(Camera {}.film(rally_of([toss, jump_serve])))
+  frames.extend(
+    frames_of(Camera {}.film(hard_serve()).filter(it => it.time > at_ms(50)))
+      .map(frame => Frame { ..frame, time: frame.time + 6s })
+  )
+
+  expect serves_in(split(frames)) == [false, true, true]
+}
+
+test "a spike or a throw doesn't become a serve because its launch wasn't seen" {
+  (from, velocity, is_serve) = each(
+    (point(-3.7, 0.0, 3.1), point(22.0, 0.0, -1.0), true),
+    (point(-2.9, 0.0, 3.1), point(22.0, 0.0, -1.0), false),
+    (point(-6.0, 0.0, 3.0), point(14.0, 0.0, 2.0), true),
+    (point(-6.0, 0.0, 3.0), point(12.0, 0.0, 2.0), false),
+    // Followed back, the first of each of these pairs is 2 m up or more, and then 4.5 m or less.
+    (point(-5.0, 0.0, 2.8), point(15.0, 0.0, 4.0), true),
+    (point(-5.0, 0.0, 2.3), point(15.0, 0.0, 4.0), false),
+    (point(-4.0, 0.0, 3.5), point(20.0, 0.0, -6.0), true),
+    (point(-4.0, 0.0, 3.5), point(20.0, 0.0, -9.0), false),
+  )
+
+  expect serves_in(at_either_end(thrown(from, velocity))) == [is_serve]
 }
 
 test "a rally starts with a ball that's at least 2 m up" {
