@@ -1,7 +1,7 @@
 // Decides how one track leads to the next: as the same flight, through a contact, or not at all.
 
 import ./arc { Fit }
-import ./court { Point, ball_radius }
+import ./court { Observation, Point, ball_radius }
 import ./track { Track, confirmations, gate }
 
 // How much worse one arc may fit than two do. Two have six more free numbers, so chance alone
@@ -70,11 +70,25 @@ pub fn meet(before: Track, after: Track) -> Meeting? {
   // A stray that lies on either arc, just past the contact, would hide where they meet.
   if meet_exactly(before, after) is some(meeting) { return meeting }
   if part_before(before, before.last().time) is some(shorter)
+      and departs_from(shorter, after)
       and meet_exactly(shorter, after) is some(meeting) {
     return meeting
   }
 
   meet_exactly(before, try part_after(after, after.first().time))
+}
+
+// A stray at the end of an arc can keep it from following the ball. The positions that it then
+// misses start a track of their own, but they aren't departures.
+fn departs_from(before: Track, after: Track) -> Bool {
+  var followed = copy before
+  for observation in after.observations {
+    var frame: List<Observation> = [observation]
+    followed.follow(edit frame)
+    if not frame.is_empty() { break }
+  }
+
+  part_after(after, followed.last().time)?.is_solid() == true
 }
 
 // The ball was seen in several frames on its way in, and in several more on its way out.

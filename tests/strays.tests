@@ -2,11 +2,13 @@
 
 import random
 import /src/court { Point }
+import /src/ledger { Report }
 import /src/settings { Settings }
 import /volley { Splitter }
 import ./feed { frames_of, hide, split, touch_times }
 import ./gym {
-  Camera, Hit, Play, at_ms, float_serve, floor_height, jump_serve, point, rally_of, side_out, toss,
+  Camera, Hit, Play, Rig, any_rally, at_ms, float_serve, floor_height, jump_serve, point, rally_of,
+  side_out, toss,
 }
 
 type Centimeters = Int where -40 <= it <= 40
@@ -59,6 +61,59 @@ fn try_stray(stray: Stray, seed: Int) {
   touches = touch_times(split(frames))
   expect touches.size <= 1 and touches.all(time => (time - real.contacts[0]).abs() <= 50ms)
   expect touches.size >= clean.size
+}
+
+// Which of a rally's five contacts a stray is near, and how many frames from it.
+type ContactIndex = Int where 0 <= it < 5
+type FramesAway = Int where -8 <= it <= 8
+
+test "nor does one in any rally, with any cameras" (
+  stray: Stray,
+  near: (ContactIndex, FramesAway)?,
+  rig: Rig,
+  seed: u32,
+) {
+  var rng = random.new(seed)
+  real = any_rally(edit rng)
+  var frames = frames_of(rig.camera(seed).film(real))
+  at = if near is some((contact, away)) {
+    frames.count(it => it.time < real.contacts[contact]) + away
+  } else {
+    6 + (frames.size - 13) * Int(stray.frame) / 255
+  }
+
+  frames = frames.filter(it => it.time <= max(frames[at + 6].time, real.contacts[4] + 600ms))
+  for i in at - stray.missed[0]..=at + stray.missed[1] {
+    if i != at or stray.hides_ball { frames[i].positions.clear() }
+  }
+
+  // The missed frames alone can misplace a touch, which is no fault of the stray's.
+  without_stray = made_up_touches(split(frames, rig.settings()), real, rig)
+
+  // The strays that do harm are near the edge of the gate, which grows with the noise.
+  scale = if stray.is_far { 0.1 } else { (rig.noise + 0.01) / 5.0 }
+  offset = point(F64(stray.offset[0]), F64(stray.offset[1]), F64(stray.offset[2])) * scale
+  frames[at].positions.push(real.position_at(frames[at].time) + offset)
+  expect made_up_touches(split(frames, rig.settings()), real, rig) <= without_stray
+}
+
+test "nor does one that keeps an arc from following the ball up to a real touch" {
+  var rng = random.new(79_925)
+  real = any_rally(edit rng)
+  var frames = frames_of(Rig.poor.camera(79_925).film(real))
+  hide(edit frames, at_ms(4000), at_ms(4150))
+  edit frame = frames.first_where(it => it.time > at_ms(4100)) else panic("it's in the rally")
+  frame.positions.push(real.position_at(frame.time) + point(-0.325, -0.263, 0.58))
+  expect made_up_touches(split(frames, Rig.poor.settings()), real, :poor) == 0
+}
+
+// Each of the four real touches excuses one that's reported near it. A stray and the frames that
+// are missed around it may move a touch by a few frames.
+fn made_up_touches(report: Report, real: Play, rig: Rig) -> Int {
+  touches = touch_times(report)
+  slack = 50ms + 3 * rig.interval
+  touches.size
+    - real.contacts[..4].count(contact => touches.any(it => (it - contact).abs() <= slack))
 }
 
 test "a touch takes six departures" {
