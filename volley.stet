@@ -39,6 +39,11 @@ pub type Splitter {
 }
   // A touch is always followed by a flight.
   claim if @ledger.last_end is some(end) and end.kind == :touch { @ball is not none }
+  claim every track in @tracker.tracks { @has_seen(track.last().time) }
+  claim @settings.max_gap >= 0s
+
+// The frames have got as far as this time.
+spec fn Splitter.has_seen(self, time: Moment) -> Bool { @ledger.now is some(now) and time <= now }
 
 type Ball { track: Track, is_serve: Bool = false }
 
@@ -56,6 +61,7 @@ export fn Splitter.new(settings: Settings) -> Splitter fails BadSetting {
 
   claim if succeeds {
     identical(result.ledger.settings, settings)
+      and result.ledger.now is none
       and result.ledger.received == 0
       and result.ledger.reported == 0
       and result.ledger.reported_end is none
@@ -68,7 +74,9 @@ export fn Splitter.new(settings: Settings) -> Splitter fails BadSetting {
 // Takes the positions of all the balls in one frame, in any order, and returns what that decides.
 // Push a frame even if it has none, so that the splitter knows that time has passed.
 export fn Splitter.push(edit self, time: Moment, positions: [Point]) -> Report fails OutOfOrder {
+  // `now` is none until a frame is taken, and from then on it's the time of the last one.
   claim fails == (old @ledger.now is some(latest) and time <= latest)
+  claim if succeeds { @ledger.now == time }
   claim if fails { identical(self, old self) }
   claim identical(@ledger.settings, old @ledger.settings)
 
@@ -93,7 +101,9 @@ export fn Splitter.push(edit self, time: Moment, positions: [Point]) -> Report f
 
   @tracker.add(time, frame)
 
-  while @decide(time) {}
+  while @decide(time) {
+    invariant @ledger.now == time
+  }
 
   @tracker.forget(time - @patience())
   if @ball is none {
@@ -130,6 +140,9 @@ fn Splitter.patience(self) -> Duration { @settings.max_gap + time_to_confirm }
 // Makes the next decision, or returns false if that has to wait. `now` is none after the last
 // frame.
 fn Splitter.decide(edit self, now: Moment?) -> Bool {
+  claim if now is not none and old @ledger.now == now { @ledger.now == now }
+  claim if now is none and not result { @ball is none and @ledger.rally is none }
+
   if copy @ball is some(ball) {
     if @follow_to_next_track(ball, now) { return true }
     if not has_passed(ball.track.last().time + @patience(), now) { return false }
@@ -150,6 +163,9 @@ fn has_passed(deadline: Moment, now: Moment?) -> Bool { now is not some(time) or
 
 // Moves on to the track that the ball's own leads to, if there is one yet.
 fn Splitter.follow_to_next_track(edit self, ball: Ball, now: Moment?) -> Bool {
+  claim @ledger.now == old @ledger.now
+  claim result or identical(self, old self)
+
   for next in @successors(ball.track) {
     is_close = next.first().time - ball.track.last().time <= time_to_settle
     wait = if is_close { time_to_settle } else { time_to_confirm }
@@ -175,6 +191,8 @@ fn Splitter.follow_to_next_track(edit self, ball: Ball, now: Moment?) -> Bool {
 // Returns the tracks that may come next, earliest first. If a whole flight over the court lies
 // between two tracks, one doesn't lead to the other, even if their arcs happen to cross.
 fn Splitter.successors(self, track: Track) -> List<Track> {
+  claim every next in result { @has_seen(next.last().time) }
+
   later = @tracker.tracks.filter(it => link.may_follow(track, it, @settings.max_gap))
   between = later.filter(it => it.first().time > track.last().time and play.is_over_court(it))
   later
@@ -184,6 +202,9 @@ fn Splitter.successors(self, track: Track) -> List<Track> {
 
 // Ends a flight at a contact. The ball goes on, unless that was with the floor.
 fn Splitter.pass_through(edit self, meeting: Meeting, is_serve: Bool) {
+  proved require @has_seen(meeting.time)
+  claim @ledger.now == old @ledger.now
+
   unseen_for = meeting.after.first().time - meeting.before.last().time
   contact = Contact {
     kind: if meeting.is_on_floor { :floor } else { :touch },
@@ -203,6 +224,10 @@ fn Splitter.pass_through(edit self, meeting: Meeting, is_serve: Bool) {
 
 // Ends a flight that nothing was seen to follow.
 fn Splitter.give_up_on(edit self, ball: Ball) {
+  claim if (old self).has_seen(ball.track.last().time + @patience()) {
+    @ledger.now == old @ledger.now
+  }
+
   last = ball.track.last().time
   is_still_played = @tracker.tracks.any(it => it.first().time > last and play.is_over_court(it))
   @ball = none
@@ -225,6 +250,9 @@ fn Splitter.end_rally(edit self, landing: Contact?) {
 
 // Looks for the ball in play, at the start of a rally or after it was lost.
 fn Splitter.find_ball(edit self, now: Moment?) -> Bool {
+  claim @ledger.now == old @ledger.now
+  claim result or identical(self, old self)
+
   free = @tracker.tracks.filter(it => @ledger.is_free(it)).sorted_by(it => it.first().time)
   for track in free {
     if not has_passed(track.first().time + time_to_confirm, now) { break }
@@ -257,6 +285,10 @@ fn Splitter.resume_rally(edit self, track: Track, lost_at: Moment) {
 // The flight that led up to the track comes first, if it was seen. That's how a serve's toss gives
 // the moment of its launch.
 fn Splitter.start_rally(edit self, track: Track, others: [Track]) -> Bool {
+  proved require @has_seen(track.last().time)
+  claim @ledger.now == old @ledger.now
+  claim result or identical(self, old self)
+
   var lead_ins = others
     .filter(
       it => link.may_follow(it, track, @settings.max_gap) and it.is_solid() and it.is_flying()

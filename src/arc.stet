@@ -25,6 +25,8 @@ pub fn Arc.velocity_at(self, time: Moment) -> Point { @derivative_at(1, time) }
 // Returns when a condition on the ball's position changes, or none if it's the same at both
 // ends.
 pub fn Arc.time_of_change(self, from: Moment, to: Moment, is_met: fn(Point) -> Bool) -> Moment? {
+  claim if result is some(time) and from <= to { from <= time <= to }
+
   at_first = is_met(@position_at(from))
   if is_met(@position_at(to)) == at_first { return none }
 

@@ -4,7 +4,7 @@
 import ./court { Observation, Point }
 import ./flight { Contact, Flight, has_speed_if_seen_enough, marks_its_estimates }
 import ./settings { Settings }
-import ./track { Track }
+import ./track { Track, is_frame_at }
 
 // Where the ball came down, which ends its rally.
 pub data FloorContact { rally: Int, time: Moment, position: Point, is_estimate: Bool }
@@ -31,7 +31,7 @@ pub data Report {
 
 pub type Ledger {
   pub readonly settings: Settings,
-  // The time of the latest frame, unless a flight was followed beyond that to the floor.
+  // The time of the latest frame. Once the frames stop, a flight's landing may move it on.
   pub readonly now: Moment? = none,
   // How many observations have come.
   pub readonly received: Size = 0,
@@ -117,6 +117,7 @@ pub fn Ledger.new(settings: Settings) -> Ledger {
 pub fn Ledger.receive(edit self, time: Moment, positions: [Point]) -> List<Observation> {
   proved require @now is not some(latest) or latest < time
   claim @received == old @received + positions.size
+  claim @now == time and is_frame_at(result, time)
 
   first_id = @received
   frame = List.filled_by(positions.size, i => {
@@ -136,6 +137,7 @@ pub fn Ledger.is_free(self, track: Track) -> Bool { track.first().id >= @settled
 // ended with a touch, this one starts there.
 pub fn Ledger.add_flight(edit self, track: Track, end: Contact, is_serve: Bool) {
   claim @last_end is some(last) and identical(last, end)
+  claim if old @now is some(now) and end.time <= now { @now == now }
 
   count = count_until(@pending, end.time)
   (accepted, rejected) = sort_out(@pending[..count], track, @settled)

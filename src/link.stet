@@ -31,6 +31,8 @@ pub fn may_follow(before: Track, after: Track, max_gap: Duration) -> Bool {
 // Returns the two tracks as one, if a single arc explains them both. It may leave out one stray.
 // That can have bent the first arc badly, so the first arc's own prediction is no guide.
 pub fn join(before: Track, after: Track) -> Track? {
+  claim if result is some(track) { track.last().time <= after.last().time }
+
   rest = try part_after(after, before.last().time)
   if not rest.is_flying() { return none }
 
@@ -61,6 +63,7 @@ pub data Meeting {
 // Returns the contact that turned the ball from one track onto the other, if there was one.
 pub fn meet(before: Track, after: Track) -> Meeting? {
   claim if result is some(meeting) { is_confirmed(meeting) and after.observations.size >= 6 }
+  claim if result is some(meeting) { meeting.time < after.last().time }
 
   if not (after.is_solid() and after.is_flying()) { return none }
 
@@ -99,7 +102,7 @@ pub spec fn is_confirmed(meeting: Meeting) -> Bool {
 }
 
 fn meet_exactly(earlier: Track, later: Track) -> Meeting? {
-  claim if result is some(meeting) { is_confirmed(meeting) }
+  claim if result is some(meeting) { is_confirmed(meeting) and meeting.time < later.last().time }
 
   // A ball that was already flying alongside is another ball.
   if earlier.last().time - later.first().time > max_overlap { return none }
@@ -193,5 +196,7 @@ fn part_before(track: Track, time: Moment) -> Track? {
 }
 
 fn part_after(track: Track, time: Moment) -> Track? {
+  claim if result is some(part) { part.last().time <= track.last().time }
+
   Track.of(track.observations.filter(it => it.time > time), track.fit.noise)
 }

@@ -25,7 +25,9 @@ pub type Track { pub readonly observations: List<Observation>, pub readonly fit:
 
 // A ball is in one place at a time, so no two of its observations are from the same frame.
 pub spec fn in_time_order(observations: [Observation]) -> Bool {
-  every i in 1..observations.size { observations[i - 1].time < observations[i].time }
+  every i in 0..observations.size, j in i + 1..observations.size {
+    observations[i].time < observations[j].time
+  }
 }
 
 // Returns none unless there are enough observations, in time order, and a ball could fly that way.
@@ -59,8 +61,18 @@ pub fn Track.first(self) -> Observation { @observations[0] }
 
 pub fn Track.last(self) -> Observation { @observations[@observations.size - 1] }
 
+pub spec fn is_frame_at(frame: [Observation], time: Moment) -> Bool {
+  every it in frame { it.time == time }
+}
+
 // Takes the observation that continues the arc out of one frame's, if there is one.
 pub fn Track.follow(edit self, edit frame: List<Observation>) {
+  claim every now: Moment {
+    if is_frame_at(old frame, now) and (old self).last().time <= now {
+      is_frame_at(frame, now) and @last().time <= now
+    }
+  }
+
   nearest = frame.find_min_by(it => departure(@fit, it)) else return
   observation = frame[nearest]
   if departure(@fit, observation) > gate or not is_pinned(@fit, observation.time) { return }

@@ -4,7 +4,7 @@
 import ./court { Observation, gravity }
 import ./link
 import ./settings { Settings }
-import ./track { Track, confirmations, max_speed }
+import ./track { Track, confirmations, is_frame_at, max_speed }
 
 // A track starts from observations in this many frames. Over more, strays would line up by chance.
 const start_frames = 8
@@ -18,9 +18,20 @@ pub type Tracker {
 
 pub fn Tracker.new(settings: Settings) -> Tracker { Tracker { settings } }
 
+// No track has run ahead of the frames.
+pub spec fn Tracker.is_no_later_than(self, now: Moment) -> Bool {
+  every track in @tracks { track.last().time <= now }
+}
+
 // Lets each track that was seen after `since` take its observation out of a frame. Those that were
 // seen last choose first, so an arc that has ended can't rob its successor.
 pub fn Tracker.follow(edit self, edit frame: List<Observation>, since: Moment?) {
+  claim every now: Moment {
+    if is_frame_at(old frame, now) and (old self).is_no_later_than(now) {
+      is_frame_at(frame, now) and @is_no_later_than(now)
+    }
+  }
+
   @tracks.sort_with((a, b) => a.last().time > b.last().time)
   for edit track in @tracks {
     if since is not some(time) or track.last().time > time { track.follow(edit frame) }
@@ -29,6 +40,10 @@ pub fn Tracker.follow(edit self, edit frame: List<Observation>, since: Moment?) 
 
 // Adds the observations from the frame at `now`.
 pub fn Tracker.add(edit self, now: Moment, take frame: List<Observation>) {
+  claim if is_frame_at(old frame, now) and (old self).is_no_later_than(now) {
+    @is_no_later_than(now)
+  }
+
   @loose.retain(it => now - it.time < @settings.frame_interval * start_frames)
   @follow(edit frame, since: none)
 
@@ -58,6 +73,8 @@ pub fn Tracker.oldest(self) -> Moment? {
 
 // If a track that was just seen continues one that went out of sight, makes them one.
 fn Tracker.bridge_a_gap(edit self, now: Moment) {
+  claim if (old self).is_no_later_than(now) { @is_no_later_than(now) }
+
   for later, after in @tracks {
     if after.last().time != now or not after.is_flying() { continue }
     for earlier, before in @tracks {
@@ -73,6 +90,8 @@ fn Tracker.bridge_a_gap(edit self, now: Moment) {
 
 // Looks for loose observations that lead up to a new one, trying the shortest runs first.
 fn Tracker.track_ending_at(self, last: Observation) -> Track? {
+  claim if result is some(track) { track.last().time == last.time }
+
   noise = @settings.arc_noise()
   for at, first in reverse @loose {
     seconds = (last.time - first.time).float_seconds()
