@@ -5,7 +5,7 @@
 
 import ./src/court { Point }
 import ./src/flight { Contact }
-import ./src/ledger { Ledger, Report, accounts_for, is_chain, is_sound }
+import ./src/ledger { Ledger, Report, accounts_for, adds_frame, is_chain, is_from, is_sound }
 import ./src/link { Meeting }
 import ./src/play
 import ./src/settings { BadSetting, Settings }
@@ -84,6 +84,11 @@ export fn Splitter.push(edit self, time: Moment, positions: [Point]) -> Report f
   claim if succeeds { @ledger.received == old @ledger.received + positions.size }
   claim if succeeds { accounts_for(result, old @ledger.reported, @ledger.reported) }
   claim if succeeds {
+    adds_frame(old @ledger.history, @ledger.history, time, positions)
+  }
+
+  claim if succeeds { is_from(@ledger.history, result) }
+  claim if succeeds {
     is_chain(old @ledger.reported_end, result.flights, @ledger.reported_end)
   }
 
@@ -119,7 +124,7 @@ export fn Splitter.finish(take self) -> Report {
   spec last_end = result.flights.last()?.end else books.reported_end
 
   // No observation is left over, and no touch is left without its next flight.
-  claim accounts_for(result, books.reported, books.received)
+  claim accounts_for(result, books.reported, books.received) and is_from(books.history, result)
   claim is_chain(books.reported_end, result.flights, last_end)
   claim last_end is not some(end) or end.kind != :touch
   claim every flight in result.flights { is_sound(flight, books.settings) }

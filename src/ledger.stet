@@ -35,6 +35,8 @@ pub type Ledger {
   pub readonly now: Moment? = none,
   // How many observations have come.
   pub readonly received: Size = 0,
+  // All of them, by id.
+  pub readonly history: ProofOnly<List<Observation>> = proof_only([]),
   // They're settled in the order that they came. This many have been.
   pub readonly settled: Size = 0,
   // The rest of them.
@@ -52,6 +54,7 @@ pub type Ledger {
   claim @settings.frame_interval > 0s
   claim @reported <= @settled and @settled + @pending.size == @received
   claim every i, it in @pending { it.id == @settled + i }
+  claim @history.size == @received and are_from(@history, @pending) and is_from(@history, @report)
   claim is_oldest_first(@pending)
   claim every it in @pending { @now is some(now) and it.time <= now }
   claim if @last_end is some(end) { @now is some(now) and end.time <= now }
@@ -79,6 +82,30 @@ spec fn mentions(report: Report, id: Int) -> Int {
 
 spec fn times_in(observations: [Observation], id: Int) -> Int {
   observations.count(it => it.id == id)
+}
+
+// The history has grown by one frame, whose positions got the next ids in order.
+pub spec fn adds_frame(
+  earlier: [Observation],
+  later: [Observation],
+  time: Moment,
+  positions: [Point],
+) -> Bool {
+  later.size == earlier.size + positions.size
+    and (every id, it in earlier { identical(later[id], it) })
+    and every i, position in positions {
+      later[earlier.size + i].time == time and identical(later[earlier.size + i].position, position)
+    }
+}
+
+// Each observation in the report has the time and position that were pushed under its id.
+pub spec fn is_from(history: [Observation], report: Report) -> Bool {
+  are_from(history, report.rejected)
+    and every flight in report.flights { are_from(history, flight.observations) }
+}
+
+spec fn are_from(history: [Observation], observations: [Observation]) -> Bool {
+  every it in observations { 0 <= it.id < history.size and identical(it, history[it.id]) }
 }
 
 // The flights lead, one after another, from the end of an earlier flight to `last_end`.
@@ -118,6 +145,7 @@ pub fn Ledger.receive(edit self, time: Moment, positions: [Point]) -> List<Obser
   proved require @now is not some(latest) or latest < time
   claim @received == old @received + positions.size
   claim @now == time and is_frame_at(result, time)
+  claim adds_frame(old @history, @history, time, positions)
 
   first_id = @received
   frame = List.filled_by(positions.size, i => {
@@ -126,6 +154,7 @@ pub fn Ledger.receive(edit self, time: Moment, positions: [Point]) -> List<Obser
 
   @now = time
   @received += frame.size
+  @history = proof_only(@history + frame)
   @pending.extend(frame)
   frame
 }
@@ -172,9 +201,7 @@ fn sort_out(
   proved require every i, it in due { it.id == first_id + i }
   proved require is_oldest_first(due)
   claim is_oldest_first(result.0)
-  claim every it in result.0 {
-    any other in due { other.time == it.time }
-  }
+  claim are_among(due, result.0) and are_among(due, result.1)
 
   claim every id: Int {
     times_in(result.0, id) + times_in(result.1, id)
@@ -184,10 +211,7 @@ fn sort_out(
   ids = Set.of(track.observations.map(it => it.id))
   var accepted = List<Observation>(), rejected = List<Observation>()
   for i, observation in due {
-    invariant every it in accepted {
-      any other in due[..i] { other.time == it.time }
-    }
-
+    invariant are_among(due[..i], accepted) and are_among(due[..i], rejected)
     invariant every id: Int {
       times_in(accepted, id) + times_in(rejected, id)
         == if first_id <= id < first_id + i { 1 } else { 0 }
@@ -199,8 +223,15 @@ fn sort_out(
   (accepted, rejected)
 }
 
+spec fn are_among(all: [Observation], some_of_them: [Observation]) -> Bool {
+  every it in some_of_them {
+    any other in all { identical(other, it) }
+  }
+}
+
 fn Report.add(edit self, take flight: Flight, rejected: [Observation]) {
   claim identical(@flights, old @flights + [old flight])
+  claim identical(@rejected, old @rejected + rejected)
   claim every id: Int {
     mentions(self, id)
       == mentions(old self, id) + times_in((old flight).observations, id) + times_in(rejected, id)
@@ -240,7 +271,7 @@ pub fn Ledger.end_rally(edit self, landing: Contact?) {
 
 pub fn Ledger.take_report(edit self) -> Report {
   claim @reported == @settled and identical(@reported_end, @last_end)
-  claim accounts_for(result, old @reported, @reported)
+  claim accounts_for(result, old @reported, @reported) and is_from(@history, result)
   claim is_chain(old @reported_end, result.flights, @reported_end)
   claim every flight in result.flights { is_sound(flight, @settings) }
 

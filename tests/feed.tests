@@ -25,9 +25,10 @@ pub fn split(frames: [Frame], settings: Settings = Settings {}) -> Report {
   for frame in frames { add(edit all, splitter.push(frame.time, frame.positions)) }
   add(edit all, splitter.finish())
 
-  ids = all.flights.flat_map(flight => flight.observations.map(it => it.id))
-    + all.rejected.map(it => it.id)
-  expect ids.sorted() == List.filled_by(frames.sum(frame => frame.positions.size), id => id)
+  pushed = frames.flat_map(frame => frame.positions.map(it => (frame.time, bits_of(it))))
+  reported = (all.flights.flat_map(it => it.observations) + all.rejected).sorted_by(it => it.id)
+  expect reported.map(it => it.id) == List.filled_by(pushed.size, id => id)
+  expect reported.map(it => (it.time, bits_of(it.position))) == pushed
 
   for i, flight in all.flights {
     check_flight(flight, settings)
@@ -43,6 +44,11 @@ pub fn split(frames: [Frame], settings: Settings = Settings {}) -> Report {
 
 pub fn touch_times(report: Report) -> List<Moment> {
   report.flights.filter(it => it.end.kind == :touch).map(it => it.end.time)
+}
+
+// A position that isn't a number has to come back as it went in, too.
+fn bits_of(position: Point) -> [u64; 3] {
+  [position.x.bits(), position.y.bits(), position.z.bits()]
 }
 
 fn add(edit all: Report, take report: Report) {
