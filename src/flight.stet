@@ -73,10 +73,13 @@ pub spec fn has_speed_if_seen_enough(flight: Flight, settings: Settings) -> Bool
   (flight.launch_speed is not none) == (flight.observations.size >= settings.min_speed_observations)
 }
 
-// Each gap in the observations is bridged, and no moment is passed off as seen unless the ball was
-// seen just then.
+// Each gap in the observations is bridged and nothing else is, and no moment is passed off as seen
+// unless the ball was seen just then.
 pub spec fn marks_its_estimates(flight: Flight, settings: Settings) -> Bool {
   bridges_each_gap(flight.observations, flight.bridged, settings.frame_interval)
+    and bridges_only_gaps(
+      flight.start, flight.observations, flight.end, flight.bridged, settings.frame_interval,
+    )
     and is_seen_or_bridged(
       flight.start.time, flight.end.time, flight.observations, flight.bridged,
       settings.frame_interval,
@@ -91,6 +94,24 @@ spec fn bridges_each_gap(seen: [Observation], bridged: [Stretch], interval: Dura
     if misses_a_frame(seen[i - 1].time, seen[i].time, interval) {
       bridged.has(Stretch { from: seen[i - 1].time, to: seen[i].time })
     }
+  }
+}
+
+// A stretch runs from one sighting to the next over a missed frame, or else between a contact and
+// the nearest sighting, if frames were missed there or the contact is an estimate.
+spec fn bridges_only_gaps(
+  start: Contact,
+  seen: [Observation],
+  end: Contact,
+  bridged: [Stretch],
+  interval: Duration,
+) -> Bool {
+  not seen.is_empty() and every stretch in bridged {
+    Stretch { from, to } = stretch
+    is_gap = misses_a_frame(from, to, interval)
+    (is_gap and any i in 1..seen.size { from == seen[i - 1].time and to == seen[i].time })
+      or ((is_gap or start.is_estimate) and from == start.time and to == seen[0].time)
+      or ((is_gap or end.is_estimate) and from == seen[seen.size - 1].time and to == end.time)
   }
 }
 
@@ -127,7 +148,7 @@ pub fn Flight.new(
   end: Contact,
   settings: Settings,
 ) -> Flight {
-  proved require not observations.is_empty() and settings.frame_interval > 0s
+  proved require not observations.is_empty() and 0s < settings.frame_interval <= 50ms
   claim identical(result.start, start) and identical(result.end, end)
   claim identical(result.observations, observations)
   claim has_speed_if_seen_enough(result, settings)
@@ -167,14 +188,16 @@ fn bridged_stretches(
   end: Contact,
   settings: Settings,
 ) -> List<Stretch> {
-  proved require not observations.is_empty() and settings.frame_interval > 0s
+  proved require not observations.is_empty() and 0s < settings.frame_interval <= 50ms
   claim bridges_each_gap(observations, result, settings.frame_interval)
+  claim bridges_only_gaps(start, observations, end, result, settings.frame_interval)
   claim is_seen_or_bridged(start.time, end.time, observations, result, settings.frame_interval)
 
   longest_step = settings.longest_step()
   var bridged = List<Stretch>(), from = start.time
   for i, observation in observations {
     invariant from == if i == 0 { start.time } else { observations[i - 1].time }
+    invariant bridges_only_gaps(start, observations, end, bridged, settings.frame_interval)
 
     step = observation.time - from
     if step > longest_step or (i == 0 and start.is_estimate and step > 0s) {

@@ -51,7 +51,7 @@ pub type Ledger {
   pub readonly reported: Size = 0,
   pub readonly reported_end: Contact? = none,
 }
-  claim @settings.frame_interval > 0s
+  claim 0s < @settings.frame_interval <= 50ms
   claim @reported <= @settled and @settled + @pending.size == @received
   claim every i, it in @pending { it.id == @settled + i }
   claim @history.size == @received and are_from(@history, @pending) and is_from(@history, @report)
@@ -129,13 +129,25 @@ spec fn may_start(start: Contact, previous_end: Contact?) -> Bool {
 
 pub spec fn is_sound(flight: Flight, settings: Settings) -> Bool {
   flight.observations.size >= 4
+    and is_oldest_first(flight.observations)
     and (every it in flight.observations { flight.start.time <= it.time <= flight.end.time })
     and has_speed_if_seen_enough(flight, settings)
     and marks_its_estimates(flight, settings)
 }
 
+// What the cameras saw isn't played down: between sightings in neighboring frames, the ball is
+// never drawn as an estimate.
+pub proof fn seen_is_not_estimated(flight: Flight, settings: Settings, i: Size, time: Moment) {
+  require 0s < settings.frame_interval <= 50ms
+  require is_sound(flight, settings) and i + 1 < flight.observations.size
+  require flight.observations[i].time < time < flight.observations[i + 1].time
+  require flight.observations[i + 1].time - flight.observations[i].time <= settings.frame_interval
+
+  claim flight.point_at(time) is some(point) and not point.is_estimate
+}
+
 pub fn Ledger.new(settings: Settings) -> Ledger {
-  proved require settings.frame_interval > 0s
+  proved require 0s < settings.frame_interval <= 50ms
 
   Ledger { settings }
 }

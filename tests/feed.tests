@@ -32,7 +32,7 @@ pub fn split(frames: [Frame], settings: Settings = Settings {}) -> Report {
 
   for i, flight in all.flights {
     check_flight(flight, settings)
-    if i > 0 { check_order(all.flights[i - 1], flight) }
+    if i > 0 { check_order(all.flights[i - 1], flight, settings) }
   }
 
   expect all.flights.last()?.end.kind != :touch
@@ -62,6 +62,7 @@ fn check_flight(flight: Flight, settings: Settings) {
   seen = flight.observations
   expect seen.size >= 4 and seen.all(it => flight.start.time <= it.time <= flight.end.time)
   expect (flight.launch_speed is none) == (seen.size < settings.min_speed_observations)
+  expect [flight.start, flight.end].all(it => it.kind != :unseen or it.is_estimate)
   expect flight.arc.derivatives.all(it => it.is_finite())
 
   for i in 1..seen.size {
@@ -74,9 +75,11 @@ fn check_flight(flight: Flight, settings: Settings) {
   }
 }
 
-fn check_order(before: Flight, after: Flight) {
+fn check_order(before: Flight, after: Flight, settings: Settings) {
   if before.end.kind == :touch or after.start.kind == :touch {
     expect before.end == after.start and before.rally == after.rally
+    unseen_for = after.observations[0].time - before.observations[before.observations.size - 1].time
+    expect before.end.is_estimate == (unseen_for * 2 > settings.frame_interval * 3)
   } else {
     expect before.end.time < after.start.time
   }
