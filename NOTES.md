@@ -20,6 +20,7 @@ The brief leaves these open. Each has the answer that the library goes by today.
 5. A flight with too few observations gets no speed.
 6. A spare ball beside the court never becomes part of a rally.
 7. A flight is reported moments after it ends, and is never taken back.
+8. Rallies and floor contacts agree with the flights, no two rallies overlap, and `finish` leaves none open.
 
 ## Other rules
 - A ball is over the court if some of it is inside the lines, by more than noise could explain. Otherwise it's beside the court.

@@ -5,9 +5,12 @@
 
 import ./src/court { Point }
 import ./src/flight { Contact }
-import ./src/ledger { Ledger, Report, accounts_for, adds_frame, is_chain, is_from, is_sound }
+import ./src/ledger {
+  Ledger, Report, accounts_for, adds_frame, adds_report, is_chain, is_from, is_sound,
+}
 import ./src/link { Meeting }
 import ./src/play
+import ./src/score { keeps_score }
 import ./src/settings { BadSetting, Settings }
 import ./src/track { Track }
 import ./src/tracker { Tracker }
@@ -40,7 +43,7 @@ pub type Splitter {
   // A touch is always followed by a flight.
   claim if @ledger.last_end is some(end) and end.kind == :touch { @ball is not none }
   claim every track in @tracker.tracks { @has_seen(track.last().time) }
-  claim @settings.max_gap >= 0s
+  claim @settings.max_gap >= 0s and @settings.frame_interval > 0s
 
 // The frames have got as far as this time.
 spec fn Splitter.has_seen(self, time: Moment) -> Bool { @ledger.now is some(now) and time <= now }
@@ -65,6 +68,9 @@ export fn Splitter.new(settings: Settings) -> Splitter fails BadSetting {
       and result.ledger.received == 0
       and result.ledger.reported == 0
       and result.ledger.reported_end is none
+      and result.ledger.past_flights.is_empty()
+      and result.ledger.past_rallies.is_empty()
+      and result.ledger.past_floor_contacts.is_empty()
   }
 
   settings.check()
@@ -94,6 +100,10 @@ export fn Splitter.push(edit self, time: Moment, positions: [Point]) -> Report f
 
   claim if succeeds {
     every flight in result.flights { is_sound(flight, @ledger.settings) }
+  }
+
+  claim if succeeds {
+    adds_report(old @ledger, @ledger, result) and @ledger.has_kept_score()
   }
 
   if @ledger.now is some(latest) and time <= latest { fail OutOfOrder { latest } }
@@ -129,6 +139,14 @@ export fn Splitter.finish(take self) -> Report {
   claim last_end is not some(end) or end.kind != :touch
   claim every flight in result.flights { is_sound(flight, books.settings) }
 
+  // No rally is left open.
+  claim keeps_score(
+    books.past_flights + result.flights,
+    books.past_rallies + result.rallies,
+    books.past_floor_contacts + result.floor_contacts,
+    open: none,
+  )
+
   while @decide(none) {}
 
   if @ledger.now is some(now) { @ledger.reject_until(now) }
@@ -157,7 +175,8 @@ fn Splitter.decide(edit self, now: Moment?) -> Bool {
 
   if @find_ball(now) { return true }
   if @ledger.rally is some(rally) and has_passed(rally.end + rally_timeout + time_to_confirm, now) {
-    @end_rally(none)
+    @ledger.end_rally(none)
+    @last_landing = none
     return true
   }
 
@@ -221,7 +240,7 @@ fn Splitter.pass_through(edit self, meeting: Meeting, is_serve: Bool) {
   @ledger.add_flight(meeting.before, contact, is_serve)
   if meeting.is_on_floor {
     @ball = none
-    @end_rally(contact)
+    @last_landing = contact.time
   } else {
     @ball = Ball { track: meeting.after }
   }
@@ -240,7 +259,7 @@ fn Splitter.give_up_on(edit self, ball: Ball) {
   if play.landing_after(ball.track, @settings.longest_step()) is some(landing)
       and not (landing.is_estimate and is_still_played) {
     @ledger.add_flight(ball.track, landing, ball.is_serve)
-    @end_rally(landing)
+    @last_landing = landing.time
   } else {
     position = ball.track.fit.arc.position_at(last)
     end = Contact { kind: :unseen, time: last, position, is_estimate: true }
@@ -248,13 +267,9 @@ fn Splitter.give_up_on(edit self, ball: Ball) {
   }
 }
 
-fn Splitter.end_rally(edit self, landing: Contact?) {
-  @ledger.end_rally(landing)
-  @last_landing = landing?.time
-}
-
 // Looks for the ball in play, at the start of a rally or after it was lost.
 fn Splitter.find_ball(edit self, now: Moment?) -> Bool {
+  proved require @ball is none
   claim @ledger.now == old @ledger.now
   claim result or identical(self, old self)
 
@@ -263,9 +278,8 @@ fn Splitter.find_ball(edit self, now: Moment?) -> Bool {
     if not has_passed(track.first().time + time_to_confirm, now) { break }
 
     if @ledger.rally is some(rally) {
-      if track.first().time > rally.end + rally_timeout or not play.is_over_court(track) {
-        continue
-      }
+      is_in_time = rally.end < track.first().time <= rally.end + rally_timeout
+      if not (is_in_time and play.is_over_court(track)) { continue }
 
       @resume_rally(track, lost_at: rally.end)
       return true
@@ -278,10 +292,15 @@ fn Splitter.find_ball(edit self, now: Moment?) -> Bool {
 }
 
 fn Splitter.resume_rally(edit self, track: Track, lost_at: Moment) {
+  proved require @ball is none and @has_seen(track.last().time)
+  proved require @ledger.rally is some(rally) and rally.end == lost_at < track.first().time
+  claim @ledger.now == old @ledger.now
+
   @tracker.remove(track)
   earliest = max(lost_at, track.first().time - @settings.longest_step())
   if play.bounce_before(track, earliest) is some(landing) {
-    @end_rally(landing)
+    @ledger.end_rally(landing)
+    @last_landing = landing.time
   } else {
     @ball = Ball { track }
   }

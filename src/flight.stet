@@ -149,6 +149,7 @@ pub fn Flight.new(
   settings: Settings,
 ) -> Flight {
   proved require not observations.is_empty() and 0s < settings.frame_interval <= 50ms
+  claim result.rally == rally and result.is_serve == is_serve
   claim identical(result.start, start) and identical(result.end, end)
   claim identical(result.observations, observations)
   claim has_speed_if_seen_enough(result, settings)

@@ -3,6 +3,7 @@
 
 import ./court { Observation, Point }
 import ./flight { Contact, Flight, has_speed_if_seen_enough, marks_its_estimates }
+import ./score { after_flight, after_landing, keeps_score }
 import ./settings { Settings }
 import ./track { Track, is_frame_at }
 
@@ -50,6 +51,10 @@ pub type Ledger {
   // What `settled` and `last_end` were when the last report was taken.
   pub readonly reported: Size = 0,
   pub readonly reported_end: Contact? = none,
+  // What was in all the reports that have been taken.
+  pub readonly past_flights: ProofOnly<List<Flight>> = proof_only([]),
+  pub readonly past_rallies: ProofOnly<List<Rally>> = proof_only([]),
+  pub readonly past_floor_contacts: ProofOnly<List<FloorContact>> = proof_only([]),
 }
   claim 0s < @settings.frame_interval <= 50ms
   claim @reported <= @settled and @settled + @pending.size == @received
@@ -64,6 +69,40 @@ pub type Ledger {
   claim accounts_for(@report, @reported, @settled)
   claim is_chain(@reported_end, @report.flights, @last_end)
   claim every flight in @report.flights { is_sound(flight, @settings) }
+  claim keeps_score(@flights(), @rallies(), @floor_contacts(), @rally)
+  claim @rally_count == @rallies().size
+  claim match @rally {
+    some(rally) => @last_end is some(end)
+      and @flights().last() is some(last)
+      and last.rally == rally.number
+      and identical(last.end, end)
+      and rally.end == end.time
+    none => @last_end is not some(end) or end.kind != :touch
+  }
+  claim if @rallies().last() is some(last) {
+    @now is some(now) and last.end <= now and every it in @pending { last.end < it.time }
+  }
+
+// All that has been decided, whether it has been reported or not.
+spec fn Ledger.flights(self) -> [Flight] { @past_flights + @report.flights }
+
+spec fn Ledger.rallies(self) -> [Rally] { @past_rallies + @report.rallies }
+
+spec fn Ledger.floor_contacts(self) -> [FloorContact] {
+  @past_floor_contacts + @report.floor_contacts
+}
+
+// The reports that have been taken agree with each other, and with the rally that's under way.
+pub spec fn Ledger.has_kept_score(self) -> Bool {
+  keeps_score(@past_flights, @past_rallies, @past_floor_contacts, @rally)
+}
+
+// The past has grown by one report.
+pub spec fn adds_report(earlier: Ledger, later: Ledger, report: Report) -> Bool {
+  identical(later.past_flights, earlier.past_flights + report.flights)
+    and identical(later.past_rallies, earlier.past_rallies + report.rallies)
+    and identical(later.past_floor_contacts, earlier.past_floor_contacts + report.floor_contacts)
+}
 
 spec fn is_oldest_first(seen: [Observation]) -> Bool {
   every i in 0..seen.size, j in i..seen.size { seen[i].time <= seen[j].time }
@@ -175,11 +214,13 @@ pub fn Ledger.receive(edit self, time: Moment, positions: [Point]) -> List<Obser
 pub fn Ledger.is_free(self, track: Track) -> Bool { track.first().id >= @settled }
 
 // Makes a flight of a track, and rejects every other observation up to its end. If the last flight
-// ended with a touch, this one starts there.
+// ended with a touch, this one starts there. If it ends on the floor, so does its rally.
 pub fn Ledger.add_flight(edit self, track: Track, end: Contact, is_serve: Bool) {
   claim @last_end is some(last) and identical(last, end)
   claim if old @now is some(now) and end.time <= now { @now == now }
 
+  spec (flights, rallies, floor_contacts, open) =
+    (@flights(), @rallies(), @floor_contacts(), @rally)
   count = count_until(@pending, end.time)
   (accepted, rejected) = sort_out(@pending[..count], track, @settled)
   if accepted.size != track.observations.size { panic("a flight's observations were pending") }
@@ -196,12 +237,29 @@ pub fn Ledger.add_flight(edit self, track: Track, end: Contact, is_serve: Bool) 
   rally.flight_count += 1
   if end.kind == :touch { rally.touch_count += 1 }
 
-  @report.add(Flight(rally.number, is_serve, start, accepted, end, @settings), rejected)
+  flight = Flight(rally.number, is_serve, start, accepted, end, @settings)
+  spec added = flight
+  @report.add(flight, rejected)
+  prove identical(@past_flights + @report.flights, flights + [added])
   @pending.remove_range(0, count)
   @settled += count
   @last_end = end
   @now = max(@now else end.time, end.time)
-  @rally = rally
+  if end.kind == :floor {
+    @report.add_rally(rally, end)
+    spec (ended, contact) = (
+      @report.rallies[@report.rallies.size - 1],
+      @report.floor_contacts[@report.floor_contacts.size - 1],
+    )
+    proof after_landing(flights, rallies, floor_contacts, open, added, ended, contact)
+    prove identical(@past_rallies + @report.rallies, rallies + [ended])
+    prove identical(@past_floor_contacts + @report.floor_contacts, floor_contacts + [contact])
+    @rally_count += 1
+    @rally = none
+  } else {
+    proof after_flight(flights, rallies, floor_contacts, open, added, rally)
+    @rally = rally
+  }
 }
 
 // Divides consecutive observations into those that are in a track, and the rest.
@@ -244,6 +302,7 @@ spec fn are_among(all: [Observation], some_of_them: [Observation]) -> Bool {
 fn Report.add(edit self, take flight: Flight, rejected: [Observation]) {
   claim identical(@flights, old @flights + [old flight])
   claim identical(@rejected, old @rejected + rejected)
+  claim identical(@rallies, old @rallies) and identical(@floor_contacts, old @floor_contacts)
   claim every id: Int {
     mentions(self, id)
       == mentions(old self, id) + times_in((old flight).observations, id) + times_in(rejected, id)
@@ -267,18 +326,32 @@ fn count_until(observations: [Observation], time: Moment) -> Size {
   observations.find_where(it => it.time > time) else observations.size
 }
 
-// Ends the rally that's under way, if there is one.
+// Ends a rally whose ball was lost. It may have been found to have landed since.
 pub fn Ledger.end_rally(edit self, landing: Contact?) {
-  var rally = @rally else return
+  proved require @last_end is not some(end) or end.kind != :touch
+  proved require if landing is some(it) and @rally is some(rally) {
+    it.is_estimate and @now is some(now) and rally.end <= it.time <= now
+  }
+
+  claim @rally is none
+
+  rally = @rally else return
+
+  // The next rally can't start before this one has ended.
+  if landing is some(it) { @reject_until(it.time) }
+  @report.add_rally(rally, landing)
+  @rally_count += 1
+  @rally = none
+}
+
+fn Report.add_rally(edit self, take rally: Rally, landing: Contact?) {
   if landing is some(Contact { time, position, is_estimate, .. }) {
-    @report.floor_contacts.push(FloorContact { rally: rally.number, time, position, is_estimate })
+    @floor_contacts.push(FloorContact { rally: rally.number, time, position, is_estimate })
     rally.end = time
     rally.ends_on_floor = true
   }
 
-  @report.rallies.push(rally)
-  @rally_count += 1
-  @rally = none
+  @rallies.push(rally)
 }
 
 pub fn Ledger.take_report(edit self) -> Report {
@@ -286,7 +359,11 @@ pub fn Ledger.take_report(edit self) -> Report {
   claim accounts_for(result, old @reported, @reported) and is_from(@history, result)
   claim is_chain(old @reported_end, result.flights, @reported_end)
   claim every flight in result.flights { is_sound(flight, @settings) }
+  claim adds_report(old self, self, result) and @has_kept_score()
 
+  @past_flights = proof_only(@past_flights + @report.flights)
+  @past_rallies = proof_only(@past_rallies + @report.rallies)
+  @past_floor_contacts = proof_only(@past_floor_contacts + @report.floor_contacts)
   @reported = @settled
   @reported_end = @last_end
   replace(edit @report, Report {})

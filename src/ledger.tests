@@ -41,11 +41,21 @@ test "a flight starts at the touch before it, or else where it was first seen" {
   expect start.kind == kind and start.time == at_ms(if kind == :touch { 45 } else { 60 })
 }
 
+test "a lost ball's landing ends its rally, and the next can't start before that" {
+  var ledger = filled_ledger()
+  ledger.add_flight(ball_track(0, 4), contact(:unseen, 30), is_serve: true)
+  ledger.end_rally(Contact { ..contact(:floor, 65), is_estimate: true })
+  expect ledger.is_free(ball_track(7, 11)) and not ledger.is_free(ball_track(6, 10))
+
+  report = ledger.take_report()
+  expect report.rallies.map(it => (it.end, it.ends_on_floor)) == [(at_ms(65), true)]
+  expect report.floor_contacts.map(it => (it.time, it.is_estimate)) == [(at_ms(65), true)]
+}
+
 test "a rally counts its flights and touches, and the next has the next number" {
   var ledger = filled_ledger()
   ledger.add_flight(ball_track(0, 4), contact(:touch, 35), is_serve: true)
   ledger.add_flight(ball_track(4, 8), contact(:floor, 75), is_serve: false)
-  ledger.end_rally(contact(:floor, 75))
   ledger.end_rally(none)
   ledger.add_flight(ball_track(8, 12), contact(:unseen, 110), is_serve: false)
   ledger.end_rally(none)
