@@ -116,9 +116,7 @@ export fn Splitter.push(edit self, time: Moment, positions: [Point]) -> Report f
 
   @tracker.add(time, frame)
 
-  while @decide(time) {
-    invariant @ledger.now == time
-  }
+  while @decide(time) {}
 
   @tracker.forget(time - @patience())
   if @ball is none {

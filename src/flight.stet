@@ -198,7 +198,6 @@ fn bridged_stretches(
   var bridged = List<Stretch>(), from = start.time
   for i, observation in observations {
     invariant from == if i == 0 { start.time } else { observations[i - 1].time }
-    invariant bridges_only_gaps(start, observations, end, bridged, settings.frame_interval)
 
     step = observation.time - from
     if step > longest_step or (i == 0 and start.is_estimate and step > 0s) {

@@ -3,7 +3,7 @@
 
 import ./court { Observation, Point }
 import ./flight { Contact, Flight, has_speed_if_seen_enough, marks_its_estimates }
-import ./score { after_flight, after_landing, keeps_score }
+import ./score { after_flight, after_landing, after_loss, keeps_score }
 import ./settings { Settings }
 import ./track { Track, is_frame_at }
 
@@ -281,7 +281,6 @@ fn sort_out(
   ids = Set.of(track.observations.map(it => it.id))
   var accepted = List<Observation>(), rejected = List<Observation>()
   for i, observation in due {
-    invariant are_among(due[..i], accepted) and are_among(due[..i], rejected)
     invariant every id: Int {
       times_in(accepted, id) + times_in(rejected, id)
         == if first_id <= id < first_id + i { 1 } else { 0 }
@@ -339,7 +338,17 @@ pub fn Ledger.end_rally(edit self, landing: Contact?) {
 
   // The next rally can't start before this one has ended.
   if landing is some(it) { @reject_until(it.time) }
+  spec (flights, rallies, floor_contacts) = (@flights(), @rallies(), @floor_contacts())
   @report.add_rally(rally, landing)
+
+  // Without this step the proof takes a long search.
+  proof after_loss(
+    flights,
+    rallies,
+    floor_contacts,
+    rally,
+    if landing is none { none } else { @report.floor_contacts.last() },
+  )
   @rally_count += 1
   @rally = none
 }

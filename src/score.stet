@@ -98,7 +98,7 @@ pub spec fn lands_at(flight: Flight, contact: FloorContact) -> Bool {
     and contact.is_estimate == flight.end.is_estimate
 }
 
-// The rest shows that one more flight keeps the score right.
+// The rest shows that each of the ledger's steps keeps the score right.
 
 // `rally` is the one that's under way, or else a new one, with a flight added.
 pub spec fn takes_in(flight: Flight, rallies: [Rally], open: Rally?, rally: Rally) -> Bool {
@@ -145,6 +145,31 @@ pub proof fn after_landing(
   prove match_their_flights(floor_contacts + [contact], flights + [flight])
 }
 
+// `contact` is where the lost ball was found to have landed, if it was.
+pub proof fn after_loss(
+  flights: [Flight],
+  rallies: [Rally],
+  floor_contacts: [FloorContact],
+  open: Rally,
+  contact: FloorContact?,
+) {
+  require keeps_score(flights, rallies, floor_contacts, open)
+  require flights.last() is some(last) and last.rally == open.number and last.end.kind != :touch
+  require if contact is some(it) {
+    it.is_estimate and it.rally == open.number and it.time >= open.end
+  }
+
+  claim if contact is none { keeps_score(flights, rallies + [open], floor_contacts, none) }
+  claim if contact is some(it) {
+    keeps_score(
+      flights,
+      rallies + [Rally { ..open, end: it.time, ends_on_floor: true }],
+      floor_contacts + [it],
+      none,
+    )
+  }
+}
+
 proof fn one_more_flight(
   flights: [Flight],
   rallies: [Rally],
@@ -164,7 +189,4 @@ proof fn one_more_flight(
   claim sums_up(rally, flights_of(rally, flights) + [flight])
 
   prove if open is none { flights_of(rally, flights).is_empty() }
-  prove if open is some(it) {
-    identical(flights_of(rally, flights), flights_of(it, flights))
-  }
 }
