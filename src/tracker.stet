@@ -79,6 +79,7 @@ fn Tracker.bridge_a_gap(edit self, now: Moment) {
     if after.last().time != now or not after.is_flying() { continue }
     for earlier, before in @tracks {
       if link.may_follow(before, after, @settings.max_gap)
+          and is_long_enough(after, gap: after.first().time - before.last().time)
           and link.join(before, after) is some(joined) {
         @tracks[earlier] = joined
         _ = @tracks.remove(later)
@@ -86,6 +87,12 @@ fn Tracker.bridge_a_gap(edit self, now: Moment) {
       }
     }
   }
+}
+
+// Over more than a second, an arc can bend far enough to reach a few positions from the next
+// flight.
+fn is_long_enough(track: Track, gap: Duration) -> Bool {
+  gap <= 1s or track.last().time - track.first().time >= 200ms
 }
 
 // Looks for loose observations that lead up to a new one, trying the shortest runs first.
