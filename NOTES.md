@@ -24,7 +24,7 @@ The brief leaves these open. Each has the answer that the library goes by today.
 
 ## Other rules
 - A ball is over the court if some of it is inside the lines, by more than noise could explain. Otherwise it's beside the court.
-- A rally starts with a ball that flies over the court, and gets at least 2 m up within 7 m of the net and half a meter of the sidelines. The flight that led to it, such as the toss, is its first flight if that was seen.
+- A rally starts with a ball that flies over the court, and gets at least 2 m up within 7 m of the net and half a meter of the sidelines. The flight that led to it, such as the toss, is its first flight if that was seen. A ball that was seen to bounce up from the floor starts none.
 - That ball is a serve if it was launched 7 m or more from the net, and heads toward it at 6 m/s or more.
 - If its launch wasn't found, it's judged by its first sighting. It's then also a serve if it was first seen 3 m or more from the net, at 12 m/s or more, and its arc leads back to between 2 and 4.5 m up at the 7 m line.
 - A rally's touches include the server's hit, if the toss was seen.

@@ -39,6 +39,9 @@ pub type Splitter {
   // The flight that's under way.
   ball: Ball? = none,
   last_landing: Moment? = none,
+  // The first id in the latest track that was seen to come off the floor between rallies. A high
+  // bounce outlasts the tracker's memory of the fall before it.
+  bounce_id: Int? = none,
 }
   // A touch is always followed by a flight.
   claim if @ledger.last_end is some(end) and end.kind == :touch { @ball is not none }
@@ -269,7 +272,7 @@ fn Splitter.give_up_on(edit self, ball: Ball) {
 fn Splitter.find_ball(edit self, now: Moment?) -> Bool {
   proved require @ball is none
   claim @ledger.now == old @ledger.now
-  claim result or identical(self, old self)
+  claim result or identical(self, Splitter { ..old self, bounce_id: @bounce_id })
 
   free = @tracker.tracks.filter(it => @ledger.is_free(it)).sorted_by(it => it.first().time)
   for track in free {
@@ -309,7 +312,9 @@ fn Splitter.resume_rally(edit self, track: Track, lost_at: Moment) {
 fn Splitter.start_rally(edit self, track: Track, others: [Track]) -> Bool {
   proved require @has_seen(track.last().time)
   claim @ledger.now == old @ledger.now
-  claim result or identical(self, old self)
+  claim result or identical(self, Splitter { ..old self, bounce_id: @bounce_id })
+
+  if track.first().id == @bounce_id { return false }
 
   var lead_ins = others
     .filter(
@@ -319,9 +324,14 @@ fn Splitter.start_rally(edit self, track: Track, others: [Track]) -> Bool {
     .sorted_by(it => it.before.observations.size)
 
   toss = lead_ins.pop()
+  if toss?.is_on_floor == true {
+    @bounce_id = track.first().id
+    return false
+  }
+
   is_serve = play.is_serve(track, launch: toss?.position)
   is_dead = @last_landing is some(landing) and track.first().time < landing + dead_time
-  if toss?.is_on_floor == true or (is_dead and not is_serve) { return false }
+  if is_dead and not is_serve { return false }
 
   @tracker.remove(track)
   if toss is some(meeting) {

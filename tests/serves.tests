@@ -82,6 +82,12 @@ test "a rally starts with a ball that's at least 2 m up" {
     == rallies
 }
 
+test "a ball that only gets that high by bouncing starts no rally" {
+  var real = thrown(point(-3.0, 0.0, 1.8), point(3.0, 0.0, -11.0))
+  real.bounce()
+  expect real.positions.any(it => it.z > 2.5) and at_either_end(real).rallies.is_empty()
+}
+
 test "a rally starts with a ball that's within 7 m of the net" {
   (from_net, rallies) = each((6.85, 1), (7.15, 0))
   expect at_either_end(thrown(point(-from_net, 0.0, 1.5), point(0.0, 1.0, 6.0))).rallies.size
