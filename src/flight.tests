@@ -29,6 +29,14 @@ test "a serve has its speed and its height over the net" {
   expect crossing.clearance.is_near(real.z - 0.105 - 2.43, 0.03)
 }
 
+test "a serve is drawn where it really was" {
+  flight = flight_of(serve(), Camera { seed: each(0..5) }.film(serve()))
+  for ms in 0..=serve().end().ms() by 50 {
+    drawn = flight.point_at(at_ms(ms)) else panic("that's in the flight")
+    expect (drawn.position - serve().positions[ms]).length() < 0.05
+  }
+}
+
 test "a flight that stays on one side has no net crossing" {
   play = Play(point(-9.0, 0.0, 1.0), [high_ball])
   expect flight_of(play, Camera {}.film(play)).net_crossing is none

@@ -52,6 +52,46 @@ test "arcs that meet at the floor are a bounce, and a low dig isn't" {
   expect meet(before, after)?.is_on_floor == (height == floor_height)
 }
 
+// Perfect cameras film a lob, and then a second arc that starts `offset` from where the lob ends.
+fn meeting_after_lob(height: F64, kick: Point, offset: Point) -> Meeting? {
+  var lob = Play(point(0.0, 0.0, 3.0), [])
+  velocity = lob.fly(Hit { velocity: point(2.0, 0.0, 3.0), until_height: height })
+  next = Play(lob.position_at(lob.end()) + offset, [
+    Hit { velocity: velocity + kick, until_height: -1.0 },
+  ])
+
+  camera = Camera { interval: 5ms, noise: 0.0 }
+  later =
+    camera.film(next).map(it => Observation { ..it, time: lob.end() + it.time.micros() * 1us })
+  meet(try Track.of(camera.film(lob), 0.01), try Track.of(later, 0.01))
+}
+
+test "a touch changes the velocity by 1.5 m/s or more" {
+  (kick, is_touch) = each((1.7, true), (1.3, false))
+  expect (meeting_after_lob(2.5, point(0.0, kick, 0.0), Point.zero()) is not none) == is_touch
+}
+
+test "hands can carry the ball by 15 cm" {
+  (carry, is_touch) = each((0.14, true), (0.25, false))
+  meeting = meeting_after_lob(2.5, point(0.0, 0.0, 10.0), point(0.0, carry, 0.0))
+  expect (meeting is not none) == is_touch
+}
+
+test "a dig within 3 cm of the floor is a floor contact" {
+  (height, is_on_floor) = each((0.025, true), (0.05, false))
+  meeting = meeting_after_lob(floor_height + height, point(-8.0, 0.0, 15.0), Point.zero())
+  expect meeting?.is_on_floor == is_on_floor
+}
+
+test "however long the gap, arcs that pass two meters apart don't meet" {
+  (before, after) = tracks_around(serve_and_pass(), 900ms, 0)
+  beside = after.observations.map(it => {
+    Observation { ..it, position: it.position + point(0.0, 2.0, 0.0) }
+  })
+
+  expect meet(before, after) is not none and meet(before, track_of(beside)) is none
+}
+
 test "departures that the old arc took go to the new one" {
   graze = Hit { ..jump_serve, velocity: point(19.0, 1.0, -1.0) }
 

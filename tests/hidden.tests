@@ -2,7 +2,8 @@
 
 import ./feed { Frame, frames_of, hide, split, touch_times }
 import ./gym {
-  Camera, Hit, Play, floor_height, high_ball, jump_serve, point, rally_of, side_out, toss,
+  Camera, Hit, Play, at_ms, float_serve, floor_height, high_ball, jump_serve, point, rally_of,
+  side_out, toss,
 }
 
 fn filmed(play: Play, seed: Int = 0) -> List<Frame> { frames_of(Camera { seed }.film(play)) }
@@ -108,6 +109,49 @@ test "a ball that's never seen again has landed only if it was about to" {
     expect landing.is_estimate == (early > 0ms)
     expect (landing.position - real.position_at(real.contacts[1])).length() < 0.15
   }
+}
+
+test "a serve is still a serve if it's hidden on the way, or lost" {
+  real = rally_of([toss, float_serve])
+  var frames = filmed(real)
+  hide(edit frames, real.contacts[0] + 400ms, each(real.contacts[0] + 850ms, real.end()))
+  expect split(frames).flights.map(it => it.is_serve) == [false, true]
+}
+
+test "a flight starts and ends unseen just where the ball was" {
+  real = rally_of([toss, jump_serve])
+  seen = filmed(real).filter(it => at_ms(1300) < it.time < at_ms(1750))
+  [flight] = split(seen).flights[..] else panic("it's one flight")
+
+  expect (flight.start.time, flight.end.time) == (seen[0].time, seen[seen.size - 1].time)
+  for contact in [flight.start, flight.end] {
+    expect contact.kind == :unseen
+    expect (contact.position - real.position_at(contact.time)).length() < 0.05
+  }
+}
+
+test "a ball that was about to land hasn't, if it's next seen in play" {
+  dig = Hit { ..high_ball, velocity: point(-6.0, 0.0, 9.0) }
+  real = rally_of([toss, Hit { ..jump_serve, until_height: 0.3 }, dig])
+  var frames = filmed(real)
+  hide(edit frames, real.contacts[1] - 50ms, real.contacts[1] + 1050ms)
+  expect split(frames).flights.map(it => it.end.kind) == [:touch, :unseen, :floor]
+}
+
+test "two arcs that happen to cross make no touch, if the ball was seen elsewhere between them" {
+  // The first and last arcs cross at about 750 ms, while the ball is on the second.
+  frames = [
+    (0ms, point(-3.0, 0.0, 2.5), point(3.0, 0.0, 4.0), 500ms),
+    (650ms, point(4.0, 3.0, 3.0), point(-6.0, 0.0, 1.0), 250ms),
+    (1000ms, point(-0.8, 1.0, 3.4), point(0.0, 4.0, 1.0), 500ms),
+  ].flat_map(((start, from, velocity, length)) => {
+    filmed(Play(from, [Hit { velocity, until_height: floor_height }]))
+      .filter(it => it.time < at_ms(0) + length)
+      .map(it => Frame { ..it, time: it.time + start })
+  })
+
+  expect touch_times(split(frames.filter(it => not at_ms(600) < it.time < at_ms(950)))).size == 1
+  expect touch_times(split(frames)).is_empty()
 }
 
 test "a rally ends when its ball stays lost" {

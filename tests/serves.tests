@@ -30,11 +30,24 @@ test "a serve is hit 7 m or more from the net" {
   expect serves_in(report) == [false, is_serve]
 }
 
+test "that goes for a hit from beside the court too, whose toss can't start the rally itself" {
+  (from_net, is_serve) = each((7.15, true), (6.85, false))
+  var real = tossed_and_hit(from_net, point(18.0, -4.0, 2.0))
+  for edit position in real.positions { position.y += 5.3 }
+  expect serves_in(at_either_end(real)) == [false, is_serve]
+}
+
 test "a serve heads toward the net at 6 m/s or more" {
   (velocity, is_serve) =
     each((point(6.8, 0.0, 4.0), true), (point(5.7, 0.0, 4.0), false), (point(4.0, 7.0, 4.0), false))
 
   expect serves_in(at_either_end(tossed_and_hit(7.5, velocity))) == [false, is_serve]
+}
+
+test "the fastest serve on record is followed" {
+  report = at_either_end(tossed_and_hit(9.0, point(38.5, 0.0, 0.0)))
+  expect serves_in(report) == [false, true]
+  expect report.flights[1].launch_speed?.meters_per_second.is_near(38.5, 1.0) == true
 }
 
 // It's hit 8.6 m from the net, at 117 km/h.

@@ -100,6 +100,14 @@ test "a hidden save from beside the court is still a touch" {
   expect endings(split(frames)) == ["touch", "touch", "touch", "floor"]
 }
 
+test "a touch that's seen counts even if the ball never comes back over the court" {
+  var real = Play(point(-10.5, 0.0, 1.5), side_out[..2])
+  real.aim(point(5.0, 7.0, 1.0), 1.6)
+  real.aim(point(4.0, 9.0, floor_height), 1.2)
+  real.bounce()
+  expect endings(split(frames_of(Camera {}.film(real)))) == ["touch", "touch", "touch", "floor"]
+}
+
 test "a serve that goes out has landed, even if that was hidden" {
   velocity = each(point(30.0, 0.0, 3.0), point(27.0, 11.0, 2.0))
   real = rally_of([toss, Hit { ..jump_serve, velocity }])

@@ -231,6 +231,18 @@ test "a ball that's reported twice in each frame is still one ball" {
   expect split(frames).rallies.map(it => (it.touch_count, it.ends_on_floor)) == [(4, true)]
 }
 
+test "a ball is followed as far as the hall goes, and no farther" {
+  velocity = each(point(45.0, 0.0, 30.0), point(0.0, 45.0, 30.0), point(0.0, 0.0, 50.0))
+  start = point(0.0, 0.0, 2.0)
+  real = Play(start, [Hit { velocity: velocity * 0.7, until_height: -3.0, drag: 0.03 }])
+  seen = Camera { interval: 40ms }.film(real)
+  followed = split(frames_of(seen), Settings { frame_interval: 40ms }).flights
+    .flat_map(it => it.observations)
+
+  expect followed.any(it => it.position.max_abs_component() > 20.0)
+  expect followed.all(it => it.position.z >= -1.0)
+}
+
 test "a position that can't be a ball is rejected" {
   var frames = frames_of(Camera {}.film(rally_of([toss, jump_serve])))
   bad = each(F64.nan(), F64.infinity(), F64.max_value(), -1000.0)
