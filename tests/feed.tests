@@ -32,7 +32,9 @@ pub fn split(frames: [Frame], settings: Settings = Settings {}) -> Report {
 
   for i, flight in all.flights {
     check_flight(flight, settings)
-    if i > 0 { check_order(all.flights[i - 1], flight, settings) }
+    if i > 0 {
+      check_order(all.flights[i - 1], flight, all.rejected, settings)
+    }
   }
 
   expect all.flights.last()?.end.kind != :touch
@@ -75,11 +77,16 @@ fn check_flight(flight: Flight, settings: Settings) {
   }
 }
 
-fn check_order(before: Flight, after: Flight, settings: Settings) {
+fn check_order(before: Flight, after: Flight, rejected: [Observation], settings: Settings) {
   if before.end.kind == :touch or after.start.kind == :touch {
     expect before.end == after.start and before.rally == after.rally
-    unseen_for = after.observations[0].time - before.observations[before.observations.size - 1].time
-    expect before.end.is_estimate == (unseen_for * 2 > settings.frame_interval * 3)
+    last = before.observations[before.observations.size - 1].time
+    step = settings.frame_interval * 3 / 2
+    is_missed = after.observations[0].time - last > step
+
+    // The next flight may drop its first position after the touch has been reported.
+    may_be_dropped = rejected.any(it => last < it.time <= last + step)
+    expect before.end.is_estimate == is_missed or (is_missed and may_be_dropped)
   } else {
     expect before.end.time < after.start.time
   }

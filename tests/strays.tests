@@ -107,6 +107,18 @@ test "nor does one that keeps an arc from following the ball up to a real touch"
   expect made_up_touches(split(frames, Rig.poor.settings()), real, :poor) == 0
 }
 
+test "if a flight drops its first position, the way from its touch is bridged" {
+  var rng = random.new(176_283)
+  real = any_rally(edit rng)
+  var frames = frames_of(Rig.poor.camera(176_283).film(real))
+  hide(edit frames, at_ms(4550), at_ms(4850))
+  edit frame = frames.first_where(it => it.time > at_ms(4800)) else panic("it's in the rally")
+  frame.positions.push(real.position_at(frame.time) + point(0.0816, 0.2913, -0.7556))
+
+  flight = split(frames, Rig.poor.settings()).flights[4]
+  expect flight.bridged.map(it => (it.from.ms(), it.to.ms())) == [(4824, 4924)]
+}
+
 // Each of the four real touches excuses one that's reported near it. A stray and the frames that
 // are missed around it may move a touch by a few frames.
 fn made_up_touches(report: Report, real: Play, rig: Rig) -> Int {
