@@ -4,6 +4,7 @@
 The brief leaves these open. Each has the answer that the library goes by today.
 
 - **Can the cameras say which ball is which?** Without that, rule 6 can't hold if a spare turns up just where the ball in play would be. One that appears on the hidden ball's own arc, or where that ball would have bounced, or within a meter of it at a touch, can be taken for it. README.md says how often.
+- **Will the cameras be as poor as the settings allow?** At 20 frames a second with 10 cm of noise, a stray still breaks rule 1 in about one aimed try in 100,000. Better cameras showed none. Such settings are still accepted.
 - **What do the cameras send?** Frames in time order, each with any number of 3D positions in meters, and nothing else.
 - **How many departures are "several"?** Six, in six different frames, and all on one new arc.
 - **How few observations are "too few" for a speed?** Fewer than eight, unless the caller sets another number.

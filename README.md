@@ -57,28 +57,47 @@ Start from `volley_default_settings()`, and pass your own to the constructor:
 ## What to expect
 These figures come from simulated rallies with the default settings. It hasn't been tried on real cameras.
 
-- A flight is reported about 0.12 s after its end. That's 0.3 s after the ball comes back if its end was hidden, and 1.3 s after the last sighting if nothing follows it.
+- A flight is reported about 0.12 s after its end. That's 0.3 s after the ball comes back if its end was hidden, and 1.3 s after the last sighting if nothing follows it. A touch that's hidden beside the court waits until the ball is back over it.
 - In 19 cases of 20, a contact is within 3 ms and 4 cm, a serve's speed within 0.5 m/s, and its height at the net within 1 cm.
 - A graze that changes a jump serve's velocity by less than about 4 m/s is often missed, and the serve is then one flight.
 - With five spare balls in view, a push takes about 0.02 ms, or 0.15 ms at 1,000 frames a second. A hundred strays in every frame take about 25 ms.
 
 ## What's proved
-These hold for any frames, across all of a splitter's reports.
+These hold for any frames, across all of a splitter's reports. They say that the reports are consistent, and not that anything is found: a splitter that rejected every position would meet them.
 
-- Once `finish` has returned, each pushed position's id has been reported exactly once, in one flight or as rejected. A flight's observations are all within its times.
+- Once `finish` has returned, each pushed position has been reported exactly once, in one flight or as rejected, with its id and the very time and position that were pushed. A flight's observations are in time order, and within its times.
 - A flight that ends with a touch is followed by one that starts with the very same contact. Any other flight starts after the one before it has ended.
-- A gap of more than a frame and a half between a flight's observations is a bridged stretch. `point_at` marks every moment in one as an estimate, as it does any moment that has no observation within a frame and a half. A net crossing in a bridged stretch is marked too.
-- A flight has a speed exactly when it has `min_speed_observations` or more.
-- A frame is refused only if it's out of order, and then nothing changes. Settings are refused only if they're out of range.
+- A gap of more than a frame and a half between a flight's observations is a bridged stretch. `point_at` marks every moment in one as an estimate, as it does any moment that has no observation within a frame and a half. A net crossing is marked exactly when it's in a bridged stretch.
+- Nothing else is bridged, but for the way between a contact and the nearest observation, if frames were missed there or the contact is an estimate. So between sightings in neighboring frames, the ball is never drawn as an estimate.
+- A flight has a speed exactly when it has `min_speed_observations` or more. The speed is an estimate exactly when the flight's start is.
+- Rallies are numbered from 1, don't overlap, and have all been reported once `finish` has returned. Each flight is in one. A rally counts its own flights and touches, and starts with its first flight. It ends with its last, or at an estimated landing after the ball was lost.
+- A rally that ends on the floor has one floor contact, at its end, and any other has none. A flight that ends on the floor is its rally's last, and that floor contact has its time and place.
+- A frame is refused exactly when its time isn't after that of the last one that was taken, and then nothing changes. Settings are refused exactly when they're out of range.
 
 Two arcs are found to meet only if six observations in different frames were on the new one, and at least four stay on each side of the contact. That's proved of the function that finds contacts. That a flight then gets all of its arc's observations is checked on every call.
 
 ## What's only tested
+The tests use simulated rallies from both ends of the court. Five kinds of camera film them, from 250 frames a second with 1 cm of noise to 20 with 10 cm.
+
 - **That one stray never creates a touch.** The proof rules out a touch on one position's word, but not that a stray bends a true arc until it looks like two. Generated strays test that.
-- That spare balls are left out, and that the right touches, landings, serves and rallies are found at all, and soon enough.
-- That a contact is marked as an estimate when the frames around it were missed.
+- **That a spare ball beside the court stays out of the rally,** even if it clears the line by only 1.5 cm.
+- That the right touches, landings, serves and rallies are found at all. Each limit in NOTES.md on serves, on starting a rally and on waiting for the ball is tried from both sides.
+- That a flight is reported within 1.5 s of its end with the default `max_gap`, however long the ball is hidden.
+- Which contacts are marked as estimates.
 - Every position, speed and height, against a simulated ball with drag, spin and wobble.
 - That no call panics or runs forever, and the C++ wrapper, which turns a panic into an exception.
+
+## Where it's known to go wrong
+Longer searches, which aim at the worst moments, still find these. The worst cameras are the ones with 20 frames a second and 10 cm of noise.
+
+| The search | Default cameras | Worst cameras |
+|-|-|-|
+| A stray leads to a touch that isn't there, or is over 0.2 s out | 0 in 50,000 | 3 in 300,000 |
+| A spare that's let go at the line nearest to the hidden ball gets into a flight | 0 in 5,000 | 91 in 10,000 |
+| Such a spare changes the rally in another way, mostly by passing for the ball's bounce | 7 in 5,000 | 88 in 10,000 |
+| Two flights are drawn as one, across a contact that's hidden for up to 1 s | 5 in 4,000 | 37 in 4,000 |
+
+With default cameras, a larger search twice put one or two of a spare's positions into a flight, because they lay on the hidden ball's own arc. With `max_gap` at 2 s, and gaps that long, the last row is 39 in 4,000.
 
 ## Where things are
 | File | What it does |
@@ -90,5 +109,6 @@ Two arcs are found to meet only if six observations in different frames were on 
 | src/play.stet | Recognizes serves, landings and the ball in play |
 | src/flight.stet | Works out a flight's speed, net crossing and bridged stretches |
 | src/ledger.stet | Accounts for each observation, and builds the reports |
+| src/score.stet | States and proves how rallies and floor contacts follow from the flights |
 | tests/ | A simulated gym, and whole rallies in it |
 | hosts/cpp/ | The C++ wrapper, the small caller and their tests |
