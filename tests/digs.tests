@@ -1,0 +1,152 @@
+// Spikes that are dug while the ball is hidden, after which it flies out of the court.
+
+import random
+import /src/court { Point }
+import /src/ledger { Report }
+import ./feed { Frame, hide, split }
+import ./gym { at_ms, floor_height, point }
+
+// Where a ball is, at a number of seconds into the rally. It moves under gravity alone from one
+// waypoint to the next.
+type Waypoint = (F64, Point)
+
+fn position_on(path: [Waypoint], seconds: F64) -> Point? {
+  for i in 1..path.size {
+    ((start, from), (end, to)) = (path[i - 1], path[i])
+    if start <= seconds < end {
+      rise = 4.905 * (seconds - start) * (end - seconds)
+      return from.mix(to, (seconds - start) / (end - start)) + point(0.0, 0.0, rise)
+    }
+  }
+
+  none
+}
+
+fn add_path(edit frames: List<Frame>, path: [Waypoint]) {
+  for edit frame in frames {
+    if position_on(path, (frame.time - at_ms(0)).float_seconds()) is some(position) {
+      frame.positions.push(position)
+    }
+  }
+}
+
+const dig_spot = point(-8.3, -2.8, 0.8)
+const landing_spot = point(-13.9, -3.8, floor_height)
+
+// A set, a spike and a dig at 1.55 s. The ball is hidden from `hidden_ms` until 1.74 s.
+fn dug_spike(hidden_ms: Int, dig: Point = dig_spot, landing: Point = landing_spot) -> List<Frame> {
+  var frames = List.filled_by(480, i => Frame { time: at_ms(0) + i * 16_667us, positions: [] })
+  add_path(edit frames, [
+    (0.0, point(1.2, 0.5, 2.6)),
+    (1.1, point(0.9, 3.5, 3.25)),
+    (1.55, dig),
+    (2.7, landing),
+  ])
+
+  hide(edit frames, at_ms(hidden_ms), at_ms(1740))
+  frames
+}
+
+fn lost_spike(hidden_ms: Int) -> List<Frame> {
+  var frames = dug_spike(hidden_ms)
+  hide(edit frames, at_ms(hidden_ms), at_ms(8000))
+  frames
+}
+
+// Drops a spare behind the end line at 1.6 s, and returns how often it's seen.
+fn drop_spare(edit frames: List<Frame>) -> Int {
+  before = frames.sum(it => it.positions.size)
+  fall = ((1.2 - floor_height) / 4.905).sqrt()
+  add_path(edit frames, [
+    (1.6, point(-9.4, -2.8, 1.2)),
+    (1.6 + fall, point(-9.4, -2.8, floor_height)),
+  ])
+
+  frames.sum(it => it.positions.size) - before
+}
+
+fn endings(report: Report) -> List<Str> { report.flights.map(it => it.end.kind.name) }
+
+// Splits exact frames, and checks that 2 cm of noise gives the same flights and kinds of contact.
+fn split_with_and_without_noise(frames: [Frame]) -> Report {
+  exact = split(frames)
+  for seed in 0..5 {
+    var rng = random.new(seed), noisy = copy frames
+    for edit frame in noisy {
+      for edit position in frame.positions {
+        position += point(rng.normal(), rng.normal(), rng.normal()) * 0.02
+      }
+    }
+
+    report = split(noisy)
+    expect endings(report) == endings(exact)
+    expect report.floor_contacts.size == exact.floor_contacts.size
+  }
+
+  exact
+}
+
+fn expect_dig(report: Report, dig: Point, landing: Point) {
+  expect endings(report) == ["touch", "touch", "floor"]
+  expect report.rallies.map(it => (it.flight_count, it.touch_count)) == [(3, 2)]
+  touch = report.flights[1].end
+  expect touch.is_estimate and (touch.time - at_ms(1550)).abs() <= 10ms
+  expect (touch.position - dig).length() <= 0.05
+  expect_landing(report, landing, at_ms(2700), is_estimate: false)
+}
+
+fn expect_landing(report: Report, position: Point, time: Moment, is_estimate: Bool) {
+  [landing] = report.floor_contacts[..] else panic("there's one floor contact")
+  expect (landing.position - position).length() <= 0.05 and (landing.time - time).abs() <= 10ms
+  expect landing.is_estimate == is_estimate
+}
+
+test "a hidden dig that lands behind the court is a touch" {
+  report = split_with_and_without_noise(dug_spike(hidden_ms: each(1510, 1460)))
+  expect_dig(report, dig_spot, landing_spot)
+  expect report.rejected.is_empty()
+}
+
+test "so is one at the other end" {
+  turned = dug_spike(hidden_ms: 1510).map(frame => {
+    Frame { ..frame, positions: frame.positions.map(it => point(-it.x, -it.y, it.z)) }
+  })
+
+  report = split_with_and_without_noise(turned)
+  expect_dig(report, point(8.3, 2.8, 0.8), point(13.9, 3.8, floor_height))
+  expect report.rejected.is_empty()
+}
+
+test "so is one that lands past the sideline" {
+  (dig, landing) = (point(-5.3, -4.1, 0.8), point(-9.5, -7.8, floor_height))
+  report = split_with_and_without_noise(dug_spike(1510, dig, landing))
+  expect_dig(report, dig, landing)
+  expect report.rejected.is_empty()
+}
+
+test "a spare that's dropped behind the dig changes nothing" {
+  var frames = dug_spike(hidden_ms: 1510)
+  sightings = drop_spare(edit frames)
+  report = split_with_and_without_noise(frames)
+  expect_dig(report, dig_spot, landing_spot)
+  expect report.rejected.map(it => it.position.x) == List.filled(sightings, -9.4)
+}
+
+test "a spare that's dropped behind a lost spike isn't its dig" {
+  var frames = lost_spike(hidden_ms: 1460)
+  sightings = drop_spare(edit frames)
+  report = split_with_and_without_noise(frames)
+  expect endings(report) == ["touch", "unseen"] and report.floor_contacts.is_empty()
+  expect report.rejected.map(it => it.position.x) == List.filled(sightings, -9.4)
+}
+
+test "a spike that's lost just above the floor has an estimated landing" {
+  report = split(lost_spike(hidden_ms: 1510))
+  expect endings(report) == ["touch", "floor"]
+  expect_landing(report, point(-10.14, -4.06, floor_height), at_ms(1637), is_estimate: true)
+}
+
+test "a hidden dig behind the end line isn't found if the ball stays out" {
+  report = split_with_and_without_noise(dug_spike(1460, dig: point(-9.8, -2.8, 0.8)))
+  expect endings(report) == ["touch", "unseen"] and report.floor_contacts.is_empty()
+}
