@@ -1,10 +1,11 @@
 // Spikes that are dug while the ball is hidden, after which it flies out of the court.
 
+import math { tau }
 import random
 import /src/court { Point }
 import /src/ledger { Report }
-import ./feed { Frame, hide, split }
-import ./gym { at_ms, floor_height, point }
+import ./feed { Frame, frames_of, hide, split }
+import ./gym { Camera, Play, at_ms, between, floor_height, inside_lines, point, spike_near_line }
 
 // Where a ball is, at a number of seconds into the rally. It moves under gravity alone from one
 // waypoint to the next.
@@ -149,4 +150,47 @@ test "a spike that's lost just above the floor has an estimated landing" {
 test "a hidden dig behind the end line isn't found if the ball stays out" {
   report = split_with_and_without_noise(dug_spike(1460, dig: point(-9.8, -2.8, 0.8)))
   expect endings(report) == ["touch", "unseen"] and report.floor_contacts.is_empty()
+}
+
+// Sends the ball off in any direction, and lets it land and bounce.
+fn dig_anywhere(edit real: Play, edit rng: random.Rng) {
+  (angle, distance) = (between(edit rng, 0.0, tau), between(edit rng, 1.0, 7.0))
+  target = real.position_at(real.end()) + point(angle.cos(), angle.sin(), 0.0) * distance
+  real.aim(Point { ..target, z: floor_height }, between(edit rng, 1.0, 1.8))
+  real.bounce()
+}
+
+// The end of the spike is hidden for 0.14 to 0.25 s.
+fn film_with_hidden_dig(real: Play, edit rng: random.Rng, seed: Int) -> List<Frame> {
+  var frames = frames_of(Camera { seed }.film(real))
+  from = real.contacts[1] - rng.between(10, 100) * 1ms
+  hide(edit frames, from, from + rng.between(140, 250) * 1ms)
+  frames
+}
+
+test "a hidden dig over the court is a touch, wherever the ball goes next" (seed: u32) {
+  var rng = random.new(seed)
+  (inside, height) = (between(edit rng, 0.4, 1.2), between(edit rng, 1.0, 1.5))
+  var real = spike_near_line(edit rng, inside, height)
+  dig_anywhere(edit real, edit rng)
+  report = split(film_with_hidden_dig(real, edit rng, seed))
+
+  expect endings(report) == ["touch", "touch", "floor"] and report.rallies.size == 1
+  expect report.flights[1].end.is_estimate
+  for i, flight in report.flights {
+    expect (flight.end.time - real.contacts[i]).abs() <= 25ms
+    expect (flight.end.position - real.position_at(real.contacts[i])).length() <= 0.25
+  }
+}
+
+test "a hidden dig beside the court is none, if the ball stays out" (seed: u32) {
+  var rng = random.new(seed)
+  (outside, height) = (between(edit rng, 0.12, 1.0), between(edit rng, 0.5, 1.5))
+  var real = spike_near_line(edit rng, -outside, height)
+  dug_at = real.positions.size - 1
+  dig_anywhere(edit real, edit rng)
+
+  stays_out = real.positions[dug_at..].all(it => inside_lines(it) < -floor_height)
+  report = split(film_with_hidden_dig(real, edit rng, seed))
+  expect not stays_out or report.rallies.map(it => it.touch_count) == [1]
 }

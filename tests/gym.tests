@@ -152,6 +152,25 @@ pub fn any_rally(edit rng: random.Rng) -> Play {
   if rng.chance(0.5) { play.turned() } else { play }
 }
 
+// A set, and a spike that comes down to `height` about `inside` meters from an end line or a
+// sideline. That's beyond the line if it's negative.
+pub fn spike_near_line(edit rng: random.Rng, inside: F64, height: F64) -> Play {
+  var play = Play(point(1.2, 0.5, 2.6), [])
+  play.aim(spot(edit rng, 0.8, 1.2, 4.0, 3.2), 1.1)
+  target = if rng.chance(0.5) {
+    point(inside - 9.0, between(edit rng, -3.5, 3.5), height)
+  } else {
+    side = if rng.chance(0.5) { 1.0 } else { -1.0 }
+    point(between(edit rng, -8.0, -4.0), side * (4.5 - inside), height)
+  }
+
+  play.aim(target, between(edit rng, 0.4, 0.7))
+  if rng.chance(0.5) { play.turned() } else { play }
+}
+
+// How far the middle of a ball is inside the nearest line.
+pub fn inside_lines(position: Point) -> F64 { min(9.0 - position.x.abs(), 4.5 - position.y.abs()) }
+
 fn spot(edit rng: random.Rng, from_x: F64, to_x: F64, max_y: F64, z: F64) -> Point {
   point(between(edit rng, from_x, to_x), between(edit rng, -max_y, max_y), z)
 }

@@ -6,7 +6,7 @@ import /src/ledger { Report }
 import ./feed { Frame, frames_of, hide, split }
 import ./gym {
   Camera, Hit, Play, Rig, any_rally, at_ms, between, floor_height, jump_serve, point, rally_of,
-  side_out, toss,
+  side_out, spike_near_line, toss,
 }
 
 // A ball that's let go, and bounces twice.
@@ -118,6 +118,42 @@ test "a serve that goes out has landed, even if that was hidden" {
   hide(edit frames, real.contacts[1] - 250ms, real.contacts[1] + 150ms)
   report = split(frames)
   expect report.floor_contacts.map(it => (it.position - landing).length() < 0.5) == [true]
+}
+
+// The spike's arc passes over the court within reach of the spare's. A stray may come just before
+// the spare does, where it bends that arc the most.
+test "a spare that's dropped at the line isn't a lost spike's dig" (
+  rig: Rig,
+  has_stray: Bool,
+  seed: u32,
+) {
+  var rng = random.new(seed)
+  (inside, height) = (between(edit rng, 0.0, 0.6), between(edit rng, 0.6, 1.5))
+  real = spike_near_line(edit rng, inside, height)
+  lost_at = real.end() - rng.between(10, 100) * 1ms
+  var frames = frames_of(rig.camera(seed).film(real))
+  hide(edit frames, lost_at, real.end())
+  while frames[frames.size - 1].time < lost_at + 2s {
+    frames.push(Frame { time: frames[frames.size - 1].time + rig.interval, positions: [] })
+  }
+
+  // It clears the line by 1.5 cm.
+  ball = real.position_at(real.end())
+  from = if ball.x.abs() - 9.0 > ball.y.abs() - 4.5 {
+    Point { ..ball, x: ball.x.sign() * 9.12 }
+  } else {
+    Point { ..ball, y: ball.y.sign() * 4.62 }
+  }
+
+  start = lost_at + rng.between(250, 600) * 1ms
+  _ = add_ball(edit frames, let_go(from), start, rig.camera(seed))
+  if has_stray {
+    at = frames.count(it => it.time < start) - rng.between(1, 2)
+    error = point(rng.normal(), rng.normal(), rng.normal()) * (3.0 * (rig.noise + 0.01))
+    frames[at].positions.push(from + error)
+  }
+
+  expect split(frames, rig.settings()).flights.all(it => it.start.time < lost_at)
 }
 
 // Hides the ball for up to 2 s of a rally, and lets a spare go about then. That's outside the line
