@@ -60,6 +60,11 @@ pub data Meeting {
   is_like_bounce: Bool,
 }
 
+// The variance of the meeting's position along each axis, going by both arcs.
+pub fn Meeting.position_variance(self) -> F64 {
+  1.0 / (1.0 / @before.fit.position_variance(@time) + 1.0 / @after.fit.position_variance(@time))
+}
+
 // Returns the contact that turned the ball from one track onto the other, if there was one.
 pub fn meet(before: Track, after: Track) -> Meeting? {
   claim if result is some(meeting) { is_confirmed(meeting) and after.observations.size >= 6 }

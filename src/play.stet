@@ -55,14 +55,35 @@ fn is_inside(position: Point, doubt: F64) -> Bool {
 
 // Whether the ball that comes out of a contact can be told from a spare. If the contact was hidden,
 // the arcs are vague there, and a spare that's let go near the line meets them as well as the ball
-// in play would. So beside the court only a bounce is believed, unless another ball fell into it.
+// in play would. So a ball that stays beside the court is believed only if it was sent there by a
+// touch over the court, or if it bounced and no other ball fell into that bounce.
 pub fn rules_out_spare(meeting: Meeting, others: [Track]) -> Bool {
   Meeting { before, after, is_like_bounce, .. } = meeting
   if after.first().time - before.last().time <= max_blink or is_over_court(after) { return true }
+  if not meeting.is_on_floor {
+    return meets_over_court(meeting) and leaves_court(after, meeting.time)
+  }
 
   is_like_bounce and not others.any(it => {
     before.last().time < it.last().time < after.last().time and link.meet(it, after) is not none
   })
+}
+
+fn meets_over_court(meeting: Meeting) -> Bool {
+  is_inside(meeting.position, doubt: (gate * meeting.position_variance()).sqrt())
+}
+
+// Whether a ball that's seen beside the court was over it at an earlier time. A spare that's
+// dropped at the line may seem to have been, from noise alone, but it isn't moving away from the
+// line.
+fn leaves_court(track: Track, time: Moment) -> Bool {
+  arc = track.fit.arc
+  Point { x, y, .. } = arc.position_at(track.first().time)
+  velocity = arc.velocity_at(arc.origin)
+  is_at_end = x.abs() - end_line > y.abs() - side_line
+  outward = if is_at_end { x.sign() * velocity.x } else { y.sign() * velocity.y }
+  is_inside(arc.position_at(time), doubt: 0.0)
+    and outward > (gate * track.fit.velocity_variance(arc.origin)).sqrt()
 }
 
 pub fn can_start_rally(track: Track) -> Bool {
