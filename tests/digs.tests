@@ -194,3 +194,8 @@ test "a hidden dig beside the court is none, if the ball stays out" (seed: u32) 
   report = split(film_with_hidden_dig(real, edit rng, seed))
   expect not stays_out or report.rallies.map(it => it.touch_count) == [1]
 }
+
+test "a low hidden dig that carries on out of the court isn't the spike's bounce" {
+  (dig, landing) = (point(-8.3, -2.8, 0.45), point(-17.0, -7.5, floor_height))
+  expect_dig(split_with_and_without_noise(dug_spike(1460, dig, landing)), dig, landing)
+}
