@@ -4,8 +4,10 @@ import math { tau }
 import random
 import /src/court { Point }
 import /src/ledger { Report }
-import ./feed { Frame, frames_of, hide, split }
-import ./gym { Camera, Play, at_ms, between, floor_height, inside_lines, point, spike_near_line }
+import ./feed { Frame, frames_of, hide, split, touch_times }
+import ./gym {
+  Camera, Play, Rig, at_ms, between, floor_height, inside_lines, point, spike_near_line,
+}
 
 // Where a ball is, at a number of seconds into the rally. It moves under gravity alone from one
 // waypoint to the next.
@@ -152,25 +154,31 @@ test "a hidden dig behind the end line isn't found if the ball stays out" {
   expect endings(report) == ["touch", "unseen"] and report.floor_contacts.is_empty()
 }
 
-// Sends the ball off in any direction, and lets it land and bounce.
+// Sends the ball off in any direction, and lets it land and bounce. Half of the time it carries on
+// much as it came, as a bounce would.
 fn dig_anywhere(edit real: Play, edit rng: random.Rng) {
+  from = real.position_at(real.end())
   (angle, distance) = (between(edit rng, 0.0, tau), between(edit rng, 1.0, 7.0))
-  target = real.position_at(real.end()) + point(angle.cos(), angle.sin(), 0.0) * distance
-  real.aim(Point { ..target, z: floor_height }, between(edit rng, 1.0, 1.8))
+  var way = point(angle.cos(), angle.sin(), 0.0) * distance
+  if rng.chance(0.5) {
+    way = way * 0.3 + (from - real.position_at(real.contacts[0])) * 0.9
+  }
+
+  real.aim(Point { ..from + way, z: floor_height }, between(edit rng, 1.0, 1.8))
   real.bounce()
 }
 
-// The end of the spike is hidden for 0.14 to 0.25 s.
+// The end of the spike is hidden for 0.14 to 0.3 s.
 fn film_with_hidden_dig(real: Play, edit rng: random.Rng, seed: Int) -> List<Frame> {
   var frames = frames_of(Camera { seed }.film(real))
-  from = real.contacts[1] - rng.between(10, 100) * 1ms
-  hide(edit frames, from, from + rng.between(140, 250) * 1ms)
+  from = real.contacts[1] - rng.between(10, 130) * 1ms
+  hide(edit frames, from, from + rng.between(140, 300) * 1ms)
   frames
 }
 
 test "a hidden dig over the court is a touch, wherever the ball goes next" (seed: u32) {
   var rng = random.new(seed)
-  (inside, height) = (between(edit rng, 0.4, 1.2), between(edit rng, 1.0, 1.5))
+  (inside, height) = (between(edit rng, 0.4, 1.2), between(edit rng, 0.45, 1.5))
   var real = spike_near_line(edit rng, inside, height)
   dig_anywhere(edit real, edit rng)
   report = split(film_with_hidden_dig(real, edit rng, seed))
@@ -192,10 +200,41 @@ test "a hidden dig beside the court is none, if the ball stays out" (seed: u32) 
 
   stays_out = real.positions[dug_at..].all(it => inside_lines(it) < -floor_height)
   report = split(film_with_hidden_dig(real, edit rng, seed))
-  expect not stays_out or report.rallies.map(it => it.touch_count) == [1]
+
+  // The arcs of a dig that's this close to the line may meet over the court.
+  is_close = inside_lines(real.positions[dug_at]) > -0.25
+  expect not stays_out or report.flights[1..].all(it => {
+    it.end.kind != :touch or (is_close and inside_lines(it.end.position) > -floor_height)
+  })
+
+  expect report.rallies.size == 1 and report.flights[0].end.kind == :touch
 }
 
 test "a low hidden dig that carries on out of the court isn't the spike's bounce" {
   (dig, landing) = (point(-8.3, -2.8, 0.45), point(-17.0, -7.5, floor_height))
   expect_dig(split_with_and_without_noise(dug_spike(1460, dig, landing)), dig, landing)
+}
+
+// The stray is near the ball, just inside either end of the gap.
+test "a hidden bounce is never a dig, even with a stray" (rig: Rig, is_early: Bool, seed: u32) {
+  var rng = random.new(seed)
+  inside = between(edit rng, -0.5, 2.0)
+  var real = spike_near_line(edit rng, inside, floor_height)
+  real.bounce()
+
+  var frames = frames_of(rig.camera(seed).film(real))
+  from = real.contacts[1] - rng.between(10, 200) * 1ms
+  to = real.contacts[1] + rng.between(50, 500) * 1ms
+  hide(edit frames, from, to)
+  expect touch_times(split(frames, rig.settings())).all(it => it < from)
+
+  at = if is_early {
+    frames.count(it => it.time < from) + rng.between(0, 3)
+  } else {
+    frames.count(it => it.time < to) - rng.between(1, 4)
+  }
+
+  error = point(rng.normal(), rng.normal(), rng.normal()) * (3.0 * (rig.noise + 0.01))
+  frames[at].positions.push(real.position_at(frames[at].time) + error)
+  expect touch_times(split(frames, rig.settings())).all(it => it < from)
 }
