@@ -31,7 +31,7 @@ None.
 - A hidden bounce counts anywhere, unless it's beside the court and another ball was seen falling into it.
 - A ball that's lost is picked up again when one flies over the court. After 3 s without that, the rally ends with no floor contact.
 - A ball that's never seen again has landed if its arc reaches the floor within 150 ms. If a lost ball is next seen leaving the floor, it landed there. Both are estimates, unless the ball was seen to the last frame.
-- A touch within 3 cm of the floor is a floor contact, so a pancake dig ends the rally. A little higher, it's the floor only if the ball leaves as a bounce would.
+- A touch within 3 cm of the floor is a floor contact, so a pancake dig ends the rally. A little higher, it's the floor only if the ball leaves as a bounce would. So is one that's hidden and may have been that low. Over the court, it's a touch if the arcs meet higher by more than noise could explain.
 - A flight whose start wasn't seen gives its speed at its first sighting, as an estimate.
 - A net crossing is reported wherever the ball passes the plane of the net, even under it or outside the antennas.
 - A position that isn't a number, is over 100 m away along any axis, or is over 1 m below the floor is rejected like any other stray.

@@ -202,7 +202,7 @@ fn Splitter.follow_to_next_track(edit self, ball: Ball, now: Moment?) -> Bool {
       return true
     }
 
-    if link.meet(ball.track, next) is some(meeting)
+    if play.contact_between(ball.track, next) is some(meeting)
         and play.rules_out_spare(meeting, @tracker.tracks) {
       @tracker.remove(next)
       @pass_through(meeting, ball.is_serve)
@@ -320,7 +320,7 @@ fn Splitter.start_rally(edit self, track: Track, others: [Track]) -> Bool {
     .filter(
       it => link.may_follow(it, track, @settings.max_gap) and it.is_solid() and it.is_flying()
     )
-    .filter_map(it => link.meet(it, track))
+    .filter_map(it => play.contact_between(it, track))
     .sorted_by(it => it.before.observations.size)
 
   toss = lead_ins.pop()

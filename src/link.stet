@@ -124,13 +124,11 @@ fn meet_exactly(earlier: Track, later: Track) -> Meeting? {
   }
 
   (arriving, leaving) = (before.fit.arc.position_at(time), after.fit.arc.position_at(time))
-  arriving_variance = before.fit.position_variance(time)
-  variance = arriving_variance + after.fit.position_variance(time)
+  variance = before.fit.position_variance(time) + after.fit.position_variance(time)
   doubt = min(hand_reach + (gate * variance).sqrt(), max_miss)
   if (leaving - arriving).length() > doubt { return none }
 
-  // The arc that's better known has more say.
-  var position = arriving.mix(leaving, arriving_variance / variance)
+  var position = meeting_point(before.fit, after.fit, time)
   height = position.z - ball_radius
   if height < -doubt { return none }
 
@@ -139,6 +137,39 @@ fn meet_exactly(earlier: Track, later: Track) -> Meeting? {
   is_on_floor = height <= floor_margin or is_like_bounce
   if is_on_floor { position.z = ball_radius }
   Meeting { before, after, time, position, is_on_floor, is_like_bounce }
+}
+
+fn meeting_point(a: Fit, b: Fit, time: Moment) -> Point {
+  a.arc.position_at(time).mix(b.arc.position_at(time), say_of_second(a, b, time))
+}
+
+// The arc that's better known has more say, from 0 to 1.
+fn say_of_second(a: Fit, b: Fit, time: Moment) -> F64 {
+  variance = a.position_variance(time)
+  variance / (variance + b.position_variance(time))
+}
+
+// Whether the arcs meet too high for a bounce, by more than noise could explain. Where they meet is
+// often much better known than how closely, since one sharp arc is enough to place it.
+pub fn Meeting.is_clear_of_floor(self) -> Bool {
+  // A stray next to the contact would bend its arc the most, so those two positions have no say.
+  (earlier, later) =
+    (@before.observations[..@before.observations.size - 1], @after.observations[1..])
+  (a, b) = (Fit(earlier, @before.fit.noise), Fit(later, @after.fit.noise))
+  time = closest_approach(a, b, earlier[earlier.size - 1].time, later[0].time)
+
+  // An error in either arc also moves the time at which they meet, and so the height.
+  say = say_of_second(a, b, time)
+  (incoming, outgoing) = (a.arc.velocity_at(time), b.arc.velocity_at(time))
+  slope = incoming.mix(outgoing, say).z / (outgoing - incoming).length()
+  variance =
+    (a.position_variance(time) + b.position_variance(time)) * (say * (1.0 - say) + slope * slope)
+  meeting_point(a, b, time).z - ball_radius > floor_margin + (gate * variance).sqrt()
+}
+
+pub fn Meeting.as_touch(take self) -> Meeting {
+  position = meeting_point(@before.fit, @after.fit, @time)
+  Meeting { ..self, position, is_on_floor: false, is_like_bounce: false }
 }
 
 // A floor sends the ball up and onward, and takes some of its speed. Spin may add a little.

@@ -53,13 +53,29 @@ fn is_inside(position: Point, doubt: F64) -> Bool {
   max(position.x.abs() - end_line, position.y.abs() - side_line) + doubt <= ball_radius
 }
 
+// Returns the contact between two tracks. A dig that sends the ball onward leaves as a bounce
+// would, and across a gap the arcs are vague enough for it to pass for one. So over the court, its
+// height decides.
+pub fn contact_between(before: Track, after: Track) -> Meeting? {
+  meeting = try link.meet(before, after)
+  is_dig = meeting.is_like_bounce
+    and is_hidden(meeting)
+    and meets_over_court(meeting)
+    and meeting.is_clear_of_floor()
+  if is_dig { meeting.as_touch() } else { meeting }
+}
+
+fn is_hidden(meeting: Meeting) -> Bool {
+  meeting.after.first().time - meeting.before.last().time > max_blink
+}
+
 // Whether the ball that comes out of a contact can be told from a spare. If the contact was hidden,
 // the arcs are vague there, and a spare that's let go near the line meets them as well as the ball
 // in play would. So a ball that stays beside the court is believed only if it was sent there by a
 // touch over the court, or if it bounced and no other ball fell into that bounce.
 pub fn rules_out_spare(meeting: Meeting, others: [Track]) -> Bool {
   Meeting { before, after, is_like_bounce, .. } = meeting
-  if after.first().time - before.last().time <= max_blink or is_over_court(after) { return true }
+  if not is_hidden(meeting) or is_over_court(after) { return true }
   if not meeting.is_on_floor {
     return meets_over_court(meeting) and leaves_court(after, meeting.time)
   }
