@@ -107,6 +107,16 @@ test "nor does one that keeps an arc from following the ball up to a real touch"
   expect made_up_touches(split(frames, Rig.poor.settings()), real, :poor) == 0
 }
 
+test "nor does one at the end of a gap that hides a spike's landing" {
+  var rng = random.new(56_488)
+  real = any_rally(edit rng)
+  var frames = frames_of(Rig.usual.camera(56_488).film(real))
+  hide(edit frames, at_ms(4557), at_ms(5015))
+  edit frame = frames.first_where(it => it.time > at_ms(5010)) else panic("it's in the rally")
+  frame.positions.push(real.position_at(frame.time) + point(0.068, -0.088, 0.099))
+  expect made_up_touches(split(frames), real, :usual) == 0
+}
+
 test "if a flight drops its first position, the way from its touch is bridged" {
   var rng = random.new(176_283)
   real = any_rally(edit rng)
