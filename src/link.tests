@@ -1,5 +1,6 @@
+import random
 import ./court { Observation }
-import /tests/gym { Camera, Hit, Play, floor_height, jump_serve, point }
+import /tests/gym { Camera, Hit, Play, floor_height, jump_serve, point, spike_near_line }
 
 const start = point(-9.0, 0.0, 3.2)
 const pass = Hit { velocity: point(-3.0, 0.5, 8.0), until_height: 2.5 }
@@ -133,4 +134,24 @@ test "a noisy observation stays on its own side of a gap" {
 
   meeting = meet(track_of(seen[..count]), track_of(seen[count + 30..count + 45]))
   expect meeting?.before.observations == seen[..count] and meeting?.is_on_floor == true
+}
+
+// A short arc is vague enough to be joined to the start of its own bounce, across a gap. The bounce
+// then takes its positions back, but not a stray among them.
+test "no arc is drawn across a gap to a contact on one position's word" (seed: u32) {
+  var rng = random.new(seed)
+  var play = spike_near_line(edit rng, 2.0, floor_height)
+  play.bounce()
+
+  seen = Camera { seed }.film(play)
+  spike = seen.filter(it => it.time > play.contacts[0])[..rng.between(5, 10)]
+  back_at = play.contacts[1] + rng.between(100, 200) * 1ms
+  var bounce = seen.filter(it => it.time > back_at)
+  bounce[0].position += point(rng.normal(), rng.normal(), rng.normal()) * 0.1
+
+  if Track.of(bounce[..4], 0.02) is some(first_four)
+      and join(track_of(spike), first_four) is some(before)
+      and meet(before, track_of(bounce[4..20])) is some(meeting) {
+    expect meeting.time < back_at or meeting.before.observations.count(it => it.time > back_at) > 1
+  }
 }
