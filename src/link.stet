@@ -2,7 +2,7 @@
 
 import ./arc { Fit }
 import ./court { Observation, Point, ball_radius }
-import ./track { Track, confirmations, gate }
+import ./track { Track, confirmations, gate, is_pinned }
 
 // How much worse one arc may fit than two do. Two have six more free numbers, so chance alone
 // exceeds this about once in 25,000 times.
@@ -112,7 +112,8 @@ fn meet_exactly(earlier: Track, later: Track) -> Meeting? {
   // A ball that was already flying alongside is another ball.
   if earlier.last().time - later.first().time > max_overlap { return none }
 
-  (before, after) = try best_split(earlier, try part_after(later, earlier.last().time))
+  (first_part, after) = try best_split(earlier, try part_after(later, earlier.last().time))
+  before = try without_lone_end(first_part)
   if before.last().time >= after.first().time { return none }
   time = closest_approach(before.fit, after.fit, before.last().time, after.first().time - 1us)
 
@@ -200,6 +201,15 @@ fn best_split(before: Track, after: Track) -> (Track, Track)? {
   }
 
   (try Track.of(all[..best], noise), try Track.of(all[best..], noise))
+}
+
+// One position beyond a gap may be a stray, so it can't show that a vague arc got that far.
+fn without_lone_end(take track: Track) -> Track? {
+  last = track.last().time
+  if last - track.observations[track.observations.size - 2].time <= max_overlap { return track }
+
+  rest = try part_before(track, last)
+  if is_pinned(rest.fit, last) { track } else { rest }
 }
 
 // Returns the time from `from` to `to` at which two arcs are closest.

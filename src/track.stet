@@ -91,7 +91,7 @@ fn departure(fit: Fit, observation: Observation) -> F64 {
 
 // Whether an arc is known well enough at this time to vouch for a single position. After a gap it
 // isn't, and a stray would get through the gate as easily as the ball.
-fn is_pinned(fit: Fit, time: Moment) -> Bool {
+pub fn is_pinned(fit: Fit, time: Moment) -> Bool {
   fit.position_variance(time).sqrt() <= 2.0 * fit.noise + 0.03
 }
 
