@@ -127,6 +127,14 @@ test "a spare that's dropped at the line isn't a lost spike's dig" (
   has_stray: Bool,
   seed: u32,
 ) {
+  drop_by_lost_spike(rig, has_stray, seed)
+}
+
+test "nor is one whose arc a stray has bent over the line" {
+  drop_by_lost_spike(:slow, has_stray: true, seed: 1_777_494_478)
+}
+
+fn drop_by_lost_spike(rig: Rig, has_stray: Bool, seed: Int) {
   var rng = random.new(seed)
   (inside, height) = (between(edit rng, 0.0, 0.6), between(edit rng, 0.6, 1.5))
   real = spike_near_line(edit rng, inside, height)
