@@ -131,7 +131,7 @@ test "a spare that's dropped at the line isn't a lost spike's dig" (
 }
 
 test "nor is one whose arc a stray has bent over the line" {
-  drop_by_lost_spike(:slow, has_stray: true, seed: 1_777_494_478)
+  drop_by_lost_spike(:slow, has_stray: true, seed: each(1_777_494_478, 3_013_054_264, 375_858_130))
 }
 
 fn drop_by_lost_spike(rig: Rig, has_stray: Bool, seed: Int) {
