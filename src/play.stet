@@ -1,6 +1,7 @@
 // What volleyball says about a track: whether it's the ball in play, a serve or a landing.
 
-import ./court { Point, ball_radius }
+import ./arc { Fit }
+import ./court { Observation, Point, ball_radius }
 import ./flight { Contact }
 import ./link { Meeting }
 import ./track { Track, gate }
@@ -36,16 +37,22 @@ const max_blink = 100ms
 // Spare balls stay beside the court, so a ball that flies over it during a rally is the one in
 // play.
 pub fn is_over_court(track: Track) -> Bool {
-  // Noise puts a position inside the line now and then, so the arc has to be there beyond doubt.
-  track.observations.any(it => {
-    is_inside(it.position, doubt: 0.0)
-      and is_inside(
-        track.fit.arc.position_at(it.time),
-        doubt: (gate * track.fit.position_variance(it.time)).sqrt(),
-      )
-  })
+  // A stray pulls the arc toward itself, so the arc also has to get there without it.
+  passes_over_court(track.fit, track.observations)
     and track.is_solid()
     and track.is_flying()
+    and track.fits_without_a_stray().all(it => passes_over_court(it, track.observations))
+}
+
+// Noise puts a position inside the line now and then, so the arc has to be there beyond doubt.
+fn passes_over_court(fit: Fit, seen: [Observation]) -> Bool {
+  seen.any(it => {
+    is_inside(it.position, doubt: 0.0)
+      and is_inside(
+        fit.arc.position_at(it.time),
+        doubt: (gate * fit.position_variance(it.time)).sqrt(),
+      )
+  })
 }
 
 // Whether some of the ball is over the court, even if its position is out by `doubt` meters.
@@ -89,17 +96,18 @@ fn meets_over_court(meeting: Meeting) -> Bool {
   is_inside(meeting.position, doubt: (gate * meeting.position_variance()).sqrt())
 }
 
-// Whether a ball that's seen beside the court was over it at an earlier time. A spare that's
-// dropped at the line may seem to have been, from noise alone, but it isn't moving away from the
+// Whether a ball that's seen beside the court was over it at an earlier time. Noise or a stray can
+// make a spare that's dropped at the line seem to have been, but it isn't moving away from the
 // line.
 fn leaves_court(track: Track, time: Moment) -> Bool {
-  arc = track.fit.arc
-  Point { x, y, .. } = arc.position_at(track.first().time)
-  velocity = arc.velocity_at(arc.origin)
+  Point { x, y, .. } = track.fit.arc.position_at(track.first().time)
   is_at_end = x.abs() - end_line > y.abs() - side_line
-  outward = if is_at_end { x.sign() * velocity.x } else { y.sign() * velocity.y }
-  is_inside(arc.position_at(time), doubt: 0.0)
-    and outward > (gate * track.fit.velocity_variance(arc.origin)).sqrt()
+  is_inside(track.fit.arc.position_at(time), doubt: 0.0)
+    and track.fits_without_a_stray().all(fit => {
+      velocity = fit.arc.velocity_at(fit.arc.origin)
+      outward = if is_at_end { x.sign() * velocity.x } else { y.sign() * velocity.y }
+      outward > (gate * fit.velocity_variance(fit.arc.origin)).sqrt()
+    })
 }
 
 pub fn can_start_rally(track: Track) -> Bool {

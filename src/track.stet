@@ -95,6 +95,15 @@ pub fn is_pinned(fit: Fit, time: Moment) -> Bool {
   fit.position_variance(time).sqrt() <= 2.0 * fit.noise + 0.03
 }
 
+// Fits the arc again without each observation that may be a stray. That's the strangest, or one at
+// an end, which can bend the arc so far that its neighbor looks stranger.
+pub fn Track.fits_without_a_stray(self) -> List<Fit> {
+  strangest = @observations.find_max_by(it => @fit.strangeness(it)) else panic("it isn't empty")
+  [0, strangest, @observations.size - 1].map(at => {
+    Fit(@observations[..at] + @observations[at + 1..], @fit.noise)
+  })
+}
+
 // Whether the arc went on to predict more than it started with. A couple of strays and a couple of
 // true positions can start a track by chance, but it gets no further.
 pub fn Track.is_solid(self) -> Bool { @observations.size >= confirmations + 2 }
