@@ -1,7 +1,7 @@
 # Notes
 
 ## Open questions
-None.
+- **Is a hidden contact that could be either a dig or a bounce a touch?** A low dig that carries on looks like a bounce, and after a long gap its height can't be told from the floor's. It stays a bounce, since rule 1 and real hidden bounces would suffer otherwise. So rule 9 holds only where the arcs plainly meet above the floor, or the ball doesn't leave as a bounce would. README.md has the rates.
 
 ## Rules that must always hold
 1. One stray position never creates a touch.
@@ -9,7 +9,7 @@ None.
 3. Adjoining flights share one contact time, and no two flights overlap.
 4. A stretch that the cameras didn't see is marked as an estimate.
 5. A flight with too few observations gets no speed.
-6. A spare ball that's dropped beside the court stays out of the rally. The cameras can't say which ball is which, so one whose arc leads back to meet the hidden ball's over the court may be taken for it.
+6. A spare ball beside the court stays out of the rally, even if it's dropped at the line. The cameras can't say which ball is which, so one whose arc leads back to meet the hidden ball's over the court may be taken for it. README.md gives the limits.
 7. A flight is reported moments after it ends, and is never taken back.
 8. Rallies and floor contacts agree with the flights, no two rallies overlap, and `finish` leaves none open.
 9. A hidden touch whose arcs meet over the court isn't lost because the ball then goes out.
@@ -19,7 +19,7 @@ None.
 - "Several" departures are six, in six different frames, and all on one new arc.
 - If two touches are hidden together, as in a spike that's blocked at once, the arcs on either side don't meet, so no touch is made up. The same goes for a flight between them that's seen fewer than six times. One flight ends unseen, and the next starts unseen, in the same rally.
 - A ball that hits the net is touched, since positions alone can't tell the net from a block.
-- A ball is over the court if some of it is inside the lines, by more than noise could explain. Otherwise it's beside the court.
+- A ball is over the court if some of it is inside the lines, by more than noise could explain. Otherwise it's beside the court. One stray position can't decide that.
 - A rally starts with a ball that flies over the court, and gets at least 2 m up within 7 m of the net and half a meter of the sidelines. The flight that led to it, such as the toss, is its first flight if that was seen. A ball that was seen to bounce up from the floor starts none.
 - That ball is a serve if it was launched 7 m or more from the net, and heads toward it at 6 m/s or more.
 - If its launch wasn't found, it's judged by its first sighting. It's then also a serve if it was first seen 3 m or more from the net, at 12 m/s or more, and its arc leads back to between 2 and 4.5 m up at the 7 m line. So one that's first seen within 3 m of the net isn't marked, and nor is a slow one that's first seen within 7 m.
@@ -31,7 +31,7 @@ None.
 - A hidden bounce counts anywhere, unless it's beside the court and another ball was seen falling into it.
 - A ball that's lost is picked up again when one flies over the court. After 3 s without that, the rally ends with no floor contact.
 - A ball that's never seen again has landed if its arc reaches the floor within 150 ms. If a lost ball is next seen leaving the floor, it landed there. Both are estimates, unless the ball was seen to the last frame.
-- A touch within 3 cm of the floor is a floor contact, so a pancake dig ends the rally. A little higher, it's the floor only if the ball leaves as a bounce would. So is one that's hidden and may have been that low. Over the court, it's a touch if the arcs meet higher by more than noise could explain.
+- A touch within 3 cm of the floor is a floor contact, so a pancake dig ends the rally. A little higher, it's the floor only if the ball leaves as a bounce would. The longer it's hidden, the higher that reaches. But over the court, a hidden contact is a touch if its arcs meet above those 3 cm by more than noise could explain.
 - A flight whose start wasn't seen gives its speed at its first sighting, as an estimate.
 - A net crossing is reported wherever the ball passes the plane of the net, even under it or outside the antennas.
 - A position that isn't a number, is over 100 m away along any axis, or is over 1 m below the floor is rejected like any other stray.

@@ -59,6 +59,7 @@ These figures come from simulated rallies with the default settings. It hasn't b
 
 - A flight is reported about 0.12 s after its end. That's 0.3 s after the ball comes back if its end was hidden, and 1.3 s after the last sighting if nothing follows it. A touch that's hidden beside the court waits until the ball is back over it.
 - In 19 cases of 20, a contact is within 3 ms and 4 cm, a serve's speed within 0.5 m/s, and its height at the net within 1 cm.
+- A touch that's hidden over the court is found wherever the ball goes next, and is marked as an estimate. If the ball goes straight out, the arcs have to meet inside the lines by more than noise could explain. For a gap of a quarter of a second, that takes a dig about 15 cm inside.
 - A graze that changes a jump serve's velocity by less than about 4 m/s is often missed, and the serve is then one flight.
 - With five spare balls in view, a push takes about 0.02 ms, or 0.15 ms at 1,000 frames a second. A hundred strays in every frame take about 25 ms.
 
@@ -80,7 +81,8 @@ Two arcs are found to meet only if six observations in different frames were on 
 The tests use simulated rallies from both ends of the court. Five kinds of camera film them, from 250 frames a second with 1 cm of noise to 20 with 10 cm.
 
 - **That one stray never creates a touch.** The proof rules out a touch on one position's word, but not that a stray bends a true arc until it looks like two. Generated strays test that.
-- **That a spare ball beside the court stays out of the rally,** even if it clears the line by only 1.5 cm.
+- **That a spare ball beside the court stays out of the rally,** even if it clears the line by only 1.5 cm, or comes with a stray.
+- **That a hidden touch over the court isn't lost when the ball then goes out.** Generated digs fly off in every direction, with the default cameras. Generated hidden bounces never become touches, with any.
 - That the right touches, landings, serves and rallies are found at all. Each limit in NOTES.md on serves, on starting a rally and on waiting for the ball is tried from both sides.
 - That a flight is reported within 1.5 s of its end with the default `max_gap`, however long the ball is hidden.
 - Which contacts are marked as estimates.
@@ -88,16 +90,23 @@ The tests use simulated rallies from both ends of the court. Five kinds of camer
 - That no call panics or runs forever, and the C++ wrapper, which turns a panic into an exception.
 
 ## Where it's known to go wrong
-Longer searches, which aim at the worst moments, still find these. The worst cameras are the ones with 20 frames a second and 10 cm of noise.
+The cameras can't say which ball is which. So a spare whose arc leads back to meet the hidden ball's over the court may be taken for it. So may one that turns up on the hidden ball's own arc, or where it would have bounced, or right by it within 0.1 s of its last sighting.
+
+Longer searches, which aim at the worst moments, give these rates. The worst cameras are the poorest that the settings accept, with 20 frames a second and 10 cm of noise.
 
 | The search | Default cameras | Worst cameras |
 |-|-|-|
-| A stray leads to a touch that isn't there, or is over 0.2 s out | 0 in 50,000 | 3 in 300,000 |
-| A spare that's let go at the line nearest to the hidden ball gets into a flight | 0 in 5,000 | 91 in 10,000 |
-| Such a spare changes the rally in another way, mostly by passing for the ball's bounce | 7 in 5,000 | 88 in 10,000 |
+| A stray leads to a touch that isn't there, or is over 0.2 s out | 0 in 50,000 | 10 in 300,000 |
+| A stray by a landing that's hidden for up to 1 s leads to a touch | 0 in 120,000 | 2 in 120,000 |
+| A spare that's let go at the line nearest to the hidden ball gets into a flight | 1 in 5,000 | 112 in 10,000 |
+| Such a spare changes the rally in another way, mostly by passing for the ball's bounce | 9 in 5,000 | 110 in 10,000 |
+| A spare that's dropped at the line just as a spike is lost there is followed | 10 in 5,000 | 7 in 5,000 |
+| A dig that's 30 cm or more inside the lines, flies out and is hidden for up to 0.3 s is missed | 2 in 4,767 | 29% |
+| The same, hidden for 0.3 to 0.5 s | 4% | 55% |
+| The same, hidden for 0.5 to 0.95 s | 33% | 81% |
 | Two flights are drawn as one, across a contact that's hidden for up to 1 s | 5 in 4,000 | 37 in 4,000 |
 
-With default cameras, a larger search twice put one or two of a spare's positions into a flight, because they lay on the hidden ball's own arc. With `max_gap` at 2 s, and gaps that long, the last row is 39 in 4,000.
+With default cameras, nearly all of those missed digs are taken for the spike's bounce, at the place where it was dug. They carry on as a bounce would, and the arcs are too vague to show that they met above the floor. With `max_gap` at 2 s, and gaps that long, the last row is 39 in 4,000.
 
 ## Where things are
 | File | What it does |
@@ -106,7 +115,7 @@ With default cameras, a larger search twice put one or two of a spare's position
 | src/arc.stet | Fits an arc |
 | src/track.stet, src/tracker.stet | Sort positions into arcs |
 | src/link.stet | Joins two arcs across a gap, or finds where they meet |
-| src/play.stet | Recognizes serves, landings and the ball in play |
+| src/play.stet | Recognizes serves, landings, hidden digs and the ball in play |
 | src/flight.stet | Works out a flight's speed, net crossing and bridged stretches |
 | src/ledger.stet | Accounts for each observation, and builds the reports |
 | src/score.stet | States and proves how rallies and floor contacts follow from the flights |

@@ -207,8 +207,8 @@ test "a spare that appears on a hidden ball's arc gives it only the positions on
   expect Scene(rig, seed, is_near: true).spare_in_flights(rig, seed) == count
 }
 
-// Noisier cameras can't always tell these two balls apart, nor can any if they nearly collide. See
-// the open questions in NOTES.md.
+// Noisier cameras can't always tell these two balls apart, nor can any if they nearly collide.
+// README.md has the rates.
 test "a spare that stays a meter from the ball is never followed" (is_slow: Bool, seed: u32) {
   rig = if is_slow { Rig.slow } else { :usual }
   scene = Scene(rig, seed, is_near: true)
