@@ -1,4 +1,4 @@
-// Spikes that are dug while the ball is hidden, after which it flies out of the court.
+// Digs that are hard to tell from landings, because they're low or hidden, or fly out of the court.
 
 import math { tau }
 import random
@@ -237,4 +237,16 @@ test "a hidden bounce is never a dig, even with a stray" (rig: Rig, is_early: Bo
   error = point(rng.normal(), rng.normal(), rng.normal()) * (3.0 * (rig.noise + 0.01))
   frames[at].positions.push(real.position_at(frames[at].time) + error)
   expect touch_times(split(frames, rig.settings())).all(it => it < from)
+}
+
+test "a tip that's dug 20 cm above the floor hasn't landed" {
+  var real = Play(point(1.0, 1.0, 3.1), [])
+  real.aim(point(-3.0, 0.0, floor_height + 0.2), 1.0)
+  real.aim(point(-4.5, 0.0, 2.3), 1.2)
+  real.aim(point(5.0, 0.0, floor_height), 1.5)
+  real.bounce()
+
+  var frames = frames_of(Camera { seed: each(0..3) }.film(real))
+  hide(edit frames, real.contacts[0], real.contacts[0] + each(0ms, 40ms))
+  expect endings(split(frames)) == ["touch", "touch", "floor"]
 }
