@@ -250,3 +250,14 @@ test "a tip that's dug 20 cm above the floor hasn't landed" {
   hide(edit frames, real.contacts[0], real.contacts[0] + each(0ms, 40ms))
   expect endings(split(frames)) == ["touch", "touch", "floor"]
 }
+
+test "a contact in view ends the rally exactly when it's the floor" (is_dug: Bool, seed: u32) {
+  var rng = random.new(seed)
+  height = floor_height + if is_dug { between(edit rng, 0.2, 0.4) } else { 0.0 }
+  inside = between(edit rng, -1.0, 3.0)
+  var real = spike_near_line(edit rng, inside, height)
+  if is_dug { dig_anywhere(edit real, edit rng) } else { real.bounce() }
+
+  report = split(frames_of(Camera { seed }.film(real)))
+  expect endings(report) == if is_dug { ["touch", "touch", "floor"] } else { ["touch", "floor"] }
+}
