@@ -153,9 +153,11 @@ fn say_of_second(a: Fit, b: Fit, time: Moment) -> F64 {
 // Whether the arcs meet too high for a bounce, by more than noise could explain. Where they meet is
 // often much better known than how closely, since one sharp arc is enough to place it.
 pub fn Meeting.is_clear_of_floor(self) -> Bool {
-  // A stray next to the contact would bend its arc the most, so those two positions have no say.
+  // A stray next to the contact would bend its arc the most, so that position has no say. With no
+  // gap between the arcs, it can also pull its neighbor onto the wrong one.
+  left_out = if @after.first().time - @before.last().time > max_overlap { 1 } else { 2 }
   (earlier, later) =
-    (@before.observations[..@before.observations.size - 1], @after.observations[1..])
+    (@before.observations[..@before.observations.size - left_out], @after.observations[left_out..])
   (a, b) = (Fit(earlier, @before.fit.noise), Fit(later, @after.fit.noise))
   time = closest_approach(a, b, earlier[earlier.size - 1].time, later[0].time)
 

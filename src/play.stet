@@ -61,13 +61,12 @@ fn is_inside(position: Point, doubt: F64) -> Bool {
 }
 
 // Returns the contact between two tracks. A dig that sends the ball onward leaves as a bounce
-// would, and across a gap the arcs are vague enough for it to pass for one. So over the court, its
-// height decides.
+// would, so its height decides. A contact that's hidden beside the court may be a spare's, so that
+// stays a bounce.
 pub fn contact_between(before: Track, after: Track) -> Meeting? {
   meeting = try link.meet(before, after)
   is_dig = meeting.is_like_bounce
-    and is_hidden(meeting)
-    and meets_over_court(meeting)
+    and (not is_hidden(meeting) or meets_over_court(meeting))
     and meeting.is_clear_of_floor()
   if is_dig { meeting.as_touch() } else { meeting }
 }
