@@ -6,7 +6,8 @@ import /src/court { Point }
 import /src/ledger { Report }
 import ./feed { Frame, frames_of, hide, split, touch_times }
 import ./gym {
-  Camera, Play, Rig, at_ms, between, floor_height, inside_lines, point, spike_near_line,
+  Camera, Play, Rig, at_ms, between, floor_height, inside_lines, point, rally_of, side_out,
+  spike_near_line,
 }
 
 // Where a ball is, at a number of seconds into the rally. It moves under gravity alone from one
@@ -260,4 +261,11 @@ test "a contact in view ends the rally exactly when it's the floor" (is_dug: Boo
 
   report = split(frames_of(Camera { seed }.film(real)))
   expect endings(report) == if is_dug { ["touch", "touch", "floor"] } else { ["touch", "floor"] }
+}
+
+test "a serve that's passed back toward the net while it's hidden isn't an ace" {
+  real = rally_of(side_out)
+  var frames = frames_of(Camera { seed: each(0..3) }.film(real))
+  hide(edit frames, real.contacts[1] - 500ms, real.contacts[1] + 60ms)
+  expect split(frames).floor_contacts.map(it => (it.time - real.contacts[4]).abs() < 10ms) == [true]
 }
