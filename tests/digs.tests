@@ -269,3 +269,19 @@ test "a serve that's passed back toward the net while it's hidden isn't an ace" 
   hide(edit frames, real.contacts[1] - 500ms, real.contacts[1] + 60ms)
   expect split(frames).floor_contacts.map(it => (it.time - real.contacts[4]).abs() < 10ms) == [true]
 }
+
+// The ball is hidden for long enough to make one arc or the other vague.
+test "a fast ball that's sent back the way it came hasn't landed" (seed: u32) {
+  var rng = random.new(seed)
+  (inside, height) = (between(edit rng, -1.0, 3.0), between(edit rng, 0.5, 1.2))
+  var real = spike_near_line(edit rng, inside, height)
+  back = real.position_at(real.end())
+    .mix(real.position_at(real.contacts[0]), between(edit rng, 0.3, 0.9))
+  real.aim(Point { ..back, z: floor_height }, between(edit rng, 1.4, 2.0))
+  real.bounce()
+
+  var frames = frames_of(Camera { seed }.film(real))
+  from = real.contacts[1] - rng.between(150, 450) * 1ms
+  hide(edit frames, from, real.contacts[1] + rng.between(0, 400) * 1ms)
+  expect split(frames).floor_contacts.all(it => (it.time - real.contacts[2]).abs() <= 25ms)
+}
