@@ -124,6 +124,13 @@ pub fn Fit.position_variance(self, time: Moment) -> F64 { @variance(0, time) }
 
 pub fn Fit.velocity_variance(self, time: Moment) -> F64 { @variance(1, time) }
 
+// A velocity that's only known roughly, with its variance along each axis.
+pub data Velocity { mean: Point, variance: F64 }
+
+pub fn Fit.velocity_at(self, time: Moment) -> Velocity {
+  Velocity { mean: @arc.velocity_at(time), variance: @velocity_variance(time) }
+}
+
 fn Fit.variance(self, order: Size, time: Moment) -> F64 {
   terms = terms_at(time - @arc.origin)
   var solved = [0.0; term_count], total = 0.0

@@ -1,6 +1,6 @@
 // Decides how one track leads to the next: as the same flight, through a contact, or not at all.
 
-import ./arc { Fit }
+import ./arc { Fit, Velocity }
 import ./court { Observation, Point, ball_radius }
 import ./track { Track, confirmations, gate, is_pinned }
 
@@ -19,6 +19,9 @@ const hand_reach = 0.15
 
 // No hand fits under a ball that's this close to the floor, in meters.
 const floor_margin = 0.03
+
+// A bounce keeps at least this share of the ball's speed along the floor.
+const min_kept = 0.25
 
 // However vague two arcs are, they don't meet if they pass farther apart than this.
 const max_miss = 1.0
@@ -118,9 +121,9 @@ fn meet_exactly(earlier: Track, later: Track) -> Meeting? {
   time = closest_approach(before.fit, after.fit, before.last().time, after.first().time - 1us)
 
   // A false touch can't be taken back, so the change has to be well beyond the gate.
-  (incoming, outgoing) = (before.fit.arc.velocity_at(time), after.fit.arc.velocity_at(time))
-  kick_variance = before.fit.velocity_variance(time) + after.fit.velocity_variance(time)
-  if (outgoing - incoming).length() < max(min_kick, (2.0 * gate * kick_variance).sqrt()) {
+  (incoming, outgoing) = (before.fit.velocity_at(time), after.fit.velocity_at(time))
+  kick = (outgoing.mean - incoming.mean).length()
+  if kick < max(min_kick, (2.0 * gate * (incoming.variance + outgoing.variance)).sqrt()) {
     return none
   }
 
@@ -134,7 +137,7 @@ fn meet_exactly(earlier: Track, later: Track) -> Meeting? {
   if height < -doubt { return none }
 
   // Near the floor, the height alone can't tell a dig from a bounce.
-  is_like_bounce = height <= doubt and could_be_bounce(incoming, outgoing, kick_variance.sqrt())
+  is_like_bounce = height <= doubt and could_be_bounce(incoming, outgoing)
   is_on_floor = height <= floor_margin or is_like_bounce
   if is_on_floor { position.z = ball_radius }
   Meeting { before, after, time, position, is_on_floor, is_like_bounce }
@@ -176,12 +179,22 @@ pub fn Meeting.as_touch(take self) -> Meeting {
 }
 
 // A floor sends the ball up and onward, and takes some of its speed. Spin may add a little.
-fn could_be_bounce(incoming: Point, outgoing: Point, deviation: F64) -> Bool {
-  slack = 1.5 + 2.0 * deviation
-  onward = incoming.xy() * 0.7
-  outgoing.z <= slack - incoming.z
-    and (outgoing.xy() - onward).length() <= slack + 0.5 * onward.length()
+fn could_be_bounce(incoming: Velocity, outgoing: Velocity) -> Bool {
+  slack = bounce_slack(incoming.variance + outgoing.variance)
+  onward = incoming.mean.xy() * 0.7
+  outgoing.mean.z <= slack - incoming.mean.z
+    and (outgoing.mean.xy() - onward).length() <= slack + 0.5 * onward.length()
+    and carries_on(incoming, outgoing)
 }
+
+// However vague the arc before it is, a floor doesn't stop a fast ball or send it back.
+fn carries_on(incoming: Velocity, outgoing: Velocity) -> Bool {
+  least = incoming.mean.xy() * min_kept
+  slack = bounce_slack(min_kept * min_kept * incoming.variance + outgoing.variance)
+  outgoing.mean.xy().dot(least.normalize_or_zero()) >= least.length() - slack
+}
+
+fn bounce_slack(variance: F64) -> F64 { 1.5 + 2.0 * variance.sqrt() }
 
 // Moves the boundary between two tracks to where their arcs fit best. Just after a touch the ball
 // is still close to its old arc, so the first few departures tend to be in the wrong track.
