@@ -161,3 +161,16 @@ test "a rally ends when its ball stays lost" {
   expect split(frames + later).rallies.map(it => (it.flight_count, it.ends_on_floor))
     == [(2, false), (2, false)]
 }
+
+test "a hard spike that's only seen at first isn't drawn through its bounce" {
+  var real = Play(point(1.8, 0.0, 2.4), [])
+  real.aim(point(1.1, -3.2, 3.1), 1.2)
+  real.aim(point(-7.3, 2.1, floor_height), 0.37)
+  real.bounce()
+
+  var frames = filmed(real, each(0..5))
+  hide(edit frames, real.contacts[0] + 70ms, real.contacts[1] + 200ms)
+  expect split(frames).flights.all(flight => {
+    flight.end.time < real.contacts[1] + 100ms or flight.start.time > real.contacts[1]
+  })
+}
