@@ -1,9 +1,10 @@
 // Rallies in which the cameras lose the ball.
 
+import random
 import ./feed { Frame, frames_of, hide, split, touch_times }
 import ./gym {
-  Camera, Hit, Play, at_ms, float_serve, floor_height, high_ball, jump_serve, point, rally_of,
-  side_out, toss,
+  Camera, Hit, Play, at_ms, between, float_serve, floor_height, high_ball, jump_serve, point,
+  rally_of, side_out, toss,
 }
 
 fn filmed(play: Play, seed: Int = 0) -> List<Frame> { frames_of(Camera { seed }.film(play)) }
@@ -173,4 +174,30 @@ test "a hard spike that's only seen at first isn't drawn through its bounce" {
   expect split(frames).flights.all(flight => {
     flight.end.time < real.contacts[1] + 100ms or flight.start.time > real.contacts[1]
   })
+}
+
+// A set, and an attack that lands in the court after about `seconds`, from either end.
+fn attack(edit rng: random.Rng, seconds: F64) -> Play {
+  var play = Play(point(2.0, 0.0, 2.4), [])
+  play.aim(point(between(edit rng, 0.8, 2.0), between(edit rng, -4.0, 4.0), 3.1), 1.2)
+  play.aim(
+    point(between(edit rng, -8.5, -2.0), between(edit rng, -4.0, 4.0), floor_height),
+    seconds,
+  )
+  play.bounce()
+  if rng.chance(0.5) { play.turned() } else { play }
+}
+
+test "no flight has sightings from both sides of a hidden landing" (seed: u32) {
+  var rng = random.new(seed)
+  seconds = between(edit rng, 0.3, 0.55)
+  real = attack(edit rng, seconds)
+  var frames = filmed(real, seed)
+  from = real.contacts[0] + rng.between(60, 130) * 1ms
+  hide(edit frames, from, real.contacts[1] + rng.between(30, 300) * 1ms)
+
+  for flight in split(frames).flights {
+    expect flight.observations.all(it => it.time < from)
+      or flight.observations.all(it => it.time > from)
+  }
 }
