@@ -1,12 +1,18 @@
 // Decides how one track leads to the next: as the same flight, through a contact, or not at all.
 
-import ./arc { Fit, Velocity }
-import ./court { Observation, Point, ball_radius }
+import ./arc { Arc, Fit, Velocity }
+import ./court { Observation, Point, ball_radius, gravity }
 import ./track { Track, confirmations, gate, is_pinned }
 
 // How much worse one arc may fit than two do. Two have six more free numbers, so chance alone
 // exceeds this about once in 25,000 times.
 const max_joining_cost = 30.0
+
+// Even with backspin, a ball falls with at least this share of gravity.
+const min_fall = 0.4
+
+// Noise may turn an arc upward by this much, as the sine of its climb.
+const max_upturn = 0.03
 
 // An arc that has ended may still pick up a position or two, for about this long.
 const max_overlap = 100ms
@@ -49,7 +55,16 @@ pub fn join(before: Track, after: Track) -> Track? {
   }
 
   joined = try Track.of(all, noise)
-  if joined.fit.cost() <= limit { joined } else { none }
+  is_flight = joined.fit.cost() <= limit
+    and not is_held_up(joined.fit.arc, before.last().time, rest.first().time)
+  if is_flight { joined } else { none }
+}
+
+// A fast arc is so free to bend that it can pass through a spike and its bounce. But drag doesn't
+// turn a ball, and spin doesn't hold it up, so its path has to keep bending down.
+fn is_held_up(arc: Arc, from: Moment, to: Moment) -> Bool {
+  highest = arc.velocity_at(from) + gravity * (min_fall * (to - from).float_seconds())
+  arc.velocity_at(to).normalize_or_zero().z - highest.normalize_or_zero().z > max_upturn
 }
 
 // Where two arcs meet, with their observations shared out between them.

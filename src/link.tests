@@ -149,8 +149,7 @@ test "no arc is drawn across a gap to a contact on one position's word" (seed: u
   var bounce = seen.filter(it => it.time > back_at)
   bounce[0].position += point(rng.normal(), rng.normal(), rng.normal()) * 0.1
 
-  if Track.of(bounce[..4], 0.02) is some(first_four)
-      and join(track_of(spike), first_four) is some(before)
+  if Track.of(spike + bounce[..4], 0.02) is some(before)
       and meet(before, track_of(bounce[4..20])) is some(meeting) {
     expect meeting.time < back_at or meeting.before.observations.count(it => it.time > back_at) > 1
   }
