@@ -113,3 +113,11 @@ test "a rally starts with a ball that has drifted up to half a meter wide" {
   // It leaves the court at the back, and is 80 cm farther out by the time it's 7 m from the net.
   expect at_either_end(thrown(point(-9.0, y, 3.0), point(15.0, 6.0, 2.0))).rallies.size == rallies
 }
+
+test "an ace that's hidden for as long as it's high over the court is still a serve" {
+  real = rally_of([toss, jump_serve])
+  var frames = frames_of(Camera { seed: each(0..3) }.film(real))
+  hide(edit frames, real.contacts[0] + 65ms, real.contacts[1] - 200ms)
+  report = split(frames)
+  expect serves_in(report) == [false, true] and report.floor_contacts.size == 1
+}
