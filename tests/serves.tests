@@ -1,10 +1,14 @@
 // What starts a rally, and what counts as a serve. Each limit in NOTES.md is tried from both sides,
 // and at both ends of the court.
 
+import random
 import /src/court { Point }
 import /src/ledger { Report }
 import ./feed { Frame, frames_of, hide, split }
-import ./gym { Camera, Hit, Play, Rig, at_ms, floor_height, jump_serve, point, rally_of, toss }
+import ./gym {
+  Camera, Hit, Play, Rig, at_ms, between, float_serve, floor_height, jump_serve, point, rally_of,
+  toss,
+}
 
 fn at_either_end(play: Play) -> Report {
   split(frames_of(Camera { seed: each(0..2) }.film(each(play, play.turned()))))
@@ -120,4 +124,28 @@ test "an ace that's hidden for as long as it's high over the court is still a se
   hide(edit frames, real.contacts[0] + 65ms, real.contacts[1] - 200ms)
   report = split(frames)
   expect serves_in(report) == [false, true] and report.floor_contacts.size == 1
+}
+
+// A toss from `from_net` meters back, and a serve that takes about `seconds` to land.
+fn ace(edit rng: random.Rng, from_net: F64, seconds: F64) -> Play {
+  var play = Play(point(-from_net, between(edit rng, -4.0, 4.0), 1.5), [toss])
+  target = point(between(edit rng, 4.0, 8.5), between(edit rng, -4.0, 4.0), floor_height)
+  play.aim(target, seconds, float_serve)
+  play.bounce()
+  if rng.chance(0.5) { play.turned() } else { play }
+}
+
+test "a serve that was seen over the end line is reported, whatever is hidden after that" (
+  seed: u32,
+) {
+  var rng = random.new(seed)
+  (from_net, seconds) = (between(edit rng, 10.5, 12.0), between(edit rng, 1.1, 1.6))
+  real = ace(edit rng, from_net, seconds)
+  var frames = frames_of(Camera { seed }.film(real))
+
+  // It takes six sightings to confirm the hit.
+  inside = real.positions.find_where(it => it.x.abs() < 8.5) else panic("it crosses the court")
+  from = max(at_ms(inside), real.contacts[0] + 135ms)
+  hide(edit frames, from, from + rng.below(2000) * 1ms)
+  expect serves_in(split(frames)).first_items(2) == [false, true]
 }
