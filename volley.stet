@@ -286,7 +286,9 @@ fn Splitter.find_ball(edit self, now: Moment?) -> Bool {
       return true
     }
 
-    if play.can_start_rally(track) and @start_rally(track, free) { return true }
+    if play.can_start_rally(track, free, @settings.max_gap) and @start_rally(track, free) {
+      return true
+    }
   }
 
   false
@@ -317,10 +319,8 @@ fn Splitter.start_rally(edit self, track: Track, others: [Track]) -> Bool {
   if track.first().id == @bounce_id { return false }
 
   var lead_ins = others
-    .filter(
-      it => link.may_follow(it, track, @settings.max_gap) and it.is_solid() and it.is_flying()
-    )
-    .filter_map(it => play.contact_between(it, track))
+    .filter(it => link.may_follow(it, track, @settings.max_gap))
+    .filter_map(it => play.lead_in(it, track))
     .sorted_by(it => it.before.observations.size)
 
   toss = lead_ins.pop()

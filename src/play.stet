@@ -22,6 +22,9 @@ const playing_height = 2.0
 // In meters per second, toward the net.
 const min_serve_speed = 6.0
 
+// The slowest serve takes about this long from the end line to the service line.
+const time_to_service_line = 400ms
+
 // These tell a serve whose launch wasn't seen from a spike, which is hit nearer to the net than the
 // attack line, and from a ball that's thrown back, which is slower or lower.
 const attack_line = 3.0
@@ -109,11 +112,49 @@ fn leaves_court(track: Track, time: Moment) -> Bool {
     })
 }
 
-pub fn can_start_rally(track: Track) -> Bool {
-  track.observations.any(it => {
-    Point { x, y, z } = it.position
-    x.abs() <= service_line and y.abs() <= side_line + max_drift and z >= playing_height
-  }) and is_over_court(track)
+// One of the other tracks may be its toss.
+pub fn can_start_rally(track: Track, others: [Track], max_gap: Duration) -> Bool {
+  (gets_into_play(track)
+      or others.any(it => link.may_follow(it, track, max_gap) and is_served_into_play(it, track)))
+    and is_over_court(track)
+}
+
+// Where the ball was hidden, this goes by its arc.
+fn gets_into_play(track: Track) -> Bool {
+  var from = track.first().time
+  for it in track.observations {
+    if is_in_play(it.position) or passes_into_play(track, from, it.time) { return true }
+    from = it.time
+  }
+
+  false
+}
+
+// A serve's arc can be followed back to its hit, and a little way on from its last sighting.
+fn is_served_into_play(toss: Track, track: Track) -> Bool {
+  toss.last().position.x.abs() >= service_line
+    and is_serve(track, launch: toss.last().position)
+    and lead_in(toss, track) is some(hit)
+    and not hit.is_on_floor
+    and passes_into_play(track, hit.time, track.last().time + time_to_service_line)
+}
+
+fn passes_into_play(track: Track, from: Moment, to: Moment) -> Bool {
+  for ms in 20..(to - from).ms() by 20 {
+    if is_in_play(track.fit.arc.position_at(from + ms * 1ms)) { return true }
+  }
+
+  false
+}
+
+fn is_in_play(position: Point) -> Bool {
+  Point { x, y, z } = position
+  x.abs() <= service_line and y.abs() <= side_line + max_drift and z >= playing_height
+}
+
+// Returns the contact by which an earlier flight, such as a toss, led to the track.
+pub fn lead_in(earlier: Track, track: Track) -> Meeting? {
+  if earlier.is_solid() and earlier.is_flying() { contact_between(earlier, track) } else { none }
 }
 
 // Whether a track that starts a rally is a serve. `launch` is none if the hit wasn't found.
