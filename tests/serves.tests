@@ -4,6 +4,7 @@
 import random
 import /src/court { Point }
 import /src/ledger { Report }
+import /src/settings { Settings }
 import ./feed { Frame, frames_of, hide, split }
 import ./gym {
   Camera, Hit, Play, Rig, at_ms, between, float_serve, floor_height, jump_serve, point, rally_of,
@@ -148,4 +149,10 @@ test "a serve that was seen over the end line is reported, whatever is hidden af
   from = max(at_ms(inside), real.contacts[0] + 135ms)
   hide(edit frames, from, from + rng.below(2000) * 1ms)
   expect serves_in(split(frames)).first_items(2) == [false, true]
+}
+
+test "a serve from far behind the court keeps its toss, with a short max_gap" {
+  frames = frames_of(Camera {}.film(tossed_and_hit(17.0, point(15.0, 0.0, 9.0))))
+  report = split(frames, Settings { max_gap: 200ms })
+  expect serves_in(report) == [false, true] and report.flights[1].launch_speed?.is_estimate == false
 }
