@@ -156,3 +156,17 @@ test "a serve from far behind the court keeps its toss, with a short max_gap" {
   report = split(frames, Settings { max_gap: 200ms })
   expect serves_in(report) == [false, true] and report.flights[1].launch_speed?.is_estimate == false
 }
+
+type GapMs = Int where 200 <= it <= 2000
+
+test "a serve that's never hidden starts at its hit, whatever max_gap is" (
+  max_gap: GapMs,
+  seed: u32,
+) {
+  var rng = random.new(seed)
+  (from_net, seconds) = (between(edit rng, 10.5, 17.0), between(edit rng, 1.2, 2.4))
+  frames = frames_of(Camera { seed }.film(ace(edit rng, from_net, seconds)))
+  report = split(frames, Settings { max_gap: max_gap * 1ms })
+  expect serves_in(report).first_items(2) == [false, true]
+    and report.flights[1].start.kind == :touch
+}
