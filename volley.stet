@@ -121,7 +121,7 @@ export fn Splitter.push(edit self, time: Moment, positions: [Point]) -> Report f
 
   while @decide(time) {}
 
-  @tracker.forget(time - @patience())
+  @tracker.forget(@earliest_needed(time))
   if @ball is none {
     @ledger.reject_until(@tracker.oldest().map(it => it - 1us) else time)
   }
@@ -160,6 +160,19 @@ fn is_in_hall(position: Point) -> Bool {
 }
 
 fn Splitter.patience(self) -> Duration { @settings.max_gap + time_to_confirm }
+
+// A track that was last seen before this time can lead to nothing. A serve may be slow to get into
+// play, or hidden on the way, and until then its toss has to be kept.
+fn Splitter.earliest_needed(self, now: Moment) -> Moment {
+  var earliest = now - @patience()
+  for track in @tracker.tracks {
+    if track.last().time >= now - @patience() and play.is_serve(track, launch: none) {
+      earliest = min(earliest, track.first().time - @settings.max_gap)
+    }
+  }
+
+  earliest
+}
 
 // Makes the next decision, or returns false if that has to wait. `now` is none after the last
 // frame.
