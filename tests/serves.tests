@@ -170,3 +170,10 @@ test "a serve that's never hidden starts at its hit, whatever max_gap is" (
   expect serves_in(report).first_items(2) == [false, true]
     and report.flights[1].start.kind == :touch
 }
+
+test "a deep pass isn't a serve, even if the real one wasn't seen" {
+  var real = Play(point(8.5, 1.0, 0.8), [])
+  real.aim(point(1.0, -1.0, 2.4), 1.1)
+  real.aim(point(1.0, 3.0, floor_height), 1.5)
+  expect serves_in(at_either_end(real)) == [false, false]
+}
