@@ -79,6 +79,7 @@ test "a serve into the net is touched there, and has no height over it" {
   report = split(frames_of(Camera { seed: each(0..5) }.film(real)))
 
   expect report.flights.map(it => it.end.kind) == [:touch, :touch, :floor]
+  expect report.flights[1].is_serve
   expect -0.6 < report.flights[1].end.position.x < 0.0
   expect report.flights.all(it => it.net_crossing is none)
 }

@@ -177,3 +177,18 @@ test "a deep pass isn't a serve, even if the real one wasn't seen" {
   real.aim(point(1.0, 3.0, floor_height), 1.5)
   expect serves_in(at_either_end(real)) == [false, false]
 }
+
+test "a ball from the back is a serve exactly when it gets to the net" (
+  gets_there: Bool,
+  seed: u32,
+) {
+  var rng = random.new(seed)
+  var real = Play(point(between(edit rng, -10.0, -7.5), between(edit rng, -3.0, 3.0), 2.2), [])
+  x = if gets_there { between(edit rng, 1.0, 6.0) } else { between(edit rng, -3.0, -0.8) }
+  real.aim(point(x, between(edit rng, -3.0, 3.0), 2.0), between(edit rng, 0.7, 1.0))
+  real.aim(point(x, 0.0, floor_height), 1.5)
+
+  report =
+    split(frames_of(Camera { seed }.film(if rng.chance(0.5) { real.turned() } else { real })))
+  expect serves_in(report) == [gets_there, false]
+}
