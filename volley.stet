@@ -251,7 +251,7 @@ fn Splitter.pass_through(edit self, meeting: Meeting, is_serve: Bool) {
     is_estimate: unseen_for > @settings.longest_step(),
   }
 
-  @ledger.add_flight(meeting.before, contact, is_serve)
+  @ledger.add_flight(meeting.before, contact, is_serve and not play.is_pass(meeting))
   if meeting.is_on_floor {
     @ball = none
     @last_landing = contact.time

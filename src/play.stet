@@ -31,6 +31,9 @@ const attack_line = 3.0
 const max_throw_speed = 12.0
 const max_serve_height = 4.5
 
+// A ball that's touched this close to the net may have hit it.
+const net_reach = 0.3
+
 // A ball that goes out of sight is taken to have landed only if it was this close to the floor.
 const max_unseen_fall = 150ms
 
@@ -169,6 +172,14 @@ pub fn is_serve(track: Track, launch: Point?) -> Bool {
     and toward_net >= max_throw_speed
     and height_at_service_line(track) is some(height)
     and playing_height <= height <= max_serve_height
+}
+
+// Whether a flight was played again on its own side of the net. A deep pass is launched like a
+// serve, and only this tells them apart.
+pub fn is_pass(meeting: Meeting) -> Bool {
+  side = -meeting.before.fit.arc.velocity_at(meeting.time).x.sign()
+  not meeting.is_on_floor
+    and side * meeting.position.x > net_reach + (gate * meeting.position_variance()).sqrt()
 }
 
 // Follows a fast ball's arc back from its first sighting. That's noisy, so if it's close to the
