@@ -201,3 +201,14 @@ test "no flight has sightings from both sides of a hidden landing" (seed: u32) {
       or flight.observations.all(it => it.time > from)
   }
 }
+
+test "a hidden spike has landed even if the start of its bounce is hidden too" {
+  real = rally_of(side_out)
+  var frames = filmed(real, each(0..3))
+  hide(edit frames, real.contacts[3], real.contacts[4] + 50ms)
+  report = split(frames)
+
+  expect report.flights.map(it => it.end.kind) == [:touch, :touch, :touch, :unseen]
+  expect report.floor_contacts.map(it => it.is_estimate) == [true]
+  expect (report.floor_contacts[0].position - real.position_at(real.contacts[4])).length() < 0.15
+}
