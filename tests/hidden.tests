@@ -3,8 +3,8 @@
 import random
 import ./feed { Frame, frames_of, hide, split, touch_times }
 import ./gym {
-  Camera, Hit, Play, at_ms, between, float_serve, floor_height, high_ball, jump_serve, point,
-  rally_of, side_out, toss,
+  Camera, Hit, Play, at_ms, between, float_serve, floor_height, high_ball, inside_lines, jump_serve,
+  point, rally_of, side_out, toss,
 }
 
 fn filmed(play: Play, seed: Int = 0) -> List<Frame> { frames_of(Camera { seed }.film(play)) }
@@ -211,4 +211,27 @@ test "a hidden spike has landed even if the start of its bounce is hidden too" {
   expect report.flights.map(it => it.end.kind) == [:touch, :touch, :touch, :unseen]
   expect report.floor_contacts.map(it => it.is_estimate) == [true]
   expect (report.floor_contacts[0].position - real.position_at(real.contacts[4])).length() < 0.15
+}
+
+// A spike is hidden until after it has bounced. A tip comes back into sight before it lands, and
+// its arc leads back to the floor as a bounce's does.
+test "a rally whose attack was hidden ends where the ball first came down" (
+  is_spike: Bool,
+  seed: u32,
+) {
+  var rng = random.new(seed)
+  seconds = if is_spike { between(edit rng, 0.4, 0.7) } else { between(edit rng, 1.1, 1.8) }
+  real = attack(edit rng, seconds)
+  var frames = filmed(real, seed)
+  from = real.contacts[0] - rng.below(if is_spike { 200 } else { 900 }) * 1ms
+  hide(edit frames, from, real.contacts[Int(is_spike)] + rng.below(400) * 1ms)
+
+  // A bounce that's only seen beside the court may be a spare's, so it gives no landing.
+  is_seen_inside = frames.any(frame => {
+    frame.time > real.contacts[0] and frame.positions.any(it => inside_lines(it) > 0.1)
+  })
+
+  landings = split(frames).floor_contacts
+  expect landings.size == 1 or not is_seen_inside
+  expect landings.all(it => (it.position - real.position_at(real.contacts[1])).length() < 1.0)
 }
