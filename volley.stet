@@ -46,6 +46,7 @@ pub type Splitter {
   // A touch is always followed by a flight.
   claim if @ledger.last_end is some(end) and end.kind == :touch { @ball is not none }
   claim every track in @tracker.tracks { @has_seen(track.last().time) }
+  claim if @ball is some(ball) { @has_seen(ball.track.last().time) }
   claim @settings.max_gap >= 0s and @settings.frame_interval > 0s
 
 // The frames have got as far as this time.
@@ -240,7 +241,7 @@ fn Splitter.successors(self, track: Track) -> List<Track> {
 
 // Ends a flight at a contact. The ball goes on, unless that was with the floor.
 fn Splitter.pass_through(edit self, meeting: Meeting, is_serve: Bool) {
-  proved require @has_seen(meeting.time)
+  proved require link.is_confirmed(meeting) and @has_seen(meeting.after.last().time)
   claim @ledger.now == old @ledger.now
 
   unseen_for = meeting.after.first().time - meeting.before.last().time
@@ -251,33 +252,52 @@ fn Splitter.pass_through(edit self, meeting: Meeting, is_serve: Bool) {
     is_estimate: unseen_for > @settings.longest_step(),
   }
 
-  @ledger.add_flight(meeting.before, contact, is_serve and not play.is_pass(meeting))
   if meeting.is_on_floor {
-    @ball = none
-    @last_landing = contact.time
+    @land(meeting.before, contact, is_serve)
   } else {
+    @ledger.add_flight(meeting.before, contact, is_serve and not play.is_pass(meeting))
     @ball = Ball { track: meeting.after }
   }
 }
 
+// Ends the rally with a track that came down to the floor. If the ball was lost before that track,
+// it may have been a bounce already.
+fn Splitter.land(edit self, track: Track, landing: Contact, is_serve: Bool) {
+  proved require @has_seen(track.first().time) and landing.kind == :floor
+  claim if (old self).has_seen(landing.time) { @ledger.now == old @ledger.now }
+
+  if @ledger.rally is not none
+      and @ledger.last_end is some(lost)
+      and lost.kind == :unseen
+      and play.bounce_since(lost, track) is some(bounce) {
+    @ledger.end_rally(bounce)
+    @last_landing = bounce.time
+  } else {
+    @ledger.add_flight(track, landing, is_serve)
+    @last_landing = landing.time
+  }
+
+  @ball = none
+}
+
 // Ends a flight that nothing was seen to follow.
 fn Splitter.give_up_on(edit self, ball: Ball) {
+  proved require @has_seen(ball.track.last().time)
   claim if (old self).has_seen(ball.track.last().time + @patience()) {
     @ledger.now == old @ledger.now
   }
 
   last = ball.track.last().time
   is_still_played = @tracker.tracks.any(it => it.first().time > last and play.is_over_court(it))
-  @ball = none
 
   if play.landing_after(ball.track, @settings.longest_step()) is some(landing)
       and not (landing.is_estimate and is_still_played) {
-    @ledger.add_flight(ball.track, landing, ball.is_serve)
-    @last_landing = landing.time
+    @land(ball.track, landing, ball.is_serve)
   } else {
     position = ball.track.fit.arc.position_at(last)
     end = Contact { kind: :unseen, time: last, position, is_estimate: true }
     @ledger.add_flight(ball.track, end, ball.is_serve)
+    @ball = none
   }
 }
 

@@ -86,7 +86,7 @@ pub fn Meeting.position_variance(self) -> F64 {
 // Returns the contact that turned the ball from one track onto the other, if there was one.
 pub fn meet(before: Track, after: Track) -> Meeting? {
   claim if result is some(meeting) { is_confirmed(meeting) and after.observations.size >= 6 }
-  claim if result is some(meeting) { meeting.time < after.last().time }
+  claim if result is some(meeting) { meeting.after.last().time <= after.last().time }
 
   if not (after.is_solid() and after.is_flying()) { return none }
 
@@ -125,7 +125,9 @@ pub spec fn is_confirmed(meeting: Meeting) -> Bool {
 }
 
 fn meet_exactly(earlier: Track, later: Track) -> Meeting? {
-  claim if result is some(meeting) { is_confirmed(meeting) and meeting.time < later.last().time }
+  claim if result is some(meeting) {
+    is_confirmed(meeting) and meeting.after.last().time <= later.last().time
+  }
 
   // A ball that was already flying alongside is another ball.
   if earlier.last().time - later.first().time > max_overlap { return none }
@@ -194,7 +196,7 @@ pub fn Meeting.as_touch(take self) -> Meeting {
 }
 
 // A floor sends the ball up and onward, and takes some of its speed. Spin may add a little.
-fn could_be_bounce(incoming: Velocity, outgoing: Velocity) -> Bool {
+pub fn could_be_bounce(incoming: Velocity, outgoing: Velocity) -> Bool {
   slack = bounce_slack(incoming.variance + outgoing.variance)
   onward = incoming.mean.xy() * 0.7
   outgoing.mean.z <= slack - incoming.mean.z
@@ -214,6 +216,8 @@ fn bounce_slack(variance: F64) -> F64 { 1.5 + 2.0 * variance.sqrt() }
 // Moves the boundary between two tracks to where their arcs fit best. Just after a touch the ball
 // is still close to its old arc, so the first few departures tend to be in the wrong track.
 fn best_split(before: Track, after: Track) -> (Track, Track)? {
+  claim if result is some(parts) { parts.1.last().time == after.last().time }
+
   // Across a gap an arc is so vague that it would take any observation that it was offered.
   if after.first().time - before.last().time > max_overlap { return (before, after) }
 

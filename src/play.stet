@@ -1,10 +1,10 @@
 // What volleyball says about a track: whether it's the ball in play, a serve or a landing.
 
-import ./arc { Fit }
-import ./court { Observation, Point, ball_radius }
+import ./arc { Fit, Velocity }
+import ./court { Observation, Point, ball_radius, gravity }
 import ./flight { Contact }
 import ./link { Meeting }
-import ./track { Track, gate }
+import ./track { Track, gate, max_speed }
 
 // Half of the court's length, and half of its width.
 const end_line = 9.0
@@ -36,6 +36,9 @@ const net_reach = 0.3
 
 // A ball that goes out of sight is taken to have landed only if it was this close to the floor.
 const max_unseen_fall = 150ms
+
+// A lost ball is traced back through an attack and its bounce, each unseen for up to this long.
+const max_unseen_flight = 1500ms
 
 // A ball that's out of sight for no longer than this can't be mistaken for another.
 const max_blink = 100ms
@@ -207,6 +210,33 @@ pub fn landing_after(track: Track, longest_step: Duration) -> Contact? {
 pub fn bounce_before(track: Track, earliest: Moment) -> Contact? {
   time = try track.fit.arc.time_of_change(earliest, track.observations[1].time, is_down)
   on_floor(track, time, is_estimate: true)
+}
+
+// Returns where a lost ball landed, if the track could be its bounce. Its arc has to lead back to
+// the floor, and leave as a ball would that came straight there from where it was lost.
+pub fn bounce_since(lost: Contact, track: Track) -> Contact? {
+  claim if result is some(it) {
+    it.is_estimate and lost.time <= it.time <= track.first().time
+  }
+
+  first = track.first().time
+  earliest = max(lost.time, first - max_unseen_flight)
+  if earliest > first { return none }
+  time = try track.fit.arc.time_of_change(earliest, first, is_down)
+  if time - lost.time > max_unseen_flight { return none }
+
+  landing = on_floor(track, time, is_estimate: true)
+  seconds = (time - lost.time).float_seconds()
+  incoming = Velocity {
+    mean: (landing.position - lost.position) / seconds + gravity * (seconds / 2.0),
+    variance: track.fit.position_variance(time) / (seconds * seconds),
+  }
+
+  // A tip or a free ball leads back to the floor as well, but heads for the net from there.
+  is_bounce = landing.position.x * (track.last().position.x - landing.position.x) > 0.0
+    and incoming.mean.length() <= max_speed
+    and link.could_be_bounce(incoming, track.fit.velocity_at(time))
+  if is_bounce { landing } else { none }
 }
 
 fn is_down(position: Point) -> Bool { position.z <= ball_radius }
