@@ -7,6 +7,7 @@
 #include <cstdio>
 #include <cstdlib>
 #include <random>
+#include <type_traits>
 
 #define EXPECT(condition)                                         \
   do {                                                            \
@@ -28,6 +29,13 @@ static bool throws(Call call) {
   }
   return false;
 }
+
+// `for (auto &flight : splitter.push(...).flights())` would run after its report had been freed.
+template <class Report, class = void>
+constexpr bool lends_flights = false;
+template <class Report>
+constexpr bool lends_flights<Report, std::void_t<decltype(std::declval<Report>().flights())>> = true;
+static_assert(lends_flights<volley::Report &> && !lends_flights<volley::Report>);
 
 // The ball's position in each millisecond of a toss, a serve, a pass, a set, a spike and a bounce.
 static std::vector<Point> simulate_rally() {
