@@ -31,11 +31,17 @@ static bool throws(Call call) {
 }
 
 // `for (auto &flight : splitter.push(...).flights())` would run after its report had been freed.
-template <class Report, class = void>
-constexpr bool lends_flights = false;
-template <class Report>
-constexpr bool lends_flights<Report, std::void_t<decltype(std::declval<Report>().flights())>> = true;
-static_assert(lends_flights<volley::Report &> && !lends_flights<volley::Report>);
+// So each list can be had from a report that has a name, and none from a temporary.
+#define LENDS_ONLY_FROM_NAMED(list)                                                 \
+  constexpr auto get_##list = [](auto &&report)                                     \
+      -> decltype(void(std::forward<decltype(report)>(report).list())) {};          \
+  static_assert(std::is_invocable_v<decltype(get_##list), const volley::Report &>); \
+  static_assert(!std::is_invocable_v<decltype(get_##list), volley::Report>)
+
+LENDS_ONLY_FROM_NAMED(flights);
+LENDS_ONLY_FROM_NAMED(floor_contacts);
+LENDS_ONLY_FROM_NAMED(rallies);
+LENDS_ONLY_FROM_NAMED(rejected);
 
 // The ball's position in each millisecond of a toss, a serve, a pass, a set, a spike and a bounce.
 static std::vector<Point> simulate_rally() {
