@@ -44,10 +44,16 @@ class Report {
     if (value_) volley_drop_Report(&*value_);
   }
 
-  auto flights() const { return items(value_->flights); }
-  auto floor_contacts() const { return items(value_->floor_contacts); }
-  auto rallies() const { return items(value_->rallies); }
-  auto rejected() const { return items(value_->rejected); }
+  auto flights() const & { return items(value_->flights); }
+  auto floor_contacts() const & { return items(value_->floor_contacts); }
+  auto rallies() const & { return items(value_->rallies); }
+  auto rejected() const & { return items(value_->rejected); }
+
+  // A `for` over a temporary's list would outlive it, so give the report a name first.
+  void flights() const && = delete;
+  void floor_contacts() const && = delete;
+  void rallies() const && = delete;
+  void rejected() const && = delete;
 
  private:
   std::optional<volley_Report> value_;

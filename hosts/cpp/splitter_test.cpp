@@ -129,11 +129,13 @@ static void test_mistakes() {
   EXPECT(throws<std::invalid_argument>([&] { volley::Splitter{settings}; }));
 
   volley::Splitter splitter;
-  EXPECT(splitter.push(1000, {{NAN, 0, 0}}).rejected().size == 1);
+  volley::Report first = splitter.push(1000, {{NAN, 0, 0}});
+  EXPECT(first.rejected().size == 1);
   splitter.push(2000, {{0, 0, 1}});
   EXPECT(throws<std::invalid_argument>([&] { splitter.push(2000, {}); }));
   EXPECT(throws<std::invalid_argument>([&] { splitter.push(INT64_MAX, {}); }));
-  EXPECT(splitter.finish().rejected().size == 1);
+  volley::Report last = splitter.finish();
+  EXPECT(last.rejected().size == 1);
   EXPECT(throws<std::logic_error>([&] { splitter.push(3000, {}); }));
 }
 
