@@ -1,7 +1,11 @@
 # Notes
 
 ## Open questions
-- **Is a hidden contact that could be either a dig or a bounce a touch?** A low dig that carries on looks like a bounce, and after a long gap its height can't be told from the floor's. It stays a bounce, since rule 1 and real hidden bounces would suffer otherwise. So rule 9 holds only where the arcs plainly meet above the floor, or the ball doesn't leave as a bounce would. README.md has the rates.
+- **Is a hidden contact that could be either a dig or a bounce a touch?** A low dig that carries on looks like a bounce, and after a long gap its height can't be told from the floor's. It stays a bounce, since rule 1 and real hidden bounces would suffer otherwise. So rule 9 holds only where the arcs plainly meet above the floor, or the ball doesn't leave as a bounce would. The same goes for a dig of an attack that wasn't seen, if it carries on and nobody reaches it. The alternative there is to show a winning spike as landing at its second bounce. README.md has the rates.
+- **Should a spike that's blocked at once get its touches?** It's in view for fewer than six frames, so today it gets none, and nor does the block. That's about half of blocked spikes at 60 frames a second. Counting them would mean a touch on fewer than six departures, which weakens rule 1.
+- **Should a serve start a new rally while a ball is lost?** Today it doesn't. So if a ball is thrown across the court to the server, who catches it and serves within 3 s, the point joins the throw's rally and has no serve. The alternative would sometimes split a real rally at a free ball from the back.
+- **Is a hard throw from the back of the court a serve?** Today it is, if it's launched like one, so `is_serve` doesn't keep out every ball between points. Asking for a toss would lose the serves whose toss was hidden.
+- **Should a touch after a long gap need less evidence?** The change of velocity has to be far beyond the arcs' doubt, so a fifth of the passes and sets that are hidden for over 0.5 s are missed, though the rally goes on. Asking for less would risk false touches.
 
 ## Rules that must always hold
 1. One stray position never creates a touch.
@@ -20,8 +24,8 @@
 - If two touches are hidden together, as in a spike that's blocked at once, the arcs on either side don't meet, so no touch is made up. The same goes for a flight between them that's seen fewer than six times. One flight ends unseen, and the next starts unseen, in the same rally.
 - A ball that hits the net is touched, since positions alone can't tell the net from a block.
 - A ball is over the court if some of it is inside the lines, by more than noise could explain. Otherwise it's beside the court. One stray position can't decide that.
-- A rally starts with a ball that flies over the court, and gets at least 2 m up within 7 m of the net and half a meter of the sidelines. The flight that led to it, such as the toss, is its first flight if that was seen. A ball that was seen to bounce up from the floor starts none.
-- That ball is a serve if it was launched 7 m or more from the net, and heads toward it at 6 m/s or more.
+- A rally starts with a ball that flies over the court, and gets at least 2 m up within 7 m of the net and half a meter of the sidelines. Its arc counts where it was hidden, and a serve's counts from its hit until 0.4 s after its last sighting. The flight that led to it, such as the toss, is its first flight if that was seen. A ball that was seen to bounce up from the floor starts none.
+- That ball is a serve if it was launched 7 m or more from the net, and heads toward it at 6 m/s or more. It isn't if it's touched again plainly more than 30 cm short of the net, as a pass is.
 - If its launch wasn't found, it's judged by its first sighting. It's then also a serve if it was first seen 3 m or more from the net, at 12 m/s or more, and its arc leads back to between 2 and 4.5 m up at the 7 m line. So one that's first seen within 3 m of the net isn't marked, and nor is a slow one that's first seen within 7 m.
 - A ball that's thrown across the court between rallies looks like play if it flies high enough, so it becomes a rally with no serve. A caller that only wants real points can look for `is_serve`.
 - A rally's touches include the server's hit, if the toss was seen.
@@ -30,8 +34,9 @@
 - A touch that's hidden beside the court for over 0.1 s is found only if the ball then flies over the court, within `max_gap` and 0.3 s of going out of sight. Otherwise the flight ends as if the ball was never seen again.
 - A hidden bounce counts anywhere, unless it's beside the court and another ball was seen falling into it.
 - A ball that's lost is picked up again when one flies over the court. After 3 s without that, the rally ends with no floor contact.
+- If a ball that was picked up again comes down untouched, it may have been a bounce already. It's taken for one if its arc leads back to the floor, heading away from the net, as if it had come straight there from where it was lost. The way there and the way on may each be unseen for 1.5 s. That landing is an estimate, and the bounce isn't a flight.
 - A ball that's never seen again has landed if its arc reaches the floor within 150 ms. If a lost ball is next seen leaving the floor, it landed there. Both are estimates, unless the ball was seen to the last frame.
-- A touch within 3 cm of the floor is a floor contact, so a pancake dig ends the rally. A little higher, it's the floor only if the ball leaves as a bounce would. The longer it's hidden, the higher that reaches. But over the court, a hidden contact is a touch if its arcs meet above those 3 cm by more than noise could explain.
+- A touch within 3 cm of the floor is a floor contact, so a pancake dig ends the rally. A little higher, it's the floor only if the ball leaves as a bounce would, and a fast ball that's stopped or sent back doesn't. The longer it's hidden, the higher that reaches. But a contact that's in view, or hidden over the court, is a touch if its arcs meet above those 3 cm by more than noise could explain.
 - A flight whose start wasn't seen gives its speed at its first sighting, as an estimate.
 - A net crossing is reported wherever the ball passes the plane of the net, even under it or outside the antennas.
 - A position that isn't a number, is over 100 m away along any axis, or is over 1 m below the floor is rejected like any other stray.

@@ -42,6 +42,8 @@ void on_frame(volley::Splitter &splitter, volley::Microseconds time, const std::
 }
 ```
 
+A report owns its flights, so give it a name, and keep it for as long as you draw them.
+
 Positions are the ball's center, in meters. The origin is on the floor under the middle of the net, x runs along the court, y runs along the net, and z is up. Times are in microseconds from any origin, and each frame has to be later than the one before. When the frames stop, `finish()` reports what's left.
 
 Start from `volley_default_settings()`, and pass your own to the constructor:
@@ -57,9 +59,10 @@ Start from `volley_default_settings()`, and pass your own to the constructor:
 ## What to expect
 These figures come from simulated rallies with the default settings. It hasn't been tried on real cameras.
 
-- A flight is reported about 0.12 s after its end. That's 0.3 s after the ball comes back if its end was hidden, and 1.3 s after the last sighting if nothing follows it. A touch that's hidden beside the court waits until the ball is back over it.
+- A flight is reported about 0.12 s after its end. That's 0.3 s after the ball comes back if its end was hidden, and 1.3 s after the last sighting if nothing follows it. A touch that's hidden beside the court waits until the ball is back over it. If a lost ball is next seen bouncing, its landing may wait until that bounce comes down.
 - In 19 cases of 20, a contact is within 3 ms and 4 cm, a serve's speed within 0.5 m/s, and its height at the net within 1 cm.
-- A touch that's hidden over the court is found wherever the ball goes next, and is marked as an estimate. If the ball goes straight out, the arcs have to meet inside the lines by more than noise could explain. For a gap of a quarter of a second, that takes a dig about 15 cm inside.
+- A dig in full view is told from a bounce once the bottom of the ball is about 15 cm up. That relies on z being 0 at the floor to within 3 cm.
+- A touch that's briefly hidden over the court is found wherever the ball goes next, and is marked as an estimate. If the ball goes straight out, the arcs have to meet inside the lines by more than noise could explain. For a gap of a quarter of a second, that takes a dig about 15 cm inside.
 - A graze that changes a jump serve's velocity by less than about 4 m/s is often missed, and the serve is then one flight.
 - With five spare balls in view, a push takes about 0.02 ms, or 0.15 ms at 1,000 frames a second. A hundred strays in every frame take about 25 ms.
 
@@ -83,6 +86,7 @@ The tests use simulated rallies from both ends of the court. Five kinds of camer
 - **That one stray never creates a touch.** The proof rules out a touch on one position's word, but not that a stray bends a true arc until it looks like two. Generated strays test that.
 - **That a spare ball beside the court stays out of the rally,** even if it clears the line by only 1.5 cm, or comes with a stray.
 - **That a hidden touch over the court isn't lost when the ball then goes out.** Generated digs fly off in every direction, with the default cameras. Generated hidden bounces never become touches, with any.
+- **That a rally ends where the ball first came down,** and not at a low dig, a hidden pass or a second bounce. The proofs would allow a landing anywhere.
 - That the right touches, landings, serves and rallies are found at all. Each limit in NOTES.md on serves, on starting a rally and on waiting for the ball is tried from both sides.
 - That a flight is reported within 1.5 s of its end with the default `max_gap`, however long the ball is hidden.
 - Which contacts are marked as estimates.
@@ -90,7 +94,7 @@ The tests use simulated rallies from both ends of the court. Five kinds of camer
 - That no call panics or runs forever, and the C++ wrapper, which turns a panic into an exception.
 
 ## Where it's known to go wrong
-The cameras can't say which ball is which. So a spare whose arc leads back to meet the hidden ball's over the court may be taken for it. So may one that turns up on the hidden ball's own arc, or where it would have bounced, or right by it within 0.1 s of its last sighting.
+The cameras can't say which ball is which. So a spare whose arc leads back to meet the hidden ball's over the court may be taken for it. So may one that turns up on the hidden ball's own arc, or where it would have bounced, or right by it within 0.1 s of its last sighting. If a toss is hidden, a spare that goes out of sight just behind the server can pass for it.
 
 Longer searches, which aim at the worst moments, give these rates. The worst cameras are the poorest that the settings accept, with 20 frames a second and 10 cm of noise.
 
@@ -103,10 +107,19 @@ Longer searches, which aim at the worst moments, give these rates. The worst cam
 | A spare that's dropped at the line just as a spike is lost there is followed | 10 in 5,000 | 7 in 5,000 |
 | A dig that's 30 cm or more inside the lines, flies out and is hidden for up to 0.3 s is missed | 2 in 4,767 | 29% |
 | The same, hidden for 0.3 to 0.5 s | 4% | 55% |
-| The same, hidden for 0.5 to 0.95 s | 33% | 81% |
-| Two flights are drawn as one, across a contact that's hidden for up to 1 s | 5 in 4,000 | 37 in 4,000 |
+| The same, hidden for 0.5 to 0.95 s | 50% | 87% |
+| A pass or a set that's hidden for 0.1 to 0.5 s is missed | 2 in 2,000 | 6% |
+| The same, hidden for 0.5 to 0.95 s | 22% | 60% |
+| A spike is hidden from about its hit until up to 0.4 s after it lands, and gets no landing | 17% | 36% |
+| Such a spike gets a landing in the wrong place | 2 in 2,000 | 12 in 2,000 |
+| Such a spike is dug, nobody reaches the dig, and it's taken for the bounce | 12% | 23% |
+| Two flights are drawn as one, across a contact that's hidden for up to 1 s | 0 in 4,000 | 4 in 4,000 |
 
-With default cameras, nearly all of those missed digs are taken for the spike's bounce, at the place where it was dug. They carry on as a bounce would, and the arcs are too vague to show that they met above the floor. With `max_gap` at 2 s, and gaps that long, the last row is 39 in 4,000.
+With default cameras, most of those missed digs are taken for the spike's bounce, at the place where it was dug, and the end of the spike's arc is pulled down to it. They carry on as a bounce would, and the arcs are too vague to show that they met above the floor. With `max_gap` at 2 s, and gaps that long, the last row is 12 in 4,000.
+
+Even with default cameras and nothing hidden:
+- About half of the spikes that are blocked at once get no touch, and nor do their blocks.
+- One arc can't follow every very long flight. About one sky-high serve in 100 gets a touch in place of its landing, and a lob that wobbles for 2 s may be drawn in two parts.
 
 ## Where things are
 | File | What it does |
