@@ -9,37 +9,14 @@ import ./gym {
   Camera, Play, Rig, at_ms, between, floor_height, inside_lines, point, rally_of, side_out,
   spike_near_line,
 }
-
-// Where a ball is, at a number of seconds into the rally. It moves under gravity alone from one
-// waypoint to the next.
-type Waypoint = (F64, Point)
-
-fn position_on(path: [Waypoint], seconds: F64) -> Point? {
-  for i in 1..path.size {
-    ((start, from), (end, to)) = (path[i - 1], path[i])
-    if start <= seconds < end {
-      rise = 4.905 * (seconds - start) * (end - seconds)
-      return from.mix(to, (seconds - start) / (end - start)) + point(0.0, 0.0, rise)
-    }
-  }
-
-  none
-}
-
-fn add_path(edit frames: List<Frame>, path: [Waypoint]) {
-  for edit frame in frames {
-    if position_on(path, (frame.time - at_ms(0)).float_seconds()) is some(position) {
-      frame.positions.push(position)
-    }
-  }
-}
+import ./sketch { add_path, empty_frames, with_noise }
 
 const dig_spot = point(-8.3, -2.8, 0.8)
 const landing_spot = point(-13.9, -3.8, floor_height)
 
 // A set, a spike and a dig at 1.55 s. The ball is hidden from `hidden_ms` until 1.74 s.
 fn dug_spike(hidden_ms: Int, dig: Point = dig_spot, landing: Point = landing_spot) -> List<Frame> {
-  var frames = List.filled_by(480, i => Frame { time: at_ms(0) + i * 16_667us, positions: [] })
+  var frames = empty_frames(8s)
   add_path(edit frames, [
     (0.0, point(1.2, 0.5, 2.6)),
     (1.1, point(0.9, 3.5, 3.25)),
@@ -75,14 +52,7 @@ fn endings(report: Report) -> List<Str> { report.flights.map(it => it.end.kind.n
 fn split_with_and_without_noise(frames: [Frame]) -> Report {
   exact = split(frames)
   for seed in 0..5 {
-    var rng = random.new(seed), noisy = copy frames
-    for edit frame in noisy {
-      for edit position in frame.positions {
-        position += point(rng.normal(), rng.normal(), rng.normal()) * 0.02
-      }
-    }
-
-    report = split(noisy)
+    report = split(with_noise(frames, seed))
     expect endings(report) == endings(exact)
     expect report.floor_contacts.size == exact.floor_contacts.size
   }
