@@ -2,7 +2,8 @@
 
 import random
 import /src/court { Point }
-import ./feed { Frame }
+import /src/ledger { Report }
+import ./feed { Frame, split }
 import ./gym { at_ms, point }
 
 pub fn empty_frames(length: Duration) -> List<Frame> {
@@ -45,4 +46,42 @@ pub fn with_noise(take frames: List<Frame>, seed: Int) -> List<Frame> {
   }
 
   frames
+}
+
+// Twelve seconds of frames, in which the ball is only seen along these paths.
+pub fn sketch(paths: [List<Waypoint>]) -> List<Frame> {
+  var frames = empty_frames(12s)
+  for path in paths { add_path(edit frames, path) }
+  frames
+}
+
+// The report is right with no noise, and in 98 runs of 100 with it.
+pub fn expect_despite_noise(frames: [Frame], is_right: fn(Report) -> Bool) {
+  expect is_right(split(frames))
+  var wrong_seeds = List<Int>()
+  for seed in 0..100 {
+    if not is_right(split(with_noise(frames, seed))) { wrong_seeds.push(seed) }
+  }
+
+  expect wrong_seeds.size <= 2
+}
+
+// Says how each flight ends, rally by rally, as in "unseen; touch, serve floor".
+pub fn outline(report: Report) -> Text {
+  report.rallies
+    .map(rally => {
+      report.flights
+        .filter(it => it.rally == rally.number)
+        .map(it => "{if it.is_serve { "serve " } else { "" }}{it.end.kind.name}")
+        .join(", ")
+    })
+    .join("; ")
+}
+
+// Whether the only floor contact is within 20 ms and 10 cm of a waypoint, and isn't an estimate.
+pub fn is_seen_to_land(report: Report, at: Waypoint) -> Bool {
+  [landing] = report.floor_contacts[..] else return false
+  (landing.time - at_ms(0)).float_seconds().is_near(at.0, 0.02)
+    and (landing.position - at.1).length() <= 0.1
+    and not landing.is_estimate
 }
