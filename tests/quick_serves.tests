@@ -1,9 +1,14 @@
 // Serves that come while the last rally's ball is still lost, and other balls that turn up then.
 
+import random
+import /src/court { Point }
 import /src/ledger { Report }
-import ./feed { Frame, hide }
-import ./gym { at_ms, floor_height, point }
-import ./sketch { Waypoint, expect_despite_noise, is_seen_to_land, outline, sketch }
+import /src/settings { Settings }
+import ./feed { Frame, hide, split }
+import ./gym { at_ms, between, floor_height, point }
+import ./sketch {
+  Waypoint, add_path, moment, expect_despite_noise, is_seen_to_land, outline, sketch, with_noise,
+}
 
 // The server catches it, out of sight.
 const throw: List<Waypoint> = [(0.0, point(4.0, 1.0, 1.3)), (1.7, point(-11.0, 0.0, 1.5))]
@@ -70,4 +75,112 @@ test "so does one that's set to the back row, and hit from there" {
   ])
 
   expect_despite_noise(frames, report => outline(report) == "touch, unseen, touch, floor")
+}
+
+fn turned(frames: [Frame]) -> List<Frame> {
+  frames.map(frame => {
+    Frame { ..frame, positions: frame.positions.map(it => point(-it.x, -it.y, it.z)) }
+  })
+}
+
+type GapMs = Int where 200 <= it <= 2000
+
+// The toss comes while the splitter still waits for the other ball, or has given up on it, or is
+// about to end its rally. It may be over the court, or get there, or stay behind the line.
+test "a serve that's tossed and hit starts its own rally, whenever another ball was lost" (
+  max_gap: GapMs,
+  is_hit_hidden: Bool,
+  seed: u32,
+) {
+  var rng = random.new(seed)
+
+  // The server stands clear of the other ball's arc. Arcs that meet are a hidden touch.
+  y = between(edit rng, 1.5, 4.0) * if rng.chance(0.5) { 1.0 } else { -1.0 }
+  tossed_at = between(edit rng, 1.2, 4.6)
+  from = point(-between(edit rng, 8.6, 12.0), y, 1.5)
+  hit_at = tossed_at + between(edit rng, 0.8, 1.5)
+  hit = point(min(from.x + between(edit rng, 0.0, 2.5), -7.2), y, between(edit rng, 2.2, 3.4))
+  lands_at = hit_at + between(edit rng, 0.9, 1.4)
+  landing = point(between(edit rng, 4.0, 8.5), between(edit rng, -4.0, 4.0), floor_height)
+
+  var frames = sketch([throw])
+  hide(edit frames, at_ms(1200), at_ms(1700))
+  add_path(edit frames, [(tossed_at, from), (hit_at, hit), (lands_at, landing)])
+  if is_hit_hidden {
+    hide(edit frames, moment(hit_at - 0.07), moment(hit_at + 0.07))
+  }
+
+  if rng.chance(0.5) { frames = turned(frames) }
+  report = split(with_noise(frames, seed), Settings { max_gap: max_gap * 1ms })
+  expect outline(report) == "unseen; touch, serve floor"
+  expect report.rallies.map(it => it.ends_on_floor) == [false, true]
+  expect report.rallies[0].end < at_ms(1200)
+  expect (report.rallies[1].start - moment(tossed_at)).abs() <= 100ms
+}
+
+// After the throw, a ball is first seen at `from`, is hit `seconds` later, and goes on for 1.2 s.
+fn after_throw(from: Point, seconds: F64, hit: Point, to: Point) -> List<Frame> {
+  frames = sketch([throw, [(3.2, from), (3.2 + seconds, hit), (4.4 + seconds, to)]])
+  with_noise(each(frames, turned(frames)), each(0..3))
+}
+
+const new_rally = "unseen; touch, serve floor"
+const same_rally = "unseen, touch, floor"
+
+test "the toss is first seen 8.5 m or more from the net" {
+  (x, expected) = each((-8.6, new_rally), (-8.4, same_rally))
+  frames = after_throw(point(x, 0.0, 1.5), 1.0, point(-8.0, 0.0, 3.0), landing_spot)
+  expect outline(split(frames)) == expected
+}
+
+test "it's first seen on its way up" {
+  // In the 0.5 s before its hit, a ball that's at its highest falls by 1.23 m.
+  (z, is_new) = each((3.9, true), (4.55, false))
+  (x, otherwise) = each((-8.8, same_rally), (-9.6, "unseen, floor"))
+  frames = after_throw(point(x, 0.0, z), 0.5, point(x, 0.0, 3.0), landing_spot)
+  expect outline(split(frames)) == if is_new { new_rally } else { otherwise }
+}
+
+test "it's hit at least 2 m up" {
+  (z, is_new) = each((2.1, true), (1.9, false))
+  (x, otherwise) = each((-8.8, same_rally), (-9.6, "unseen, floor"))
+  frames = after_throw(point(x, 0.0, 1.5), 1.0, point(x, 0.0, z), landing_spot)
+  expect outline(split(frames)) == if is_new { new_rally } else { otherwise }
+}
+
+test "it's hit 7 m or more from the net, and leaves toward it at 6 m/s or more" {
+  (x, speed, expected) = each(
+    (-7.15, 12.0, new_rally),
+    (-6.85, 12.0, same_rally),
+    (-8.0, 6.3, new_rally),
+    (-8.0, 5.7, same_rally),
+  )
+
+  to = point(x + 1.2 * speed, 2.0, floor_height)
+  expect outline(split(after_throw(point(-9.0, 0.0, 1.5), 1.0, point(x, 0.0, 3.0), to))) == expected
+}
+
+test "what follows the toss isn't marked as a serve if it's played again on its own side" {
+  x = each(-8.8, -9.6)
+  frames = sketch([
+    throw,
+    [
+      (3.2, point(x, 0.0, 1.5)),
+      (4.2, point(x, 0.0, 2.6)),
+      (5.2, point(-1.5, 0.0, 2.6)),
+      (6.6, landing_spot),
+    ],
+  ])
+
+  expect outline(split(with_noise(frames, each(0..3)))) == "unseen; touch, touch, floor"
+}
+
+test "a spare that's tossed and hit beside the court leaves the lost ball's rally alone" {
+  frames = sketch([
+    throw,
+    [(2.2, point(-10.0, 6.0, 1.5)), (3.0, point(-9.4, 6.0, 3.0)), (4.0, point(5.0, 6.0, 0.2))],
+    [(4.5, point(3.0, 0.0, 2.0)), (5.5, landing_spot)],
+  ])
+
+  expect outline(split(with_noise(frames, each(0..3)))) == "unseen, floor"
 }

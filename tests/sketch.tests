@@ -6,6 +6,10 @@ import /src/ledger { Report }
 import ./feed { Frame, split }
 import ./gym { at_ms, point }
 
+pub fn moment(seconds: F64) -> Moment {
+  at_ms(0) + ((seconds * 1e6).to_int() else panic("it's a number")) * 1us
+}
+
 pub fn empty_frames(length: Duration) -> List<Frame> {
   List.filled_by(length.micros().ceil_div(16_667), i => {
     Frame { time: at_ms(0) + i * 16_667us, positions: [] }
@@ -81,7 +85,7 @@ pub fn outline(report: Report) -> Text {
 // Whether the only floor contact is within 20 ms and 10 cm of a waypoint, and isn't an estimate.
 pub fn is_seen_to_land(report: Report, at: Waypoint) -> Bool {
   [landing] = report.floor_contacts[..] else return false
-  (landing.time - at_ms(0)).float_seconds().is_near(at.0, 0.02)
+  (landing.time - moment(at.0)).abs() <= 20ms
     and (landing.position - at.1).length() <= 0.1
     and not landing.is_estimate
 }
