@@ -3,7 +3,6 @@
 ## Open questions
 - **Is a hidden contact that could be either a dig or a bounce a touch?** A low dig that carries on looks like a bounce, and after a long gap its height can't be told from the floor's. It stays a bounce, since rule 1 and real hidden bounces would suffer otherwise. So rule 9 holds only where the arcs plainly meet above the floor, or the ball doesn't leave as a bounce would. The same goes for a dig of an attack that wasn't seen, if it carries on and nobody reaches it. The alternative there is to show a winning spike as landing at its second bounce. README.md has the rates.
 - **Should a spike that's blocked at once get its touches?** It's in view for fewer than six frames, so today it gets none, and nor does the block. That's about half of blocked spikes at 60 frames a second. Counting them would mean a touch on fewer than six departures, which weakens rule 1.
-- **Should a serve start a new rally while a ball is lost?** Today it doesn't. So if a ball is thrown across the court to the server, who catches it and serves within 3 s, the point joins the throw's rally and has no serve. The alternative would sometimes split a real rally at a free ball from the back.
 - **Is a hard throw from the back of the court a serve?** Today it is, if it's launched like one, so `is_serve` doesn't keep out every ball between points. Asking for a toss would lose the serves whose toss was hidden.
 - **Should a touch after a long gap need less evidence?** The change of velocity has to be far beyond the arcs' doubt, so a fifth of the passes and sets that are hidden for over 0.5 s are missed, though the rally goes on. Asking for less would risk false touches.
 
@@ -17,6 +16,7 @@
 7. A flight is reported moments after it ends, and is never taken back.
 8. Rallies and floor contacts agree with the flights, no two rallies overlap, and `finish` leaves none open.
 9. A hidden touch whose arcs meet over the court isn't lost because the ball then goes out.
+10. A serve that's tossed and hit as described below starts its own rally, even while another ball is lost.
 
 ## Other rules
 - The cameras send frames in time order, each with any number of 3D positions in meters, and nothing else.
@@ -33,7 +33,8 @@
 - When the arcs on either side of a bridged gap meet over the court, that's a touch, wherever the ball goes next. It's marked as an estimate, the next flight belongs to the rally, and its landing ends the rally. If that flight is only seen beside the court, its own arc has to lead back over the court, and move away from the line by more than noise could explain.
 - A touch that's hidden beside the court for over 0.1 s is found only if the ball then flies over the court, within `max_gap` and 0.3 s of going out of sight. Otherwise the flight ends as if the ball was never seen again.
 - A hidden bounce counts anywhere, unless it's beside the court and another ball was seen falling into it.
-- A ball that's lost is picked up again when one flies over the court. After 3 s without that, the rally ends with no floor contact.
+- While a ball is lost, a toss starts a new rally. That's a flight that's first seen on its way up, 8.5 m or more from the net, and ends in a touch at least 2 m up, which launches the ball as a serve. The old rally ends where its ball was lost, with no floor contact. By rule 6, the toss or the serve has to fly over the court.
+- A ball that's lost is picked up again when any other flies over the court. After 3 s without that, the rally ends with no floor contact.
 - If a ball that was picked up again comes down untouched, it may have been a bounce already. It's taken for one if its arc leads back to the floor, heading away from the net, as if it had come straight there from where it was lost. The way there and the way on may each be unseen for 1.5 s. That landing is an estimate, and the bounce isn't a flight.
 - A ball that's never seen again has landed if its arc reaches the floor within 150 ms. If a lost ball is next seen leaving the floor, it landed there. Both are estimates, unless the ball was seen to the last frame.
 - A touch within 3 cm of the floor is a floor contact, so a pancake dig ends the rally. A little higher, it's the floor only if the ball leaves as a bounce would, and a fast ball that's stopped or sent back doesn't. The longer it's hidden, the higher that reaches. But a contact that's in view, or hidden over the court, is a touch if its arcs meet above those 3 cm by more than noise could explain.

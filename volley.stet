@@ -47,12 +47,20 @@ pub type Splitter {
   claim if @ledger.last_end is some(end) and end.kind == :touch { @ball is not none }
   claim every track in @tracker.tracks { @has_seen(track.last().time) }
   claim if @ball is some(ball) { @has_seen(ball.track.last().time) }
+  claim if @ball is some(ball) and ball.may_be_toss {
+    @ledger.last_end is not some(end) or end.kind != :touch
+  }
   claim @settings.max_gap >= 0s and @settings.frame_interval > 0s
 
 // The frames have got as far as this time.
 spec fn Splitter.has_seen(self, time: Moment) -> Bool { @ledger.now is some(now) and time <= now }
 
-type Ball { track: Track, is_serve: Bool = false }
+type Ball {
+  track: Track,
+  is_serve: Bool = false,
+  // It was picked up as the ball that was lost, but may turn out to be the next rally's toss.
+  may_be_toss: Bool = false,
+}
 
 // Suits men's play, filmed at 60 frames a second with 2 cm of noise.
 export fn default_settings() -> Settings { Settings {} }
@@ -218,8 +226,17 @@ fn Splitter.follow_to_next_track(edit self, ball: Ball, now: Moment?) -> Bool {
 
     if play.contact_between(ball.track, next) is some(meeting)
         and play.rules_out_spare(meeting, @tracker.tracks) {
+      // Any serve is watched for this long before it's judged.
+      may_be_serve = ball.may_be_toss and play.ends_as_toss(meeting)
+      if may_be_serve and not has_passed(next.first().time + time_to_confirm, now) { return false }
+
       @tracker.remove(next)
-      @pass_through(meeting, ball.is_serve)
+      if may_be_serve and play.is_serve(meeting.after, launch: meeting.position) {
+        @start_next_rally(meeting)
+      } else {
+        @pass_through(meeting, ball.is_serve)
+      }
+
       return true
     }
   }
@@ -315,7 +332,7 @@ fn Splitter.find_ball(edit self, now: Moment?) -> Bool {
       is_in_time = rally.end < track.first().time <= rally.end + rally_timeout
       if not (is_in_time and play.is_over_court(track)) { continue }
 
-      @resume_rally(track, lost_at: rally.end)
+      @pick_up(track, free, lost_at: rally.end)
       return true
     }
 
@@ -327,19 +344,50 @@ fn Splitter.find_ball(edit self, now: Moment?) -> Bool {
   false
 }
 
-fn Splitter.resume_rally(edit self, track: Track, lost_at: Moment) {
+// Takes a track for the ball that was lost, unless it's a serve from one of the others.
+fn Splitter.pick_up(edit self, track: Track, others: [Track], lost_at: Moment) {
   proved require @ball is none and @has_seen(track.last().time)
   proved require @ledger.rally is some(rally) and rally.end == lost_at < track.first().time
   claim @ledger.now == old @ledger.now
 
   @tracker.remove(track)
   earliest = max(lost_at, track.first().time - @settings.longest_step())
-  if play.bounce_before(track, earliest) is some(landing) {
+  if @lead_in(track, others) is some(hit)
+      and play.starts_as_toss(hit.before)
+      and play.ends_as_toss(hit)
+      and play.is_serve(track, launch: hit.position) {
+    @start_next_rally(hit)
+  } else if play.bounce_before(track, earliest) is some(landing) {
     @ledger.end_rally(landing)
     @last_landing = landing.time
   } else {
-    @ball = Ball { track }
+    @ball = Ball { track, may_be_toss: play.starts_as_toss(track) }
   }
+}
+
+// Ends a rally where its ball was lost, and starts the next with a toss and its serve.
+fn Splitter.start_next_rally(edit self, hit: Meeting) {
+  proved require link.is_confirmed(hit) and @has_seen(hit.after.last().time)
+  proved require @ledger.last_end is not some(end) or end.kind != :touch
+  claim @ledger.now == old @ledger.now
+
+  @ledger.end_rally(none)
+  @pass_through(hit, is_serve: false)
+  @ball = Ball { track: hit.after, is_serve: true }
+}
+
+// Returns the contact by which one of the other tracks led to this one. The longest is likeliest.
+fn Splitter.lead_in(self, track: Track, others: [Track]) -> Meeting? {
+  claim if result is some(it) {
+    link.is_confirmed(it) and it.after.last().time <= track.last().time
+  }
+
+  var lead_ins = others
+    .filter(it => link.may_follow(it, track, @settings.max_gap))
+    .filter_map(it => play.lead_in(it, track))
+    .sorted_by(it => it.before.observations.size)
+
+  lead_ins.pop()
 }
 
 // The flight that led up to the track comes first, if it was seen. That's how a serve's toss gives
@@ -351,12 +399,7 @@ fn Splitter.start_rally(edit self, track: Track, others: [Track]) -> Bool {
 
   if track.first().id == @bounce_id { return false }
 
-  var lead_ins = others
-    .filter(it => link.may_follow(it, track, @settings.max_gap))
-    .filter_map(it => play.lead_in(it, track))
-    .sorted_by(it => it.before.observations.size)
-
-  toss = lead_ins.pop()
+  toss = @lead_in(track, others)
   if toss?.is_on_floor == true {
     @bounce_id = track.first().id
     return false

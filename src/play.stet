@@ -16,6 +16,12 @@ const max_drift = 0.5
 // A server's toss stays farther from the net than this, and the serve is hit from there.
 const service_line = 7.0
 
+// A toss starts at least this far from the net, and a set to the back row doesn't.
+const toss_line = 8.5
+
+// A toss is hit at least this high, and a free ball is bumped from lower down.
+const min_hit_height = 2.0
+
 // Balls that are handed or thrown to the server mostly stay lower than this.
 const playing_height = 2.0
 
@@ -161,6 +167,17 @@ fn is_in_play(position: Point) -> Bool {
 // Returns the contact by which an earlier flight, such as a toss, led to the track.
 pub fn lead_in(earlier: Track, track: Track) -> Meeting? {
   if earlier.is_solid() and earlier.is_flying() { contact_between(earlier, track) } else { none }
+}
+
+// Whether a flight is first seen as a toss would be, on its way up at the back of the court.
+pub fn starts_as_toss(track: Track) -> Bool {
+  first = track.first().time
+  track.fit.arc.position_at(first).x.abs() >= toss_line and track.fit.arc.velocity_at(first).z > 0.0
+}
+
+// Whether a flight ends as a toss would, in a touch from which the ball could be served.
+pub fn ends_as_toss(meeting: Meeting) -> Bool {
+  meeting.position.z >= min_hit_height and meeting.position.x.abs() >= service_line
 }
 
 // Whether a track that starts a rally is a serve. `launch` is none if the hit wasn't found.
