@@ -1,7 +1,9 @@
 // Flights in full view that are too long for one arc to follow.
 
-import ./feed { Frame }
-import ./gym { Hit, Play, floor_height, point }
+import random
+import /src/ledger { Report }
+import ./feed { Frame, frames_of, split }
+import ./gym { Camera, Hit, Play, between, floor_height, point }
 import ./sketch { empty_frames, expect_despite_noise, is_seen_to_land, outline }
 
 // Flies a ball down to the floor, where it bounces twice and keeps 70% of its speed each time.
@@ -29,4 +31,50 @@ test "a serve that's 16 m high is one flight, with its own landing" {
     outline(report) == "serve floor"
       and is_seen_to_land(report, (3.567, point(5.64, 1.0, floor_height)))
   })
+}
+
+// The first `count` flights are the whole rally. Each ends where it really did, and the last on the
+// floor.
+fn expect_flights(report: Report, real: Play, count: Int) {
+  expect report.flights.size == count and report.rallies.size == 1
+  expect report.flights[count - 1].end.kind == :floor
+  for i, flight in report.flights {
+    expect flight.end.kind != :unseen and (flight.end.time - real.contacts[i]).abs() <= 20ms
+    expect (flight.end.position - real.position_at(real.contacts[i])).length() <= 0.1
+  }
+}
+
+// It goes from about 7 m to 20 m up.
+fn sky_ball(edit rng: random.Rng) -> Hit {
+  Hit {
+    velocity: point(
+      between(edit rng, 4.0, 10.0),
+      rng.normal() * 0.3,
+      between(edit rng, 13.0, 27.0),
+    ),
+    spin: point(rng.normal(), rng.normal(), rng.normal()) * 0.3,
+    drag: between(edit rng, 0.03, 0.05),
+    until_height: floor_height,
+  }
+}
+
+test "however high a ball goes, it's one flight, until it lands or is passed" (
+  is_passed: Bool,
+  seed: u32,
+) {
+  var rng = random.new(seed), real = Play(point(-9.6, 0.0, 1.2), [])
+  hit = sky_ball(edit rng)
+  if is_passed {
+    _ = real.fly(Hit { ..hit, until_height: between(edit rng, 0.4, 2.5) })
+    real.aim(point(1.0, 2.0, floor_height), 1.2)
+  } else {
+    real.land(hit)
+  }
+
+  if rng.chance(0.5) { real = real.turned() }
+  report = split(frames_of(Camera { seed }.film(real)))
+  expect_flights(report, real, count: 1 + Int(is_passed))
+
+  flight = report.flights[0]
+  expect (flight.start.position - real.position_at(flight.start.time)).length() <= 0.1
 }
