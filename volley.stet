@@ -3,7 +3,8 @@
 // The tracker sorts positions into arcs. This module follows the ball in play from one arc to the
 // next, and hands each to the ledger once it knows how that flight ended.
 
-import ./src/court { Point }
+import ./src/arc { Fit }
+import ./src/court { Observation, Point }
 import ./src/flight { Contact }
 import ./src/ledger {
   Ledger, Report, accounts_for, adds_frame, adds_report, is_chain, is_from, is_sound,
@@ -56,10 +57,19 @@ pub type Splitter {
 spec fn Splitter.has_seen(self, time: Moment) -> Bool { @ledger.now is some(now) and time <= now }
 
 type Ball {
+  // The arc that it's on now.
   track: Track,
+  // Its flight's observations from before that arc, if one arc couldn't follow it all the way.
+  earlier: List<Observation> = [],
   is_serve: Bool = false,
   // It was picked up as the ball that was lost, but may turn out to be the next rally's toss.
   may_be_toss: Bool = false,
+}
+
+// Carries the flight on along a track that takes over from the ball's own.
+fn Ball.move_to(edit self, take track: Track) {
+  @earlier.extend(@track.observations.filter(it => it.time < track.first().time))
+  @track = track
 }
 
 // Suits men's play, filmed at 60 frames a second with 2 cm of noise.
@@ -123,6 +133,7 @@ export fn Splitter.push(edit self, time: Moment, positions: [Point]) -> Report f
   var frame = @ledger.receive(time, positions).filter(it => is_in_hall(it.position))
   if edit @ball is some(ball) {
     @tracker.follow(edit frame, since: ball.track.last().time)
+    if ball.track.shortened() is some(recent) { ball.move_to(recent) }
     ball.track.follow(edit frame)
   }
 
@@ -232,9 +243,9 @@ fn Splitter.follow_to_next_track(edit self, ball: Ball, now: Moment?) -> Bool {
 
       @tracker.remove(next)
       if may_be_serve and play.is_serve(meeting.after, launch: meeting.position) {
-        @start_next_rally(meeting)
+        @start_next_rally(meeting, ball.earlier)
       } else {
-        @pass_through(meeting, ball.is_serve)
+        @pass_through(meeting, ball.earlier, ball.is_serve)
       }
 
       return true
@@ -257,10 +268,11 @@ fn Splitter.successors(self, track: Track) -> List<Track> {
 }
 
 // Ends a flight at a contact. The ball goes on, unless that was with the floor.
-fn Splitter.pass_through(edit self, meeting: Meeting, is_serve: Bool) {
+fn Splitter.pass_through(edit self, meeting: Meeting, earlier: [Observation], is_serve: Bool) {
   proved require link.is_confirmed(meeting) and @has_seen(meeting.after.last().time)
   claim @ledger.now == old @ledger.now
 
+  seen = earlier + meeting.before.observations
   unseen_for = meeting.after.first().time - meeting.before.last().time
   contact = Contact {
     kind: if meeting.is_on_floor { :floor } else { :touch },
@@ -270,27 +282,27 @@ fn Splitter.pass_through(edit self, meeting: Meeting, is_serve: Bool) {
   }
 
   if meeting.is_on_floor {
-    @land(meeting.before, contact, is_serve)
+    @land(seen, contact, is_serve)
   } else {
-    @ledger.add_flight(meeting.before, contact, is_serve and not play.is_pass(meeting))
+    @ledger.add_flight(seen, contact, is_serve and not play.is_pass(meeting))
     @ball = Ball { track: meeting.after }
   }
 }
 
-// Ends the rally with a track that came down to the floor. If the ball was lost before that track,
+// Ends the rally with a flight that came down to the floor. If the ball was lost before that,
 // it may have been a bounce already.
-fn Splitter.land(edit self, track: Track, landing: Contact, is_serve: Bool) {
-  proved require @has_seen(track.first().time) and landing.kind == :floor
+fn Splitter.land(edit self, seen: [Observation], landing: Contact, is_serve: Bool) {
+  proved require seen.size >= 4 and @has_seen(seen[0].time) and landing.kind == :floor
   claim if (old self).has_seen(landing.time) { @ledger.now == old @ledger.now }
 
   if @ledger.rally is not none
       and @ledger.last_end is some(lost)
       and lost.kind == :unseen
-      and play.bounce_since(lost, track) is some(bounce) {
+      and play.bounce_since(lost, seen, Fit.of_opening(seen, @settings)) is some(bounce) {
     @ledger.end_rally(bounce)
     @last_landing = bounce.time
   } else {
-    @ledger.add_flight(track, landing, is_serve)
+    @ledger.add_flight(seen, landing, is_serve)
     @last_landing = landing.time
   }
 
@@ -304,16 +316,16 @@ fn Splitter.give_up_on(edit self, ball: Ball) {
     @ledger.now == old @ledger.now
   }
 
-  last = ball.track.last().time
+  (seen, last) = (ball.earlier + ball.track.observations, ball.track.last().time)
   is_still_played = @tracker.tracks.any(it => it.first().time > last and play.is_over_court(it))
 
   if play.landing_after(ball.track, @settings.longest_step()) is some(landing)
       and not (landing.is_estimate and is_still_played) {
-    @land(ball.track, landing, ball.is_serve)
+    @land(seen, landing, ball.is_serve)
   } else {
     position = ball.track.fit.arc.position_at(last)
     end = Contact { kind: :unseen, time: last, position, is_estimate: true }
-    @ledger.add_flight(ball.track, end, ball.is_serve)
+    @ledger.add_flight(seen, end, ball.is_serve)
     @ball = none
   }
 }
@@ -356,7 +368,7 @@ fn Splitter.pick_up(edit self, track: Track, others: [Track], lost_at: Moment) {
       and play.starts_as_toss(hit.before)
       and play.ends_as_toss(hit)
       and play.is_serve(track, launch: hit.position) {
-    @start_next_rally(hit)
+    @start_next_rally(hit, earlier: [])
   } else if play.bounce_before(track, earliest) is some(landing) {
     @ledger.end_rally(landing)
     @last_landing = landing.time
@@ -366,13 +378,13 @@ fn Splitter.pick_up(edit self, track: Track, others: [Track], lost_at: Moment) {
 }
 
 // Ends a rally where its ball was lost, and starts the next with a toss and its serve.
-fn Splitter.start_next_rally(edit self, hit: Meeting) {
+fn Splitter.start_next_rally(edit self, hit: Meeting, earlier: [Observation]) {
   proved require link.is_confirmed(hit) and @has_seen(hit.after.last().time)
   proved require @ledger.last_end is not some(end) or end.kind != :touch
   claim @ledger.now == old @ledger.now
 
   @ledger.end_rally(none)
-  @pass_through(hit, is_serve: false)
+  @pass_through(hit, earlier, is_serve: false)
   @ball = Ball { track: hit.after, is_serve: true }
 }
 
@@ -411,7 +423,7 @@ fn Splitter.start_rally(edit self, track: Track, others: [Track]) -> Bool {
 
   @tracker.remove(track)
   if toss is some(meeting) {
-    @pass_through(meeting, is_serve: false)
+    @pass_through(meeting, earlier: [], is_serve: false)
     @ball = Ball { track: meeting.after, is_serve }
   } else {
     @ball = Ball { track, is_serve }

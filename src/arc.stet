@@ -5,11 +5,19 @@
 // and drag predict. A few observations give the predicted arc, and many reveal the spin.
 
 import ./court { Observation, Point, gravity }
+import ./settings { Settings }
 
 const term_count = 6
 
 type Terms = [F64; term_count]
 type Matrix = [Terms; term_count]
+
+// An arc's terms are enough for this much of a flight. Over the whole of a sky-high one, they miss
+// the ball by 10 cm at each end.
+pub const max_arc_length = 2600ms
+
+// A longer flight's launch is worked out from this much of it.
+const opening_length = 1500ms
 
 // The ball's path between two contacts.
 pub data Arc {
@@ -107,6 +115,18 @@ pub fn Fit.new(observations: [Observation], noise: F64) -> Fit {
   }
 
   Fit { arc, noise, misfit, strain, factor }
+}
+
+// Fits the arc that a flight starts on.
+pub fn Fit.of_opening(observations: [Observation], settings: Settings) -> Fit {
+  length = observations[observations.size - 1].time - observations[0].time
+  opening = if length <= max_arc_length {
+    observations
+  } else {
+    observations.first_items(opening_length.micros() / settings.frame_interval.micros())
+  }
+
+  Fit(opening, settings.arc_noise())
 }
 
 // Lower is likelier. Fits of the same observations can be compared by it.

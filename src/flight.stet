@@ -155,11 +155,12 @@ pub fn Flight.new(
   claim has_speed_if_seen_enough(result, settings)
   claim marks_its_estimates(result, settings)
 
-  arc = arc_through(start, observations, end, settings.arc_noise())
+  points = with_contacts(start, observations, end)
+  arc = Fit(points, settings.arc_noise()).arc
   bridged = bridged_stretches(start, observations, end, settings)
   launch_speed: Speed? = if observations.size >= settings.min_speed_observations {
     Speed {
-      meters_per_second: arc.velocity_at(start.time).length(),
+      meters_per_second: Fit.of_opening(points, settings).arc.velocity_at(start.time).length(),
       is_estimate: start.is_estimate,
     }
   } else {
@@ -177,10 +178,10 @@ pub fn Flight.new(
 }
 
 // The contacts are fitted like observations, so that adjoining arcs are drawn to the same place.
-fn arc_through(start: Contact, observations: [Observation], end: Contact, noise: F64) -> Arc {
+fn with_contacts(start: Contact, observations: [Observation], end: Contact) -> List<Observation> {
   first = Observation { id: -1, time: start.time, position: start.position }
   last = Observation { id: -1, time: end.time, position: end.position }
-  Fit([first] + observations + [last], noise).arc
+  [first] + observations + [last]
 }
 
 fn bridged_stretches(

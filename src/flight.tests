@@ -1,4 +1,4 @@
-import /tests/gym { Camera, Play, at_ms, high_ball, jump_serve, point }
+import /tests/gym { Camera, Hit, Play, at_ms, high_ball, jump_serve, point }
 
 fn serve() -> Play { Play(point(-9.0, 0.0, 3.2), [jump_serve]) }
 
@@ -34,6 +34,16 @@ test "a serve is drawn where it really was" {
   for ms in 0..=serve().end().ms() by 50 {
     drawn = flight.point_at(at_ms(ms)) else panic("that's in the flight")
     expect (drawn.position - serve().positions[ms]).length() < 0.05
+  }
+}
+
+test "a sky-high serve has its speed too, and is drawn within 15 cm" {
+  hit = Hit { ..high_ball, velocity: point(9.0, 0.0, 25.0), drag: 0.042 }
+  play = Play(point(-9.6, 1.0, 1.2), [hit])
+  flight = flight_of(play, Camera { seed: each(0..5) }.film(play))
+  expect flight.launch_speed?.meters_per_second.is_near(hit.velocity.length(), 0.5) == true
+  for ms in 0..=play.end().ms() by 50 {
+    expect (flight.arc.position_at(at_ms(ms)) - play.positions[ms]).length() < 0.15
   }
 }
 

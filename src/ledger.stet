@@ -1,6 +1,7 @@
 // Keeps the books. The rest of the library proposes flights, and this module alone says what became
 // of each observation, and where each flight starts.
 
+import ./arc { Fit }
 import ./court { Observation, Point }
 import ./flight { Contact, Flight, has_speed_if_seen_enough, marks_its_estimates }
 import ./score { after_flight, after_landing, after_loss, keeps_score }
@@ -213,23 +214,25 @@ pub fn Ledger.receive(edit self, time: Moment, positions: [Point]) -> List<Obser
 // Whether all of a track's observations are still free to go into a flight.
 pub fn Ledger.is_free(self, track: Track) -> Bool { track.first().id >= @settled }
 
-// Makes a flight of a track, and rejects every other observation up to its end. If the last flight
+// Makes a flight of some observations, and rejects every other up to its end. If the last flight
 // ended with a touch, this one starts there. If it ends on the floor, so does its rally.
-pub fn Ledger.add_flight(edit self, track: Track, end: Contact, is_serve: Bool) {
+pub fn Ledger.add_flight(edit self, seen: [Observation], end: Contact, is_serve: Bool) {
+  proved require seen.size >= 4
   claim @last_end is some(last) and identical(last, end)
   claim if old @now is some(now) and end.time <= now { @now == now }
 
   spec (flights, rallies, floor_contacts, open) =
     (@flights(), @rallies(), @floor_contacts(), @rally)
   count = count_until(@pending, end.time)
-  (accepted, rejected) = sort_out(@pending[..count], track, @settled)
-  if accepted.size != track.observations.size { panic("a flight's observations were pending") }
+  (accepted, rejected) = sort_out(@pending[..count], seen, @settled)
+  if accepted.size != seen.size { panic("a flight's observations were pending") }
 
   start = if @last_end is some(contact) and contact.kind == :touch {
     contact
   } else {
     time = accepted[0].time
-    Contact { kind: :unseen, time, position: track.fit.arc.position_at(time), is_estimate: true }
+    position = Fit.of_opening(seen, @settings).arc.position_at(time)
+    Contact { kind: :unseen, time, position, is_estimate: true }
   }
 
   var rally = @rally else Rally { number: @rally_count + 1, start: start.time, end: end.time }
@@ -262,10 +265,10 @@ pub fn Ledger.add_flight(edit self, track: Track, end: Contact, is_serve: Bool) 
   }
 }
 
-// Divides consecutive observations into those that are in a track, and the rest.
+// Divides consecutive observations into those that are in a flight, and the rest.
 fn sort_out(
   due: [Observation],
-  track: Track,
+  seen: [Observation],
   first_id: Size,
 ) -> (List<Observation>, List<Observation>) {
   proved require every i, it in due { it.id == first_id + i }
@@ -278,7 +281,7 @@ fn sort_out(
       == if first_id <= id < first_id + due.size { 1 } else { 0 }
   }
 
-  ids = Set.of(track.observations.map(it => it.id))
+  ids = Set.of(seen.map(it => it.id))
   var accepted = List<Observation>(), rejected = List<Observation>()
   for i, observation in due {
     invariant every id: Int {

@@ -220,45 +220,43 @@ pub fn landing_after(track: Track, longest_step: Duration) -> Contact? {
     try track.fit.arc.time_of_change(last, last + max_unseen_fall, is_down)
   }
 
-  on_floor(track, time, is_estimate: time - last > longest_step)
+  on_floor(track.fit, time, is_estimate: time - last > longest_step)
 }
 
 // Returns where a ball bounced, if it was just leaving the floor when it was first seen.
 pub fn bounce_before(track: Track, earliest: Moment) -> Contact? {
   time = try track.fit.arc.time_of_change(earliest, track.observations[1].time, is_down)
-  on_floor(track, time, is_estimate: true)
+  on_floor(track.fit, time, is_estimate: true)
 }
 
-// Returns where a lost ball landed, if the track could be its bounce. Its arc has to lead back to
-// the floor, and leave as a ball would that came straight there from where it was lost.
-pub fn bounce_since(lost: Contact, track: Track) -> Contact? {
-  claim if result is some(it) {
-    it.is_estimate and lost.time <= it.time <= track.first().time
-  }
+// Returns where a lost ball landed, if a flight could be its bounce. Its opening arc has to lead
+// back to the floor, and leave as a ball would that came straight there from where it was lost.
+pub fn bounce_since(lost: Contact, seen: [Observation], opening: Fit) -> Contact? {
+  claim if result is some(it) { it.is_estimate and lost.time <= it.time <= seen[0].time }
 
-  first = track.first().time
+  first = seen[0].time
   earliest = max(lost.time, first - max_unseen_flight)
   if earliest > first { return none }
-  time = try track.fit.arc.time_of_change(earliest, first, is_down)
+  time = try opening.arc.time_of_change(earliest, first, is_down)
   if time - lost.time > max_unseen_flight { return none }
 
-  landing = on_floor(track, time, is_estimate: true)
+  landing = on_floor(opening, time, is_estimate: true)
   seconds = (time - lost.time).float_seconds()
   incoming = Velocity {
     mean: (landing.position - lost.position) / seconds + gravity * (seconds / 2.0),
-    variance: track.fit.position_variance(time) / (seconds * seconds),
+    variance: opening.position_variance(time) / (seconds * seconds),
   }
 
   // A tip or a free ball leads back to the floor as well, but heads for the net from there.
-  is_bounce = landing.position.x * (track.last().position.x - landing.position.x) > 0.0
+  is_bounce = landing.position.x * (seen[seen.size - 1].position.x - landing.position.x) > 0.0
     and incoming.mean.length() <= max_speed
-    and link.could_be_bounce(incoming, track.fit.velocity_at(time))
+    and link.could_be_bounce(incoming, opening.velocity_at(time))
   if is_bounce { landing } else { none }
 }
 
 fn is_down(position: Point) -> Bool { position.z <= ball_radius }
 
-fn on_floor(track: Track, time: Moment, is_estimate: Bool) -> Contact {
-  position = Point { ..track.fit.arc.position_at(time), z: ball_radius }
+fn on_floor(fit: Fit, time: Moment, is_estimate: Bool) -> Contact {
+  position = Point { ..fit.arc.position_at(time), z: ball_radius }
   Contact { kind: :floor, time, position, is_estimate }
 }

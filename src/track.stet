@@ -1,6 +1,6 @@
 // A run of observations that lie on one falling arc.
 
-import ./arc { Fit }
+import ./arc { Fit, max_arc_length }
 import ./court { Observation, ball_radius }
 
 // It takes this many observations to start a track, and no flight has fewer.
@@ -60,6 +60,14 @@ pub fn Track.start(take observations: List<Observation>, noise: F64) -> Track? {
 pub fn Track.first(self) -> Observation { @observations[0] }
 
 pub fn Track.last(self) -> Observation { @observations[@observations.size - 1] }
+
+// Returns the latest part of a track that has grown too long for its arc. That's only a little
+// shorter, since a short arc bends more easily to a light touch, and would hide it.
+pub fn Track.shortened(self) -> Track? {
+  last = @last().time
+  if last - @first().time <= max_arc_length { return none }
+  Track.of(@observations.filter(it => last - it.time <= max_arc_length - 200ms), @fit.noise)
+}
 
 pub spec fn is_frame_at(frame: [Observation], time: Moment) -> Bool {
   every it in frame { it.time == time }

@@ -3,7 +3,7 @@
 import random
 import /src/ledger { Report }
 import ./feed { Frame, frames_of, split }
-import ./gym { Camera, Hit, Play, between, floor_height, point }
+import ./gym { Camera, Hit, Play, Rig, between, floor_height, point }
 import ./sketch { empty_frames, expect_despite_noise, is_seen_to_land, outline }
 
 // Flies a ball down to the floor, where it bounces twice and keeps 70% of its speed each time.
@@ -23,14 +23,24 @@ fn exact_frames(real: Play) -> List<Frame> {
   frames
 }
 
+fn sky_serve() -> Play {
+  var play = Play(point(-9.6, 1.0, 1.2), [])
+  play.land(Hit { velocity: point(9.0, 0.0, 25.0), drag: 0.042, until_height: floor_height })
+  play
+}
+
 test "a serve that's 16 m high is one flight, with its own landing" {
-  set_time_limit(120s)
-  var real = Play(point(-9.6, 1.0, 1.2), [])
-  real.land(Hit { velocity: point(9.0, 0.0, 25.0), drag: 0.042, until_height: floor_height })
-  expect_despite_noise(exact_frames(real), report => {
+  expect_despite_noise(exact_frames(sky_serve()), report => {
     outline(report) == "serve floor"
       and is_seen_to_land(report, (3.567, point(5.64, 1.0, floor_height)))
   })
+}
+
+test "so it is with any cameras" {
+  rig = each(Rig.all)
+  report = split(frames_of(rig.camera(each(0..2)).film(sky_serve())), rig.settings())
+  expect outline(report) == "serve floor"
+  expect (report.floor_contacts[0].position - point(5.64, 1.0, floor_height)).length() <= 0.15
 }
 
 // The first `count` flights are the whole rally. Each ends where it really did, and the last on the
@@ -77,4 +87,12 @@ test "however high a ball goes, it's one flight, until it lands or is passed" (
 
   flight = report.flights[0]
   expect (flight.start.position - real.position_at(flight.start.time)).length() <= 0.1
+}
+
+test "a light touch at the end of a sky-high flight is found" {
+  var real = Play(point(-9.6, 1.0, 1.2), [])
+  velocity = real.fly(Hit { velocity: point(9.0, 0.0, 25.0), drag: 0.042, until_height: 3.5 })
+  kick = each(point(3.0, 0.0, 0.0), point(0.0, 3.0, 0.0), point(0.0, 0.0, 3.0))
+  real.land(Hit { velocity: velocity + kick, until_height: floor_height })
+  expect outline(split(frames_of(Camera { seed: each(0..10) }.film(real)))) == "serve touch, floor"
 }
