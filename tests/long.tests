@@ -1,5 +1,6 @@
 // Flights in full view that are too long for one arc to follow.
 
+import math { tau }
 import random
 import /src/ledger { Report }
 import ./feed { Frame, frames_of, split }
@@ -41,6 +42,28 @@ test "so it is with any cameras" {
   report = split(frames_of(rig.camera(each(0..2)).film(sky_serve())), rig.settings())
   expect outline(report) == "serve floor"
   expect (report.floor_contacts[0].position - point(5.64, 1.0, floor_height)).length() <= 0.15
+}
+
+// Swings the first flight from side to side by 4 cm. The period is in seconds.
+fn Play.sway(edit self, period: F64, phase: F64 = 0.0) {
+  end = @contacts[0].ms()
+  for ms, edit position in @positions {
+    position.y += 0.04 * (tau * F64(min(ms, end)) / 1000.0 / period + phase).sin()
+  }
+}
+
+fn swaying_lob() -> Play {
+  var play = Play(point(-6.0, 0.0, 1.0), [])
+  velocity = point(12.0, 1.0, floor_height - 1.0) / 2.4 + point(0.0, 0.0, 4.905 * 2.4)
+  play.land(Hit { velocity, drag: 0.0, until_height: floor_height })
+  play.sway(period: 0.8)
+  play
+}
+
+test "a lob that sways is one flight, with its own landing" {
+  expect_despite_noise(exact_frames(swaying_lob()), report => {
+    outline(report) == "floor" and is_seen_to_land(report, (2.4, point(6.0, 1.0, floor_height)))
+  })
 }
 
 // The first `count` flights are the whole rally. Each ends where it really did, and the last on the
