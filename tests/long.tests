@@ -3,7 +3,7 @@
 import math { tau }
 import random
 import /src/ledger { Report }
-import ./feed { Frame, frames_of, split }
+import ./feed { Frame, frames_of, split, touch_times }
 import ./gym { Camera, Hit, Play, Rig, between, floor_height, point }
 import ./sketch { empty_frames, expect_despite_noise, is_seen_to_land, outline }
 
@@ -118,4 +118,36 @@ test "a light touch at the end of a sky-high flight is found" {
   kick = each(point(3.0, 0.0, 0.0), point(0.0, 3.0, 0.0), point(0.0, 0.0, 3.0))
   real.land(Hit { velocity: velocity + kick, until_height: floor_height })
   expect outline(split(frames_of(Camera { seed: each(0..10) }.film(real)))) == "serve touch, floor"
+}
+
+// It's in the air for 1.5 to 3 s, and sways with a period of 0.6 to 1.2 s.
+fn any_swaying_lob(edit rng: random.Rng, is_passed: Bool) -> Play {
+  var play = Play(point(between(edit rng, -6.5, -3.0), between(edit rng, -3.0, 3.0), 2.0), [])
+  height = if is_passed { between(edit rng, 0.4, 2.0) } else { floor_height }
+  target = point(between(edit rng, -2.0, 7.0), between(edit rng, -3.0, 3.0), height)
+  play.aim(target, between(edit rng, 1.5, 3.0))
+  if is_passed { play.aim(point(1.0, 2.0, floor_height), 1.2) }
+  play.bounce()
+  play.sway(period: between(edit rng, 0.6, 1.2), phase: between(edit rng, 0.0, tau))
+  play
+}
+
+test "however a lob sways, it's one flight, until it lands or is passed" (
+  is_passed: Bool,
+  seed: u32,
+) {
+  var rng = random.new(seed)
+  real = any_swaying_lob(edit rng, is_passed)
+  expect_flights(split(frames_of(Camera { seed }.film(real))), real, count: 1 + Int(is_passed))
+}
+
+test "one stray gives a swaying lob no touch" (hides_ball: Bool, seed: u32) {
+  var rng = random.new(seed)
+  real = any_swaying_lob(edit rng, is_passed: false)
+  var frames = frames_of(Camera { seed }.film(real))
+  edit frame = frames[rng.below(frames.count(it => it.time < real.contacts[0] + 100ms))]
+  if hides_ball { frame.positions.clear() }
+  error = point(rng.normal(), rng.normal(), rng.normal()) * 0.09
+  frame.positions.push(real.position_at(frame.time) + error)
+  expect touch_times(split(frames)).is_empty()
 }
