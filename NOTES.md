@@ -17,7 +17,7 @@
 8. Rallies and floor contacts agree with the flights, no two rallies overlap, and `finish` leaves none open.
 9. A hidden touch whose arcs meet over the court isn't lost because the ball then goes out.
 10. A serve that's tossed and hit as described below starts its own rally, even while another ball is lost.
-11. Within README.md's limit on height, an untouched ball in full view is one flight, and the rally ends where it first lands.
+11. Within README.md's limits on height and sway, an untouched ball in full view is one flight, and the rally ends where it first lands.
 
 ## Other rules
 - The cameras send frames in time order, each with any number of 3D positions in meters, and nothing else.

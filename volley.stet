@@ -235,11 +235,12 @@ fn Splitter.follow_to_next_track(edit self, ball: Ball, now: Moment?) -> Bool {
       return true
     }
 
+    is_confirmed = has_passed(next.first().time + time_to_confirm, now)
     if play.contact_between(ball.track, next) is some(meeting)
         and play.rules_out_spare(meeting, @tracker.tracks) {
       // Any serve is watched for this long before it's judged.
       may_be_serve = ball.may_be_toss and play.ends_as_toss(meeting)
-      if may_be_serve and not has_passed(next.first().time + time_to_confirm, now) { return false }
+      if may_be_serve and not is_confirmed { return false }
 
       @tracker.remove(next)
       if may_be_serve and play.is_serve(meeting.after, launch: meeting.position) {
@@ -248,6 +249,17 @@ fn Splitter.follow_to_next_track(edit self, ball: Ball, now: Moment?) -> Bool {
         @pass_through(meeting, ball.earlier, ball.is_serve)
       }
 
+      return true
+    }
+
+    // A light touch takes a while to show, and until then it looks like a sway.
+    if link.carry_on(ball.track, next) is some(track) {
+      if not is_confirmed { return false }
+
+      @tracker.remove(next)
+      var moved = ball
+      moved.move_to(track)
+      @ball = moved
       return true
     }
   }
@@ -272,8 +284,8 @@ fn Splitter.pass_through(edit self, meeting: Meeting, earlier: [Observation], is
   proved require link.is_confirmed(meeting) and @has_seen(meeting.after.last().time)
   claim @ledger.now == old @ledger.now
 
-  seen = earlier + meeting.before.observations
-  unseen_for = meeting.after.first().time - meeting.before.last().time
+  seen = earlier + meeting.before.observations + meeting.overlooked(@ledger.pending)
+  unseen_for = meeting.after.first().time - seen[seen.size - 1].time
   contact = Contact {
     kind: if meeting.is_on_floor { :floor } else { :touch },
     time: meeting.time,

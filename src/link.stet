@@ -20,6 +20,12 @@ const max_overlap = 100ms
 // The smallest change of velocity that counts as a touch, in meters per second.
 const min_kick = 1.5
 
+// A ball that sways leaves any long arc, but stays on one that's only this long.
+const sway_length = 200ms
+
+// Between two such arcs, a sway and noise change its velocity by less than this.
+const max_sway_kick = 1.35
+
 // Hands hold the ball for a moment, so even perfect arcs miss each other by up to this many meters.
 const hand_reach = 0.15
 
@@ -43,11 +49,17 @@ pub fn join(before: Track, after: Track) -> Track? {
   claim if result is some(track) { track.last().time <= after.last().time }
 
   rest = try part_after(after, before.last().time)
-  if not rest.is_flying() { return none }
+  if rest.is_flying() { as_one(before, rest) } else { none }
+}
+
+fn as_one(before: Track, after: Track) -> Track? {
+  claim if result is some(track) and before.last().time <= after.last().time {
+    track.last().time <= after.last().time
+  }
 
   noise = before.fit.noise
-  limit = before.fit.cost() + rest.fit.cost() + max_joining_cost
-  var all = before.observations + rest.observations
+  limit = before.fit.cost() + after.fit.cost() + max_joining_cost
+  var all = before.observations + after.observations
   fit = Fit(all, noise)
   if fit.cost() > limit {
     worst = try all.find_max_by(it => fit.strangeness(it))
@@ -56,8 +68,23 @@ pub fn join(before: Track, after: Track) -> Track? {
 
   joined = try Track.of(all, noise)
   is_flight = joined.fit.cost() <= limit
-    and not is_held_up(joined.fit.arc, before.last().time, rest.first().time)
+    and not is_held_up(joined.fit.arc, before.last().time, after.first().time)
   if is_flight { joined } else { none }
+}
+
+// Returns the track on which a flight carries on, if the ball was in view from one track to the
+// next, and only swayed there.
+pub fn carry_on(before: Track, after: Track) -> Track? {
+  claim if result is some(track) { track.last().time <= after.last().time }
+
+  rest = try part_after(after, before.last().time)
+  if not (is_in_view(before, rest) and rest.is_flying()) { return none }
+
+  head = try head_of(rest)
+  seam = try as_one(try tail_of(before), head)
+
+  // A short track is too vague to show where the ball comes down, so it keeps what led up to it.
+  if head.last().time == rest.last().time { seam } else { rest }
 }
 
 // A fast arc is so free to bend that it can pass through a spike and its bounce. But drag doesn't
@@ -144,6 +171,8 @@ fn meet_exactly(earlier: Track, later: Track) -> Meeting? {
     return none
   }
 
+  if is_sway(before, after, time) { return none }
+
   (arriving, leaving) = (before.fit.arc.position_at(time), after.fit.arc.position_at(time))
   variance = before.fit.position_variance(time) + after.fit.position_variance(time)
   doubt = min(hand_reach + (gate * variance).sqrt(), max_miss)
@@ -158,6 +187,33 @@ fn meet_exactly(earlier: Track, later: Track) -> Meeting? {
   is_on_floor = height <= floor_margin or is_like_bounce
   if is_on_floor { position.z = ball_radius }
   Meeting { before, after, time, position, is_on_floor, is_like_bounce }
+}
+
+// A sway can make two long arcs seem to meet at an angle, so short ones have to show the turn as
+// well, even without a stray.
+fn is_sway(before: Track, after: Track, time: Moment) -> Bool {
+  tail = tail_of(before) else return false
+  head = head_of(after) else return false
+  tail.fits_without_a_stray().any(it => kick_at(it, head.fit, time) < max_sway_kick)
+    or head.fits_without_a_stray().any(it => kick_at(tail.fit, it, time) < max_sway_kick)
+}
+
+fn kick_at(a: Fit, b: Fit, time: Moment) -> F64 {
+  (b.arc.velocity_at(time) - a.arc.velocity_at(time)).length()
+}
+
+// Returns the positions just before a contact that a sway had taken off the arc.
+pub fn Meeting.overlooked(self, observations: [Observation]) -> List<Observation> {
+  if not is_in_view(@before, @after) { return [] }
+
+  var tail = tail_of(@before) else return []
+  last = @before.last().time
+  for observation in observations.filter(it => last < it.time <= @time) {
+    var frame: List<Observation> = [observation]
+    tail.follow(edit frame)
+  }
+
+  tail.observations.filter(it => it.time > last)
 }
 
 fn meeting_point(a: Fit, b: Fit, time: Moment) -> Point {
@@ -279,4 +335,16 @@ fn part_after(track: Track, time: Moment) -> Track? {
   claim if result is some(part) { part.last().time <= track.last().time }
 
   Track.of(track.observations.filter(it => it.time > time), track.fit.noise)
+}
+
+// These are measured from the last position but one, since the very last may be a stray that stands
+// alone.
+fn tail_of(track: Track) -> Track? {
+  part_after(track, track.observations[track.observations.size - 2].time - sway_length)
+}
+
+fn head_of(track: Track) -> Track? { part_before(track, track.observations[1].time + sway_length) }
+
+fn is_in_view(before: Track, after: Track) -> Bool {
+  after.first().time - before.last().time <= max_overlap
 }

@@ -141,6 +141,28 @@ test "however a lob sways, it's one flight, until it lands or is passed" (
   expect_flights(split(frames_of(Camera { seed }.film(real))), real, count: 1 + Int(is_passed))
 }
 
+fn split_lob(seed: Int) -> Report {
+  var rng = random.new(seed)
+  split(frames_of(Camera { seed }.film(any_swaying_lob(edit rng, is_passed: false))))
+}
+
+test "a sway that makes two long arcs meet at an angle isn't a touch" {
+  expect outline(split_lob(each(58, 921, 966))) == "floor"
+}
+
+test "a landing in full view isn't an estimate, even if a sway took the ball off its arc" {
+  expect split_lob(each(7, 110, 174)).floor_contacts.map(it => it.is_estimate) == [false]
+}
+
+test "a light touch on a swaying lob is found" {
+  var real = Play(point(-6.0, 0.0, 1.0), [])
+  velocity = real.fly(Hit { velocity: point(5.0, 0.0, 12.0), until_height: 5.0 })
+  kick = each(point(3.0, 0.0, 0.0), point(0.0, 3.0, 0.0), point(0.0, 0.0, 3.0))
+  real.land(Hit { velocity: velocity + kick, until_height: floor_height })
+  real.sway(period: 0.8, phase: each(0.0, 1.5, 3.0, 4.5))
+  expect outline(split(frames_of(Camera { seed: each(0..3) }.film(real)))) == "touch, floor"
+}
+
 test "one stray gives a swaying lob no touch" (hides_ball: Bool, seed: u32) {
   var rng = random.new(seed)
   real = any_swaying_lob(edit rng, is_passed: false)
