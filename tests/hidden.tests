@@ -1,11 +1,13 @@
 // Rallies in which the cameras lose the ball.
 
 import random
+import /src/court { Point }
 import ./feed { Frame, frames_of, hide, split, touch_times }
 import ./gym {
   Camera, Hit, Play, at_ms, between, float_serve, floor_height, high_ball, inside_lines, jump_serve,
   point, rally_of, side_out, toss,
 }
+import ./sketch { expect_despite_noise, is_seen_to_land, outline, sketch, with_noise }
 
 fn filmed(play: Play, seed: Int = 0) -> List<Frame> { frames_of(Camera { seed }.film(play)) }
 
@@ -234,4 +236,36 @@ test "a rally whose attack was hidden ends where the ball first came down" (
   landings = split(frames).floor_contacts
   expect landings.size == 1 or not is_seen_inside
   expect landings.all(it => (it.position - real.position_at(real.contacts[1])).length() < 1.0)
+}
+
+// The set is lost at 1.05 s, and the spike is hidden. The ball is next seen after its dig.
+fn dug_unseen(dig: Point, seconds: F64, landing: Point) -> List<Frame> {
+  var frames = sketch([
+    [
+      (0.0, point(1.2, 0.5, 2.6)),
+      (1.1, point(0.9, 3.5, 3.25)),
+      (1.55, dig),
+      (1.55 + seconds, landing),
+    ],
+  ])
+
+  hide(edit frames, at_ms(1050), at_ms(1750))
+  frames
+}
+
+test "a dig of a hidden spike that goes across the court isn't the spike's bounce" {
+  landing = point(-6.0, 4.0, floor_height)
+  expect_despite_noise(dug_unseen(point(-5.0, -3.0, 0.8), 1.8, landing), report => {
+    outline(report) == "unseen, floor" and is_seen_to_land(report, (3.35, landing))
+  })
+}
+
+// Each heads away from the net, and its arc leads back to the floor, as a bounce's does.
+test "nor is any that turns the ball back across the court" (seed: u32) {
+  var rng = random.new(seed)
+  dig = point(between(edit rng, -6.0, -4.0), between(edit rng, -4.0, -1.0), 0.8)
+  way = point(between(edit rng, -2.0, -0.5), between(edit rng, 3.0, 5.5), floor_height - dig.z)
+  seconds = between(edit rng, 1.2, 2.0)
+  report = split(with_noise(dug_unseen(dig, seconds, dig + way), seed))
+  expect report.floor_contacts.map(it => (it.position - (dig + way)).length() <= 0.1) == [true]
 }
