@@ -10,6 +10,7 @@ import ./gym {
   Camera, Hit, Play, Rig, at_ms, between, float_serve, floor_height, jump_serve, point, rally_of,
   toss,
 }
+import ./sketch { expect_despite_noise, outline, sketch, with_noise }
 
 fn at_either_end(play: Play) -> Report {
   split(frames_of(Camera { seed: each(0..2) }.film(each(play, play.turned()))))
@@ -191,4 +192,25 @@ test "a ball from the back is a serve exactly when it gets to the net" (
   report =
     split(frames_of(Camera { seed }.film(if rng.chance(0.5) { real.turned() } else { real })))
   expect serves_in(report) == [gets_there, false]
+}
+
+// A pass from the back that's set `from_net` meters short of the net, and spiked.
+fn passed_to(from_net: F64) -> List<Frame> {
+  sketch([
+    [
+      (0.0, point(-8.0, 1.0, 0.9)),
+      (1.2, point(-from_net, 0.5, 2.6)),
+      (2.3, point(-0.9, 3.5, 3.25)),
+      (2.75, point(6.0, -2.0, floor_height)),
+    ],
+  ])
+}
+
+test "a tight pass isn't a serve" {
+  expect_despite_noise(passed_to(0.6), report => outline(report) == "touch, touch, floor")
+}
+
+test "a ball that's touched within 30 cm of the net may have been served into it" {
+  (from_net, is_serve) = each((0.27, true), (0.4, false))
+  expect serves_in(split(with_noise(passed_to(from_net), each(0..3)))) == [is_serve, false, false]
 }
