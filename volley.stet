@@ -47,7 +47,9 @@ pub type Splitter {
   // A touch is always followed by a flight.
   claim if @ledger.last_end is some(end) and end.kind == :touch { @ball is not none }
   claim every track in @tracker.tracks { @has_seen(track.last().time) }
-  claim if @ball is some(ball) { @has_seen(ball.track.last().time) }
+  claim if @ball is some(ball) {
+    @has_seen(ball.track.last().time) and @has_seen_all(ball.earlier)
+  }
   claim if @ball is some(ball) and ball.may_be_toss {
     @ledger.last_end is not some(end) or end.kind != :touch
   }
@@ -55,6 +57,10 @@ pub type Splitter {
 
 // The frames have got as far as this time.
 spec fn Splitter.has_seen(self, time: Moment) -> Bool { @ledger.now is some(now) and time <= now }
+
+spec fn Splitter.has_seen_all(self, observations: [Observation]) -> Bool {
+  every it in observations { @has_seen(it.time) }
+}
 
 type Ball {
   // The arc that it's on now.
@@ -221,6 +227,7 @@ fn has_passed(deadline: Moment, now: Moment?) -> Bool { now is not some(time) or
 
 // Moves on to the track that the ball's own leads to, if there is one yet.
 fn Splitter.follow_to_next_track(edit self, ball: Ball, now: Moment?) -> Bool {
+  proved require @ball is some(it) and identical(it, ball)
   claim @ledger.now == old @ledger.now
   claim result or identical(self, old self)
 
@@ -282,6 +289,7 @@ fn Splitter.successors(self, track: Track) -> List<Track> {
 // Ends a flight at a contact. The ball goes on, unless that was with the floor.
 fn Splitter.pass_through(edit self, meeting: Meeting, earlier: [Observation], is_serve: Bool) {
   proved require link.is_confirmed(meeting) and @has_seen(meeting.after.last().time)
+  proved require @has_seen_all(earlier)
   claim @ledger.now == old @ledger.now
 
   seen = earlier + meeting.before.observations + meeting.overlooked(@ledger.pending)
@@ -323,7 +331,7 @@ fn Splitter.land(edit self, seen: [Observation], landing: Contact, is_serve: Boo
 
 // Ends a flight that nothing was seen to follow.
 fn Splitter.give_up_on(edit self, ball: Ball) {
-  proved require @has_seen(ball.track.last().time)
+  proved require @has_seen(ball.track.last().time) and @has_seen_all(ball.earlier)
   claim if (old self).has_seen(ball.track.last().time + @patience()) {
     @ledger.now == old @ledger.now
   }
@@ -392,6 +400,7 @@ fn Splitter.pick_up(edit self, track: Track, others: [Track], lost_at: Moment) {
 // Ends a rally where its ball was lost, and starts the next with a toss and its serve.
 fn Splitter.start_next_rally(edit self, hit: Meeting, earlier: [Observation]) {
   proved require link.is_confirmed(hit) and @has_seen(hit.after.last().time)
+  proved require @has_seen_all(earlier)
   proved require @ledger.last_end is not some(end) or end.kind != :touch
   claim @ledger.now == old @ledger.now
 
