@@ -63,8 +63,9 @@ These figures come from simulated rallies with the default settings. It hasn't b
 - In 19 cases of 20, a contact is within 3 ms and 4 cm, a serve's speed within 0.5 m/s, and its height at the net within 1 cm.
 - A dig in full view is told from a bounce once the bottom of the ball is about 15 cm up. That relies on z being 0 at the floor to within 3 cm.
 - A touch that's briefly hidden over the court is found wherever the ball goes next, and is marked as an estimate. If the ball goes straight out, the arcs have to meet inside the lines by more than noise could explain. For a gap of a quarter of a second, that takes a dig about 15 cm inside.
+- An untouched ball in full view is one flight, with its own landing, if it goes up to 17 m high, or sways by up to 5 cm to either side. The rates are below.
 - A graze that changes a jump serve's velocity by less than about 4 m/s is often missed, and the serve is then one flight.
-- With five spare balls in view, a push takes about 0.02 ms, or 0.15 ms at 1,000 frames a second. A hundred strays in every frame take about 25 ms.
+- With five spare balls in view, a push takes about 0.02 ms, or 0.15 ms at 1,000 frames a second. A hundred strays in every frame take about 25 ms. When a swaying ball leaves its arc, the next 0.2 s of pushes take up to 3 ms each, or 30 ms at 250 frames a second and 300 ms at 1,000.
 
 ## What's proved
 These hold for any frames, across all of a splitter's reports. They say that the reports are consistent, and not that anything is found: a splitter that rejected every position would meet them.
@@ -87,6 +88,8 @@ The tests use simulated rallies from both ends of the court. Five kinds of camer
 - **That a spare ball beside the court stays out of the rally,** even if it clears the line by only 1.5 cm, or comes with a stray.
 - **That a hidden touch over the court isn't lost when the ball then goes out.** Generated digs fly off in every direction, with the default cameras. Generated hidden bounces never become touches, with any.
 - **That a rally ends where the ball first came down,** and not at a low dig, a hidden pass or a second bounce. The proofs would allow a landing anywhere.
+- **That a tossed serve starts its own rally while another ball is lost,** at any time after the loss and with any `max_gap`.
+- **That an untouched ball in full view is one flight.** Generated balls go up to 20 m high, or sway by 4 cm, with the default cameras. Touches of 3 m/s are still found on such flights.
 - That the right touches, landings, serves and rallies are found at all. Each limit in NOTES.md on serves, on starting a rally and on waiting for the ball is tried from both sides.
 - That a flight is reported within 1.5 s of its end with the default `max_gap`, however long the ball is hidden.
 - Which contacts are marked as estimates.
@@ -117,9 +120,33 @@ Longer searches, which aim at the worst moments, give these rates. The worst cam
 
 With default cameras, most of those missed digs are taken for the spike's bounce, at the place where it was dug, and the end of the spike's arc is pulled down to it. They carry on as a bounce would, and the arcs are too vague to show that they met above the floor. With `max_gap` at 2 s, and gaps that long, the last row is 12 in 4,000.
 
-Even with default cameras and nothing hidden:
-- About half of the spikes that are blocked at once get no touch, and nor do their blocks.
-- One arc can't follow every very long flight. About one sky-high serve in 100 gets a touch in place of its landing, and a lob that wobbles for 2 s may be drawn in two parts.
+These limits are by design:
+- A hidden contact that could be a dig or a bounce is a bounce, marked as an estimate. That includes a dig of an attack that wasn't seen, if it carries on and nobody reaches it.
+- A spike that's seen fewer than six times gets no touch made up, and nor does its block. That's about half of the spikes that are blocked at once, even in full view.
+- A hard throw from the back of the court counts as a serve.
+- A touch after a long gap has to change the velocity by far more than the arcs' doubt. So the table's passes and sets are missed, though their rallies go on.
+- A real rally is split in two if its ball is lost, and comes back looking like a toss and a serve. That's a ball that's first seen rising 8.5 m or more from the net, and is hit toward it from at least 2 m up and 7 m back, at 6 m/s or more.
+
+A throw to the server isn't always lost. If it's caught within 150 ms of reaching the floor, it may get an estimated landing, and the serve still starts its own rally. If it's tossed within 0.3 s of the catch, the two arcs meet about 4 times in 100. The point then joins the throw's rally, or loses its toss.
+
+### Long flights
+These are untouched balls in full view, with the default cameras. A sway is measured from the middle to either side, with a period of 0.6 to 1.2 s, on a lob of 1.5 to 3 s. A flight is wrong if it's in parts, has a touch, or its landing is over 10 cm or 20 ms out.
+
+| The ball | Wrong | Right, but its landing is marked as an estimate |
+|-|-|-|
+| 12 to 17 m high | 0 in 5,000 | 0 |
+| 17 to 25 m high | 0 in 2,000 | 0 |
+| Sways sideways by 4 cm | 2 in 10,000 | 13 |
+| By 5 cm | 1 in 3,000 | 12 |
+| By 6 cm | 7 in 3,000 | 7 |
+| By 8 cm | 93 in 3,000 | 10 |
+| Sways up and down by 4 cm | 56 in 3,000 | 4 |
+
+With five other kinds of camera, none of 1,500 balls up to 17 m high was wrong, and 1 of 5,000 that swayed by 4 cm was. Noisier cameras were allowed a larger error, in proportion.
+
+- A flight is still drawn as one smooth arc, which leaves out the sway. For a ball 16 m high, it's about 10 cm from the ball at each end. The contacts and the launch speed come from shorter arcs, and are closer.
+- If a long flight is also hidden, for up to 0.7 s if it sways or 0.9 s if it's sky-high, it's in two parts 11% or 5% of the time.
+- One stray gave a swaying lob a touch 0 times in 20,000 in full view, and 2 times in 20,000 with missed frames around it.
 
 ## Where things are
 | File | What it does |
@@ -127,7 +154,7 @@ Even with default cameras and nothing hidden:
 | volley.stet | The exports. Follows the ball in play from arc to arc |
 | src/arc.stet | Fits an arc |
 | src/track.stet, src/tracker.stet | Sort positions into arcs |
-| src/link.stet | Joins two arcs across a gap, or finds where they meet |
+| src/link.stet | Joins two arcs across a gap or a sway, or finds where they meet |
 | src/play.stet | Recognizes serves, landings, hidden digs and the ball in play |
 | src/flight.stet | Works out a flight's speed, net crossing and bridged stretches |
 | src/ledger.stet | Accounts for each observation, and builds the reports |
