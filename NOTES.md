@@ -1,7 +1,8 @@
 # Notes
 
 ## Open questions
-None.
+- Is a result with no winner an estimate if its landing is? The ticket's rule says so, but its case 2 marks only the result that has a winner. For now, only a result with a winner is ever an estimate.
+- Do the net's limits go by the ball's center? For now they all do. So a ball whose center clears the top isn't out, even if its `clearance` is negative, and one that's 4.45 m from the middle isn't, though it would brush the antenna.
 
 ## Rules that must always hold
 1. One stray position never creates a touch.
@@ -15,13 +16,16 @@ None.
 9. A hidden touch whose arcs meet over the court isn't lost because the ball then goes out. That holds where the arcs plainly meet above the floor, or the ball doesn't leave as a bounce would.
 10. A serve that's tossed and hit as described below starts its own rally, even while another ball is lost.
 11. Within README.md's limits on height and sway, an untouched ball in full view is one flight, and the rally ends where it first lands.
+12. A rally's result follows from its own reported flights and landing, and has no winner unless they settle it.
+13. A landing within its doubt of the boundary is never called in or out. That goes by its margin, which includes the ball's footprint.
+14. Kinds, calls and results come in the same reports as their flights, floor contacts and rallies. They never change or delay anything else.
 
 ## Other rules
 - The cameras send frames in time order, each with any number of 3D positions in meters, and nothing else.
 - "Several" departures are six, in six different frames, and all on one new arc.
 - If two touches are hidden together, as in a spike that's blocked at once, the arcs on either side don't meet, so no touch is made up. The same goes for a flight between them that's seen fewer than six times. One flight ends unseen, and the next starts unseen, in the same rally.
 - A ball that leaves its arc while in view, with no touch to show for it, is still on the same flight if it went on smoothly. A gap of up to 0.1 s counts as in view.
-- A ball that hits the net is touched, since positions alone can't tell the net from a block.
+- A ball that hits the net is touched, and that counts among its rally's touches.
 - A ball is over the court if some of it is inside the lines, by more than noise could explain. Otherwise it's beside the court. One stray position can't decide that.
 - A rally starts with a ball that flies over the court, and gets at least 2 m up within 7 m of the net and half a meter of the sidelines. Its arc counts where it was hidden, and a serve's counts from its hit until 0.4 s after its last sighting. The flight that led to it, such as the toss, is its first flight if that was seen. A ball that was seen to bounce up from the floor starts none.
 - That ball is a serve if it was launched 7 m or more from the net, and heads toward it at 6 m/s or more. It isn't if it's touched again plainly more than 30 cm short of the net, as a pass is.
@@ -40,3 +44,31 @@ None.
 - A flight whose start wasn't seen gives its speed at its first sighting, as an estimate.
 - A net crossing is reported wherever the ball passes the plane of the net, even under it or outside the antennas.
 - A position that isn't a number, is over 100 m away along any axis, or is over 1 m below the floor is rejected like any other stray.
+
+### Kinds of flight
+- Left is negative x, and right is the rest.
+- A flight starts *at the net* if it starts with a touch within 30 cm of the net's plane. So does one that starts unseen within 50 cm of it, at most 0.25 s after the rally's previous flight ended.
+- Its kind is the first that fits:
+  1. **Serve**: it's marked as one.
+  2. **Toss**: it's a rally's first flight, and its end launches the ball as a serve. It's reported before the next flight ends, so it stays a toss if that turns out to be a pass.
+  3. **Net**: it starts at the net, lower than 15 cm above the top.
+  4. **Block**: it starts at the net, and either follows an attack, or starts unseen after a flight that has a side.
+  5. **Unknown**: it starts unseen.
+  6. **Attack**: it starts above the net's top, and either crosses the plane, or ends within 30 cm of it, having closed on it at an average of 5 m/s or more.
+  7. **Free ball**: it crosses the plane.
+  8. **Set** after a pass, **unknown** after an unknown, and otherwise **pass**.
+- Its side is where it starts, but a block's is opposite the previous flight's. Kinds 3 and 5 have no side, while an unknown of kind 8 has one.
+
+### Line calls
+- The court is 18 by 9 m, lines included. A landing's margin is its distance inside the nearest boundary, or minus its distance from the court, plus 5 cm for the ball's footprint.
+- Its doubt is five times the noise setting, at least 3 cm, plus 25 cm if it's an estimate.
+- The call is **too close** if the margin is within the doubt of zero, and otherwise **in** or **out**.
+
+### Results
+- A rally needs a marked serve and a floor contact to have a winner.
+- In: the side where it landed loses. Within the doubt of the center line, there's no winner.
+- Out: the last flight's side loses, or the server's if only net flights followed the serve. There's no winner if that flight has no side, or the last flight ended unseen.
+- Too close: there's a winner only if in and out give the same one.
+- Whatever the call, the ball counts as out if the last flight, not being net or block, crosses the plane below the net's top or over 4.5 m from the middle. The landing keeps its own call.
+- A result is an estimate if the landing is, or if its winner needs the side of a last flight that's a block and starts unseen. A ball that's called out or too close needs that side, and one that's in doesn't.
+- The ending goes by the last flight that is neither net, nor a pass or block by the losers. If it's the winners', a serve is an **ace**, a block is a **block**, and any other is a **kill**. If it's the losers', a serve is a **serve error**, and any other is an **error**. The ending is **unknown** if that flight has no side, the last flight ended unseen, or there's no winner.
