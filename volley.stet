@@ -287,7 +287,13 @@ fn Splitter.successors(self, track: Track) -> List<Track> {
 }
 
 // Ends a flight at a contact. The ball goes on, unless that was with the floor.
-fn Splitter.pass_through(edit self, meeting: Meeting, earlier: [Observation], is_serve: Bool) {
+fn Splitter.pass_through(
+  edit self,
+  meeting: Meeting,
+  earlier: [Observation],
+  is_serve: Bool,
+  is_toss: Bool = false,
+) {
   proved require link.is_confirmed(meeting) and @has_seen(meeting.after.last().time)
   proved require @has_seen_all(earlier)
   claim @ledger.now == old @ledger.now
@@ -304,7 +310,7 @@ fn Splitter.pass_through(edit self, meeting: Meeting, earlier: [Observation], is
   if meeting.is_on_floor {
     @land(seen, contact, is_serve)
   } else {
-    @ledger.add_flight(seen, contact, is_serve and not play.is_pass(meeting))
+    @ledger.add_flight(seen, contact, is_serve and not play.is_pass(meeting), is_toss)
     @ball = Ball { track: meeting.after }
   }
 }
@@ -405,7 +411,7 @@ fn Splitter.start_next_rally(edit self, hit: Meeting, earlier: [Observation]) {
   claim @ledger.now == old @ledger.now
 
   @ledger.end_rally(none)
-  @pass_through(hit, earlier, is_serve: false)
+  @pass_through(hit, earlier, is_serve: false, is_toss: true)
   @ball = Ball { track: hit.after, is_serve: true }
 }
 
@@ -444,7 +450,7 @@ fn Splitter.start_rally(edit self, track: Track, others: [Track]) -> Bool {
 
   @tracker.remove(track)
   if toss is some(meeting) {
-    @pass_through(meeting, earlier: [], is_serve: false)
+    @pass_through(meeting, earlier: [], is_serve: false, is_toss: is_serve)
     @ball = Ball { track: meeting.after, is_serve }
   } else {
     @ball = Ball { track, is_serve }

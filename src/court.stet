@@ -16,3 +16,17 @@ pub data Observation {
 
 pub const ball_radius = 0.105
 pub const gravity = Point { x: 0.0, y: 0.0, z: -9.81 }
+
+// A ball that's touched this close to the net may have hit it.
+pub const net_reach = 0.3
+
+// A half of the court, or the team that plays there. Left is negative x, and right is the rest.
+pub type Side = left | right
+
+pub fn side_of(position: Point) -> Side {
+  if position.x < 0.0 { :left } else { :right }
+}
+
+pub fn Side.opposite(self) -> Side {
+  if self == :left { :right } else { :left }
+}

@@ -1,7 +1,8 @@
 // A finished flight, with what the graphics need to draw and caption it.
 
 import ./arc { Arc, Fit }
-import ./court { Observation, Point, ball_radius }
+import ./court { Observation, Point, Side, ball_radius }
+import ./naming { FlightKind }
 import ./settings { Settings }
 
 // `touch` is a player or the net. `unseen` means that the ball came into sight or went out of it,
@@ -54,6 +55,22 @@ pub data Flight {
   launch_speed: Speed?,
   // It's none if the ball stayed on one side.
   net_crossing: NetCrossing?,
+  kind: FlightKind,
+  // Who played it. It's none if the ball came off the net, or nothing is known of its start.
+  side: Side?,
+}
+
+// What's kept of a flight until its rally is over. It leaves out the path, which can be large.
+pub data Summary {
+  kind: FlightKind,
+  side: Side?,
+  start: Contact,
+  end: Contact,
+  net_crossing: NetCrossing?,
+}
+
+pub fn Flight.summary(self) -> Summary {
+  Summary { kind: @kind, side: @side, start: @start, end: @end, net_crossing: @net_crossing }
 }
 
 // Returns where to draw the ball, or none if the time is outside the flight.
@@ -140,6 +157,7 @@ fn covers(stretches: [Stretch], time: Moment) -> Bool {
   stretches.any(stretch => stretch.from <= time <= stretch.to)
 }
 
+// `previous` is the flight before it in the same rally.
 pub fn Flight.new(
   rally: Int,
   is_serve: Bool,
@@ -147,6 +165,8 @@ pub fn Flight.new(
   take observations: List<Observation>,
   end: Contact,
   settings: Settings,
+  is_toss: Bool = false,
+  previous: Summary? = none,
 ) -> Flight {
   proved require not observations.is_empty() and 0s < settings.frame_interval <= 50ms
   claim result.rally == rally and result.is_serve == is_serve
@@ -174,7 +194,22 @@ pub fn Flight.new(
     NetCrossing { time, position, clearance, is_estimate: covers(bridged, time) }
   })
 
-  Flight { rally, is_serve, start, end, arc, observations, bridged, launch_speed, net_crossing }
+  (kind, side) =
+    naming.name(start, end, net_crossing, is_serve, is_toss, previous, settings.net_height)
+
+  Flight {
+    rally,
+    is_serve,
+    start,
+    end,
+    arc,
+    observations,
+    bridged,
+    launch_speed,
+    net_crossing,
+    kind,
+    side,
+  }
 }
 
 // The contacts are fitted like observations, so that adjoining arcs are drawn to the same place.

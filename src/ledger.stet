@@ -3,7 +3,7 @@
 
 import ./arc { Fit }
 import ./court { Observation, Point }
-import ./flight { Contact, Flight, has_speed_if_seen_enough, marks_its_estimates }
+import ./flight { Contact, Flight, Summary, has_speed_if_seen_enough, marks_its_estimates }
 import ./score { after_flight, after_landing, after_loss, keeps_score }
 import ./settings { Settings }
 import ./track { Track, is_frame_at }
@@ -47,6 +47,8 @@ pub type Ledger {
   pub readonly last_end: Contact? = none,
   // The rally that's under way, once it has a flight.
   pub readonly rally: Rally? = none,
+  // Its flights so far.
+  played: List<Summary> = [],
   rally_count: Size = 0,
   report: Report = Report {},
   // What `settled` and `last_end` were when the last report was taken.
@@ -216,7 +218,13 @@ pub fn Ledger.is_free(self, track: Track) -> Bool { track.first().id >= @settled
 
 // Makes a flight of some observations, and rejects every other up to its end. If the last flight
 // ended with a touch, this one starts there. If it ends on the floor, so does its rally.
-pub fn Ledger.add_flight(edit self, seen: [Observation], end: Contact, is_serve: Bool) {
+pub fn Ledger.add_flight(
+  edit self,
+  seen: [Observation],
+  end: Contact,
+  is_serve: Bool,
+  is_toss: Bool = false,
+) {
   proved require seen.size >= 4
   claim @last_end is some(last) and identical(last, end)
   claim if old @now is some(now) and end.time <= now { @now == now }
@@ -240,8 +248,9 @@ pub fn Ledger.add_flight(edit self, seen: [Observation], end: Contact, is_serve:
   rally.flight_count += 1
   if end.kind == :touch { rally.touch_count += 1 }
 
-  flight = Flight(rally.number, is_serve, start, accepted, end, @settings)
+  flight = Flight(rally.number, is_serve, start, accepted, end, @settings, is_toss, @played.last())
   spec added = flight
+  @played.push(flight.summary())
   @report.add(flight, rejected)
   prove identical(@past_flights + @report.flights, flights + [added])
   @pending.remove_range(0, count)
@@ -259,6 +268,7 @@ pub fn Ledger.add_flight(edit self, seen: [Observation], end: Contact, is_serve:
     prove identical(@past_floor_contacts + @report.floor_contacts, floor_contacts + [contact])
     @rally_count += 1
     @rally = none
+    @played.clear()
   } else {
     proof after_flight(flights, rallies, floor_contacts, open, added, rally)
     @rally = rally
@@ -354,6 +364,7 @@ pub fn Ledger.end_rally(edit self, landing: Contact?) {
   )
   @rally_count += 1
   @rally = none
+  @played.clear()
 }
 
 fn Report.add_rally(edit self, take rally: Rally, landing: Contact?) {

@@ -1,7 +1,7 @@
 // What volleyball says about a track: whether it's the ball in play, a serve or a landing.
 
 import ./arc { Fit, Velocity }
-import ./court { Observation, Point, ball_radius, gravity }
+import ./court { Observation, Point, ball_radius, gravity, net_reach }
 import ./flight { Contact }
 import ./link { Meeting }
 import ./track { Track, gate, max_speed }
@@ -36,9 +36,6 @@ const time_to_service_line = 400ms
 const attack_line = 3.0
 const max_throw_speed = 12.0
 const max_serve_height = 4.5
-
-// A ball that's touched this close to the net may have hit it.
-const net_reach = 0.3
 
 // A ball that goes out of sight is taken to have landed only if it was this close to the floor.
 const max_unseen_fall = 150ms

@@ -7,7 +7,8 @@ import /src/settings { Settings }
 import ./feed { Frame, hide, split }
 import ./gym { at_ms, between, floor_height, point }
 import ./sketch {
-  Waypoint, add_path, moment, expect_despite_noise, is_seen_to_land, outline, sketch, with_noise,
+  Waypoint, add_path, moment, expect_despite_noise, is_seen_to_land, outline, sketch, turned,
+  with_noise,
 }
 
 // The server catches it, out of sight.
@@ -75,12 +76,6 @@ test "so does one that's set to the back row, and hit from there" {
   ])
 
   expect_despite_noise(frames, report => outline(report) == "touch, unseen, touch, floor")
-}
-
-fn turned(frames: [Frame]) -> List<Frame> {
-  frames.map(frame => {
-    Frame { ..frame, positions: frame.positions.map(it => point(-it.x, -it.y, it.z)) }
-  })
 }
 
 type GapMs = Int where 200 <= it <= 2000

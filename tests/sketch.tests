@@ -52,6 +52,13 @@ pub fn with_noise(take frames: List<Frame>, seed: Int) -> List<Frame> {
   frames
 }
 
+// The same frames from the other end of the court.
+pub fn turned(frames: [Frame]) -> List<Frame> {
+  frames.map(frame => {
+    Frame { ..frame, positions: frame.positions.map(it => point(-it.x, -it.y, it.z)) }
+  })
+}
+
 // Twelve seconds of frames, in which the ball is only seen along these paths.
 pub fn sketch(paths: [List<Waypoint>]) -> List<Frame> {
   var frames = empty_frames(12s)

@@ -10,6 +10,22 @@ static double seconds(volley::Microseconds time) { return double(time) / 1e6; }
 
 static const char *mark(bool is_estimate) { return is_estimate ? " (estimate)" : ""; }
 
+static const char *name_of(volley_Side side) { return side == volley_Side_left ? "left" : "right"; }
+
+static const char *kind_of(const volley::Flight &flight) {
+  switch (flight.kind) {
+    case volley_FlightKind_serve: return "serve";
+    case volley_FlightKind_toss: return "toss";
+    case volley_FlightKind_net: return "net";
+    case volley_FlightKind_block: return "block";
+    case volley_FlightKind_attack: return "attack";
+    case volley_FlightKind_free_ball: return "free ball";
+    case volley_FlightKind_pass: return "pass";
+    case volley_FlightKind_set: return "set";
+    default: return "unknown";
+  }
+}
+
 // Prints the ball's heights along the way, with a ~ on those that are estimates.
 static void show_path(const volley::Flight &flight) {
   std::printf("  heights");
@@ -32,6 +48,8 @@ static void show(const volley::Report &report) {
       const auto &crossing = flight.net_crossing.value;
       std::printf(", %.2f m over the net%s", crossing.clearance, mark(crossing.is_estimate));
     }
+    std::printf("\n  %s", kind_of(flight));
+    if (flight.side.is_some) std::printf(" by %s", name_of(flight.side.value));
     std::printf("\n");
     if (flight.is_serve) show_path(flight);
   }

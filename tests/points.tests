@@ -1,0 +1,129 @@
+// Whole points, and how they're called.
+
+import /src/ledger { Report }
+import ./feed { Frame, hide, split }
+import ./gym { at_ms, floor_height, point }
+import ./sketch { Waypoint, sketch, turned, with_noise }
+
+const serve: List<Waypoint> = [(0.0, point(-10.6, 0.0, 1.5)), (1.3, point(-8.5, 0.0, 3.3))]
+const reception: List<Waypoint> = serve + [(2.3, point(7.0, 2.0, 0.8))]
+const build_up: List<Waypoint> = reception + [(3.7, point(1.2, 0.5, 2.6))]
+const spike: List<Waypoint> = build_up + [(4.8, point(0.9, 3.5, 3.25))]
+
+const served = "toss left, serve left"
+const built_up = "toss left, serve left, pass right, set right"
+
+// The ball follows a path, and then lands at (x, y).
+fn landing(path: [Waypoint], seconds: F64, x: F64, y: F64) -> List<Frame> {
+  sketch([path + [(seconds, point(x, y, floor_height))]])
+}
+
+fn hidden(take frames: List<Frame>, from_ms: Int, to_ms: Int) -> List<Frame> {
+  hide(edit frames, at_ms(from_ms), at_ms(to_ms))
+  frames
+}
+
+fn names(report: Report) -> Text {
+  report.flights
+    .map(it => if it.side is some(side) { "{it.kind.name} {side.name}" } else { "{it.kind.name}" })
+    .join(", ")
+}
+
+fn swap_sides(text: Str) -> Text {
+  text.replace("left", "?").replace("right", "left").replace("?", "right")
+}
+
+// The point is called like this with no noise, from either end, and in 95 runs of 100 with noise.
+fn expect_point(frames: [Frame], flights: Str) {
+  expect names(split(frames)) == flights
+  expect names(split(turned(frames))) == swap_sides(flights)
+
+  var wrong_seeds = List<Int>()
+  for seed in 0..100 {
+    if names(split(with_noise(frames, seed))) != flights { wrong_seeds.push(seed) }
+  }
+
+  expect wrong_seeds.size <= 5
+}
+
+test "a serve that lands in, on the line or out" {
+  (x, y) = each((7.0, 2.0), (9.05, 2.0), (9.35, 4.9))
+  expect_point(landing(serve, 2.3, x, y), served)
+}
+
+test "a serve whose landing is hidden" {
+  x = each(8.88, 7.0)
+  expect_point(hidden(landing(serve, 2.3, x, 2.0), 2240, 2300), served)
+}
+
+test "a serve into the net" {
+  (y_at_net, y) = each((0.5, 0.5), (4.0, 5.5))
+  frames = landing(serve + [(1.9, point(-0.1, y_at_net, 2.1))], 2.5, -1.0, y)
+  expect_point(frames, "{served}, net")
+}
+
+test "a spike that lands in" {
+  expect_point(landing(spike, 5.25, -6.0, -2.0), "{built_up}, attack right")
+}
+
+test "a spike that's dug onto the diggers' own line" {
+  frames = landing(spike + [(5.25, point(-7.0, -2.0, 0.8))], 6.45, -9.05, -3.0)
+  expect_point(frames, "{built_up}, attack right, pass left")
+}
+
+test "a spike that's blocked in or out" {
+  (seconds, x, y) = each((5.5, 3.0, 2.0), (5.9, 2.0, 7.0))
+  path = build_up + [(4.8, point(3.0, 3.0, 3.25)), (5.0, point(0.1, 3.0, 2.9))]
+  expect_point(landing(path, seconds, x, y), "{built_up}, attack right, block left")
+}
+
+test "a spike that's blocked too soon to be seen" {
+  (seconds, x, y) = each((5.34, 3.0, 2.0), (5.74, 2.0, 7.0))
+  frames = landing(spike + [(4.84, point(0.1, 3.3, 2.9))], seconds, x, y)
+  expect_point(frames, "{built_up}, block left")
+
+  report = split(frames)
+  expect report.rallies.map(it => (it.flight_count, it.touch_count)) == [(5, 3)]
+  expect report.flights[3].end.kind == :unseen and report.flights[4].start.kind == :unseen
+}
+
+test "a free ball that crosses outside the antenna, or inside it" {
+  y = each(8.0, 3.0)
+  frames = landing(reception + [(3.9, point(4.0, y, 1.0))], 5.7, -6.0, 3.0)
+  expect_point(frames, "{served}, pass right, free_ball right")
+}
+
+test "a spike that goes out after the ball was lost" {
+  frames = hidden(landing(spike, 5.35, -11.0, -2.0), 3600, 4900)
+  expect_point(frames, "{served}, pass right, unknown")
+}
+
+test "a ball that's thrown across the court" {
+  expect_point(landing([(0.0, point(4.0, 1.0, 1.3))], 1.7, -6.0, 0.0), "unknown")
+}
+
+test "a toss is named while another ball is lost, whether or not it gets over the court" {
+  throw: List<Waypoint> = [(0.0, point(4.0, 1.0, 1.3)), (1.7, point(-11.0, 0.0, 1.5))]
+  hit = point(each(-8.5, -9.4), 0.0, 3.3)
+  ace: List<Waypoint> = [
+    (3.5, point(-10.6, 0.0, 1.5)),
+    (4.8, hit),
+    (5.8, point(7.0, 2.0, floor_height)),
+  ]
+
+  expect names(split(sketch([throw, ace]))) == "unknown, {served}"
+}
+
+test "a toss stays one when the next flight turns out to be a pass" {
+  frames = landing(serve + [(2.3, point(-1.5, 0.0, 2.0))], 3.9, 6.0, 0.0)
+  expect names(split(frames)) == "toss left, pass left, free_ball left"
+}
+
+test "a first flight that leads to a slow ball is no toss" {
+  expect names(split(landing(serve, 2.8, -3.0, 0.0))) == "unknown, unknown left"
+}
+
+test "nor is a spike that opens a rally, and is dug back as hard as a serve" {
+  frames = landing([(0.0, point(0.9, 3.5, 3.25)), (0.5, point(-7.5, 0.0, 0.8))], 2.2, 6.0, 0.0)
+  expect names(split(frames)) == "unknown, free_ball left"
+}
