@@ -17,6 +17,10 @@ pub data Observation {
 pub const ball_radius = 0.105
 pub const gravity = Point { x: 0.0, y: 0.0, z: -9.81 }
 
+// Half of the court's length, and half of its width. The lines are part of it.
+pub const end_line = 9.0
+pub const side_line = 4.5
+
 // A ball that's touched this close to the net may have hit it.
 pub const net_reach = 0.3
 

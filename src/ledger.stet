@@ -4,12 +4,10 @@
 import ./arc { Fit }
 import ./court { Observation, Point }
 import ./flight { Contact, Flight, Summary, has_speed_if_seen_enough, marks_its_estimates }
+import ./lines { FloorContact }
 import ./score { after_flight, after_landing, after_loss, keeps_score }
 import ./settings { Settings }
 import ./track { Track, is_frame_at }
-
-// Where the ball came down, which ends its rally.
-pub data FloorContact { rally: Int, time: Moment, position: Point, is_estimate: Bool }
 
 pub data Rally {
   // Rallies are numbered from 1.
@@ -258,7 +256,7 @@ pub fn Ledger.add_flight(
   @last_end = end
   @now = max(@now else end.time, end.time)
   if end.kind == :floor {
-    @report.add_rally(rally, end)
+    @report.add_rally(rally, end, @settings)
     spec (ended, contact) = (
       @report.rallies[@report.rallies.size - 1],
       @report.floor_contacts[@report.floor_contacts.size - 1],
@@ -352,7 +350,7 @@ pub fn Ledger.end_rally(edit self, landing: Contact?) {
   // The next rally can't start before this one has ended.
   if landing is some(it) { @reject_until(it.time) }
   spec (flights, rallies, floor_contacts) = (@flights(), @rallies(), @floor_contacts())
-  @report.add_rally(rally, landing)
+  @report.add_rally(rally, landing, @settings)
 
   // Without this step the proof takes a long search.
   proof after_loss(
@@ -367,10 +365,10 @@ pub fn Ledger.end_rally(edit self, landing: Contact?) {
   @played.clear()
 }
 
-fn Report.add_rally(edit self, take rally: Rally, landing: Contact?) {
-  if landing is some(Contact { time, position, is_estimate, .. }) {
-    @floor_contacts.push(FloorContact { rally: rally.number, time, position, is_estimate })
-    rally.end = time
+fn Report.add_rally(edit self, take rally: Rally, landing: Contact?, settings: Settings) {
+  if landing is some(it) {
+    @floor_contacts.push(FloorContact(rally.number, it, settings))
+    rally.end = it.time
     rally.ends_on_floor = true
   }
 

@@ -1,14 +1,10 @@
 // What volleyball says about a track: whether it's the ball in play, a serve or a landing.
 
 import ./arc { Fit, Velocity }
-import ./court { Observation, Point, ball_radius, gravity, net_reach }
+import ./court { Observation, Point, ball_radius, end_line, gravity, net_reach, side_line }
 import ./flight { Contact }
 import ./link { Meeting }
 import ./track { Track, gate, max_speed }
-
-// Half of the court's length, and half of its width.
-const end_line = 9.0
-const side_line = 4.5
 
 // A serve that goes wide may have drifted this far outside the sideline when it's first in play.
 const max_drift = 0.5

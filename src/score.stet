@@ -1,7 +1,8 @@
 // Says how the rallies and floor contacts follow from the flights. Only proofs use it.
 
 import ./flight { Flight }
-import ./ledger { FloorContact, Rally }
+import ./ledger { Rally }
+import ./lines { FloorContact }
 
 // These are all the flights, finished rallies and floor contacts so far. `open` is the rally that's
 // under way.

@@ -1,6 +1,7 @@
 // Whole points, and how they're called.
 
 import /src/ledger { Report }
+import /src/lines { Call }
 import ./feed { Frame, hide, split }
 import ./gym { at_ms, floor_height, point }
 import ./sketch { Waypoint, sketch, turned, with_noise }
@@ -29,58 +30,74 @@ fn names(report: Report) -> Text {
     .join(", ")
 }
 
+fn describe(report: Report) -> Text {
+  "{names(report)}; {report.floor_contacts.map(it => "{it.call.name}").join(", ")}"
+}
+
 fn swap_sides(text: Str) -> Text {
   text.replace("left", "?").replace("right", "left").replace("?", "right")
 }
 
 // The point is called like this with no noise, from either end, and in 95 runs of 100 with noise.
-fn expect_point(frames: [Frame], flights: Str) {
-  expect names(split(frames)) == flights
-  expect names(split(turned(frames))) == swap_sides(flights)
+fn expect_point(frames: [Frame], flights: Str, call: Call) {
+  expected = "{flights}; {call.name}"
+  expect describe(split(frames)) == expected
+  expect describe(split(turned(frames))) == swap_sides(expected)
 
   var wrong_seeds = List<Int>()
   for seed in 0..100 {
-    if names(split(with_noise(frames, seed))) != flights { wrong_seeds.push(seed) }
+    if describe(split(with_noise(frames, seed))) != expected { wrong_seeds.push(seed) }
   }
 
   expect wrong_seeds.size <= 5
 }
 
+fn expect_margin(frames: [Frame], margin: F64, doubt: F64) {
+  found = split(frames).floor_contacts[0]
+  expect found.margin.is_near(margin, 0.03) and found.doubt.is_near(doubt, 1e-9)
+}
+
 test "a serve that lands in, on the line or out" {
-  (x, y) = each((7.0, 2.0), (9.05, 2.0), (9.35, 4.9))
-  expect_point(landing(serve, 2.3, x, y), served)
+  (x, y, margin, call) =
+    each((7.0, 2.0, 2.05, Call.in), (9.05, 2.0, 0.0, Call.too_close), (9.35, 4.9, -0.48, Call.out))
+
+  frames = landing(serve, 2.3, x, y)
+  expect_point(frames, served, call)
+  expect_margin(frames, margin, doubt: 0.1)
 }
 
 test "a serve whose landing is hidden" {
-  x = each(8.88, 7.0)
-  expect_point(hidden(landing(serve, 2.3, x, 2.0), 2240, 2300), served)
+  (x, margin, call) = each((8.88, 0.17, Call.too_close), (7.0, 2.05, Call.in))
+  frames = hidden(landing(serve, 2.3, x, 2.0), 2240, 2300)
+  expect_point(frames, served, call)
+  expect_margin(frames, margin, doubt: 0.35)
 }
 
 test "a serve into the net" {
-  (y_at_net, y) = each((0.5, 0.5), (4.0, 5.5))
+  (y_at_net, y, call) = each((0.5, 0.5, Call.in), (4.0, 5.5, Call.out))
   frames = landing(serve + [(1.9, point(-0.1, y_at_net, 2.1))], 2.5, -1.0, y)
-  expect_point(frames, "{served}, net")
+  expect_point(frames, "{served}, net", call)
 }
 
 test "a spike that lands in" {
-  expect_point(landing(spike, 5.25, -6.0, -2.0), "{built_up}, attack right")
+  expect_point(landing(spike, 5.25, -6.0, -2.0), "{built_up}, attack right", :in)
 }
 
 test "a spike that's dug onto the diggers' own line" {
   frames = landing(spike + [(5.25, point(-7.0, -2.0, 0.8))], 6.45, -9.05, -3.0)
-  expect_point(frames, "{built_up}, attack right, pass left")
+  expect_point(frames, "{built_up}, attack right, pass left", :too_close)
 }
 
 test "a spike that's blocked in or out" {
-  (seconds, x, y) = each((5.5, 3.0, 2.0), (5.9, 2.0, 7.0))
+  (seconds, x, y, call) = each((5.5, 3.0, 2.0, Call.in), (5.9, 2.0, 7.0, Call.out))
   path = build_up + [(4.8, point(3.0, 3.0, 3.25)), (5.0, point(0.1, 3.0, 2.9))]
-  expect_point(landing(path, seconds, x, y), "{built_up}, attack right, block left")
+  expect_point(landing(path, seconds, x, y), "{built_up}, attack right, block left", call)
 }
 
 test "a spike that's blocked too soon to be seen" {
-  (seconds, x, y) = each((5.34, 3.0, 2.0), (5.74, 2.0, 7.0))
+  (seconds, x, y, call) = each((5.34, 3.0, 2.0, Call.in), (5.74, 2.0, 7.0, Call.out))
   frames = landing(spike + [(4.84, point(0.1, 3.3, 2.9))], seconds, x, y)
-  expect_point(frames, "{built_up}, block left")
+  expect_point(frames, "{built_up}, block left", call)
 
   report = split(frames)
   expect report.rallies.map(it => (it.flight_count, it.touch_count)) == [(5, 3)]
@@ -90,16 +107,16 @@ test "a spike that's blocked too soon to be seen" {
 test "a free ball that crosses outside the antenna, or inside it" {
   y = each(8.0, 3.0)
   frames = landing(reception + [(3.9, point(4.0, y, 1.0))], 5.7, -6.0, 3.0)
-  expect_point(frames, "{served}, pass right, free_ball right")
+  expect_point(frames, "{served}, pass right, free_ball right", :in)
 }
 
 test "a spike that goes out after the ball was lost" {
   frames = hidden(landing(spike, 5.35, -11.0, -2.0), 3600, 4900)
-  expect_point(frames, "{served}, pass right, unknown")
+  expect_point(frames, "{served}, pass right, unknown", :out)
 }
 
 test "a ball that's thrown across the court" {
-  expect_point(landing([(0.0, point(4.0, 1.0, 1.3))], 1.7, -6.0, 0.0), "unknown")
+  expect_point(landing([(0.0, point(4.0, 1.0, 1.3))], 1.7, -6.0, 0.0), "unknown", :in)
 }
 
 test "a toss is named while another ball is lost, whether or not it gets over the court" {

@@ -26,6 +26,14 @@ static const char *kind_of(const volley::Flight &flight) {
   }
 }
 
+static const char *call_of(const volley_FloorContact &landing) {
+  switch (landing.call) {
+    case volley_Call_in: return "in";
+    case volley_Call_out: return "out";
+    default: return "too close";
+  }
+}
+
 // Prints the ball's heights along the way, with a ~ on those that are estimates.
 static void show_path(const volley::Flight &flight) {
   std::printf("  heights");
@@ -55,6 +63,7 @@ static void show(const volley::Report &report) {
   }
   for (const auto &landing : report.floor_contacts()) {
     std::printf("Landed at x = %.2f, y = %.2f%s\n", landing.position.x, landing.position.y, mark(landing.is_estimate));
+    std::printf("  %s, with a margin of %.2f m and a doubt of %.2f m\n", call_of(landing), landing.margin, landing.doubt);
   }
   for (const auto &rally : report.rallies()) {
     std::printf("Rally %lld is over. Touches: %lld\n", (long long)rally.number, (long long)rally.touch_count);
