@@ -5,6 +5,7 @@ import ./arc { Fit }
 import ./court { Observation, Point }
 import ./flight { Contact, Flight, Summary, has_speed_if_seen_enough, marks_its_estimates }
 import ./lines { FloorContact }
+import ./outcome { Outcome }
 import ./score { after_flight, after_landing, after_loss, keeps_score }
 import ./settings { Settings }
 import ./track { Track, is_frame_at }
@@ -18,6 +19,7 @@ pub data Rally {
   touch_count: Int = 0,
   // It's false if the ball went out of sight for good, or the frames stopped first.
   ends_on_floor: Bool = false,
+  outcome: Outcome = Outcome {},
 }
 
 // What has been decided since the last report. Each list is in time order, and is final.
@@ -256,7 +258,7 @@ pub fn Ledger.add_flight(
   @last_end = end
   @now = max(@now else end.time, end.time)
   if end.kind == :floor {
-    @report.add_rally(rally, end, @settings)
+    @report.add_rally(rally, @played, end, @settings)
     spec (ended, contact) = (
       @report.rallies[@report.rallies.size - 1],
       @report.floor_contacts[@report.floor_contacts.size - 1],
@@ -350,7 +352,7 @@ pub fn Ledger.end_rally(edit self, landing: Contact?) {
   // The next rally can't start before this one has ended.
   if landing is some(it) { @reject_until(it.time) }
   spec (flights, rallies, floor_contacts) = (@flights(), @rallies(), @floor_contacts())
-  @report.add_rally(rally, landing, @settings)
+  @report.add_rally(rally, @played, landing, @settings)
 
   // Without this step the proof takes a long search.
   proof after_loss(
@@ -365,11 +367,19 @@ pub fn Ledger.end_rally(edit self, landing: Contact?) {
   @played.clear()
 }
 
-fn Report.add_rally(edit self, take rally: Rally, landing: Contact?, settings: Settings) {
+fn Report.add_rally(
+  edit self,
+  take rally: Rally,
+  flights: [Summary],
+  landing: Contact?,
+  settings: Settings,
+) {
   if landing is some(it) {
-    @floor_contacts.push(FloorContact(rally.number, it, settings))
+    contact = FloorContact(rally.number, it, settings)
+    @floor_contacts.push(contact)
     rally.end = it.time
     rally.ends_on_floor = true
+    rally.outcome = Outcome(flights, contact, settings.net_height)
   }
 
   @rallies.push(rally)

@@ -71,6 +71,7 @@ test "a rally counts its flights and touches, and the next has the next number" 
       flight_count: 2,
       touch_count: 1,
       ends_on_floor: true,
+      outcome: Outcome { winner: :left, ending: :ace },
     },
     Rally { number: 2, start: at_ms(80), end: at_ms(110), flight_count: 1 },
   ]

@@ -2,9 +2,10 @@
 
 import /src/ledger { Report }
 import /src/lines { Call }
+import /src/outcome { Outcome }
 import ./feed { Frame, hide, split }
 import ./gym { at_ms, floor_height, point }
-import ./sketch { Waypoint, sketch, turned, with_noise }
+import ./sketch { Waypoint, add_path, sketch, turned, with_noise }
 
 const serve: List<Waypoint> = [(0.0, point(-10.6, 0.0, 1.5)), (1.3, point(-8.5, 0.0, 3.3))]
 const reception: List<Waypoint> = serve + [(2.3, point(7.0, 2.0, 0.8))]
@@ -30,8 +31,16 @@ fn names(report: Report) -> Text {
     .join(", ")
 }
 
+fn result_of(outcome: Outcome) -> Text {
+  mark = if outcome.is_estimate { " (estimate)" } else { "" }
+  "{outcome.winner?.name else "nobody"} by {outcome.ending.name}{mark}"
+}
+
+const no_winner = "nobody by unknown"
+
 fn describe(report: Report) -> Text {
-  "{names(report)}; {report.floor_contacts.map(it => "{it.call.name}").join(", ")}"
+  calls = report.floor_contacts.map(it => "{it.call.name}").join(", ")
+  "{names(report)}; {calls}; {report.rallies.map(it => result_of(it.outcome)).join(", ")}"
 }
 
 fn swap_sides(text: Str) -> Text {
@@ -39,8 +48,8 @@ fn swap_sides(text: Str) -> Text {
 }
 
 // The point is called like this with no noise, from either end, and in 95 runs of 100 with noise.
-fn expect_point(frames: [Frame], flights: Str, call: Call) {
-  expected = "{flights}; {call.name}"
+fn expect_point(frames: [Frame], flights: Str, call: Call, result: Str) {
+  expected = "{flights}; {call.name}; {result}"
   expect describe(split(frames)) == expected
   expect describe(split(turned(frames))) == swap_sides(expected)
 
@@ -58,46 +67,57 @@ fn expect_margin(frames: [Frame], margin: F64, doubt: F64) {
 }
 
 test "a serve that lands in, on the line or out" {
-  (x, y, margin, call) =
-    each((7.0, 2.0, 2.05, Call.in), (9.05, 2.0, 0.0, Call.too_close), (9.35, 4.9, -0.48, Call.out))
+  (x, y, margin, call, result) = each(
+    (7.0, 2.0, 2.05, Call.in, "left by ace"),
+    (9.05, 2.0, 0.0, Call.too_close, no_winner),
+    (9.35, 4.9, -0.48, Call.out, "right by serve_error"),
+  )
 
   frames = landing(serve, 2.3, x, y)
-  expect_point(frames, served, call)
+  expect_point(frames, served, call, result)
   expect_margin(frames, margin, doubt: 0.1)
 }
 
 test "a serve whose landing is hidden" {
-  (x, margin, call) = each((8.88, 0.17, Call.too_close), (7.0, 2.05, Call.in))
+  (x, margin, call, result) =
+    each((8.88, 0.17, Call.too_close, no_winner), (7.0, 2.05, Call.in, "left by ace (estimate)"))
+
   frames = hidden(landing(serve, 2.3, x, 2.0), 2240, 2300)
-  expect_point(frames, served, call)
+  expect_point(frames, served, call, result)
   expect_margin(frames, margin, doubt: 0.35)
 }
 
 test "a serve into the net" {
   (y_at_net, y, call) = each((0.5, 0.5, Call.in), (4.0, 5.5, Call.out))
   frames = landing(serve + [(1.9, point(-0.1, y_at_net, 2.1))], 2.5, -1.0, y)
-  expect_point(frames, "{served}, net", call)
+  expect_point(frames, "{served}, net", call, "right by serve_error")
 }
 
 test "a spike that lands in" {
-  expect_point(landing(spike, 5.25, -6.0, -2.0), "{built_up}, attack right", :in)
+  expect_point(landing(spike, 5.25, -6.0, -2.0), "{built_up}, attack right", :in, "right by kill")
 }
 
 test "a spike that's dug onto the diggers' own line" {
   frames = landing(spike + [(5.25, point(-7.0, -2.0, 0.8))], 6.45, -9.05, -3.0)
-  expect_point(frames, "{built_up}, attack right, pass left", :too_close)
+  expect_point(frames, "{built_up}, attack right, pass left", :too_close, "right by kill")
 }
 
 test "a spike that's blocked in or out" {
-  (seconds, x, y, call) = each((5.5, 3.0, 2.0, Call.in), (5.9, 2.0, 7.0, Call.out))
+  (seconds, x, y, call, result) =
+    each((5.5, 3.0, 2.0, Call.in, "left by block"), (5.9, 2.0, 7.0, Call.out, "right by kill"))
+
   path = build_up + [(4.8, point(3.0, 3.0, 3.25)), (5.0, point(0.1, 3.0, 2.9))]
-  expect_point(landing(path, seconds, x, y), "{built_up}, attack right, block left", call)
+  expect_point(landing(path, seconds, x, y), "{built_up}, attack right, block left", call, result)
 }
 
 test "a spike that's blocked too soon to be seen" {
-  (seconds, x, y, call) = each((5.34, 3.0, 2.0, Call.in), (5.74, 2.0, 7.0, Call.out))
+  (seconds, x, y, call, result) = each(
+    (5.34, 3.0, 2.0, Call.in, "left by block"),
+    (5.74, 2.0, 7.0, Call.out, "right by kill (estimate)"),
+  )
+
   frames = landing(spike + [(4.84, point(0.1, 3.3, 2.9))], seconds, x, y)
-  expect_point(frames, "{built_up}, block left", call)
+  expect_point(frames, "{built_up}, block left", call, result)
 
   report = split(frames)
   expect report.rallies.map(it => (it.flight_count, it.touch_count)) == [(5, 3)]
@@ -105,18 +125,30 @@ test "a spike that's blocked too soon to be seen" {
 }
 
 test "a free ball that crosses outside the antenna, or inside it" {
-  y = each(8.0, 3.0)
+  (y, result) = each((8.0, "left by error"), (3.0, "right by kill"))
   frames = landing(reception + [(3.9, point(4.0, y, 1.0))], 5.7, -6.0, 3.0)
-  expect_point(frames, "{served}, pass right, free_ball right", :in)
+  expect_point(frames, "{served}, pass right, free_ball right", :in, result)
 }
 
 test "a spike that goes out after the ball was lost" {
   frames = hidden(landing(spike, 5.35, -11.0, -2.0), 3600, 4900)
-  expect_point(frames, "{served}, pass right, unknown", :out)
+  expect_point(frames, "{served}, pass right, unknown", :out, no_winner)
 }
 
 test "a ball that's thrown across the court" {
-  expect_point(landing([(0.0, point(4.0, 1.0, 1.3))], 1.7, -6.0, 0.0), "unknown", :in)
+  expect_point(landing([(0.0, point(4.0, 1.0, 1.3))], 1.7, -6.0, 0.0), "unknown", :in, no_winner)
+}
+
+test "a rally whose ball is never seen to land has no winner" {
+  expect describe(split(hidden(landing(serve, 2.3, 7.0, 2.0), 2000, 2300)))
+    == "{served}; ; {no_winner}"
+}
+
+test "a rally's serve and flights don't count in the next" {
+  (lost_from, first) = each((2300, "left by ace"), (2000, no_winner))
+  var frames = hidden(landing(serve, 2.3, 7.0, 2.0), lost_from, 2300)
+  add_path(edit frames, [(8.0, point(4.0, 1.0, 1.3)), (9.7, point(-6.0, 0.0, floor_height))])
+  expect split(frames).rallies.map(it => result_of(it.outcome)) == [first, no_winner]
 }
 
 test "a toss is named while another ball is lost, whether or not it gets over the court" {

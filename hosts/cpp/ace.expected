@@ -6,3 +6,4 @@ Serve from 1.26 s to 2.06 s, 100 km/h, 0.11 m over the net (estimate)
 Landed at x = 7.01, y = 1.37
   in, with a margin of 2.04 m and a doubt of 0.10 m
 Rally 1 is over. Touches: 1
+  left wins by an ace

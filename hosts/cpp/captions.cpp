@@ -34,6 +34,26 @@ static const char *call_of(const volley_FloorContact &landing) {
   }
 }
 
+static const char *ending_of(const volley_Outcome &outcome) {
+  switch (outcome.ending) {
+    case volley_Ending_ace: return " by an ace";
+    case volley_Ending_block: return " by a block";
+    case volley_Ending_kill: return " by a kill";
+    case volley_Ending_serve_error: return " by a serve error";
+    case volley_Ending_error: return " by an error";
+    default: return ", ending unknown";
+  }
+}
+
+static void show_outcome(const volley_Outcome &outcome) {
+  if (outcome.winner.is_some) {
+    std::printf("  %s wins", name_of(outcome.winner.value));
+  } else {
+    std::printf("  no winner");
+  }
+  std::printf("%s%s\n", ending_of(outcome), mark(outcome.is_estimate));
+}
+
 // Prints the ball's heights along the way, with a ~ on those that are estimates.
 static void show_path(const volley::Flight &flight) {
   std::printf("  heights");
@@ -67,6 +87,7 @@ static void show(const volley::Report &report) {
   }
   for (const auto &rally : report.rallies()) {
     std::printf("Rally %lld is over. Touches: %lld\n", (long long)rally.number, (long long)rally.touch_count);
+    show_outcome(rally.outcome);
   }
   std::fflush(stdout);
 }

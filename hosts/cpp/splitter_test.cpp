@@ -90,6 +90,8 @@ static void test_match(int rally_count, int frame_ms, int spare_count) {
     for (const auto &observation : report.rejected()) times_reported.at(observation.id)++;
     for (const auto &rally : report.rallies()) {
       EXPECT(rally.number == ++rallies && rally.touch_count == 4 && rally.ends_on_floor);
+      EXPECT(rally.outcome.winner.is_some && rally.outcome.winner.value == volley_Side_right);
+      EXPECT(rally.outcome.ending == volley_Ending_kill);
       EXPECT(now - rally.end < 500'000);
     }
   };
