@@ -5,6 +5,7 @@ import /src/flight { Flight }
 import /src/ledger { Report }
 import /src/settings { Settings }
 import /volley { Splitter }
+import ./kinds { check_kinds }
 
 pub data Frame { time: Moment, positions: List<Point> }
 
@@ -37,6 +38,7 @@ pub fn split(frames: [Frame], settings: Settings = Settings {}) -> Report {
     }
   }
 
+  check_kinds(all.flights, settings.net_height)
   expect all.flights.last()?.end.kind != :touch
   expect all.rallies.sum(it => it.flight_count) == all.flights.size
   expect all.rallies.sum(it => it.touch_count) == touch_times(all).size
