@@ -15,3 +15,23 @@ dist/captions < hosts/cpp/ace.txt | diff hosts/cpp/ace.expected -
 # A line that's cut short is an error, and not a frame.
 if echo '0 1.0 2.0' | dist/captions 2> dist/error.txt; then exit 1; fi
 grep -qx 'line 1: expected x, y and z' dist/error.txt
+
+# Prints what the caller says of a point's flights, its landing and its result. The arguments are a
+# title, the seconds between which the ball is hidden, and the waypoints after the serve's hit.
+call_point() {
+  echo "$1"
+  printf '0 -10.6 0 1.5, 1.3 -8.5 0 3.3, %s\n' "$4" | tr ',' '\n' \
+    | awk -v hide_from="$2" -v hide_to="$3" -f test/sketch.awk | dist/captions | grep '^  ' | grep -v heights
+}
+
+pass='2.3 7 2 0.8'
+spike="$pass, 3.7 1.2 0.5 2.6, 4.8 0.9 3.5 3.25"
+{
+  call_point 'A serve that is hidden as it lands' 2.24 3 '2.3 8.88 2 0.105'
+  call_point 'A serve into the net' 0 0 '1.9 -0.1 4 2.1, 2.5 -1 5.5 0.105'
+  call_point 'A kill' 0 0 "$spike, 5.25 -6 -2 0.105"
+  call_point 'A block' 0 0 "$spike, 4.84 0.1 3.3 2.9, 5.34 3 2 0.105"
+  call_point 'A block that goes out' 0 0 "$spike, 4.84 0.1 3.3 2.9, 5.74 2 7 0.105"
+  call_point 'A free ball outside the antenna' 0 0 "$pass, 3.9 4 8 1, 5.7 -6 3 0.105"
+  call_point 'A spike that is hidden' 3.6 4.9 "$spike, 5.35 -7 -2 0.105"
+} | diff hosts/cpp/points.expected -
