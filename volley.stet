@@ -11,6 +11,7 @@ import ./src/ledger {
 }
 import ./src/link { Meeting }
 import ./src/play
+import ./src/rulebook { is_called_fairly, judges_each_rally }
 import ./src/score { keeps_score }
 import ./src/settings { BadSetting, Settings }
 import ./src/track { Track }
@@ -131,6 +132,10 @@ export fn Splitter.push(edit self, time: Moment, positions: [Point]) -> Report f
   }
 
   claim if succeeds {
+    every it in result.floor_contacts { is_called_fairly(it, @ledger.settings) }
+  }
+
+  claim if succeeds {
     adds_report(old @ledger, @ledger, result) and @ledger.has_kept_score()
   }
 
@@ -165,6 +170,7 @@ export fn Splitter.finish(take self) -> Report {
   claim is_chain(books.reported_end, result.flights, last_end)
   claim last_end is not some(end) or end.kind != :touch
   claim every flight in result.flights { is_sound(flight, books.settings) }
+  claim every it in result.floor_contacts { is_called_fairly(it, books.settings) }
 
   // No rally is left open.
   claim keeps_score(
@@ -172,6 +178,14 @@ export fn Splitter.finish(take self) -> Report {
     books.past_rallies + result.rallies,
     books.past_floor_contacts + result.floor_contacts,
     open: none,
+  )
+
+  claim judges_each_rally(
+    books.past_flights + result.flights,
+    books.past_rallies + result.rallies,
+    books.past_floor_contacts + result.floor_contacts,
+    played: [],
+    books.settings.net_height,
   )
 
   while @decide(none) {}

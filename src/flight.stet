@@ -90,6 +90,15 @@ pub spec fn has_speed_if_seen_enough(flight: Flight, settings: Settings) -> Bool
   (flight.launch_speed is not none) == (flight.observations.size >= settings.min_speed_observations)
 }
 
+// A result goes by the kinds, so they have to agree with the rest of the flight about the serve,
+// and about who played it.
+pub spec fn is_named(flight: Flight) -> Bool {
+  Flight { kind, side, start, .. } = flight
+  (kind == :serve) == flight.is_serve
+    and (side is none) == (kind == :net or (kind == :unknown and start.kind == :unseen))
+    and (side is none or kind == :block or (side == :left) == (start.position.x < 0.0))
+}
+
 // Each gap in the observations is bridged and nothing else is, and no moment is passed off as seen
 // unless the ball was seen just then.
 pub spec fn marks_its_estimates(flight: Flight, settings: Settings) -> Bool {
@@ -174,6 +183,7 @@ pub fn Flight.new(
   claim identical(result.observations, observations)
   claim has_speed_if_seen_enough(result, settings)
   claim marks_its_estimates(result, settings)
+  claim is_named(result)
 
   points = with_contacts(start, observations, end)
   arc = Fit(points, settings.arc_noise()).arc

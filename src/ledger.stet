@@ -3,9 +3,12 @@
 
 import ./arc { Fit }
 import ./court { Observation, Point }
-import ./flight { Contact, Flight, Summary, has_speed_if_seen_enough, marks_its_estimates }
+import ./flight {
+  Contact, Flight, Summary, has_speed_if_seen_enough, is_named, marks_its_estimates,
+}
 import ./lines { FloorContact }
 import ./outcome { Outcome }
+import ./rulebook { is_called_fairly, judges_each_rally, with_flight, with_rally }
 import ./score { after_flight, after_landing, after_loss, keeps_score }
 import ./settings { Settings }
 import ./track { Track, is_frame_at }
@@ -73,6 +76,9 @@ pub type Ledger {
   claim is_chain(@reported_end, @report.flights, @last_end)
   claim every flight in @report.flights { is_sound(flight, @settings) }
   claim keeps_score(@flights(), @rallies(), @floor_contacts(), @rally)
+  claim every it in @report.floor_contacts { is_called_fairly(it, @settings) }
+  claim judges_each_rally(@flights(), @rallies(), @floor_contacts(), @played, @settings.net_height)
+  claim @rally is not some(rally) or rally.outcome == Outcome {}
   claim @rally_count == @rallies().size
   claim match @rally {
     some(rally) => @last_end is some(end)
@@ -98,6 +104,9 @@ spec fn Ledger.floor_contacts(self) -> [FloorContact] {
 // The reports that have been taken agree with each other, and with the rally that's under way.
 pub spec fn Ledger.has_kept_score(self) -> Bool {
   keeps_score(@past_flights, @past_rallies, @past_floor_contacts, @rally)
+    and judges_each_rally(
+      @past_flights, @past_rallies, @past_floor_contacts, @played, @settings.net_height,
+    )
 }
 
 // The past has grown by one report.
@@ -175,6 +184,7 @@ pub spec fn is_sound(flight: Flight, settings: Settings) -> Bool {
     and (every it in flight.observations { flight.start.time <= it.time <= flight.end.time })
     and has_speed_if_seen_enough(flight, settings)
     and marks_its_estimates(flight, settings)
+    and is_named(flight)
 }
 
 // What the cameras saw isn't played down: between sightings in neighboring frames, the ball is
@@ -250,6 +260,7 @@ pub fn Ledger.add_flight(
 
   flight = Flight(rally.number, is_serve, start, accepted, end, @settings, is_toss, @played.last())
   spec added = flight
+  proof with_flight(flights, rallies, floor_contacts, @played, @settings.net_height, added)
   @played.push(flight.summary())
   @report.add(flight, rejected)
   prove identical(@past_flights + @report.flights, flights + [added])
@@ -264,6 +275,15 @@ pub fn Ledger.add_flight(
       @report.floor_contacts[@report.floor_contacts.size - 1],
     )
     proof after_landing(flights, rallies, floor_contacts, open, added, ended, contact)
+    proof with_rally(
+      flights + [added],
+      rallies,
+      floor_contacts,
+      @played,
+      @settings.net_height,
+      ended,
+      [contact],
+    )
     prove identical(@past_rallies + @report.rallies, rallies + [ended])
     prove identical(@past_floor_contacts + @report.floor_contacts, floor_contacts + [contact])
     @rally_count += 1
@@ -362,6 +382,12 @@ pub fn Ledger.end_rally(edit self, landing: Contact?) {
     rally,
     if landing is none { none } else { @report.floor_contacts.last() },
   )
+
+  spec ended = @report.rallies[@report.rallies.size - 1]
+  spec landings = if landing is none { [] } else { @report.floor_contacts.last_items(1) }
+  prove identical(@past_rallies + @report.rallies, rallies + [ended])
+  prove identical(@past_floor_contacts + @report.floor_contacts, floor_contacts + landings)
+  proof with_rally(flights, rallies, floor_contacts, @played, @settings.net_height, ended, landings)
   @rally_count += 1
   @rally = none
   @played.clear()
@@ -390,6 +416,7 @@ pub fn Ledger.take_report(edit self) -> Report {
   claim accounts_for(result, old @reported, @reported) and is_from(@history, result)
   claim is_chain(old @reported_end, result.flights, @reported_end)
   claim every flight in result.flights { is_sound(flight, @settings) }
+  claim every it in result.floor_contacts { is_called_fairly(it, @settings) }
   claim adds_report(old self, self, result) and @has_kept_score()
 
   @past_flights = proof_only(@past_flights + @report.flights)

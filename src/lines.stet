@@ -2,6 +2,7 @@
 
 import ./court { Point, end_line, side_line }
 import ./flight { Contact }
+import ./rulebook { is_called_fairly }
 import ./settings { Settings }
 
 // `too_close` means that the cameras can't tell.
@@ -28,6 +29,10 @@ const min_doubt = 0.03
 const doubt_of_estimate = 0.25
 
 pub fn FloorContact.new(rally: Int, landing: Contact, settings: Settings) -> FloorContact {
+  claim result.rally == rally and result.time == landing.time
+  claim identical(result.position, landing.position) and result.is_estimate == landing.is_estimate
+  claim is_called_fairly(result, settings)
+
   Contact { time, position, is_estimate, .. } = landing
   margin = distance_inside(position) + footprint
   doubt = max(5.0 * settings.noise, min_doubt) + if is_estimate { doubt_of_estimate } else { 0.0 }
@@ -39,5 +44,9 @@ pub fn FloorContact.new(rally: Int, landing: Contact, settings: Settings) -> Flo
 fn distance_inside(position: Point) -> F64 {
   (past_end, past_side) = (position.x.abs() - end_line, position.y.abs() - side_line)
   is_past_corner = past_end > 0.0 and past_side > 0.0
-  if is_past_corner { -past_end.hypot(past_side) } else { -max(past_end, past_side) }
+  if is_past_corner {
+    -(past_end * past_end + past_side * past_side).sqrt()
+  } else {
+    -max(past_end, past_side)
+  }
 }

@@ -3,6 +3,7 @@
 import ./court { Side, side_line, side_of }
 import ./flight { Summary }
 import ./lines { Call, FloorContact }
+import ./rulebook { follows_from }
 
 pub type Ending = ace | block | kill | serve_error | error | unknown
 
@@ -17,6 +18,8 @@ pub data Outcome {
 
 // Judges a rally that ended on the floor. Any other has no winner.
 pub fn Outcome.new(flights: [Summary], landing: FloorContact, net_height: F64) -> Outcome {
+  claim follows_from(result, flights, landing, net_height)
+
   if not flights.any(it => it.kind == :serve) { return Outcome {} }
 
   last = flights[flights.size - 1]
