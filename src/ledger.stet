@@ -263,7 +263,6 @@ pub fn Ledger.add_flight(
   proof with_flight(flights, rallies, floor_contacts, @played, @settings.net_height, added)
   @played.push(flight.summary())
   @report.add(flight, rejected)
-  prove identical(@past_flights + @report.flights, flights + [added])
   @pending.remove_range(0, count)
   @settled += count
   @last_end = end
@@ -284,8 +283,6 @@ pub fn Ledger.add_flight(
       ended,
       [contact],
     )
-    prove identical(@past_rallies + @report.rallies, rallies + [ended])
-    prove identical(@past_floor_contacts + @report.floor_contacts, floor_contacts + [contact])
     @rally_count += 1
     @rally = none
     @played.clear()

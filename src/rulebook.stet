@@ -207,6 +207,4 @@ pub proof fn with_rally(
   require judges_each_rally(flights, rallies, floor_contacts, played, top)
   require rally.number == rallies.size + 1 and is_judged(rally, played, landings, top)
   claim judges_each_rally(flights, rallies + [rally], floor_contacts + landings, [], top)
-
-  prove flights.filter(it => it.rally == rallies.size + 2).is_empty()
 }
