@@ -1,5 +1,5 @@
 # Volleyball flight splitter
-A library for a C++ graphics system. You push noisy ball positions, a frame at a time, and it gives back flights, floor contacts and rallies. Each flight has an arc to draw, a launch speed and a height over the net. It bridges moments when the ball is hidden, and leaves out strays and spare balls.
+A library for a C++ graphics system. You push noisy ball positions, a frame at a time, and it gives back flights, floor contacts and rallies. Each flight has an arc to draw, a launch speed and a height over the net. It bridges moments when the ball is hidden, and leaves out strays and spare balls. It also names each flight, calls each landing, and says who won each rally.
 
 ## Try it
     stet release volley.stet --lib c -o dist/c
@@ -11,10 +11,14 @@ A library for a C++ graphics system. You push noisy ball positions, a frame at a
 That replays a toss and an ace, which is hidden as it crosses the net:
 
     Flight from 0.00 s to 1.26 s, 29 km/h (estimate)
+      toss by left
     Serve from 1.26 s to 2.06 s, 100 km/h, 0.11 m over the net (estimate)
+      serve by left
       heights 3.2 3.3 3.2 3.0 ~2.6 2.1 1.5 0.9 0.1
     Landed at x = 7.01, y = 1.37
+      in, with a margin of 2.04 m and a doubt of 0.10 m
     Rally 1 is over. Touches: 1
+      left wins by an ace
 
 test/hosts.sh builds the same caller, and runs the C++ tests.
 
@@ -45,6 +49,19 @@ void on_frame(volley::Splitter &splitter, volley::Microseconds time, const std::
 A report owns its flights, so give it a name, and keep it for as long as you draw them.
 
 Positions are the ball's center, in meters. The origin is on the floor under the middle of the net, x runs along the court, y runs along the net, and z is up. Times are in microseconds from any origin, and each frame has to be later than the one before. When the frames stop, `finish()` reports what's left.
+
+The same reports call each point. NOTES.md has the rules in full.
+
+| Field | What it is |
+|-|-|
+| `flight.kind` | `serve`, `toss`, `net`, `block`, `attack`, `free_ball`, `pass`, `set` or `unknown` |
+| `flight.side` | Who played it: `left`, which is negative x, or `right`. It's none for a ball off the net, or an unknown one that started unseen |
+| `floor_contact.call` | `in`, `out`, or `too_close` if the margin is within the doubt of zero |
+| `floor_contact.margin` | Meters inside the nearest boundary, or minus the distance from the court, plus 5 cm for the ball's footprint |
+| `floor_contact.doubt` | Five times `noise`, at least 3 cm, plus 25 cm if the landing is an estimate |
+| `rally.outcome.winner` | A side, or none if the flights and the landing don't settle it. Go by this and not by the call, since a ball that lands in may have crossed outside an antenna |
+| `rally.outcome.ending` | `ace`, `block`, `kill`, `serve_error`, `error` or `unknown` |
+| `rally.outcome.is_estimate` | There's a winner, but that rests on a landing or a block that the cameras missed |
 
 Start from `volley_default_settings()`, and pass your own to the constructor:
 
@@ -77,6 +94,9 @@ These hold for any frames, across all of a splitter's reports. They say that the
 - A flight has a speed exactly when it has `min_speed_observations` or more. The speed is an estimate exactly when the flight's start is.
 - Rallies are numbered from 1, don't overlap, and have all been reported once `finish` has returned. Each flight is in one. A rally counts its own flights and touches, and starts with its first flight. It ends with its last, or at an estimated landing after the ball was lost.
 - A rally that ends on the floor has one floor contact, at its end, and any other has none. A flight that ends on the floor is its rally's last, and that floor contact has its time and place.
+- A landing's doubt is as the table above says. It's called in exactly when its margin is above that doubt, and out exactly when it's below minus the doubt. A ball whose reported center is on the court is never out, and one whose center is over 5 cm beyond a line is never in. The margin's exact value is only tested.
+- Each rally's winner, ending and estimate mark are those that NOTES.md's rules give for its own reported flights and its own floor contact. With no marked serve or no floor contact, it has no winner. If the call is out or too close, the side that played the last flight never wins, and nobody does if that flight ended unseen.
+- A flight's kind is `serve` exactly when it's marked as one. It has a side unless it's `net`, or `unknown` and starts unseen, and but for a block's that's the side where it starts.
 - A frame is refused exactly when its time isn't after that of the last one that was taken, and then nothing changes. Settings are refused exactly when they're out of range.
 
 Two arcs are found to meet only if six observations in different frames were on the new one, and at least four stay on each side of the contact. That's proved of the function that finds contacts. That a flight then gets all of its arc's observations is checked on every call.
@@ -92,6 +112,8 @@ The tests use simulated rallies from both ends of the court. Five kinds of camer
 - **That an untouched ball in full view is one flight.** Generated balls go up to 20 m high, or sway by 4 cm, with the default cameras. Touches of 3 m/s are still found on such flights.
 - That the right touches, landings, serves and rallies are found at all. Each limit in NOTES.md on serves, on starting a rally and on waiting for the ball is tried from both sides.
 - That a flight is reported within 1.5 s of its end with the default `max_gap`, however long the ball is hidden.
+- **Which kind each flight is, and a block's side,** which a result then relies on. Each limit is tried from both sides, and a plain model checks the flights of the simulated rallies.
+- **That a call or a winner is what really happened.** The rates are below.
 - Which contacts are marked as estimates.
 - Every position, speed and height, against a simulated ball with drag, spin and wobble.
 - That no call panics or runs forever, and the C++ wrapper, which turns a panic into an exception.
@@ -148,6 +170,45 @@ With five other kinds of camera, none of 1,500 balls up to 17 m high was wrong, 
 - If a long flight is also hidden, for up to 0.7 s if it sways or 0.9 s if it's sky-high, it's in two parts 11% or 5% of the time.
 - One stray gave a swaying lob a touch 0 times in 20,000 in full view, and 2 times in 20,000 with missed frames around it.
 
+### Calls and winners
+It only sees the ball, so have someone ready to overrule it.
+
+- **Players' faults aren't seen.** A net touch, a foot fault, a lift, a double or fourth hit, a back-row attack or a rotation fault changes nothing, and the point goes by where the ball came down. Nor does it know of a whistle, a replay, or a ball that hits an antenna or the ceiling.
+- **A missed graze gives the point to the wrong side** if the ball then goes out, and that isn't marked as an estimate. A graze under 4 m/s is nearly always missed, and a firmer one often is if it comes within 0.1 s of the spike.
+- A spike and its block can be taken for one touch, if they're hidden or the cameras are slow. The rebound is then the attackers' pass, so they lose if it goes out. That isn't marked as an estimate either.
+- The net and a block are told apart by height alone. So a block that's lower than 15 cm above the top is `net`, and if a ball goes out off the net there's no winner, unless it was the serve.
+- Only the last flight is checked for crossing under the net's top or outside an antenna, and that goes by the ball's center.
+- A spike that's first seen just after its hit, within 50 cm of the net, is named as the other side's block.
+- A rally's first flight is named before the next has ended, so a ball that leads to a hard pass from the back can be named a toss.
+
+Each cell below is out of 1,000 simulated points, with drag and spin. The three counts are for a ball in full view, one that's hidden for up to 0.5 s in the last 2 s, and one that's lost 30 to 150 ms before it lands. Except after a graze or a serve into the net, the ball lands within half a meter of a line, so far more are too close than in a match. Grazes mostly send it out.
+
+| Default cameras | Wrong calls | Wrong winners | No winner |
+|-|-|-|-|
+| A serve | 0, 0, 0 | 0, 0, 0 | 186, 261, 700 |
+| A serve into the net | 0, 0, 0 | 0, 0, 0 | 0, 8, 64 |
+| A spike | 0, 1, 0 | 0, 1, 0 | 207, 274, 740 |
+| A dig that nobody reaches | 0, 3, 0 | 0, 0, 0 | 0, 5, 61 |
+| A spike from 2.5 to 3.5 m that's blocked back | 0, 0, 0 | 0, 0, 0 | 204, 322, 715 |
+| The same, from 0.5 to 1.5 m | 0, 0, 0 | 2, 38, 2 | 212, 304, 717 |
+| A spike that loops on off the block | 0, 0, 0 | 1, 11, 0 | 0, 93, 61 |
+| A spike that grazes the block, by 4 to 8 m/s | 0, 0, 0 | 463, 516, 450 | 12, 58, 62 |
+| The same, by 1 to 4 m/s | 0, 0, 0 | 919, 886, 796 | 33, 77, 180 |
+
+| Worst cameras | Wrong calls | Wrong winners | No winner |
+|-|-|-|-|
+| A serve | 2, 3, 2 | 2, 3, 2 | 891, 904, 932 |
+| A serve into the net | 0, 0, 0 | 0, 1, 0 | 170, 340, 690 |
+| A spike | 0, 0, 0 | 0, 0, 0 | 915, 925, 931 |
+| A dig that nobody reaches | 35, 65, 35 | 0, 0, 0 | 0, 130, 187 |
+| A spike from 2.5 to 3.5 m that's blocked back | 0, 1, 0 | 7, 9, 6 | 922, 933, 969 |
+| The same, from 0.5 to 1.5 m | 0, 2, 0 | 209, 192, 163 | 501, 516, 624 |
+| A spike that loops on off the block | 0, 0, 0 | 9, 5, 0 | 377, 549, 499 |
+| A spike that grazes the block, by 4 to 8 m/s | 0, 0, 0 | 974, 812, 710 | 21, 186, 287 |
+| The same, by 1 to 4 m/s | 0, 0, 0 | 798, 663, 487 | 202, 337, 513 |
+
+A call is wrong if it's in for a ball that was out, or the other way around. With the worst cameras, a dig's wrong calls come from taking it for the spike's landing. tests/rates.tests makes these counts, from seeds 0 to 999.
+
 ## Where things are
 | File | What it does |
 |-|-|
@@ -157,7 +218,9 @@ With five other kinds of camera, none of 1,500 balls up to 17 m high was wrong, 
 | src/link.stet | Joins two arcs across a gap or a sway, or finds where they meet |
 | src/play.stet | Recognizes serves, landings, hidden digs and the ball in play |
 | src/flight.stet | Works out a flight's speed, net crossing and bridged stretches |
+| src/naming.stet, src/lines.stet, src/outcome.stet | Name each flight, call each landing, and judge each rally |
 | src/ledger.stet | Accounts for each observation, and builds the reports |
 | src/score.stet | States and proves how rallies and floor contacts follow from the flights |
+| src/rulebook.stet | States and proves how calls and results follow from the flights and landings |
 | tests/ | A simulated gym, and whole rallies in it |
 | hosts/cpp/ | The C++ wrapper, the small caller and their tests |
