@@ -178,7 +178,7 @@ It only sees the ball, so have someone ready to overrule it.
 - A spike and its block can be taken for one touch, if they're hidden or the cameras are slow. The rebound is then the attackers' pass, so they lose if it goes out. That isn't marked as an estimate either.
 - The net and a block are told apart by height alone. So a block that's lower than 15 cm above the top is `net`, and if a ball goes out off the net there's no winner, unless it was the serve.
 - Only the last flight is checked for crossing under the net's top or outside an antenna, and that goes by the ball's center.
-- A spike that's first seen just after its hit, within 50 cm of the net, is named as the other side's block.
+- If a spike's hit isn't found, and it's first seen within 50 cm of the net just after the set was lost, it's named as the other side's block.
 - A rally's first flight is named before the next has ended, so a ball that leads to a hard pass from the back can be named a toss.
 
 Each cell below is out of 1,000 simulated points, with drag and spin. The three counts are for a ball in full view, one that's hidden for up to 0.5 s in the last 2 s, and one that's lost 30 to 150 ms before it lands. Except after a graze or a serve into the net, the ball lands within half a meter of a line, so far more are too close than in a match. Grazes mostly send it out.
