@@ -1,8 +1,11 @@
 # Notes
 
 ## Open questions
-- Is a result with no winner an estimate if its landing is? The ticket's rule says so, but its case 2 marks only the result that has a winner. For now, only a result with a winner is ever an estimate.
-- Do the net's limits go by the ball's center? For now they all do. So a ball whose center clears the top isn't out, even if its `clearance` is negative, and one that's 4.45 m from the middle isn't, though it would brush the antenna.
+- What should a whistle do to what was reported before we were told of it? The key may be pressed 1 s late, and a contact is reported after about 0.12 s. Rule 7 outranks the ticket here, so nothing is taken back:
+  - A rally that has been reported keeps its landing and its winner, and isn't marked as whistled, even if it ended after the whistle. The caller can tell, since its `end` is after the whistle's time.
+  - A touch that has been reported stays, and by rule 3 a flight starts there. That gets its first four sightings, even if they're after the whistle.
+- What if the whistle comes within four sightings of a touch that hasn't been reported? No flight has fewer, so for now that touch is left out, and the flight before it ends unseen. A toss that ends so is `unknown`. If there's no flight before it, no rally is reported.
+- Which gives way, the 1.5 s or rules 10 and 16, when a lost ball turns up around a whistle? For now, the report waits for a ball in sight that may be a toss, or the bounce of a landing before the whistle. It doesn't wait for one that's still out of sight, so a landing is missed if its bounce only shows after that.
 
 ## Rules that must always hold
 1. One stray position never creates a touch.
@@ -19,6 +22,9 @@
 12. A rally's result follows from its own reported flights and landing, and has no winner unless they settle it.
 13. A landing within its doubt of the boundary is never called in or out. That goes by its margin, which includes the ball's footprint.
 14. Kinds, calls and results come in the same reports as their flights, floor contacts and rallies. They never change or delay anything else.
+15. A whistled rally never has a winner or a floor contact.
+16. A ball that landed before the whistle keeps its call and its result.
+17. Being ready for a whistle never changes or delays a report, and nor does a whistle that stops no rally.
 
 ## Other rules
 - The cameras send frames in time order, each with any number of 3D positions in meters, and nothing else.
@@ -57,6 +63,7 @@
   6. **Attack**: it starts above the net's top, and either crosses the plane, or ends within 30 cm of it, having closed on it at an average of 5 m/s or more.
   7. **Free ball**: it crosses the plane.
   8. **Set** after a pass, **unknown** after an unknown, and otherwise **pass**.
+- The net's limits all go by the ball's center, here and in the results.
 - Its side is where it starts, but a block's is opposite the previous flight's. Kinds 3 and 5 have no side, while an unknown of kind 8 has one.
 
 ### Line calls
@@ -70,5 +77,15 @@
 - Out: the last flight's side loses, or the server's if only net flights followed the serve. There's no winner if that flight has no side, or the last flight ended unseen.
 - Too close: there's a winner only if in and out give the same one.
 - Whatever the call, the ball counts as out if the last flight, not being net or block, crosses the plane below the net's top or over 4.5 m from the middle. The landing keeps its own call.
-- A result is an estimate if the landing is, or if its winner needs the side of a last flight that's a block and starts unseen. A ball that's called out or too close needs that side, and one that's in doesn't.
+- A result with no winner is never an estimate. Any other is one if the landing is, or if its winner needs the side of a last flight that's a block and starts unseen. A ball that's called out or too close needs that side, and one that's in doesn't.
 - The ending goes by the last flight that is neither net, nor a pass or block by the losers. If it's the winners', a serve is an **ace**, a block is a **block**, and any other is a **kill**. If it's the losers', a serve is a **serve error**, and any other is an **error**. The ending is **unknown** if that flight has no side, the last flight ended unseen, or there's no winner.
+
+### Whistles
+- A whistle's time is on the frames' clock, from 1 s before the latest frame up to that frame. Any other is refused and changes nothing, as is a whistle before any frame.
+- A rally is under way from its serve's hit, or from its first sighting if it has no toss. It stays so until it lands, or its ball has been lost for 3 s. A landing at the very time of the whistle counts as before it.
+- The earliest whistle in that time stops the rally, in whatever order they're told. Any other is accepted and changes nothing. That includes one during a toss while another ball is lost.
+- The rally is marked as whistled. It has no floor contact and no winner, and its ending is unknown.
+- The flight that was in the air ends unseen, at its last sighting at or before the whistle. Its speed, net crossing and kind go by what's left of it. If the ball was lost, the rally ends where it was lost.
+- With the default settings, the rally is reported within 1.5 s of frames after the caller tells us. It's later if the ball hasn't yet flown so as to start a rally, or as the open questions say.
+- The rest of that ball's way is rejected, and starts no rally, however long the players play on. It's followed until it lands, or has been lost for 3 s. A ball that turns up isn't taken for it while it stays 7 m or more from the net, as a toss does. Nor is a serve that has a toss of its own, or that comes over `max_gap` after that ball was last seen.
+- For 5 s from the whistle, only a new serve starts a rally.
