@@ -14,8 +14,9 @@ import ./src/play
 import ./src/rulebook { is_called_fairly, judges_each_rally }
 import ./src/score { keeps_score }
 import ./src/settings { BadSetting, Settings }
-import ./src/track { Track }
+import ./src/track { Track, confirmations }
 import ./src/tracker { Tracker }
+import ./src/whistles { BadWhistle, Whistles }
 
 // A track's first few observations give a rough arc, and a decision is final. So a track is watched
 // for this long before the ball in play moves on to it.
@@ -27,8 +28,13 @@ const time_to_confirm = 300ms
 // A rally ends if its ball has been lost for this long.
 const rally_timeout = 3s
 
-// For this long after a landing, the ball may still be bouncing, so only a serve starts a rally.
+// For this long after a landing or a whistle, the ball may still be bouncing, so only a serve
+// starts a rally.
 const dead_time = 5s
+
+// A lost ball may have landed before a whistle, so it's given this long to show that. It's as long
+// as can be, with the rally still reported within 1.5 s.
+const wait_after_whistle = 1450ms
 
 // A frame's time wasn't after `latest`.
 pub data OutOfOrder { latest: Moment }
@@ -40,7 +46,9 @@ pub type Splitter {
   tracker: Tracker,
   // The flight that's under way.
   ball: Ball? = none,
-  last_landing: Moment? = none,
+  whistles: Whistles = Whistles(),
+  // The landing or the whistle that ended the last rally.
+  dead_since: Moment? = none,
   // The first id in the latest track that was seen to come off the floor between rallies. A high
   // bounce outlasts the tracker's memory of the fall before it.
   bounce_id: Int? = none,
@@ -160,6 +168,12 @@ export fn Splitter.push(edit self, time: Moment, positions: [Point]) -> Report f
   @ledger.take_report()
 }
 
+// Says that the referee's whistle blew at a time on the frames' clock, which may be up to 1 s
+// before the latest frame. If a rally was under way then, a later report has it stopped there.
+export fn Splitter.whistle(edit self, time: Moment) fails BadWhistle {
+  @whistles.add(time, latest: @ledger.now)
+}
+
 // Reports all that's still undecided, as if the ball was never seen again.
 export fn Splitter.finish(take self) -> Report {
   spec books = old @ledger
@@ -221,16 +235,16 @@ fn Splitter.decide(edit self, now: Moment?) -> Bool {
   claim if now is none and not result { @ball is none and @ledger.rally is none }
 
   if copy @ball is some(ball) {
-    if @follow_to_next_track(ball, now) { return true }
+    if @follow_to_next_track(ball, now) or @stop_in_flight(ball, now) { return true }
     if not has_passed(ball.track.last().time + @patience(), now) { return false }
     @give_up_on(ball)
     return true
   }
 
-  if @find_ball(now) { return true }
+  if @find_ball(now) or @stop_while_lost(now) { return true }
   if @ledger.rally is some(rally) and has_passed(rally.end + rally_timeout + time_to_confirm, now) {
     @ledger.end_rally(none)
-    @last_landing = none
+    @dead_since = none
     return true
   }
 
@@ -238,6 +252,45 @@ fn Splitter.decide(edit self, now: Moment?) -> Bool {
 }
 
 fn has_passed(deadline: Moment, now: Moment?) -> Bool { now is not some(time) or time > deadline }
+
+// Stops the rally if the ball has flown on past a whistle. An arc may pick up a position or two
+// after it has landed, so those aren't enough until the wait is over.
+fn Splitter.stop_in_flight(edit self, ball: Ball, now: Moment?) -> Bool {
+  whistle = @whistles.first_in_play() else return false
+  is_overdue = has_passed(whistle.told + wait_after_whistle, now)
+  flown_on = ball.track.last().time - whistle.time
+  if flown_on <= if is_overdue { 0s } else { time_to_confirm } { return false }
+
+  @stop(whistle.time, ball.earlier + ball.track.observations, ball.is_serve)
+  true
+}
+
+// Stops the rally if a whistle blew while its ball was lost, and no earlier landing has shown.
+fn Splitter.stop_while_lost(edit self, now: Moment?) -> Bool {
+  rally = @ledger.rally else return false
+  whistle = @whistles.first_in_play() else return false
+  deadline = min(whistle.told + wait_after_whistle, rally.end + rally_timeout + time_to_confirm)
+  if whistle.time > rally.end + rally_timeout or not has_passed(deadline, now) { return false }
+
+  @stop(whistle.time, seen: [], is_serve: false)
+  true
+}
+
+// Ends the rally at a whistle. `seen` is the flight that hasn't been reported yet, if there is one.
+fn Splitter.stop(edit self, whistle: Moment, seen: [Observation], is_serve: Bool) {
+  // A touch that has been reported can't be taken back, and a flight has to start there.
+  least = if @ledger.last_end?.kind == :touch { confirmations } else { 0 }
+  left = seen.first_items(max(seen.count(it => it.time <= whistle), least))
+  if left.size >= confirmations {
+    time = left[left.size - 1].time
+    position = Fit.of_closing(left, @settings).arc.position_at(time)
+    @ledger.add_flight(left, Contact { kind: :unseen, time, position, is_estimate: true }, is_serve)
+  }
+
+  @ledger.end_rally(none, is_whistled: true)
+  @ball = none
+  @dead_since = whistle
+}
 
 // Moves on to the track that the ball's own leads to, if there is one yet.
 fn Splitter.follow_to_next_track(edit self, ball: Ball, now: Moment?) -> Bool {
@@ -300,7 +353,8 @@ fn Splitter.successors(self, track: Track) -> List<Track> {
     .sorted_by(it => it.first().time)
 }
 
-// Ends a flight at a contact. The ball goes on, unless that was with the floor.
+// Ends a flight at a contact. The ball goes on, unless that was with the floor, or a whistle leaves
+// too little of the next flight.
 fn Splitter.pass_through(
   edit self,
   meeting: Meeting,
@@ -323,9 +377,11 @@ fn Splitter.pass_through(
 
   if meeting.is_on_floor {
     @land(seen, contact, is_serve)
+  } else if @whistles.before(meeting.after.observations[confirmations - 1].time) is some(whistle) {
+    @stop(whistle, seen, is_serve)
   } else {
     @ledger.add_flight(seen, contact, is_serve and not play.is_pass(meeting), is_toss)
-    @ball = Ball { track: meeting.after }
+    @ball = Ball { track: meeting.after, is_serve: is_toss }
   }
 }
 
@@ -339,14 +395,25 @@ fn Splitter.land(edit self, seen: [Observation], landing: Contact, is_serve: Boo
       and @ledger.last_end is some(lost)
       and lost.kind == :unseen
       and play.bounce_since(lost, seen, Fit.of_opening(seen, @settings)) is some(bounce) {
-    @ledger.end_rally(bounce)
-    @last_landing = bounce.time
+    @land_unseen(bounce)
+  } else if @whistles.before(landing.time) is some(whistle) {
+    @stop(whistle, seen, is_serve)
   } else {
     @ledger.add_flight(seen, landing, is_serve)
-    @last_landing = landing.time
+    @dead_since = landing.time
   }
 
   @ball = none
+}
+
+// Ends the rally where its lost ball was found to have landed, unless a whistle came first.
+fn Splitter.land_unseen(edit self, landing: Contact) {
+  if @whistles.before(landing.time) is some(whistle) {
+    @stop(whistle, seen: [], is_serve: false)
+  } else {
+    @ledger.end_rally(landing)
+    @dead_since = landing.time
+  }
 }
 
 // Ends a flight that nothing was seen to follow.
@@ -362,6 +429,8 @@ fn Splitter.give_up_on(edit self, ball: Ball) {
   if play.landing_after(ball.track, @settings.longest_step()) is some(landing)
       and not (landing.is_estimate and is_still_played) {
     @land(seen, landing, ball.is_serve)
+  } else if @whistles.before(last) is some(whistle) {
+    @stop(whistle, seen, ball.is_serve)
   } else {
     position = ball.track.fit.arc.position_at(last)
     end = Contact { kind: :unseen, time: last, position, is_estimate: true }
@@ -410,8 +479,7 @@ fn Splitter.pick_up(edit self, track: Track, others: [Track], lost_at: Moment) {
       and play.is_serve(track, launch: hit.position) {
     @start_next_rally(hit, earlier: [])
   } else if play.bounce_before(track, earliest) is some(landing) {
-    @ledger.end_rally(landing)
-    @last_landing = landing.time
+    @land_unseen(landing)
   } else {
     @ball = Ball { track, may_be_toss: play.starts_as_toss(track) }
   }
@@ -424,9 +492,10 @@ fn Splitter.start_next_rally(edit self, hit: Meeting, earlier: [Observation]) {
   proved require @ledger.last_end is not some(end) or end.kind != :touch
   claim @ledger.now == old @ledger.now
 
-  @ledger.end_rally(none)
+  tossed_at = earlier.first()?.time else hit.before.first().time
+  @ledger.end_rally(none, is_whistled: @whistles.before(tossed_at) is not none)
+  @whistles.start_play(hit.time)
   @pass_through(hit, earlier, is_serve: false, is_toss: true)
-  @ball = Ball { track: hit.after, is_serve: true }
 }
 
 // Returns the contact by which one of the other tracks led to this one. The longest is likeliest.
@@ -459,14 +528,15 @@ fn Splitter.start_rally(edit self, track: Track, others: [Track]) -> Bool {
   }
 
   is_serve = play.is_serve(track, launch: toss?.position)
-  is_dead = @last_landing is some(landing) and track.first().time < landing + dead_time
+  is_dead = @dead_since is some(landing) and track.first().time < landing + dead_time
   if is_dead and not is_serve { return false }
 
   @tracker.remove(track)
   if toss is some(meeting) {
+    @whistles.start_play(if is_serve { meeting.time } else { meeting.before.first().time })
     @pass_through(meeting, earlier: [], is_serve: false, is_toss: is_serve)
-    @ball = Ball { track: meeting.after, is_serve }
   } else {
+    @whistles.start_play(track.first().time)
     @ball = Ball { track, is_serve }
   }
 

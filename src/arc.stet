@@ -129,6 +129,12 @@ pub fn Fit.of_opening(observations: [Observation], settings: Settings) -> Fit {
   Fit(opening, settings.arc_noise())
 }
 
+// Fits the arc that a flight ends on.
+pub fn Fit.of_closing(observations: [Observation], settings: Settings) -> Fit {
+  closing = observations.last_items(max_arc_length.micros() / settings.frame_interval.micros())
+  Fit(closing, settings.arc_noise())
+}
+
 // Lower is likelier. Fits of the same observations can be compared by it.
 pub fn Fit.cost(self) -> F64 { @misfit + @strain }
 

@@ -20,9 +20,11 @@ pub data Rally {
   end: Moment,
   flight_count: Int = 0,
   touch_count: Int = 0,
-  // It's false if the ball went out of sight for good, or the frames stopped first.
+  // It's false if the ball went out of sight for good, or the frames or a whistle stopped it first.
   ends_on_floor: Bool = false,
   outcome: Outcome = Outcome {},
+  // The referee stopped it, so it has no floor contact and no winner.
+  is_whistled: Bool = false,
 }
 
 // What has been decided since the last report. Each list is in time order, and is final.
@@ -355,8 +357,9 @@ fn count_until(observations: [Observation], time: Moment) -> Size {
   observations.find_where(it => it.time > time) else observations.size
 }
 
-// Ends a rally whose ball was lost. It may have been found to have landed since.
-pub fn Ledger.end_rally(edit self, landing: Contact?) {
+// Ends a rally whose last flight ended unseen. Its ball may have been found to have landed since,
+// or else a whistle may have stopped it.
+pub fn Ledger.end_rally(edit self, landing: Contact?, is_whistled: Bool = false) {
   proved require @last_end is not some(end) or end.kind != :touch
   proved require if landing is some(it) and @rally is some(rally) {
     it.is_estimate and @now is some(now) and rally.end <= it.time <= now
@@ -364,7 +367,7 @@ pub fn Ledger.end_rally(edit self, landing: Contact?) {
 
   claim @rally is none
 
-  rally = @rally else return
+  rally = Rally { ..(@rally else return), is_whistled }
 
   // The next rally can't start before this one has ended.
   if landing is some(it) { @reject_until(it.time) }

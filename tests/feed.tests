@@ -3,6 +3,7 @@
 import /src/court { Observation, Point }
 import /src/flight { Flight }
 import /src/ledger { Report }
+import /src/outcome { Outcome }
 import /src/settings { Settings }
 import /volley { Splitter }
 import ./kinds { check_kinds }
@@ -20,11 +21,27 @@ pub fn hide(edit frames: List<Frame>, from: Moment, to: Moment) {
   }
 }
 
+// A whistle, and the time of the frame after which the splitter is told of it.
+pub data Blast { time: Moment, told: Moment }
+
+// Returns each frame's report, and then `finish`'s.
+pub fn reports_of(frames: [Frame], settings: Settings, whistles: [Blast]) -> List<Report> {
+  var splitter = Splitter(settings), reports = List<Report>()
+  for frame in frames {
+    reports.push(splitter.push(frame.time, frame.positions))
+    for whistle in whistles {
+      if whistle.told == frame.time { splitter.whistle(whistle.time) }
+    }
+  }
+
+  reports.push(splitter.finish())
+  reports
+}
+
 // Returns all the reports as one.
-pub fn split(frames: [Frame], settings: Settings = Settings {}) -> Report {
-  var splitter = Splitter(settings), all = Report {}
-  for frame in frames { add(edit all, splitter.push(frame.time, frame.positions)) }
-  add(edit all, splitter.finish())
+pub fn split(frames: [Frame], settings: Settings = Settings {}, whistles: [Blast] = []) -> Report {
+  var all = Report {}
+  for report in take reports_of(frames, settings, whistles) { add(edit all, report) }
 
   pushed = frames.flat_map(frame => frame.positions.map(it => (frame.time, bits_of(it))))
   reported = (all.flights.flat_map(it => it.observations) + all.rejected).sorted_by(it => it.id)
@@ -43,6 +60,10 @@ pub fn split(frames: [Frame], settings: Settings = Settings {}) -> Report {
   expect all.rallies.sum(it => it.flight_count) == all.flights.size
   expect all.rallies.sum(it => it.touch_count) == touch_times(all).size
   expect all.rallies.count(it => it.ends_on_floor) == all.floor_contacts.size
+  for rally in all.rallies.filter(it => it.is_whistled) {
+    expect not whistles.is_empty() and not rally.ends_on_floor and rally.outcome == Outcome {}
+  }
+
   all
 }
 

@@ -1,0 +1,189 @@
+// Whole points that the referee whistles, or that come between whistles.
+
+import /src/ledger { Report }
+import /src/settings { Settings }
+import /volley { Splitter }
+import ./feed { Blast, Frame, hide, reports_of, split }
+import ./gym { floor_height, point }
+import ./sketch { Waypoint, moment, sketch, turned, with_noise }
+
+pub const tossed: List<Waypoint> = [(0.0, point(-10.6, 0.0, 1.5)), (1.3, point(-8.5, 0.0, 3.3))]
+pub const ace: List<Waypoint> = tossed + [(2.3, point(7.0, 2.0, floor_height))]
+
+pub const spiked: List<Waypoint> =
+  tossed + [(2.3, point(7.0, 2.0, 0.8)), (3.7, point(1.2, 0.5, 2.6)), (4.8, point(0.9, 3.5, 3.25))]
+
+pub const kill: List<Waypoint> = spiked + [(5.25, point(-6.0, -2.0, floor_height))]
+
+pub fn later(path: [Waypoint], seconds: F64) -> List<Waypoint> {
+  path.map(it => (it.0 + seconds, it.1))
+}
+
+pub fn hidden(take frames: List<Frame>, from: F64, to: F64) -> List<Frame> {
+  hide(edit frames, moment(from), moment(to))
+  frames
+}
+
+fn at_us(micros: Int) -> Moment { moment(0.0) + micros * 1us }
+
+// It's told just after the first frame at or after `told`, or else at or after its own time.
+pub fn whistle(seconds: F64, told: F64? = none) -> Blast {
+  frame = moment(told else seconds).micros().ceil_div(16_667)
+  Blast { time: moment(seconds), told: at_us(frame * 16_667) }
+}
+
+// Gives each rally's flights and how it ended, as in "toss serve: whistled; toss serve: left ace".
+pub fn story(report: Report) -> Text {
+  report.rallies
+    .map(rally => {
+      kinds = report.flights.filter(it => it.rally == rally.number).map(it => "{it.kind.name}")
+      result = "{rally.outcome.winner?.name else "nobody"} {rally.outcome.ending.name}"
+      "{kinds.join(" ")}: {if rally.is_whistled { "whistled" } else { result }}"
+    })
+    .join("; ")
+}
+
+// The report is right with no noise, and in 95 runs of 100 with it.
+pub fn expect_mostly(frames: [Frame], whistles: [Blast], is_right: fn(Report) -> Bool) {
+  expect is_right(split(frames, whistles: whistles))
+  var wrong_seeds = List<Int>()
+  for seed in 0..100 {
+    if not is_right(split(with_noise(frames, seed), whistles: whistles)) { wrong_seeds.push(seed) }
+  }
+
+  expect wrong_seeds.size <= 5
+}
+
+// The first rally was stopped, and it and its last flight end unseen at this many microseconds.
+fn stops_at(report: Report, micros: Int) -> Bool {
+  last = report.flights.last_where(it => it.rally == 1) else return false
+  report.rallies[0].is_whistled
+    and report.rallies[0].end == at_us(micros)
+    and (last.end.kind, last.end.time) == (:unseen, at_us(micros))
+    and report.floor_contacts.all(it => it.rally != 1)
+}
+
+fn is_stopped_in_set(report: Report) -> Bool {
+  stops_at(report, 4_383_421) and report.rallies[0].touch_count == 3
+}
+
+test "a whistle stops the rally in the middle of a set" {
+  frames = sketch([kill])
+  whistles = [whistle(4.4, told: each(4.4, 4.7))]
+  expect story(split(turned(frames), whistles: whistles)) == "toss serve pass set: whistled"
+  expect_mostly(frames, whistles, report => {
+    story(report) == "toss serve pass set: whistled" and is_stopped_in_set(report)
+  })
+}
+
+test "what's left of a flight ends where the ball was, and has a speed if it's long enough" {
+  (seconds, has_speed) = each((3.82, false), (3.84, true), (4.4, true))
+  frames = sketch([kill])
+  set = split(frames, whistles: [whistle(seconds)]).flights[3]
+  expect (set.launch_speed is not none) == has_speed
+  expect frames.any(it => {
+    it.time == set.end.time and (it.positions[0] - set.end.position).length() < 0.02
+  })
+}
+
+test "a spike that's whistled short of the net is named by what's left of it" {
+  path = spiked[..4] + [(4.8, point(3.0, 3.5, 3.25)), (5.4, point(-6.0, -2.0, floor_height))]
+  (seconds, kind) = each((4.9, "pass"), (5.1, "attack"))
+  expect story(split(sketch([path]), whistles: [whistle(seconds)]))
+    == "toss serve pass set {kind}: whistled"
+}
+
+test "a serve that's whistled just before it lands has its crossing, but no landing" {
+  expect_mostly(sketch([ace]), [whistle(2.2)], report => {
+    story(report) == "toss serve: whistled"
+      and stops_at(report, 2_183_377)
+      and report.flights[1].net_crossing is not none
+  })
+}
+
+test "nor has one that would have been estimated to land after the whistle" {
+  (seconds, expected) = each((2.28, "toss serve: whistled"), (2.32, "toss serve: left ace"))
+  expect story(split(hidden(sketch([ace]), 2.22, 2.3), whistles: [whistle(seconds)])) == expected
+}
+
+test "a ball that landed before the whistle keeps its call and its result" {
+  expect_mostly(sketch([ace]), [whistle(each(2.35, 3.0))], report => {
+    story(report) == "toss serve: left ace" and report.floor_contacts.map(it => it.call) == [:in]
+  })
+}
+
+test "a whistle before the serve, or during its toss, changes nothing" {
+  frames = sketch([later(ace, 2.0)])
+  whistles = [whistle(each(1.0, 2.6))]
+  expect reports_of(frames, Settings {}, whistles) == reports_of(frames, Settings {}, [])
+  expect_mostly(frames, whistles, report => story(report) == "toss serve: left ace")
+}
+
+test "nor does a second whistle, and the next serve starts a rally" {
+  expect_mostly(sketch([kill, later(ace, 6.5)]), [whistle(4.4), whistle(5.0)], report => {
+    story(report) == "toss serve pass set: whistled; toss serve: left ace"
+      and is_stopped_in_set(report)
+  })
+}
+
+test "a rally whose ball was lost ends there" {
+  expect_mostly(hidden(sketch([kill]), 3.0, 4.9), [whistle(4.5)], report => {
+    story(report) == "toss serve pass: whistled" and stops_at(report, 2_983_393)
+  })
+}
+
+test "it's no longer under way once its ball has been lost for 3 s" {
+  (seconds, ending) = each((5.95, "whistled"), (6.0, "nobody unknown"))
+  expect story(split(hidden(sketch([kill]), 3.0, 6.0), whistles: [whistle(seconds)]))
+    == "toss serve pass: {ending}"
+}
+
+test "a whistle that's refused changes nothing" {
+  seed = each(-1..100)
+  frames = if seed < 0 { sketch([kill]) } else { with_noise(sketch([kill]), seed) }
+  var splitter = Splitter(Settings {}), reports = List<Report>()
+  expect splitter.whistle(moment(0.0)) fails :before_any_frame
+  for frame in frames {
+    reports.push(splitter.push(frame.time, frame.positions))
+    if frame.time == whistle(4.4).told {
+      expect splitter.whistle(moment(3.3)) fails :too_early
+      expect splitter.whistle(moment(4.5)) fails :too_late
+    }
+  }
+
+  expect reports + [splitter.finish()] == reports_of(frames, Settings {}, [])
+  if seed < 0 {
+    expect story(split(frames)) == "toss serve pass set attack: right kill"
+  }
+}
+
+test "a touch with too few sightings before the whistle is left out" {
+  (seconds, kinds, end) =
+    each((3.76, "toss serve pass", 3_700_074), (3.77, "toss serve pass set", 3_766_742))
+
+  report = split(sketch([kill]), whistles: [whistle(seconds)])
+  expect story(report) == "{kinds}: whistled" and stops_at(report, end)
+}
+
+test "a touch that was reported before we were told stays, with the shortest flight after it" {
+  report = split(sketch([kill]), whistles: [whistle(each(3.5, 3.72), told: 4.2)])
+  expect story(report) == "toss serve pass set: whistled" and stops_at(report, 3_766_742)
+}
+
+test "a rally that was reported before we were told stays as it was" {
+  frames = sketch([ace + [(3.3, point(14.0, 3.0, floor_height))]])
+  expect reports_of(frames, Settings {}, [whistle(2.2, told: 2.8)])
+    == reports_of(frames, Settings {}, [])
+}
+
+test "a whistle still counts if the frames stop just after it" {
+  frames = sketch([kill]).filter(it => it.time <= whistle(4.4).told)
+  expect is_stopped_in_set(split(frames, whistles: [whistle(4.4)]))
+}
+
+test "for 5 s after a whistle, a ball that's thrown across starts no rally" {
+  (thrown_at, rallies) = each((9.3, 1), (9.5, 2))
+  throw = later([(0.0, point(4.0, 1.0, 1.3)), (1.7, point(-6.0, 0.0, floor_height))], thrown_at)
+  expect split(sketch([kill, throw]), whistles: [whistle(4.4), whistle(5.0)]).rallies.size
+    == rallies
+}
