@@ -5,6 +5,7 @@
 
 import ./src/arc { Fit }
 import ./src/court { Observation, Point }
+import ./src/dead_ball { DeadBall }
 import ./src/flight { Contact }
 import ./src/ledger {
   Ledger, Report, accounts_for, adds_frame, adds_report, is_chain, is_from, is_sound,
@@ -47,6 +48,8 @@ pub type Splitter {
   // The flight that's under way.
   ball: Ball? = none,
   whistles: Whistles = Whistles(),
+  // The ball of a whistled rally, until it comes down.
+  dead_ball: DeadBall? = none,
   // The landing or the whistle that ended the last rally.
   dead_since: Moment? = none,
   // The first id in the latest track that was seen to come off the floor between rallies. A high
@@ -62,6 +65,7 @@ pub type Splitter {
   claim if @ball is some(ball) and ball.may_be_toss {
     @ledger.last_end is not some(end) or end.kind != :touch
   }
+  claim if @dead_ball is some(:on(track)) { @has_seen(track.last().time) }
   claim @settings.max_gap >= 0s and @settings.frame_interval > 0s
 
 // The frames have got as far as this time.
@@ -154,6 +158,10 @@ export fn Splitter.push(edit self, time: Moment, positions: [Point]) -> Report f
     @tracker.follow(edit frame, since: ball.track.last().time)
     if ball.track.shortened() is some(recent) { ball.move_to(recent) }
     ball.track.follow(edit frame)
+  } else if edit @dead_ball is some(:on(track)) {
+    @tracker.follow(edit frame, since: track.last().time)
+    if track.shortened() is some(recent) { track = recent }
+    track.follow(edit frame)
   }
 
   @tracker.add(time, frame)
@@ -241,7 +249,7 @@ fn Splitter.decide(edit self, now: Moment?) -> Bool {
     return true
   }
 
-  if @find_ball(now) or @stop_while_lost(now) { return true }
+  if @follow_dead_ball(now) or @find_ball(now) or @stop_while_lost(now) { return true }
   if @ledger.rally is some(rally) and has_passed(rally.end + rally_timeout + time_to_confirm, now) {
     @ledger.end_rally(none)
     @dead_since = none
@@ -261,7 +269,7 @@ fn Splitter.stop_in_flight(edit self, ball: Ball, now: Moment?) -> Bool {
   flown_on = ball.track.last().time - whistle.time
   if flown_on <= if is_overdue { 0s } else { time_to_confirm } { return false }
 
-  @stop(whistle.time, ball.earlier + ball.track.observations, ball.is_serve)
+  @stop(whistle.time, :on(ball.track), ball.earlier + ball.track.observations, ball.is_serve)
   true
 }
 
@@ -272,12 +280,19 @@ fn Splitter.stop_while_lost(edit self, now: Moment?) -> Bool {
   deadline = min(whistle.told + wait_after_whistle, rally.end + rally_timeout + time_to_confirm)
   if whistle.time > rally.end + rally_timeout or not has_passed(deadline, now) { return false }
 
-  @stop(whistle.time, seen: [], is_serve: false)
+  @stop(whistle.time, :lost_at(rally.end))
   true
 }
 
-// Ends the rally at a whistle. `seen` is the flight that hasn't been reported yet, if there is one.
-fn Splitter.stop(edit self, whistle: Moment, seen: [Observation], is_serve: Bool) {
+// Ends the rally at a whistle. `dead_ball` is none if the ball has come down since. `seen` is the
+// flight that hasn't been reported yet, if there is one.
+fn Splitter.stop(
+  edit self,
+  whistle: Moment,
+  take dead_ball: DeadBall?,
+  seen: [Observation] = [],
+  is_serve: Bool = false,
+) {
   // A touch that has been reported can't be taken back, and a flight has to start there.
   least = if @ledger.last_end?.kind == :touch { confirmations } else { 0 }
   left = seen.first_items(max(seen.count(it => it.time <= whistle), least))
@@ -289,7 +304,38 @@ fn Splitter.stop(edit self, whistle: Moment, seen: [Observation], is_serve: Bool
 
   @ledger.end_rally(none, is_whistled: true)
   @ball = none
+  @dead_ball = dead_ball
   @dead_since = whistle
+}
+
+// Takes the dead ball's next track out of the tracker, before it can start a rally.
+fn Splitter.follow_dead_ball(edit self, now: Moment?) -> Bool {
+  if @dead_ball is not some(dead) { return false }
+
+  last = dead.last_seen()
+  free = @tracker.tracks.filter(it => @ledger.is_free(it)).sorted_by(it => it.first().time)
+  for next in free {
+    if not has_passed(next.first().time + time_to_confirm, now) { break }
+    if next.last().time <= last or next.first().time > last + rally_timeout { continue }
+
+    match dead.sequel(next, free, @settings) {
+      :goes_on(track) => {
+        @tracker.remove(next)
+        @dead_ball = :on(track)
+        return true
+      }
+      :bounce => {
+        @bounce_id = next.first().id
+        @dead_ball = none
+        return true
+      }
+      :other_ball => {}
+    }
+  }
+
+  if not has_passed(last + rally_timeout + time_to_confirm, now) { return false }
+  @dead_ball = none
+  true
 }
 
 // Moves on to the track that the ball's own leads to, if there is one yet.
@@ -378,7 +424,7 @@ fn Splitter.pass_through(
   if meeting.is_on_floor {
     @land(seen, contact, is_serve)
   } else if @whistles.before(meeting.after.observations[confirmations - 1].time) is some(whistle) {
-    @stop(whistle, seen, is_serve)
+    @stop(whistle, :on(meeting.after), seen, is_serve)
   } else {
     @ledger.add_flight(seen, contact, is_serve and not play.is_pass(meeting), is_toss)
     @ball = Ball { track: meeting.after, is_serve: is_toss }
@@ -397,7 +443,7 @@ fn Splitter.land(edit self, seen: [Observation], landing: Contact, is_serve: Boo
       and play.bounce_since(lost, seen, Fit.of_opening(seen, @settings)) is some(bounce) {
     @land_unseen(bounce)
   } else if @whistles.before(landing.time) is some(whistle) {
-    @stop(whistle, seen, is_serve)
+    @stop(whistle, dead_ball: none, seen, is_serve)
   } else {
     @ledger.add_flight(seen, landing, is_serve)
     @dead_since = landing.time
@@ -409,7 +455,7 @@ fn Splitter.land(edit self, seen: [Observation], landing: Contact, is_serve: Boo
 // Ends the rally where its lost ball was found to have landed, unless a whistle came first.
 fn Splitter.land_unseen(edit self, landing: Contact) {
   if @whistles.before(landing.time) is some(whistle) {
-    @stop(whistle, seen: [], is_serve: false)
+    @stop(whistle, dead_ball: none)
   } else {
     @ledger.end_rally(landing)
     @dead_since = landing.time
@@ -430,7 +476,7 @@ fn Splitter.give_up_on(edit self, ball: Ball) {
       and not (landing.is_estimate and is_still_played) {
     @land(seen, landing, ball.is_serve)
   } else if @whistles.before(last) is some(whistle) {
-    @stop(whistle, seen, ball.is_serve)
+    @stop(whistle, :on(ball.track), seen, ball.is_serve)
   } else {
     position = ball.track.fit.arc.position_at(last)
     end = Contact { kind: :unseen, time: last, position, is_estimate: true }
@@ -532,6 +578,7 @@ fn Splitter.start_rally(edit self, track: Track, others: [Track]) -> Bool {
   if is_dead and not is_serve { return false }
 
   @tracker.remove(track)
+  @dead_ball = none
   if toss is some(meeting) {
     @whistles.start_play(if is_serve { meeting.time } else { meeting.before.first().time })
     @pass_through(meeting, earlier: [], is_serve: false, is_toss: is_serve)

@@ -15,7 +15,7 @@ const min_fall = 0.4
 const max_upturn = 0.03
 
 // An arc that has ended may still pick up a position or two, for about this long.
-const max_overlap = 100ms
+pub const max_overlap = 100ms
 
 // The smallest change of velocity that counts as a touch, in meters per second.
 const min_kick = 1.5

@@ -79,7 +79,7 @@ pub fn contact_between(before: Track, after: Track) -> Meeting? {
   if is_dig { meeting.as_touch() } else { meeting }
 }
 
-fn is_hidden(meeting: Meeting) -> Bool {
+pub fn is_hidden(meeting: Meeting) -> Bool {
   meeting.after.first().time - meeting.before.last().time > max_blink
 }
 
@@ -166,6 +166,16 @@ pub fn lead_in(earlier: Track, track: Track) -> Meeting? {
 pub fn starts_as_toss(track: Track) -> Bool {
   first = track.first().time
   track.fit.arc.position_at(first).x.abs() >= toss_line and track.fit.arc.velocity_at(first).z > 0.0
+}
+
+// Whether a flight has stayed as far from the net as a toss does.
+pub fn stays_at_back(track: Track) -> Bool {
+  track.observations.all(it => it.position.x.abs() >= service_line)
+}
+
+// Whether a flight was launched as a serve from the end of an earlier one.
+pub fn is_served_from(toss: Track, track: Track) -> Bool {
+  lead_in(toss, track) is some(hit) and is_serve(track, launch: hit.position)
 }
 
 // Whether a flight ends as a toss would, in a touch from which the ball could be served.

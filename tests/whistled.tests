@@ -93,6 +93,21 @@ test "a spike that's whistled short of the net is named by what's left of it" {
     == "toss serve pass set {kind}: whistled"
 }
 
+test "the rest of a serve that's whistled for a foot fault starts no rally" {
+  expect_mostly(sketch([ace]), [whistle(1.6)], report => {
+    story(report) == "toss serve: whistled"
+      and stops_at(report, 1_583_365)
+      and report.flights[1].launch_speed is not none
+      and report.flights[1].net_crossing is none
+  })
+}
+
+test "nor does it if too little of it is left for a flight" {
+  report = split(sketch([ace]), whistles: [whistle(1.33)])
+  expect story(report) == "unknown: whistled" and stops_at(report, 1_300_026)
+  expect story(split(hidden(sketch([ace]), 0.0, 1.3), whistles: [whistle(1.33)])) == ""
+}
+
 test "a serve that's whistled just before it lands has its crossing, but no landing" {
   expect_mostly(sketch([ace]), [whistle(2.2)], report => {
     story(report) == "toss serve: whistled"

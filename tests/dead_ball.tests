@@ -1,0 +1,80 @@
+// What the ball does after a whistle, and the serves that come next.
+
+import /src/ledger { Report }
+import ./feed { split }
+import ./gym { floor_height, point }
+import ./sketch { Waypoint, sketch }
+import ./whistled { ace, expect_mostly, hidden, kill, later, spiked, story, tossed, whistle }
+
+const stopped_serve = "toss serve: whistled"
+const new_ace = "toss serve: left ace"
+
+fn is_stopped_serve(report: Report) -> Bool { story(report) == stopped_serve }
+
+test "a whistled serve starts no rally when it comes back into sight" {
+  lob = tossed + [(3.3, point(7.0, 2.0, floor_height))]
+  (path, until) = each((ace, 1.55), (lob, 1.6))
+  expect_mostly(hidden(sketch([path]), 1.45, until), [whistle(1.44)], is_stopped_serve)
+}
+
+// The spike is dug straight back over the net, as hard as a serve.
+const dug_over: List<Waypoint> =
+  spiked + [(5.25, point(-8.0, -2.0, 0.8)), (6.9, point(6.0, 0.0, floor_height))]
+
+test "nor does a ball that's played on from the back, in view or not" {
+  (from, to) = each((0.0, 0.0), (5.15, 5.35), (4.7, 4.95), (3.0, 4.9))
+  frames = hidden(sketch([dug_over]), from, to)
+  expect_mostly(frames, [whistle(each(1.6, 2.9))], report => {
+    report.rallies.map(it => it.is_whistled) == [true]
+  })
+}
+
+test "nor one that's dug up behind the end line, and hit as a serve would be" {
+  path = spiked + [
+    (5.25, point(-9.0, -2.0, 0.8)),
+    (6.6, point(-8.5, -1.0, 2.8)),
+    (7.7, point(6.0, 0.0, floor_height)),
+  ]
+
+  expect_mostly(sketch([path]), [whistle(1.6)], is_stopped_serve)
+}
+
+test "nor one that's played on for over 5 s, and bounces high" {
+  path = spiked + [
+    (5.25, point(-6.0, -2.0, 0.8)),
+    (6.8, point(-1.5, 0.0, 2.6)),
+    (7.9, point(-0.9, 3.0, 3.25)),
+    (8.15, point(3.0, 2.0, floor_height)),
+    (9.75, point(14.0, 0.0, floor_height)),
+  ]
+
+  expect_mostly(sketch([path]), [whistle(1.6)], is_stopped_serve)
+}
+
+test "a throw starts a rally after those 5 s, once the dead ball is down" {
+  throw: List<Waypoint> = [(6.7, point(4.0, 1.0, 1.3)), (8.4, point(-6.0, 0.0, floor_height))]
+  expect story(split(sketch([kill, throw]), whistles: [whistle(1.6)]))
+    == "{stopped_serve}; unknown: nobody unknown"
+}
+
+// The serve is caught, out of sight.
+const caught: List<Waypoint> = tossed + [(2.2, point(6.0, 2.0, 1.8))]
+
+test "a new serve starts a rally, however soon it's tossed" {
+  frames = sketch([each(ace, caught, kill), later(ace, each(1.7, 2.4, 3.5))])
+  expect story(split(frames, whistles: [whistle(1.6)])) == "{stopped_serve}; {new_ace}"
+}
+
+test "so does one whose toss wasn't seen" {
+  (path, hit_at) = each((ace, 2.6), (caught, 3.3))
+  frames = sketch([path, later(ace[1..], hit_at - 1.3)])
+  expect_mostly(frames, [whistle(1.6)], report => {
+    story(report) == "{stopped_serve}; serve: left ace"
+  })
+}
+
+test "so does one that's tossed just as the dead ball gets to the server" {
+  thrown_back = caught + [(4.2, point(-10.6, 0.0, 1.5))]
+  frames = sketch([thrown_back, later(ace, each(4.35, 4.6, 5.5))])
+  expect_mostly(frames, [whistle(1.6)], report => story(report) == "{stopped_serve}; {new_ace}")
+}
