@@ -261,27 +261,66 @@ fn Splitter.decide(edit self, now: Moment?) -> Bool {
 
 fn has_passed(deadline: Moment, now: Moment?) -> Bool { now is not some(time) or time > deadline }
 
-// Stops the rally if the ball has flown on past a whistle. An arc may pick up a position or two
-// after it has landed, so those aren't enough until the wait is over.
+// Stops the rally if the ball has flown on past a whistle.
 fn Splitter.stop_in_flight(edit self, ball: Ball, now: Moment?) -> Bool {
   whistle = @whistles.first_in_play() else return false
   is_overdue = has_passed(whistle.told + wait_after_whistle, now)
-  flown_on = ball.track.last().time - whistle.time
-  if flown_on <= if is_overdue { 0s } else { time_to_confirm } { return false }
+  seen = ball.earlier + ball.track.observations
 
-  @stop(whistle.time, :on(ball.track), ball.earlier + ball.track.observations, ball.is_serve)
+  // A ball that was picked up again may yet turn out to be a bounce, or the next rally's toss.
+  if @ledger.rally is some(rally) and @ledger.last_end?.kind == :unseen {
+    if play.heads_away(ball.track) and not is_overdue { return false }
+    if @may_have_landed_by(whistle.time, seen) { return false }
+
+    if seen[0].time > whistle.time {
+      @tracker.put_back(ball.track)
+      @stop(whistle.time, :lost_at(rally.end))
+      return true
+    }
+
+    if ball.may_be_toss and play.stays_at_back(ball.track) { return false }
+  }
+
+  // An arc may pick up a position or two after it has landed.
+  overrun = if is_overdue { 0s } else { time_to_confirm }
+  if ball.track.last().time <= whistle.time + overrun { return false }
+
+  @stop(whistle.time, :on(ball.track), seen, ball.is_serve)
   true
 }
 
-// Stops the rally if a whistle blew while its ball was lost, and no earlier landing has shown.
+// Stops the rally if a whistle blew while its ball was lost. It may have ended before that, by a
+// landing or a new toss, so a track that could be either is seen out first.
 fn Splitter.stop_while_lost(edit self, now: Moment?) -> Bool {
   rally = @ledger.rally else return false
   whistle = @whistles.first_in_play() else return false
   deadline = min(whistle.told + wait_after_whistle, rally.end + rally_timeout + time_to_confirm)
   if whistle.time > rally.end + rally_timeout or not has_passed(deadline, now) { return false }
 
+  for track in @tracker.tracks.filter(it => it.first().time > rally.end) {
+    if track.first().time <= whistle.time and play.may_be_toss(track) { return false }
+    if play.is_over_court(track) and @may_have_landed_by(whistle.time, track.observations) {
+      return false
+    }
+  }
+
   @stop(whistle.time, :lost_at(rally.end))
   true
+}
+
+// Whether a flight, if nobody touches it, is the bounce of a lost ball that had landed by a time.
+fn Splitter.may_have_landed_by(self, time: Moment, seen: [Observation]) -> Bool {
+  landing = @landing_behind(seen) else return false
+
+  // The rest of the flight may move the landing, by more the farther back it has to be traced.
+  landing.time - (seen[0].time - landing.time) / 20 <= time
+}
+
+// Returns where the rally's ball landed, if it was lost and a flight could be its bounce.
+fn Splitter.landing_behind(self, seen: [Observation]) -> Contact? {
+  lost = try @ledger.last_end
+  if @ledger.rally is none or lost.kind != :unseen { return none }
+  play.bounce_since(lost, seen, Fit.of_opening(seen, @settings))
 }
 
 // Ends the rally at a whistle. `dead_ball` is none if the ball has come down since. `seen` is the
@@ -437,10 +476,7 @@ fn Splitter.land(edit self, seen: [Observation], landing: Contact, is_serve: Boo
   proved require seen.size >= 4 and @has_seen(seen[0].time) and landing.kind == :floor
   claim if (old self).has_seen(landing.time) { @ledger.now == old @ledger.now }
 
-  if @ledger.rally is not none
-      and @ledger.last_end is some(lost)
-      and lost.kind == :unseen
-      and play.bounce_since(lost, seen, Fit.of_opening(seen, @settings)) is some(bounce) {
+  if @landing_behind(seen) is some(bounce) {
     @land_unseen(bounce)
   } else if @whistles.before(landing.time) is some(whistle) {
     @stop(whistle, dead_ball: none, seen, is_serve)

@@ -173,6 +173,19 @@ pub fn stays_at_back(track: Track) -> Bool {
   track.observations.all(it => it.position.x.abs() >= service_line)
 }
 
+// Whether a flight has gone as a toss would so far, up to where it could be hit.
+pub fn may_be_toss(track: Track) -> Bool {
+  starts_as_toss(track)
+    and stays_at_back(track)
+    and track.observations.any(it => it.position.z >= min_hit_height)
+    and track.is_flying()
+}
+
+// Whether a flight is heading away from the net, as a lost ball's bounce would be.
+pub fn heads_away(track: Track) -> Bool {
+  track.first().position.x * track.fit.arc.velocity_at(track.fit.arc.origin).x > 0.0
+}
+
 // Whether a flight was launched as a serve from the end of an earlier one.
 pub fn is_served_from(toss: Track, track: Track) -> Bool {
   lead_in(toss, track) is some(hit) and is_serve(track, launch: hit.position)

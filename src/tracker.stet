@@ -63,6 +63,9 @@ pub fn Tracker.remove(edit self, track: Track) {
   @tracks.retain(it => it.last().id != track.last().id)
 }
 
+// Takes back a track that turned out not to be the ball in play.
+pub fn Tracker.put_back(edit self, take track: Track) { @tracks.push(track) }
+
 // Forgets the tracks that were last seen before a time.
 pub fn Tracker.forget(edit self, time: Moment) { @tracks.retain(it => it.last().time >= time) }
 
