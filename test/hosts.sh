@@ -35,3 +35,22 @@ spike="$pass, 3.7 1.2 0.5 2.6, 4.8 0.9 3.5 3.25"
   call_point 'A free ball outside the antenna' 0 0 "$pass, 3.9 4 8 1, 5.7 -6 3 0.105"
   call_point 'A spike that is hidden' 3.6 4.9 "$spike, 5.35 -7 -2 0.105"
 } | diff hosts/cpp/points.expected -
+
+# Prints what the caller says of the kill, with a line put in after the frame at 4,400,088 µs.
+whistle_kill() {
+  printf '0 -10.6 0 1.5, 1.3 -8.5 0 3.3, %s, 5.25 -6 -2 0.105\n' "$spike" | tr ',' '\n' \
+    | awk -f test/sketch.awk | awk -v line="$1" '{ print } $1 == 4400088 { print line }' | dist/captions
+}
+
+whistle_kill 'whistle 4400000' | diff hosts/cpp/whistled.expected -
+
+# A whistle that's refused is mentioned, and changes nothing.
+whistle_kill '' > dist/unwhistled.txt
+whistle_kill 'whistle 3300000' > dist/refused.txt 2> dist/error.txt
+diff dist/unwhistled.txt dist/refused.txt
+grep -qx "line 266: a whistle can't be over 1 s before the latest frame" dist/error.txt
+
+for line in 'whistle' 'whistle 4.4'; do
+  if echo "$line" | dist/captions 2> dist/error.txt; then exit 1; fi
+  grep -qx 'line 1: expected a time, and nothing after it' dist/error.txt
+done

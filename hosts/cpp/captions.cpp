@@ -1,5 +1,6 @@
 // A small caller. It reads frames from standard input, and prints what a broadcast would show.
 // Each line is a frame: a time in microseconds, and then x, y and z for each ball in it.
+// A line `whistle TIME` says when the referee's whistle blew.
 #include <cstdio>
 #include <iostream>
 #include <sstream>
@@ -87,7 +88,11 @@ static void show(const volley::Report &report) {
   }
   for (const auto &rally : report.rallies()) {
     std::printf("Rally %lld is over. Touches: %lld\n", (long long)rally.number, (long long)rally.touch_count);
-    show_outcome(rally.outcome);
+    if (rally.is_whistled) {
+      std::printf("  stopped by the whistle\n");
+    } else {
+      show_outcome(rally.outcome);
+    }
   }
   std::fflush(stdout);
 }
@@ -106,13 +111,29 @@ static volley::Report push_line(volley::Splitter &splitter, const std::string &l
   return splitter.push(time, positions);
 }
 
+// Returns false if the line isn't a whistle. One that's refused changes nothing, so the frames go on.
+static bool whistle_line(volley::Splitter &splitter, const std::string &line, long number) {
+  std::istringstream fields(line);
+  std::string word;
+  if (!(fields >> word) || word != "whistle") return false;
+
+  volley::Microseconds time;
+  if (!(fields >> time) || fields >> word) throw std::invalid_argument("expected a time, and nothing after it");
+  try {
+    splitter.whistle(time);
+  } catch (const std::invalid_argument &refusal) {
+    std::fprintf(stderr, "line %ld: %s\n", number, refusal.what());
+  }
+  return true;
+}
+
 int main() {
   volley::Splitter splitter;
   std::string line;
   for (long number = 1; std::getline(std::cin, line); number++) {
     if (line.empty() || line[0] == '#') continue;
     try {
-      show(push_line(splitter, line));
+      if (!whistle_line(splitter, line, number)) show(push_line(splitter, line));
     } catch (const std::exception &error) {
       std::fprintf(stderr, "line %ld: %s\n", number, error.what());
       return 1;

@@ -98,6 +98,16 @@ class Splitter {
     return Report(result.ok);
   }
 
+  // Says when the referee's whistle blew. Throws std::invalid_argument, and changes nothing, unless that's
+  // from 1 s before the latest frame up to that frame.
+  void whistle(Microseconds time) {
+    if (time < -max_time || time > max_time) throw std::invalid_argument("the time is out of range");
+
+    volley_NothingOrBadWhistle result;
+    check(volley_try_Splitter_whistle(nullptr, handle(), time, &result));
+    if (result.kind == volley_NothingOrBadWhistle_failed) throw std::invalid_argument(reason_for(result.failed));
+  }
+
   // Reports all that's still undecided. The splitter can't be used afterward.
   Report finish() {
     volley_Report result;
@@ -118,6 +128,14 @@ class Splitter {
       case volley_BadSetting_max_gap: return "max_gap";
       case volley_BadSetting_min_speed_observations: return "min_speed_observations";
       default: return "a setting";
+    }
+  }
+
+  static const char *reason_for(volley_BadWhistle refusal) {
+    switch (refusal) {
+      case volley_BadWhistle_too_early: return "a whistle can't be over 1 s before the latest frame";
+      case volley_BadWhistle_too_late: return "a whistle can't be after the latest frame";
+      default: return "a whistle can't come before any frame";
     }
   }
 

@@ -60,7 +60,8 @@ static std::vector<Point> simulate_rally() {
 }
 
 // Plays a rally every 20 seconds, among spare balls and strays, on a clock that counts from 1970.
-static void test_match(int rally_count, int frame_ms, int spare_count) {
+// With whistles, there's one during each toss, one after each point, and one in every other rally's pass.
+static void test_match(int rally_count, int frame_ms, int spare_count, bool has_whistles = false) {
   const Microseconds start = 1'800'000'000'000'000;
   const std::vector<Point> path = simulate_rally();
   std::mt19937 random(1);
@@ -89,7 +90,13 @@ static void test_match(int rally_count, int frame_ms, int spare_count) {
     }
     for (const auto &observation : report.rejected()) times_reported.at(observation.id)++;
     for (const auto &rally : report.rallies()) {
-      EXPECT(rally.number == ++rallies && rally.touch_count == 4 && rally.ends_on_floor);
+      EXPECT(rally.number == ++rallies && rally.is_whistled == (has_whistles && rallies % 2 == 0));
+      if (rally.is_whistled) {
+        EXPECT(rally.touch_count == 2 && !rally.ends_on_floor && !rally.outcome.winner.is_some);
+        EXPECT((rally.end - start) % 20'000'000 <= 2'800'000 && now - rally.end < 500'000);
+        continue;
+      }
+      EXPECT(rally.touch_count == 4 && rally.ends_on_floor);
       EXPECT(rally.outcome.winner.is_some && rally.outcome.winner.value == volley_Side_right);
       EXPECT(rally.outcome.ending == volley_Ending_kill);
       EXPECT(now - rally.end < 500'000);
@@ -113,6 +120,9 @@ static void test_match(int rally_count, int frame_ms, int spare_count) {
     total += took;
     slowest = std::max(slowest, took);
     check(report, now);
+
+    bool is_stopped = ms % 40'000 == 22'800;
+    if (has_whistles && (ms % 20'000 == 800 || ms % 20'000 == 6'400 || is_stopped)) splitter.whistle(now);
   }
   check(splitter.finish(), now);
 
@@ -131,18 +141,27 @@ static void test_mistakes() {
   EXPECT(throws<std::invalid_argument>([&] { volley::Splitter{settings}; }));
 
   volley::Splitter splitter;
+  EXPECT(throws<std::invalid_argument>([&] { splitter.whistle(0); }));
   volley::Report first = splitter.push(1000, {{NAN, 0, 0}});
   EXPECT(first.rejected().size == 1);
   splitter.push(2000, {{0, 0, 1}});
   EXPECT(throws<std::invalid_argument>([&] { splitter.push(2000, {}); }));
   EXPECT(throws<std::invalid_argument>([&] { splitter.push(INT64_MAX, {}); }));
+  for (Microseconds time : {INT64_MIN, Microseconds{2000 - 1'000'001}, Microseconds{2001}, INT64_MAX}) {
+    EXPECT(throws<std::invalid_argument>([&] { splitter.whistle(time); }));
+  }
+  splitter.whistle(2000 - 1'000'000);
+  splitter.whistle(2000);
   volley::Report last = splitter.finish();
   EXPECT(last.rejected().size == 1);
   EXPECT(throws<std::logic_error>([&] { splitter.push(3000, {}); }));
+  EXPECT(throws<std::logic_error>([&] { splitter.whistle(2000); }));
 }
 
 int main() {
   test_mistakes();
   test_match(360, 16, 5);  // This is two hours of play.
   test_match(3, 1, 5);     // These are the fastest cameras that the library takes.
+  test_match(30, 16, 5, true);
+  test_match(2, 1, 5, true);
 }
