@@ -2,7 +2,7 @@
 // that hold for any input.
 
 import random
-import ./feed { Frame, split }
+import ./feed { Blast, Frame, split }
 import ./gym { Rig, at_ms, point }
 
 // Something that happens to one of two balls, or to the cameras.
@@ -53,6 +53,14 @@ test "the books are right whatever the balls do" (
 
   report = split(frames, rig.settings())
   expect report.flights.all(it => it.start.time < it.end.time)
+
+  // The referee follows no rules either.
+  whistles = List.filled_by(rng.between(1, 3), _ => {
+    told = frames[rng.below(frames.size)].time
+    Blast { time: told - rng.below(1001) * 1ms, told }
+  })
+
+  expect split(frames, rig.settings(), whistles).flights.all(it => it.start.time < it.end.time)
 }
 
 test "any numbers at all are accounted for" (frames: List<Frame>) {
