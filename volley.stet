@@ -160,8 +160,7 @@ export fn Splitter.push(edit self, time: Moment, positions: [Point]) -> Report f
     ball.track.follow(edit frame)
   } else if edit @dead_ball is some(:on(track)) {
     @tracker.follow(edit frame, since: track.last().time)
-    if track.shortened() is some(recent) { track = recent }
-    track.follow(edit frame)
+    dead_ball.follow(edit track, edit frame)
   }
 
   @tracker.add(time, frame)
@@ -179,6 +178,13 @@ export fn Splitter.push(edit self, time: Moment, positions: [Point]) -> Report f
 // Says that the referee's whistle blew at a time on the frames' clock, which may be up to 1 s
 // before the latest frame. If a rally was under way then, a later report has it stopped there.
 export fn Splitter.whistle(edit self, time: Moment) fails BadWhistle {
+  claim succeeds
+    == (old @ledger.now is some(latest) and 0 <= latest.micros() - time.micros() <= 1_000_000)
+  claim if fails { identical(self, old self) }
+
+  // Nothing that has been reported is taken back.
+  claim identical(@ledger, old @ledger)
+
   @whistles.add(time, latest: @ledger.now)
 }
 
@@ -263,6 +269,10 @@ fn has_passed(deadline: Moment, now: Moment?) -> Bool { now is not some(time) or
 
 // Stops the rally if the ball has flown on past a whistle.
 fn Splitter.stop_in_flight(edit self, ball: Ball, now: Moment?) -> Bool {
+  proved require @has_seen(ball.track.last().time) and @has_seen_all(ball.earlier)
+  claim @ledger.now == old @ledger.now
+  claim result or identical(self, old self)
+
   whistle = @whistles.first_in_play() else return false
   is_overdue = has_passed(whistle.told + wait_after_whistle, now)
   seen = ball.earlier + ball.track.observations
@@ -292,6 +302,10 @@ fn Splitter.stop_in_flight(edit self, ball: Ball, now: Moment?) -> Bool {
 // Stops the rally if a whistle blew while its ball was lost. It may have ended before that, by a
 // landing or a new toss, so a track that could be either is seen out first.
 fn Splitter.stop_while_lost(edit self, now: Moment?) -> Bool {
+  proved require @ball is none
+  claim @ledger.now == old @ledger.now
+  claim result or identical(self, old self)
+
   rally = @ledger.rally else return false
   whistle = @whistles.first_in_play() else return false
   deadline = min(whistle.told + wait_after_whistle, rally.end + rally_timeout + time_to_confirm)
@@ -318,20 +332,33 @@ fn Splitter.may_have_landed_by(self, time: Moment, seen: [Observation]) -> Bool 
 
 // Returns where the rally's ball landed, if it was lost and a flight could be its bounce.
 fn Splitter.landing_behind(self, seen: [Observation]) -> Contact? {
+  claim if result is some(it) {
+    it.is_estimate
+      and @ledger.rally is some(rally)
+      and rally.end <= it.time <= seen[0].time
+      and @ledger.last_end is some(end)
+      and end.kind == :unseen
+  }
+
   lost = try @ledger.last_end
   if @ledger.rally is none or lost.kind != :unseen { return none }
   play.bounce_since(lost, seen, Fit.of_opening(seen, @settings))
 }
 
-// Ends the rally at a whistle. `dead_ball` is none if the ball has come down since. `seen` is the
+// Ends the rally at a whistle. `dead` is none if the ball has come down since. `seen` is the
 // flight that hasn't been reported yet, if there is one.
 fn Splitter.stop(
   edit self,
   whistle: Moment,
-  take dead_ball: DeadBall?,
+  take dead: DeadBall?,
   seen: [Observation] = [],
   is_serve: Bool = false,
 ) {
+  proved require @has_seen_all(seen)
+  proved require seen.size >= 4 or @ledger.last_end is not some(end) or end.kind != :touch
+  proved require if dead is some(:on(track)) { @has_seen(track.last().time) }
+  claim @ledger.now == old @ledger.now
+
   // A touch that has been reported can't be taken back, and a flight has to start there.
   least = if @ledger.last_end?.kind == :touch { confirmations } else { 0 }
   left = seen.first_items(max(seen.count(it => it.time <= whistle), least))
@@ -343,12 +370,15 @@ fn Splitter.stop(
 
   @ledger.end_rally(none, is_whistled: true)
   @ball = none
-  @dead_ball = dead_ball
+  @dead_ball = dead
   @dead_since = whistle
 }
 
 // Takes the dead ball's next track out of the tracker, before it can start a rally.
 fn Splitter.follow_dead_ball(edit self, now: Moment?) -> Bool {
+  claim identical(@ledger, old @ledger)
+  claim result or identical(self, old self)
+
   if @dead_ball is not some(dead) { return false }
 
   last = dead.last_seen()
@@ -473,13 +503,13 @@ fn Splitter.pass_through(
 // Ends the rally with a flight that came down to the floor. If the ball was lost before that,
 // it may have been a bounce already.
 fn Splitter.land(edit self, seen: [Observation], landing: Contact, is_serve: Bool) {
-  proved require seen.size >= 4 and @has_seen(seen[0].time) and landing.kind == :floor
+  proved require seen.size >= 4 and @has_seen_all(seen) and landing.kind == :floor
   claim if (old self).has_seen(landing.time) { @ledger.now == old @ledger.now }
 
   if @landing_behind(seen) is some(bounce) {
     @land_unseen(bounce)
   } else if @whistles.before(landing.time) is some(whistle) {
-    @stop(whistle, dead_ball: none, seen, is_serve)
+    @stop(whistle, dead: none, seen, is_serve)
   } else {
     @ledger.add_flight(seen, landing, is_serve)
     @dead_since = landing.time
@@ -490,8 +520,13 @@ fn Splitter.land(edit self, seen: [Observation], landing: Contact, is_serve: Boo
 
 // Ends the rally where its lost ball was found to have landed, unless a whistle came first.
 fn Splitter.land_unseen(edit self, landing: Contact) {
+  proved require @ledger.last_end is not some(end) or end.kind != :touch
+  proved require @ledger.rally is some(rally) and rally.end <= landing.time
+  proved require landing.is_estimate and @has_seen(landing.time)
+  claim @ledger.now == old @ledger.now
+
   if @whistles.before(landing.time) is some(whistle) {
-    @stop(whistle, dead_ball: none)
+    @stop(whistle, dead: none)
   } else {
     @ledger.end_rally(landing)
     @dead_since = landing.time

@@ -1,10 +1,11 @@
 // Follows a ball after the whistle has stopped its rally. Players often play on, and the rest of a
 // serve, or a hard pass from the back, would otherwise start a rally of its own.
 
+import ./court { Observation }
 import ./link
 import ./play
 import ./settings { Settings }
-import ./track { Track }
+import ./track { Track, is_frame_at }
 
 // It has no track if it was lost at the whistle, and hasn't turned up since.
 pub type DeadBall = on(Track) | lost_at(Moment)
@@ -19,8 +20,23 @@ pub fn DeadBall.last_seen(self) -> Moment {
   }
 }
 
+// Takes the dead ball's position out of a frame. Nothing is reported of it, so only its latest arc
+// is kept.
+pub fn follow(edit track: Track, edit frame: List<Observation>) {
+  claim every now: Moment {
+    if is_frame_at(old frame, now) and (old track).last().time <= now {
+      is_frame_at(frame, now) and track.last().time <= now
+    }
+  }
+
+  if track.shortened() is some(recent) { track = recent }
+  track.follow(edit frame)
+}
+
 // One of the other tracks may be the next one's toss.
 pub fn DeadBall.sequel(self, next: Track, others: [Track], settings: Settings) -> Sequel {
+  claim if result is :goes_on(track) { track.last().time <= next.last().time }
+
   (gap, max_gap) = (next.first().time - @last_seen(), settings.max_gap)
   if self is :on(track) and link.may_follow(track, next, max_gap) {
     if (link.join(track, next) else link.carry_on(track, next)) is some(same) {

@@ -80,7 +80,7 @@ pub type Ledger {
   claim keeps_score(@flights(), @rallies(), @floor_contacts(), @rally)
   claim every it in @report.floor_contacts { is_called_fairly(it, @settings) }
   claim judges_each_rally(@flights(), @rallies(), @floor_contacts(), @played, @settings.net_height)
-  claim @rally is not some(rally) or rally.outcome == Outcome {}
+  claim @rally is not some(rally) or (rally.outcome == Outcome {} and not rally.is_whistled)
   claim @rally_count == @rallies().size
   claim match @rally {
     some(rally) => @last_end is some(end)
@@ -365,6 +365,7 @@ pub fn Ledger.end_rally(edit self, landing: Contact?, is_whistled: Bool = false)
     it.is_estimate and @now is some(now) and rally.end <= it.time <= now
   }
 
+  proved require landing is none or not is_whistled
   claim @rally is none
 
   rally = Rally { ..(@rally else return), is_whistled }

@@ -164,8 +164,24 @@ pub spec fn is_judged(
   top: F64,
 ) -> Bool {
   if not rally.ends_on_floor { return rally.outcome == Outcome {} }
-  any landing in floor_contacts {
+  not rally.is_whistled and any landing in floor_contacts {
     landing.rally == rally.number and follows_from(rally.outcome, own, landing, top)
+  }
+}
+
+// Nobody is shown to have won a point that the referee stopped, nor to have put its ball down.
+pub proof fn nobody_wins_when_whistled(
+  flights: [Flight],
+  rallies: [Rally],
+  floor_contacts: [FloorContact],
+  played: [Summary],
+  top: F64,
+) {
+  require judges_each_rally(flights, rallies, floor_contacts, played, top)
+  claim every rally in rallies {
+    if rally.is_whistled {
+      rally.outcome.winner is none and rally.outcome.ending == :unknown and not rally.ends_on_floor
+    }
   }
 }
 
