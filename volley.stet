@@ -645,7 +645,7 @@ fn Splitter.start_rally(edit self, track: Track, others: [Track]) -> Bool {
   }
 
   is_serve = play.is_serve(track, launch: toss?.position)
-  is_dead = @dead_since is some(landing) and track.first().time < landing + dead_time
+  is_dead = @dead_since is some(since) and track.first().time < since + dead_time
   if is_dead and not is_serve { return false }
 
   @tracker.remove(track)

@@ -17,6 +17,17 @@ test "a whistled serve starts no rally when it comes back into sight" {
   expect_mostly(hidden(sketch([path]), 1.45, until), [whistle(1.44)], is_stopped_serve)
 }
 
+test "nor does a sky-high one, which outlasts its arc" {
+  frames = sketch([tossed + [(4.6, point(13.0, 2.0, floor_height))]])
+  blast = whistle(each(1.6, 4.4))
+  report = split(frames, whistles: [blast])
+  expect report.rallies.map(it => it.is_whistled) == [true]
+
+  last = frames.last_where(it => it.time <= blast.time) else panic("there are frames")
+  end = report.flights[1].end
+  expect end.time == last.time and (end.position - last.positions[0]).length() < 0.05
+}
+
 // The spike is dug straight back over the net, as hard as a serve.
 const dug_over: List<Waypoint> =
   spiked + [(5.25, point(-8.0, -2.0, 0.8)), (6.9, point(6.0, 0.0, floor_height))]
