@@ -1,5 +1,5 @@
 # Volleyball flight splitter
-A library for a C++ graphics system. You push noisy ball positions, a frame at a time, and it gives back flights, floor contacts and rallies. Each flight has an arc to draw, a launch speed and a height over the net. It bridges moments when the ball is hidden, and leaves out strays and spare balls. It also names each flight, calls each landing, and says who won each rally.
+A library for a C++ graphics system. You push noisy ball positions, a frame at a time, and it gives back flights, floor contacts and rallies. Each flight has an arc to draw, a launch speed and a height over the net. It bridges moments when the ball is hidden, and leaves out strays and spare balls. It also names each flight, calls each landing, and says who won each rally, unless you tell it that the referee's whistle stopped play.
 
 ## Try it
     stet release volley.stet --lib c -o dist/c
@@ -19,6 +19,8 @@ That replays a toss and an ace, which is hidden as it crosses the net:
       in, with a margin of 2.04 m and a doubt of 0.10 m
     Rally 1 is over. Touches: 1
       left wins by an ace
+
+A line `whistle TIME` among the frames tells it of a whistle. A rally that's stopped gets `stopped by the whistle` in place of its result. A whistle that's refused is mentioned on standard error, and the frames go on.
 
 test/hosts.sh builds the same caller, and runs the C++ tests.
 
@@ -62,6 +64,11 @@ The same reports call each point. NOTES.md has the rules in full.
 | `rally.outcome.winner` | A side, or none if the flights and the landing don't settle it. Go by this and not by the call, since a ball that lands in may have crossed outside an antenna |
 | `rally.outcome.ending` | `ace`, `block`, `kill`, `serve_error`, `error` or `unknown` |
 | `rally.outcome.is_estimate` | There's a winner, but that rests on a landing or a block that the cameras missed |
+| `rally.is_whistled` | The referee stopped it, so it has no floor contact and no winner |
+
+Call `splitter.whistle(time)` for any whistle, on the frames' clock. The time can be from 1 s before the latest frame up to that frame. Otherwise, or before any frame, it throws `std::invalid_argument` and changes nothing. If a rally was under way, a later report has it whistled, with its last flight cut off there. A whistle between rallies or during a toss changes nothing.
+
+**Nothing that has been reported is taken back,** so tell it as soon as you can. If the ball lands after the whistle, and that's reported before you call, the rally keeps its winner and isn't marked. You can tell, since its `end` is after the whistle. A touch that has been reported stays too, with four sightings of the flight after it.
 
 Start from `volley_default_settings()`, and pass your own to the constructor:
 
@@ -77,6 +84,7 @@ Start from `volley_default_settings()`, and pass your own to the constructor:
 These figures come from simulated rallies with the default settings. It hasn't been tried on real cameras.
 
 - A flight is reported about 0.12 s after its end. That's 0.3 s after the ball comes back if its end was hidden, and 1.3 s after the last sighting if nothing follows it. A touch that's hidden beside the court waits until the ball is back over it. If a lost ball is next seen bouncing, its landing may wait until that bounce comes down.
+- A whistled rally is reported about 0.3 s after the whistle if the ball stays in view, and within 1.5 s of frames after you tell us if it doesn't. NOTES.md has the exceptions.
 - In 19 cases of 20, a contact is within 3 ms and 4 cm, a serve's speed within 0.5 m/s, and its height at the net within 1 cm.
 - A dig in full view is told from a bounce once the bottom of the ball is about 15 cm up. That relies on z being 0 at the floor to within 3 cm.
 - A touch that's briefly hidden over the court is found wherever the ball goes next, and is marked as an estimate. If the ball goes straight out, the arcs have to meet inside the lines by more than noise could explain. For a gap of a quarter of a second, that takes a dig about 15 cm inside.
@@ -97,6 +105,8 @@ These hold for any frames, across all of a splitter's reports. They say that the
 - A landing's doubt is as the table above says. It's called in exactly when its margin is above that doubt, and out exactly when it's below minus the doubt. A ball whose reported center is on the court is never out, and one whose center is over 5 cm beyond a line is never in. The margin's exact value is only tested.
 - Each rally's winner, ending and estimate mark are those that NOTES.md's rules give for its own reported flights and its own floor contact. With no marked serve or no floor contact, it has no winner. If the call is out or too close, the side that played the last flight never wins, and nobody does if that flight ended unseen.
 - A flight's kind is `serve` exactly when it's marked as one. It has a side unless it's `net`, or `unknown` and starts unseen, and but for a block's that's the side where it starts.
+- A whistled rally has no floor contact and no winner, and its ending is unknown. Which rallies are whistled, and where they stop, is only tested.
+- A whistle is refused exactly when it comes before any frame, is over 1 s before the latest, or is after it, and then nothing changes. The rest of this list holds whatever whistles you give.
 - A frame is refused exactly when its time isn't after that of the last one that was taken, and then nothing changes. Settings are refused exactly when they're out of range.
 
 Two arcs are found to meet only if six observations in different frames were on the new one, and at least four stay on each side of the contact. That's proved of the function that finds contacts. That a flight then gets all of its arc's observations is checked on every call.
@@ -111,7 +121,9 @@ The tests use simulated rallies from both ends of the court. Five kinds of camer
 - **That a tossed serve starts its own rally while another ball is lost,** at any time after the loss and with any `max_gap`.
 - **That an untouched ball in full view is one flight.** Generated balls go up to 20 m high, or sway by 4 cm, with the default cameras. Touches of 3 m/s are still found on such flights.
 - That the right touches, landings, serves and rallies are found at all. Each limit in NOTES.md on serves, on starting a rally and on waiting for the ball is tried from both sides.
-- That a flight is reported within 1.5 s of its end with the default `max_gap`, however long the ball is hidden.
+- That a flight is reported within 1.5 s of its end with the default `max_gap`, however long the ball is hidden, if no whistle cuts it off.
+- **That a whistle stops the rally that was under way, in time, and changes nothing else,** so that a ball that had landed keeps its result. Whistles at any moment, told up to 1 s late, are checked against the same frames with none.
+- **That the rest of a whistled ball's way starts no rally,** and that the next serve does.
 - **Which kind each flight is, and a block's side,** which a result then relies on. Each limit is tried from both sides, and a plain model checks the flights of the simulated rallies.
 - **That a call or a winner is what really happened.** The rates are below.
 - Which contacts are marked as estimates.
@@ -173,7 +185,7 @@ With five other kinds of camera, none of 1,500 balls up to 17 m high was wrong, 
 ### Calls and winners
 It only sees the ball, so have someone ready to overrule it.
 
-- **Players' faults aren't seen.** A net touch, a foot fault, a lift, a double or fourth hit, a back-row attack or a rotation fault changes nothing, and the point goes by where the ball came down. Nor does it know of a whistle, a replay, or a ball that hits an antenna or the ceiling.
+- **Players' faults aren't seen.** A net touch, a foot fault, a lift, a double or fourth hit, a back-row attack or a rotation fault changes nothing, and the point goes by where the ball came down. Nor does it know of a ball that hits an antenna or the ceiling, or of a whistle unless you tell it.
 - **A missed graze gives the point to the wrong side** if the ball then goes out, and that isn't marked as an estimate. A graze under 4 m/s is nearly always missed, and a firmer one often is if it comes within 0.1 s of the spike.
 - A spike and its block can be taken for one touch, if they're hidden or the cameras are slow. The rebound is then the attackers' pass, so they lose if it goes out. That isn't marked as an estimate either.
 - The net and a block are told apart by height alone. So a block that's lower than 15 cm above the top is `net`, and if a ball goes out off the net there's no winner, unless it was the serve.
@@ -209,6 +221,14 @@ Each cell below is out of 1,000 simulated points, with drag and spin. The three 
 
 A call is wrong if it's in for a ball that was out, or the other way around. With the worst cameras, a dig's wrong calls come from taking it for the spike's landing. tests/rates.tests makes these counts, from seeds 0 to 999.
 
+### Whistles
+Of 12,000 simulated rallies with the default cameras, a whistle at any moment and the ball hidden for up to 2 s, one was reported late, and none broke another rule. The same goes for 9,000 with three poorer kinds of camera. tests/any_whistle.tests makes those rallies.
+
+- A report can take over 1.5 s if a lost ball turns up looking like a toss, or like the bounce of a landing before the whistle, and turns out to be neither.
+- If a lost ball landed before the whistle, but its bounce stays out of sight until about 1.3 s after you tell us, the rally is whistled and that landing is missed.
+- A landing is before the whistle if its reported time is. After a long-hidden bounce, that can be 0.1 s out.
+- A whistled ball that's lost for over `max_gap`, and comes back looking like a serve, is taken for one.
+
 ## Where things are
 | File | What it does |
 |-|-|
@@ -217,6 +237,7 @@ A call is wrong if it's in for a ball that was out, or the other way around. Wit
 | src/track.stet, src/tracker.stet | Sort positions into arcs |
 | src/link.stet | Joins two arcs across a gap or a sway, or finds where they meet |
 | src/play.stet | Recognizes serves, landings, hidden digs and the ball in play |
+| src/whistles.stet, src/dead_ball.stet | Keep the whistles, and follow a ball that one has stopped |
 | src/flight.stet | Works out a flight's speed, net crossing and bridged stretches |
 | src/naming.stet, src/lines.stet, src/outcome.stet | Name each flight, call each landing, and judge each rally |
 | src/ledger.stet | Accounts for each observation, and builds the reports |
