@@ -15,7 +15,7 @@ import ./src/play
 import ./src/rulebook { is_called_fairly, judges_each_rally }
 import ./src/score { keeps_score }
 import ./src/settings { BadSetting, Settings }
-import ./src/track { Track, confirmations }
+import ./src/track { Track, confirmations, is_frame_at }
 import ./src/tracker { Tracker }
 import ./src/whistles { BadWhistle, Whistles }
 
@@ -160,7 +160,11 @@ export fn Splitter.push(edit self, time: Moment, positions: [Point]) -> Report f
     ball.track.follow(edit frame)
   } else if edit @dead_ball is some(:on(track)) {
     @tracker.follow(edit frame, since: track.last().time)
+
+    // Without this step the proof takes a long search.
+    prove is_frame_at(frame, time) and track.last().time <= time
     dead_ball.follow(edit track, edit frame)
+    prove track.last().time <= time
   }
 
   @tracker.add(time, frame)
