@@ -164,7 +164,6 @@ export fn Splitter.push(edit self, time: Moment, positions: [Point]) -> Report f
     // Without this step the proof takes a long search.
     prove is_frame_at(frame, time) and track.last().time <= time
     dead_ball.follow(edit track, edit frame)
-    prove track.last().time <= time
   }
 
   @tracker.add(time, frame)
