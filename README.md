@@ -93,23 +93,42 @@ These figures come from simulated rallies with the default settings. It hasn't b
 - With five spare balls in view, a push takes about 0.02 ms, or 0.15 ms at 1,000 frames a second. A hundred strays in every frame take about 25 ms. When a swaying ball leaves its arc, the next 0.2 s of pushes take up to 3 ms each, or 30 ms at 250 frames a second and 300 ms at 1,000.
 
 ## What's proved
-These hold for any frames, across all of a splitter's reports. They say that the reports are consistent, and not that anything is found: a splitter that rejected every position would meet them.
+These hold for any frames and any whistles, across all of a splitter's reports. They say that the reports agree with each other and with what you pushed. They don't say that the reports match the play: a splitter that rejected every position would meet them. They cover the library's calls that return, and not the C++ wrapper.
 
-- Once `finish` has returned, each pushed position has been reported exactly once, in one flight or as rejected, with its id and the very time and position that were pushed. A flight's observations are in time order, and within its times.
+**Positions and flights**
+- Once `finish` has returned, each pushed position has been reported exactly once, in one flight or as rejected. It has its id, and the very time and position that were pushed.
+- A flight's observations are in time order, between its start and its end.
 - A flight that ends with a touch is followed by one that starts with the very same contact. Any other flight starts after the one before it has ended.
-- A gap of more than a frame and a half between a flight's observations is a bridged stretch. `point_at` marks every moment in one as an estimate, as it does any moment that has no observation within a frame and a half. A net crossing is marked exactly when it's in a bridged stretch.
-- Nothing else is bridged, but for the way between a contact and the nearest observation, if frames were missed there or the contact is an estimate. So between sightings in neighboring frames, the ball is never drawn as an estimate.
-- A flight has a speed exactly when it has `min_speed_observations` or more. The speed is an estimate exactly when the flight's start is.
-- Rallies are numbered from 1, don't overlap, and have all been reported once `finish` has returned. Each flight is in one. A rally counts its own flights and touches, and starts with its first flight. It ends with its last, or at an estimated landing after the ball was lost.
-- A rally that ends on the floor has one floor contact, at its end, and any other has none. A flight that ends on the floor is its rally's last, and that floor contact has its time and place.
-- A landing's doubt is as the table above says. It's called in exactly when its margin is above that doubt, and out exactly when it's below minus the doubt. A ball whose reported center is on the court is never out, and one whose center is over 5 cm beyond a line is never in. The margin's exact value is only tested.
-- Each rally's winner, ending and estimate mark are those that NOTES.md's rules give for its own reported flights and its own floor contact. With no marked serve or no floor contact, it has no winner. If the call is out or too close, the side that played the last flight never wins, and nobody does if that flight ended unseen.
-- A flight's kind is `serve` exactly when it's marked as one. It has a side unless it's `net`, or `unknown` and starts unseen, and but for a block's that's the side where it starts.
-- A whistled rally has no floor contact and no winner, and its ending is unknown. Which rallies are whistled, and where they stop, is only tested.
-- A whistle is refused exactly when it comes before any frame, is over 1 s before the latest, or is after it, and then nothing changes. The rest of this list holds whatever whistles you give.
-- A frame is refused exactly when its time isn't after that of the last one that was taken, and then nothing changes. Settings are refused exactly when they're out of range.
+- A flight has a speed exactly when it has `min_speed_observations` or more.
+- A flight's kind is `serve` exactly when it has `is_serve`.
+- A flight has no side exactly when it's `net`, or it's `unknown` and starts unseen. Its side is the half where it starts, unless it's a block.
 
-Two arcs are found to meet only if six observations in different frames were on the new one, and at least four stay on each side of the contact. That's proved of the function that finds contacts. That a flight then gets all of its arc's observations is checked on every call.
+**Estimates**
+- A gap of more than a frame and a half between a flight's observations is a bridged stretch.
+- The only other stretch that's bridged is from a contact to the nearest observation, if frames were missed there or the contact is an estimate.
+- `point_at` marks a moment as an estimate exactly when it's in a bridged stretch, and a net crossing is marked in the same way. Any moment that's not marked is within a frame and a half of one of the flight's observations.
+- A speed is an estimate exactly when its flight's start is. Which contacts are estimates is only tested.
+
+**Rallies**
+- Rallies are numbered from 1, don't overlap, and have all been reported once `finish` has returned. Each flight is in one.
+- A rally counts its own flights and touches. It starts with its first flight, and ends with its last, or at an estimated landing after the ball was lost.
+- A rally that ends on the floor has one floor contact, at its end, and any other has none. A flight that ends on the floor is its rally's last, and the floor contact has its time and place.
+
+**Calls and results**
+- A landing's doubt is as the table above says. It's called in exactly when its margin is above that doubt, and out exactly when it's below minus the doubt.
+- A ball whose reported center is on the court is never out, and one whose center is over 5 cm beyond a line is never in. Beyond that the margin is only tested, and so is that a clear landing isn't called too close.
+- A rally's winner, ending and estimate mark are those that NOTES.md's rules give for its own reported flights and floor contact. The kinds, net crossings and blocks' sides that those rules go by are only tested.
+- A rally with no marked serve or no floor contact has no winner.
+- If the call is out or too close, the last flight's side never wins, and nobody does if that flight ended unseen.
+- A rally that has `is_whistled` has no floor contact and no winner, and its ending is unknown. That doesn't prove that nobody wins a point that the referee stopped. It's only tested that the right rally is marked, that it stops at the whistle, and that its ball starts no new rally.
+
+**Refusals**
+- A frame is refused exactly when its time isn't after that of the last one that was taken.
+- A whistle is refused exactly when it comes before any frame, is over 1 s before the latest frame, or is after that frame.
+- A frame or a whistle that's refused changes nothing.
+- Settings are refused exactly when they're out of range.
+
+One more proof is about the function that finds where two arcs meet, and not about the reports. It finds a contact only if the new arc has six observations from different frames, and at least four stay on each side of the contact. That those observations really lie on their arcs is only tested. That a flight gets all of the observations that were chosen for it is checked on every call.
 
 ## What's only tested
 The tests use simulated rallies from both ends of the court. Five kinds of camera film them, from 250 frames a second with 1 cm of noise to 20 with 10 cm.
