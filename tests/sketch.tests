@@ -59,9 +59,9 @@ pub fn turned(frames: [Frame]) -> List<Frame> {
   })
 }
 
-// Twelve seconds of frames, in which the ball is only seen along these paths.
-pub fn sketch(paths: [List<Waypoint>]) -> List<Frame> {
-  var frames = empty_frames(12s)
+// Frames in which the ball is only seen along these paths.
+pub fn sketch(paths: [List<Waypoint>], length: Duration = 12s) -> List<Frame> {
+  var frames = empty_frames(length)
   for path in paths { add_path(edit frames, path) }
   frames
 }
