@@ -1,8 +1,9 @@
 // Landings whose bounce is seen for only a few frames.
 
+import random
 import /src/court { Point }
-import ./feed { Frame, split }
-import ./gym { floor_height, point }
+import ./feed { Frame, frames_of, split }
+import ./gym { Camera, Rig, any_rally, floor_height, point }
 import ./sketch { moment, sketch }
 import ./whistled { expect_mostly, spiked, story }
 
@@ -33,4 +34,26 @@ test "and one that's 25 cm inside it is in" {
     story(report) == "toss serve pass set attack: right kill"
       and report.floor_contacts.map(it => (it.call, it.is_estimate)) == [(:in, false)]
   })
+}
+
+type FrameCount = Int where 1 <= it <= 8
+
+// The positions are exact, so any difference is the bounce's doing. The settings still allow for
+// the rig's noise, which is what lets an arc take positions that aren't its own.
+test "a landing is as well placed with a few frames of its bounce as with none" (
+  count: FrameCount,
+  rig: Rig,
+  seed: u32,
+) {
+  var rng = random.new(seed)
+  real = any_rally(edit rng)
+  frames = frames_of(Camera { ..rig.camera(seed), noise: 0.0 }.film(real))
+  [plain] = split(glimpsed(frames, real.contacts[4], 0), rig.settings()).floor_contacts[..]
+    else panic("it was seen to land")
+  [landing] = split(glimpsed(frames, real.contacts[4], count), rig.settings()).floor_contacts[..]
+    else panic("the landing is still found")
+
+  spot = real.position_at(real.contacts[4])
+  expect (landing.position - spot).length() <= (plain.position - spot).length() + 0.03
+  expect landing.doubt <= plain.doubt
 }
