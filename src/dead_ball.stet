@@ -5,7 +5,7 @@ import ./court { Observation }
 import ./link
 import ./play
 import ./settings { Settings }
-import ./track { Track, is_frame_at }
+import ./track { Track, is_frame_at, max_overlap }
 
 // It has no track if it was lost at the whistle, and hasn't turned up since.
 pub type DeadBall = on(Track) | lost_at(Moment)
@@ -52,7 +52,7 @@ pub fn DeadBall.sequel(self, next: Track, others: [Track], settings: Settings) -
     }
   }
 
-  is_picked_up = gap >= -link.max_overlap
+  is_picked_up = gap >= -max_overlap
     and not @was_seen_to_land(settings)
     and play.is_over_court(next)
     and not may_be_next_rally(next, others, gap, max_gap)

@@ -2,7 +2,7 @@
 
 import ./arc { Arc, Fit, Velocity }
 import ./court { Observation, Point, ball_radius, gravity }
-import ./track { Track, confirmations, gate, is_pinned }
+import ./track { Track, confirmations, gate, is_pinned, max_overlap }
 
 // How much worse one arc may fit than two do. Two have six more free numbers, so chance alone
 // exceeds this about once in 25,000 times.
@@ -13,9 +13,6 @@ const min_fall = 0.4
 
 // Noise may turn an arc upward by this much, as the sine of its climb.
 const max_upturn = 0.03
-
-// An arc that has ended may still pick up a position or two, for about this long.
-pub const max_overlap = 100ms
 
 // The smallest change of velocity that counts as a touch, in meters per second.
 const min_kick = 1.5
@@ -288,6 +285,12 @@ fn best_split(before: Track, after: Track) -> (Track, Track)? {
       if cost < best_cost { (best, best_cost) = (at, cost) }
       at += step
     }
+  }
+
+  // Noise can still leave the start of a bounce on the wrong side, where both arcs have landed.
+  fall = (try Track.of(all[..best], noise)).before_bounce().observations.size
+  if fall < best and Fit(all[best..], noise).arc.position_at(all[fall].time).z > ball_radius {
+    best = fall
   }
 
   (try Track.of(all[..best], noise), try Track.of(all[best..], noise))

@@ -10,6 +10,9 @@ pub const confirmations = 4
 // one true observation in 2,000 is farther.
 pub const gate = 18.0
 
+// An arc that has ended may still pick up a position or two, for about this long.
+pub const max_overlap = 100ms
+
 // A ball that's held, carried or rolling soon strains an arc more than this.
 const max_strain = 50.0
 
@@ -67,6 +70,25 @@ pub fn Track.shortened(self) -> Track? {
   last = @last().time
   if last - @first().time <= max_arc_length { return none }
   Track.of(@observations.filter(it => last - it.time <= max_arc_length - 200ms), @fit.noise)
+}
+
+// Returns the track without any positions from after it came down. A bounce starts so close to the
+// arc before it that the arc takes its first few, and they would carry the landing on.
+pub fn Track.before_bounce(self) -> Track {
+  claim result.last().time <= @last().time
+
+  low = ball_radius + gate.sqrt() * @fit.noise
+  for i, it in @observations {
+    if @last().time - it.time <= max_overlap
+        and @fit.arc.position_at(it.time).z <= low
+        and Track.of(copy @observations[..i], @fit.noise) is some(fall)
+        and is_pinned(fall.fit, it.time)
+        and fall.fit.arc.position_at(it.time).z <= ball_radius {
+      return fall
+    }
+  }
+
+  self
 }
 
 pub spec fn is_frame_at(frame: [Observation], time: Moment) -> Bool {

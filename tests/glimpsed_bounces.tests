@@ -2,9 +2,10 @@
 
 import random
 import /src/court { Point }
+import /src/ledger { Report }
 import ./feed { Frame, frames_of, split }
 import ./gym { Camera, Rig, any_rally, floor_height, point }
-import ./sketch { moment, sketch }
+import ./sketch { moment, sketch, with_noise }
 import ./whistled { expect_mostly, spiked, story }
 
 // Empties all but the first few frames after a time.
@@ -14,23 +15,45 @@ fn glimpsed(take frames: List<Frame>, after: Moment, count: Int) -> List<Frame> 
   frames
 }
 
-fn glimpsed_spike(landing: Point) -> List<Frame> {
+fn glimpsed_spike(landing: Point, count: Int) -> List<Frame> {
   path = spiked + [(5.21, landing), (6.59, point(-36.0, -2.0, floor_height))]
-  glimpsed(sketch([path], 14s), moment(5.21), each(0..=8))
+  glimpsed(sketch([path], 14s), moment(5.21), count)
+}
+
+const on_line = point(-9.0, 2.0, floor_height)
+
+fn is_too_close(report: Report) -> Bool {
+  story(report) == "toss serve pass set attack: nobody unknown"
+    and report.floor_contacts.map(it => (it.call, it.is_estimate)) == [(:too_close, false)]
 }
 
 test "a ball on the line is too close to call, however little of its bounce is seen" {
-  landing = point(-9.0, 2.0, floor_height)
-  frames = glimpsed_spike(landing)
-  expect split(frames).floor_contacts.map(it => (it.position - landing).length() <= 0.03) == [true]
-  expect_mostly(frames, [], report => {
-    story(report) == "toss serve pass set attack: nobody unknown"
-      and report.floor_contacts.map(it => (it.call, it.is_estimate)) == [(:too_close, false)]
-  })
+  report = split(glimpsed_spike(on_line, each(0..=8)))
+  expect is_too_close(report) and (report.floor_contacts[0].position - on_line).length() <= 0.03
 }
 
-test "and one that's 25 cm inside it is in" {
-  expect_mostly(glimpsed_spike(point(-8.75, 2.0, floor_height)), [], report => {
+// Even in full view, noise has it called in about 4 times in 100. That's too near the limit to
+// judge by 100 runs, so each count gets its own noise, and they're taken together.
+test "so it is in 95 runs of 100 with noise, and it's never out" {
+  var wrong = 0
+  for count in 0..=8 {
+    frames = glimpsed_spike(on_line, count)
+    for run in 0..100 {
+      report = split(with_noise(frames, 100 * count + run))
+      expect report.floor_contacts.all(it => it.call != :out)
+      wrong += Int(not is_too_close(report))
+    }
+  }
+
+  expect wrong <= 45
+}
+
+test "nor is it out when noise leaves the start of its bounce on the spike's arc" {
+  expect is_too_close(split(with_noise(glimpsed_spike(on_line, 8), each(212, 269, 271))))
+}
+
+test "one that's 25 cm inside the line is in" {
+  expect_mostly(glimpsed_spike(point(-8.75, 2.0, floor_height), each(0..=8)), [], report => {
     story(report) == "toss serve pass set attack: right kill"
       and report.floor_contacts.map(it => (it.call, it.is_estimate)) == [(:in, false)]
   })
@@ -48,8 +71,11 @@ test "a landing is as well placed with a few frames of its bounce as with none" 
   var rng = random.new(seed)
   real = any_rally(edit rng)
   frames = frames_of(Camera { ..rig.camera(seed), noise: 0.0 }.film(real))
-  [plain] = split(glimpsed(frames, real.contacts[4], 0), rig.settings()).floor_contacts[..]
-    else panic("it was seen to land")
+
+  // The poorest cameras can miss a soft attack, and then its landing too.
+  without = split(glimpsed(frames, real.contacts[4], 0), rig.settings()).floor_contacts
+  if without.is_empty() and rig == :poor { return }
+  [plain] = without[..] else panic("it was seen to land")
   [landing] = split(glimpsed(frames, real.contacts[4], count), rig.settings()).floor_contacts[..]
     else panic("the landing is still found")
 
