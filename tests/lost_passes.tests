@@ -1,7 +1,9 @@
 // Passes that the cameras mostly miss, which mustn't be taken for the serve's landing.
 
+import random
 import /src/ledger { Report }
-import ./gym { floor_height, point }
+import ./feed { Frame, frames_of, hide, split }
+import ./gym { Camera, Play, between, float_serve, floor_height, jump_serve, point, toss }
 import ./sketch { Waypoint, is_seen_to_land, sketch }
 import ./whistled { ace, expect_mostly, hidden, kill, story }
 
@@ -36,4 +38,51 @@ test "it is one if its bounce is only glimpsed, or is hidden at first" {
   expect_mostly(hidden(frames, from, to), [], report => {
     story(report) == "toss serve: left ace" and report.rallies[0].outcome.is_estimate == is_estimate
   })
+}
+
+// A toss, and a serve that comes down to a height, in the court or just behind it.
+fn served(edit rng: random.Rng, height: F64) -> Play {
+  var play = Play(point(between(edit rng, -11.5, -10.0), between(edit rng, -4.0, 4.0), 1.5), [toss])
+  (style, seconds) = if rng.chance(0.5) { (jump_serve, 0.8) } else { (float_serve, 1.1) }
+  play.aim(point(between(edit rng, 5.0, 8.5), between(edit rng, -4.0, 4.0), height), seconds, style)
+  play
+}
+
+// The ball is hidden from just before the serve's end until `back` after it. It's then seen for
+// `count` frames, and is lost for good.
+fn film(real: Play, back: Duration, count: Int, edit rng: random.Rng) -> List<Frame> {
+  play = if rng.chance(0.5) { real.turned() } else { real }
+  var frames = frames_of(Camera { seed: rng.below(1 << 32) }.film(play))
+  end = real.contacts[1]
+  if back > 0s { hide(edit frames, end - rng.below(50) * 1ms, end + back) }
+  frames.first_items(frames.count(it => it.time <= end + back) + count)
+}
+
+type BackMs = Int where 0 <= it <= 900
+type FrameCount = Int where 5 <= it <= 40
+
+test "a serve that's seen on its way back toward the net has no landing" (
+  back: BackMs,
+  count: FrameCount,
+  seed: u32,
+) {
+  var rng = random.new(seed)
+  height = between(edit rng, 0.5, 1.3)
+  var real = served(edit rng, height)
+  target = point(between(edit rng, 0.5, 3.5), between(edit rng, -3.0, 3.0), 2.3)
+  real.aim(target, between(edit rng, 1.3, 1.9))
+  expect split(film(real, back * 1ms, count, edit rng)).floor_contacts.is_empty()
+}
+
+// After a longer gap, a bounce that's seen six times may pass for a flight, as README.md says.
+test "one that lands keeps its landing, however little of its bounce is seen" (
+  back: BackMs,
+  count: FrameCount,
+  seed: u32,
+) {
+  var rng = random.new(seed), real = served(edit rng, floor_height)
+  real.bounce()
+  seen = if back <= 500 { count - 4 } else { 1 + count % 5 }
+  report = split(film(real, back * 1ms, seen, edit rng))
+  expect report.floor_contacts.map(it => (it.time - real.contacts[1]).abs() <= 50ms) == [true]
 }
