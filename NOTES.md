@@ -46,8 +46,9 @@
 - A ball that's lost is picked up again when any other flies over the court. After 3 s without that, the rally ends with no floor contact.
 - If a ball that was picked up again comes down untouched, it may have been a bounce already. It's taken for one if its arc leads back to the floor, heading away from the net, as if it had come straight there from where it was lost. The way there and the way on may each be unseen for 1.5 s. That landing is an estimate, and the bounce isn't a flight.
 - A ball that's never seen again has landed if its arc reaches the floor within 150 ms. If a lost ball is next seen leaving the floor, it landed there. Both are estimates, unless the ball was seen to the last frame.
+- That ball hasn't landed if four positions on one arc show that it stayed up. Either their arc meets its own plainly above the floor, in view or over the court, or else the landing would be an estimate, and they're in the air over the court and don't carry on as a bounce would. Its flight then ends unseen. Six that fly over the court rule out such an estimate, whichever way they go.
 - A landing is where the ball's arc reaches the floor. Any sightings after that are its bounce, however few they are, and are rejected.
-- A touch within 3 cm of the floor is a floor contact, so a pancake dig ends the rally. A little higher, it's the floor only if the ball leaves as a bounce would, and a fast ball that's stopped or sent back doesn't. The longer it's hidden, the higher that reaches. But a contact that's in view, or hidden over the court, is a touch if its arcs meet above those 3 cm by more than noise could explain.
+- A touch within 3 cm of the floor is a floor contact, so a pancake dig ends the rally. A little higher, it's the floor only if the ball leaves as a bounce would, and a fast ball that's stopped or sent back doesn't, however much later that's seen. The longer it's hidden, the higher that reaches. But a contact that's in view, or hidden over the court, is a touch if its arcs meet above those 3 cm by more than noise could explain.
 - A flight whose start wasn't seen gives its speed at its first sighting, as an estimate.
 - A net crossing is reported wherever the ball passes the plane of the net, even under it or outside the antennas.
 - A position that isn't a number, is over 100 m away along any axis, or is over 1 m below the floor is rejected like any other stray.

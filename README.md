@@ -175,10 +175,13 @@ With default cameras, most of those missed digs are taken for the spike's bounce
 
 These limits are by design:
 - A hidden contact that could be a dig or a bounce is a bounce, marked as an estimate. That includes a dig of an attack that wasn't seen, if it carries on and nobody reaches it.
+- It takes four positions on one arc to show that a ball stayed up, since fewer may be strays. They have to come within `max_gap` and 0.3 s of losing it, and one that's still on the old arc doesn't count. With fewer, a ball that was within 150 ms of the floor gets a landing. That's marked as an estimate, unless it was within a frame and a half.
 - A spike that's seen fewer than six times gets no touch made up, and nor does its block. That's about half of the spikes that are blocked at once, even in full view.
 - A hard throw from the back of the court counts as a serve.
 - A touch after a long gap has to change the velocity by far more than the arcs' doubt. So the table's passes and sets are missed, though their rallies go on.
 - A real rally is split in two if its ball is lost, and comes back looking like a toss and a serve. That's a ball that's first seen rising 8.5 m or more from the net, and is hit toward it from at least 2 m up and 7 m back, at 6 m/s or more.
+
+If a serve's landing is hidden, and its bounce only shows 0.7 s or more later, the bounce is taken for a flight up to 9 times in 100. The rally then has no landing, or ends at the second one.
 
 A throw to the server isn't always lost. If it's caught within 150 ms of reaching the floor, it may get an estimated landing, and the serve still starts its own rally. If it's tossed within 0.3 s of the catch, the two arcs meet about 4 times in 100. The point then joins the throw's rally, or loses its toss.
 

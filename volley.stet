@@ -544,11 +544,9 @@ fn Splitter.give_up_on(edit self, ball: Ball) {
   }
 
   (seen, last) = (ball.earlier + ball.track.observations, ball.track.last().time)
-  is_still_played = @tracker.tracks.any(it => it.first().time > last and play.is_over_court(it))
-
   fall = ball.track.before_bounce()
   if play.landing_after(fall, @settings.longest_step()) is some(landing)
-      and not (landing.is_estimate and is_still_played) {
+      and not @tracker.tracks.any(it => play.shows_ball_stayed_up(it, fall, landing)) {
     @land(ball.earlier + fall.observations, landing, ball.is_serve)
   } else if @whistles.before(last) is some(whistle) {
     @stop(whistle, :on(ball.track), seen, ball.is_serve)

@@ -148,7 +148,8 @@ pub spec fn is_confirmed(meeting: Meeting) -> Bool {
     and meeting.before.last().time <= meeting.time < meeting.after.first().time
 }
 
-fn meet_exactly(earlier: Track, later: Track) -> Meeting? {
+// Returns where two tracks' arcs meet, even if the later is too short to make a contact of that.
+pub fn meet_exactly(earlier: Track, later: Track) -> Meeting? {
   claim if result is some(meeting) {
     is_confirmed(meeting) and meeting.after.last().time <= later.last().time
   }
@@ -179,8 +180,13 @@ fn meet_exactly(earlier: Track, later: Track) -> Meeting? {
   height = position.z - ball_radius
   if height < -doubt { return none }
 
+  // After a long gap, the way that the ball left is vague, but not the way that it was seen to go.
+  // If that's back, arcs that may be a meter out don't show that it got to the floor.
+  is_onward = carries_on(incoming, after.velocity())
+  if height <= floor_margin and doubt >= max_miss and not is_onward { return none }
+
   // Near the floor, the height alone can't tell a dig from a bounce.
-  is_like_bounce = height <= doubt and could_be_bounce(incoming, outgoing)
+  is_like_bounce = height <= doubt and is_onward and could_be_bounce(incoming, outgoing)
   is_on_floor = height <= floor_margin or is_like_bounce
   if is_on_floor { position.z = ball_radius }
   Meeting { before, after, time, position, is_on_floor, is_like_bounce }
@@ -258,7 +264,7 @@ pub fn could_be_bounce(incoming: Velocity, outgoing: Velocity) -> Bool {
 }
 
 // However vague the arc before it is, a floor doesn't stop a fast ball or send it back.
-fn carries_on(incoming: Velocity, outgoing: Velocity) -> Bool {
+pub fn carries_on(incoming: Velocity, outgoing: Velocity) -> Bool {
   least = incoming.mean.xy() * min_kept
   slack = bounce_slack(min_kept * min_kept * incoming.variance + outgoing.variance)
   outgoing.mean.xy().dot(least.normalize_or_zero()) >= least.length() - slack

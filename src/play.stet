@@ -73,10 +73,11 @@ fn is_inside(position: Point, doubt: F64) -> Bool {
 // stays a bounce.
 pub fn contact_between(before: Track, after: Track) -> Meeting? {
   meeting = try link.meet(before, after)
-  is_dig = meeting.is_like_bounce
-    and (not is_hidden(meeting) or meets_over_court(meeting))
-    and meeting.is_clear_of_floor()
-  if is_dig { meeting.as_touch() } else { meeting }
+  if meeting.is_like_bounce and is_dig(meeting) { meeting.as_touch() } else { meeting }
+}
+
+fn is_dig(meeting: Meeting) -> Bool {
+  (not is_hidden(meeting) or meets_over_court(meeting)) and meeting.is_clear_of_floor()
 }
 
 pub fn is_hidden(meeting: Meeting) -> Bool {
@@ -237,6 +238,22 @@ pub fn landing_after(track: Track, longest_step: Duration) -> Contact? {
   }
 
   on_floor(track.fit, time, is_estimate: time - last > longest_step)
+}
+
+// Whether a later track shows that a ball never got to the landing that its fall leads to. Any
+// track is long enough for that, since nothing is drawn on its word.
+pub fn shows_ball_stayed_up(later: Track, fall: Track, landing: Contact) -> Bool {
+  if later.is_flying() and link.meet_exactly(fall, later) is some(meeting) and is_dig(meeting) {
+    return true
+  }
+
+  if not landing.is_estimate or later.first().time <= fall.last().time { return false }
+
+  // A ball is too slow to be plainly flying at the top of a pass, but nobody holds one up there.
+  is_in_air = later.is_flying() or later.observations.all(it => it.position.z >= playing_height)
+  is_sent_back = not link.carries_on(fall.fit.velocity_at(landing.time), later.velocity())
+  is_over_court(later)
+    or (is_in_air and is_sent_back and passes_over_court(later.fit, later.observations))
 }
 
 // Returns where a ball bounced, if it was just leaving the floor when it was first seen.

@@ -1,6 +1,6 @@
 // A run of observations that lie on one falling arc.
 
-import ./arc { Fit, max_arc_length }
+import ./arc { Fit, Velocity, max_arc_length }
 import ./court { Observation, ball_radius }
 
 // It takes this many observations to start a track, and no flight has fewer.
@@ -63,6 +63,9 @@ pub fn Track.start(take observations: List<Observation>, noise: F64) -> Track? {
 pub fn Track.first(self) -> Observation { @observations[0] }
 
 pub fn Track.last(self) -> Observation { @observations[@observations.size - 1] }
+
+// The velocity halfway along, where it's best known.
+pub fn Track.velocity(self) -> Velocity { @fit.velocity_at(@fit.arc.origin) }
 
 // Returns the latest part of a track that has grown too long for its arc. That's only a little
 // shorter, since a short arc bends more easily to a light touch, and would hide it.

@@ -1,11 +1,12 @@
 // Passes that the cameras mostly miss, which mustn't be taken for the serve's landing.
 
 import random
+import /src/court { Point }
 import /src/ledger { Report }
 import ./feed { Frame, frames_of, hide, split }
 import ./gym { Camera, Play, between, float_serve, floor_height, jump_serve, point, toss }
-import ./sketch { Waypoint, is_seen_to_land, sketch }
-import ./whistled { ace, expect_mostly, hidden, kill, story }
+import ./sketch { Waypoint, add_path, is_seen_to_land, sketch }
+import ./whistled { ace, expect_mostly, hidden, kill, story, tossed }
 
 fn is_kill(report: Report, landing: Waypoint) -> Bool {
   report.rallies.map(it => (it.outcome.winner, it.outcome.ending)) == [(:right, :kill)]
@@ -40,7 +41,30 @@ test "it is one if its bounce is only glimpsed, or is hidden at first" {
   })
 }
 
-// A toss, and a serve that comes down to a height, in the court or just behind it.
+// The serve is passed at 2.31 s, between two frames, and the pass is seen `count` times.
+fn glimpsed_pass(at: Point, count: Int) -> List<Frame> {
+  path = tossed + [(2.31, at), (3.7, point(1.2, 0.5, 2.6))]
+  hidden(sketch([path]), 2.31 + F64(count) / 60.0, 12.0)
+}
+
+test "it takes four positions to show that the ball stayed up, even low down or behind the line" {
+  at = each(point(7.0, 2.0, 0.8), point(7.0, 2.0, 0.27), point(10.0, 2.0, 0.8))
+  (count, landings) = each((3, 1), (4, 0))
+  expect split(glimpsed_pass(at, count)).floor_contacts.size == landings
+}
+
+test "a ball that's held on the court, or a spare beside it, takes no hidden landing away" {
+  var frames = hidden(sketch([ace]), 2.22, 2.3)
+  if each(true, false) {
+    add_path(edit frames, [(2.25, point(7.5, 4.8, 1.0)), (3.5, point(1.0, 4.8, 1.0))])
+  } else {
+    for edit frame in frames[160..] { frame.positions.push(point(8.0, 2.0, 1.2)) }
+  }
+
+  expect_mostly(frames, [], report => story(report) == "toss serve: left ace")
+}
+
+// A toss, and a serve that comes down to a height.
 fn served(edit rng: random.Rng, height: F64) -> Play {
   var play = Play(point(between(edit rng, -11.5, -10.0), between(edit rng, -4.0, 4.0), 1.5), [toss])
   (style, seconds) = if rng.chance(0.5) { (jump_serve, 0.8) } else { (float_serve, 1.1) }
@@ -69,8 +93,9 @@ test "a serve that's seen on its way back toward the net has no landing" (
   var rng = random.new(seed)
   height = between(edit rng, 0.5, 1.3)
   var real = served(edit rng, height)
-  target = point(between(edit rng, 0.5, 3.5), between(edit rng, -3.0, 3.0), 2.3)
-  real.aim(target, between(edit rng, 1.3, 1.9))
+  seconds = between(edit rng, 1.3, 1.9)
+  x = real.position_at(real.end()).x - between(edit rng, 2.0, 4.0) * seconds
+  real.aim(point(x, between(edit rng, -3.0, 3.0), 2.3), seconds)
   expect split(film(real, back * 1ms, count, edit rng)).floor_contacts.is_empty()
 }
 
