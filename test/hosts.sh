@@ -50,6 +50,21 @@ whistle_kill 'whistle 3300000' > dist/refused.txt 2> dist/error.txt
 diff dist/unwhistled.txt dist/refused.txt
 grep -qx "line 266: a whistle can't be over 1 s before the latest frame" dist/error.txt
 
+# A whistle that's told after the result has been shown is answered at once, and nothing else changes.
+# The arguments are the whistle's time, and that of the frame after which it's told.
+bounced_kill() {
+  printf '0 -10.6 0 1.5, 1.3 -8.5 0 3.3, %s, 5.25 -6 -2 0.105, 6.25 -16 -8 0.105\n' "$spike" | tr ',' '\n' \
+    | awk -f test/sketch.awk | awk -v time="$1" -v told="$2" '{ print } $1 == told { print "whistle", time }' \
+    | dist/captions
+}
+
+bounced_kill 0 never > dist/bounced.txt
+tail -n 1 dist/bounced.txt | grep -qx '  right wins by a kill'
+bounced_kill 5100000 5500110 > dist/late.txt
+echo "Rally 1 was stopped by the whistle. Its result doesn't stand." | cat dist/bounced.txt - | diff - dist/late.txt
+bounced_kill 5300000 5500110 | diff dist/bounced.txt -
+bounced_kill 5100000 5200104 | tail -n 1 | grep -qx '  stopped by the whistle'
+
 for line in 'whistle' 'whistle 4.4'; do
   if echo "$line" | dist/captions 2> dist/error.txt; then exit 1; fi
   grep -qx 'line 1: expected a time, and nothing after it' dist/error.txt
