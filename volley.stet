@@ -180,7 +180,7 @@ export fn Splitter.push(edit self, time: Moment, positions: [Point]) -> Report f
 
 // Says that the referee's whistle blew at a time on the frames' clock, which may be up to 1 s
 // before the latest frame. If a rally was under way then, a later report has it stopped there.
-export fn Splitter.whistle(edit self, time: Moment) fails BadWhistle {
+export fn Splitter.whistle(edit self, time: Moment) -> Int? fails BadWhistle {
   claim succeeds
     == (old @ledger.now is some(latest) and 0 <= latest.micros() - time.micros() <= 1_000_000)
   claim if fails { identical(self, old self) }
@@ -189,6 +189,7 @@ export fn Splitter.whistle(edit self, time: Moment) fails BadWhistle {
   claim identical(@ledger, old @ledger)
 
   @whistles.add(time, latest: @ledger.now)
+  none
 }
 
 // Reports all that's still undecided, as if the ball was never seen again.

@@ -1,9 +1,9 @@
 // Whistles at any moment of simulated rallies, against the same frames with no whistle.
 
 import random
-import /src/ledger { Report }
+import /src/ledger { Rally, Report }
 import /src/settings { Settings }
-import ./feed { Blast, Frame, frames_of, hide, reports_of, split }
+import ./feed { Blast, Frame, answers_to, frames_of, hide, reports_of, split }
 import ./gym { Rig, any_rally, at_ms }
 
 // A rally with drag and spin, which may be hidden for a while, and a whistle up to 1 s after it.
@@ -38,6 +38,14 @@ fn Trial.reported_at(self, reports: [Report], is_it: fn(Report) -> Bool) -> Mome
   @frames.get(try reports.find_where(is_it))?.time
 }
 
+fn under_way(report: Report, time: Moment) -> Rally? {
+  report.rallies.first_where(rally => {
+    first = report.flights.first_where(it => it.rally == rally.number) else panic("it has flights")
+    from = if first.kind == :toss { first.end.time } else { first.start.time }
+    from <= time and if rally.ends_on_floor { time < rally.end } else { time <= rally.end + 3s }
+  })
+}
+
 // Says which rule a trial breaks, if any. It goes only by what's reported without the whistle.
 fn Trial.fault(self) -> Text? {
   (plain, whistled) = (split(@frames, @settings), split(@frames, @settings, [@whistle]))
@@ -45,13 +53,8 @@ fn Trial.fault(self) -> Text? {
     (reports_of(@frames, @settings, []), reports_of(@frames, @settings, [@whistle]))
   time = @whistle.time
 
-  under_way = plain.rallies.first_where(rally => {
-    first = plain.flights.first_where(it => it.rally == rally.number) else panic("it has flights")
-    from = if first.kind == :toss { first.end.time } else { first.start.time }
-    from <= time and if rally.ends_on_floor { time < rally.end } else { time <= rally.end + 3s }
-  })
-
-  rally = under_way else return if reports == plain_reports { none } else { "it changed something" }
+  rally = under_way(plain, time)
+    else return if reports == plain_reports { none } else { "it changed something" }
   ended_at =
     @reported_at(plain_reports, report => report.rallies.any(it => it.number == rally.number))
   if ended_at is some(at) and at <= @whistle.told {
@@ -106,4 +109,17 @@ test "a whistle stops the rally that's under way, and changes nothing else" (
 
 test "so it does in full view" (is_told_late: Bool, seed: u32) {
   expect Trial(seed, :usual, hidden: 0s, is_told_late).fault() is none
+}
+
+// A point that the referee stopped is either marked in a report or named in the answer, so its
+// winner never stays on the air without a word.
+test "a whistle is answered with a rally exactly when that keeps a landing after it" (
+  hidden: HiddenMs,
+  rig: Rig,
+  seed: u32,
+) {
+  Trial { frames, settings, whistle } = Trial(seed, rig, hidden * 1ms, is_told_late: true)
+  rally = under_way(split(frames, settings, [whistle]), whistle.time)
+  expect answers_to(frames, settings, [whistle])
+    == [if rally?.ends_on_floor == true { rally?.number } else { none }]
 }

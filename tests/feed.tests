@@ -30,12 +30,25 @@ pub fn reports_of(frames: [Frame], settings: Settings, whistles: [Blast]) -> Lis
   for frame in frames {
     reports.push(splitter.push(frame.time, frame.positions))
     for whistle in whistles {
-      if whistle.told == frame.time { splitter.whistle(whistle.time) }
+      if whistle.told == frame.time { _ = splitter.whistle(whistle.time) }
     }
   }
 
   reports.push(splitter.finish())
   reports
+}
+
+// Returns the splitter's answer to each whistle, in the order that they're told.
+pub fn answers_to(frames: [Frame], settings: Settings, whistles: [Blast]) -> List<Int?> {
+  var splitter = Splitter(settings), answers = List<Int?>()
+  for frame in frames {
+    _ = splitter.push(frame.time, frame.positions)
+    for whistle in whistles {
+      if whistle.told == frame.time { answers.push(splitter.whistle(whistle.time)) }
+    }
+  }
+
+  answers
 }
 
 // Returns all the reports as one.
