@@ -1,9 +1,7 @@
 # Notes
 
 ## Open questions
-- What should a whistle do to what was reported before we were told of it? The key may be pressed 1 s late, and a contact is reported after about 0.12 s. Rule 7 outranks the ticket here, so nothing is taken back:
-  - A rally that has been reported keeps its landing and its winner, and isn't marked as whistled, even if it ended after the whistle. The caller can tell, since its `end` is after the whistle's time.
-  - A touch that has been reported stays, and by rule 3 a flight starts there. That gets its first four sightings, even if they're after the whistle.
+- What should a whistle do to a touch that was reported before we were told of it? The key may be pressed 1 s late, and a contact is reported after about 0.12 s. By rule 7 the touch stays, and by rule 3 a flight starts there. That gets its first four sightings, even if they're after the whistle.
 - What if the whistle comes within four sightings of a touch that hasn't been reported? No flight has fewer, so for now that touch is left out, and the flight before it ends unseen. A toss that ends so is `unknown`. If there's no flight before it, no rally is reported.
 - Which gives way, the 1.5 s or rules 10 and 16, when a lost ball turns up around a whistle? For now, the report waits for a ball in sight that may be a toss, or the bounce of a landing before the whistle. It doesn't wait for one that's still out of sight, so a landing is missed if its bounce only shows after that.
 
@@ -87,6 +85,7 @@
 - A rally is under way from its serve's hit, or from its first sighting if it has no toss. It stays so until it lands, or its ball has been lost for 3 s. A landing at the very time of the whistle counts as before it.
 - The earliest whistle in that time stops the rally, in whatever order they're told. Any other is accepted and changes nothing. That includes one during a toss while another ball is lost.
 - The rally is marked as whistled. It has no floor contact and no winner, and its ending is unknown.
+- If the rally has already been reported with a landing, it keeps that and its result, and isn't marked. Each whistle from while it was under way is then answered with its number. Any other whistle gets no number.
 - The flight that was in the air ends unseen, at its last sighting at or before the whistle. Its speed, net crossing and kind go by what's left of it. If the ball was lost, the rally ends where it was lost.
 - With the default settings, the rally is reported within 1.5 s of frames after the caller tells us. It's later if the ball hasn't yet flown so as to start a rally, or as the open questions say.
 - The rest of that ball's way is rejected, and starts no rally, however long the players play on. It's followed until it lands, or has been lost for 3 s. A ball that turns up isn't taken for it while it stays 7 m or more from the net, as a toss does. Nor is a serve that has a toss of its own, or that comes over `max_gap` after that ball was last seen.

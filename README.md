@@ -20,7 +20,7 @@ That replays a toss and an ace, which is hidden as it crosses the net:
     Rally 1 is over. Touches: 1
       left wins by an ace
 
-A line `whistle TIME` among the frames tells it of a whistle. A rally that's stopped gets `stopped by the whistle` in place of its result. A whistle that's refused is mentioned on standard error, and the frames go on.
+A line `whistle TIME` among the frames tells it of a whistle. A rally that's stopped gets `stopped by the whistle` in place of its result. If that result has already been shown, the caller at once prints `Rally 1 was stopped by the whistle. Its result doesn't stand.` A whistle that's refused is mentioned on standard error, and the frames go on.
 
 test/hosts.sh builds the same caller, and runs the C++ tests.
 
@@ -68,7 +68,11 @@ The same reports call each point. NOTES.md has the rules in full.
 
 Call `splitter.whistle(time)` for any whistle, on the frames' clock. The time can be from 1 s before the latest frame up to that frame. Otherwise, or before any frame, it throws `std::invalid_argument` and changes nothing. If a rally was under way, a later report has it whistled, with its last flight cut off there. A whistle between rallies or during a toss changes nothing.
 
-**Nothing that has been reported is taken back,** so tell it as soon as you can. If the ball lands after the whistle, and that's reported before you call, the rally keeps its winner and isn't marked. You can tell, since its `end` is after the whistle. A touch that has been reported stays too, with four sightings of the flight after it.
+**Nothing that has been reported is taken back,** so tell it as soon as you can. If the ball lands after the whistle, and that's reported before you call, the rally keeps its winner and isn't marked. `whistle` then returns that rally's number, and it's up to you to take the result off the air. For any other whistle it returns nothing. A touch that has been reported stays too, with four sightings of the flight after it.
+
+```cpp
+if (auto rally = splitter.whistle(time)) withdraw_result(*rally);
+```
 
 Start from `volley_default_settings()`, and pass your own to the constructor:
 
@@ -142,6 +146,7 @@ The tests use simulated rallies from both ends of the court. Five kinds of camer
 - That the right touches, landings, serves and rallies are found at all. Each limit in NOTES.md on serves, on starting a rally and on waiting for the ball is tried from both sides.
 - That a flight is reported within 1.5 s of its end with the default `max_gap`, however long the ball is hidden, if no whistle cuts it off.
 - **That a whistle stops the rally that was under way, in time, and changes nothing else,** so that a ball that had landed keeps its result. Whistles at any moment, told up to 1 s late, are checked against the same frames with none.
+- **That a whistle is answered with a rally's number exactly when it came too late to stop it.**
 - **That the rest of a whistled ball's way starts no rally,** and that the next serve does.
 - **Which kind each flight is, and a block's side,** which a result then relies on. Each limit is tried from both sides, and a plain model checks the flights of the simulated rallies.
 - **That a call or a winner is what really happened.** The rates are below.

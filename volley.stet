@@ -180,6 +180,8 @@ export fn Splitter.push(edit self, time: Moment, positions: [Point]) -> Report f
 
 // Says that the referee's whistle blew at a time on the frames' clock, which may be up to 1 s
 // before the latest frame. If a rally was under way then, a later report has it stopped there.
+// But if that rally has already been reported with a landing, this returns its number, and the
+// caller has to withdraw its result.
 export fn Splitter.whistle(edit self, time: Moment) -> Int? fails BadWhistle {
   claim succeeds
     == (old @ledger.now is some(latest) and 0 <= latest.micros() - time.micros() <= 1_000_000)
@@ -189,7 +191,7 @@ export fn Splitter.whistle(edit self, time: Moment) -> Int? fails BadWhistle {
   claim identical(@ledger, old @ledger)
 
   @whistles.add(time, latest: @ledger.now)
-  none
+  @whistles.landed_after(time)
 }
 
 // Reports all that's still undecided, as if the ball was never seen again.
@@ -516,6 +518,7 @@ fn Splitter.land(edit self, seen: [Observation], landing: Contact, is_serve: Boo
     @stop(whistle, dead: none, seen, is_serve)
   } else {
     @ledger.add_flight(seen, landing, is_serve)
+    @whistles.end_play(@ledger.rally_count, landing.time)
     @dead_since = landing.time
   }
 
@@ -533,6 +536,7 @@ fn Splitter.land_unseen(edit self, landing: Contact) {
     @stop(whistle, dead: none)
   } else {
     @ledger.end_rally(landing)
+    @whistles.end_play(@ledger.rally_count, landing.time)
     @dead_since = landing.time
   }
 }

@@ -54,7 +54,8 @@ pub type Ledger {
   pub readonly rally: Rally? = none,
   // Its flights so far.
   played: List<Summary> = [],
-  rally_count: Size = 0,
+  // How many rallies have ended.
+  pub readonly rally_count: Size = 0,
   report: Report = Report {},
   // What `settled` and `last_end` were when the last report was taken.
   pub readonly reported: Size = 0,

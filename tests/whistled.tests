@@ -1,9 +1,10 @@
 // Whole points that the referee whistles, or that come between whistles.
 
+import /src/court { Point }
 import /src/ledger { Report }
 import /src/settings { Settings }
 import /volley { Splitter }
-import ./feed { Blast, Frame, hide, reports_of, split }
+import ./feed { Blast, Frame, answers_to, hide, reports_of, split }
 import ./gym { floor_height, point }
 import ./sketch { Waypoint, moment, sketch, turned, with_noise }
 
@@ -189,6 +190,41 @@ test "a rally that was reported before we were told stays as it was" {
   frames = sketch([ace + [(3.3, point(14.0, 3.0, floor_height))]])
   expect reports_of(frames, Settings {}, [whistle(2.2, told: 2.8)])
     == reports_of(frames, Settings {}, [])
+}
+
+test "a whistle that's too late to stop a rally is answered with its number" {
+  frames = sketch([kill + [(6.25, point(-16.0, -8.0, floor_height))]], 14s)
+  (blast, answer, result) = each<(Blast, Int?, Str)>(
+    (whistle(5.1, told: 5.5), 1, "right kill"),
+    (whistle(5.3, told: 5.5), none, "right kill"),
+    (whistle(5.1, told: 5.2), none, "whistled"),
+  )
+
+  seed = each(-1..100)
+  seen = if seed < 0 { frames } else { with_noise(frames, seed) }
+  expect answers_to(seen, Settings {}, [blast]) == [answer]
+  expect story(split(seen, whistles: [blast])) == "toss serve pass set attack: {result}"
+}
+
+// The serve is hit at 1.3 s, and lands at 1.9 s.
+const quick_serve: List<Waypoint> =
+  tossed + [(1.9, point(7.0, 2.0, floor_height)), (2.9, point(23.0, 4.0, floor_height))]
+
+test "that's any whistle from the serve's hit until just before the landing, however many there are" {
+  frames = sketch([later(quick_serve, 1.0), later(quick_serve, 6.0)])
+  serve = split(frames).flights[3]
+  whistles = [serve.start.time - 1us, serve.start.time, serve.end.time - 1us, serve.end.time].map(
+    time => Blast { time, told: whistle(8.2).told }
+  )
+
+  expect answers_to(frames, Settings {}, whistles) == [none, 2, 2, none]
+}
+
+test "it's still that rally once the next has started, or has landed too" {
+  next = later(quick_serve[1..], 0.66).map(it => (it.0, Point { ..it.1, y: it.1.y - 4.0 }))
+  frames = sketch([quick_serve, next])
+  expect split(frames).floor_contacts.map(it => it.time < moment(2.6)) == [true, true]
+  expect answers_to(frames, Settings {}, [whistle(1.85, told: each(2.4, 2.8))]) == [1]
 }
 
 test "a whistle still counts if the frames stop just after it" {

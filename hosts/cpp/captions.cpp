@@ -120,7 +120,10 @@ static bool whistle_line(volley::Splitter &splitter, const std::string &line, lo
   volley::Microseconds time;
   if (!(fields >> time) || fields >> word) throw std::invalid_argument("expected a time, and nothing after it");
   try {
-    splitter.whistle(time);
+    if (auto rally = splitter.whistle(time)) {
+      std::printf("Rally %lld was stopped by the whistle. Its result doesn't stand.\n", (long long)*rally);
+      std::fflush(stdout);
+    }
   } catch (const std::invalid_argument &refusal) {
     std::fprintf(stderr, "line %ld: %s\n", number, refusal.what());
   }

@@ -99,13 +99,16 @@ class Splitter {
   }
 
   // Says when the referee's whistle blew. Throws std::invalid_argument, and changes nothing, unless that's
-  // from 1 s before the latest frame up to that frame.
-  void whistle(Microseconds time) {
+  // from 1 s before the latest frame up to that frame. Returns the number of the rally that it came too
+  // late to stop, if there is one. That rally's result has been reported, and doesn't stand.
+  std::optional<int64_t> whistle(Microseconds time) {
     if (time < -max_time || time > max_time) throw std::invalid_argument("the time is out of range");
 
-    volley_NothingOrBadWhistle result;
+    volley_IntOrNoneOrBadWhistle result;
     check(volley_try_Splitter_whistle(nullptr, handle(), time, &result));
-    if (result.kind == volley_NothingOrBadWhistle_failed) throw std::invalid_argument(reason_for(result.failed));
+    if (result.kind == volley_IntOrNoneOrBadWhistle_failed) throw std::invalid_argument(reason_for(result.failed));
+    if (!result.ok.is_some) return std::nullopt;
+    return result.ok.value;
   }
 
   // Reports all that's still undecided. The splitter can't be used afterward.

@@ -122,7 +122,7 @@ static void test_match(int rally_count, int frame_ms, int spare_count, bool has_
     check(report, now);
 
     bool is_stopped = ms % 40'000 == 22'800;
-    if (has_whistles && (ms % 20'000 == 800 || ms % 20'000 == 6'400 || is_stopped)) splitter.whistle(now);
+    if (has_whistles && (ms % 20'000 == 800 || ms % 20'000 == 6'400 || is_stopped)) EXPECT(!splitter.whistle(now));
   }
   check(splitter.finish(), now);
 
