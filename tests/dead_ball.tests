@@ -3,7 +3,7 @@
 import /src/ledger { Report }
 import ./feed { split }
 import ./gym { floor_height, point }
-import ./sketch { Waypoint, sketch }
+import ./sketch { Waypoint, moment, sketch }
 import ./whistled { ace, expect_mostly, hidden, kill, later, spiked, story, tossed, whistle }
 
 const stopped_serve = "toss serve: whistled"
@@ -88,4 +88,51 @@ test "so does one that's tossed just as the dead ball gets to the server" {
   thrown_back = caught + [(4.2, point(-10.6, 0.0, 1.5))]
   frames = sketch([thrown_back, later(ace, each(4.35, 4.6, 5.5))])
   expect_mostly(frames, [whistle(1.6)], report => story(report) == "{stopped_serve}; {new_ace}")
+}
+
+const next_ace = later(ace, 8.5)
+
+// Whether a report has all that the cameras saw from one time to another as rejected.
+fn rejects_all(report: Report, from: F64, to: F64) -> Bool {
+  report.flights.all(it => it.observations.all(seen => not moment(from) < seen.time < moment(to)))
+}
+
+test "a whistled serve that's passed out of sight, and bumped back, starts no rally" {
+  path = tossed + [
+    (2.3, point(8.0, 2.0, 0.8)),
+    (3.5, point(8.3, 1.0, 0.9)),
+    (5.2, point(-6.0, 0.0, floor_height)),
+  ]
+
+  (paths, expected) = each<(List<List<Waypoint>>, Text)>(
+    ([path], stopped_serve),
+    ([path, next_ace], "{stopped_serve}; {new_ace}"),
+  )
+
+  expect_mostly(hidden(sketch(paths, 14s), 2.23, 2.37), [whistle(1.6)], report => {
+    story(report) == expected and rejects_all(report, 1.6, 8.5)
+  })
+}
+
+test "nor does one that's played on while a spare bounces onto the court" {
+  path = spiked + [
+    (5.25, point(-6.0, -2.0, 0.8)),
+    (6.65, point(-1.2, 0.5, 2.6)),
+    (7.75, point(-0.9, 3.5, 3.25)),
+    (8.2, point(6.0, -2.0, 0.8)),
+    (9.6, point(1.2, 0.5, 2.6)),
+    (10.7, point(0.9, 3.5, 3.25)),
+    (11.15, point(-6.0, -2.0, floor_height)),
+  ]
+
+  spare: List<Waypoint> = [
+    (4.0, point(3.0, 7.0, 1.2)),
+    (4.7, point(3.0, 4.2, floor_height)),
+    (5.4, point(3.0, 2.2, floor_height)),
+    (5.9, point(3.0, 1.2, floor_height)),
+  ]
+
+  expect_mostly(sketch([path, spare], 14s), [whistle(2.8)], report => {
+    story(report) == "toss serve pass: whistled"
+  })
 }
