@@ -1,0 +1,87 @@
+// Dead balls that the players go on with, in any way and for any time.
+
+import random
+import /src/court { Point }
+import ./feed { Blast, Frame, frames_of, hide, split }
+import ./gym { Camera, Hit, Play, between, float_serve, floor_height, point, toss }
+import ./spares { add_ball }
+
+fn anywhere(edit rng: random.Rng, side: F64, from_x: F64, to_x: F64, z: F64) -> Point {
+  point(side * between(edit rng, from_x, to_x), between(edit rng, -4.0, 4.0), z)
+}
+
+// Plays the ball up to six more times, and lets it land. Many touches are at the back of the court,
+// where they look like a toss or a serve.
+fn play_on(edit play: Play, edit rng: random.Rng) {
+  for _ in 0..rng.below(7) {
+    from = play.position_at(play.end())
+    side = from.x.sign() * if rng.chance(0.6) { 1.0 } else { -1.0 }
+    is_spike = from.z > 3.0 and from.x.abs() < 2.5
+    if is_spike and rng.chance(0.3) {
+      // It's blocked at once.
+      start = play.positions.size
+      play.aim(anywhere(edit rng, -from.x.sign(), 4.0, 8.0, 0.8), 0.45)
+      play.positions.truncate(start + rng.between(30, 100))
+      play.contacts[play.contacts.size - 1] = play.end()
+    }
+
+    target = match rng.below(4) {
+      0 => anywhere(edit rng, side, 0.8, 2.0, 3.2)
+      1 => anywhere(edit rng, side, 7.0, 10.0, between(edit rng, 2.0, 3.0))
+      else => anywhere(edit rng, side, 5.0, 10.5, between(edit rng, 0.6, 1.2))
+    }
+
+    seconds = if is_spike and target.z < 2.0 { 0.55 } else { between(edit rng, 1.1, 1.7) }
+    play.aim(target, seconds)
+  }
+
+  side = -play.position_at(play.end()).x.sign()
+  play.aim(anywhere(edit rng, side, 3.0, 8.0, floor_height), between(edit rng, 1.0, 1.7))
+  play.bounce()
+}
+
+// A toss, and a serve that comes down to a height.
+fn served(edit rng: random.Rng, height: F64) -> Play {
+  var play = Play(anywhere(edit rng, -1.0, 10.0, 11.5, 1.5), [toss])
+  play.aim(anywhere(edit rng, 1.0, 6.0, 11.5, height), 1.1, float_serve)
+  play
+}
+
+fn film(play: Play, seed: Int) -> List<Frame> {
+  frames_of(Camera { seed }.film(if seed % 2 == 0 { play } else { play.turned() }))
+}
+
+// Throws a spare from beside the court, so that it bounces across it.
+fn add_spare(edit frames: List<Frame>, start: Moment, edit rng: random.Rng) {
+  velocity = point(0.0, -between(edit rng, 2.0, 5.0), between(edit rng, 0.0, 5.0))
+  from = point(between(edit rng, -8.0, 8.0), 7.0, 1.2)
+  var spare = Play(from, [Hit { velocity, until_height: floor_height }])
+  spare.bounce()
+  _ = add_ball(edit frames, spare, start, Camera { seed: rng.below(1 << 32) })
+}
+
+// The whistle blows during the serve. One later touch may be hidden for 0.14 s, and a spare may
+// come at any time while the ball is played on.
+fn rallies_after_whistle(is_hidden: Bool, has_spare: Bool, seed: Int) -> List<Bool> {
+  var rng = random.new(seed), real = served(edit rng, 0.8)
+  play_on(edit real, edit rng)
+
+  var frames = film(real, seed)
+  time = frames[frames.count(it => it.time < real.contacts[0] + 300ms)].time
+  touch = real.contacts[1 + rng.below(real.contacts.size - 4)]
+  if is_hidden { hide(edit frames, touch - 70ms, touch + 70ms) }
+  if has_spare {
+    last_touch = real.contacts[real.contacts.size - 4]
+    add_spare(edit frames, time + rng.below((last_touch - time).ms()) * 1ms, edit rng)
+  }
+
+  split(frames, whistles: [Blast { time, told: time }]).rallies.map(it => it.is_whistled)
+}
+
+test "a whistled ball starts no rally, however it's played on" (
+  is_hidden: Bool,
+  has_spare: Bool,
+  seed: u32,
+) {
+  expect rallies_after_whistle(is_hidden, has_spare, seed) == [true]
+}
