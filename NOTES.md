@@ -88,5 +88,11 @@
 - If the rally has already been reported with a landing, it keeps that and its result, and isn't marked. Each whistle from while it was under way is then answered with its number. Any other whistle gets no number.
 - The flight that was in the air ends unseen, at its last sighting at or before the whistle. Its speed, net crossing and kind go by what's left of it. If the ball was lost, the rally ends where it was lost.
 - With the default settings, the rally is reported within 1.5 s of frames after the caller tells us. It's later if the ball hasn't yet flown so as to start a rally, or as the open questions say.
-- The rest of that ball's way is rejected, and starts no rally, however long the players play on. It's followed until it lands, or has been lost for 3 s. A ball that turns up isn't taken for it while it stays 7 m or more from the net, as a toss does. Nor is a serve that has a toss of its own, or that comes over `max_gap` after that ball was last seen.
+- The rest of that ball's way is rejected, and starts no rally, however long the players play on. It's a dead ball, as described below.
 - For 5 s from the whistle, only a new serve starts a rally.
+
+### Dead balls
+- A dead ball is followed until it lands, or has been lost for 3 s. Only a serve starts a rally while it's in sight.
+- If its arc meets the next across a gap of up to 0.2 s, that's a touch, since there was no time for a catch. After a longer gap, a flight that starts as a toss does is left alone until it ends.
+- If the arcs don't meet, a ball that turns up over the court is taken for it, unless that goes on from a ball that was already flying. Nor is a serve taken for it that has a toss of its own, or that comes over `max_gap` after it was last seen.
+- A ball that stays 7 m or more from the net may be a toss. It's taken for the dead ball if it turned up within `max_gap`, and ends in a touch that isn't a server's hit, from at least 2 m up.

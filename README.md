@@ -254,7 +254,8 @@ Of 12,000 simulated rallies with the default cameras, a whistle at any moment an
 - A report can take over 1.5 s if a lost ball turns up looking like a toss, or like the bounce of a landing before the whistle, and turns out to be neither.
 - If a lost ball landed before the whistle, but its bounce stays out of sight until about 1.3 s after you tell us, the rally is whistled and that landing is missed.
 - A landing is before the whistle if its reported time is. After a long-hidden bounce, that can be 0.1 s out.
-- A whistled ball that's lost for over `max_gap`, and comes back looking like a serve, is taken for one.
+- A whistled ball that's lost for over `max_gap`, and comes back looking like a serve, is taken for one. So is one that's hidden for over 0.2 s, and comes back looking like a toss and its serve.
+- A spare that comes onto the court while a whistled ball is hidden may be followed in its place, and the whistled ball can then start a rally.
 
 ## Where things are
 | File | What it does |

@@ -50,8 +50,8 @@ pub type Splitter {
   whistles: Whistles = Whistles(),
   // The ball of a whistled rally, until it comes down.
   dead_ball: DeadBall? = none,
-  // The landing or the whistle that ended the last rally.
-  dead_since: Moment? = none,
+  // Only a serve starts a rally before this time.
+  dead_until: Moment? = none,
   // The first id in the latest track that was seen to come off the floor between rallies. A high
   // bounce outlasts the tracker's memory of the fall before it.
   bounce_id: Int? = none,
@@ -264,7 +264,7 @@ fn Splitter.decide(edit self, now: Moment?) -> Bool {
   if @follow_dead_ball(now) or @find_ball(now) or @stop_while_lost(now) { return true }
   if @ledger.rally is some(rally) and has_passed(rally.end + rally_timeout + time_to_confirm, now) {
     @ledger.end_rally(none)
-    @dead_since = none
+    @dead_until = none
     return true
   }
 
@@ -377,7 +377,7 @@ fn Splitter.stop(
   @ledger.end_rally(none, is_whistled: true)
   @ball = none
   @dead_ball = dead
-  @dead_since = whistle
+  @dead_until = whistle + dead_time
 }
 
 // Takes the dead ball's next track out of the tracker, before it can start a rally.
@@ -389,11 +389,12 @@ fn Splitter.follow_dead_ball(edit self, now: Moment?) -> Bool {
 
   last = dead.last_seen()
   free = @tracker.tracks.filter(it => @ledger.is_free(it)).sorted_by(it => it.first().time)
-  for next in free {
+  watched = @tracker.tracks.filter(it => has_passed(it.first().time + time_to_confirm, now))
+  later = free.filter(it => it.last().time > last and it.first().time <= last + rally_timeout)
+  for next in later {
     if not has_passed(next.first().time + time_to_confirm, now) { break }
-    if next.last().time <= last or next.first().time > last + rally_timeout { continue }
 
-    match dead.sequel(next, free, @settings) {
+    match dead.sequel(next, watched, @settings.max_gap) {
       :goes_on(track) => {
         @tracker.remove(next)
         @dead_ball = :on(track)
@@ -402,9 +403,17 @@ fn Splitter.follow_dead_ball(edit self, now: Moment?) -> Bool {
       :bounce => {
         @bounce_id = next.first().id
         @dead_ball = none
+        @dead_until = max(@dead_until else last, last)
         return true
       }
       :other_ball => {}
+    }
+
+    if dead.turns_up_as(next, watched, @settings)
+        and later.all(it => dead.sequel(it, watched, @settings.max_gap) is :other_ball) {
+      @tracker.remove(next)
+      @dead_ball = :on(next)
+      return true
     }
   }
 
@@ -519,7 +528,7 @@ fn Splitter.land(edit self, seen: [Observation], landing: Contact, is_serve: Boo
   } else {
     @ledger.add_flight(seen, landing, is_serve)
     @whistles.end_play(@ledger.rally_count, landing.time)
-    @dead_since = landing.time
+    @dead_until = landing.time + dead_time
   }
 
   @ball = none
@@ -537,7 +546,7 @@ fn Splitter.land_unseen(edit self, landing: Contact) {
   } else {
     @ledger.end_rally(landing)
     @whistles.end_play(@ledger.rally_count, landing.time)
-    @dead_since = landing.time
+    @dead_until = landing.time + dead_time
   }
 }
 
@@ -652,7 +661,8 @@ fn Splitter.start_rally(edit self, track: Track, others: [Track]) -> Bool {
   }
 
   is_serve = play.is_serve(track, launch: toss?.position)
-  is_dead = @dead_since is some(since) and track.first().time < since + dead_time
+  is_dead = (@dead_until is some(until) and track.first().time < until)
+    or (@dead_ball is some(dead) and track.first().time < dead.last_seen())
   if is_dead and not is_serve { return false }
 
   @tracker.remove(track)

@@ -7,6 +7,9 @@ import ./play
 import ./settings { Settings }
 import ./track { Track, is_frame_at, max_overlap }
 
+// It takes longer than this to catch a ball, and then throw or toss it.
+const min_catch = 200ms
+
 // It has no track if it was lost at the whistle, and hasn't turned up since.
 pub type DeadBall = on(Track) | lost_at(Moment)
 
@@ -33,39 +36,71 @@ pub fn follow(edit track: Track, edit frame: List<Observation>) {
   track.follow(edit frame)
 }
 
-// One of the other tracks may be the next one's toss.
-pub fn DeadBall.sequel(self, next: Track, others: [Track], settings: Settings) -> Sequel {
+// Returns what the next track is to the dead ball, if their arcs join or meet. The others are all
+// the tracks that have been watched for long enough to judge.
+pub fn DeadBall.sequel(self, next: Track, others: [Track], max_gap: Duration) -> Sequel {
   claim if result is :goes_on(track) { track.last().time <= next.last().time }
 
-  (gap, max_gap) = (next.first().time - @last_seen(), settings.max_gap)
-  if self is :on(track) and link.may_follow(track, next, max_gap) {
-    if (link.join(track, next) else link.carry_on(track, next)) is some(same) {
-      return :goes_on(same)
-    }
-
-    if play.contact_between(track, next) is some(meeting)
-        and play.rules_out_spare(meeting, others) {
-      if meeting.is_on_floor { return :bounce }
-      if not (play.is_hidden(meeting) and may_be_next_rally(next, others, gap, max_gap)) {
-        return :goes_on(meeting.after)
-      }
-    }
+  :on(track) = self else return :other_ball
+  if not link.may_follow(track, next, max_gap) { return :other_ball }
+  if (link.join(track, next) else link.carry_on(track, next)) is some(same) {
+    return :goes_on(same)
   }
 
-  is_picked_up = gap >= -max_overlap
-    and not @was_seen_to_land(settings)
-    and play.is_over_court(next)
-    and not may_be_next_rally(next, others, gap, max_gap)
-  if is_picked_up { :goes_on(next) } else { :other_ball }
+  meeting = play.contact_between(track, next) else return :other_ball
+  is_same_ball = play.rules_out_spare(meeting, others)
+  if meeting.is_on_floor {
+    return if is_same_ball { :bounce } else { :other_ball }
+  }
+
+  may_be_next_rally =
+    (play.starts_as_toss(next) and play.stays_at_back(next)) or has_own_toss(next, others, max_gap)
+  is_touch = meeting.after.first().time - meeting.before.last().time <= min_catch
+    or (is_same_ball and not may_be_next_rally)
+    or is_played_on(next, others, max_gap)
+  if is_touch { :goes_on(meeting.after) } else { :other_ball }
+}
+
+// Whether a track is taken for the dead ball, though their arcs don't meet.
+pub fn DeadBall.turns_up_as(self, next: Track, others: [Track], settings: Settings) -> Bool {
+  (gap, max_gap) = (next.first().time - @last_seen(), settings.max_gap)
+  if gap < -max_overlap or @was_seen_to_land(settings) { return false }
+
+  // A toss stays at the back too, and only its end tells it from a pass.
+  is_in_play = if play.stays_at_back(next) {
+    gap <= max_gap and is_played_on(next, others, max_gap)
+  } else {
+    play.is_over_court(next)
+      and not (gap > max_gap and play.is_serve(next, launch: none))
+      and not has_own_toss(next, others, max_gap)
+  }
+
+  is_in_play and not @is_spare(next, others, max_gap)
 }
 
 fn DeadBall.was_seen_to_land(self, settings: Settings) -> Bool {
   self is :on(track) and play.landing_after(track, settings.longest_step())?.is_estimate == false
 }
 
-// Whether a ball that turns up after a gap may be a new toss or a new serve.
-fn may_be_next_rally(track: Track, others: [Track], gap: Duration, max_gap: Duration) -> Bool {
-  play.stays_at_back(track)
-    or (gap > max_gap and play.is_serve(track, launch: none))
-    or others.any(it => link.may_follow(it, track, max_gap) and play.is_served_from(it, track))
+// Whether a track goes on from a ball that was flying while the dead ball was still in sight.
+fn DeadBall.is_spare(self, track: Track, others: [Track], max_gap: Duration) -> Bool {
+  others.any(it => {
+    it.first().time < @last_seen() - max_overlap
+      and link.may_follow(it, track, max_gap)
+      and play.lead_in(it, track) is not none
+  })
+}
+
+fn has_own_toss(track: Track, others: [Track], max_gap: Duration) -> Bool {
+  others.any(it => link.may_follow(it, track, max_gap) and play.is_served_from(it, track))
+}
+
+// Whether a flight has ended in a touch that isn't a server's hit.
+fn is_played_on(track: Track, others: [Track], max_gap: Duration) -> Bool {
+  others.any(it => {
+    link.may_follow(track, it, max_gap)
+      and play.lead_in(track, it) is some(touch)
+      and not touch.is_on_floor
+      and not (play.ends_as_toss(touch) and play.is_serve(it, launch: touch.position))
+  })
 }

@@ -17,7 +17,12 @@ fn let_go(from: Point, velocity: Point = point(0.0, 0.0, 0.0)) -> Play {
 }
 
 // Films a second ball from `start` on, and returns where it was seen.
-pub fn add_ball(edit frames: List<Frame>, ball: Play, start: Moment, camera: Camera) -> List<Point> {
+pub fn add_ball(
+  edit frames: List<Frame>,
+  ball: Play,
+  start: Moment,
+  camera: Camera,
+) -> List<Point> {
   var rng = random.new(camera.seed), seen = List<Point>()
   for edit frame in frames {
     time = at_ms(0) + (frame.time - start)
