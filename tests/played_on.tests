@@ -37,7 +37,6 @@ fn play_on(edit play: Play, edit rng: random.Rng) {
 
   side = -play.position_at(play.end()).x.sign()
   play.aim(anywhere(edit rng, side, 3.0, 8.0, floor_height), between(edit rng, 1.0, 1.7))
-  play.bounce()
 }
 
 // A toss, and a serve that comes down to a height.
@@ -65,6 +64,7 @@ fn add_spare(edit frames: List<Frame>, start: Moment, edit rng: random.Rng) {
 fn rallies_after_whistle(is_hidden: Bool, has_spare: Bool, seed: Int) -> List<Bool> {
   var rng = random.new(seed), real = served(edit rng, 0.8)
   play_on(edit real, edit rng)
+  real.bounce()
 
   var frames = film(real, seed)
   time = frames[frames.count(it => it.time < real.contacts[0] + 300ms)].time
@@ -84,4 +84,41 @@ test "a whistled ball starts no rally, however it's played on" (
   seed: u32,
 ) {
   expect rallies_after_whistle(is_hidden, has_spare, seed) == [true]
+}
+
+// Lets a ball that has reached the floor bounce, until some moment of its first or second bounce.
+fn bounce_for_a_while(edit play: Play, edit rng: random.Rng) {
+  play.bounce()
+  if rng.chance(0.8) { _ = play.contacts.pop() }
+  [from, to] = play.contacts.last_items(2) else panic("it has bounced")
+  length = if rng.chance(0.3) { min(to - from, 300ms) } else { to - from }
+  play.positions.truncate(from.ms() + rng.between(70, length.ms() - 20))
+  play.contacts[play.contacts.size - 1] = play.end()
+}
+
+// The serve lands, and is played off its bounce. It may be played on from its next landing too.
+fn rallies_after_landing(is_whistled: Bool, has_spare: Bool, seed: Int) -> List<Bool> {
+  var rng = random.new(seed), real = served(edit rng, floor_height)
+  for _ in 0..rng.between(1, 2) {
+    bounce_for_a_while(edit real, edit rng)
+    play_on(edit real, edit rng)
+  }
+
+  real.bounce()
+  var frames = film(real, seed)
+  if has_spare {
+    add_spare(edit frames, real.contacts[1] + rng.below(2000) * 1ms - 1s, edit rng)
+  }
+
+  time = frames[frames.count(it => it.time < real.contacts[0] + 300ms)].time
+  whistles: List<Blast> = if is_whistled { [Blast { time, told: time }] } else { [] }
+  split(frames, whistles: whistles).rallies.map(it => it.end < real.contacts[1] + 20ms)
+}
+
+test "nor does one that's played off its bounce, with a whistle or without" (
+  is_whistled: Bool,
+  has_spare: Bool,
+  seed: u32,
+) {
+  expect rallies_after_landing(is_whistled, has_spare, seed) == [true]
 }
