@@ -23,6 +23,9 @@
 15. A whistled rally never has a winner or a floor contact.
 16. A ball that landed before the whistle keeps its call and its result.
 17. Being ready for a whistle never changes or delays a report, and nor does a whistle that stops no rally.
+18. A dead ball that's played straight on, in view, never gets a winner.
+19. A few true sightings after a contact never make its call or the rally's winner wrong.
+20. Real landings are found, within README.md's limits on how long they're hidden.
 
 ## Other rules
 - The cameras send frames in time order, each with any number of 3D positions in meters, and nothing else.
@@ -92,7 +95,9 @@
 - For 5 s from the whistle, only a new serve starts a rally.
 
 ### Dead balls
+- A ball is dead after a whistle, or if it's seen to bounce, and stays in view until it's played off that bounce or a later one. It's then no serve and starts no rally, and its positions are rejected.
+- A gap of up to 0.1 s and a frame and a half counts as in view here. A ball that's held or hidden for longer may have been caught, so what follows its bounce is judged like any other ball.
 - A dead ball is followed until it lands, or has been lost for 3 s. Only a serve starts a rally while it's in sight.
 - If its arc meets the next across a gap of up to 0.2 s, that's a touch, since there was no time for a catch. After a longer gap, a flight that starts as a toss does is left alone until it ends.
-- If the arcs don't meet, a ball that turns up over the court is taken for it, unless that goes on from a ball that was already flying. Nor is a serve taken for it that has a toss of its own, or that comes over `max_gap` after it was last seen.
+- If the arcs don't meet, a ball that goes straight on from it, or turns up over the court, is taken for it. That isn't so if it goes on from a ball that was already flying. Nor is a serve taken for it that has a toss of its own, or that comes over `max_gap` after it was last seen.
 - A ball that stays 7 m or more from the net may be a toss. It's taken for the dead ball if it turned up within `max_gap`, and ends in a touch that isn't a server's hit, from at least 2 m up.

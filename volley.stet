@@ -48,13 +48,13 @@ pub type Splitter {
   // The flight that's under way.
   ball: Ball? = none,
   whistles: Whistles = Whistles(),
-  // The ball of a whistled rally, until it comes down.
+  // A ball that was whistled, or played off its bounce, until it comes down.
   dead_ball: DeadBall? = none,
   // Only a serve starts a rally before this time.
   dead_until: Moment? = none,
-  // The first id in the latest track that was seen to come off the floor between rallies. A high
-  // bounce outlasts the tracker's memory of the fall before it.
-  bounce_id: Int? = none,
+  // An id from each track that was seen to come off the floor between rallies. A high bounce
+  // outlasts the tracker's memory of the fall before it.
+  bounce_ids: List<Int> = [],
 }
   // A touch is always followed by a flight.
   claim if @ledger.last_end is some(end) and end.kind == :touch { @ball is not none }
@@ -261,7 +261,8 @@ fn Splitter.decide(edit self, now: Moment?) -> Bool {
     return true
   }
 
-  if @follow_dead_ball(now) or @find_ball(now) or @stop_while_lost(now) { return true }
+  if @follow_dead_ball(now) or @follow_bounce(now) { return true }
+  if @find_ball(now) or @stop_while_lost(now) { return true }
   if @ledger.rally is some(rally) and has_passed(rally.end + rally_timeout + time_to_confirm, now) {
     @ledger.end_rally(none)
     @dead_until = none
@@ -394,32 +395,63 @@ fn Splitter.follow_dead_ball(edit self, now: Moment?) -> Bool {
   for next in later {
     if not has_passed(next.first().time + time_to_confirm, now) { break }
 
-    match dead.sequel(next, watched, @settings.max_gap) {
+    match dead.sequel(next, later, watched, @settings) {
       :goes_on(track) => {
         @tracker.remove(next)
         @dead_ball = :on(track)
         return true
       }
       :bounce => {
-        @bounce_id = next.first().id
+        @note_bounce(next)
         @dead_ball = none
         @dead_until = max(@dead_until else last, last)
         return true
       }
       :other_ball => {}
     }
-
-    if dead.turns_up_as(next, watched, @settings)
-        and later.all(it => dead.sequel(it, watched, @settings.max_gap) is :other_ball) {
-      @tracker.remove(next)
-      @dead_ball = :on(next)
-      return true
-    }
   }
 
   if not has_passed(last + rally_timeout + time_to_confirm, now) { return false }
   @dead_ball = none
   true
+}
+
+fn Splitter.is_bounce(self, track: Track) -> Bool {
+  track.observations.any(it => @bounce_ids.has(it.id))
+}
+
+fn Splitter.note_bounce(edit self, track: Track) {
+  claim identical(self, Splitter { ..old self, bounce_ids: @bounce_ids })
+
+  // A join may drop a position from either end of a track, as a stray.
+  bounces = @tracker.tracks.filter(it => @is_bounce(it)) + [track]
+  @bounce_ids = bounces.map(it => it.observations[2].id)
+}
+
+// Goes from a bounce to the next, or to the dead ball if someone plays it. A ball that's caught or
+// hidden may be thrown or tossed next, so that's left to be judged like any other.
+fn Splitter.follow_bounce(edit self, now: Moment?) -> Bool {
+  claim identical(@ledger, old @ledger)
+  claim result or identical(self, old self)
+
+  for bounce in @tracker.tracks.filter(it => @is_bounce(it)) {
+    for next in @tracker.tracks.filter(it => not @is_bounce(it)) {
+      if not has_passed(next.first().time + time_to_confirm, now) { continue }
+
+      match dead_ball.sequel_in_view(bounce, next, @settings) {
+        :goes_on(track) => {
+          @tracker.remove(next)
+          @dead_ball = :on(track)
+        }
+        :bounce => @note_bounce(next)
+        :other_ball => continue
+      }
+
+      return true
+    }
+  }
+
+  false
 }
 
 // Moves on to the track that the ball's own leads to, if there is one yet.
@@ -507,6 +539,8 @@ fn Splitter.pass_through(
 
   if meeting.is_on_floor {
     @land(seen, contact, is_serve)
+    @tracker.put_back(meeting.after)
+    @note_bounce(meeting.after)
   } else if @whistles.before(meeting.after.observations[confirmations - 1].time) is some(whistle) {
     @stop(whistle, :on(meeting.after), seen, is_serve)
   } else {
@@ -562,6 +596,9 @@ fn Splitter.give_up_on(edit self, ball: Ball) {
   if play.landing_after(fall, @settings.longest_step()) is some(landing)
       and not @tracker.tracks.any(it => play.shows_ball_stayed_up(it, fall, landing)) {
     @land(ball.earlier + fall.observations, landing, ball.is_serve)
+
+    // Its bounce may have been too short to meet it, because someone played it at once.
+    if not landing.is_estimate { @dead_ball = :on(fall) }
   } else if @whistles.before(last) is some(whistle) {
     @stop(whistle, :on(ball.track), seen, ball.is_serve)
   } else {
@@ -576,7 +613,7 @@ fn Splitter.give_up_on(edit self, ball: Ball) {
 fn Splitter.find_ball(edit self, now: Moment?) -> Bool {
   proved require @ball is none
   claim @ledger.now == old @ledger.now
-  claim result or identical(self, Splitter { ..old self, bounce_id: @bounce_id })
+  claim result or identical(self, Splitter { ..old self, bounce_ids: @bounce_ids })
 
   free = @tracker.tracks.filter(it => @ledger.is_free(it)).sorted_by(it => it.first().time)
   for track in free {
@@ -613,6 +650,8 @@ fn Splitter.pick_up(edit self, track: Track, others: [Track], lost_at: Moment) {
     @start_next_rally(hit, earlier: [])
   } else if play.bounce_before(track, earliest) is some(landing) {
     @land_unseen(landing)
+    @tracker.put_back(track)
+    @note_bounce(track)
   } else {
     @ball = Ball { track, may_be_toss: play.starts_as_toss(track) }
   }
@@ -650,13 +689,22 @@ fn Splitter.lead_in(self, track: Track, others: [Track]) -> Meeting? {
 fn Splitter.start_rally(edit self, track: Track, others: [Track]) -> Bool {
   proved require @has_seen(track.last().time)
   claim @ledger.now == old @ledger.now
-  claim result or identical(self, Splitter { ..old self, bounce_id: @bounce_id })
+  claim result or identical(self, Splitter { ..old self, bounce_ids: @bounce_ids })
 
-  if track.first().id == @bounce_id { return false }
+  if @is_bounce(track) { return false }
 
   toss = @lead_in(track, others)
   if toss?.is_on_floor == true {
-    @bounce_id = track.first().id
+    @note_bounce(track)
+    return false
+  }
+
+  // A bounce is no toss, even if its ball was in no rally.
+  if toss is some(hit)
+      and not play.is_hidden(hit)
+      and play.bounce_before(hit.before, hit.before.first().time - @settings.longest_step())
+        is not none {
+    @note_bounce(hit.before)
     return false
   }
 
@@ -667,6 +715,7 @@ fn Splitter.start_rally(edit self, track: Track, others: [Track]) -> Bool {
 
   @tracker.remove(track)
   @dead_ball = none
+  @bounce_ids.clear()
   if toss is some(meeting) {
     @whistles.start_play(if is_serve { meeting.time } else { meeting.before.first().time })
     @pass_through(meeting, earlier: [], is_serve: false, is_toss: is_serve)

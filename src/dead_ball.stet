@@ -1,5 +1,6 @@
-// Follows a ball after the whistle has stopped its rally. Players often play on, and the rest of a
-// serve, or a hard pass from the back, would otherwise start a rally of its own.
+// Follows a ball after the whistle has stopped its rally, or after it's been played off its bounce.
+// Players often play on, and the rest of a serve, or a hard pass from the back, would otherwise
+// start a rally of its own.
 
 import ./court { Observation }
 import ./link
@@ -36,11 +37,33 @@ pub fn follow(edit track: Track, edit frame: List<Observation>) {
   track.follow(edit frame)
 }
 
-// Returns what the next track is to the dead ball, if their arcs join or meet. The others are all
-// the tracks that have been watched for long enough to judge.
-pub fn DeadBall.sequel(self, next: Track, others: [Track], max_gap: Duration) -> Sequel {
+// Returns what one of the later tracks is to the dead ball. The others are all the tracks that have
+// been watched for long enough to judge.
+pub fn DeadBall.sequel(
+  self,
+  next: Track,
+  later: [Track],
+  others: [Track],
+  settings: Settings,
+) -> Sequel {
   claim if result is :goes_on(track) { track.last().time <= next.last().time }
 
+  by_arc = @sequel_by_arc(next, others, settings)
+  if by_arc is not :other_ball { return by_arc }
+
+  // A spare may turn up just before the ball's own next arc is old enough to judge.
+  guess = @sequel_by_sight(next, others, settings)
+  is_sound = guess is not :other_ball
+    and not @is_spare(next, others, settings.max_gap)
+    and later.all(it => @sequel_by_arc(it, others, settings) is :other_ball)
+  if is_sound { guess } else { :other_ball }
+}
+
+// Goes by whether the two arcs join or meet.
+fn DeadBall.sequel_by_arc(self, next: Track, others: [Track], settings: Settings) -> Sequel {
+  claim if result is :goes_on(track) { track.last().time <= next.last().time }
+
+  max_gap = settings.max_gap
   :on(track) = self else return :other_ball
   if not link.may_follow(track, next, max_gap) { return :other_ball }
   if (link.join(track, next) else link.carry_on(track, next)) is some(same) {
@@ -61,13 +84,22 @@ pub fn DeadBall.sequel(self, next: Track, others: [Track], max_gap: Duration) ->
   if is_touch { :goes_on(meeting.after) } else { :other_ball }
 }
 
-// Whether a track is taken for the dead ball, though their arcs don't meet.
-pub fn DeadBall.turns_up_as(self, next: Track, others: [Track], settings: Settings) -> Bool {
+// Goes by when and where the next track turns up.
+fn DeadBall.sequel_by_sight(self, next: Track, others: [Track], settings: Settings) -> Sequel {
+  claim if result is :goes_on(track) { track.last().time <= next.last().time }
+
+  if self is :on(track) {
+    in_view = sequel_in_view(track, next, settings)
+    if in_view is not :other_ball or play.is_seen_to_land(track, settings.longest_step()) {
+      return in_view
+    }
+  }
+
   (gap, max_gap) = (next.first().time - @last_seen(), settings.max_gap)
-  if gap < -max_overlap or @was_seen_to_land(settings) { return false }
+  if gap < -max_overlap { return :other_ball }
 
   // A toss stays at the back too, and only its end tells it from a pass.
-  is_in_play = if play.stays_at_back(next) {
+  is_picked_up = if play.stays_at_back(next) {
     gap <= max_gap and is_played_on(next, others, max_gap)
   } else {
     play.is_over_court(next)
@@ -75,11 +107,20 @@ pub fn DeadBall.turns_up_as(self, next: Track, others: [Track], settings: Settin
       and not has_own_toss(next, others, max_gap)
   }
 
-  is_in_play and not @is_spare(next, others, max_gap)
+  if is_picked_up { :goes_on(next) } else { :other_ball }
 }
 
-fn DeadBall.was_seen_to_land(self, settings: Settings) -> Bool {
-  self is :on(track) and play.landing_after(track, settings.longest_step())?.is_estimate == false
+// Returns what the next track is to a ball, if that stayed in view. Their arcs needn't meet.
+pub fn sequel_in_view(track: Track, next: Track, settings: Settings) -> Sequel {
+  claim if result is :goes_on(same) { same.last().time <= next.last().time }
+
+  if not play.goes_straight_on(track, next, settings.longest_step()) { return :other_ball }
+  if play.is_seen_to_land(track, settings.longest_step())
+      and link.carries_on(track.fit.velocity_at(track.last().time), next.velocity()) {
+    return :bounce
+  }
+
+  if next.is_solid() and next.is_flying() { :goes_on(next) } else { :other_ball }
 }
 
 // Whether a track goes on from a ball that was flying while the dead ball was still in sight.

@@ -33,7 +33,7 @@ const floor_margin = 0.03
 const min_kept = 0.25
 
 // However vague two arcs are, they don't meet if they pass farther apart than this.
-const max_miss = 1.0
+pub const max_miss = 1.0
 
 // Whether two tracks' times allow one to lead to the other.
 pub fn may_follow(before: Track, after: Track, max_gap: Duration) -> Bool {
@@ -82,6 +82,18 @@ pub fn carry_on(before: Track, after: Track) -> Track? {
 
   // A short track is too vague to show where the ball comes down, so it keeps what led up to it.
   if head.last().time == rest.last().time { seam } else { rest }
+}
+
+// Returns by how many meters two arcs miss each other, if one takes over as the other ends. The
+// extra step allows for a set, which holds the ball for a moment.
+pub fn miss_in_view(before: Track, after: Track, longest_step: Duration) -> F64? {
+  (last, first) = (before.last().time, after.first().time)
+  if last - first > max_overlap or not may_follow(before, after, max_overlap + longest_step) {
+    return none
+  }
+
+  time = closest_approach(before.fit, after.fit, min(last, first), max(last, first))
+  distance_at(before.fit, after.fit, time)
 }
 
 // A fast arc is so free to bend that it can pass through a spike and its bounce. But drag doesn't

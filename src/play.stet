@@ -84,6 +84,14 @@ pub fn is_hidden(meeting: Meeting) -> Bool {
   meeting.after.first().time - meeting.before.last().time > max_blink
 }
 
+// Whether a ball stayed in view from one track to the next, whatever it met between them. That may
+// be a bounce or a spike that was too short to make a track.
+pub fn goes_straight_on(before: Track, after: Track, longest_step: Duration) -> Bool {
+  miss = link.miss_in_view(before, after, longest_step) else return false
+  may_be_spiked = before.last().position.z >= playing_height and not starts_as_toss(after)
+  miss <= if may_be_spiked { max_speed * max_blink.float_seconds() } else { link.max_miss }
+}
+
 // Whether the ball that comes out of a contact can be told from a spare. If the contact was hidden,
 // the arcs are vague there, and a spare that's let go near the line meets them as well as the ball
 // in play would. So a ball that stays beside the court is believed only if it was sent there by a
@@ -238,6 +246,10 @@ pub fn landing_after(track: Track, longest_step: Duration) -> Contact? {
   }
 
   on_floor(track.fit, time, is_estimate: time - last > longest_step)
+}
+
+pub fn is_seen_to_land(track: Track, longest_step: Duration) -> Bool {
+  landing_after(track, longest_step)?.is_estimate == false
 }
 
 // Whether a later track shows that a ball never got to the landing that its fall leads to. Any

@@ -1,5 +1,6 @@
 // Balls that are played, or caught, after they have landed.
 
+import ./feed { Frame }
 import ./gym { floor_height, point }
 import ./sketch { Waypoint, moment, sketch }
 import ./whistled { ace, expect_mostly, later, spiked, story, tossed }
@@ -35,15 +36,37 @@ test "so is a long serve that's passed off its bounce, and played out" {
   expect_mostly(sketch([path], 14s), [], report => story(report) == "toss serve: right serve_error")
 }
 
-test "a bounce that's caught, and thrown hard from the back, still counts as a serve" {
-  (held_for, is_seen) = (each(0.7, 1.0), each(true, false))
-  throw: List<Waypoint> = [(0.0, bounced[6].1), (1.7, point(4.0, 0.0, floor_height))]
-  var frames = sketch([bounced, later(throw, 6.3 + held_for)], 14s)
+test "a ball that's dropped between rallies, and bumped over off its bounce, starts none" {
+  path: List<Waypoint> = [
+    (0.0, point(-8.0, 1.0, 1.8)),
+    (0.6, point(-8.0, 1.0, floor_height)),
+    (1.3, point(-8.0, 1.0, 0.8)),
+    (2.9, point(5.0, 0.0, floor_height)),
+  ]
+
+  expect_mostly(sketch([path]), [], report => report.rallies.is_empty())
+}
+
+// The kill's bounce is caught where the next path starts, and is held in view or out of it.
+fn caught(held_for: F64, next: [Waypoint]) -> List<Frame> {
+  var frames = sketch([bounced[..6] + [(6.3, next[0].1)], later(next, 6.3 + held_for)], 14s)
+  is_seen = each(true, false)
   for edit frame in frames {
     if is_seen and moment(6.3) <= frame.time < moment(6.3 + held_for) {
-      frame.positions.push(throw[0].1)
+      frame.positions.push(next[0].1)
     }
   }
 
+  frames
+}
+
+test "a bounce that's caught, and thrown hard from the back, still counts as a serve" {
+  frames = caught(each(0.7, 1.0), [(0.0, bounced[6].1), (1.7, point(4.0, 0.0, floor_height))])
   expect_mostly(frames, [], report => story(report) == "{the_kill}; serve: left ace")
+}
+
+test "one that the server catches and tosses starts the next rally, however soon" {
+  expect_mostly(caught(each(0.15, 0.4), ace), [], report => {
+    story(report) == "{the_kill}; toss serve: left ace"
+  })
 }

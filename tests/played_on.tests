@@ -112,7 +112,7 @@ fn rallies_after_landing(is_whistled: Bool, has_spare: Bool, seed: Int) -> List<
 
   time = frames[frames.count(it => it.time < real.contacts[0] + 300ms)].time
   whistles: List<Blast> = if is_whistled { [Blast { time, told: time }] } else { [] }
-  split(frames, whistles: whistles).rallies.map(it => it.end < real.contacts[1] + 20ms)
+  split(frames, whistles: whistles).rallies.map(it => it.end < real.contacts[2])
 }
 
 test "nor does one that's played off its bounce, with a whistle or without" (
@@ -121,4 +121,14 @@ test "nor does one that's played off its bounce, with a whistle or without" (
   seed: u32,
 ) {
   expect rallies_after_landing(is_whistled, has_spare, seed) == [true]
+}
+
+// Each is played within 0.1 s of landing, and most are then spiked and blocked at once.
+test "nor one whose bounce is too short to make a track of its own" {
+  seed = each(404, 1571, 3945, 5048, 9568)
+  expect rallies_after_landing(each(false, true), has_spare: false, seed) == [true]
+}
+
+test "nor one that's played within a meter of a spare's bounce" {
+  expect rallies_after_landing(is_whistled: false, has_spare: true, each(2073, 5102)) == [true]
 }
