@@ -4,6 +4,7 @@
 - What should a whistle do to a touch that was reported before we were told of it? The key may be pressed 1 s late, and a contact is reported after about 0.12 s. By rule 7 the touch stays, and by rule 3 a flight starts there. That gets its first four sightings, even if they're after the whistle.
 - What if the whistle comes within four sightings of a touch that hasn't been reported? No flight has fewer, so for now that touch is left out, and the flight before it ends unseen. A toss that ends so is `unknown`. If there's no flight before it, no rally is reported.
 - Which gives way, the 1.5 s or rules 10 and 16, when a lost ball turns up around a whistle? For now, the report waits for a ball in sight that may be a toss, or the bounce of a landing before the whistle. It doesn't wait for one that's still out of sight, so a landing is missed if its bounce only shows after that.
+- How far does rule 19 reach when the next contact is hidden too? A few sightings can be just enough to follow a spike into a long gap. A dig in that gap may then pass for its bounce, or a block for another touch, where with fewer there would be no winner. For now that stays, as README.md's limits on hidden contacts say.
 
 ## Rules that must always hold
 1. One stray position never creates a touch.

@@ -141,13 +141,14 @@ The tests use simulated rallies from both ends of the court. Five kinds of camer
 - **That a spare ball beside the court stays out of the rally,** even if it clears the line by only 1.5 cm, or comes with a stray.
 - **That a hidden touch over the court isn't lost when the ball then goes out.** Generated digs fly off in every direction, with the default cameras. Generated hidden bounces never become touches, with any.
 - **That a rally ends where the ball first came down,** and not at a low dig, a hidden pass or a second bounce. The proofs would allow a landing anywhere.
+- **That a few frames of a bounce don't move its landing,** and that a pass which is glimpsed on its way back to the net isn't taken for one.
 - **That a tossed serve starts its own rally while another ball is lost,** at any time after the loss and with any `max_gap`.
 - **That an untouched ball in full view is one flight.** Generated balls go up to 20 m high, or sway by 4 cm, with the default cameras. Touches of 3 m/s are still found on such flights.
 - That the right touches, landings, serves and rallies are found at all. Each limit in NOTES.md on serves, on starting a rally and on waiting for the ball is tried from both sides.
 - That a flight is reported within 1.5 s of its end with the default `max_gap`, however long the ball is hidden, if no whistle cuts it off.
 - **That a whistle stops the rally that was under way, in time, and changes nothing else,** so that a ball that had landed keeps its result. Whistles at any moment, told up to 1 s late, are checked against the same frames with none.
 - **That a whistle is answered with a rally's number exactly when it came too late to stop it.**
-- **That the rest of a whistled ball's way starts no rally,** and that the next serve does.
+- **That a dead ball starts no rally,** whether it was whistled or played off its bounce, and that the next serve does. Generated balls are played on up to 14 times, with a spare bouncing by.
 - **Which kind each flight is, and a block's side,** which a result then relies on. Each limit is tried from both sides, and a plain model checks the flights of the simulated rallies.
 - **That a call or a winner is what really happened.** The rates are below.
 - Which contacts are marked as estimates.
@@ -182,7 +183,9 @@ These limits are by design:
 - A hidden contact that could be a dig or a bounce is a bounce, marked as an estimate. That includes a dig of an attack that wasn't seen, if it carries on and nobody reaches it.
 - It takes four positions on one arc to show that a ball stayed up, since fewer may be strays. They have to come within `max_gap` and 0.3 s of losing it, and one that's still on the old arc doesn't count. With fewer, a ball that was within 150 ms of the floor gets a landing. That's marked as an estimate, unless it was within a frame and a half.
 - A spike that's seen fewer than six times gets no touch made up, and nor does its block. That's about half of the spikes that are blocked at once, even in full view.
-- A hard throw from the back of the court counts as a serve.
+- A hard throw from the back of the court counts as a serve. So may a bounce that's played back, if the ball is held or hidden there for over about 0.12 s, since that could be a catch and a throw.
+- A spare that bounces onto the court while the ball is lost can end the rally.
+- A set that's held for about 80 ms is sometimes counted as two touches.
 - A touch after a long gap has to change the velocity by far more than the arcs' doubt. So the table's passes and sets are missed, though their rallies go on.
 - A real rally is split in two if its ball is lost, and comes back looking like a toss and a serve. That's a ball that's first seen rising 8.5 m or more from the net, and is hit toward it from at least 2 m up and 7 m back, at 6 m/s or more.
 
@@ -214,6 +217,7 @@ It only sees the ball, so have someone ready to overrule it.
 
 - **Players' faults aren't seen.** A net touch, a foot fault, a lift, a double or fourth hit, a back-row attack or a rotation fault changes nothing, and the point goes by where the ball came down. Nor does it know of a ball that hits an antenna or the ceiling, or of a whistle unless you tell it.
 - **A missed graze gives the point to the wrong side** if the ball then goes out, and that isn't marked as an estimate. A graze under 4 m/s is nearly always missed, and a firmer one often is if it comes within 0.1 s of the spike.
+- A fast spike right on the line is called in about 1 time in 20, when it should be too close. That's so however much of its bounce is seen.
 - A spike and its block can be taken for one touch, if they're hidden or the cameras are slow. The rebound is then the attackers' pass, so they lose if it goes out. That isn't marked as an estimate either.
 - The net and a block are told apart by height alone. So a block that's lower than 15 cm above the top is `net`, and if a ball goes out off the net there's no winner, unless it was the serve.
 - Only the last flight is checked for crossing under the net's top or outside an antenna, and that goes by the ball's center.
@@ -224,38 +228,39 @@ Each cell below is out of 1,000 simulated points, with drag and spin. The three 
 
 | Default cameras | Wrong calls | Wrong winners | No winner |
 |-|-|-|-|
-| A serve | 0, 0, 0 | 0, 0, 0 | 186, 261, 700 |
+| A serve | 0, 0, 0 | 0, 0, 0 | 186, 262, 700 |
 | A serve into the net | 0, 0, 0 | 0, 0, 0 | 0, 8, 64 |
-| A spike | 0, 1, 0 | 0, 1, 0 | 207, 274, 740 |
+| A spike | 0, 1, 0 | 0, 1, 0 | 208, 275, 740 |
 | A dig that nobody reaches | 0, 3, 0 | 0, 0, 0 | 0, 5, 61 |
-| A spike from 2.5 to 3.5 m that's blocked back | 0, 0, 0 | 0, 0, 0 | 204, 322, 715 |
-| The same, from 0.5 to 1.5 m | 0, 0, 0 | 2, 38, 2 | 212, 304, 717 |
-| A spike that loops on off the block | 0, 0, 0 | 1, 11, 0 | 0, 93, 61 |
+| A spike from 2.5 to 3.5 m that's blocked back | 0, 0, 0 | 0, 0, 0 | 203, 320, 715 |
+| The same, from 0.5 to 1.5 m | 0, 0, 0 | 2, 38, 2 | 210, 302, 717 |
+| A spike that loops on off the block | 0, 0, 0 | 1, 10, 0 | 0, 94, 61 |
 | A spike that grazes the block, by 4 to 8 m/s | 0, 0, 0 | 463, 516, 450 | 12, 58, 62 |
 | The same, by 1 to 4 m/s | 0, 0, 0 | 919, 886, 796 | 33, 77, 180 |
 
 | Worst cameras | Wrong calls | Wrong winners | No winner |
 |-|-|-|-|
-| A serve | 2, 3, 2 | 2, 3, 2 | 891, 904, 932 |
-| A serve into the net | 0, 0, 0 | 0, 1, 0 | 170, 340, 690 |
-| A spike | 0, 0, 0 | 0, 0, 0 | 915, 925, 931 |
-| A dig that nobody reaches | 35, 65, 35 | 0, 0, 0 | 0, 130, 187 |
-| A spike from 2.5 to 3.5 m that's blocked back | 0, 1, 0 | 7, 9, 6 | 922, 933, 969 |
-| The same, from 0.5 to 1.5 m | 0, 2, 0 | 209, 192, 163 | 501, 516, 624 |
-| A spike that loops on off the block | 0, 0, 0 | 9, 5, 0 | 377, 549, 499 |
+| A serve | 2, 3, 2 | 2, 3, 2 | 894, 907, 932 |
+| A serve into the net | 0, 0, 0 | 0, 1, 0 | 171, 340, 690 |
+| A spike | 0, 0, 0 | 0, 0, 0 | 915, 922, 931 |
+| A dig that nobody reaches | 35, 63, 35 | 0, 0, 0 | 0, 130, 187 |
+| A spike from 2.5 to 3.5 m that's blocked back | 0, 1, 0 | 7, 9, 6 | 924, 934, 969 |
+| The same, from 0.5 to 1.5 m | 0, 2, 0 | 209, 192, 163 | 504, 519, 624 |
+| A spike that loops on off the block | 0, 0, 0 | 5, 3, 0 | 379, 550, 499 |
 | A spike that grazes the block, by 4 to 8 m/s | 0, 0, 0 | 974, 812, 710 | 21, 186, 287 |
-| The same, by 1 to 4 m/s | 0, 0, 0 | 798, 663, 487 | 202, 337, 513 |
+| The same, by 1 to 4 m/s | 0, 0, 0 | 791, 656, 487 | 209, 344, 513 |
 
 A call is wrong if it's in for a ball that was out, or the other way around. With the worst cameras, a dig's wrong calls come from taking it for the spike's landing. tests/rates.tests makes these counts, from seeds 0 to 999.
 
 ### Whistles
 Of 12,000 simulated rallies with the default cameras, a whistle at any moment and the ball hidden for up to 2 s, one was reported late, and none broke another rule. The same goes for 9,000 with three poorer kinds of camera. tests/any_whistle.tests makes those rallies.
 
+- A whistle during the toss stops the rally if the serve is too slow to be marked as one.
 - A report can take over 1.5 s if a lost ball turns up looking like a toss, or like the bounce of a landing before the whistle, and turns out to be neither.
 - If a lost ball landed before the whistle, but its bounce stays out of sight until about 1.3 s after you tell us, the rally is whistled and that landing is missed.
 - A landing is before the whistle if its reported time is. After a long-hidden bounce, that can be 0.1 s out.
-- A whistled ball that's lost for over `max_gap`, and comes back looking like a serve, is taken for one. So is one that's hidden for over 0.2 s, and comes back looking like a toss and its serve.
-- A spare that comes onto the court while a whistled ball is hidden may be followed in its place, and the whistled ball can then start a rally.
+- A dead ball that's lost for over `max_gap`, and comes back looking like a serve, is taken for one. So is one that's hidden for over 0.2 s, and comes back looking like a toss and its serve.
+- A spare that comes onto the court while a dead ball is hidden may be followed in its place, and the dead ball can then start a rally. In full view, that happened once in 25,000 generated plays.
 
 ## Where things are
 | File | What it does |
@@ -265,7 +270,7 @@ Of 12,000 simulated rallies with the default cameras, a whistle at any moment an
 | src/track.stet, src/tracker.stet | Sort positions into arcs |
 | src/link.stet | Joins two arcs across a gap or a sway, or finds where they meet |
 | src/play.stet | Recognizes serves, landings, hidden digs and the ball in play |
-| src/whistles.stet, src/dead_ball.stet | Keep the whistles, and follow a ball that one has stopped |
+| src/whistles.stet, src/dead_ball.stet | Keep the whistles, and follow a ball that's played on after a whistle or a landing |
 | src/flight.stet | Works out a flight's speed, net crossing and bridged stretches |
 | src/naming.stet, src/lines.stet, src/outcome.stet | Name each flight, call each landing, and judge each rally |
 | src/ledger.stet | Accounts for each observation, and builds the reports |
