@@ -101,4 +101,4 @@
 - A dead ball is followed until it lands, or has been lost for 3 s. Only a serve starts a rally while it's in sight.
 - If its arc meets the next across a gap of up to 0.2 s, that's a touch, since there was no time for a catch. After a longer gap, a flight that starts as a toss does is left alone until it ends.
 - If the arcs don't meet, a ball that goes straight on from it, or turns up over the court, is taken for it. That isn't so if it goes on from a ball that was already flying. Nor is a serve taken for it that has a toss of its own, or that comes over `max_gap` after it was last seen.
-- A ball that stays 7 m or more from the net may be a toss. It's taken for the dead ball if it turned up within `max_gap`, and ends in a touch that isn't a server's hit, from at least 2 m up.
+- A ball that stays 7 m or more from the net may be a toss. It's taken for the dead ball if it turned up within `max_gap`, and ends in any touch but a serve's hit from at least 2 m up.
