@@ -3,7 +3,7 @@
 import random
 import /src/court { Point }
 import /src/ledger { Report }
-import ./feed { Frame, split }
+import ./feed { Blast, Frame, split }
 import ./gym { at_ms, point }
 
 pub fn moment(seconds: F64) -> Moment {
@@ -40,6 +40,16 @@ pub fn add_path(edit frames: List<Frame>, path: [Waypoint]) {
   }
 }
 
+// A ball that's held moves in a straight line, at a steady speed.
+pub fn add_hold(edit frames: List<Frame>, from: Waypoint, to: Waypoint) {
+  for edit frame in frames {
+    seconds = (frame.time - at_ms(0)).float_seconds()
+    if from.0 <= seconds < to.0 {
+      frame.positions.push(from.1.mix(to.1, (seconds - from.0) / (to.0 - from.0)))
+    }
+  }
+}
+
 // Adds 2 cm of noise to each position.
 pub fn with_noise(take frames: List<Frame>, seed: Int) -> List<Frame> {
   var rng = random.new(seed)
@@ -67,11 +77,11 @@ pub fn sketch(paths: [List<Waypoint>], length: Duration = 12s) -> List<Frame> {
 }
 
 // The report is right with no noise, and in 98 runs of 100 with it.
-pub fn expect_despite_noise(frames: [Frame], is_right: fn(Report) -> Bool) {
-  expect is_right(split(frames))
+pub fn expect_despite_noise(frames: [Frame], is_right: fn(Report) -> Bool, whistles: [Blast] = []) {
+  expect is_right(split(frames, whistles: whistles))
   var wrong_seeds = List<Int>()
   for seed in 0..100 {
-    if not is_right(split(with_noise(frames, seed))) { wrong_seeds.push(seed) }
+    if not is_right(split(with_noise(frames, seed), whistles: whistles)) { wrong_seeds.push(seed) }
   }
 
   expect wrong_seeds.size <= 2

@@ -1,0 +1,95 @@
+// Serves that come after the server has caught the ball, and perhaps dribbled it.
+
+import /src/court { Point }
+import /src/ledger { Report }
+import ./feed { Blast, Frame, split }
+import ./gym { floor_height, point }
+import ./sketch { Waypoint, add_hold, expect_despite_noise, moment, sketch }
+import ./whistled { ace, hidden, kill, later, story, whistle }
+
+const the_kill = "toss serve pass set attack: right kill"
+
+fn at_server(z: F64) -> Point { point(-10.6, 0.0, z) }
+
+// The kill's bounce gets to the next server.
+const kill_to_server: List<Waypoint> = kill + [(6.4, at_server(1.2))]
+
+fn two_dribbles(from: F64) -> List<Waypoint> {
+  (down, up) = (at_server(floor_height), at_server(1.1))
+  later([(0.2, down), (0.5, up), (0.7, down), (1.0, up)], from)
+}
+
+// The ball is held from the end of each path until the start of the next.
+fn held_between(paths: [List<Waypoint>]) -> List<Frame> {
+  var frames = sketch(paths, 14s)
+  for i in 1..paths.size {
+    add_hold(edit frames, paths[i - 1][paths[i - 1].size - 1], paths[i][0])
+  }
+
+  frames
+}
+
+// Rally 2 is an ace, with a speed. Its toss has at most one sighting from before it left the hands.
+fn is_ace_after(report: Report, first_rally: Str, tossed_at: F64) -> Bool {
+  [toss, serve] = report.flights.filter(it => it.rally == 2)[..] else return false
+  story(report) == "{first_rally}; toss serve: left ace"
+    and -17ms <= toss.start.time - moment(tossed_at) <= 100ms
+    and serve.launch_speed is not none
+}
+
+fn expect_jump_serve(frames: [Frame], first_rally: Str, tossed_at: F64, whistles: [Blast] = []) {
+  expect_despite_noise(frames, report => is_ace_after(report, first_rally, tossed_at), whistles)
+
+  speed = split(frames, whistles: whistles).flights.last()?.launch_speed else panic("it has one")
+  expect (speed.meters_per_second * 3.6).is_near(57.0, 1.0)
+}
+
+test "a kill's bounce that's dribbled, held and served starts the next rally" {
+  tossed_at = each(7.7, 7.8, 7.9, 8.4)
+  frames = held_between([kill_to_server + two_dribbles(6.4), later(ace, tossed_at)])
+  expect_jump_serve(frames, the_kill, tossed_at)
+}
+
+test "so it does if that hold is hidden" {
+  frames = held_between([kill_to_server + two_dribbles(6.4), later(ace, 7.8)])
+  expect_jump_serve(hidden(frames, 7.4, 7.8), the_kill, tossed_at: 7.8)
+}
+
+test "so it does if it's held before the dribbles too, and the toss stays behind the line" {
+  frames = held_between([
+    kill_to_server,
+    [(6.7, at_server(1.2))] + two_dribbles(6.7),
+    [(8.0, at_server(1.5)), (8.7, point(-10.0, 0.0, 3.0)), (10.0, point(7.0, 2.0, floor_height))],
+  ])
+
+  expect_despite_noise(frames, report => is_ace_after(report, the_kill, tossed_at: 8.0))
+}
+
+test "so does a ball that a teammate bounces to the server" {
+  throw: List<Waypoint> = [
+    (0.0, point(-3.0, 1.0, 1.5)),
+    (1.1, point(-7.5, 0.0, floor_height)),
+    (1.9, at_server(1.1)),
+  ]
+
+  frames = held_between([throw + two_dribbles(1.9), later(ace, 3.2)])
+  expect_jump_serve(frames, "unknown: nobody unknown", tossed_at: 3.2)
+}
+
+test "so does a whistled serve that's passed to the server, with no dribble" {
+  path: List<Waypoint> = [
+    (0.0, point(10.6, 0.0, 1.5)),
+    (1.3, point(8.5, 0.0, 3.3)),
+    (2.3, point(-7.0, 2.0, 0.8)),
+    (3.5, at_server(1.2)),
+  ]
+
+  tossed_at = each(3.8, 3.9, 4.0, 4.1)
+  frames = held_between([path, later(ace, tossed_at)])
+  expect_jump_serve(frames, "toss serve: whistled", tossed_at, [whistle(1.6)])
+}
+
+test "a kill's bounce that nobody holds starts none, though it's bumped up and hit like a serve" {
+  frames = sketch([kill_to_server + later(ace[1..], 6.4)], 14s)
+  expect_despite_noise(frames, report => story(report) == the_kill)
+}
