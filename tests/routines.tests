@@ -20,8 +20,8 @@ fn two_dribbles(from: F64) -> List<Waypoint> {
 }
 
 // The ball is held from the end of each path until the start of the next.
-fn held_between(paths: [List<Waypoint>]) -> List<Frame> {
-  var frames = sketch(paths, 14s)
+pub fn held_between(paths: [List<Waypoint>], length: Duration = 14s) -> List<Frame> {
+  var frames = sketch(paths, length)
   for i in 1..paths.size {
     add_hold(edit frames, paths[i - 1][paths[i - 1].size - 1], paths[i][0])
   }
