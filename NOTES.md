@@ -4,7 +4,8 @@
 - What should a whistle do to a touch that was reported before we were told of it? The key may be pressed 1 s late, and a contact is reported after about 0.12 s. By rule 7 the touch stays, and by rule 3 a flight starts there. That gets its first four sightings, even if they're after the whistle.
 - What if the whistle comes within four sightings of a touch that hasn't been reported? No flight has fewer, so for now that touch is left out, and the flight before it ends unseen. A toss that ends so is `unknown`. If there's no flight before it, no rally is reported.
 - Which gives way, the 1.5 s or rules 10 and 16, when a lost ball turns up around a whistle? For now, the report waits for a ball in sight that may be a toss, or the bounce of a landing before the whistle. It doesn't wait for one that's still out of sight, so a landing is missed if its bounce only shows after that.
-- How far does rule 19 reach when the next contact is hidden too? A few sightings can be just enough to follow a spike into a long gap. A dig in that gap may then pass for its bounce, or a block for another touch, where with fewer there would be no winner. For now that stays, as README.md's limits on hidden contacts say.
+- Should rule 21 cover an underhand serve? For now a toss is hit at least 2 m up, as it is for rule 10, since a lower hit looks just like a pass that's bumped back. So a dead ball that's served from lower down, within `max_gap` of its catch, may start no rally.
+- Which gives way, rule 9 or rule 21, when a ball that's still in play is caught out of sight, and its arc happens to meet the toss? For now that's a touch if they meet over the court, or if the ball comes back into sight too far away, as "Holds" says. Otherwise real rallies would be split at a deep dig.
 
 ## Rules that must always hold
 1. One stray position never creates a touch.
@@ -25,8 +26,9 @@
 16. A ball that landed before the whistle keeps its call and its result.
 17. Being ready for a whistle never changes or delays a report, and nor does a whistle that stops no rally.
 18. A dead ball that's played straight on, in view, never gets a winner.
-19. A few true sightings after a contact never make its call or the rally's winner wrong.
+19. A few true sightings after a contact never make its call or the rally's winner wrong, unless the next contact is hidden too. README.md gives that limit.
 20. Real landings are found, within README.md's limits on how long they're hidden.
+21. A ball that's held, tossed and served starts its own rally, whatever it did before. The hold lasts 0.3 s or more, and may be seen or hidden.
 
 ## Other rules
 - The cameras send frames in time order, each with any number of 3D positions in meters, and nothing else.
@@ -44,7 +46,7 @@
 - When the arcs on either side of a bridged gap meet over the court, that's a touch, wherever the ball goes next. It's marked as an estimate, the next flight belongs to the rally, and its landing ends the rally. If that flight is only seen beside the court, its own arc has to lead back over the court, and move away from the line by more than noise could explain.
 - A touch that's hidden beside the court for over 0.1 s is found only if the ball then flies over the court, within `max_gap` and 0.3 s of going out of sight. Otherwise the flight ends as if the ball was never seen again.
 - A hidden bounce counts anywhere, unless it's beside the court and another ball was seen falling into it.
-- While a ball is lost, a toss starts a new rally. That's a flight that's first seen on its way up, 8.5 m or more from the net, and ends in a touch at least 2 m up, which launches the ball as a serve. The old rally ends where its ball was lost, with no floor contact. By rule 6, the toss or the serve has to fly over the court. A ball whose arc meets the next one's across a bridged gap isn't lost.
+- While a ball is lost, a toss starts a new rally. That's a flight that's first seen on its way up, 8.5 m or more from the net, and ends in a touch at least 2 m up, which launches the ball as a serve. The old rally ends where its ball was lost, with no floor contact. By rule 6, the toss or the serve has to fly over the court. A ball whose arc meets the next one's across a bridged gap isn't lost, unless it was held.
 - A ball that's lost is picked up again when any other flies over the court. After 3 s without that, the rally ends with no floor contact.
 - If a ball that was picked up again comes down untouched, it may have been a bounce already. It's taken for one if its arc leads back to the floor, heading away from the net, as if it had come straight there from where it was lost. The way there and the way on may each be unseen for 1.5 s. That landing is an estimate, and the bounce isn't a flight.
 - A ball that's never seen again has landed if its arc reaches the floor within 150 ms. If a lost ball is next seen leaving the floor, it landed there. Both are estimates, unless the ball was seen to the last frame.
@@ -99,6 +101,15 @@
 - A ball is dead after a whistle, or if it's seen to bounce, and stays in view until it's played off that bounce or a later one. It's then no serve and starts no rally, and its positions are rejected.
 - A gap of up to 0.1 s and a frame and a half counts as in view here. A ball that's held or hidden for longer may have been caught, so what follows its bounce is judged like any other ball.
 - A dead ball is followed until it lands, or has been lost for 3 s. Only a serve starts a rally while it's in sight.
-- If its arc meets the next across a gap of up to 0.2 s, that's a touch, since there was no time for a catch. After a longer gap, a flight that starts as a toss does is left alone until it ends.
+- If its arc meets the next across a gap of up to 0.2 s, that's a touch, unless it was held as described below. After a longer gap, or a hold, a flight that starts as a toss does is left alone until it ends.
 - If the arcs don't meet, a ball that goes straight on from it, or turns up over the court, is taken for it. That isn't so if it goes on from a ball that was already flying. Nor is a serve taken for it that has a toss of its own, or that comes over `max_gap` after it was last seen.
 - A ball that stays 7 m or more from the net may be a toss. It's taken for the dead ball if it turned up within `max_gap`, and ends in any touch but a serve's hit from at least 2 m up.
+
+### Holds
+- A hold only counts before a flight that could be a toss. That's first seen on its way up, 8.5 m or more from the net and at least 0.5 m high. It stays 7 m or more from the net, and heads away from it at no more than 2.5 m/s.
+- The ball was held if, for the 0.28 s before that, it moved in a straight line at a steady speed, at least 0.5 m up, and plainly didn't fly. One stray is allowed.
+- If it wasn't in view for all that time, it may have been held so long as whatever was seen of it is steady, at 2.5 m/s or less, and no more than 2 m up. That isn't so if one arc joins the flights on either side.
+- A shorter hold is judged by that same 0.28 s, so it counts if the ball was nearly steady before the catch too. Otherwise it's judged like any touch.
+- A dead ball that was held, or may have been, is left alone until the next flight ends. If that's in a serve's hit from at least 2 m up, a new rally starts with it as the toss. The same goes for what passed for a hidden bounce.
+- A ball in play that was seen to be held ends its flight unseen, and is lost. One that may have been is only lost if its arc meets the toss above the floor and beside the court, and it's next seen within 0.8 m of where it was last seen, which was no more than 2 m up.
+- A toss starts where it leaves the hands. The hold's positions are rejected, as are the dribbles of a ball that has landed or been whistled. A dribble of a ball that's still in play may be its last flight.

@@ -7,6 +7,7 @@ import ./src/arc { Fit }
 import ./src/court { Observation, Point }
 import ./src/dead_ball { DeadBall }
 import ./src/flight { Contact }
+import ./src/holds { Sightings }
 import ./src/ledger {
   Ledger, Report, accounts_for, adds_frame, adds_report, is_chain, is_from, is_sound,
 }
@@ -45,6 +46,8 @@ pub type Splitter {
   settings: Settings,
   ledger: Ledger,
   tracker: Tracker,
+  // These show whether a ball was held before it was tossed.
+  sightings: Sightings,
   // The flight that's under way.
   ball: Ball? = none,
   whistles: Whistles = Whistles(),
@@ -115,7 +118,12 @@ export fn Splitter.new(settings: Settings) -> Splitter fails BadSetting {
   }
 
   settings.check()
-  Splitter { settings, ledger: Ledger(settings), tracker: Tracker(settings) }
+  Splitter {
+    settings,
+    ledger: Ledger(settings),
+    tracker: Tracker(settings),
+    sightings: Sightings(settings),
+  }
 }
 
 // Takes the positions of all the balls in one frame, in any order, and returns what that decides.
@@ -154,6 +162,7 @@ export fn Splitter.push(edit self, time: Moment, positions: [Point]) -> Report f
   if @ledger.now is some(latest) and time <= latest { fail OutOfOrder { latest } }
 
   var frame = @ledger.receive(time, positions).filter(it => is_in_hall(it.position))
+  @sightings.add(frame)
   if edit @ball is some(ball) {
     @tracker.follow(edit frame, since: ball.track.last().time)
     if ball.track.shortened() is some(recent) { ball.move_to(recent) }
@@ -175,6 +184,7 @@ export fn Splitter.push(edit self, time: Moment, positions: [Point]) -> Report f
     @ledger.reject_until(@tracker.oldest().map(it => it - 1us) else time)
   }
 
+  @sightings.forget(@ledger.pending.first()?.time else time)
   @ledger.take_report()
 }
 
@@ -395,7 +405,7 @@ fn Splitter.follow_dead_ball(edit self, now: Moment?) -> Bool {
   for next in later {
     if not has_passed(next.first().time + time_to_confirm, now) { break }
 
-    match dead.sequel(next, later, watched, @settings) {
+    match dead.sequel(next, later, watched, @sightings, @settings) {
       :goes_on(track) => {
         @tracker.remove(next)
         @dead_ball = :on(track)
@@ -438,7 +448,7 @@ fn Splitter.follow_bounce(edit self, now: Moment?) -> Bool {
     for next in @tracker.tracks.filter(it => not @is_bounce(it)) {
       if not has_passed(next.first().time + time_to_confirm, now) { continue }
 
-      match dead_ball.sequel_in_view(bounce, next, @settings) {
+      match dead_ball.sequel_of_bounce(bounce, next, @sightings, @settings) {
         :goes_on(track) => {
           @tracker.remove(next)
           @dead_ball = :on(track)
@@ -473,7 +483,8 @@ fn Splitter.follow_to_next_track(edit self, ball: Ball, now: Moment?) -> Bool {
 
     is_confirmed = has_passed(next.first().time + time_to_confirm, now)
     if play.contact_between(ball.track, next) is some(meeting)
-        and play.rules_out_spare(meeting, @tracker.tracks) {
+        and play.rules_out_spare(meeting, @tracker.tracks)
+        and not @sightings.is_caught(meeting, ball.track, next) {
       // Any serve is watched for this long before it's judged.
       may_be_serve = ball.may_be_toss and play.ends_as_toss(meeting)
       if may_be_serve and not is_confirmed { return false }
@@ -528,7 +539,13 @@ fn Splitter.pass_through(
   proved require @has_seen_all(earlier)
   claim @ledger.now == old @ledger.now
 
-  seen = earlier + meeting.before.observations + meeting.overlooked(@ledger.pending)
+  before = if is_toss and earlier.is_empty() {
+    @sightings.without_hold(meeting.before)
+  } else {
+    meeting.before
+  }
+
+  seen = earlier + before.observations + meeting.overlooked(@ledger.pending)
   unseen_for = meeting.after.first().time - seen[seen.size - 1].time
   contact = Contact {
     kind: if meeting.is_on_floor { :floor } else { :touch },
@@ -676,12 +693,15 @@ fn Splitter.lead_in(self, track: Track, others: [Track]) -> Meeting? {
     link.is_confirmed(it) and it.after.last().time <= track.last().time
   }
 
-  var lead_ins = others
+  meetings = others
     .filter(it => link.may_follow(it, track, @settings.max_gap))
     .filter_map(it => play.lead_in(it, track))
     .sorted_by(it => it.before.observations.size)
 
-  lead_ins.pop()
+  // A dribble may be longer than the toss after it, and its arc may run on to meet the serve.
+  meetings.last_where(it => {
+    not meetings.any(toss => @sightings.may_be_held_between(it.before, toss.before))
+  })
 }
 
 // The flight that led up to the track comes first, if it was seen. That's how a serve's toss gives

@@ -3,7 +3,8 @@
 // start a rally of its own.
 
 import ./court { Observation }
-import ./link
+import ./holds { Sightings }
+import ./link { Meeting }
 import ./play
 import ./settings { Settings }
 import ./track { Track, is_frame_at, max_overlap }
@@ -44,11 +45,21 @@ pub fn DeadBall.sequel(
   next: Track,
   later: [Track],
   others: [Track],
+  sightings: Sightings,
   settings: Settings,
 ) -> Sequel {
   claim if result is :goes_on(track) { track.last().time <= next.last().time }
 
   by_arc = @sequel_by_arc(next, others, settings)
+
+  // What may be a toss is left alone, unless it has ended in some other way than a serve.
+  if by_arc is not :bounce
+      and self is :on(track)
+      and sightings.may_be_held_between(track, next)
+      and not is_played_on(next, others, settings.max_gap) {
+    return :other_ball
+  }
+
   if by_arc is not :other_ball { return by_arc }
 
   // A spare may turn up just before the ball's own next arc is old enough to judge.
@@ -110,8 +121,28 @@ fn DeadBall.sequel_by_sight(self, next: Track, others: [Track], settings: Settin
   if is_picked_up { :goes_on(next) } else { :other_ball }
 }
 
+// Returns what the next track is to a bounce. It's left alone if it may be a toss, or the serve
+// from one. A ball that's caught and tossed out of sight can pass for a bounce.
+pub fn sequel_of_bounce(
+  bounce: Track,
+  next: Track,
+  sightings: Sightings,
+  settings: Settings,
+) -> Sequel {
+  claim if result is :goes_on(same) { same.last().time <= next.last().time }
+
+  sequel = sequel_in_view(bounce, next, settings)
+  if sequel is not :goes_on(_) { return sequel }
+
+  is_next_rally = sightings.may_be_held_between(bounce, next)
+    or (sightings.may_be_tossed(bounce)
+      and play.lead_in(bounce, next) is some(hit)
+      and is_servers_hit(hit, next))
+  if is_next_rally { :other_ball } else { sequel }
+}
+
 // Returns what the next track is to a ball, if that stayed in view. Their arcs needn't meet.
-pub fn sequel_in_view(track: Track, next: Track, settings: Settings) -> Sequel {
+fn sequel_in_view(track: Track, next: Track, settings: Settings) -> Sequel {
   claim if result is :goes_on(same) { same.last().time <= next.last().time }
 
   if not play.goes_straight_on(track, next, settings.longest_step()) { return :other_ball }
@@ -142,6 +173,10 @@ fn is_played_on(track: Track, others: [Track], max_gap: Duration) -> Bool {
     link.may_follow(track, it, max_gap)
       and play.lead_in(track, it) is some(touch)
       and not touch.is_on_floor
-      and not (play.ends_as_toss(touch) and play.is_serve(it, launch: touch.position))
+      and not is_servers_hit(touch, it)
   })
+}
+
+fn is_servers_hit(touch: Meeting, next: Track) -> Bool {
+  play.ends_as_toss(touch) and play.is_serve(next, launch: touch.position)
 }

@@ -4,7 +4,7 @@ import ./arc { Fit, Velocity }
 import ./court { Observation, Point, ball_radius, end_line, gravity, net_reach, side_line }
 import ./flight { Contact }
 import ./link { Meeting }
-import ./track { Track, gate, max_speed }
+import ./track { Track, carrying_speed, gate, max_speed }
 
 // A serve that goes wide may have drifted this far outside the sideline when it's first in play.
 const max_drift = 0.5
@@ -108,7 +108,7 @@ pub fn rules_out_spare(meeting: Meeting, others: [Track]) -> Bool {
   })
 }
 
-fn meets_over_court(meeting: Meeting) -> Bool {
+pub fn meets_over_court(meeting: Meeting) -> Bool {
   is_inside(meeting.position, doubt: (gate * meeting.position_variance()).sqrt())
 }
 
@@ -180,6 +180,13 @@ pub fn starts_as_toss(track: Track) -> Bool {
 // Whether a flight has stayed as far from the net as a toss does.
 pub fn stays_at_back(track: Track) -> Bool {
   track.observations.all(it => it.position.x.abs() >= service_line)
+}
+
+// Whether a flight rises at the back and stays there, and isn't heading out as most bounces are.
+pub fn could_be_tossed(track: Track) -> Bool {
+  starts_as_toss(track)
+    and stays_at_back(track)
+    and track.first().position.x.sign() * track.velocity().mean.x <= carrying_speed
 }
 
 // Whether a flight has gone as a toss would so far, up to where it could be hit.

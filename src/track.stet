@@ -20,7 +20,7 @@ const max_strain = 50.0
 pub const max_speed = 45.0
 
 // The fastest that someone carries a ball, in meters per second.
-const carrying_speed = 2.5
+pub const carrying_speed = 2.5
 
 pub type Track { pub readonly observations: List<Observation>, pub readonly fit: Fit }
   claim @observations.size >= confirmations
@@ -117,7 +117,7 @@ pub fn Track.follow(edit self, edit frame: List<Observation>) {
 
 // Returns the squared distance from an arc to an observation that it wasn't fitted to, in standard
 // deviations.
-fn departure(fit: Fit, observation: Observation) -> F64 {
+pub fn departure(fit: Fit, observation: Observation) -> F64 {
   error = observation.position - fit.arc.position_at(observation.time)
   error.length_squared() / (fit.noise * fit.noise + fit.position_variance(observation.time))
 }

@@ -160,3 +160,9 @@ test "so it does in 98 plays of 100 with noise, however much of the hold is seen
 
   expect wrong_seeds.size <= 2
 }
+
+// Each toss is under 0.7 s long, and the dribble's arc runs on to meet the serve.
+test "a dribble that's longer than the toss isn't taken for it" {
+  served = held_and_served(:bounced_kill, dribbles: 1, :seen, seed: each(1356, 1456, 1493))
+  expect is_own_rally(served, served.frames)
+}

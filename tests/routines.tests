@@ -5,7 +5,7 @@ import /src/ledger { Report }
 import ./feed { Blast, Frame, split }
 import ./gym { floor_height, point }
 import ./sketch { Waypoint, add_hold, expect_despite_noise, moment, sketch }
-import ./whistled { ace, hidden, kill, later, story, whistle }
+import ./whistled { ace, hidden, kill, later, spiked, story, whistle }
 
 const the_kill = "toss serve pass set attack: right kill"
 
@@ -92,4 +92,50 @@ test "so does a whistled serve that's passed to the server, with no dribble" {
 test "a kill's bounce that nobody holds starts none, though it's bumped up and hit like a serve" {
   frames = sketch([kill_to_server + later(ace[1..], 6.4)], 14s)
   expect_despite_noise(frames, report => story(report) == the_kill)
+}
+
+// A teammate's throw, which is still in play when it gets to the server.
+const thrown: List<Waypoint> = [(0.0, point(-3.0, 1.0, 1.5)), (1.6, at_server(1.2))]
+const the_throw = "unknown: nobody unknown"
+
+test "a throw that's caught and held isn't touched or bounced, wherever its arc meets the toss" {
+  tossed_at = each(1.9, 2.0)
+  frames = held_between([thrown, later(ace, tossed_at)])
+  expect_jump_serve(each(frames, hidden(frames, 1.6, tossed_at)), the_throw, tossed_at)
+}
+
+test "a toss has no position from over half a frame before it left the hands" {
+  tossed_at = 7.8 + F64(each(0..8)) * 0.002
+  report = split(held_between([kill_to_server + two_dribbles(6.4), later(ace, tossed_at)]))
+  expect -8ms <= report.rallies[1].start - moment(tossed_at) <= 17ms
+}
+
+test "a hold of 50 ms is a touch" {
+  frames = held_between([kill_to_server + two_dribbles(6.4), later(ace, 7.45)])
+  expect_despite_noise(frames, report => story(report) == the_kill)
+}
+
+test "a bounce that's hidden, and heads out fast, is no toss" {
+  path = spiked + [
+    (5.25, point(-8.5, -2.0, floor_height)),
+    (6.05, point(-17.0, -7.0, 2.3)),
+    (8.0, point(5.0, 0.0, floor_height)),
+  ]
+
+  expect story(split(hidden(sketch([path]), 5.05, 5.45))) == the_kill
+}
+
+// The spike is dug up behind the end line, and is then hit as a serve would be.
+const dug_deep: List<Waypoint> = spiked + [(5.35, point(-9.6, 0.0, 0.8))] + later(ace[1..], 5.35)
+const one_rally = "toss serve pass set attack pass attack: left kill"
+
+test "a deep dig that's hidden isn't a catch" {
+  expect story(split(hidden(sketch([dug_deep]), each(5.1, 5.2, 5.3), 5.6))) == one_rally
+}
+
+test "nor is one beside a spare that someone holds still" {
+  var frames = sketch([dug_deep])
+  spare = point(-9.7, -0.25, 0.85)
+  add_hold(edit frames, (4.0, spare), (7.0, spare))
+  expect story(split(frames)) == one_rally
 }
