@@ -139,3 +139,15 @@ test "nor is one beside a spare that someone holds still" {
   add_hold(edit frames, (4.0, spare), (7.0, spare))
   expect story(split(frames)) == one_rally
 }
+
+test "a dead ball that's dribbled as it falls, and then bumped up and hit, starts no rally" {
+  down = at_server(floor_height)
+  dribbles: List<Waypoint> = [
+    (6.6, down),
+    (7.1, at_server(0.9)),
+    (7.3, down),
+    (7.6, at_server(1.0)),
+  ]
+  frames = sketch([kill_to_server + dribbles + later(ace[1..], 7.6)], 14s)
+  expect_despite_noise(frames, report => story(report) == the_kill)
+}
