@@ -1,4 +1,4 @@
-// Balls that get to the server in any way, and are then held and served.
+// Balls that get to the server in any way, and are then held and served, or played straight on.
 
 import random
 import /src/court { Point }
@@ -130,6 +130,15 @@ fn held_and_served(arrival: Arrival, dribbles: Dribbles, view: View, seed: Int) 
   Served { frames, whistles: routine.whistles, tossed_at }
 }
 
+// The ball is bumped up in place of the toss, and nobody holds it at any time.
+fn played_straight_on(arrival: Arrival, dribbles: Dribbles, seed: Int) -> Served {
+  var rng = random.new(seed), routine = arrive(arrival, edit rng)
+  for _ in 0..dribbles { routine.dribble(edit rng) }
+  tossed_at = routine.end().0
+  routine.serve(edit rng)
+  Served { frames: routine.frames(edit rng), whistles: routine.whistles, tossed_at }
+}
+
 // The second and last rally is an ace. Its toss starts about when the ball leaves the hands.
 fn is_own_rally(served: Served, frames: [Frame]) -> Bool {
   report = split(frames, whistles: served.whistles)
@@ -165,4 +174,30 @@ test "so it does in 98 plays of 100 with noise, however much of the hold is seen
 test "a dribble that's longer than the toss isn't taken for it" {
   served = held_and_served(:bounced_kill, dribbles: 1, :seen, seed: each(1356, 1456, 1493))
   expect is_own_rally(served, served.frames)
+}
+
+fn is_one_rally(played: Served) -> Bool {
+  split(played.frames, whistles: played.whistles).rallies.size == 1
+}
+
+test "a ball that's played straight on, in view, starts no rally, whatever it did before" (
+  arrival: Arrival,
+  dribbles: Dribbles,
+  seed: u32,
+) {
+  expect is_one_rally(played_straight_on(arrival, dribbles, seed))
+}
+
+// In the first two, a dribble is too short to be plainly flying. In the next two, a bounce's arc
+// picks up a position from the bounce after it. In the last, a bounce's arc starts in its fall.
+test "nor does one whose dribbles are hard to follow" {
+  (arrival, dribbles, seed) = each<(Arrival, Dribbles, Int)>(
+    (:bounced_throw, 2, 3154),
+    (:throw, 2, 7350),
+    (:bounced_kill, 2, 1764),
+    (:bounced_kill, 2, 1770),
+    (:throw, 3, 7735),
+  )
+
+  expect is_one_rally(played_straight_on(arrival, dribbles, seed))
 }
