@@ -100,6 +100,7 @@
 ### Dead balls
 - A ball is dead after a whistle, or if it's seen to bounce, and stays in view until it's played off that bounce or a later one. It's then no serve and starts no rally, and its positions are rejected.
 - A gap of up to 0.1 s and a frame and a half counts as in view here. A ball that's held or hidden for longer may have been caught, so what follows its bounce is judged like any other ball.
+- A dribble is played off a bounce too, and leads to the next one. It takes four positions to show it.
 - A dead ball is followed until it lands, or has been lost for 3 s. Only a serve starts a rally while it's in sight.
 - If its arc meets the next across a gap of up to 0.2 s, that's a touch, unless it was held as described below. After a longer gap, or a hold, a flight that starts as a toss does is left alone until it ends.
 - If the arcs don't meet, a ball that goes straight on from it, or turns up over the court, is taken for it. That isn't so if it goes on from a ball that was already flying. Nor is a serve taken for it that has a toss of its own, or that comes over `max_gap` after it was last seen.

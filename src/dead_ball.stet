@@ -151,7 +151,10 @@ fn sequel_in_view(track: Track, next: Track, settings: Settings) -> Sequel {
     return :bounce
   }
 
-  if next.is_solid() and next.is_flying() { :goes_on(next) } else { :other_ball }
+  // A dribble may be too short and slow to be plainly flying.
+  is_dribble = play.is_seen_to_land(next, settings.longest_step())
+    and not play.is_seen_to_land(track, settings.longest_step())
+  if is_dribble or (next.is_solid() and next.is_flying()) { :goes_on(next) } else { :other_ball }
 }
 
 // Whether a track goes on from a ball that was flying while the dead ball was still in sight.

@@ -86,8 +86,17 @@ pub fn carry_on(before: Track, after: Track) -> Track? {
 
 // Returns by how many meters two arcs miss each other, if one takes over as the other ends. The
 // extra step allows for a set, which holds the ball for a moment.
-pub fn miss_in_view(before: Track, after: Track, longest_step: Duration) -> F64? {
-  (last, first) = (before.last().time, after.first().time)
+pub fn miss_in_view(earlier: Track, after: Track, longest_step: Duration) -> F64? {
+  // An arc that has ended may cross the ball's way later on, and pick up a few positions there.
+  first = after.first().time
+  late = earlier.observations.count(it => it.time - first > max_overlap)
+  before = if 0 < late < confirmations {
+    try part_before(earlier, first + max_overlap)
+  } else {
+    earlier
+  }
+
+  last = before.last().time
   if last - first > max_overlap or not may_follow(before, after, max_overlap + longest_step) {
     return none
   }
