@@ -143,6 +143,7 @@ The tests use simulated rallies from both ends of the court. Five kinds of camer
 - **That a rally ends where the ball first came down,** and not at a low dig, a hidden pass or a second bounce. The proofs would allow a landing anywhere.
 - **That a few frames of a bounce don't move its landing,** and that a pass which is glimpsed on its way back to the net isn't taken for one.
 - **That a tossed serve starts its own rally while another ball is lost,** at any time after the loss and with any `max_gap`.
+- **That a ball that's held, tossed and served starts its own rally,** and that one that's played straight on doesn't. Generated balls get to the server in seven ways, and are dribbled up to three times. The rates are below.
 - **That an untouched ball in full view is one flight.** Generated balls go up to 20 m high, or sway by 4 cm, with the default cameras. Touches of 3 m/s are still found on such flights.
 - That the right touches, landings, serves and rallies are found at all. Each limit in NOTES.md on serves, on starting a rally and on waiting for the ball is tried from both sides.
 - That a flight is reported within 1.5 s of its end with the default `max_gap`, however long the ball is hidden, if no whistle cuts it off.
@@ -182,16 +183,38 @@ With default cameras, most of those missed digs are taken for the spike's bounce
 These limits are by design:
 - A hidden contact that could be a dig or a bounce is a bounce, marked as an estimate. That includes a dig of an attack that wasn't seen, if it carries on and nobody reaches it.
 - It takes four positions on one arc to show that a ball stayed up, since fewer may be strays. They have to come within `max_gap` and 0.3 s of losing it, and one that's still on the old arc doesn't count. With fewer, a ball that was within 150 ms of the floor gets a landing. That's marked as an estimate, unless it was within a frame and a half.
+- A few true sightings can make a result wrong if the next contact is hidden too. They may be just enough to follow a spike into a long gap, where a dig then passes for its bounce, or a block for another touch. With fewer there would be no winner.
 - A spike that's seen fewer than six times gets no touch made up, and nor does its block. That's about half of the spikes that are blocked at once, even in full view.
 - A hard throw from the back of the court counts as a serve. So may a bounce that's played back, if the ball is held or hidden there for over about 0.12 s, since that could be a catch and a throw.
 - A spare that bounces onto the court while the ball is lost can end the rally.
 - A set that's held for about 80 ms is sometimes counted as two touches.
 - A touch after a long gap has to change the velocity by far more than the arcs' doubt. So the table's passes and sets are missed, though their rallies go on.
-- A real rally is split in two if its ball is lost, and comes back looking like a toss and a serve. That's a ball that's first seen rising 8.5 m or more from the net, and is hit toward it from at least 2 m up and 7 m back, at 6 m/s or more.
+- A real rally is split in two if its ball is lost, and comes back looking like a toss and a serve. That's a ball that's first seen rising 8.5 m or more from the net, and is hit toward it from at least 2 m up and 7 m back, at 6 m/s or more. A slow ball that's dug out of sight behind the end line counts as lost here, if it's next seen within 0.8 m, since that's how a hidden catch looks.
 
 If a serve's landing is hidden, and its bounce only shows 0.7 s or more later, the bounce is taken for a flight up to 9 times in 100. The rally then has no landing, or ends at the second one.
 
-A throw to the server isn't always lost. If it's caught within 150 ms of reaching the floor, it may get an estimated landing, and the serve still starts its own rally. If it's tossed within 0.3 s of the catch, the two arcs meet about 4 times in 100. The point then joins the throw's rally, or loses its toss.
+A throw to the server isn't always lost. If it's caught within 150 ms of reaching the floor, it may get an estimated landing, and the serve still starts its own rally. If it's tossed less than 0.3 s after the catch, the two arcs meet about 4 times in 100. The point then joins the throw's rally, or loses its toss.
+
+### Holds
+A ball that's held for 0.3 s or more, and is then tossed and served, starts its own rally. **The rule is that it wasn't flying in the last 0.28 s before the toss:** it moved steadily in a straight line, or was hidden. So a shorter hold is at risk. One of up to 50 ms is a touch, and one between that and 0.3 s may go either way. If it's taken for a touch, the point isn't reported, or it joins the rally that was under way.
+
+These plays come from tests/any_routine.tests. Half of the holds are under 0.5 s, and three quarters of the balls are dribbled first.
+
+| Cameras | Serves lost after a hold that's seen, hidden, or partly seen | Balls that are played straight on, and start a rally |
+|-|-|-|
+| Default | 0, 0, 13 in 9,800 | 6 in 9,800 |
+| 30 frames a second | 4, 0, 8 in 1,960 | 8% |
+| 6 cm of noise | 5%, 0, 4% | 22% |
+| Worst | 33%, 5%, 25% | 25% |
+
+The last column's balls are bumped up and hit to look just like a toss and a serve. Poorer cameras mostly lose them in the dribbles.
+
+- The toss has to start 8.5 m or more from the net, and be hit at least 2 m up. So an underhand serve may be lost if a dead ball was caught less than `max_gap` before the toss.
+- A hold that's seen has to keep within about 10 cm of a steady line. One that swings more than that may still lose its serve, if it's short.
+- A ball that's still in play, and is caught out of sight, keeps its rally if its arc happens to meet the toss over the court, or if it's next seen over 0.8 m away.
+- A ball that's dribbled while it's still in play, such as a throw that hasn't bounced, may have that dribble as its last flight.
+- A gentle toss may keep the hold's last few positions, and so may one whose hold was hidden until then.
+- A steep bounce at the back that's hidden for about 0.3 s or more, and is then hit like a serve, is taken for a toss.
 
 ### Long flights
 These are untouched balls in full view, with the default cameras. A sway is measured from the middle to either side, with a period of 0.6 to 1.2 s, on a lob of 1.5 to 3 s. A flight is wrong if it's in parts, has a touch, or its landing is over 10 cm or 20 ms out.
@@ -259,7 +282,7 @@ Of 12,000 simulated rallies with the default cameras, a whistle at any moment an
 - A report can take over 1.5 s if a lost ball turns up looking like a toss, or like the bounce of a landing before the whistle, and turns out to be neither.
 - If a lost ball landed before the whistle, but its bounce stays out of sight until about 1.3 s after you tell us, the rally is whistled and that landing is missed.
 - A landing is before the whistle if its reported time is. After a long-hidden bounce, that can be 0.1 s out.
-- A dead ball that's lost for over `max_gap`, and comes back looking like a serve, is taken for one. So is one that's hidden for over 0.2 s, and comes back looking like a toss and its serve.
+- A dead ball that's lost for over `max_gap`, and comes back looking like a serve, is taken for one. So is one that's hidden for over 0.2 s, and comes back looking like a toss and its serve. About 0.12 s is enough if it was moving as slowly as a held ball.
 - A spare that comes onto the court while a dead ball is hidden may be followed in its place, and the dead ball can then start a rally. In full view, that happened once in 25,000 generated plays.
 
 ## Where things are
@@ -271,6 +294,7 @@ Of 12,000 simulated rallies with the default cameras, a whistle at any moment an
 | src/link.stet | Joins two arcs across a gap or a sway, or finds where they meet |
 | src/play.stet | Recognizes serves, landings, hidden digs and the ball in play |
 | src/whistles.stet, src/dead_ball.stet | Keep the whistles, and follow a ball that's played on after a whistle or a landing |
+| src/holds.stet | Tells a ball that's held and tossed from one that's played straight on |
 | src/flight.stet | Works out a flight's speed, net crossing and bridged stretches |
 | src/naming.stet, src/lines.stet, src/outcome.stet | Name each flight, call each landing, and judge each rally |
 | src/ledger.stet | Accounts for each observation, and builds the reports |
