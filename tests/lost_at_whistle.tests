@@ -3,8 +3,8 @@
 import /src/settings { Settings }
 import ./feed { Blast, Frame, reports_of, split }
 import ./gym { floor_height, point }
-import ./sketch { Waypoint, sketch }
-import ./whistled { ace, expect_mostly, hidden, later, spiked, story, whistle }
+import ./sketch { Waypoint, add_path, sketch }
+import ./whistled { ace, expect_mostly, hidden, kill, later, spiked, story, whistle }
 
 fn changes_nothing(frames: [Frame], blast: Blast) -> Bool {
   reports_of(frames, Settings {}, [blast]) == reports_of(frames, Settings {}, [])
@@ -67,6 +67,19 @@ test "so it does if that toss isn't seen" {
   expect_mostly(frames, [whistle(3.0, told: each(3.0, 3.95))], report => {
     story(report) == "unknown: whistled; serve: left ace"
   })
+}
+
+test "a whistle that's told during the next toss stops the lost ball's rally, if it blew before" {
+  var frames = hidden(sketch([kill], 14s), 3.0, 14.0)
+  add_path(edit frames, [
+    (4.2, point(-10.6, 0.0, 1.5)),
+    (4.9, point(-9.4, 0.0, 3.0)),
+    (6.0, point(7.0, 2.0, floor_height)),
+  ])
+
+  report = split(frames, whistles: [whistle(4.0, told: 4.3)])
+  expect story(report) == "toss serve pass: whistled; toss serve: left ace"
+  expect report.rallies[0].end.micros() == 2_983_393
 }
 
 test "a whistle during that toss changes nothing" {

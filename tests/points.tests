@@ -3,6 +3,7 @@
 import /src/ledger { Report }
 import /src/lines { Call }
 import /src/outcome { Outcome }
+import /src/settings { Settings }
 import ./feed { Frame, hide, split }
 import ./gym { at_ms, floor_height, point }
 import ./sketch { Waypoint, add_path, sketch, turned, with_noise }
@@ -175,4 +176,21 @@ test "a first flight that leads to a slow ball is no toss" {
 test "nor is a spike that opens a rally, and is dug back as hard as a serve" {
   frames = landing([(0.0, point(0.9, 3.5, 3.25)), (0.5, point(-7.5, 0.0, 0.8))], 2.2, 6.0, 0.0)
   expect names(split(frames)) == "unknown, free_ball left"
+}
+
+test "a serve that lands just past a corner is called by its distance from the corner" {
+  (x, y, margin, call, result) = each(
+    (9.13, 4.63, -0.13, Call.out, "right by serve_error"),
+    (9.08, 4.58, -0.06, Call.too_close, no_winner),
+  )
+
+  report = split(sketch([serve + [(2.3, point(x, y, floor_height))]], 14s))
+  expect describe(report) == "{served}; {call.name}; {result}"
+  expect report.floor_contacts[0].margin.is_near(margin, 0.01)
+}
+
+test "a serve that crosses 2.33 m up is an ace with the women's net, and an error with the men's" {
+  (net_height, result) = each((2.24, "left by ace"), (2.43, "right by serve_error"))
+  frames = sketch([serve + [(2.1, point(7.0, 2.0, floor_height))]], 14s)
+  expect describe(split(frames, Settings { net_height })) == "{served}; in; {result}"
 }

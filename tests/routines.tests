@@ -2,7 +2,8 @@
 
 import /src/court { Point }
 import /src/ledger { Report }
-import ./feed { Blast, Frame, split }
+import /src/settings { Settings }
+import ./feed { Blast, Frame, answers_to, reports_of, split }
 import ./gym { floor_height, point }
 import ./sketch { Waypoint, add_hold, expect_despite_noise, moment, sketch }
 import ./whistled { ace, hidden, kill, later, spiked, story, whistle }
@@ -29,6 +30,11 @@ pub fn held_between(paths: [List<Waypoint>], length: Duration = 14s) -> List<Fra
   frames
 }
 
+// The kill's bounce is dribbled twice, and is held from 7.4 s until it's tossed for an ace.
+fn routine(tossed_at: F64) -> List<Frame> {
+  held_between([kill_to_server + two_dribbles(6.4), later(ace, tossed_at)])
+}
+
 // Rally 2 is an ace, with a speed. Its toss has at most one sighting from before it left the hands.
 fn is_ace_after(report: Report, first_rally: Str, tossed_at: F64) -> Bool {
   [toss, serve] = report.flights.filter(it => it.rally == 2)[..] else return false
@@ -46,12 +52,12 @@ fn expect_jump_serve(frames: [Frame], first_rally: Str, tossed_at: F64, whistles
 
 test "a kill's bounce that's dribbled, held and served starts the next rally" {
   tossed_at = each(7.7, 7.8, 7.9, 8.4)
-  frames = held_between([kill_to_server + two_dribbles(6.4), later(ace, tossed_at)])
+  frames = routine(tossed_at)
   expect_jump_serve(frames, the_kill, tossed_at)
 }
 
 test "so it does if that hold is hidden" {
-  frames = held_between([kill_to_server + two_dribbles(6.4), later(ace, 7.8)])
+  frames = routine(tossed_at: 7.8)
   expect_jump_serve(hidden(frames, 7.4, 7.8), the_kill, tossed_at: 7.8)
 }
 
@@ -106,12 +112,42 @@ test "a throw that's caught and held isn't touched or bounced, wherever its arc 
 
 test "a toss has no position from over half a frame before it left the hands" {
   tossed_at = 7.8 + F64(each(0..8)) * 0.002
-  report = split(held_between([kill_to_server + two_dribbles(6.4), later(ace, tossed_at)]))
+  report = split(routine(tossed_at))
   expect -8ms <= report.rallies[1].start - moment(tossed_at) <= 17ms
 }
 
+test "whistles to end the point, and for the next serve during its hold, change nothing" {
+  (frames, whistles) = (routine(tossed_at: 7.8), [whistle(5.6), whistle(7.6)])
+  expect answers_to(frames, Settings {}, whistles) == [none, none]
+  expect reports_of(frames, Settings {}, whistles) == reports_of(frames, Settings {}, [])
+  expect story(split(frames, whistles: whistles)) == "{the_kill}; toss serve: left ace"
+}
+
+test "one stray in a short hold is rejected, and the serve still starts its own rally" {
+  var frames = routine(tossed_at: 7.7)
+  edit frame = frames.first_where(it => it.time.micros() == 7_550_151) else panic("it's a frame")
+  frame.positions[0].y = 0.4
+
+  report = split(frames)
+  expect story(report) == "{the_kill}; toss serve: left ace"
+  expect report.rejected.any(it => it.time.micros() == 7_550_151 and it.position.y == 0.4)
+}
+
+test "a toss starts no rally if the frames stop before it's hit" {
+  expect story(split(routine(tossed_at: 7.8).filter(it => it.time < moment(8.6)))) == the_kill
+}
+
+test "a serve ends unseen, with no winner, if the frames stop while it's in the air" {
+  report = split(routine(tossed_at: 7.8).filter(it => it.time < moment(9.6)))
+  expect story(report) == "{the_kill}; toss serve: nobody unknown"
+  expect report.floor_contacts.map(it => it.rally) == [1]
+
+  end = report.flights.last()?.end else panic("there are flights")
+  expect (end.kind, end.time.micros()) == (:unseen, 9_583_525)
+}
+
 test "a hold of 50 ms is a touch" {
-  frames = held_between([kill_to_server + two_dribbles(6.4), later(ace, 7.45)])
+  frames = routine(tossed_at: 7.45)
   expect_despite_noise(frames, report => story(report) == the_kill)
 }
 

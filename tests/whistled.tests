@@ -77,6 +77,13 @@ test "a whistle stops the rally in the middle of a set" {
   })
 }
 
+test "a whistle at the very time of a frame keeps that frame, and one just before it doesn't" {
+  (time, end) = each((4_400_088, 4_400_088), (4_400_087, 4_383_421))
+  blast = Blast { time: at_us(time), told: at_us(4_400_088) }
+  report = split(sketch([kill], 14s), whistles: [blast])
+  expect story(report) == "toss serve pass set: whistled" and stops_at(report, end)
+}
+
 test "what's left of a flight ends where the ball was, and has a speed if it's long enough" {
   (seconds, has_speed) = each((3.82, false), (3.84, true), (4.4, true))
   frames = sketch([kill])
