@@ -18,21 +18,9 @@ import ./src/score { keeps_score }
 import ./src/settings { BadSetting, Settings }
 import ./src/track { Track, confirmations, is_frame_at }
 import ./src/tracker { Tracker }
+import ./src/trail { Trail }
+import ./src/waits { has_passed, is_watched, rally_timeout, time_to_confirm, time_to_settle }
 import ./src/whistles { BadWhistle, Whistles }
-
-// A track's first few observations give a rough arc, and a decision is final. So a track is watched
-// for this long before the ball in play moves on to it.
-const time_to_settle = 100ms
-
-// A track is watched for this long if the ball was out of sight before it.
-const time_to_confirm = 300ms
-
-// A rally ends if its ball has been lost for this long.
-const rally_timeout = 3s
-
-// For this long after a landing or a whistle, the ball may still be bouncing, so only a serve
-// starts a rally.
-const dead_time = 5s
 
 // A lost ball may have landed before a whistle, so it's given this long to show that. It's as long
 // as can be, with the rally still reported within 1.5 s.
@@ -51,13 +39,7 @@ pub type Splitter {
   // The flight that's under way.
   ball: Ball? = none,
   whistles: Whistles = Whistles(),
-  // A ball that was whistled, or played off its bounce, until it comes down.
-  dead_ball: DeadBall? = none,
-  // Only a serve starts a rally before this time.
-  dead_until: Moment? = none,
-  // An id from each track that was seen to come off the floor between rallies. A high bounce
-  // outlasts the tracker's memory of the fall before it.
-  bounce_ids: List<Int> = [],
+  dead_ball: DeadBall,
 }
   // A touch is always followed by a flight.
   claim if @ledger.last_end is some(end) and end.kind == :touch { @ball is not none }
@@ -68,7 +50,7 @@ pub type Splitter {
   claim if @ball is some(ball) and ball.may_be_toss {
     @ledger.last_end is not some(end) or end.kind != :touch
   }
-  claim if @dead_ball is some(:on(track)) { @has_seen(track.last().time) }
+  claim if @dead_ball.trail is some(:on(track)) { @has_seen(track.last().time) }
   claim @settings.max_gap >= 0s and @settings.frame_interval > 0s
 
 // The frames have got as far as this time.
@@ -76,6 +58,11 @@ spec fn Splitter.has_seen(self, time: Moment) -> Bool { @ledger.now is some(now)
 
 spec fn Splitter.has_seen_all(self, observations: [Observation]) -> Bool {
   every it in observations { @has_seen(it.time) }
+}
+
+spec fn Splitter.differs_only_in_bounces(self, other: Splitter) -> Bool {
+  identical(self, Splitter { ..other, dead_ball: @dead_ball })
+    and @dead_ball.differs_only_in_bounces(other.dead_ball)
 }
 
 type Ball {
@@ -123,6 +110,7 @@ export fn Splitter.new(settings: Settings) -> Splitter fails BadSetting {
     ledger: Ledger(settings),
     tracker: Tracker(settings),
     sightings: Sightings(settings),
+    dead_ball: DeadBall(settings),
   }
 }
 
@@ -167,12 +155,8 @@ export fn Splitter.push(edit self, time: Moment, positions: [Point]) -> Report f
     @tracker.follow(edit frame, since: ball.track.last().time)
     if ball.track.shortened() is some(recent) { ball.move_to(recent) }
     ball.track.follow(edit frame)
-  } else if edit @dead_ball is some(:on(track)) {
-    @tracker.follow(edit frame, since: track.last().time)
-
-    // Without this step the proof takes a long search.
-    prove is_frame_at(frame, time) and track.last().time <= time
-    dead_ball.follow(edit track, edit frame)
+  } else {
+    @dead_ball.follow(edit frame, edit @tracker)
   }
 
   @tracker.add(time, frame)
@@ -271,18 +255,16 @@ fn Splitter.decide(edit self, now: Moment?) -> Bool {
     return true
   }
 
-  if @follow_dead_ball(now) or @follow_bounce(now) { return true }
+  if @dead_ball.move_on(edit @tracker, @ledger, @sightings, now) { return true }
   if @find_ball(now) or @stop_while_lost(now) { return true }
   if @ledger.rally is some(rally) and has_passed(rally.end + rally_timeout + time_to_confirm, now) {
     @ledger.end_rally(none)
-    @dead_until = none
+    @dead_ball.note_timeout()
     return true
   }
 
   false
 }
-
-fn has_passed(deadline: Moment, now: Moment?) -> Bool { now is not some(time) or time > deadline }
 
 // Stops the rally if the ball has flown on past a whistle.
 fn Splitter.stop_in_flight(edit self, ball: Ball, now: Moment?) -> Bool {
@@ -362,18 +344,18 @@ fn Splitter.landing_behind(self, seen: [Observation]) -> Contact? {
   play.bounce_since(lost, seen, Fit.of_opening(seen, @settings))
 }
 
-// Ends the rally at a whistle. `dead` is none if the ball has come down since. `seen` is the
+// Ends the rally at a whistle. `trail` is none if the ball has come down since. `seen` is the
 // flight that hasn't been reported yet, if there is one.
 fn Splitter.stop(
   edit self,
   whistle: Moment,
-  take dead: DeadBall?,
+  take trail: Trail?,
   seen: [Observation] = [],
   is_serve: Bool = false,
 ) {
   proved require @has_seen_all(seen)
   proved require seen.size >= 4 or @ledger.last_end is not some(end) or end.kind != :touch
-  proved require if dead is some(:on(track)) { @has_seen(track.last().time) }
+  proved require if trail is some(:on(track)) { @has_seen(track.last().time) }
   claim @ledger.now == old @ledger.now
 
   // A touch that has been reported can't be taken back, and a flight has to start there.
@@ -387,81 +369,7 @@ fn Splitter.stop(
 
   @ledger.end_rally(none, is_whistled: true)
   @ball = none
-  @dead_ball = dead
-  @dead_until = whistle + dead_time
-}
-
-// Takes the dead ball's next track out of the tracker, before it can start a rally.
-fn Splitter.follow_dead_ball(edit self, now: Moment?) -> Bool {
-  claim identical(@ledger, old @ledger)
-  claim result or identical(self, old self)
-
-  if @dead_ball is not some(dead) { return false }
-
-  last = dead.last_seen()
-  free = @tracker.tracks.filter(it => @ledger.is_free(it)).sorted_by(it => it.first().time)
-  watched = @tracker.tracks.filter(it => has_passed(it.first().time + time_to_confirm, now))
-  later = free.filter(it => it.last().time > last and it.first().time <= last + rally_timeout)
-  for next in later {
-    if not has_passed(next.first().time + time_to_confirm, now) { break }
-
-    match dead.sequel(next, later, watched, @sightings, @settings) {
-      :goes_on(track) => {
-        @tracker.remove(next)
-        @dead_ball = :on(track)
-        return true
-      }
-      :bounce => {
-        @note_bounce(next)
-        @dead_ball = none
-        @dead_until = max(@dead_until else last, last)
-        return true
-      }
-      :other_ball => {}
-    }
-  }
-
-  if not has_passed(last + rally_timeout + time_to_confirm, now) { return false }
-  @dead_ball = none
-  true
-}
-
-fn Splitter.is_bounce(self, track: Track) -> Bool {
-  track.observations.any(it => @bounce_ids.has(it.id))
-}
-
-fn Splitter.note_bounce(edit self, track: Track) {
-  claim identical(self, Splitter { ..old self, bounce_ids: @bounce_ids })
-
-  // A join may drop a position from either end of a track, as a stray.
-  bounces = @tracker.tracks.filter(it => @is_bounce(it)) + [track]
-  @bounce_ids = bounces.map(it => it.observations[2].id)
-}
-
-// Goes from a bounce to the next, or to the dead ball if someone plays it. A ball that's caught or
-// hidden may be thrown or tossed next, so that's left to be judged like any other.
-fn Splitter.follow_bounce(edit self, now: Moment?) -> Bool {
-  claim identical(@ledger, old @ledger)
-  claim result or identical(self, old self)
-
-  for bounce in @tracker.tracks.filter(it => @is_bounce(it)) {
-    for next in @tracker.tracks.filter(it => not @is_bounce(it)) {
-      if not has_passed(next.first().time + time_to_confirm, now) { continue }
-
-      match dead_ball.sequel_of_bounce(bounce, next, @sightings, @settings) {
-        :goes_on(track) => {
-          @tracker.remove(next)
-          @dead_ball = :on(track)
-        }
-        :bounce => @note_bounce(next)
-        :other_ball => continue
-      }
-
-      return true
-    }
-  }
-
-  false
+  @dead_ball.note_whistle(whistle, trail)
 }
 
 // Moves on to the track that the ball's own leads to, if there is one yet.
@@ -481,7 +389,7 @@ fn Splitter.follow_to_next_track(edit self, ball: Ball, now: Moment?) -> Bool {
       return true
     }
 
-    is_confirmed = has_passed(next.first().time + time_to_confirm, now)
+    is_confirmed = is_watched(next, now)
     if play.contact_between(ball.track, next) is some(meeting)
         and play.rules_out_spare(meeting, @tracker.tracks)
         and not @sightings.is_caught(meeting, ball.track, next) {
@@ -557,7 +465,7 @@ fn Splitter.pass_through(
   if meeting.is_on_floor {
     @land(seen, contact, is_serve)
     @tracker.put_back(meeting.after)
-    @note_bounce(meeting.after)
+    @dead_ball.note_bounce(meeting.after, @tracker.tracks)
   } else if @whistles.before(meeting.after.observations[confirmations - 1].time) is some(whistle) {
     @stop(whistle, :on(meeting.after), seen, is_serve)
   } else {
@@ -575,11 +483,11 @@ fn Splitter.land(edit self, seen: [Observation], landing: Contact, is_serve: Boo
   if @landing_behind(seen) is some(bounce) {
     @land_unseen(bounce)
   } else if @whistles.before(landing.time) is some(whistle) {
-    @stop(whistle, dead: none, seen, is_serve)
+    @stop(whistle, trail: none, seen, is_serve)
   } else {
     @ledger.add_flight(seen, landing, is_serve)
     @whistles.end_play(@ledger.rally_count, landing.time)
-    @dead_until = landing.time + dead_time
+    @dead_ball.note_landing(landing.time)
   }
 
   @ball = none
@@ -593,11 +501,11 @@ fn Splitter.land_unseen(edit self, landing: Contact) {
   claim @ledger.now == old @ledger.now
 
   if @whistles.before(landing.time) is some(whistle) {
-    @stop(whistle, dead: none)
+    @stop(whistle, trail: none)
   } else {
     @ledger.end_rally(landing)
     @whistles.end_play(@ledger.rally_count, landing.time)
-    @dead_until = landing.time + dead_time
+    @dead_ball.note_landing(landing.time)
   }
 }
 
@@ -613,9 +521,7 @@ fn Splitter.give_up_on(edit self, ball: Ball) {
   if play.landing_after(fall, @settings.longest_step()) is some(landing)
       and not @tracker.tracks.any(it => play.shows_ball_stayed_up(it, fall, landing)) {
     @land(ball.earlier + fall.observations, landing, ball.is_serve)
-
-    // Its bounce may have been too short to meet it, because someone played it at once.
-    if not landing.is_estimate { @dead_ball = :on(fall) }
+    if not landing.is_estimate { @dead_ball.note_fall(fall) }
   } else if @whistles.before(last) is some(whistle) {
     @stop(whistle, :on(ball.track), seen, ball.is_serve)
   } else {
@@ -630,11 +536,11 @@ fn Splitter.give_up_on(edit self, ball: Ball) {
 fn Splitter.find_ball(edit self, now: Moment?) -> Bool {
   proved require @ball is none
   claim @ledger.now == old @ledger.now
-  claim result or identical(self, Splitter { ..old self, bounce_ids: @bounce_ids })
+  claim result or @differs_only_in_bounces(old self)
 
   free = @tracker.tracks.filter(it => @ledger.is_free(it)).sorted_by(it => it.first().time)
   for track in free {
-    if not has_passed(track.first().time + time_to_confirm, now) { break }
+    if not is_watched(track, now) { break }
 
     if @ledger.rally is some(rally) {
       is_in_time = rally.end < track.first().time <= rally.end + rally_timeout
@@ -668,7 +574,7 @@ fn Splitter.pick_up(edit self, track: Track, others: [Track], lost_at: Moment) {
   } else if play.bounce_before(track, earliest) is some(landing) {
     @land_unseen(landing)
     @tracker.put_back(track)
-    @note_bounce(track)
+    @dead_ball.note_bounce(track, @tracker.tracks)
   } else {
     @ball = Ball { track, may_be_toss: play.starts_as_toss(track) }
   }
@@ -709,13 +615,13 @@ fn Splitter.lead_in(self, track: Track, others: [Track]) -> Meeting? {
 fn Splitter.start_rally(edit self, track: Track, others: [Track]) -> Bool {
   proved require @has_seen(track.last().time)
   claim @ledger.now == old @ledger.now
-  claim result or identical(self, Splitter { ..old self, bounce_ids: @bounce_ids })
+  claim result or @differs_only_in_bounces(old self)
 
-  if @is_bounce(track) { return false }
+  if @dead_ball.is_bounce(track) { return false }
 
   toss = @lead_in(track, others)
   if toss?.is_on_floor == true {
-    @note_bounce(track)
+    @dead_ball.note_bounce(track, @tracker.tracks)
     return false
   }
 
@@ -724,18 +630,15 @@ fn Splitter.start_rally(edit self, track: Track, others: [Track]) -> Bool {
       and not play.is_hidden(hit)
       and play.bounce_before(hit.before, hit.before.first().time - @settings.longest_step())
         is not none {
-    @note_bounce(hit.before)
+    @dead_ball.note_bounce(hit.before, @tracker.tracks)
     return false
   }
 
   is_serve = play.is_serve(track, launch: toss?.position)
-  is_dead = (@dead_until is some(until) and track.first().time < until)
-    or (@dead_ball is some(dead) and track.first().time < dead.last_seen())
-  if is_dead and not is_serve { return false }
+  if not is_serve and @dead_ball.allows_only_serves_at(track.first().time) { return false }
 
   @tracker.remove(track)
-  @dead_ball = none
-  @bounce_ids.clear()
+  @dead_ball.note_new_rally()
   if toss is some(meeting) {
     @whistles.start_play(if is_serve { meeting.time } else { meeting.before.first().time })
     @pass_through(meeting, earlier: [], is_serve: false, is_toss: is_serve)

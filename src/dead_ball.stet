@@ -1,185 +1,202 @@
-// Follows a ball after the whistle has stopped its rally, or after it's been played off its bounce.
-// Players often play on, and the rest of a serve, or a hard pass from the back, would otherwise
-// start a rally of its own.
+// Keeps the ball from starting a rally after the whistle has stopped it, or after it has landed.
+// Players often play on, and the rest of a serve, a high bounce or a hard pass from the back would
+// otherwise start a rally of its own.
 
 import ./court { Observation }
 import ./holds { Sightings }
-import ./link { Meeting }
-import ./play
+import ./ledger { Ledger }
 import ./settings { Settings }
-import ./track { Track, is_frame_at, max_overlap }
+import ./track { Track, is_frame_at }
+import ./tracker { Tracker }
+import ./trail { Sequel, Trail, sequel_of_bounce }
+import ./waits { has_passed, is_watched, rally_timeout, time_to_confirm }
 
-// It takes longer than this to catch a ball, and then throw or toss it.
-const min_catch = 200ms
+// For this long after a landing or a whistle, the ball may still be bouncing, so only a serve
+// starts a rally.
+const dead_time = 5s
 
-// It has no track if it was lost at the whistle, and hasn't turned up since.
-pub type DeadBall = on(Track) | lost_at(Moment)
-
-// What a later track is to the dead ball. If it goes on, that's along this arc.
-pub type Sequel = goes_on(Track) | bounce | other_ball
-
-pub fn DeadBall.last_seen(self) -> Moment {
-  match self {
-    :on(track) => track.last().time
-    :lost_at(time) => time
-  }
+// All that's known of the ball between rallies. A dead ball goes back and forth between being
+// played, when it has a trail, and bouncing, when its tracks stay in the tracker.
+pub type DeadBall {
+  settings: Settings,
+  // Where a ball that was whistled, or played off its bounce, has got to, until it comes down.
+  pub readonly trail: Trail? = none,
+  // An id from each track that was seen to come off the floor. A high bounce outlasts the tracker's
+  // memory of the fall before it.
+  bounce_ids: List<Int> = [],
+  // Only a serve starts a rally before this time.
+  until: Moment? = none,
 }
 
-// Takes the dead ball's position out of a frame. Nothing is reported of it, so only its latest arc
-// is kept.
-pub fn follow(edit track: Track, edit frame: List<Observation>) {
+pub fn DeadBall.new(settings: Settings) -> DeadBall { DeadBall { settings } }
+
+// Its trail hasn't run ahead of the frames.
+pub spec fn DeadBall.is_no_later_than(self, now: Moment) -> Bool {
+  @trail is not some(:on(track)) or track.last().time <= now
+}
+
+pub spec fn DeadBall.differs_only_in_bounces(self, other: DeadBall) -> Bool {
+  identical(self, DeadBall { ..other, bounce_ids: @bounce_ids })
+}
+
+// A whistle stopped the rally. The ball has no trail if it has come down since.
+pub fn DeadBall.note_whistle(edit self, time: Moment, take trail: Trail?) {
+  @trail = trail
+  @until = time + dead_time
+}
+
+pub fn DeadBall.note_landing(edit self, time: Moment) { @until = time + dead_time }
+
+// The ball was seen to fall to the floor, and no bounce was found. That may have been too short to
+// make a track, because someone played it at once.
+pub fn DeadBall.note_fall(edit self, take fall: Track) { @trail = :on(fall) }
+
+// A track was seen to come off the floor. `tracks` are all that the tracker still has.
+pub fn DeadBall.note_bounce(edit self, track: Track, tracks: [Track]) {
+  claim @differs_only_in_bounces(old self)
+
+  // A join may drop a position from either end of a track, as a stray.
+  bounces = tracks.filter(it => @is_bounce(it)) + [track]
+  @bounce_ids = bounces.map(it => it.observations[2].id)
+}
+
+// A rally ended because its ball stayed lost, so there's no bounce to wait out.
+pub fn DeadBall.note_timeout(edit self) { @until = none }
+
+pub fn DeadBall.note_new_rally(edit self) {
+  @trail = none
+  @bounce_ids.clear()
+}
+
+pub fn DeadBall.is_bounce(self, track: Track) -> Bool {
+  track.observations.any(it => @bounce_ids.has(it.id))
+}
+
+// Whether a flight that starts at this time has to be a serve to start a rally.
+pub fn DeadBall.allows_only_serves_at(self, time: Moment) -> Bool {
+  (@until is some(until) and time < until) or (@trail is some(it) and time < it.last_seen())
+}
+
+// Takes the dead ball's position out of a frame, once the tracks that were seen later have had
+// theirs. Nothing is reported of it, so only its latest arc is kept.
+pub fn DeadBall.follow(edit self, edit frame: List<Observation>, edit tracker: Tracker) {
   claim every now: Moment {
-    if is_frame_at(old frame, now) and (old track).last().time <= now {
-      is_frame_at(frame, now) and track.last().time <= now
+    if is_frame_at(old frame, now)
+        and (old self).is_no_later_than(now)
+        and (old tracker).is_no_later_than(now) {
+      is_frame_at(frame, now) and @is_no_later_than(now) and tracker.is_no_later_than(now)
     }
   }
 
-  if track.shortened() is some(recent) { track = recent }
-  track.follow(edit frame)
+  if edit @trail is some(:on(track)) {
+    tracker.follow(edit frame, since: track.last().time)
+    if track.shortened() is some(recent) { track = recent }
+    track.follow(edit frame)
+  }
 }
 
-// Returns what one of the later tracks is to the dead ball. The others are all the tracks that have
-// been watched for long enough to judge.
-pub fn DeadBall.sequel(
+// Finds the dead ball's next track before that can start a rally. Returns false if there's nothing
+// to decide yet.
+pub fn DeadBall.move_on(
+  edit self,
+  edit tracker: Tracker,
+  ledger: Ledger,
+  sightings: Sightings,
+  now: Moment?,
+) -> Bool {
+  claim result or (identical(self, old self) and identical(tracker, old tracker))
+  claim every time: Moment {
+    if (old self).is_no_later_than(time) and (old tracker).is_no_later_than(time) {
+      @is_no_later_than(time) and tracker.is_no_later_than(time)
+    }
+  }
+
+  if @trail is some(trail) {
+    last = trail.last_seen()
+    if @step_along(trail, tracker.tracks, ledger, sightings, now) is some(step) {
+      if step is :bounce(_) {
+        @trail = none
+        @until = max(@until else last, last)
+      }
+
+      @take_step(step, edit tracker)
+      return true
+    }
+
+    if has_passed(last + rally_timeout + time_to_confirm, now) {
+      @trail = none
+      return true
+    }
+  }
+
+  step = @step_off_bounce(tracker.tracks, sightings, now) else return false
+  @take_step(step, edit tracker)
+  true
+}
+
+// One of the tracker's tracks that has turned out to be the dead ball's. A flight also has the arc
+// that the ball goes on along, which may take in the one before.
+type Step = flight(Track, Track) | bounce(Track)
+
+// It goes no later than one of the tracks does.
+spec fn Step.is_within(self, tracks: [Track]) -> Bool {
+  self is not :flight(_, along) or any it in tracks { along.last().time <= it.last().time }
+}
+
+fn Step.of(next: Track, take sequel: Sequel) -> Step? {
+  match take sequel {
+    :goes_on(along) => :flight(next, along)
+    :bounce => :bounce(next)
+    :other_ball => none
+  }
+}
+
+fn DeadBall.take_step(edit self, take step: Step, edit tracker: Tracker) {
+  match take step {
+    :flight(next, along) => {
+      tracker.remove(next)
+      @trail = :on(along)
+    }
+    :bounce(next) => @note_bounce(next, tracker.tracks)
+  }
+}
+
+// Looks for the flight or the bounce that a trail leads to.
+fn DeadBall.step_along(
   self,
-  next: Track,
-  later: [Track],
-  others: [Track],
+  trail: Trail,
+  tracks: [Track],
+  ledger: Ledger,
   sightings: Sightings,
-  settings: Settings,
-) -> Sequel {
-  claim if result is :goes_on(track) { track.last().time <= next.last().time }
+  now: Moment?,
+) -> Step? {
+  claim if result is some(step) { step.is_within(tracks) }
 
-  by_arc = @sequel_by_arc(next, others, settings)
+  last = trail.last_seen()
+  free = tracks.filter(it => ledger.is_free(it)).sorted_by(it => it.first().time)
+  watched = tracks.filter(it => is_watched(it, now))
+  later = free.filter(it => it.last().time > last and it.first().time <= last + rally_timeout)
+  for next in later {
+    if not is_watched(next, now) { break }
 
-  // What may be a toss is left alone, unless it has ended in some other way than a serve.
-  if by_arc is not :bounce
-      and self is :on(track)
-      and sightings.may_be_held_between(track, next)
-      and not is_played_on(next, others, settings.max_gap) {
-    return :other_ball
+    sequel = trail.sequel(next, later, watched, sightings, @settings)
+    if Step.of(next, sequel) is some(step) { return step }
   }
 
-  if by_arc is not :other_ball { return by_arc }
-
-  // A spare may turn up just before the ball's own next arc is old enough to judge.
-  guess = @sequel_by_sight(next, others, settings)
-  is_sound = guess is not :other_ball
-    and not @is_spare(next, others, settings.max_gap)
-    and later.all(it => @sequel_by_arc(it, others, settings) is :other_ball)
-  if is_sound { guess } else { :other_ball }
+  none
 }
 
-// Goes by whether the two arcs join or meet.
-fn DeadBall.sequel_by_arc(self, next: Track, others: [Track], settings: Settings) -> Sequel {
-  claim if result is :goes_on(track) { track.last().time <= next.last().time }
+// Looks for the next bounce, or the flight of a ball that's played off one. A ball that's caught or
+// hidden may be thrown or tossed next, so that's left to be judged like any other.
+fn DeadBall.step_off_bounce(self, tracks: [Track], sightings: Sightings, now: Moment?) -> Step? {
+  claim if result is some(step) { step.is_within(tracks) }
 
-  max_gap = settings.max_gap
-  :on(track) = self else return :other_ball
-  if not link.may_follow(track, next, max_gap) { return :other_ball }
-  if (link.join(track, next) else link.carry_on(track, next)) is some(same) {
-    return :goes_on(same)
-  }
-
-  meeting = play.contact_between(track, next) else return :other_ball
-  is_same_ball = play.rules_out_spare(meeting, others)
-  if meeting.is_on_floor {
-    return if is_same_ball { :bounce } else { :other_ball }
-  }
-
-  may_be_next_rally =
-    (play.starts_as_toss(next) and play.stays_at_back(next)) or has_own_toss(next, others, max_gap)
-  is_touch = meeting.after.first().time - meeting.before.last().time <= min_catch
-    or (is_same_ball and not may_be_next_rally)
-    or is_played_on(next, others, max_gap)
-  if is_touch { :goes_on(meeting.after) } else { :other_ball }
-}
-
-// Goes by when and where the next track turns up.
-fn DeadBall.sequel_by_sight(self, next: Track, others: [Track], settings: Settings) -> Sequel {
-  claim if result is :goes_on(track) { track.last().time <= next.last().time }
-
-  if self is :on(track) {
-    in_view = sequel_in_view(track, next, settings)
-    if in_view is not :other_ball or play.is_seen_to_land(track, settings.longest_step()) {
-      return in_view
+  for bounce in tracks.filter(it => @is_bounce(it)) {
+    for next in tracks.filter(it => not @is_bounce(it) and is_watched(it, now)) {
+      sequel = sequel_of_bounce(bounce, next, sightings, @settings)
+      if Step.of(next, sequel) is some(step) { return step }
     }
   }
 
-  (gap, max_gap) = (next.first().time - @last_seen(), settings.max_gap)
-  if gap < -max_overlap { return :other_ball }
-
-  // A toss stays at the back too, and only its end tells it from a pass.
-  is_picked_up = if play.stays_at_back(next) {
-    gap <= max_gap and is_played_on(next, others, max_gap)
-  } else {
-    play.is_over_court(next)
-      and not (gap > max_gap and play.is_serve(next, launch: none))
-      and not has_own_toss(next, others, max_gap)
-  }
-
-  if is_picked_up { :goes_on(next) } else { :other_ball }
-}
-
-// Returns what the next track is to a bounce. It's left alone if it may be a toss, or the serve
-// from one. A ball that's caught and tossed out of sight can pass for a bounce.
-pub fn sequel_of_bounce(
-  bounce: Track,
-  next: Track,
-  sightings: Sightings,
-  settings: Settings,
-) -> Sequel {
-  claim if result is :goes_on(same) { same.last().time <= next.last().time }
-
-  sequel = sequel_in_view(bounce, next, settings)
-  if sequel is not :goes_on(_) { return sequel }
-
-  is_next_rally = sightings.may_be_held_between(bounce, next)
-    or (sightings.may_be_tossed(bounce)
-      and play.lead_in(bounce, next) is some(hit)
-      and is_servers_hit(hit, next))
-  if is_next_rally { :other_ball } else { sequel }
-}
-
-// Returns what the next track is to a ball, if that stayed in view. Their arcs needn't meet.
-fn sequel_in_view(track: Track, next: Track, settings: Settings) -> Sequel {
-  claim if result is :goes_on(same) { same.last().time <= next.last().time }
-
-  if not play.goes_straight_on(track, next, settings.longest_step()) { return :other_ball }
-  if play.is_seen_to_land(track, settings.longest_step())
-      and link.carries_on(track.fit.velocity_at(track.last().time), next.velocity()) {
-    return :bounce
-  }
-
-  // A dribble may be too short and slow to be plainly flying.
-  is_dribble = play.is_seen_to_land(next, settings.longest_step())
-    and not play.is_seen_to_land(track, settings.longest_step())
-  if is_dribble or (next.is_solid() and next.is_flying()) { :goes_on(next) } else { :other_ball }
-}
-
-// Whether a track goes on from a ball that was flying while the dead ball was still in sight.
-fn DeadBall.is_spare(self, track: Track, others: [Track], max_gap: Duration) -> Bool {
-  others.any(it => {
-    it.first().time < @last_seen() - max_overlap
-      and link.may_follow(it, track, max_gap)
-      and play.lead_in(it, track) is not none
-  })
-}
-
-fn has_own_toss(track: Track, others: [Track], max_gap: Duration) -> Bool {
-  others.any(it => link.may_follow(it, track, max_gap) and play.is_served_from(it, track))
-}
-
-// Whether a flight has ended in a touch that isn't a server's hit.
-fn is_played_on(track: Track, others: [Track], max_gap: Duration) -> Bool {
-  others.any(it => {
-    link.may_follow(track, it, max_gap)
-      and play.lead_in(track, it) is some(touch)
-      and not touch.is_on_floor
-      and not is_servers_hit(touch, it)
-  })
-}
-
-fn is_servers_hit(touch: Meeting, next: Track) -> Bool {
-  play.ends_as_toss(touch) and play.is_serve(next, launch: touch.position)
+  none
 }
