@@ -12,6 +12,7 @@ import ./src/ledger {
   Ledger, Report, accounts_for, adds_frame, adds_report, is_chain, is_from, is_sound,
 }
 import ./src/link { Meeting }
+import ./src/naming { Role }
 import ./src/play
 import ./src/rulebook { is_called_fairly, judges_each_rally }
 import ./src/score { keeps_score }
@@ -70,7 +71,7 @@ type Ball {
   track: Track,
   // Its flight's observations from before that arc, if one arc couldn't follow it all the way.
   earlier: List<Observation> = [],
-  is_serve: Bool = false,
+  role: Role = :other,
   // It was picked up as the ball that was lost, but may turn out to be the next rally's toss.
   may_be_toss: Bool = false,
 }
@@ -294,7 +295,7 @@ fn Splitter.stop_in_flight(edit self, ball: Ball, now: Moment?) -> Bool {
   overrun = if is_overdue { 0s } else { time_to_confirm }
   if ball.track.last().time <= whistle.time + overrun { return false }
 
-  @stop(whistle.time, :on(ball.track), seen, ball.is_serve)
+  @stop(whistle.time, :on(ball.track), seen, ball.role)
   true
 }
 
@@ -351,7 +352,7 @@ fn Splitter.stop(
   whistle: Moment,
   take trail: Trail?,
   seen: [Observation] = [],
-  is_serve: Bool = false,
+  role: Role = :other,
 ) {
   proved require @has_seen_all(seen)
   proved require seen.size >= 4 or @ledger.last_end is not some(end) or end.kind != :touch
@@ -364,7 +365,10 @@ fn Splitter.stop(
   if left.size >= confirmations {
     time = left[left.size - 1].time
     position = Fit.of_closing(left, @settings).arc.position_at(time)
-    @ledger.add_flight(left, Contact { kind: :unseen, time, position, is_estimate: true }, is_serve)
+    end = Contact { kind: :unseen, time, position, is_estimate: true }
+
+    // Only its hit makes a flight a toss, and that has been cut off.
+    @ledger.add_flight(left, end, if role == :toss { :other } else { role })
   }
 
   @ledger.end_rally(none, is_whistled: true)
@@ -401,7 +405,7 @@ fn Splitter.follow_to_next_track(edit self, ball: Ball, now: Moment?) -> Bool {
       if may_be_serve and play.is_serve(meeting.after, launch: meeting.position) {
         @start_next_rally(meeting, ball.earlier)
       } else {
-        @pass_through(meeting, ball.earlier, ball.is_serve)
+        @pass_through(meeting, ball.earlier, ball.role)
       }
 
       return true
@@ -436,18 +440,12 @@ fn Splitter.successors(self, track: Track) -> List<Track> {
 
 // Ends a flight at a contact. The ball goes on, unless that was with the floor, or a whistle leaves
 // too little of the next flight.
-fn Splitter.pass_through(
-  edit self,
-  meeting: Meeting,
-  earlier: [Observation],
-  is_serve: Bool,
-  is_toss: Bool = false,
-) {
+fn Splitter.pass_through(edit self, meeting: Meeting, earlier: [Observation], role: Role) {
   proved require link.is_confirmed(meeting) and @has_seen(meeting.after.last().time)
   proved require @has_seen_all(earlier)
   claim @ledger.now == old @ledger.now
 
-  before = if is_toss and earlier.is_empty() {
+  before = if role == :toss and earlier.is_empty() {
     @sightings.without_hold(meeting.before)
   } else {
     meeting.before
@@ -463,29 +461,30 @@ fn Splitter.pass_through(
   }
 
   if meeting.is_on_floor {
-    @land(seen, contact, is_serve)
+    @land(seen, contact, role)
     @tracker.put_back(meeting.after)
     @dead_ball.note_bounce(meeting.after, @tracker.tracks)
   } else if @whistles.before(meeting.after.observations[confirmations - 1].time) is some(whistle) {
-    @stop(whistle, :on(meeting.after), seen, is_serve)
+    @stop(whistle, :on(meeting.after), seen, role)
   } else {
-    @ledger.add_flight(seen, contact, is_serve and not play.is_pass(meeting), is_toss)
-    @ball = Ball { track: meeting.after, is_serve: is_toss }
+    was_pass = role == :serve and play.is_pass(meeting)
+    @ledger.add_flight(seen, contact, if was_pass { :other } else { role })
+    @ball = Ball { track: meeting.after, role: if role == :toss { :serve } else { :other } }
   }
 }
 
 // Ends the rally with a flight that came down to the floor. If the ball was lost before that,
 // it may have been a bounce already.
-fn Splitter.land(edit self, seen: [Observation], landing: Contact, is_serve: Bool) {
+fn Splitter.land(edit self, seen: [Observation], landing: Contact, role: Role) {
   proved require seen.size >= 4 and @has_seen_all(seen) and landing.kind == :floor
   claim if (old self).has_seen(landing.time) { @ledger.now == old @ledger.now }
 
   if @landing_behind(seen) is some(bounce) {
     @land_unseen(bounce)
   } else if @whistles.before(landing.time) is some(whistle) {
-    @stop(whistle, trail: none, seen, is_serve)
+    @stop(whistle, trail: none, seen, role)
   } else {
-    @ledger.add_flight(seen, landing, is_serve)
+    @ledger.add_flight(seen, landing, role)
     @whistles.end_play(@ledger.rally_count, landing.time)
     @dead_ball.note_landing(landing.time)
   }
@@ -520,14 +519,14 @@ fn Splitter.give_up_on(edit self, ball: Ball) {
   fall = ball.track.before_bounce()
   if play.landing_after(fall, @settings.longest_step()) is some(landing)
       and not @tracker.tracks.any(it => play.shows_ball_stayed_up(it, fall, landing)) {
-    @land(ball.earlier + fall.observations, landing, ball.is_serve)
+    @land(ball.earlier + fall.observations, landing, ball.role)
     if not landing.is_estimate { @dead_ball.note_fall(fall) }
   } else if @whistles.before(last) is some(whistle) {
-    @stop(whistle, :on(ball.track), seen, ball.is_serve)
+    @stop(whistle, :on(ball.track), seen, ball.role)
   } else {
     position = ball.track.fit.arc.position_at(last)
     end = Contact { kind: :unseen, time: last, position, is_estimate: true }
-    @ledger.add_flight(seen, end, ball.is_serve)
+    @ledger.add_flight(seen, end, ball.role)
     @ball = none
   }
 }
@@ -590,7 +589,7 @@ fn Splitter.start_next_rally(edit self, hit: Meeting, earlier: [Observation]) {
   tossed_at = earlier.first()?.time else hit.before.first().time
   @ledger.end_rally(none, is_whistled: @whistles.before(tossed_at) is not none)
   @whistles.start_play(hit.time)
-  @pass_through(hit, earlier, is_serve: false, is_toss: true)
+  @pass_through(hit, earlier, role: :toss)
 }
 
 // Returns the contact by which one of the other tracks led to this one. The longest is likeliest.
@@ -641,10 +640,10 @@ fn Splitter.start_rally(edit self, track: Track, others: [Track]) -> Bool {
   @dead_ball.note_new_rally()
   if toss is some(meeting) {
     @whistles.start_play(if is_serve { meeting.time } else { meeting.before.first().time })
-    @pass_through(meeting, earlier: [], is_serve: false, is_toss: is_serve)
+    @pass_through(meeting, earlier: [], role: if is_serve { :toss } else { :other })
   } else {
     @whistles.start_play(track.first().time)
-    @ball = Ball { track, is_serve }
+    @ball = Ball { track, role: if is_serve { :serve } else { :other } }
   }
 
   true

@@ -2,7 +2,7 @@
 
 import ./arc { Arc, Fit }
 import ./court { Observation, Point, Side, ball_radius }
-import ./naming { FlightKind }
+import ./naming { FlightKind, Role }
 import ./settings { Settings }
 
 // `touch` is a player or the net. `unseen` means that the ball came into sight or went out of it,
@@ -169,16 +169,15 @@ fn covers(stretches: [Stretch], time: Moment) -> Bool {
 // `previous` is the flight before it in the same rally.
 pub fn Flight.new(
   rally: Int,
-  is_serve: Bool,
+  role: Role,
   start: Contact,
   take observations: List<Observation>,
   end: Contact,
   settings: Settings,
-  is_toss: Bool = false,
   previous: Summary? = none,
 ) -> Flight {
   proved require not observations.is_empty() and 0s < settings.frame_interval <= 50ms
-  claim result.rally == rally and result.is_serve == is_serve
+  claim result.rally == rally and result.is_serve == (role == :serve)
   claim identical(result.start, start) and identical(result.end, end)
   claim identical(result.observations, observations)
   claim has_speed_if_seen_enough(result, settings)
@@ -204,12 +203,11 @@ pub fn Flight.new(
     NetCrossing { time, position, clearance, is_estimate: covers(bridged, time) }
   })
 
-  (kind, side) =
-    naming.name(start, end, net_crossing, is_serve, is_toss, previous, settings.net_height)
+  (kind, side) = naming.name(start, end, net_crossing, role, previous, settings.net_height)
 
   Flight {
     rally,
-    is_serve,
+    is_serve: role == :serve,
     start,
     end,
     arc,

@@ -11,7 +11,7 @@ fn flight_of(play: Play, seen: [Observation], is_hidden: Bool = false) -> Flight
   }
 
   end = Contact { ..start, kind: :floor, time: play.end(), position: play.position_at(play.end()) }
-  Flight(1, true, start, seen, end, Settings {})
+  Flight(1, :serve, start, seen, end, Settings {})
 }
 
 test "a serve has its speed and its height over the net" {

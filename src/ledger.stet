@@ -7,6 +7,7 @@ import ./flight {
   Contact, Flight, Summary, has_speed_if_seen_enough, is_named, marks_its_estimates,
 }
 import ./lines { FloorContact }
+import ./naming { Role }
 import ./outcome { Outcome }
 import ./rulebook { is_called_fairly, judges_each_rally, with_flight, with_rally }
 import ./score { after_flight, after_landing, after_loss, keeps_score }
@@ -231,13 +232,7 @@ pub fn Ledger.is_free(self, track: Track) -> Bool { track.first().id >= @settled
 
 // Makes a flight of some observations, and rejects every other up to its end. If the last flight
 // ended with a touch, this one starts there. If it ends on the floor, so does its rally.
-pub fn Ledger.add_flight(
-  edit self,
-  seen: [Observation],
-  end: Contact,
-  is_serve: Bool,
-  is_toss: Bool = false,
-) {
+pub fn Ledger.add_flight(edit self, seen: [Observation], end: Contact, role: Role) {
   proved require seen.size >= 4
   claim @last_end is some(last) and identical(last, end)
   claim if old @now is some(now) and end.time <= now { @now == now }
@@ -261,7 +256,7 @@ pub fn Ledger.add_flight(
   rally.flight_count += 1
   if end.kind == :touch { rally.touch_count += 1 }
 
-  flight = Flight(rally.number, is_serve, start, accepted, end, @settings, is_toss, @played.last())
+  flight = Flight(rally.number, role, start, accepted, end, @settings, @played.last())
   spec added = flight
   proof with_flight(flights, rallies, floor_contacts, @played, @settings.net_height, added)
   @played.push(flight.summary())

@@ -22,7 +22,7 @@ fn contact(kind: ContactKind, ms: Int) -> Contact {
 
 test "a flight takes its track's observations, and the others up to its end are rejected" {
   var ledger = filled_ledger()
-  ledger.add_flight(ball_track(1, 5).observations, contact(:touch, 55), is_serve: false)
+  ledger.add_flight(ball_track(1, 5).observations, contact(:touch, 55), role: :other)
   report = ledger.take_report()
   expect report.flights.map(flight => flight.observations.map(it => it.id)) == [[2, 4, 6, 8]]
   expect report.rejected.map(it => it.id) == [0, 1, 3, 5, 7, 9, 10, 11]
@@ -35,15 +35,15 @@ test "a flight takes its track's observations, and the others up to its end are 
 test "a flight starts at the touch before it, or else where it was first seen" {
   kind = each(ContactKind.touch, :unseen)
   var ledger = filled_ledger()
-  ledger.add_flight(ball_track(0, 5).observations, contact(kind, 45), is_serve: false)
-  ledger.add_flight(ball_track(6, 10).observations, contact(:unseen, 90), is_serve: false)
+  ledger.add_flight(ball_track(0, 5).observations, contact(kind, 45), role: :other)
+  ledger.add_flight(ball_track(6, 10).observations, contact(:unseen, 90), role: :other)
   start = ledger.take_report().flights[1].start
   expect start.kind == kind and start.time == at_ms(if kind == :touch { 45 } else { 60 })
 }
 
 test "a lost ball's landing ends its rally, and the next can't start before that" {
   var ledger = filled_ledger()
-  ledger.add_flight(ball_track(0, 4).observations, contact(:unseen, 30), is_serve: true)
+  ledger.add_flight(ball_track(0, 4).observations, contact(:unseen, 30), role: :serve)
   ledger.end_rally(Contact { ..contact(:floor, 65), is_estimate: true })
   expect ledger.is_free(ball_track(7, 11)) and not ledger.is_free(ball_track(6, 10))
 
@@ -54,10 +54,10 @@ test "a lost ball's landing ends its rally, and the next can't start before that
 
 test "a rally counts its flights and touches, and the next has the next number" {
   var ledger = filled_ledger()
-  ledger.add_flight(ball_track(0, 4).observations, contact(:touch, 35), is_serve: true)
-  ledger.add_flight(ball_track(4, 8).observations, contact(:floor, 75), is_serve: false)
+  ledger.add_flight(ball_track(0, 4).observations, contact(:touch, 35), role: :serve)
+  ledger.add_flight(ball_track(4, 8).observations, contact(:floor, 75), role: :other)
   ledger.end_rally(none)
-  ledger.add_flight(ball_track(8, 12).observations, contact(:unseen, 110), is_serve: false)
+  ledger.add_flight(ball_track(8, 12).observations, contact(:unseen, 110), role: :other)
   ledger.end_rally(none)
 
   report = ledger.take_report()

@@ -7,6 +7,9 @@ import ./flight { Contact, NetCrossing, Summary }
 // such a ball without crossing the net.
 pub type FlightKind = serve | toss | net | block | attack | free_ball | pass | set | unknown
 
+// A flight's part in starting its rally. Only the splitter, which saw the launch, can tell that.
+pub type Role = toss | serve | other
+
 // A ball that's first seen this close to the net, and this soon after it was lost, came from there.
 const unseen_net_reach = 0.5
 const max_unseen_spike = 250ms
@@ -22,14 +25,13 @@ pub fn name(
   start: Contact,
   end: Contact,
   crossing: NetCrossing?,
-  is_serve: Bool,
-  is_toss: Bool,
+  role: Role,
   previous: Summary?,
   net_height: F64,
 ) -> (FlightKind, Side?) {
   side = side_of(start.position)
-  if is_serve { return (:serve, side) }
-  if is_toss { return (:toss, side) }
+  if role == :serve { return (:serve, side) }
+  if role == :toss { return (:toss, side) }
 
   if starts_at_net(start, previous) {
     if start.position.z < net_height + min_block_height { return (:net, none) }

@@ -23,7 +23,7 @@ fn name_of(start: Contact, end: Contact, previous: Summary?, net_height: F64 = 2
     none
   }
 
-  (kind, side) = name(start, end, crossing, is_serve: false, is_toss: false, previous, net_height)
+  (kind, side) = name(start, end, crossing, role: :other, previous, net_height)
   if side is some(it) { "{kind.name} {it.name}" } else { "{kind.name}" }
 }
 
@@ -32,8 +32,8 @@ fn lands(x: F64) -> Contact { contact(:floor, 1000, x, 0.105) }
 test "a serve or a toss is one wherever it starts" {
   start = contact(each(ContactKind.touch, :unseen), 0, -0.1, 2.0)
   previous = earlier(:attack, :right)
-  expect name(start, lands(3.0), none, true, each(true, false), previous, 2.43) == (:serve, :left)
-  expect name(start, lands(3.0), none, false, true, previous, 2.43) == (:toss, :left)
+  expect name(start, lands(3.0), none, :serve, previous, 2.43) == (:serve, :left)
+  expect name(start, lands(3.0), none, :toss, previous, 2.43) == (:toss, :left)
 }
 
 test "a touch is at the net within 30 cm of it, on either side" {
