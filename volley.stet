@@ -461,7 +461,7 @@ fn Splitter.pass_through(edit self, meeting: Meeting, earlier: [Observation], ro
   }
 
   if meeting.is_on_floor {
-    @land(seen, contact, role)
+    @come_down(seen, contact, role)
     @tracker.put_back(meeting.after)
     @dead_ball.note_bounce(meeting.after, @tracker.tracks)
   } else if @whistles.before(meeting.after.observations[confirmations - 1].time) is some(whistle) {
@@ -475,37 +475,37 @@ fn Splitter.pass_through(edit self, meeting: Meeting, earlier: [Observation], ro
 
 // Ends the rally with a flight that came down to the floor. If the ball was lost before that,
 // it may have been a bounce already.
-fn Splitter.land(edit self, seen: [Observation], landing: Contact, role: Role) {
+fn Splitter.come_down(edit self, seen: [Observation], landing: Contact, role: Role) {
   proved require seen.size >= 4 and @has_seen_all(seen) and landing.kind == :floor
   claim if (old self).has_seen(landing.time) { @ledger.now == old @ledger.now }
 
-  if @landing_behind(seen) is some(bounce) {
-    @land_unseen(bounce)
-  } else if @whistles.before(landing.time) is some(whistle) {
-    @stop(whistle, trail: none, seen, role)
-  } else {
-    @ledger.add_flight(seen, landing, role)
-    @whistles.end_play(@ledger.rally_count, landing.time)
-    @dead_ball.note_landing(landing.time)
-  }
-
-  @ball = none
+  if @landing_behind(seen) is some(bounce) { @land(bounce) } else { @land(landing, seen, role) }
 }
 
-// Ends the rally where its lost ball was found to have landed, unless a whistle came first.
-fn Splitter.land_unseen(edit self, landing: Contact) {
-  proved require @ledger.last_end is not some(end) or end.kind != :touch
-  proved require @ledger.rally is some(rally) and rally.end <= landing.time
-  proved require landing.is_estimate and @has_seen(landing.time)
-  claim @ledger.now == old @ledger.now
+// Ends the rally at a landing, unless a whistle came first. `seen` is the flight that ends there.
+// It's empty if the ball was lost, and was found to have landed since.
+fn Splitter.land(edit self, landing: Contact, seen: [Observation] = [], role: Role = :other) {
+  proved require if seen.is_empty() {
+    (@ledger.last_end is not some(end) or end.kind != :touch)
+      and @ledger.rally is some(rally)
+      and rally.end <= landing.time
+      and landing.is_estimate
+      and @has_seen(landing.time)
+  } else {
+    seen.size >= 4 and @has_seen_all(seen) and landing.kind == :floor
+  }
+
+  claim if (old self).has_seen(landing.time) { @ledger.now == old @ledger.now }
 
   if @whistles.before(landing.time) is some(whistle) {
-    @stop(whistle, trail: none)
-  } else {
-    @ledger.end_rally(landing)
-    @whistles.end_play(@ledger.rally_count, landing.time)
-    @dead_ball.note_landing(landing.time)
+    @stop(whistle, trail: none, seen, role)
+    return
   }
+
+  if seen.is_empty() { @ledger.end_rally(landing) } else { @ledger.add_flight(seen, landing, role) }
+  @ball = none
+  @whistles.end_play(@ledger.rally_count, landing.time)
+  @dead_ball.note_landing(landing.time)
 }
 
 // Ends a flight that nothing was seen to follow.
@@ -519,7 +519,7 @@ fn Splitter.give_up_on(edit self, ball: Ball) {
   fall = ball.track.before_bounce()
   if play.landing_after(fall, @settings.longest_step()) is some(landing)
       and not @tracker.tracks.any(it => play.shows_ball_stayed_up(it, fall, landing)) {
-    @land(ball.earlier + fall.observations, landing, ball.role)
+    @come_down(ball.earlier + fall.observations, landing, ball.role)
     if not landing.is_estimate { @dead_ball.note_fall(fall) }
   } else if @whistles.before(last) is some(whistle) {
     @stop(whistle, :on(ball.track), seen, ball.role)
@@ -549,6 +549,7 @@ fn Splitter.find_ball(edit self, now: Moment?) -> Bool {
       return true
     }
 
+    if @dead_ball.is_bounce(track) { continue }
     if play.can_start_rally(track, free, @settings.max_gap) and @start_rally(track, free) {
       return true
     }
@@ -571,7 +572,7 @@ fn Splitter.pick_up(edit self, track: Track, others: [Track], lost_at: Moment) {
       and play.is_serve(track, launch: hit.position) {
     @start_next_rally(hit, earlier: [])
   } else if play.bounce_before(track, earliest) is some(landing) {
-    @land_unseen(landing)
+    @land(landing)
     @tracker.put_back(track)
     @dead_ball.note_bounce(track, @tracker.tracks)
   } else {
@@ -616,20 +617,10 @@ fn Splitter.start_rally(edit self, track: Track, others: [Track]) -> Bool {
   claim @ledger.now == old @ledger.now
   claim result or @differs_only_in_bounces(old self)
 
-  if @dead_ball.is_bounce(track) { return false }
-
   toss = @lead_in(track, others)
-  if toss?.is_on_floor == true {
-    @dead_ball.note_bounce(track, @tracker.tracks)
-    return false
-  }
-
-  // A bounce is no toss, even if its ball was in no rally.
-  if toss is some(hit)
-      and not play.is_hidden(hit)
-      and play.bounce_before(hit.before, hit.before.first().time - @settings.longest_step())
-        is not none {
-    @dead_ball.note_bounce(hit.before, @tracker.tracks)
+  if toss is some(meeting)
+      and play.bounce_in(meeting, track, @settings.longest_step()) is some(bounce) {
+    @dead_ball.note_bounce(bounce, @tracker.tracks)
     return false
   }
 

@@ -281,6 +281,17 @@ pub fn bounce_before(track: Track, earliest: Moment) -> Contact? {
   on_floor(track.fit, time, is_estimate: true)
 }
 
+// Returns the bounce, if a track or the flight that led in to it is one. A bounce is no toss and no
+// serve, even if its ball was in no rally.
+pub fn bounce_in(meeting: Meeting, track: Track, longest_step: Duration) -> Track? {
+  if meeting.is_on_floor { return track }
+
+  earlier = meeting.before
+  is_played_off_bounce = not is_hidden(meeting)
+    and bounce_before(earlier, earlier.first().time - longest_step) is not none
+  if is_played_off_bounce { earlier } else { none }
+}
+
 // Returns where a lost ball landed, if a flight could be its bounce. Its opening arc has to lead
 // back to the floor, and leave as a ball would that came straight there from where it was lost.
 pub fn bounce_since(lost: Contact, seen: [Observation], opening: Fit) -> Contact? {
