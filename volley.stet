@@ -16,6 +16,7 @@ import ./src/naming { Role }
 import ./src/play
 import ./src/rulebook { is_called_fairly, judges_each_rally }
 import ./src/score { keeps_score }
+import ./src/serves
 import ./src/settings { BadSetting, Settings }
 import ./src/track { Track, confirmations, is_frame_at }
 import ./src/tracker { Tracker }
@@ -48,7 +49,7 @@ pub type Splitter {
   claim if @ball is some(ball) {
     @has_seen(ball.track.last().time) and @has_seen_all(ball.earlier)
   }
-  claim if @ball is some(ball) and ball.may_be_toss {
+  claim if @ball is some(ball) and ball.turned_up_as_toss {
     @ledger.last_end is not some(end) or end.kind != :touch
   }
   claim if @dead_ball.trail is some(:on(track)) { @has_seen(track.last().time) }
@@ -72,8 +73,9 @@ type Ball {
   // Its flight's observations from before that arc, if one arc couldn't follow it all the way.
   earlier: List<Observation> = [],
   role: Role = :other,
-  // It was picked up as the ball that was lost, but may turn out to be the next rally's toss.
-  may_be_toss: Bool = false,
+  // It was picked up as the ball that was lost, and it started as a toss does. So it may turn out
+  // to be the next rally's.
+  turned_up_as_toss: Bool = false,
 }
 
 // Carries the flight on along a track that takes over from the ball's own.
@@ -235,7 +237,7 @@ fn Splitter.patience(self) -> Duration { @settings.max_gap + time_to_confirm }
 fn Splitter.earliest_needed(self, now: Moment) -> Moment {
   var earliest = now - @patience()
   for track in @tracker.tracks {
-    if track.last().time >= now - @patience() and play.is_serve(track, launch: none) {
+    if track.last().time >= now - @patience() and serves.is_serve(track, launch: none) {
       earliest = min(earliest, track.first().time - @settings.max_gap)
     }
   }
@@ -288,7 +290,7 @@ fn Splitter.stop_in_flight(edit self, ball: Ball, now: Moment?) -> Bool {
       return true
     }
 
-    if ball.may_be_toss and play.stays_at_back(ball.track) { return false }
+    if ball.turned_up_as_toss and serves.stays_at_back(ball.track) { return false }
   }
 
   // An arc may pick up a position or two after it has landed.
@@ -312,7 +314,7 @@ fn Splitter.stop_while_lost(edit self, now: Moment?) -> Bool {
   if whistle.time > rally.end + rally_timeout or not has_passed(deadline, now) { return false }
 
   for track in @tracker.tracks.filter(it => it.first().time > rally.end) {
-    if track.first().time <= whistle.time and play.may_be_toss(track) { return false }
+    if track.first().time <= whistle.time and serves.is_toss_awaiting_hit(track) { return false }
     if play.is_over_court(track) and @may_have_landed_by(whistle.time, track.observations) {
       return false
     }
@@ -398,11 +400,14 @@ fn Splitter.follow_to_next_track(edit self, ball: Ball, now: Moment?) -> Bool {
         and play.rules_out_spare(meeting, @tracker.tracks)
         and not @sightings.is_caught(meeting, ball.track, next) {
       // Any serve is watched for this long before it's judged.
-      may_be_serve = ball.may_be_toss and play.ends_as_toss(meeting)
-      if may_be_serve and not is_confirmed { return false }
+      if ball.turned_up_as_toss and serves.ends_as_toss(meeting) and not is_confirmed {
+        return false
+      }
 
+      // This is `serves.is_toss_and_serve`, but the toss's start was judged when it was picked up,
+      // since the ball may have moved on to another arc by now.
       @tracker.remove(next)
-      if may_be_serve and play.is_serve(meeting.after, launch: meeting.position) {
+      if ball.turned_up_as_toss and serves.is_servers_hit(meeting, meeting.after) {
         @start_next_rally(meeting, ball.earlier)
       } else {
         @pass_through(meeting, ball.earlier, ball.role)
@@ -467,7 +472,7 @@ fn Splitter.pass_through(edit self, meeting: Meeting, earlier: [Observation], ro
   } else if @whistles.before(meeting.after.observations[confirmations - 1].time) is some(whistle) {
     @stop(whistle, :on(meeting.after), seen, role)
   } else {
-    was_pass = role == :serve and play.is_pass(meeting)
+    was_pass = role == :serve and serves.is_pass(meeting)
     @ledger.add_flight(seen, contact, if was_pass { :other } else { role })
     @ball = Ball { track: meeting.after, role: if role == :toss { :serve } else { :other } }
   }
@@ -566,17 +571,14 @@ fn Splitter.pick_up(edit self, track: Track, others: [Track], lost_at: Moment) {
 
   @tracker.remove(track)
   earliest = max(lost_at, track.first().time - @settings.longest_step())
-  if @lead_in(track, others) is some(hit)
-      and play.starts_as_toss(hit.before)
-      and play.ends_as_toss(hit)
-      and play.is_serve(track, launch: hit.position) {
+  if @lead_in(track, others) is some(hit) and serves.is_toss_and_serve(hit, track) {
     @start_next_rally(hit, earlier: [])
   } else if play.bounce_before(track, earliest) is some(landing) {
     @land(landing)
     @tracker.put_back(track)
     @dead_ball.note_bounce(track, @tracker.tracks)
   } else {
-    @ball = Ball { track, may_be_toss: play.starts_as_toss(track) }
+    @ball = Ball { track, turned_up_as_toss: serves.starts_as_toss(track) }
   }
 }
 
@@ -624,7 +626,7 @@ fn Splitter.start_rally(edit self, track: Track, others: [Track]) -> Bool {
     return false
   }
 
-  is_serve = play.is_serve(track, launch: toss?.position)
+  is_serve = serves.is_serve(track, launch: toss?.position)
   if not is_serve and @dead_ball.allows_only_serves_at(track.first().time) { return false }
 
   @tracker.remove(track)

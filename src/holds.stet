@@ -7,6 +7,7 @@ import ./arc { Fit }
 import ./court { Observation, Point }
 import ./link { Meeting }
 import ./play
+import ./serves
 import ./settings { Settings }
 import ./track { Track, carrying_speed, departure, gate, max_overlap }
 
@@ -51,7 +52,7 @@ fn Sightings.count_before(self, time: Moment) -> Size {
 type Hold { until: Moment, seen: List<Observation> = [], line: Line? = none }
 
 // Whether a track starts as a toss does, from a ball that may have been held.
-pub fn Sightings.may_be_tossed(self, track: Track) -> Bool { @hold_before(track) is not none }
+pub fn Sightings.may_be_held_before(self, track: Track) -> Bool { @hold_before(track) is not none }
 
 // Whether a flight may have been caught, and the ball then tossed.
 pub fn Sightings.may_be_held_between(self, flight: Track, toss: Track) -> Bool {
@@ -109,7 +110,7 @@ fn Sightings.hold_between(self, flight: Track, toss: Track) -> Hold? {
 // Returns none unless the track starts as a toss does, and nothing that was seen rules out a hold.
 fn Sightings.hold_before(self, toss: Track) -> Hold? {
   first = toss.first()
-  if first.position.z < min_height or not play.could_be_tossed(toss) { return none }
+  if first.position.z < min_height or not serves.rises_from_server(toss) { return none }
 
   // The toss's track may have missed its own first few positions, or taken the hold's last few. So
   // this starts from before any that could be on its arc, and goes on until that passes the hands.

@@ -1,37 +1,20 @@
-// What volleyball says about a track: whether it's the ball in play, a serve or a landing.
+// What volleyball says about a track: whether it's the ball in play, and where it landed.
 
 import ./arc { Fit, Velocity }
 import ./court { Observation, Point, ball_radius, end_line, gravity, net_reach, side_line }
 import ./flight { Contact }
 import ./link { Meeting }
+import ./serves { service_line }
 import ./track { Track, carrying_speed, gate, max_speed }
 
 // A serve that goes wide may have drifted this far outside the sideline when it's first in play.
 const max_drift = 0.5
 
-// A server's toss stays farther from the net than this, and the serve is hit from there.
-const service_line = 7.0
-
-// A toss starts at least this far from the net, and a set to the back row doesn't.
-const toss_line = 8.5
-
-// A toss is hit at least this high, and a free ball is bumped from lower down.
-const min_hit_height = 2.0
-
 // Balls that are handed or thrown to the server mostly stay lower than this.
-const playing_height = 2.0
-
-// In meters per second, toward the net.
-const min_serve_speed = 6.0
+pub const playing_height = 2.0
 
 // The slowest serve takes about this long from the end line to the service line.
 const time_to_service_line = 400ms
-
-// These tell a serve whose launch wasn't seen from a spike, which is hit nearer to the net than the
-// attack line, and from a ball that's thrown back, which is slower or lower.
-const attack_line = 3.0
-const max_throw_speed = 12.0
-const max_serve_height = 4.5
 
 // A ball that goes out of sight is taken to have landed only if it was this close to the floor.
 const max_unseen_fall = 150ms
@@ -88,7 +71,7 @@ pub fn is_hidden(meeting: Meeting) -> Bool {
 // be a bounce or a spike that was too short to make a track.
 pub fn goes_straight_on(before: Track, after: Track, longest_step: Duration) -> Bool {
   miss = link.miss_in_view(before, after, longest_step) else return false
-  may_be_spiked = before.last().position.z >= playing_height and not starts_as_toss(after)
+  may_be_spiked = before.last().position.z >= playing_height and not serves.starts_as_toss(after)
   miss <= if may_be_spiked { max_speed * max_blink.float_seconds() } else { link.max_miss }
 }
 
@@ -146,10 +129,7 @@ fn gets_into_play(track: Track) -> Bool {
 
 // A serve's arc can be followed back to its hit, and a little way on from its last sighting.
 fn is_served_into_play(toss: Track, track: Track) -> Bool {
-  toss.last().position.x.abs() >= service_line
-    and is_serve(track, launch: toss.last().position)
-    and lead_in(toss, track) is some(hit)
-    and not hit.is_on_floor
+  serves.hit_between(toss, track) is some(hit)
     and passes_into_play(track, hit.time, track.last().time + time_to_service_line)
 }
 
@@ -171,76 +151,9 @@ pub fn lead_in(earlier: Track, track: Track) -> Meeting? {
   if earlier.is_solid() and earlier.is_flying() { contact_between(earlier, track) } else { none }
 }
 
-// Whether a flight is first seen as a toss would be, on its way up at the back of the court.
-pub fn starts_as_toss(track: Track) -> Bool {
-  first = track.first().time
-  track.fit.arc.position_at(first).x.abs() >= toss_line and track.fit.arc.velocity_at(first).z > 0.0
-}
-
-// Whether a flight has stayed as far from the net as a toss does.
-pub fn stays_at_back(track: Track) -> Bool {
-  track.observations.all(it => it.position.x.abs() >= service_line)
-}
-
-// Whether a flight rises at the back and stays there, and isn't heading out as most bounces are.
-pub fn could_be_tossed(track: Track) -> Bool {
-  starts_as_toss(track)
-    and stays_at_back(track)
-    and track.first().position.x.sign() * track.velocity().mean.x <= carrying_speed
-}
-
-// Whether a flight has gone as a toss would so far, up to where it could be hit.
-pub fn may_be_toss(track: Track) -> Bool {
-  starts_as_toss(track)
-    and stays_at_back(track)
-    and track.observations.any(it => it.position.z >= min_hit_height)
-    and track.is_flying()
-}
-
 // Whether a flight is heading away from the net, as a lost ball's bounce would be.
 pub fn heads_away(track: Track) -> Bool {
   track.first().position.x * track.fit.arc.velocity_at(track.fit.arc.origin).x > 0.0
-}
-
-// Whether a flight was launched as a serve from the end of an earlier one.
-pub fn is_served_from(toss: Track, track: Track) -> Bool {
-  lead_in(toss, track) is some(hit) and is_serve(track, launch: hit.position)
-}
-
-// Whether a flight ends as a toss would, in a touch from which the ball could be served.
-pub fn ends_as_toss(meeting: Meeting) -> Bool {
-  meeting.position.z >= min_hit_height and meeting.position.x.abs() >= service_line
-}
-
-// Whether a track that starts a rally is a serve. `launch` is none if the hit wasn't found.
-pub fn is_serve(track: Track, launch: Point?) -> Bool {
-  from = launch else track.first().position
-  toward_net = -from.x.sign() * track.fit.arc.velocity_at(track.fit.arc.origin).x
-  if from.x.abs() >= service_line { return toward_net >= min_serve_speed }
-
-  // A hard serve is past the service line within a few frames, so it may be first seen inside it.
-  launch is none
-    and from.x.abs() >= attack_line
-    and toward_net >= max_throw_speed
-    and height_at_service_line(track) is some(height)
-    and playing_height <= height <= max_serve_height
-}
-
-// Whether a flight was played again on its own side of the net. A deep pass is launched like a
-// serve, and only this tells them apart.
-pub fn is_pass(meeting: Meeting) -> Bool {
-  side = -meeting.before.fit.arc.velocity_at(meeting.time).x.sign()
-  not meeting.is_on_floor
-    and side * meeting.position.x > net_reach + (gate * meeting.position_variance()).sqrt()
-}
-
-// Follows a fast ball's arc back from its first sighting. That's noisy, so if it's close to the
-// line the arc may only get there just afterward.
-fn height_at_service_line(track: Track) -> F64? {
-  first = track.first().time
-  time =
-    try track.fit.arc.time_of_change(first - 400ms, first + 100ms, it => it.x.abs() < service_line)
-  track.fit.arc.position_at(time).z
 }
 
 // Returns where a ball landed, if it was at the floor or about to be when it was last seen.

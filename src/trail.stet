@@ -3,6 +3,7 @@
 import ./holds { Sightings }
 import ./link { Meeting }
 import ./play
+import ./serves
 import ./settings { Settings }
 import ./track { Track, is_frame_at, max_overlap }
 
@@ -72,8 +73,8 @@ fn Trail.sequel_by_arc(self, next: Track, others: [Track], settings: Settings) -
     return if is_same_ball { :bounce } else { :other_ball }
   }
 
-  may_be_next_rally =
-    (play.starts_as_toss(next) and play.stays_at_back(next)) or has_own_toss(next, others, max_gap)
+  may_be_next_rally = (serves.starts_as_toss(next) and serves.stays_at_back(next))
+    or serves.has_own_toss(next, others, max_gap)
   is_touch = meeting.after.first().time - meeting.before.last().time <= min_catch
     or (is_same_ball and not may_be_next_rally)
     or is_played_on(next, others, max_gap)
@@ -95,12 +96,12 @@ fn Trail.sequel_by_sight(self, next: Track, others: [Track], settings: Settings)
   if gap < -max_overlap { return :other_ball }
 
   // A toss stays at the back too, and only its end tells it from a pass.
-  is_picked_up = if play.stays_at_back(next) {
+  is_picked_up = if serves.stays_at_back(next) {
     gap <= max_gap and is_played_on(next, others, max_gap)
   } else {
     play.is_over_court(next)
-      and not (gap > max_gap and play.is_serve(next, launch: none))
-      and not has_own_toss(next, others, max_gap)
+      and not (gap > max_gap and serves.is_serve(next, launch: none))
+      and not serves.has_own_toss(next, others, max_gap)
   }
 
   if is_picked_up { :goes_on(next) } else { :other_ball }
@@ -120,9 +121,9 @@ pub fn sequel_of_bounce(
   if sequel is not :goes_on(_) { return sequel }
 
   is_next_rally = sightings.may_be_held_between(bounce, next)
-    or (sightings.may_be_tossed(bounce)
+    or (sightings.may_be_held_before(bounce)
       and play.lead_in(bounce, next) is some(hit)
-      and is_servers_hit(hit, next))
+      and serves.is_servers_hit(hit, next))
   if is_next_rally { :other_ball } else { sequel }
 }
 
@@ -151,20 +152,12 @@ fn Trail.is_spare(self, track: Track, others: [Track], max_gap: Duration) -> Boo
   })
 }
 
-fn has_own_toss(track: Track, others: [Track], max_gap: Duration) -> Bool {
-  others.any(it => link.may_follow(it, track, max_gap) and play.is_served_from(it, track))
-}
-
 // Whether a flight has ended in a touch that isn't a server's hit.
 fn is_played_on(track: Track, others: [Track], max_gap: Duration) -> Bool {
   others.any(it => {
     link.may_follow(track, it, max_gap)
       and play.lead_in(track, it) is some(touch)
       and not touch.is_on_floor
-      and not is_servers_hit(touch, it)
+      and not serves.is_servers_hit(touch, it)
   })
-}
-
-fn is_servers_hit(touch: Meeting, next: Track) -> Bool {
-  play.ends_as_toss(touch) and play.is_serve(next, launch: touch.position)
 }
