@@ -9,10 +9,13 @@ import ./link { Meeting }
 import ./play
 import ./serves
 import ./settings { Settings }
-import ./track { Track, carrying_speed, departure, gate, max_overlap }
+import ./track { Track, carrying_speed, departure, gate, max_blink }
 
 // A hold lasts 0.3 s or more. This much is looked at, since its end is only known to a frame.
 const hold_length = 280ms
+
+// A toss's track may have missed this much of its start.
+const max_missed_start = 100ms
 
 // In meters. A held ball is at least this high, and this close to where its toss is first seen.
 const min_height = 0.5
@@ -40,7 +43,7 @@ pub fn Sightings.add(edit self, frame: [Observation]) { @recent.extend(frame) }
 
 // Keeps just what's needed for tracks that start at this time or later.
 pub fn Sightings.forget(edit self, time: Moment) {
-  @recent.remove_range(0, @count_before(time - max_overlap - hold_length))
+  @recent.remove_range(0, @count_before(time - max_missed_start - hold_length))
 }
 
 fn Sightings.count_before(self, time: Moment) -> Size {
@@ -63,7 +66,7 @@ pub fn Sightings.may_be_held_between(self, flight: Track, toss: Track) -> Bool {
 // for a dead ball, since a real landing or a real dig would be lost.
 pub fn Sightings.is_caught(self, meeting: Meeting, flight: Track, toss: Track) -> Bool {
   hold = @hold_between(flight, toss) else return false
-  @is_in_view(hold)
+  @saw_all_of(hold)
     or (not meeting.is_on_floor
       and not play.meets_over_court(meeting)
       and flight.last().position.z <= max_height
@@ -92,7 +95,7 @@ fn Sightings.hold_between(self, flight: Track, toss: Track) -> Hold? {
   })
 
   if elsewhere > 1 { return none }
-  if hold.line is not some(line) or not @is_in_view(hold) {
+  if hold.line is not some(line) or not @saw_all_of(hold) {
     return if link.join(flight, toss) is none { hold } else { none }
   }
 
@@ -116,7 +119,7 @@ fn Sightings.hold_before(self, toss: Track) -> Hold? {
   // this starts from before any that could be on its arc, and goes on until that passes the hands.
   var near = @nearest_before(first), from = first.time
   for it in reverse near {
-    if first.time - it.time > max_overlap or departure(toss.fit, it) > gate { break }
+    if first.time - it.time > max_missed_start or departure(toss.fit, it) > gate { break }
     from = it.time
   }
 
@@ -149,12 +152,12 @@ fn Sightings.hold_until(self, until: Moment, positions: [Observation]) -> Hold? 
 
   // If only part of it was seen, a flight would look steady too, and only its speed tells.
   hold = Hold { until, seen, line }
-  if @is_in_view(hold) or is_carried(hold.seen, noise) { hold } else { none }
+  if @saw_all_of(hold) or is_carried(hold.seen, noise) { hold } else { none }
 }
 
 // Returns the position that's nearest to a toss's first, from each frame that has one within reach.
 fn Sightings.nearest_before(self, first: Observation) -> List<Observation> {
-  from = @count_before(first.time - max_overlap - hold_length)
+  from = @count_before(first.time - max_missed_start - hold_length)
   var near = List<Observation>()
   for frame in @recent[from..@count_before(first.time)].chunks_by(it => it.time) {
     nearest = frame.min_by(it => distance(it, first)) else panic("it isn't empty")
@@ -173,10 +176,12 @@ fn is_carried(seen: [Observation], noise: F64) -> Bool {
       <= carrying_speed * (last.time - first.time).float_seconds() + gate.sqrt() * noise
 }
 
-fn Sightings.is_in_view(self, hold: Hold) -> Bool {
+// Whether the cameras saw all of a hold, apart from blinks. Each of those may start up to a step
+// after the sighting before it.
+fn Sightings.saw_all_of(self, hold: Hold) -> Bool {
   times = [hold.until - hold_length] + hold.seen.map(it => it.time) + [hold.until]
   every i in 1..times.size {
-    times[i] - times[i - 1] <= max_overlap + @settings.longest_step()
+    times[i] - times[i - 1] <= max_blink + @settings.longest_step()
   }
 }
 

@@ -2,7 +2,7 @@
 
 import ./arc { Arc, Fit, Velocity }
 import ./court { Observation, Point, ball_radius, gravity }
-import ./track { Track, confirmations, gate, is_pinned, max_overlap }
+import ./track { Track, confirmations, gate, is_in_view, is_pinned, max_blink, max_overlap }
 
 // How much worse one arc may fit than two do. Two have six more free numbers, so chance alone
 // exceeds this about once in 25,000 times.
@@ -71,7 +71,7 @@ fn as_one(before: Track, after: Track) -> Track? {
 
 // Returns the track on which a flight carries on, if the ball was in view from one track to the
 // next, and only swayed there.
-pub fn carry_on(before: Track, after: Track) -> Track? {
+pub fn follow_sway(before: Track, after: Track) -> Track? {
   claim if result is some(track) { track.last().time <= after.last().time }
 
   rest = try part_after(after, before.last().time)
@@ -97,7 +97,7 @@ pub fn miss_in_view(earlier: Track, after: Track, longest_step: Duration) -> F64
   }
 
   last = before.last().time
-  if last - first > max_overlap or not may_follow(before, after, max_overlap + longest_step) {
+  if last - first > max_overlap or not may_follow(before, after, max_blink + longest_step) {
     return none
   }
 
@@ -122,6 +122,8 @@ pub data Meeting {
   // It's on the floor, and the ball leaves at a velocity that suits the one it came with.
   is_like_bounce: Bool,
 }
+
+pub fn Meeting.is_hidden(self) -> Bool { not is_in_view(@before, @after) }
 
 // The variance of the meeting's position along each axis, going by both arcs.
 pub fn Meeting.position_variance(self) -> F64 {
@@ -203,7 +205,7 @@ pub fn meet_exactly(earlier: Track, later: Track) -> Meeting? {
 
   // After a long gap, the way that the ball left is vague, but not the way that it was seen to go.
   // If that's back, arcs that may be a meter out don't show that it got to the floor.
-  is_onward = carries_on(incoming, after.velocity())
+  is_onward = goes_onward(incoming, after.velocity())
   if height <= floor_margin and doubt >= max_miss and not is_onward { return none }
 
   // Near the floor, the height alone can't tell a dig from a bounce.
@@ -228,7 +230,7 @@ fn kick_at(a: Fit, b: Fit, time: Moment) -> F64 {
 
 // Returns the positions just before a contact that a sway had taken off the arc.
 pub fn Meeting.overlooked(self, observations: [Observation]) -> List<Observation> {
-  if not is_in_view(@before, @after) { return [] }
+  if @is_hidden() { return [] }
 
   var tail = tail_of(@before) else return []
   last = @before.last().time
@@ -255,7 +257,7 @@ fn say_of_second(a: Fit, b: Fit, time: Moment) -> F64 {
 pub fn Meeting.is_clear_of_floor(self) -> Bool {
   // A stray next to the contact would bend its arc the most, so that position has no say. With no
   // gap between the arcs, it can also pull its neighbor onto the wrong one.
-  left_out = if @after.first().time - @before.last().time > max_overlap { 1 } else { 2 }
+  left_out = if @is_hidden() { 1 } else { 2 }
   (earlier, later) =
     (@before.observations[..@before.observations.size - left_out], @after.observations[left_out..])
   (a, b) = (Fit(earlier, @before.fit.noise), Fit(later, @after.fit.noise))
@@ -281,11 +283,11 @@ pub fn could_be_bounce(incoming: Velocity, outgoing: Velocity) -> Bool {
   onward = incoming.mean.xy() * 0.7
   outgoing.mean.z <= slack - incoming.mean.z
     and (outgoing.mean.xy() - onward).length() <= slack + 0.5 * onward.length()
-    and carries_on(incoming, outgoing)
+    and goes_onward(incoming, outgoing)
 }
 
 // However vague the arc before it is, a floor doesn't stop a fast ball or send it back.
-pub fn carries_on(incoming: Velocity, outgoing: Velocity) -> Bool {
+pub fn goes_onward(incoming: Velocity, outgoing: Velocity) -> Bool {
   least = incoming.mean.xy() * min_kept
   slack = bounce_slack(min_kept * min_kept * incoming.variance + outgoing.variance)
   outgoing.mean.xy().dot(least.normalize_or_zero()) >= least.length() - slack
@@ -299,7 +301,7 @@ fn best_split(before: Track, after: Track) -> (Track, Track)? {
   claim if result is some(parts) { parts.1.last().time == after.last().time }
 
   // Across a gap an arc is so vague that it would take any observation that it was offered.
-  if after.first().time - before.last().time > max_overlap { return (before, after) }
+  if not is_in_view(before, after) { return (before, after) }
 
   all = before.observations + after.observations
   noise = before.fit.noise
@@ -326,7 +328,7 @@ fn best_split(before: Track, after: Track) -> (Track, Track)? {
 // One position beyond a gap may be a stray, so it can't show that a vague arc got that far.
 fn without_lone_end(take track: Track) -> Track? {
   last = track.last().time
-  if last - track.observations[track.observations.size - 2].time <= max_overlap { return track }
+  if last - track.observations[track.observations.size - 2].time <= max_blink { return track }
 
   rest = try part_before(track, last)
   if is_pinned(rest.fit, last) { track } else { rest }
@@ -374,7 +376,3 @@ fn tail_of(track: Track) -> Track? {
 }
 
 fn head_of(track: Track) -> Track? { part_before(track, track.observations[1].time + sway_length) }
-
-fn is_in_view(before: Track, after: Track) -> Bool {
-  after.first().time - before.last().time <= max_overlap
-}

@@ -5,7 +5,7 @@ import ./court { Observation, Point, ball_radius, end_line, gravity, net_reach, 
 import ./flight { Contact }
 import ./link { Meeting }
 import ./serves { service_line }
-import ./track { Track, carrying_speed, gate, max_speed }
+import ./track { Track, carrying_speed, gate, max_blink, max_speed }
 
 // A serve that goes wide may have drifted this far outside the sideline when it's first in play.
 const max_drift = 0.5
@@ -21,9 +21,6 @@ const max_unseen_fall = 150ms
 
 // A lost ball is traced back through an attack and its bounce, each unseen for up to this long.
 const max_unseen_flight = 1500ms
-
-// A ball that's out of sight for no longer than this can't be mistaken for another.
-const max_blink = 100ms
 
 // Spare balls stay beside the court, so a ball that flies over it during a rally is the one in
 // play.
@@ -60,11 +57,7 @@ pub fn contact_between(before: Track, after: Track) -> Meeting? {
 }
 
 fn is_dig(meeting: Meeting) -> Bool {
-  (not is_hidden(meeting) or meets_over_court(meeting)) and meeting.is_clear_of_floor()
-}
-
-pub fn is_hidden(meeting: Meeting) -> Bool {
-  meeting.after.first().time - meeting.before.last().time > max_blink
+  (not meeting.is_hidden() or meets_over_court(meeting)) and meeting.is_clear_of_floor()
 }
 
 // Whether a ball stayed in view from one track to the next, whatever it met between them. That may
@@ -81,7 +74,7 @@ pub fn goes_straight_on(before: Track, after: Track, longest_step: Duration) -> 
 // touch over the court, or if it bounced and no other ball fell into that bounce.
 pub fn rules_out_spare(meeting: Meeting, others: [Track]) -> Bool {
   Meeting { before, after, is_like_bounce, .. } = meeting
-  if not is_hidden(meeting) or is_over_court(after) { return true }
+  if not meeting.is_hidden() or is_over_court(after) { return true }
   if not meeting.is_on_floor {
     return meets_over_court(meeting) and leaves_court(after, meeting.time)
   }
@@ -183,7 +176,7 @@ pub fn shows_ball_stayed_up(later: Track, fall: Track, landing: Contact) -> Bool
 
   // A ball is too slow to be plainly flying at the top of a pass, but nobody holds one up there.
   is_in_air = later.is_flying() or later.observations.all(it => it.position.z >= playing_height)
-  is_sent_back = not link.carries_on(fall.fit.velocity_at(landing.time), later.velocity())
+  is_sent_back = not link.goes_onward(fall.fit.velocity_at(landing.time), later.velocity())
   is_over_court(later)
     or (is_in_air and is_sent_back and passes_over_court(later.fit, later.observations))
 }
@@ -200,7 +193,7 @@ pub fn bounce_in(meeting: Meeting, track: Track, longest_step: Duration) -> Trac
   if meeting.is_on_floor { return track }
 
   earlier = meeting.before
-  is_played_off_bounce = not is_hidden(meeting)
+  is_played_off_bounce = not meeting.is_hidden()
     and bounce_before(earlier, earlier.first().time - longest_step) is not none
   if is_played_off_bounce { earlier } else { none }
 }

@@ -13,6 +13,10 @@ pub const gate = 18.0
 // An arc that has ended may still pick up a position or two, for about this long.
 pub const max_overlap = 100ms
 
+// A ball that's out of sight for no longer than this counts as in view. Its arc is still sharp, and
+// it can't be mistaken for another ball.
+pub const max_blink = 100ms
+
 // A ball that's held, carried or rolling soon strains an arc more than this.
 const max_strain = 50.0
 
@@ -63,6 +67,11 @@ pub fn Track.start(take observations: List<Observation>, noise: F64) -> Track? {
 pub fn Track.first(self) -> Observation { @observations[0] }
 
 pub fn Track.last(self) -> Observation { @observations[@observations.size - 1] }
+
+// Whether the ball stayed in view from one track to the next.
+pub fn is_in_view(before: Track, after: Track) -> Bool {
+  after.first().time - before.last().time <= max_blink
+}
 
 // The velocity halfway along, where it's best known.
 pub fn Track.velocity(self) -> Velocity { @fit.velocity_at(@fit.arc.origin) }

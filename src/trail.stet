@@ -63,7 +63,7 @@ fn Trail.sequel_by_arc(self, next: Track, others: [Track], settings: Settings) -
   max_gap = settings.max_gap
   :on(track) = self else return :other_ball
   if not link.may_follow(track, next, max_gap) { return :other_ball }
-  if (link.join(track, next) else link.carry_on(track, next)) is some(same) {
+  if (link.join(track, next) else link.follow_sway(track, next)) is some(same) {
     return :goes_on(same)
   }
 
@@ -133,7 +133,7 @@ fn sequel_in_view(track: Track, next: Track, settings: Settings) -> Sequel {
 
   if not play.goes_straight_on(track, next, settings.longest_step()) { return :other_ball }
   if play.is_seen_to_land(track, settings.longest_step())
-      and link.carries_on(track.fit.velocity_at(track.last().time), next.velocity()) {
+      and link.goes_onward(track.fit.velocity_at(track.last().time), next.velocity()) {
     return :bounce
   }
 

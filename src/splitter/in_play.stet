@@ -59,7 +59,7 @@ fn Splitter.follow_to_next_track(edit self, ball: Ball, now: Moment?) -> Bool {
     }
 
     // A light touch takes a while to show, and until then it looks like a sway.
-    if link.carry_on(ball.track, next) is some(track) {
+    if link.follow_sway(ball.track, next) is some(track) {
       if not is_confirmed { return false }
 
       @tracker.remove(next)

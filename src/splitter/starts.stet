@@ -37,7 +37,7 @@ fn Splitter.start_rally(edit self, track: Track, others: [Track]) -> Bool {
   claim @ledger.now == old @ledger.now
   claim result or @differs_only_in_bounces(old self)
 
-  toss = @lead_in(track, others)
+  toss = @choose_lead_in(track, others)
   if toss is some(meeting)
       and play.bounce_in(meeting, track, @settings.longest_step()) is some(bounce) {
     @dead_ball.note_bounce(bounce, @tracker.tracks)
@@ -68,7 +68,7 @@ fn Splitter.pick_up(edit self, track: Track, others: [Track], lost_at: Moment) {
 
   @tracker.remove(track)
   earliest = max(lost_at, track.first().time - @settings.longest_step())
-  if @lead_in(track, others) is some(hit) and serves.is_toss_and_serve(hit, track) {
+  if @choose_lead_in(track, others) is some(hit) and serves.is_toss_and_serve(hit, track) {
     @start_next_rally(hit, earlier: [])
   } else if play.bounce_before(track, earliest) is some(landing) {
     @land(landing)
@@ -93,7 +93,7 @@ fn Splitter.start_next_rally(edit self, hit: Meeting, earlier: [Observation]) {
 }
 
 // Returns the contact by which one of the other tracks led to this one. The longest is likeliest.
-fn Splitter.lead_in(self, track: Track, others: [Track]) -> Meeting? {
+fn Splitter.choose_lead_in(self, track: Track, others: [Track]) -> Meeting? {
   claim if result is some(it) {
     link.is_confirmed(it) and it.after.last().time <= track.last().time
   }
