@@ -18,6 +18,11 @@ pub data Contact {
   is_estimate: Bool,
 }
 
+// A ball that has landed is on the floor, whatever height its arc gives.
+pub fn Contact.on_floor(time: Moment, position: Point, is_estimate: Bool) -> Contact {
+  Contact { kind: :floor, time, position: Point { ..position, z: ball_radius }, is_estimate }
+}
+
 // A span of time, which includes both of its ends.
 pub data Stretch { from: Moment, to: Moment }
 

@@ -67,7 +67,7 @@ pub fn Sightings.may_be_held_between(self, flight: Track, toss: Track) -> Bool {
 pub fn Sightings.is_caught(self, meeting: Meeting, flight: Track, toss: Track) -> Bool {
   hold = @hold_between(flight, toss) else return false
   @saw_all_of(hold)
-    or (not meeting.is_on_floor
+    or (not play.is_on_floor(meeting)
       and not play.meets_over_court(meeting)
       and flight.last().position.z <= max_height
       and distance(flight.last(), toss.first()) <= max_unseen_carry)

@@ -112,15 +112,15 @@ fn is_held_up(arc: Arc, from: Moment, to: Moment) -> Bool {
   arc.velocity_at(to).normalize_or_zero().z - highest.normalize_or_zero().z > max_upturn
 }
 
-// Where two arcs meet, with their observations shared out between them.
+// Where two arcs meet, with their observations shared out between them. It doesn't say what the
+// ball met there, which `play.is_on_floor` judges.
 pub data Meeting {
   before: Track,
   after: Track,
   time: Moment,
   position: Point,
-  is_on_floor: Bool,
-  // It's on the floor, and the ball leaves at a velocity that suits the one it came with.
-  is_like_bounce: Bool,
+  // How many meters the arcs could be out by there.
+  doubt: F64,
 }
 
 pub fn Meeting.is_hidden(self) -> Bool { not is_in_view(@before, @after) }
@@ -130,7 +130,8 @@ pub fn Meeting.position_variance(self) -> F64 {
   1.0 / (1.0 / @before.fit.position_variance(@time) + 1.0 / @after.fit.position_variance(@time))
 }
 
-// Returns the contact that turned the ball from one track onto the other, if there was one.
+// Returns the contact that turned the ball from one track onto the other, if there was one. The
+// later track has to be a real flight, and either may have a stray next to the contact.
 pub fn meet(before: Track, after: Track) -> Meeting? {
   claim if result is some(meeting) { is_confirmed(meeting) and after.observations.size >= 6 }
   claim if result is some(meeting) { meeting.after.last().time <= after.last().time }
@@ -141,14 +142,14 @@ pub fn meet(before: Track, after: Track) -> Meeting? {
   if join(before, after) is not none { return none }
 
   // A stray that lies on either arc, just past the contact, would hide where they meet.
-  if meet_exactly(before, after) is some(meeting) { return meeting }
+  if meet_as_given(before, after) is some(meeting) { return meeting }
   if part_before(before, before.last().time) is some(shorter)
       and departs_from(shorter, after)
-      and meet_exactly(shorter, after) is some(meeting) {
+      and meet_as_given(shorter, after) is some(meeting) {
     return meeting
   }
 
-  meet_exactly(before, try part_after(after, after.first().time))
+  meet_as_given(before, try part_after(after, after.first().time))
 }
 
 // A stray at the end of an arc can keep it from following the ball. The positions that it then
@@ -171,8 +172,9 @@ pub spec fn is_confirmed(meeting: Meeting) -> Bool {
     and meeting.before.last().time <= meeting.time < meeting.after.first().time
 }
 
-// Returns where two tracks' arcs meet, even if the later is too short to make a contact of that.
-pub fn meet_exactly(earlier: Track, later: Track) -> Meeting? {
+// Returns where two tracks' arcs meet. Unlike `meet`, it takes the later for a flight however short
+// that is, doesn't ask whether one arc explains both, and doesn't try again without a stray.
+pub fn meet_as_given(earlier: Track, later: Track) -> Meeting? {
   claim if result is some(meeting) {
     is_confirmed(meeting) and meeting.after.last().time <= later.last().time
   }
@@ -199,20 +201,35 @@ pub fn meet_exactly(earlier: Track, later: Track) -> Meeting? {
   doubt = min(hand_reach + (gate * variance).sqrt(), max_miss)
   if (leaving - arriving).length() > doubt { return none }
 
-  var position = meeting_point(before.fit, after.fit, time)
-  height = position.z - ball_radius
-  if height < -doubt { return none }
+  position = meeting_point(before.fit, after.fit, time)
+  meeting = Meeting { before, after, time, position, doubt }
+  if meeting.is_within_reach() { meeting } else { none }
+}
+
+// Whether the ball could have got to where the arcs meet.
+fn Meeting.is_within_reach(self) -> Bool {
+  if @height() < -@doubt { return false }
 
   // After a long gap, the way that the ball left is vague, but not the way that it was seen to go.
   // If that's back, arcs that may be a meter out don't show that it got to the floor.
-  is_onward = goes_onward(incoming, after.velocity())
-  if height <= floor_margin and doubt >= max_miss and not is_onward { return none }
+  not (@is_at_floor_level() and @doubt >= max_miss) or @is_onward()
+}
 
-  // Near the floor, the height alone can't tell a dig from a bounce.
-  is_like_bounce = height <= doubt and is_onward and could_be_bounce(incoming, outgoing)
-  is_on_floor = height <= floor_margin or is_like_bounce
-  if is_on_floor { position.z = ball_radius }
-  Meeting { before, after, time, position, is_on_floor, is_like_bounce }
+// Meters from the floor up to the bottom of the ball.
+fn Meeting.height(self) -> F64 { @position.z - ball_radius }
+
+fn Meeting.is_onward(self) -> Bool {
+  goes_onward(@before.fit.velocity_at(@time), @after.velocity())
+}
+
+pub fn Meeting.is_at_floor_level(self) -> Bool { @height() <= floor_margin }
+
+// Whether it may be on the floor, and the ball leaves at a velocity that suits the one it came
+// with.
+pub fn Meeting.is_like_bounce(self) -> Bool {
+  @height() <= @doubt
+    and @is_onward()
+    and could_be_bounce(@before.fit.velocity_at(@time), @after.fit.velocity_at(@time))
 }
 
 // A sway can make two long arcs seem to meet at an angle, so short ones have to show the turn as
@@ -230,6 +247,8 @@ fn kick_at(a: Fit, b: Fit, time: Moment) -> F64 {
 
 // Returns the positions just before a contact that a sway had taken off the arc.
 pub fn Meeting.overlooked(self, observations: [Observation]) -> List<Observation> {
+  claim every it in result { it.time <= @time }
+
   if @is_hidden() { return [] }
 
   var tail = tail_of(@before) else return []
@@ -270,11 +289,6 @@ pub fn Meeting.is_clear_of_floor(self) -> Bool {
   variance =
     (a.position_variance(time) + b.position_variance(time)) * (say * (1.0 - say) + slope * slope)
   meeting_point(a, b, time).z - ball_radius > floor_margin + (gate * variance).sqrt()
-}
-
-pub fn Meeting.as_touch(take self) -> Meeting {
-  position = meeting_point(@before.fit, @after.fit, @time)
-  Meeting { ..self, position, is_on_floor: false, is_like_bounce: false }
 }
 
 // A floor sends the ball up and onward, and takes some of its speed. Spin may add a little.

@@ -1,5 +1,6 @@
 import random
 import ./court { Observation }
+import ./play { is_on_floor }
 import /tests/gym { Camera, Hit, Play, floor_height, jump_serve, point, spike_near_line }
 
 const start = point(-9.0, 0.0, 3.2)
@@ -17,6 +18,13 @@ fn tracks_around(play: Play, hidden: Duration, seed: Int) -> (Track, Track) {
   before = seen.filter(it => it.time <= play.contacts[0] - hidden / 2)
   after = seen.filter(it => it.time > play.contacts[0] + hidden / 2)
   (track_of(before), track_of(after[..15]))
+}
+
+// The meeting is judged as expected, and would be without the second look that a dig gets.
+fn expect_floor(found: Meeting?, is_floor: Bool) {
+  meeting = found else panic("they should meet")
+  expect is_on_floor(meeting) == is_floor
+  expect (meeting.is_at_floor_level() or meeting.is_like_bounce()) == is_floor
 }
 
 test "two parts of one flight join, and don't meet" {
@@ -40,7 +48,7 @@ test "arcs meet where the ball was touched, even if that was hidden" {
   expect join(before, after) is none
 
   meeting = meet(before, after) else panic("they should meet")
-  expect not meeting.is_on_floor
+  expect_floor(meeting, false)
   expect (meeting.time - play.contacts[0]).abs() <= max_delay
   expect (meeting.position - play.position_at(play.contacts[0])).length() <= max_distance
 }
@@ -50,7 +58,7 @@ test "arcs that meet at the floor are a bounce, and a low dig isn't" {
   (height, next) = each((floor_height, pass), (floor_height, bounce), (0.2, pass), (0.4, bounce))
   play = Play(start, [Hit { ..jump_serve, until_height: height }, next])
   (before, after) = tracks_around(play, 0ms, each(0..10))
-  expect meet(before, after)?.is_on_floor == (height == floor_height)
+  expect_floor(meet(before, after), height == floor_height)
 }
 
 // Perfect cameras film a lob, and then a second arc that starts `offset` from where the lob ends.
@@ -79,9 +87,9 @@ test "hands can carry the ball by 15 cm" {
 }
 
 test "a dig within 3 cm of the floor is a floor contact" {
-  (height, is_on_floor) = each((0.025, true), (0.05, false))
+  (height, is_floor) = each((0.025, true), (0.05, false))
   meeting = meeting_after_lob(floor_height + height, point(-8.0, 0.0, 15.0), Point.zero())
-  expect meeting?.is_on_floor == is_on_floor
+  expect_floor(meeting, is_floor)
 }
 
 test "however long the gap, arcs that pass two meters apart don't meet" {
@@ -133,7 +141,8 @@ test "a noisy observation stays on its own side of a gap" {
   seen[count - 1].position.z += 0.07
 
   meeting = meet(track_of(seen[..count]), track_of(seen[count + 30..count + 45]))
-  expect meeting?.before.observations == seen[..count] and meeting?.is_on_floor == true
+  expect meeting?.before.observations == seen[..count]
+  expect_floor(meeting, true)
 }
 
 // A short arc is vague enough to be joined to the start of its own bounce, across a gap. The bounce

@@ -48,14 +48,14 @@ fn is_inside(position: Point, doubt: F64) -> Bool {
   max(position.x.abs() - end_line, position.y.abs() - side_line) + doubt <= ball_radius
 }
 
-// Returns the contact between two tracks. A dig that sends the ball onward leaves as a bounce
-// would, so its height decides. A contact that's hidden beside the court may be a spare's, so that
-// stays a bounce.
-pub fn contact_between(before: Track, after: Track) -> Meeting? {
-  meeting = try link.meet(before, after)
-  if meeting.is_like_bounce and is_dig(meeting) { meeting.as_touch() } else { meeting }
+// Whether the ball met the floor, and not a player or the net. Near the floor, the height alone
+// can't tell a dig from a bounce, so the way that the ball leaves counts too.
+pub fn is_on_floor(meeting: Meeting) -> Bool {
+  if meeting.is_like_bounce() { not is_dig(meeting) } else { meeting.is_at_floor_level() }
 }
 
+// A dig that sends the ball onward leaves as a bounce would, so its height decides. A contact
+// that's hidden beside the court may be a spare's, so that's no dig.
 fn is_dig(meeting: Meeting) -> Bool {
   (not meeting.is_hidden() or meets_over_court(meeting)) and meeting.is_clear_of_floor()
 }
@@ -73,13 +73,13 @@ pub fn goes_straight_on(before: Track, after: Track, longest_step: Duration) -> 
 // in play would. So a ball that stays beside the court is believed only if it was sent there by a
 // touch over the court, or if it bounced and no other ball fell into that bounce.
 pub fn rules_out_spare(meeting: Meeting, others: [Track]) -> Bool {
-  Meeting { before, after, is_like_bounce, .. } = meeting
+  Meeting { before, after, .. } = meeting
   if not meeting.is_hidden() or is_over_court(after) { return true }
-  if not meeting.is_on_floor {
+  if not is_on_floor(meeting) {
     return meets_over_court(meeting) and leaves_court(after, meeting.time)
   }
 
-  is_like_bounce and not others.any(it => {
+  meeting.is_like_bounce() and not others.any(it => {
     before.last().time < it.last().time < after.last().time and link.meet(it, after) is not none
   })
 }
@@ -141,7 +141,7 @@ fn is_in_play(position: Point) -> Bool {
 
 // Returns the contact by which an earlier flight, such as a toss, led to the track.
 pub fn lead_in(earlier: Track, track: Track) -> Meeting? {
-  if earlier.is_solid() and earlier.is_flying() { contact_between(earlier, track) } else { none }
+  if earlier.is_solid() and earlier.is_flying() { link.meet(earlier, track) } else { none }
 }
 
 // Whether a flight is heading away from the net, as a lost ball's bounce would be.
@@ -168,7 +168,7 @@ pub fn is_seen_to_land(track: Track, longest_step: Duration) -> Bool {
 // Whether a later track shows that a ball never got to the landing that its fall leads to. Any
 // track is long enough for that, since nothing is drawn on its word.
 pub fn shows_ball_stayed_up(later: Track, fall: Track, landing: Contact) -> Bool {
-  if later.is_flying() and link.meet_exactly(fall, later) is some(meeting) and is_dig(meeting) {
+  if later.is_flying() and link.meet_as_given(fall, later) is some(meeting) and is_dig(meeting) {
     return true
   }
 
@@ -190,7 +190,7 @@ pub fn bounce_before(track: Track, earliest: Moment) -> Contact? {
 // Returns the bounce, if a track or the flight that led in to it is one. A bounce is no toss and no
 // serve, even if its ball was in no rally.
 pub fn bounce_in(meeting: Meeting, track: Track, longest_step: Duration) -> Track? {
-  if meeting.is_on_floor { return track }
+  if is_on_floor(meeting) { return track }
 
   earlier = meeting.before
   is_played_off_bounce = not meeting.is_hidden()
@@ -226,6 +226,5 @@ pub fn bounce_since(lost: Contact, seen: [Observation], opening: Fit) -> Contact
 fn is_down(position: Point) -> Bool { position.z <= ball_radius }
 
 fn on_floor(fit: Fit, time: Moment, is_estimate: Bool) -> Contact {
-  position = Point { ..fit.arc.position_at(time), z: ball_radius }
-  Contact { kind: :floor, time, position, is_estimate }
+  Contact.on_floor(time, fit.arc.position_at(time), is_estimate)
 }

@@ -73,7 +73,7 @@ pub fn hit_between(toss: Track, serve: Track) -> Meeting? {
   if not is_serve(serve, launch: toss.last().position) { return none }
 
   hit = try play.lead_in(toss, serve)
-  if hit.is_on_floor { none } else { hit }
+  if play.is_on_floor(hit) { none } else { hit }
 }
 
 // Whether a flight was served from the end of one of the others, and so isn't a dead ball that has
@@ -86,12 +86,11 @@ pub fn has_own_toss(serve: Track, others: [Track], max_gap: Duration) -> Bool {
   })
 }
 
-// Whether a flight was played again on its own side of the net. A deep pass is launched like a
-// serve, and only this tells them apart.
-pub fn is_pass(meeting: Meeting) -> Bool {
-  side = -meeting.before.fit.arc.velocity_at(meeting.time).x.sign()
-  not meeting.is_on_floor
-    and side * meeting.position.x > net_reach + (gate * meeting.position_variance()).sqrt()
+// Whether a touch came on the flight's own side of the net. A deep pass is launched like a serve,
+// and only this tells them apart.
+pub fn is_pass(touch: Meeting) -> Bool {
+  side = -touch.before.fit.arc.velocity_at(touch.time).x.sign()
+  side * touch.position.x > net_reach + (gate * touch.position_variance()).sqrt()
 }
 
 // The rest judge a toss by itself, from as much of it as has been seen.

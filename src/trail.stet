@@ -67,9 +67,9 @@ fn Trail.sequel_by_arc(self, next: Track, others: [Track], settings: Settings) -
     return :goes_on(same)
   }
 
-  meeting = play.contact_between(track, next) else return :other_ball
+  meeting = link.meet(track, next) else return :other_ball
   is_same_ball = play.rules_out_spare(meeting, others)
-  if meeting.is_on_floor {
+  if play.is_on_floor(meeting) {
     return if is_same_ball { :bounce } else { :other_ball }
   }
 
@@ -157,7 +157,7 @@ fn is_played_on(track: Track, others: [Track], max_gap: Duration) -> Bool {
   others.any(it => {
     link.may_follow(track, it, max_gap)
       and play.lead_in(track, it) is some(touch)
-      and not touch.is_on_floor
+      and not play.is_on_floor(touch)
       and not serves.is_servers_hit(touch, it)
   })
 }

@@ -38,7 +38,7 @@ fn Splitter.follow_to_next_track(edit self, ball: Ball, now: Moment?) -> Bool {
     }
 
     is_confirmed = is_watched(next, now)
-    if play.contact_between(ball.track, next) is some(meeting)
+    if link.meet(ball.track, next) is some(meeting)
         and play.rules_out_spare(meeting, @tracker.tracks)
         and not @sightings.is_caught(meeting, ball.track, next) {
       // Any serve is watched for this long before it's judged.
@@ -100,22 +100,19 @@ fn Splitter.pass_through(edit self, meeting: Meeting, earlier: [Observation], ro
 
   seen = earlier + before.observations + meeting.overlooked(@ledger.pending)
   unseen_for = meeting.after.first().time - seen[seen.size - 1].time
-  contact = Contact {
-    kind: if meeting.is_on_floor { :floor } else { :touch },
-    time: meeting.time,
-    position: meeting.position,
-    is_estimate: unseen_for > @settings.longest_step(),
-  }
+  is_estimate = unseen_for > @settings.longest_step()
+  Meeting { time, position, .. } = meeting
 
-  if meeting.is_on_floor {
-    @come_down(seen, contact, role)
+  if play.is_on_floor(meeting) {
+    @come_down(seen, Contact.on_floor(time, position, is_estimate), role)
     @tracker.put_back(meeting.after)
     @dead_ball.note_bounce(meeting.after, @tracker.tracks)
   } else if @whistles.before(meeting.after.observations[confirmations - 1].time) is some(whistle) {
     @stop(whistle, :on(meeting.after), seen, role)
   } else {
+    touch = Contact { kind: :touch, time, position, is_estimate }
     was_pass = role == :serve and serves.is_pass(meeting)
-    @ledger.add_flight(seen, contact, if was_pass { :other } else { role })
+    @ledger.add_flight(seen, touch, if was_pass { :other } else { role })
     @ball = Ball { track: meeting.after, role: if role == :toss { :serve } else { :other } }
   }
 }
