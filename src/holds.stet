@@ -51,8 +51,10 @@ fn Sightings.count_before(self, time: Moment) -> Size {
 }
 
 // The time just before a toss, in which the ball moved steadily whenever it was seen. It has no
-// line if it wasn't seen at all.
+// line if it was seen less than twice.
 type Hold { until: Moment, seen: List<Observation> = [], line: Line? = none }
+
+fn Hold.start(self) -> Moment { @until - hold_length }
 
 // Whether a track starts as a toss does, from a ball that may have been held.
 pub fn Sightings.may_be_held_before(self, track: Track) -> Bool { @hold_before(track) is not none }
@@ -87,27 +89,38 @@ fn Sightings.hold_between(self, flight: Track, toss: Track) -> Hold? {
   if flight.first().time >= toss.first().time { return none }
 
   hold = try @hold_before(toss)
-  flown = flight.observations.filter(it => hold.until - it.time > hold_length)
+  if hold.is_elsewhere(flight) { return none }
 
-  // The ball may have been out of reach, or a spare may have been nearer. One stray is allowed.
-  elsewhere = flight.observations[flown.size..].count(it => {
-    it.time < hold.until and hold.line?.is_far_from(it) != false
-  })
-
-  if elsewhere > 1 { return none }
-  if hold.line is not some(line) or not @saw_all_of(hold) {
-    return if link.join(flight, toss) is none { hold } else { none }
+  // If some of it was hidden, all that can rule it out is one arc that leads right across it.
+  is_held = if hold.line is some(line) and @saw_all_of(hold) {
+    hold.is_steadier_than_flight(line, flight)
+  } else {
+    link.join(flight, toss) is none
   }
 
-  // The top of a bounce is nearly steady too. But it bends, and lies on the arc that led up to it.
-  noise = flight.fit.noise
-  before = if flown.size >= 2 { Fit(flown, noise).cost() } else { 0.0 }
-  as_same_arc = Fit(flown + hold.seen, noise).cost() - before
-  as_own_arc = Fit(hold.seen, noise).cost()
-  as_line = line.misfit(hold.seen)
-  is_held =
-    as_same_arc + as_own_arc - 2.0 * as_line > min_evidence and as_line - as_own_arc <= max_bend
   if is_held { hold } else { none }
+}
+
+// Whether a flight was seen away from the hands during the hold. The ball may have been out of
+// reach, or a spare may have been nearer. One stray is allowed.
+fn Hold.is_elsewhere(self, flight: Track) -> Bool {
+  during = flight.observations.filter(it => @start() <= it.time < @until)
+
+  // With no line, the hands were out of sight, so any sighting of the flight is away from them.
+  line = @line else return during.size > 1
+  during.count(it => line.is_far_from(it)) > 1
+}
+
+// Whether a hold's line explains it better than falling does. The top of a bounce is nearly steady
+// too. But it bends, and lies on the arc of the flight that led up to it.
+fn Hold.is_steadier_than_flight(self, line: Line, flight: Track) -> Bool {
+  noise = flight.fit.noise
+  flown = flight.observations.filter(it => it.time < @start())
+  before = if flown.size >= 2 { Fit(flown, noise).cost() } else { 0.0 }
+  as_same_arc = Fit(flown + @seen, noise).cost() - before
+  as_own_arc = Fit(@seen, noise).cost()
+  as_line = line.misfit(@seen)
+  as_same_arc + as_own_arc - 2.0 * as_line > min_evidence and as_line - as_own_arc <= max_bend
 }
 
 // Returns none unless the track starts as a toss does, and nothing that was seen rules out a hold.
@@ -179,7 +192,7 @@ fn is_carried(seen: [Observation], noise: F64) -> Bool {
 // Whether the cameras saw all of a hold, apart from blinks. Each of those may start up to a step
 // after the sighting before it.
 fn Sightings.saw_all_of(self, hold: Hold) -> Bool {
-  times = [hold.until - hold_length] + hold.seen.map(it => it.time) + [hold.until]
+  times = [hold.start()] + hold.seen.map(it => it.time) + [hold.until]
   every i in 1..times.size {
     times[i] - times[i - 1] <= max_blink + @settings.longest_step()
   }
