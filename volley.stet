@@ -230,7 +230,7 @@ fn Splitter.earliest_needed(self, now: Moment) -> Moment {
 // frame.
 fn Splitter.decide(edit self, now: Moment?) -> Bool {
   claim if now is not none and old @ledger.now == now { @ledger.now == now }
-  claim if now is none and not result { @ball is none and @ledger.rally is none }
+  claim if now is none and not result { @ball is none and @ledger.tally.rally is none }
 
   if copy @ball is some(ball) {
     if @follow_to_next_track(ball, now) or @stop_in_flight(ball, now) { return true }
@@ -241,7 +241,8 @@ fn Splitter.decide(edit self, now: Moment?) -> Bool {
 
   if @dead_ball.move_on(edit @tracker, @ledger, @sightings, now) { return true }
   if @find_ball(now) or @stop_while_lost(now) { return true }
-  if @ledger.rally is some(rally) and has_passed(rally.end + rally_timeout + time_to_confirm, now) {
+  if @ledger.tally.rally is some(rally)
+      and has_passed(rally.end + rally_timeout + time_to_confirm, now) {
     @ledger.end_rally(none)
     @dead_ball.note_timeout()
     return true

@@ -2,6 +2,7 @@
 // of each observation, and where each flight starts.
 
 import ./arc { Fit }
+import ./books { Books, right_after_flight, right_after_landing, right_after_loss }
 import ./court { Observation, Point }
 import ./flight {
   Contact, Flight, Summary, has_speed_if_seen_enough, is_named, marks_its_estimates,
@@ -9,8 +10,8 @@ import ./flight {
 import ./lines { FloorContact }
 import ./naming { Role }
 import ./outcome { Outcome }
-import ./rulebook { is_called_fairly, judges_each_rally, with_flight, with_rally }
-import ./score { after_flight, after_landing, after_loss, keeps_score }
+import ./rulebook { is_called_fairly, is_judged, judges_each_rally }
+import ./score { keeps_score }
 import ./settings { Settings }
 import ./track { Track, is_frame_at }
 
@@ -37,6 +38,18 @@ pub data Report {
   rejected: List<Observation> = [],
 }
 
+// Counts the rallies, and the flights in the one that's under way.
+pub type Tally {
+  // The rally that's under way, once it has a flight.
+  pub readonly rally: Rally? = none,
+  // Its flights so far.
+  played: List<Summary> = [],
+  // How many rallies have ended.
+  pub readonly rally_count: Size = 0,
+}
+  claim @rally is not some(rally) or rally.number == @rally_count + 1
+  claim @rally is not some(rally) or (rally.outcome == Outcome {} and not rally.is_whistled)
+
 pub type Ledger {
   pub readonly settings: Settings,
   // The time of the latest frame. Once the frames stop, a flight's landing may move it on.
@@ -51,12 +64,7 @@ pub type Ledger {
   pub readonly pending: List<Observation> = [],
   // Where the latest flight ended.
   pub readonly last_end: Contact? = none,
-  // The rally that's under way, once it has a flight.
-  pub readonly rally: Rally? = none,
-  // Its flights so far.
-  played: List<Summary> = [],
-  // How many rallies have ended.
-  pub readonly rally_count: Size = 0,
+  pub readonly tally: Tally = Tally {},
   report: Report = Report {},
   // What `settled` and `last_end` were when the last report was taken.
   pub readonly reported: Size = 0,
@@ -79,12 +87,17 @@ pub type Ledger {
   claim accounts_for(@report, @reported, @settled)
   claim is_chain(@reported_end, @report.flights, @last_end)
   claim every flight in @report.flights { is_sound(flight, @settings) }
-  claim keeps_score(@flights(), @rallies(), @floor_contacts(), @rally)
+  claim keeps_score(@flights(), @rallies(), @floor_contacts(), @tally.rally)
   claim every it in @report.floor_contacts { is_called_fairly(it, @settings) }
-  claim judges_each_rally(@flights(), @rallies(), @floor_contacts(), @played, @settings.net_height)
-  claim @rally is not some(rally) or (rally.outcome == Outcome {} and not rally.is_whistled)
-  claim @rally_count == @rallies().size
-  claim match @rally {
+  claim judges_each_rally(
+    @flights(),
+    @rallies(),
+    @floor_contacts(),
+    @tally.played,
+    @settings.net_height,
+  )
+  claim @tally.rally_count == @rallies().size
+  claim match @tally.rally {
     some(rally) => @last_end is some(end)
       and @flights().last() is some(last)
       and last.rally == rally.number
@@ -105,11 +118,22 @@ spec fn Ledger.floor_contacts(self) -> [FloorContact] {
   @past_floor_contacts + @report.floor_contacts
 }
 
+spec fn Ledger.books(self) -> Books {
+  Books {
+    flights: @flights(),
+    rallies: @rallies(),
+    floor_contacts: @floor_contacts(),
+    open: @tally.rally,
+    played: @tally.played,
+    net_height: @settings.net_height,
+  }
+}
+
 // The reports that have been taken agree with each other, and with the rally that's under way.
 pub spec fn Ledger.has_kept_score(self) -> Bool {
-  keeps_score(@past_flights, @past_rallies, @past_floor_contacts, @rally)
+  keeps_score(@past_flights, @past_rallies, @past_floor_contacts, @tally.rally)
     and judges_each_rally(
-      @past_flights, @past_rallies, @past_floor_contacts, @played, @settings.net_height,
+      @past_flights, @past_rallies, @past_floor_contacts, @tally.played, @settings.net_height,
     )
 }
 
@@ -237,8 +261,6 @@ pub fn Ledger.add_flight(edit self, seen: [Observation], end: Contact, role: Rol
   claim @last_end is some(last) and identical(last, end)
   claim if old @now is some(now) and end.time <= now { @now == now }
 
-  spec (flights, rallies, floor_contacts, open) =
-    (@flights(), @rallies(), @floor_contacts(), @rally)
   count = count_until(@pending, end.time)
   (accepted, rejected) = sort_out(@pending[..count], seen, @settled)
   if accepted.size != seen.size { panic("a flight's observations were pending") }
@@ -251,42 +273,20 @@ pub fn Ledger.add_flight(edit self, seen: [Observation], end: Contact, role: Rol
     Contact { kind: :unseen, time, position, is_estimate: true }
   }
 
-  var rally = @rally else Rally { number: @rally_count + 1, start: start.time, end: end.time }
-  rally.end = end.time
-  rally.flight_count += 1
-  if end.kind == :touch { rally.touch_count += 1 }
-
-  flight = Flight(rally.number, role, start, accepted, end, @settings, @played.last())
+  number = @tally.rally_count + 1
+  flight = Flight(number, role, start, accepted, end, @settings, @tally.played.last())
   spec added = flight
-  proof with_flight(flights, rallies, floor_contacts, @played, @settings.net_height, added)
-  @played.push(flight.summary())
+  @tally.add(flight)
   @report.add(flight, rejected)
   @pending.remove_range(0, count)
   @settled += count
   @last_end = end
   @now = max(@now else end.time, end.time)
   if end.kind == :floor {
-    @report.add_rally(rally, @played, end, @settings)
-    spec (ended, contact) = (
-      @report.rallies[@report.rallies.size - 1],
-      @report.floor_contacts[@report.floor_contacts.size - 1],
-    )
-    proof after_landing(flights, rallies, floor_contacts, open, added, ended, contact)
-    proof with_rally(
-      flights + [added],
-      rallies,
-      floor_contacts,
-      @played,
-      @settings.net_height,
-      ended,
-      [contact],
-    )
-    @rally_count += 1
-    @rally = none
-    @played.clear()
+    @tally.close(edit @report, end, @settings)
+    proof right_after_landing((old self).books(), added, @report)
   } else {
-    proof after_flight(flights, rallies, floor_contacts, open, added, rally)
-    @rally = rally
+    proof right_after_flight((old self).books(), added, @tally.rally)
   }
 }
 
@@ -357,55 +357,64 @@ fn count_until(observations: [Observation], time: Moment) -> Size {
 // or else a whistle may have stopped it.
 pub fn Ledger.end_rally(edit self, landing: Contact?, is_whistled: Bool = false) {
   proved require @last_end is not some(end) or end.kind != :touch
-  proved require if landing is some(it) and @rally is some(rally) {
+  proved require if landing is some(it) and @tally.rally is some(rally) {
     it.is_estimate and @now is some(now) and rally.end <= it.time <= now
   }
 
   proved require landing is none or not is_whistled
-  claim @rally is none
+  claim @tally.rally is none
 
-  rally = Rally { ..(@rally else return), is_whistled }
+  if @tally.rally is none { return }
 
   // The next rally can't start before this one has ended.
   if landing is some(it) { @reject_until(it.time) }
-  spec (flights, rallies, floor_contacts) = (@flights(), @rallies(), @floor_contacts())
-  @report.add_rally(rally, @played, landing, @settings)
+  @tally.close(edit @report, landing, @settings, is_whistled)
+  proof right_after_loss((old self).books(), landing is not none, @report)
+}
 
-  // Without this step the proof takes a long search.
-  proof after_loss(
-    flights,
-    rallies,
-    floor_contacts,
-    rally,
-    if landing is none { none } else { @report.floor_contacts.last() },
-  )
+// Counts a flight in the rally that's under way, or else starts one with it.
+fn Tally.add(edit self, flight: Flight) {
+  Flight { start, end, .. } = flight
+  var rally = @rally else Rally { number: @rally_count + 1, start: start.time, end: end.time }
+  rally.end = end.time
+  rally.flight_count += 1
+  if end.kind == :touch { rally.touch_count += 1 }
+  @rally = rally
+  @played.push(flight.summary())
+}
 
-  spec ended = @report.rallies[@report.rallies.size - 1]
-  spec landings = if landing is none { [] } else { @report.floor_contacts.last_items(1) }
-  prove identical(@past_rallies + @report.rallies, rallies + [ended])
-  prove identical(@past_floor_contacts + @report.floor_contacts, floor_contacts + landings)
-  proof with_rally(flights, rallies, floor_contacts, @played, @settings.net_height, ended, landings)
+// Reports the rally that's under way, with its call and its result if it landed.
+fn Tally.close(
+  edit self,
+  edit report: Report,
+  landing: Contact?,
+  settings: Settings,
+  is_whistled: Bool = false,
+) {
+  proved require @rally is not none and (landing is none or not is_whistled)
+  claim if landing is some(it) {
+    report.floor_contacts.last() is some(contact)
+      and contact.rally == @rally_count
+      and contact.time == it.time
+      and identical(contact.position, it.position)
+      and contact.is_estimate == it.is_estimate
+      and report.rallies.last() is some(ended)
+      and is_judged(ended, old @played, [contact], settings.net_height)
+  }
+
+  var rally = Rally { ..(@rally else panic("one is under way")), is_whistled }
+  if landing is some(it) {
+    contact = FloorContact(rally.number, it, settings)
+    report.floor_contacts.push(contact)
+    rally.end = it.time
+    rally.ends_on_floor = true
+    rally.outcome = Outcome(@played, contact, settings.net_height)
+  }
+
+  report.rallies.push(rally)
   @rally_count += 1
   @rally = none
   @played.clear()
-}
-
-fn Report.add_rally(
-  edit self,
-  take rally: Rally,
-  flights: [Summary],
-  landing: Contact?,
-  settings: Settings,
-) {
-  if landing is some(it) {
-    contact = FloorContact(rally.number, it, settings)
-    @floor_contacts.push(contact)
-    rally.end = it.time
-    rally.ends_on_floor = true
-    rally.outcome = Outcome(flights, contact, settings.net_height)
-  }
-
-  @rallies.push(rally)
 }
 
 pub fn Ledger.take_report(edit self) -> Report {

@@ -153,14 +153,14 @@ fn Splitter.come_down(edit self, seen: [Observation], landing: Contact, role: Ro
 fn Splitter.landing_behind(self, seen: [Observation]) -> Contact? {
   claim if result is some(it) {
     it.is_estimate
-      and @ledger.rally is some(rally)
+      and @ledger.tally.rally is some(rally)
       and rally.end <= it.time <= seen[0].time
       and @ledger.last_end is some(end)
       and end.kind == :unseen
   }
 
   lost = try @ledger.last_end
-  if @ledger.rally is none or lost.kind != :unseen { return none }
+  if @ledger.tally.rally is none or lost.kind != :unseen { return none }
   play.bounce_since(lost, seen, Fit.of_opening(seen, @settings))
 }
 
@@ -169,7 +169,7 @@ fn Splitter.landing_behind(self, seen: [Observation]) -> Contact? {
 fn Splitter.land(edit self, landing: Contact, seen: [Observation] = [], role: Role = :other) {
   proved require if seen.is_empty() {
     (@ledger.last_end is not some(end) or end.kind != :touch)
-      and @ledger.rally is some(rally)
+      and @ledger.tally.rally is some(rally)
       and rally.end <= landing.time
       and landing.is_estimate
       and @has_seen(landing.time)
@@ -186,6 +186,6 @@ fn Splitter.land(edit self, landing: Contact, seen: [Observation] = [], role: Ro
 
   if seen.is_empty() { @ledger.end_rally(landing) } else { @ledger.add_flight(seen, landing, role) }
   @ball = none
-  @whistles.end_play(@ledger.rally_count, landing.time)
+  @whistles.end_play(@ledger.tally.rally_count, landing.time)
   @dead_ball.note_landing(landing.time)
 }

@@ -13,7 +13,7 @@ fn Splitter.find_ball(edit self, now: Moment?) -> Bool {
   for track in free {
     if not is_watched(track, now) { break }
 
-    if @ledger.rally is some(rally) {
+    if @ledger.tally.rally is some(rally) {
       is_in_time = rally.end < track.first().time <= rally.end + rally_timeout
       if not (is_in_time and play.is_over_court(track)) { continue }
 
@@ -63,7 +63,7 @@ fn Splitter.start_rally(edit self, track: Track, others: [Track]) -> Bool {
 // Takes a track for the ball that was lost, unless it's a serve from one of the others.
 fn Splitter.pick_up(edit self, track: Track, others: [Track], lost_at: Moment) {
   proved require @ball is none and @has_seen(track.last().time)
-  proved require @ledger.rally is some(rally) and rally.end == lost_at < track.first().time
+  proved require @ledger.tally.rally is some(rally) and rally.end == lost_at < track.first().time
   claim @ledger.now == old @ledger.now
 
   @tracker.remove(track)

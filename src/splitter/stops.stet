@@ -17,7 +17,7 @@ fn Splitter.stop_in_flight(edit self, ball: Ball, now: Moment?) -> Bool {
   seen = ball.earlier + ball.track.observations
 
   // A ball that was picked up again may yet turn out to be a bounce, or the next rally's toss.
-  if @ledger.rally is some(rally) and @ledger.last_end?.kind == :unseen {
+  if @ledger.tally.rally is some(rally) and @ledger.last_end?.kind == :unseen {
     if play.heads_away(ball.track) and not is_overdue { return false }
     if @may_have_landed_by(whistle.time, seen) { return false }
 
@@ -45,7 +45,7 @@ fn Splitter.stop_while_lost(edit self, now: Moment?) -> Bool {
   claim @ledger.now == old @ledger.now
   claim result or identical(self, old self)
 
-  rally = @ledger.rally else return false
+  rally = @ledger.tally.rally else return false
   whistle = @whistles.first_in_play() else return false
   deadline = min(whistle.told + wait_after_whistle, rally.end + rally_timeout + time_to_confirm)
   if whistle.time > rally.end + rally_timeout or not has_passed(deadline, now) { return false }
