@@ -4,9 +4,8 @@ import random
 import /src/court { Point }
 import ./feed { Blast, Frame, split }
 import ./gym { between, floor_height, point }
-import ./routines { held_between }
-import ./sketch { Waypoint, moment, turned, with_noise }
-import ./whistled { hidden, spiked, whistle }
+import ./plays { far_toss, spiked }
+import ./sketch { Waypoint, held_between, hidden, moment, turned, whistle, with_noise }
 
 // How the ball gets to the server. The last three are still in play when they do.
 type Arrival =
@@ -47,8 +46,6 @@ fn Routine.hold(edit self, seconds: F64, height: F64, edit rng: random.Rng) {
 fn each_way(edit rng: random.Rng, most: F64) -> F64 { between(edit rng, -most, most) }
 
 fn on_floor(position: Point) -> Point { Point { ..position, z: floor_height } }
-
-const far_toss: List<Waypoint> = [(0.0, point(10.6, 0.0, 1.5)), (1.3, point(8.5, 0.0, 3.3))]
 
 fn arrive(arrival: Arrival, edit rng: random.Rng) -> Routine {
   hands =

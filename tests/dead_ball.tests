@@ -3,8 +3,8 @@
 import /src/ledger { Report }
 import ./feed { split }
 import ./gym { floor_height, point }
-import ./sketch { Waypoint, moment, sketch }
-import ./whistled { ace, expect_mostly, hidden, kill, later, spiked, story, tossed, whistle }
+import ./plays { ace, kill, spiked, thrown_across, tossed }
+import ./sketch { Waypoint, expect_mostly, hidden, later, moment, sketch, story, whistle }
 
 const stopped_serve = "toss serve: whistled"
 const new_ace = "toss serve: left ace"
@@ -63,7 +63,7 @@ test "nor one that's played on for over 5 s, and bounces high" {
 }
 
 test "a throw starts a rally after those 5 s, once the dead ball is down" {
-  throw: List<Waypoint> = [(6.7, point(4.0, 1.0, 1.3)), (8.4, point(-6.0, 0.0, floor_height))]
+  throw = later(thrown_across, 6.7)
   expect story(split(sketch([kill, throw]), whistles: [whistle(1.6)]))
     == "{stopped_serve}; unknown: nobody unknown"
 }

@@ -9,21 +9,15 @@ import ./gym {
   Camera, Play, Rig, at_ms, between, floor_height, inside_lines, point, rally_of, side_out,
   spike_near_line,
 }
-import ./sketch { add_path, empty_frames, with_noise }
+import ./plays { lone_set }
+import ./sketch { add_path, sketch, turned, with_noise }
 
 const dig_spot = point(-8.3, -2.8, 0.8)
 const landing_spot = point(-13.9, -3.8, floor_height)
 
 // A set, a spike and a dig at 1.55 s. The ball is hidden from `hidden_ms` until 1.74 s.
 fn dug_spike(hidden_ms: Int, dig: Point = dig_spot, landing: Point = landing_spot) -> List<Frame> {
-  var frames = empty_frames(8s)
-  add_path(edit frames, [
-    (0.0, point(1.2, 0.5, 2.6)),
-    (1.1, point(0.9, 3.5, 3.25)),
-    (1.55, dig),
-    (2.7, landing),
-  ])
-
+  var frames = sketch([lone_set + [(1.55, dig), (2.7, landing)]], 8s)
   hide(edit frames, at_ms(hidden_ms), at_ms(1740))
   frames
 }
@@ -82,11 +76,7 @@ test "a hidden dig that lands behind the court is a touch" {
 }
 
 test "so is one at the other end" {
-  turned = dug_spike(hidden_ms: 1510).map(frame => {
-    Frame { ..frame, positions: frame.positions.map(it => point(-it.x, -it.y, it.z)) }
-  })
-
-  report = split_with_and_without_noise(turned)
+  report = split_with_and_without_noise(turned(dug_spike(hidden_ms: 1510)))
   expect_dig(report, point(8.3, 2.8, 0.8), point(13.9, 3.8, floor_height))
   expect report.rejected.is_empty()
 }

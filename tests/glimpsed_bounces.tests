@@ -5,8 +5,8 @@ import /src/court { Point }
 import /src/ledger { Report }
 import ./feed { Frame, frames_of, split }
 import ./gym { Camera, Rig, any_rally, floor_height, point }
-import ./sketch { moment, sketch, with_noise }
-import ./whistled { expect_mostly, spiked, story }
+import ./plays { spiked, the_kill }
+import ./sketch { expect_mostly, moment, sketch, story, with_noise }
 
 // Empties all but the first few frames after a time.
 fn glimpsed(take frames: List<Frame>, after: Moment, count: Int) -> List<Frame> {
@@ -54,7 +54,7 @@ test "nor is it out when noise leaves the start of its bounce on the spike's arc
 
 test "one that's 25 cm inside the line is in" {
   expect_mostly(glimpsed_spike(point(-8.75, 2.0, floor_height), each(0..=8)), [], report => {
-    story(report) == "toss serve pass set attack: right kill"
+    story(report) == the_kill
       and report.floor_contacts.map(it => (it.call, it.is_estimate)) == [(:in, false)]
   })
 }

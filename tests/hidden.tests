@@ -2,27 +2,27 @@
 
 import random
 import /src/court { Point }
-import ./feed { Frame, frames_of, hide, split, touch_times }
+import ./feed { Frame, hide, split, touch_times }
+import ./film { delayed, filmed }
 import ./gym {
-  Camera, Hit, Play, at_ms, between, float_serve, floor_height, high_ball, inside_lines, jump_serve,
-  point, rally_of, side_out, toss,
+  Hit, Play, at_ms, between, float_serve, floor_height, high_ball, inside_lines, jump_serve, point,
+  rally_of, side_out, toss,
 }
-import ./sketch { expect_despite_noise, is_seen_to_land, outline, sketch, with_noise }
-
-fn filmed(play: Play, seed: Int = 0) -> List<Frame> { frames_of(Camera { seed }.film(play)) }
+import ./plays { lone_set }
+import ./sketch { expect_despite_noise, hidden, is_seen_to_land, outline, sketch, with_noise }
 
 test "a hidden contact is found, and marked as an estimate on both sides" {
   real = rally_of(side_out)
-  hidden = each(0..5)
+  which = each(0..5)
   var frames = filmed(real, each(0..2))
-  hide(edit frames, real.contacts[hidden] - 100ms, real.contacts[hidden] + 100ms)
+  hide(edit frames, real.contacts[which] - 100ms, real.contacts[which] + 100ms)
   report = split(frames)
 
-  expect report.flights.map(it => it.end.is_estimate) == List.filled_by(5, i => i == hidden)
-  flight = report.flights[hidden]
-  expect (flight.end.time - real.contacts[hidden]).abs() <= 20ms
+  expect report.flights.map(it => it.end.is_estimate) == List.filled_by(5, i => i == which)
+  flight = report.flights[which]
+  expect (flight.end.time - real.contacts[which]).abs() <= 20ms
   expect flight.point_at(flight.end.time - 50ms)?.is_estimate == true
-  if report.flights.get(hidden + 1) is some(next) {
+  if report.flights.get(which + 1) is some(next) {
     expect next.launch_speed?.is_estimate == true
     expect next.point_at(next.start.time + 50ms)?.is_estimate == true
     expect (
@@ -60,10 +60,8 @@ test "a lost ball is picked up again only inside the end line" {
   end = each(-1.0, 1.0)
   real = rally_of([toss, jump_serve])
   lost = filmed(real).filter(it => it.time < real.contacts[1] - 300ms)
-  found = filmed(Play(point(end * x, 0.0, 1.0), [
-    Hit { ..high_ball, velocity: point(0.0, 1.0, 5.0) },
-  ])).map(frame => Frame { ..frame, time: frame.time + 3.5s })
-
+  ball = Play(point(end * x, 0.0, 1.0), [Hit { ..high_ball, velocity: point(0.0, 1.0, 5.0) }])
+  found = delayed(filmed(ball), 3.5s)
   expect split(lost + found).rallies.map(it => it.flight_count) == [flights]
 }
 
@@ -160,8 +158,7 @@ test "two arcs that happen to cross make no touch, if the ball was seen elsewher
 test "a rally ends when its ball stays lost" {
   real = rally_of([toss, jump_serve])
   frames = filmed(real).filter(it => it.time < real.contacts[1] - 300ms)
-  later = frames.map(frame => Frame { ..frame, time: frame.time + 10s })
-  expect split(frames + later).rallies.map(it => (it.flight_count, it.ends_on_floor))
+  expect split(frames + delayed(frames, 10s)).rallies.map(it => (it.flight_count, it.ends_on_floor))
     == [(2, false), (2, false)]
 }
 
@@ -240,17 +237,7 @@ test "a rally whose attack was hidden ends where the ball first came down" (
 
 // The set is lost at 1.05 s, and the spike is hidden. The ball is next seen after its dig.
 fn dug_unseen(dig: Point, seconds: F64, landing: Point) -> List<Frame> {
-  var frames = sketch([
-    [
-      (0.0, point(1.2, 0.5, 2.6)),
-      (1.1, point(0.9, 3.5, 3.25)),
-      (1.55, dig),
-      (1.55 + seconds, landing),
-    ],
-  ])
-
-  hide(edit frames, at_ms(1050), at_ms(1750))
-  frames
+  hidden(sketch([lone_set + [(1.55, dig), (1.55 + seconds, landing)]]), 1.05, 1.75)
 }
 
 test "a dig of a hidden spike that goes across the court isn't the spike's bounce" {

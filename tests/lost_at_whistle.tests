@@ -3,8 +3,8 @@
 import /src/settings { Settings }
 import ./feed { Blast, Frame, reports_of, split }
 import ./gym { floor_height, point }
-import ./sketch { Waypoint, add_path, sketch }
-import ./whistled { ace, expect_mostly, hidden, kill, later, spiked, story, whistle }
+import ./plays { ace, kill, spiked, thrown_to_server }
+import ./sketch { Waypoint, add_path, expect_mostly, hidden, later, sketch, story, whistle }
 
 fn changes_nothing(frames: [Frame], blast: Blast) -> Bool {
   reports_of(frames, Settings {}, [blast]) == reports_of(frames, Settings {}, [])
@@ -42,9 +42,6 @@ test "a ball that was picked up again before the whistle is a flight up to there
   expect delay(frames, whistle(5.8)) <= 400ms
 }
 
-// The server catches it out of sight, so it's a rally whose ball is lost at 1.7 s.
-const throw: List<Waypoint> = [(0.0, point(4.0, 1.0, 1.3)), (1.7, point(-11.0, 0.0, 1.5))]
-
 // An ace whose toss of 2 s gets over the court, or stays behind the end line.
 fn high_tossed(seconds: F64) -> List<Waypoint> {
   hit = each(point(-8.0, 0.0, 3.3), point(-9.4, 0.0, 3.3))
@@ -52,7 +49,7 @@ fn high_tossed(seconds: F64) -> List<Waypoint> {
 }
 
 test "a whistle before the next toss stops the lost ball's rally, and not the next" {
-  frames = sketch([throw, high_tossed(3.0)])
+  frames = sketch([thrown_to_server, high_tossed(3.0)])
   blast = each(whistle(2.0), whistle(2.9), whistle(2.9, told: 3.8))
   expect_mostly(
     frames,
@@ -63,7 +60,7 @@ test "a whistle before the next toss stops the lost ball's rally, and not the ne
 }
 
 test "so it does if that toss isn't seen" {
-  frames = sketch([throw, later(ace[1..], 2.5)])
+  frames = sketch([thrown_to_server, later(ace[1..], 2.5)])
   expect_mostly(frames, [whistle(3.0, told: each(3.0, 3.95))], report => {
     story(report) == "unknown: whistled; serve: left ace"
   })
@@ -83,13 +80,13 @@ test "a whistle that's told during the next toss stops the lost ball's rally, if
 }
 
 test "a whistle during that toss changes nothing" {
-  frames = sketch([throw, high_tossed(each(2.5, 3.5))])
+  frames = sketch([thrown_to_server, high_tossed(each(2.5, 3.5))])
   expect story(split(frames)) == "unknown: nobody unknown; toss serve: left ace"
   expect changes_nothing(frames, whistle(each(3.55, 4.4)))
 }
 
 test "one after its hit stops the new rally, and not the old" {
-  frames = sketch([throw, high_tossed(2.3)])
+  frames = sketch([thrown_to_server, high_tossed(2.3)])
   expect story(split(frames, whistles: [whistle(4.45)]))
     == "unknown: nobody unknown; toss serve: whistled"
 }
@@ -101,5 +98,6 @@ test "a ball that only looked like a toss is stopped after all" {
     (6.6, point(5.0, 0.0, floor_height)),
   ]
 
-  expect story(split(sketch([throw, dig]), whistles: [whistle(3.5)])) == "unknown unknown: whistled"
+  expect story(split(sketch([thrown_to_server, dig]), whistles: [whistle(3.5)]))
+    == "unknown unknown: whistled"
 }

@@ -5,8 +5,8 @@ import /src/court { Point }
 import /src/ledger { Report }
 import ./feed { Frame, frames_of, hide, split }
 import ./gym { Camera, Play, between, float_serve, floor_height, jump_serve, point, toss }
-import ./sketch { Waypoint, add_path, is_seen_to_land, sketch }
-import ./whistled { ace, expect_mostly, hidden, kill, story, tossed }
+import ./plays { ace, kill, tossed }
+import ./sketch { Waypoint, add_path, expect_mostly, hidden, is_seen_to_land, sketch, story }
 
 fn is_kill(report: Report, landing: Waypoint) -> Bool {
   report.rallies.map(it => (it.outcome.winner, it.outcome.ending)) == [(:right, :kill)]

@@ -1,11 +1,9 @@
 // Balls that are played, or caught, after they have landed.
 
 import ./feed { Frame }
-import ./gym { floor_height, point }
-import ./sketch { Waypoint, moment, sketch }
-import ./whistled { ace, expect_mostly, later, spiked, story, tossed }
-
-const the_kill = "toss serve pass set attack: right kill"
+import ./gym { floor_height, point, toss }
+import ./plays { ace, spiked, the_kill, tossed }
+import ./sketch { Waypoint, expect_mostly, later, moment, sketch, story }
 
 // The kill's bounce gets to a defender.
 const bounced: List<Waypoint> =

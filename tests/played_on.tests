@@ -3,8 +3,8 @@
 import random
 import /src/court { Point }
 import ./feed { Blast, Frame, frames_of, hide, split }
+import ./film { add_ball }
 import ./gym { Camera, Hit, Play, between, float_serve, floor_height, point, toss }
-import ./spares { add_ball }
 
 fn anywhere(edit rng: random.Rng, side: F64, from_x: F64, to_x: F64, z: F64) -> Point {
   point(side * between(edit rng, from_x, to_x), between(edit rng, -4.0, 4.0), z)

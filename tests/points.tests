@@ -4,26 +4,17 @@ import /src/ledger { Report }
 import /src/lines { Call }
 import /src/outcome { Outcome }
 import /src/settings { Settings }
-import ./feed { Frame, hide, split }
-import ./gym { at_ms, floor_height, point }
-import ./sketch { Waypoint, add_path, sketch, turned, with_noise }
+import ./feed { Frame, split }
+import ./gym { floor_height, point }
+import ./plays { ace, kill, passed, set_up, spiked, thrown_across, thrown_to_server, tossed }
+import ./sketch { Waypoint, add_path, hidden, later, sketch, turned, with_noise }
 
-const serve: List<Waypoint> = [(0.0, point(-10.6, 0.0, 1.5)), (1.3, point(-8.5, 0.0, 3.3))]
-const reception: List<Waypoint> = serve + [(2.3, point(7.0, 2.0, 0.8))]
-const build_up: List<Waypoint> = reception + [(3.7, point(1.2, 0.5, 2.6))]
-const spike: List<Waypoint> = build_up + [(4.8, point(0.9, 3.5, 3.25))]
-
-const served = "toss left, serve left"
+const serve_flights = "toss left, serve left"
 const built_up = "toss left, serve left, pass right, set right"
 
 // The ball follows a path, and then lands at (x, y).
 fn landing(path: [Waypoint], seconds: F64, x: F64, y: F64) -> List<Frame> {
   sketch([path + [(seconds, point(x, y, floor_height))]])
-}
-
-fn hidden(take frames: List<Frame>, from_ms: Int, to_ms: Int) -> List<Frame> {
-  hide(edit frames, at_ms(from_ms), at_ms(to_ms))
-  frames
 }
 
 fn names(report: Report) -> Text {
@@ -74,8 +65,8 @@ test "a serve that lands in, on the line or out" {
     (9.35, 4.9, -0.48, Call.out, "right by serve_error"),
   )
 
-  frames = landing(serve, 2.3, x, y)
-  expect_point(frames, served, call, result)
+  frames = landing(tossed, 2.3, x, y)
+  expect_point(frames, serve_flights, call, result)
   expect_margin(frames, margin, doubt: 0.1)
 }
 
@@ -83,23 +74,23 @@ test "a serve whose landing is hidden" {
   (x, margin, call, result) =
     each((8.88, 0.17, Call.too_close, no_winner), (7.0, 2.05, Call.in, "left by ace (estimate)"))
 
-  frames = hidden(landing(serve, 2.3, x, 2.0), 2240, 2300)
-  expect_point(frames, served, call, result)
+  frames = hidden(landing(tossed, 2.3, x, 2.0), 2.24, 2.3)
+  expect_point(frames, serve_flights, call, result)
   expect_margin(frames, margin, doubt: 0.35)
 }
 
 test "a serve into the net" {
   (y_at_net, y, call) = each((0.5, 0.5, Call.in), (4.0, 5.5, Call.out))
-  frames = landing(serve + [(1.9, point(-0.1, y_at_net, 2.1))], 2.5, -1.0, y)
-  expect_point(frames, "{served}, net", call, "right by serve_error")
+  frames = landing(tossed + [(1.9, point(-0.1, y_at_net, 2.1))], 2.5, -1.0, y)
+  expect_point(frames, "{serve_flights}, net", call, "right by serve_error")
 }
 
 test "a spike that lands in" {
-  expect_point(landing(spike, 5.25, -6.0, -2.0), "{built_up}, attack right", :in, "right by kill")
+  expect_point(sketch([kill]), "{built_up}, attack right", :in, "right by kill")
 }
 
 test "a spike that's dug onto the diggers' own line" {
-  frames = landing(spike + [(5.25, point(-7.0, -2.0, 0.8))], 6.45, -9.05, -3.0)
+  frames = landing(spiked + [(5.25, point(-7.0, -2.0, 0.8))], 6.45, -9.05, -3.0)
   expect_point(frames, "{built_up}, attack right, pass left", :too_close, "right by kill")
 }
 
@@ -107,7 +98,7 @@ test "a spike that's blocked in or out" {
   (seconds, x, y, call, result) =
     each((5.5, 3.0, 2.0, Call.in, "left by block"), (5.9, 2.0, 7.0, Call.out, "right by kill"))
 
-  path = build_up + [(4.8, point(3.0, 3.0, 3.25)), (5.0, point(0.1, 3.0, 2.9))]
+  path = set_up + [(4.8, point(3.0, 3.0, 3.25)), (5.0, point(0.1, 3.0, 2.9))]
   expect_point(landing(path, seconds, x, y), "{built_up}, attack right, block left", call, result)
 }
 
@@ -117,7 +108,7 @@ test "a spike that's blocked too soon to be seen" {
     (5.74, 2.0, 7.0, Call.out, "right by kill (estimate)"),
   )
 
-  frames = landing(spike + [(4.84, point(0.1, 3.3, 2.9))], seconds, x, y)
+  frames = landing(spiked + [(4.84, point(0.1, 3.3, 2.9))], seconds, x, y)
   expect_point(frames, "{built_up}, block left", call, result)
 
   report = split(frames)
@@ -127,50 +118,48 @@ test "a spike that's blocked too soon to be seen" {
 
 test "a free ball that crosses outside the antenna, or inside it" {
   (y, result) = each((8.0, "left by error"), (3.0, "right by kill"))
-  frames = landing(reception + [(3.9, point(4.0, y, 1.0))], 5.7, -6.0, 3.0)
-  expect_point(frames, "{served}, pass right, free_ball right", :in, result)
+  frames = landing(passed + [(3.9, point(4.0, y, 1.0))], 5.7, -6.0, 3.0)
+  expect_point(frames, "{serve_flights}, pass right, free_ball right", :in, result)
 }
 
 test "a spike that goes out after the ball was lost" {
-  frames = hidden(landing(spike, 5.35, -11.0, -2.0), 3600, 4900)
-  expect_point(frames, "{served}, pass right, unknown", :out, no_winner)
+  frames = hidden(landing(spiked, 5.35, -11.0, -2.0), 3.6, 4.9)
+  expect_point(frames, "{serve_flights}, pass right, unknown", :out, no_winner)
 }
 
 test "a ball that's thrown across the court" {
-  expect_point(landing([(0.0, point(4.0, 1.0, 1.3))], 1.7, -6.0, 0.0), "unknown", :in, no_winner)
+  expect_point(sketch([thrown_across]), "unknown", :in, no_winner)
 }
 
 test "a rally whose ball is never seen to land has no winner" {
-  expect describe(split(hidden(landing(serve, 2.3, 7.0, 2.0), 2000, 2300)))
-    == "{served}; ; {no_winner}"
+  expect describe(split(hidden(sketch([ace]), 2.0, 2.3))) == "{serve_flights}; ; {no_winner}"
 }
 
 test "a rally's serve and flights don't count in the next" {
-  (lost_from, first) = each((2300, "left by ace"), (2000, no_winner))
-  var frames = hidden(landing(serve, 2.3, 7.0, 2.0), lost_from, 2300)
-  add_path(edit frames, [(8.0, point(4.0, 1.0, 1.3)), (9.7, point(-6.0, 0.0, floor_height))])
+  (lost_from, first) = each((2.3, "left by ace"), (2.0, no_winner))
+  var frames = hidden(sketch([ace]), lost_from, 2.3)
+  add_path(edit frames, later(thrown_across, 8.0))
   expect split(frames).rallies.map(it => result_of(it.outcome)) == [first, no_winner]
 }
 
 test "a toss is named while another ball is lost, whether or not it gets over the court" {
-  throw: List<Waypoint> = [(0.0, point(4.0, 1.0, 1.3)), (1.7, point(-11.0, 0.0, 1.5))]
   hit = point(each(-8.5, -9.4), 0.0, 3.3)
-  ace: List<Waypoint> = [
+  serve: List<Waypoint> = [
     (3.5, point(-10.6, 0.0, 1.5)),
     (4.8, hit),
     (5.8, point(7.0, 2.0, floor_height)),
   ]
 
-  expect names(split(sketch([throw, ace]))) == "unknown, {served}"
+  expect names(split(sketch([thrown_to_server, serve]))) == "unknown, {serve_flights}"
 }
 
 test "a toss stays one when the next flight turns out to be a pass" {
-  frames = landing(serve + [(2.3, point(-1.5, 0.0, 2.0))], 3.9, 6.0, 0.0)
+  frames = landing(tossed + [(2.3, point(-1.5, 0.0, 2.0))], 3.9, 6.0, 0.0)
   expect names(split(frames)) == "toss left, pass left, free_ball left"
 }
 
 test "a first flight that leads to a slow ball is no toss" {
-  expect names(split(landing(serve, 2.8, -3.0, 0.0))) == "unknown, unknown left"
+  expect names(split(landing(tossed, 2.8, -3.0, 0.0))) == "unknown, unknown left"
 }
 
 test "nor is a spike that opens a rally, and is dug back as hard as a serve" {
@@ -184,13 +173,13 @@ test "a serve that lands just past a corner is called by its distance from the c
     (9.08, 4.58, -0.06, Call.too_close, no_winner),
   )
 
-  report = split(sketch([serve + [(2.3, point(x, y, floor_height))]], 14s))
-  expect describe(report) == "{served}; {call.name}; {result}"
+  report = split(sketch([tossed + [(2.3, point(x, y, floor_height))]], 14s))
+  expect describe(report) == "{serve_flights}; {call.name}; {result}"
   expect report.floor_contacts[0].margin.is_near(margin, 0.01)
 }
 
 test "a serve that crosses 2.33 m up is an ace with the women's net, and an error with the men's" {
   (net_height, result) = each((2.24, "left by ace"), (2.43, "right by serve_error"))
-  frames = sketch([serve + [(2.1, point(7.0, 2.0, floor_height))]], 14s)
-  expect describe(split(frames, Settings { net_height })) == "{served}; in; {result}"
+  frames = sketch([tossed + [(2.1, point(7.0, 2.0, floor_height))]], 14s)
+  expect describe(split(frames, Settings { net_height })) == "{serve_flights}; in; {result}"
 }

@@ -6,13 +6,11 @@ import /src/ledger { Report }
 import /src/settings { Settings }
 import ./feed { Frame, hide, split }
 import ./gym { at_ms, between, floor_height, point }
+import ./plays { ace, lone_set, thrown_to_server }
 import ./sketch {
-  Waypoint, add_path, moment, expect_despite_noise, is_seen_to_land, outline, sketch, turned,
+  Waypoint, add_path, expect_despite_noise, is_seen_to_land, later, moment, outline, sketch, turned,
   with_noise,
 }
-
-// The server catches it, out of sight.
-const throw: List<Waypoint> = [(0.0, point(4.0, 1.0, 1.3)), (1.7, point(-11.0, 0.0, 1.5))]
 
 const landing_spot = point(7.0, 2.0, floor_height)
 
@@ -27,11 +25,7 @@ fn is_throw_then_ace(report: Report, lands_at: F64, speed: F64) -> Bool {
 }
 
 test "a quick serve whose toss gets over the court starts its own rally" {
-  frames = sketch([
-    throw,
-    [(3.5, point(-10.6, 0.0, 1.5)), (4.8, point(-8.5, 0.0, 3.3)), (5.8, landing_spot)],
-  ])
-
+  frames = sketch([thrown_to_server, later(ace, 3.5)])
   expect_despite_noise(frames, report => {
     is_throw_then_ace(report, lands_at: 5.8, speed: 15.7)
       and report.flights[2].net_crossing?.clearance.is_near(0.23, 0.1) == true
@@ -40,7 +34,7 @@ test "a quick serve whose toss gets over the court starts its own rally" {
 
 test "so does one whose toss stays behind the end line" {
   frames = sketch([
-    throw,
+    thrown_to_server,
     [(3.5, point(-10.0, 0.0, 1.5)), (4.2, point(-9.4, 0.0, 3.0)), (5.3, landing_spot)],
   ])
 
@@ -49,10 +43,7 @@ test "so does one whose toss stays behind the end line" {
 
 // It's lost at 1.46 s, on its way to (-8.3, -2.8, 0.8).
 fn after_lost_spike(path: [Waypoint]) -> List<Frame> {
-  var frames = sketch([
-    [(0.0, point(1.2, 0.5, 2.6)), (1.1, point(0.9, 3.5, 3.25)), (1.55, point(-8.3, -2.8, 0.8))],
-    path,
-  ])
+  var frames = sketch([lone_set + [(1.55, point(-8.3, -2.8, 0.8))], path])
 
   hide(edit frames, at_ms(1460), at_ms(1550))
   frames
@@ -98,7 +89,7 @@ test "a serve that's tossed and hit starts its own rally, whenever another ball 
   lands_at = hit_at + between(edit rng, 0.9, 1.4)
   landing = point(between(edit rng, 4.0, 8.5), between(edit rng, -4.0, 4.0), floor_height)
 
-  var frames = sketch([throw])
+  var frames = sketch([thrown_to_server])
   hide(edit frames, at_ms(1200), at_ms(1700))
   add_path(edit frames, [(tossed_at, from), (hit_at, hit), (lands_at, landing)])
   if is_hit_hidden {
@@ -115,7 +106,7 @@ test "a serve that's tossed and hit starts its own rally, whenever another ball 
 
 // After the throw, a ball is first seen at `from`, is hit `seconds` later, and goes on for 1.2 s.
 fn after_throw(from: Point, seconds: F64, hit: Point, to: Point) -> List<Frame> {
-  frames = sketch([throw, [(3.2, from), (3.2 + seconds, hit), (4.4 + seconds, to)]])
+  frames = sketch([thrown_to_server, [(3.2, from), (3.2 + seconds, hit), (4.4 + seconds, to)]])
   with_noise(each(frames, turned(frames)), each(0..3))
 }
 
@@ -158,7 +149,7 @@ test "it's hit 7 m or more from the net, and leaves toward it at 6 m/s or more" 
 test "what follows the toss isn't marked as a serve if it's played again on its own side" {
   x = each(-8.8, -9.6)
   frames = sketch([
-    throw,
+    thrown_to_server,
     [
       (3.2, point(x, 0.0, 1.5)),
       (4.2, point(x, 0.0, 2.6)),
@@ -172,7 +163,7 @@ test "what follows the toss isn't marked as a serve if it's played again on its 
 
 test "a spare that's tossed and hit beside the court leaves the lost ball's rally alone" {
   frames = sketch([
-    throw,
+    thrown_to_server,
     [(2.2, point(-10.0, 6.0, 1.5)), (3.0, point(-9.4, 6.0, 3.0)), (4.0, point(5.0, 6.0, 0.2))],
     [(4.5, point(3.0, 0.0, 2.0)), (5.5, landing_spot)],
   ])

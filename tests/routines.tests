@@ -5,10 +5,11 @@ import /src/ledger { Report }
 import /src/settings { Settings }
 import ./feed { Blast, Frame, answers_to, reports_of, split }
 import ./gym { floor_height, point }
-import ./sketch { Waypoint, add_hold, expect_despite_noise, moment, sketch }
-import ./whistled { ace, hidden, kill, later, spiked, story, whistle }
-
-const the_kill = "toss serve pass set attack: right kill"
+import ./plays { ace, far_toss, kill, spiked, the_kill }
+import ./sketch {
+  Waypoint, add_hold, expect_despite_noise, held_between, hidden, later, moment, sketch, story,
+  whistle,
+}
 
 fn at_server(z: F64) -> Point { point(-10.6, 0.0, z) }
 
@@ -18,16 +19,6 @@ const kill_to_server: List<Waypoint> = kill + [(6.4, at_server(1.2))]
 fn two_dribbles(from: F64) -> List<Waypoint> {
   (down, up) = (at_server(floor_height), at_server(1.1))
   later([(0.2, down), (0.5, up), (0.7, down), (1.0, up)], from)
-}
-
-// The ball is held from the end of each path until the start of the next.
-pub fn held_between(paths: [List<Waypoint>], length: Duration = 14s) -> List<Frame> {
-  var frames = sketch(paths, length)
-  for i in 1..paths.size {
-    add_hold(edit frames, paths[i - 1][paths[i - 1].size - 1], paths[i][0])
-  }
-
-  frames
 }
 
 // The kill's bounce is dribbled twice, and is held from 7.4 s until it's tossed for an ace.
@@ -83,13 +74,7 @@ test "so does a ball that a teammate bounces to the server" {
 }
 
 test "so does a whistled serve that's passed to the server, with no dribble" {
-  path: List<Waypoint> = [
-    (0.0, point(10.6, 0.0, 1.5)),
-    (1.3, point(8.5, 0.0, 3.3)),
-    (2.3, point(-7.0, 2.0, 0.8)),
-    (3.5, at_server(1.2)),
-  ]
-
+  path = far_toss + [(2.3, point(-7.0, 2.0, 0.8)), (3.5, at_server(1.2))]
   tossed_at = each(3.8, 3.9, 4.0, 4.1)
   frames = held_between([path, later(ace, tossed_at)])
   expect_jump_serve(frames, "toss serve: whistled", tossed_at, [whistle(1.6)])

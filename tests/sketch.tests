@@ -3,11 +3,19 @@
 import random
 import /src/court { Point }
 import /src/ledger { Report }
-import ./feed { Blast, Frame, split }
+import ./feed { Blast, Frame, hide, split }
 import ./gym { at_ms, point }
 
 pub fn moment(seconds: F64) -> Moment {
   at_ms(0) + ((seconds * 1e6).to_int() else panic("it's a number")) * 1us
+}
+
+pub fn at_us(micros: Int) -> Moment { moment(0.0) + micros * 1us }
+
+// It's told just after the first frame at or after `told`, or else at or after its own time.
+pub fn whistle(seconds: F64, told: F64? = none) -> Blast {
+  frame = moment(told else seconds).micros().ceil_div(16_667)
+  Blast { time: moment(seconds), told: at_us(frame * 16_667) }
 }
 
 pub fn empty_frames(length: Duration) -> List<Frame> {
@@ -19,6 +27,10 @@ pub fn empty_frames(length: Duration) -> List<Frame> {
 // Where a ball is, at a number of seconds into the rally. It moves under gravity alone from one
 // waypoint to the next.
 pub type Waypoint = (F64, Point)
+
+pub fn later(path: [Waypoint], seconds: F64) -> List<Waypoint> {
+  path.map(it => (it.0 + seconds, it.1))
+}
 
 fn position_on(path: [Waypoint], seconds: F64) -> Point? {
   for i in 1..path.size {
@@ -74,6 +86,44 @@ pub fn sketch(paths: [List<Waypoint>], length: Duration = 12s) -> List<Frame> {
   var frames = empty_frames(length)
   for path in paths { add_path(edit frames, path) }
   frames
+}
+
+// The ball is held from the end of each path until the start of the next.
+pub fn held_between(paths: [List<Waypoint>], length: Duration = 14s) -> List<Frame> {
+  var frames = sketch(paths, length)
+  for i in 1..paths.size {
+    add_hold(edit frames, paths[i - 1][paths[i - 1].size - 1], paths[i][0])
+  }
+
+  frames
+}
+
+// Empties the frames from one number of seconds to another.
+pub fn hidden(take frames: List<Frame>, from: F64, to: F64) -> List<Frame> {
+  hide(edit frames, moment(from), moment(to))
+  frames
+}
+
+// The report is right with no noise, and in 95 runs of 100 with it.
+pub fn expect_mostly(frames: [Frame], whistles: [Blast], is_right: fn(Report) -> Bool) {
+  expect is_right(split(frames, whistles: whistles))
+  var wrong_seeds = List<Int>()
+  for seed in 0..100 {
+    if not is_right(split(with_noise(frames, seed), whistles: whistles)) { wrong_seeds.push(seed) }
+  }
+
+  expect wrong_seeds.size <= 5
+}
+
+// Gives each rally's flights and how it ended, as in "toss serve: whistled; toss serve: left ace".
+pub fn story(report: Report) -> Text {
+  report.rallies
+    .map(rally => {
+      kinds = report.flights.filter(it => it.rally == rally.number).map(it => "{it.kind.name}")
+      result = "{rally.outcome.winner?.name else "nobody"} {rally.outcome.ending.name}"
+      "{kinds.join(" ")}: {if rally.is_whistled { "whistled" } else { result }}"
+    })
+    .join("; ")
 }
 
 // The report is right with no noise, and in 98 runs of 100 with it.

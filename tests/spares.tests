@@ -4,6 +4,7 @@ import random
 import /src/court { Point }
 import /src/ledger { Report }
 import ./feed { Frame, frames_of, hide, split }
+import ./film { add_ball }
 import ./gym {
   Camera, Hit, Play, Rig, any_rally, at_ms, between, floor_height, jump_serve, point, rally_of,
   side_out, spike_near_line, toss,
@@ -14,26 +15,6 @@ fn let_go(from: Point, velocity: Point = point(0.0, 0.0, 0.0)) -> Play {
   var play = Play(from, [Hit { velocity, until_height: floor_height }])
   play.bounce()
   play
-}
-
-// Films a second ball from `start` on, and returns where it was seen.
-pub fn add_ball(
-  edit frames: List<Frame>,
-  ball: Play,
-  start: Moment,
-  camera: Camera,
-) -> List<Point> {
-  var rng = random.new(camera.seed), seen = List<Point>()
-  for edit frame in frames {
-    time = at_ms(0) + (frame.time - start)
-    if not at_ms(0) <= time <= ball.end() { continue }
-
-    error = point(rng.normal(), rng.normal(), rng.normal()) * camera.noise
-    seen.push(ball.position_at(time) + error)
-    frame.positions.push(ball.position_at(time) + error)
-  }
-
-  seen
 }
 
 fn expect_no_difference(frames: [Frame], spare: Play, start: Moment, rig: Rig, seed: Int) {

@@ -4,13 +4,10 @@ import random
 import /src/settings { Settings }
 import /volley { Splitter }
 import ./feed { Frame, frames_of, hide, split }
+import ./film { delayed, filmed }
 import ./gym {
-  Camera, Hit, Play, Rig, any_rally, at_ms, floor_height, high_ball, jump_serve, point, rally_of,
-  side_out, toss,
-}
-
-fn filmed(play: Play, start: Moment = at_ms(0)) -> List<Frame> {
-  frames_of(Camera {}.film(play)).map(it => Frame { ..it, time: start + (it.time - at_ms(0)) })
+  Hit, Play, Rig, any_rally, at_ms, floor_height, high_ball, jump_serve, point, rally_of, side_out,
+  toss,
 }
 
 // Returns settings, a hidden stretch that's just within their `max_gap` or just over, and which.
@@ -66,7 +63,8 @@ test "a lost ball is picked up again for 3 s" {
   real = rally_of([toss, jump_serve])
   lost_at = real.contacts[1] - 300ms
   low_ball = Play(point(3.0, 0.0, 1.0), [Hit { ..high_ball, velocity: point(2.0, 0.0, 3.0) }])
-  frames = filmed(real).filter(it => it.time < lost_at) + filmed(low_ball, lost_at + lost_for)
+  frames = filmed(real).filter(it => it.time < lost_at)
+    + delayed(filmed(low_ball), lost_at + lost_for - at_ms(0))
   expect split(frames).rallies.map(it => it.flight_count) == [flight_count]
 }
 
@@ -74,7 +72,8 @@ test "for 5 s after a landing, a ball that's thrown across starts no rally" {
   (wait, rallies) = each((4900ms, 1), (5100ms, 2))
   real = rally_of([toss, jump_serve])
   throw = Hit { velocity: point(-6.0, 0.0, 6.0), until_height: floor_height }
-  frames = filmed(real) + filmed(Play(point(4.0, 0.0, 2.0), [throw]), real.contacts[1] + wait)
+  thrown = filmed(Play(point(4.0, 0.0, 2.0), [throw]))
+  frames = filmed(real) + delayed(thrown, real.contacts[1] + wait - at_ms(0))
   expect split(frames).rallies.size == rallies
 }
 

@@ -4,55 +4,11 @@ import /src/court { Point }
 import /src/ledger { Report }
 import /src/settings { Settings }
 import /volley { Splitter }
-import ./feed { Blast, Frame, answers_to, hide, reports_of, split }
-import ./gym { floor_height, point }
-import ./sketch { Waypoint, moment, sketch, turned, with_noise }
-
-pub const tossed: List<Waypoint> = [(0.0, point(-10.6, 0.0, 1.5)), (1.3, point(-8.5, 0.0, 3.3))]
-pub const ace: List<Waypoint> = tossed + [(2.3, point(7.0, 2.0, floor_height))]
-
-pub const spiked: List<Waypoint> =
-  tossed + [(2.3, point(7.0, 2.0, 0.8)), (3.7, point(1.2, 0.5, 2.6)), (4.8, point(0.9, 3.5, 3.25))]
-
-pub const kill: List<Waypoint> = spiked + [(5.25, point(-6.0, -2.0, floor_height))]
-
-pub fn later(path: [Waypoint], seconds: F64) -> List<Waypoint> {
-  path.map(it => (it.0 + seconds, it.1))
-}
-
-pub fn hidden(take frames: List<Frame>, from: F64, to: F64) -> List<Frame> {
-  hide(edit frames, moment(from), moment(to))
-  frames
-}
-
-fn at_us(micros: Int) -> Moment { moment(0.0) + micros * 1us }
-
-// It's told just after the first frame at or after `told`, or else at or after its own time.
-pub fn whistle(seconds: F64, told: F64? = none) -> Blast {
-  frame = moment(told else seconds).micros().ceil_div(16_667)
-  Blast { time: moment(seconds), told: at_us(frame * 16_667) }
-}
-
-// Gives each rally's flights and how it ended, as in "toss serve: whistled; toss serve: left ace".
-pub fn story(report: Report) -> Text {
-  report.rallies
-    .map(rally => {
-      kinds = report.flights.filter(it => it.rally == rally.number).map(it => "{it.kind.name}")
-      result = "{rally.outcome.winner?.name else "nobody"} {rally.outcome.ending.name}"
-      "{kinds.join(" ")}: {if rally.is_whistled { "whistled" } else { result }}"
-    })
-    .join("; ")
-}
-
-// The report is right with no noise, and in 95 runs of 100 with it.
-pub fn expect_mostly(frames: [Frame], whistles: [Blast], is_right: fn(Report) -> Bool) {
-  expect is_right(split(frames, whistles: whistles))
-  var wrong_seeds = List<Int>()
-  for seed in 0..100 {
-    if not is_right(split(with_noise(frames, seed), whistles: whistles)) { wrong_seeds.push(seed) }
-  }
-
-  expect wrong_seeds.size <= 5
+import ./feed { Blast, answers_to, reports_of, split }
+import ./gym { floor_height, point, toss }
+import ./plays { ace, kill, set_up, the_kill, thrown_across, tossed }
+import ./sketch {
+  Waypoint, at_us, expect_mostly, hidden, later, moment, sketch, story, turned, whistle, with_noise,
 }
 
 // The first rally was stopped, and it and its last flight end unseen at this many microseconds.
@@ -95,7 +51,7 @@ test "what's left of a flight ends where the ball was, and has a speed if it's l
 }
 
 test "a spike that's whistled short of the net is named by what's left of it" {
-  path = spiked[..4] + [(4.8, point(3.0, 3.5, 3.25)), (5.4, point(-6.0, -2.0, floor_height))]
+  path = set_up + [(4.8, point(3.0, 3.5, 3.25)), (5.4, point(-6.0, -2.0, floor_height))]
   (seconds, kind) = each((4.9, "pass"), (5.1, "attack"))
   expect story(split(sketch([path]), whistles: [whistle(seconds)]))
     == "toss serve pass set {kind}: whistled"
@@ -175,9 +131,7 @@ test "a whistle that's refused changes nothing" {
   }
 
   expect reports + [splitter.finish()] == reports_of(frames, Settings {}, [])
-  if seed < 0 {
-    expect story(split(frames)) == "toss serve pass set attack: right kill"
-  }
+  if seed < 0 { expect story(split(frames)) == the_kill }
 }
 
 test "a touch with too few sightings before the whistle is left out" {
@@ -241,7 +195,7 @@ test "a whistle still counts if the frames stop just after it" {
 
 test "for 5 s after a whistle, a ball that's thrown across starts no rally" {
   (thrown_at, rallies) = each((9.3, 1), (9.5, 2))
-  throw = later([(0.0, point(4.0, 1.0, 1.3)), (1.7, point(-6.0, 0.0, floor_height))], thrown_at)
+  throw = later(thrown_across, thrown_at)
   expect split(sketch([kill, throw]), whistles: [whistle(4.4), whistle(5.0)]).rallies.size
     == rallies
 }
