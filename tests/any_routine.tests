@@ -4,8 +4,9 @@ import random
 import /src/court { Point }
 import ./feed { Blast, Frame, split }
 import ./gym { between, floor_height, point }
+import ./noise { expect_runs, with_noise }
 import ./plays { far_toss, spiked }
-import ./sketch { Waypoint, held_between, hidden, moment, turned, whistle, with_noise }
+import ./sketch { Waypoint, held_between, hidden, moment, turned, whistle }
 
 // How the ball gets to the server. The last three are still in play when they do.
 type Arrival =
@@ -158,13 +159,10 @@ test "a ball that's held, tossed and served starts its own rally, whatever it di
 test "so it does in 98 plays of 100 with noise, however much of the hold is seen" {
   set_time_limit(120s)
   view = each(View.all)
-  var wrong_seeds = List<Int>()
-  for seed in 0..100 {
+  expect_runs(:in_98_of_100, seed => {
     served = held_and_served(Arrival.all[seed % 7], seed % 4, view, seed)
-    if not is_own_rally(served, with_noise(served.frames, seed)) { wrong_seeds.push(seed) }
-  }
-
-  expect wrong_seeds.size <= 2
+    is_own_rally(served, with_noise(served.frames, seed))
+  })
 }
 
 // Each toss is under 0.7 s long, and the dribble's arc runs on to meet the serve.

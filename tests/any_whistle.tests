@@ -3,7 +3,7 @@
 import random
 import /src/ledger { Rally, Report }
 import /src/settings { Settings }
-import ./feed { Blast, Frame, answers_to, frames_of, hide, reports_of, split }
+import ./feed { Blast, Frame, frames_of, hide, replay, split }
 import ./gym { Rig, any_rally, at_ms }
 
 // A rally with drag and spin, which may be hidden for a while, and a whistle up to 1 s after it.
@@ -50,7 +50,7 @@ fn under_way(report: Report, time: Moment) -> Rally? {
 fn Trial.fault(self) -> Text? {
   (plain, whistled) = (split(@frames, @settings), split(@frames, @settings, [@whistle]))
   (plain_reports, reports) =
-    (reports_of(@frames, @settings, []), reports_of(@frames, @settings, [@whistle]))
+    (replay(@frames, @settings).reports, replay(@frames, @settings, [@whistle]).reports)
   time = @whistle.time
 
   rally = under_way(plain, time)
@@ -120,6 +120,6 @@ test "a whistle is answered with a rally exactly when that keeps a landing after
 ) {
   Trial { frames, settings, whistle } = Trial(seed, rig, hidden * 1ms, is_told_late: true)
   rally = under_way(split(frames, settings, [whistle]), whistle.time)
-  expect answers_to(frames, settings, [whistle])
+  expect replay(frames, settings, [whistle]).answers
     == [if rally?.ends_on_floor == true { rally?.number } else { none }]
 }

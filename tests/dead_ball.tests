@@ -3,8 +3,9 @@
 import /src/ledger { Report }
 import ./feed { split }
 import ./gym { floor_height, point }
+import ./noise { expect_despite_noise }
 import ./plays { ace, kill, spiked, thrown_across, tossed }
-import ./sketch { Waypoint, expect_mostly, hidden, later, moment, sketch, story, whistle }
+import ./sketch { Waypoint, hidden, later, moment, sketch, story, whistle }
 
 const stopped_serve = "toss serve: whistled"
 const new_ace = "toss serve: left ace"
@@ -14,7 +15,8 @@ fn is_stopped_serve(report: Report) -> Bool { story(report) == stopped_serve }
 test "a whistled serve starts no rally when it comes back into sight" {
   lob = tossed + [(3.3, point(7.0, 2.0, floor_height))]
   (path, until) = each((ace, 1.55), (lob, 1.6))
-  expect_mostly(hidden(sketch([path]), 1.45, until), [whistle(1.44)], is_stopped_serve)
+  frames = hidden(sketch([path]), 1.45, until)
+  expect_despite_noise(frames, [whistle(1.44)], :in_95_of_100, is_stopped_serve)
 }
 
 test "nor does a sky-high one, which outlasts its arc" {
@@ -35,7 +37,7 @@ const dug_over: List<Waypoint> =
 test "nor does a ball that's played on from the back, in view or not" {
   (from, to) = each((0.0, 0.0), (5.15, 5.35), (4.7, 4.95), (3.0, 4.9))
   frames = hidden(sketch([dug_over]), from, to)
-  expect_mostly(frames, [whistle(each(1.6, 2.9))], report => {
+  expect_despite_noise(frames, [whistle(each(1.6, 2.9))], :in_95_of_100, report => {
     report.rallies.map(it => it.is_whistled) == [true]
   })
 }
@@ -47,7 +49,7 @@ test "nor one that's dug up behind the end line, and hit as a serve would be" {
     (7.7, point(6.0, 0.0, floor_height)),
   ]
 
-  expect_mostly(sketch([path]), [whistle(1.6)], is_stopped_serve)
+  expect_despite_noise(sketch([path]), [whistle(1.6)], :in_95_of_100, is_stopped_serve)
 }
 
 test "nor one that's played on for over 5 s, and bounces high" {
@@ -59,7 +61,7 @@ test "nor one that's played on for over 5 s, and bounces high" {
     (9.75, point(14.0, 0.0, floor_height)),
   ]
 
-  expect_mostly(sketch([path]), [whistle(1.6)], is_stopped_serve)
+  expect_despite_noise(sketch([path]), [whistle(1.6)], :in_95_of_100, is_stopped_serve)
 }
 
 test "a throw starts a rally after those 5 s, once the dead ball is down" {
@@ -79,7 +81,7 @@ test "a new serve starts a rally, however soon it's tossed" {
 test "so does one whose toss wasn't seen" {
   (path, hit_at) = each((ace, 2.6), (caught, 3.3))
   frames = sketch([path, later(ace[1..], hit_at - 1.3)])
-  expect_mostly(frames, [whistle(1.6)], report => {
+  expect_despite_noise(frames, [whistle(1.6)], :in_95_of_100, report => {
     story(report) == "{stopped_serve}; serve: left ace"
   })
 }
@@ -87,7 +89,9 @@ test "so does one whose toss wasn't seen" {
 test "so does one that's tossed just as the dead ball gets to the server" {
   thrown_back = caught + [(4.2, point(-10.6, 0.0, 1.5))]
   frames = sketch([thrown_back, later(ace, each(4.35, 4.6, 5.5))])
-  expect_mostly(frames, [whistle(1.6)], report => story(report) == "{stopped_serve}; {new_ace}")
+  expect_despite_noise(frames, [whistle(1.6)], :in_95_of_100, report => {
+    story(report) == "{stopped_serve}; {new_ace}"
+  })
 }
 
 const next_ace = later(ace, 8.5)
@@ -109,7 +113,8 @@ test "a whistled serve that's passed out of sight, and bumped back, starts no ra
     ([path, next_ace], "{stopped_serve}; {new_ace}"),
   )
 
-  expect_mostly(hidden(sketch(paths, 14s), 2.23, 2.37), [whistle(1.6)], report => {
+  frames = hidden(sketch(paths, 14s), 2.23, 2.37)
+  expect_despite_noise(frames, [whistle(1.6)], :in_95_of_100, report => {
     story(report) == expected and rejects_all(report, 1.6, 8.5)
   })
 }
@@ -132,7 +137,7 @@ test "nor does one that's played on while a spare bounces onto the court" {
     (5.9, point(3.0, 1.2, floor_height)),
   ]
 
-  expect_mostly(sketch([path, spare], 14s), [whistle(2.8)], report => {
+  expect_despite_noise(sketch([path, spare], 14s), [whistle(2.8)], :in_95_of_100, report => {
     story(report) == "toss serve pass: whistled"
   })
 }

@@ -9,8 +9,9 @@ import ./gym {
   Camera, Play, Rig, at_ms, between, floor_height, inside_lines, point, rally_of, side_out,
   spike_near_line,
 }
+import ./noise { expect_despite_noise }
 import ./plays { lone_set }
-import ./sketch { add_path, sketch, turned, with_noise }
+import ./sketch { add_path, sketch, turned }
 
 const dig_spot = point(-8.3, -2.8, 0.8)
 const landing_spot = point(-13.9, -3.8, floor_height)
@@ -43,13 +44,11 @@ fn drop_spare(edit frames: List<Frame>) -> Int {
 fn endings(report: Report) -> List<Str> { report.flights.map(it => it.end.kind.name) }
 
 // Splits exact frames, and checks that 2 cm of noise gives the same flights and kinds of contact.
-fn split_with_and_without_noise(frames: [Frame]) -> Report {
+fn split_steadily(frames: [Frame]) -> Report {
   exact = split(frames)
-  for seed in 0..5 {
-    report = split(with_noise(frames, seed))
-    expect endings(report) == endings(exact)
-    expect report.floor_contacts.size == exact.floor_contacts.size
-  }
+  expect_despite_noise(frames, [], :in_5_of_5, report => {
+    endings(report) == endings(exact) and report.floor_contacts.size == exact.floor_contacts.size
+  })
 
   exact
 }
@@ -70,20 +69,20 @@ fn expect_landing(report: Report, position: Point, time: Moment, is_estimate: Bo
 }
 
 test "a hidden dig that lands behind the court is a touch" {
-  report = split_with_and_without_noise(dug_spike(hidden_ms: each(1510, 1460)))
+  report = split_steadily(dug_spike(hidden_ms: each(1510, 1460)))
   expect_dig(report, dig_spot, landing_spot)
   expect report.rejected.is_empty()
 }
 
 test "so is one at the other end" {
-  report = split_with_and_without_noise(turned(dug_spike(hidden_ms: 1510)))
+  report = split_steadily(turned(dug_spike(hidden_ms: 1510)))
   expect_dig(report, point(8.3, 2.8, 0.8), point(13.9, 3.8, floor_height))
   expect report.rejected.is_empty()
 }
 
 test "so is one that lands past the sideline" {
   (dig, landing) = (point(-5.3, -4.1, 0.8), point(-9.5, -7.8, floor_height))
-  report = split_with_and_without_noise(dug_spike(1510, dig, landing))
+  report = split_steadily(dug_spike(1510, dig, landing))
   expect_dig(report, dig, landing)
   expect report.rejected.is_empty()
 }
@@ -91,7 +90,7 @@ test "so is one that lands past the sideline" {
 test "a spare that's dropped behind the dig changes nothing" {
   var frames = dug_spike(hidden_ms: 1510)
   sightings = drop_spare(edit frames)
-  report = split_with_and_without_noise(frames)
+  report = split_steadily(frames)
   expect_dig(report, dig_spot, landing_spot)
   expect report.rejected.map(it => it.position.x) == List.filled(sightings, -9.4)
 }
@@ -99,7 +98,7 @@ test "a spare that's dropped behind the dig changes nothing" {
 test "a spare that's dropped behind a lost spike isn't its dig" {
   var frames = lost_spike(hidden_ms: 1460)
   sightings = drop_spare(edit frames)
-  report = split_with_and_without_noise(frames)
+  report = split_steadily(frames)
   expect endings(report) == ["touch", "unseen"] and report.floor_contacts.is_empty()
   expect report.rejected.map(it => it.position.x) == List.filled(sightings, -9.4)
 }
@@ -111,7 +110,7 @@ test "a spike that's lost just above the floor has an estimated landing" {
 }
 
 test "a hidden dig behind the end line isn't found if the ball stays out" {
-  report = split_with_and_without_noise(dug_spike(1460, dig: point(-9.8, -2.8, 0.8)))
+  report = split_steadily(dug_spike(1460, dig: point(-9.8, -2.8, 0.8)))
   expect endings(report) == ["touch", "unseen"] and report.floor_contacts.is_empty()
 }
 
@@ -195,7 +194,7 @@ test "a hidden dig beside the court is none, if the ball stays out" (seed: u32) 
 
 test "a low hidden dig that carries on out of the court isn't the spike's bounce" {
   (dig, landing) = (point(-8.3, -2.8, 0.45), point(-17.0, -7.5, floor_height))
-  expect_dig(split_with_and_without_noise(dug_spike(1460, dig, landing)), dig, landing)
+  expect_dig(split_steadily(dug_spike(1460, dig, landing)), dig, landing)
 }
 
 // The stray is near the ball, just inside either end of the gap.

@@ -24,37 +24,36 @@ pub fn hide(edit frames: List<Frame>, from: Moment, to: Moment) {
 // A whistle, and the time of the frame after which the splitter is told of it.
 pub data Blast { time: Moment, told: Moment }
 
-// Returns each frame's report, and then `finish`'s.
-pub fn reports_of(frames: [Frame], settings: Settings, whistles: [Blast]) -> List<Report> {
-  var splitter = Splitter(settings), reports = List<Report>()
-  for frame in frames {
-    reports.push(splitter.push(frame.time, frame.positions))
-    for whistle in whistles {
-      if whistle.told == frame.time { _ = splitter.whistle(whistle.time) }
-    }
-  }
-
-  reports.push(splitter.finish())
-  reports
+// What a splitter says of some frames.
+pub data Replay {
+  // Each frame's report, and then `finish`'s.
+  reports: List<Report> = [],
+  // The answer to each whistle, in the order that they're told.
+  answers: List<Int?> = [],
 }
 
-// Returns the splitter's answer to each whistle, in the order that they're told.
-pub fn answers_to(frames: [Frame], settings: Settings, whistles: [Blast]) -> List<Int?> {
-  var splitter = Splitter(settings), answers = List<Int?>()
+pub fn replay(frames: [Frame], settings: Settings = Settings {}, whistles: [Blast] = []) -> Replay {
+  var splitter = Splitter(settings), said = Replay {}
   for frame in frames {
-    _ = splitter.push(frame.time, frame.positions)
+    said.reports.push(splitter.push(frame.time, frame.positions))
     for whistle in whistles {
-      if whistle.told == frame.time { answers.push(splitter.whistle(whistle.time)) }
+      if whistle.told == frame.time { said.answers.push(splitter.whistle(whistle.time)) }
     }
   }
 
-  answers
+  said.reports.push(splitter.finish())
+  said
+}
+
+// Whether every report is the same with these whistles as without them.
+pub fn changes_nothing(frames: [Frame], whistles: [Blast]) -> Bool {
+  replay(frames, whistles: whistles).reports == replay(frames).reports
 }
 
 // Returns all the reports as one.
 pub fn split(frames: [Frame], settings: Settings = Settings {}, whistles: [Blast] = []) -> Report {
   var all = Report {}
-  for report in take reports_of(frames, settings, whistles) { add(edit all, report) }
+  for report in take replay(frames, settings, whistles).reports { add(edit all, report) }
 
   pushed = frames.flat_map(frame => frame.positions.map(it => (frame.time, bits_of(it))))
   reported = (all.flights.flat_map(it => it.observations) + all.rejected).sorted_by(it => it.id)

@@ -5,8 +5,9 @@ import /src/court { Point }
 import /src/ledger { Report }
 import ./feed { Frame, frames_of, split }
 import ./gym { Camera, Rig, any_rally, floor_height, point }
+import ./noise { expect_despite_noise, with_noise }
 import ./plays { spiked, the_kill }
-import ./sketch { expect_mostly, moment, sketch, story, with_noise }
+import ./sketch { moment, sketch, story }
 
 // Empties all but the first few frames after a time.
 fn glimpsed(take frames: List<Frame>, after: Moment, count: Int) -> List<Frame> {
@@ -53,7 +54,8 @@ test "nor is it out when noise leaves the start of its bounce on the spike's arc
 }
 
 test "one that's 25 cm inside the line is in" {
-  expect_mostly(glimpsed_spike(point(-8.75, 2.0, floor_height), each(0..=8)), [], report => {
+  frames = glimpsed_spike(point(-8.75, 2.0, floor_height), each(0..=8))
+  expect_despite_noise(frames, [], :in_95_of_100, report => {
     story(report) == the_kill
       and report.floor_contacts.map(it => (it.call, it.is_estimate)) == [(:in, false)]
   })

@@ -8,8 +8,9 @@ import ./gym {
   Hit, Play, at_ms, between, float_serve, floor_height, high_ball, inside_lines, jump_serve, point,
   rally_of, side_out, toss,
 }
+import ./noise { expect_despite_noise, with_noise }
 import ./plays { lone_set }
-import ./sketch { expect_despite_noise, hidden, is_seen_to_land, outline, sketch, with_noise }
+import ./sketch { hidden, is_seen_to_land, outline, sketch }
 
 test "a hidden contact is found, and marked as an estimate on both sides" {
   real = rally_of(side_out)
@@ -242,7 +243,8 @@ fn dug_unseen(dig: Point, seconds: F64, landing: Point) -> List<Frame> {
 
 test "a dig of a hidden spike that goes across the court isn't the spike's bounce" {
   landing = point(-6.0, 4.0, floor_height)
-  expect_despite_noise(dug_unseen(point(-5.0, -3.0, 0.8), 1.8, landing), report => {
+  frames = dug_unseen(point(-5.0, -3.0, 0.8), 1.8, landing)
+  expect_despite_noise(frames, [], :in_98_of_100, report => {
     outline(report) == "unseen, floor" and is_seen_to_land(report, (3.35, landing))
   })
 }

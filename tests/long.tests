@@ -5,7 +5,8 @@ import random
 import /src/ledger { Report }
 import ./feed { Frame, frames_of, split, touch_times }
 import ./gym { Camera, Hit, Play, Rig, between, floor_height, point }
-import ./sketch { empty_frames, expect_despite_noise, is_seen_to_land, outline }
+import ./noise { expect_despite_noise }
+import ./sketch { empty_frames, is_seen_to_land, outline }
 
 // Flies a ball down to the floor, where it bounces twice and keeps 70% of its speed each time.
 fn Play.land(edit self, hit: Hit) {
@@ -31,7 +32,7 @@ fn sky_serve() -> Play {
 }
 
 test "a serve that's 16 m high is one flight, with its own landing" {
-  expect_despite_noise(exact_frames(sky_serve()), report => {
+  expect_despite_noise(exact_frames(sky_serve()), [], :in_98_of_100, report => {
     outline(report) == "serve floor"
       and is_seen_to_land(report, (3.567, point(5.64, 1.0, floor_height)))
   })
@@ -61,7 +62,7 @@ fn swaying_lob() -> Play {
 }
 
 test "a lob that sways is one flight, with its own landing" {
-  expect_despite_noise(exact_frames(swaying_lob()), report => {
+  expect_despite_noise(exact_frames(swaying_lob()), [], :in_98_of_100, report => {
     outline(report) == "floor" and is_seen_to_land(report, (2.4, point(6.0, 1.0, floor_height)))
   })
 }

@@ -1,18 +1,15 @@
 // Whistles that blow while the ball is lost, and what turns up afterward.
 
 import /src/settings { Settings }
-import ./feed { Blast, Frame, reports_of, split }
+import ./feed { Blast, Frame, changes_nothing, replay, split }
 import ./gym { floor_height, point }
+import ./noise { expect_despite_noise }
 import ./plays { ace, kill, spiked, thrown_to_server }
-import ./sketch { Waypoint, add_path, expect_mostly, hidden, later, sketch, story, whistle }
-
-fn changes_nothing(frames: [Frame], blast: Blast) -> Bool {
-  reports_of(frames, Settings {}, [blast]) == reports_of(frames, Settings {}, [])
-}
+import ./sketch { Waypoint, add_path, hidden, later, sketch, story, whistle }
 
 // How long after we were told the first rally is reported.
 fn delay(frames: [Frame], blast: Blast) -> Duration {
-  at = reports_of(frames, Settings {}, [blast]).find_where(it => not it.rallies.is_empty())
+  at = replay(frames, whistles: [blast]).reports.find_where(it => not it.rallies.is_empty())
   frames[at else panic("there's a rally")].time - blast.told
 }
 
@@ -26,7 +23,7 @@ test "a lost ball that landed before the whistle keeps its result, however late 
 
   // The longer the bounce is hidden, the farther the landing's estimate is from the truth.
   landed = split(frames).floor_contacts[0].time
-  expect changes_nothing(frames, whistle(F64(landed.ms() + 1) / 1000.0))
+  expect changes_nothing(frames, [whistle(F64(landed.ms() + 1) / 1000.0)])
 }
 
 test "one that landed after it has none" {
@@ -51,17 +48,16 @@ fn high_tossed(seconds: F64) -> List<Waypoint> {
 test "a whistle before the next toss stops the lost ball's rally, and not the next" {
   frames = sketch([thrown_to_server, high_tossed(3.0)])
   blast = each(whistle(2.0), whistle(2.9), whistle(2.9, told: 3.8))
-  expect_mostly(
-    frames,
-    [blast],
-    report => story(report) == "unknown: whistled; toss serve: left ace",
-  )
+  expect_despite_noise(frames, [blast], :in_95_of_100, report => {
+    story(report) == "unknown: whistled; toss serve: left ace"
+  })
+
   expect delay(frames, blast) <= 1500ms
 }
 
 test "so it does if that toss isn't seen" {
   frames = sketch([thrown_to_server, later(ace[1..], 2.5)])
-  expect_mostly(frames, [whistle(3.0, told: each(3.0, 3.95))], report => {
+  expect_despite_noise(frames, [whistle(3.0, told: each(3.0, 3.95))], :in_95_of_100, report => {
     story(report) == "unknown: whistled; serve: left ace"
   })
 }
@@ -82,7 +78,7 @@ test "a whistle that's told during the next toss stops the lost ball's rally, if
 test "a whistle during that toss changes nothing" {
   frames = sketch([thrown_to_server, high_tossed(each(2.5, 3.5))])
   expect story(split(frames)) == "unknown: nobody unknown; toss serve: left ace"
-  expect changes_nothing(frames, whistle(each(3.55, 4.4)))
+  expect changes_nothing(frames, [whistle(each(3.55, 4.4))])
 }
 
 test "one after its hit stops the new rally, and not the old" {

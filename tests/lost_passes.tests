@@ -5,8 +5,9 @@ import /src/court { Point }
 import /src/ledger { Report }
 import ./feed { Frame, frames_of, hide, split }
 import ./gym { Camera, Play, between, float_serve, floor_height, jump_serve, point, toss }
+import ./noise { expect_despite_noise }
 import ./plays { ace, kill, tossed }
-import ./sketch { Waypoint, add_path, expect_mostly, hidden, is_seen_to_land, sketch, story }
+import ./sketch { Waypoint, add_path, hidden, is_seen_to_land, sketch, story }
 
 fn is_kill(report: Report, landing: Waypoint) -> Bool {
   report.rallies.map(it => (it.outcome.winner, it.outcome.ending)) == [(:right, :kill)]
@@ -14,7 +15,9 @@ fn is_kill(report: Report, landing: Waypoint) -> Bool {
 }
 
 test "a serve isn't an ace if its pass is seen for five frames, and is then lost" {
-  expect_mostly(hidden(sketch([kill], 14s), 2.38, 3.6), [], report => is_kill(report, kill[5]))
+  expect_despite_noise(hidden(sketch([kill], 14s), 2.38, 3.6), [], :in_95_of_100, report => {
+    is_kill(report, kill[5])
+  })
 }
 
 const passed_float: List<Waypoint> = [
@@ -28,7 +31,7 @@ const passed_float: List<Waypoint> = [
 
 test "nor if its pass is hidden, and is next seen on its way back toward the net" {
   (from, to) = each((1.9, 2.8), (1.95, 2.75))
-  expect_mostly(hidden(sketch([passed_float], 14s), from, to), [], report => {
+  expect_despite_noise(hidden(sketch([passed_float], 14s), from, to), [], :in_95_of_100, report => {
     is_kill(report, passed_float[5])
   })
 }
@@ -36,7 +39,7 @@ test "nor if its pass is hidden, and is next seen on its way back toward the net
 test "it is one if its bounce is only glimpsed, or is hidden at first" {
   (from, to, is_estimate) = each((2.38, 14.0, false), (2.2, 2.8, true))
   frames = sketch([ace + [(3.5, point(19.0, 3.5, floor_height))]], 14s)
-  expect_mostly(hidden(frames, from, to), [], report => {
+  expect_despite_noise(hidden(frames, from, to), [], :in_95_of_100, report => {
     story(report) == "toss serve: left ace" and report.rallies[0].outcome.is_estimate == is_estimate
   })
 }
@@ -61,7 +64,7 @@ test "a ball that's held on the court, or a spare beside it, takes no hidden lan
     for edit frame in frames[160..] { frame.positions.push(point(8.0, 2.0, 1.2)) }
   }
 
-  expect_mostly(frames, [], report => story(report) == "toss serve: left ace")
+  expect_despite_noise(frames, [], :in_95_of_100, report => story(report) == "toss serve: left ace")
 }
 
 // A toss, and a serve that comes down to a height.

@@ -2,8 +2,9 @@
 
 import ./feed { Frame }
 import ./gym { floor_height, point, toss }
+import ./noise { expect_despite_noise }
 import ./plays { ace, spiked, the_kill, tossed }
-import ./sketch { Waypoint, expect_mostly, later, moment, sketch, story }
+import ./sketch { Waypoint, later, moment, sketch, story }
 
 // The kill's bounce gets to a defender.
 const bounced: List<Waypoint> =
@@ -16,7 +17,7 @@ test "a kill whose bounce is bumped back over the net is one rally" {
     ([path, later(ace, 8.5)], "{the_kill}; toss serve: left ace"),
   )
 
-  expect_mostly(sketch(paths, 14s), [], report => {
+  expect_despite_noise(sketch(paths, 14s), [], :in_95_of_100, report => {
     story(report) == expected
       and report.flights.all(it => it.end.time < moment(5.26) or it.start.time >= moment(8.5))
   })
@@ -31,7 +32,9 @@ test "so is a long serve that's passed off its bounce, and played out" {
     (5.4, point(-6.0, 0.0, floor_height)),
   ]
 
-  expect_mostly(sketch([path], 14s), [], report => story(report) == "toss serve: right serve_error")
+  expect_despite_noise(sketch([path], 14s), [], :in_95_of_100, report => {
+    story(report) == "toss serve: right serve_error"
+  })
 }
 
 test "a ball that's dropped between rallies, and bumped over off its bounce, starts none" {
@@ -42,7 +45,7 @@ test "a ball that's dropped between rallies, and bumped over off its bounce, sta
     (2.9, point(5.0, 0.0, floor_height)),
   ]
 
-  expect_mostly(sketch([path]), [], report => report.rallies.is_empty())
+  expect_despite_noise(sketch([path]), [], :in_95_of_100, report => report.rallies.is_empty())
 }
 
 // The kill's bounce is caught where the next path starts, and is held in view or out of it.
@@ -60,11 +63,13 @@ fn caught(held_for: F64, next: [Waypoint]) -> List<Frame> {
 
 test "a bounce that's caught, and thrown hard from the back, still counts as a serve" {
   frames = caught(each(0.7, 1.0), [(0.0, bounced[6].1), (1.7, point(4.0, 0.0, floor_height))])
-  expect_mostly(frames, [], report => story(report) == "{the_kill}; serve: left ace")
+  expect_despite_noise(frames, [], :in_95_of_100, report => {
+    story(report) == "{the_kill}; serve: left ace"
+  })
 }
 
 test "one that the server catches and tosses starts the next rally, however soon" {
-  expect_mostly(caught(each(0.15, 0.4), ace), [], report => {
+  expect_despite_noise(caught(each(0.15, 0.4), ace), [], :in_95_of_100, report => {
     story(report) == "{the_kill}; toss serve: left ace"
   })
 }

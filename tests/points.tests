@@ -6,8 +6,9 @@ import /src/outcome { Outcome }
 import /src/settings { Settings }
 import ./feed { Frame, split }
 import ./gym { floor_height, point }
+import ./noise { expect_despite_noise }
 import ./plays { ace, kill, passed, set_up, spiked, thrown_across, thrown_to_server, tossed }
-import ./sketch { Waypoint, add_path, hidden, later, sketch, turned, with_noise }
+import ./sketch { Waypoint, add_path, hidden, later, sketch, turned }
 
 const serve_flights = "toss left, serve left"
 const built_up = "toss left, serve left, pass right, set right"
@@ -42,15 +43,8 @@ fn swap_sides(text: Str) -> Text {
 // The point is called like this with no noise, from either end, and in 95 runs of 100 with noise.
 fn expect_point(frames: [Frame], flights: Str, call: Call, result: Str) {
   expected = "{flights}; {call.name}; {result}"
-  expect describe(split(frames)) == expected
+  expect_despite_noise(frames, [], :in_95_of_100, report => describe(report) == expected)
   expect describe(split(turned(frames))) == swap_sides(expected)
-
-  var wrong_seeds = List<Int>()
-  for seed in 0..100 {
-    if describe(split(with_noise(frames, seed))) != expected { wrong_seeds.push(seed) }
-  }
-
-  expect wrong_seeds.size <= 5
 }
 
 fn expect_margin(frames: [Frame], margin: F64, doubt: F64) {

@@ -6,11 +6,9 @@ import /src/ledger { Report }
 import /src/settings { Settings }
 import ./feed { Frame, hide, split }
 import ./gym { at_ms, between, floor_height, point }
+import ./noise { expect_despite_noise, with_noise }
 import ./plays { ace, lone_set, thrown_to_server }
-import ./sketch {
-  Waypoint, add_path, expect_despite_noise, is_seen_to_land, later, moment, outline, sketch, turned,
-  with_noise,
-}
+import ./sketch { Waypoint, add_path, is_seen_to_land, later, moment, outline, sketch, turned }
 
 const landing_spot = point(7.0, 2.0, floor_height)
 
@@ -26,7 +24,7 @@ fn is_throw_then_ace(report: Report, lands_at: F64, speed: F64) -> Bool {
 
 test "a quick serve whose toss gets over the court starts its own rally" {
   frames = sketch([thrown_to_server, later(ace, 3.5)])
-  expect_despite_noise(frames, report => {
+  expect_despite_noise(frames, [], :in_98_of_100, report => {
     is_throw_then_ace(report, lands_at: 5.8, speed: 15.7)
       and report.flights[2].net_crossing?.clearance.is_near(0.23, 0.1) == true
   })
@@ -38,7 +36,9 @@ test "so does one whose toss stays behind the end line" {
     [(3.5, point(-10.0, 0.0, 1.5)), (4.2, point(-9.4, 0.0, 3.0)), (5.3, landing_spot)],
   ])
 
-  expect_despite_noise(frames, report => is_throw_then_ace(report, lands_at: 5.3, speed: 15.3))
+  expect_despite_noise(frames, [], :in_98_of_100, report => {
+    is_throw_then_ace(report, lands_at: 5.3, speed: 15.3)
+  })
 }
 
 // It's lost at 1.46 s, on its way to (-8.3, -2.8, 0.8).
@@ -56,7 +56,9 @@ test "a lost ball that's bumped over from the back stays in its rally" {
     (5.9, point(5.0, 0.0, floor_height)),
   ])
 
-  expect_despite_noise(frames, report => outline(report) == "touch, unseen, touch, floor")
+  expect_despite_noise(frames, [], :in_98_of_100, report => {
+    outline(report) == "touch, unseen, touch, floor"
+  })
 }
 
 test "so does one that's set to the back row, and hit from there" {
@@ -66,7 +68,9 @@ test "so does one that's set to the back row, and hit from there" {
     (5.2, point(7.0, 0.0, floor_height)),
   ])
 
-  expect_despite_noise(frames, report => outline(report) == "touch, unseen, touch, floor")
+  expect_despite_noise(frames, [], :in_98_of_100, report => {
+    outline(report) == "touch, unseen, touch, floor"
+  })
 }
 
 type GapMs = Int where 200 <= it <= 2000

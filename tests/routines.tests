@@ -3,13 +3,11 @@
 import /src/court { Point }
 import /src/ledger { Report }
 import /src/settings { Settings }
-import ./feed { Blast, Frame, answers_to, reports_of, split }
+import ./feed { Blast, Frame, changes_nothing, replay, split }
 import ./gym { floor_height, point }
+import ./noise { expect_despite_noise }
 import ./plays { ace, far_toss, kill, spiked, the_kill }
-import ./sketch {
-  Waypoint, add_hold, expect_despite_noise, held_between, hidden, later, moment, sketch, story,
-  whistle,
-}
+import ./sketch { Waypoint, add_hold, held_between, hidden, later, moment, sketch, story, whistle }
 
 fn at_server(z: F64) -> Point { point(-10.6, 0.0, z) }
 
@@ -35,7 +33,9 @@ fn is_ace_after(report: Report, first_rally: Str, tossed_at: F64) -> Bool {
 }
 
 fn expect_jump_serve(frames: [Frame], first_rally: Str, tossed_at: F64, whistles: [Blast] = []) {
-  expect_despite_noise(frames, report => is_ace_after(report, first_rally, tossed_at), whistles)
+  expect_despite_noise(frames, whistles, :in_98_of_100, report => {
+    is_ace_after(report, first_rally, tossed_at)
+  })
 
   speed = split(frames, whistles: whistles).flights.last()?.launch_speed else panic("it has one")
   expect (speed.meters_per_second * 3.6).is_near(57.0, 1.0)
@@ -59,7 +59,9 @@ test "so it does if it's held before the dribbles too, and the toss stays behind
     [(8.0, at_server(1.5)), (8.7, point(-10.0, 0.0, 3.0)), (10.0, point(7.0, 2.0, floor_height))],
   ])
 
-  expect_despite_noise(frames, report => is_ace_after(report, the_kill, tossed_at: 8.0))
+  expect_despite_noise(frames, [], :in_98_of_100, report => {
+    is_ace_after(report, the_kill, tossed_at: 8.0)
+  })
 }
 
 test "so does a ball that a teammate bounces to the server" {
@@ -82,7 +84,7 @@ test "so does a whistled serve that's passed to the server, with no dribble" {
 
 test "a kill's bounce that nobody holds starts none, though it's bumped up and hit like a serve" {
   frames = sketch([kill_to_server + later(ace[1..], 6.4)], 14s)
-  expect_despite_noise(frames, report => story(report) == the_kill)
+  expect_despite_noise(frames, [], :in_98_of_100, report => story(report) == the_kill)
 }
 
 // A teammate's throw, which is still in play when it gets to the server.
@@ -103,8 +105,8 @@ test "a toss has no position from over half a frame before it left the hands" {
 
 test "whistles to end the point, and for the next serve during its hold, change nothing" {
   (frames, whistles) = (routine(tossed_at: 7.8), [whistle(5.6), whistle(7.6)])
-  expect answers_to(frames, Settings {}, whistles) == [none, none]
-  expect reports_of(frames, Settings {}, whistles) == reports_of(frames, Settings {}, [])
+  expect replay(frames, whistles: whistles).answers == [none, none]
+  expect changes_nothing(frames, whistles)
   expect story(split(frames, whistles: whistles)) == "{the_kill}; toss serve: left ace"
 }
 
@@ -133,7 +135,7 @@ test "a serve ends unseen, with no winner, if the frames stop while it's in the 
 
 test "a hold of 50 ms is a touch" {
   frames = routine(tossed_at: 7.45)
-  expect_despite_noise(frames, report => story(report) == the_kill)
+  expect_despite_noise(frames, [], :in_98_of_100, report => story(report) == the_kill)
 }
 
 test "a bounce that's hidden, and heads out fast, is no toss" {
@@ -170,5 +172,5 @@ test "a dead ball that's dribbled as it falls, and then bumped up and hit, start
     (7.6, at_server(1.0)),
   ]
   frames = sketch([kill_to_server + dribbles + later(ace[1..], 7.6)], 14s)
-  expect_despite_noise(frames, report => story(report) == the_kill)
+  expect_despite_noise(frames, [], :in_98_of_100, report => story(report) == the_kill)
 }

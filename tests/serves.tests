@@ -10,7 +10,8 @@ import ./gym {
   Camera, Hit, Play, Rig, at_ms, between, float_serve, floor_height, jump_serve, point, rally_of,
   toss,
 }
-import ./sketch { expect_despite_noise, outline, sketch, with_noise }
+import ./noise { expect_despite_noise, with_noise }
+import ./sketch { outline, sketch }
 
 fn at_either_end(play: Play) -> Report {
   split(frames_of(Camera { seed: each(0..2) }.film(each(play, play.turned()))))
@@ -207,7 +208,9 @@ fn passed_to(from_net: F64) -> List<Frame> {
 }
 
 test "a tight pass isn't a serve" {
-  expect_despite_noise(passed_to(0.6), report => outline(report) == "touch, touch, floor")
+  expect_despite_noise(passed_to(0.6), [], :in_98_of_100, report => {
+    outline(report) == "touch, touch, floor"
+  })
 }
 
 test "a ball that's touched within 30 cm of the net may have been served into it" {

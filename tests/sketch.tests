@@ -3,7 +3,7 @@
 import random
 import /src/court { Point }
 import /src/ledger { Report }
-import ./feed { Blast, Frame, hide, split }
+import ./feed { Blast, Frame, hide }
 import ./gym { at_ms, point }
 
 pub fn moment(seconds: F64) -> Moment {
@@ -62,18 +62,6 @@ pub fn add_hold(edit frames: List<Frame>, from: Waypoint, to: Waypoint) {
   }
 }
 
-// Adds 2 cm of noise to each position.
-pub fn with_noise(take frames: List<Frame>, seed: Int) -> List<Frame> {
-  var rng = random.new(seed)
-  for edit frame in frames {
-    for edit position in frame.positions {
-      position += point(rng.normal(), rng.normal(), rng.normal()) * 0.02
-    }
-  }
-
-  frames
-}
-
 // The same frames from the other end of the court.
 pub fn turned(frames: [Frame]) -> List<Frame> {
   frames.map(frame => {
@@ -104,17 +92,6 @@ pub fn hidden(take frames: List<Frame>, from: F64, to: F64) -> List<Frame> {
   frames
 }
 
-// The report is right with no noise, and in 95 runs of 100 with it.
-pub fn expect_mostly(frames: [Frame], whistles: [Blast], is_right: fn(Report) -> Bool) {
-  expect is_right(split(frames, whistles: whistles))
-  var wrong_seeds = List<Int>()
-  for seed in 0..100 {
-    if not is_right(split(with_noise(frames, seed), whistles: whistles)) { wrong_seeds.push(seed) }
-  }
-
-  expect wrong_seeds.size <= 5
-}
-
 // Gives each rally's flights and how it ended, as in "toss serve: whistled; toss serve: left ace".
 pub fn story(report: Report) -> Text {
   report.rallies
@@ -124,17 +101,6 @@ pub fn story(report: Report) -> Text {
       "{kinds.join(" ")}: {if rally.is_whistled { "whistled" } else { result }}"
     })
     .join("; ")
-}
-
-// The report is right with no noise, and in 98 runs of 100 with it.
-pub fn expect_despite_noise(frames: [Frame], is_right: fn(Report) -> Bool, whistles: [Blast] = []) {
-  expect is_right(split(frames, whistles: whistles))
-  var wrong_seeds = List<Int>()
-  for seed in 0..100 {
-    if not is_right(split(with_noise(frames, seed), whistles: whistles)) { wrong_seeds.push(seed) }
-  }
-
-  expect wrong_seeds.size <= 2
 }
 
 // Says how each flight ends, rally by rally, as in "unseen; touch, serve floor".

@@ -4,12 +4,11 @@ import /src/court { Point }
 import /src/ledger { Report }
 import /src/settings { Settings }
 import /volley { Splitter }
-import ./feed { Blast, answers_to, reports_of, split }
+import ./feed { Blast, changes_nothing, replay, split }
 import ./gym { floor_height, point, toss }
+import ./noise { expect_despite_noise, with_noise }
 import ./plays { ace, kill, set_up, the_kill, thrown_across, tossed }
-import ./sketch {
-  Waypoint, at_us, expect_mostly, hidden, later, moment, sketch, story, turned, whistle, with_noise,
-}
+import ./sketch { Waypoint, at_us, hidden, later, moment, sketch, story, turned, whistle }
 
 // The first rally was stopped, and it and its last flight end unseen at this many microseconds.
 fn stops_at(report: Report, micros: Int) -> Bool {
@@ -28,7 +27,7 @@ test "a whistle stops the rally in the middle of a set" {
   frames = sketch([kill])
   whistles = [whistle(4.4, told: each(4.4, 4.7))]
   expect story(split(turned(frames), whistles: whistles)) == "toss serve pass set: whistled"
-  expect_mostly(frames, whistles, report => {
+  expect_despite_noise(frames, whistles, :in_95_of_100, report => {
     story(report) == "toss serve pass set: whistled" and is_stopped_in_set(report)
   })
 }
@@ -58,7 +57,7 @@ test "a spike that's whistled short of the net is named by what's left of it" {
 }
 
 test "the rest of a serve that's whistled for a foot fault starts no rally" {
-  expect_mostly(sketch([ace]), [whistle(1.6)], report => {
+  expect_despite_noise(sketch([ace]), [whistle(1.6)], :in_95_of_100, report => {
     story(report) == "toss serve: whistled"
       and stops_at(report, 1_583_365)
       and report.flights[1].launch_speed is not none
@@ -73,7 +72,7 @@ test "nor does it if too little of it is left for a flight" {
 }
 
 test "a serve that's whistled just before it lands has its crossing, but no landing" {
-  expect_mostly(sketch([ace]), [whistle(2.2)], report => {
+  expect_despite_noise(sketch([ace]), [whistle(2.2)], :in_95_of_100, report => {
     story(report) == "toss serve: whistled"
       and stops_at(report, 2_183_377)
       and report.flights[1].net_crossing is not none
@@ -86,7 +85,7 @@ test "nor has one that would have been estimated to land after the whistle" {
 }
 
 test "a ball that landed before the whistle keeps its call and its result" {
-  expect_mostly(sketch([ace]), [whistle(each(2.35, 3.0))], report => {
+  expect_despite_noise(sketch([ace]), [whistle(each(2.35, 3.0))], :in_95_of_100, report => {
     story(report) == "toss serve: left ace" and report.floor_contacts.map(it => it.call) == [:in]
   })
 }
@@ -94,19 +93,22 @@ test "a ball that landed before the whistle keeps its call and its result" {
 test "a whistle before the serve, or during its toss, changes nothing" {
   frames = sketch([later(ace, 2.0)])
   whistles = [whistle(each(1.0, 2.6))]
-  expect reports_of(frames, Settings {}, whistles) == reports_of(frames, Settings {}, [])
-  expect_mostly(frames, whistles, report => story(report) == "toss serve: left ace")
+  expect changes_nothing(frames, whistles)
+  expect_despite_noise(frames, whistles, :in_95_of_100, report => {
+    story(report) == "toss serve: left ace"
+  })
 }
 
 test "nor does a second whistle, and the next serve starts a rally" {
-  expect_mostly(sketch([kill, later(ace, 6.5)]), [whistle(4.4), whistle(5.0)], report => {
+  frames = sketch([kill, later(ace, 6.5)])
+  expect_despite_noise(frames, [whistle(4.4), whistle(5.0)], :in_95_of_100, report => {
     story(report) == "toss serve pass set: whistled; toss serve: left ace"
       and is_stopped_in_set(report)
   })
 }
 
 test "a rally whose ball was lost ends there" {
-  expect_mostly(hidden(sketch([kill]), 3.0, 4.9), [whistle(4.5)], report => {
+  expect_despite_noise(hidden(sketch([kill]), 3.0, 4.9), [whistle(4.5)], :in_95_of_100, report => {
     story(report) == "toss serve pass: whistled" and stops_at(report, 2_983_393)
   })
 }
@@ -130,7 +132,7 @@ test "a whistle that's refused changes nothing" {
     }
   }
 
-  expect reports + [splitter.finish()] == reports_of(frames, Settings {}, [])
+  expect reports + [splitter.finish()] == replay(frames).reports
   if seed < 0 { expect story(split(frames)) == the_kill }
 }
 
@@ -149,8 +151,7 @@ test "a touch that was reported before we were told stays, with the shortest fli
 
 test "a rally that was reported before we were told stays as it was" {
   frames = sketch([ace + [(3.3, point(14.0, 3.0, floor_height))]])
-  expect reports_of(frames, Settings {}, [whistle(2.2, told: 2.8)])
-    == reports_of(frames, Settings {}, [])
+  expect changes_nothing(frames, [whistle(2.2, told: 2.8)])
 }
 
 test "a whistle that's too late to stop a rally is answered with its number" {
@@ -163,7 +164,7 @@ test "a whistle that's too late to stop a rally is answered with its number" {
 
   seed = each(-1..100)
   seen = if seed < 0 { frames } else { with_noise(frames, seed) }
-  expect answers_to(seen, Settings {}, [blast]) == [answer]
+  expect replay(seen, whistles: [blast]).answers == [answer]
   expect story(split(seen, whistles: [blast])) == "toss serve pass set attack: {result}"
 }
 
@@ -178,14 +179,14 @@ test "that's any whistle from the serve's hit until just before the landing, how
     time => Blast { time, told: whistle(8.2).told }
   )
 
-  expect answers_to(frames, Settings {}, whistles) == [none, 2, 2, none]
+  expect replay(frames, whistles: whistles).answers == [none, 2, 2, none]
 }
 
 test "it's still that rally once the next has started, or has landed too" {
   next = later(quick_serve[1..], 0.66).map(it => (it.0, Point { ..it.1, y: it.1.y - 4.0 }))
   frames = sketch([quick_serve, next])
   expect split(frames).floor_contacts.map(it => it.time < moment(2.6)) == [true, true]
-  expect answers_to(frames, Settings {}, [whistle(1.85, told: each(2.4, 2.8))]) == [1]
+  expect replay(frames, whistles: [whistle(1.85, told: each(2.4, 2.8))]).answers == [1]
 }
 
 test "a whistle still counts if the frames stop just after it" {
