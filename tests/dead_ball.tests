@@ -5,7 +5,8 @@ import ./feed { split }
 import ./gym { floor_height, point }
 import ./noise { expect_despite_noise }
 import ./plays { ace, kill, spiked, thrown_across, tossed }
-import ./sketch { Waypoint, hidden, later, moment, sketch, story, whistle }
+import ./sketch { Waypoint, hidden, later, moment, sketch, whistle }
+import ./story { story }
 
 const stopped_serve = "toss serve: whistled"
 const new_ace = "toss serve: left ace"

@@ -12,6 +12,7 @@ import ./gym {
 import ./noise { expect_despite_noise }
 import ./plays { lone_set }
 import ./sketch { add_path, sketch, turned }
+import ./story { story }
 
 const dig_spot = point(-8.3, -2.8, 0.8)
 const landing_spot = point(-13.9, -3.8, floor_height)
@@ -41,20 +42,19 @@ fn drop_spare(edit frames: List<Frame>) -> Int {
   frames.sum(it => it.positions.size) - before
 }
 
-fn endings(report: Report) -> List<Str> { report.flights.map(it => it.end.kind.name) }
-
 // Splits exact frames, and checks that 2 cm of noise gives the same flights and kinds of contact.
 fn split_steadily(frames: [Frame]) -> Report {
   exact = split(frames)
   expect_despite_noise(frames, [], :in_5_of_5, report => {
-    endings(report) == endings(exact) and report.floor_contacts.size == exact.floor_contacts.size
+    story(report, :ends) == story(exact, :ends)
+      and report.floor_contacts.size == exact.floor_contacts.size
   })
 
   exact
 }
 
 fn expect_dig(report: Report, dig: Point, landing: Point) {
-  expect endings(report) == ["touch", "touch", "floor"]
+  expect story(report, :ends) == "touch, touch, floor"
   expect report.rallies.map(it => (it.flight_count, it.touch_count)) == [(3, 2)]
   touch = report.flights[1].end
   expect touch.is_estimate and (touch.time - at_ms(1550)).abs() <= 10ms
@@ -99,19 +99,19 @@ test "a spare that's dropped behind a lost spike isn't its dig" {
   var frames = lost_spike(hidden_ms: 1460)
   sightings = drop_spare(edit frames)
   report = split_steadily(frames)
-  expect endings(report) == ["touch", "unseen"] and report.floor_contacts.is_empty()
+  expect story(report, :ends) == "touch, unseen" and report.floor_contacts.is_empty()
   expect report.rejected.map(it => it.position.x) == List.filled(sightings, -9.4)
 }
 
 test "a spike that's lost just above the floor has an estimated landing" {
   report = split(lost_spike(hidden_ms: 1510))
-  expect endings(report) == ["touch", "floor"]
+  expect story(report, :ends) == "touch, floor"
   expect_landing(report, point(-10.14, -4.06, floor_height), at_ms(1637), is_estimate: true)
 }
 
 test "a hidden dig behind the end line isn't found if the ball stays out" {
   report = split_steadily(dug_spike(1460, dig: point(-9.8, -2.8, 0.8)))
-  expect endings(report) == ["touch", "unseen"] and report.floor_contacts.is_empty()
+  expect story(report, :ends) == "touch, unseen" and report.floor_contacts.is_empty()
 }
 
 // Sends the ball off in any direction, and lets it land and bounce. Half of the time it carries on
@@ -152,7 +152,7 @@ fn try_hidden_dig(seed: Int) {
   report = split(film_with_hidden_dig(real, edit rng, seed))
 
   is_bounce = height < 0.5 and carries_on(real, real.contacts[1]) and report.flights.size == 2
-  expect endings(report) == if is_bounce { ["touch", "floor"] } else { ["touch", "touch", "floor"] }
+  expect story(report, :ends) == if is_bounce { "touch, floor" } else { "touch, touch, floor" }
   expect report.rallies.size == 1 and report.flights[1].end.is_estimate
   for i, flight in report.flights {
     error = (flight.end.time - real.contacts[i]).abs()
@@ -230,7 +230,7 @@ test "a tip that's dug 20 cm above the floor hasn't landed" {
 
   var frames = frames_of(Camera { seed: each(0..3) }.film(real))
   hide(edit frames, real.contacts[0], real.contacts[0] + each(0ms, 40ms))
-  expect endings(split(frames)) == ["touch", "touch", "floor"]
+  expect story(split(frames), :ends) == "touch, touch, floor"
 }
 
 test "a contact in view ends the rally exactly when it's the floor" (is_dug: Bool, seed: u32) {
@@ -241,7 +241,7 @@ test "a contact in view ends the rally exactly when it's the floor" (is_dug: Boo
   if is_dug { dig_anywhere(edit real, edit rng) } else { real.bounce() }
 
   report = split(frames_of(Camera { seed }.film(real)))
-  expect endings(report) == if is_dug { ["touch", "touch", "floor"] } else { ["touch", "floor"] }
+  expect story(report, :ends) == if is_dug { "touch, touch, floor" } else { "touch, floor" }
 }
 
 test "a serve that's passed back toward the net while it's hidden isn't an ace" {

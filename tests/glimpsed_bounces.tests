@@ -7,7 +7,8 @@ import ./feed { Frame, frames_of, split }
 import ./gym { Camera, Rig, any_rally, floor_height, point }
 import ./noise { expect_despite_noise, with_noise }
 import ./plays { spiked, the_kill }
-import ./sketch { moment, sketch, story }
+import ./sketch { moment, sketch }
+import ./story { story }
 
 // Empties all but the first few frames after a time.
 fn glimpsed(take frames: List<Frame>, after: Moment, count: Int) -> List<Frame> {

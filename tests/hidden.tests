@@ -10,7 +10,8 @@ import ./gym {
 }
 import ./noise { expect_despite_noise, with_noise }
 import ./plays { lone_set }
-import ./sketch { hidden, is_seen_to_land, outline, sketch }
+import ./sketch { hidden, is_seen_to_land, sketch }
+import ./story { story }
 
 test "a hidden contact is found, and marked as an estimate on both sides" {
   real = rally_of(side_out)
@@ -245,7 +246,7 @@ test "a dig of a hidden spike that goes across the court isn't the spike's bounc
   landing = point(-6.0, 4.0, floor_height)
   frames = dug_unseen(point(-5.0, -3.0, 0.8), 1.8, landing)
   expect_despite_noise(frames, [], :in_98_of_100, report => {
-    outline(report) == "unseen, floor" and is_seen_to_land(report, (3.35, landing))
+    story(report, :ends) == "unseen, floor" and is_seen_to_land(report, (3.35, landing))
   })
 }
 

@@ -6,7 +6,8 @@ import /src/ledger { Report }
 import ./feed { Frame, frames_of, split, touch_times }
 import ./gym { Camera, Hit, Play, Rig, between, floor_height, point }
 import ./noise { expect_despite_noise }
-import ./sketch { empty_frames, is_seen_to_land, outline }
+import ./sketch { empty_frames, is_seen_to_land }
+import ./story { story }
 
 // Flies a ball down to the floor, where it bounces twice and keeps 70% of its speed each time.
 fn Play.land(edit self, hit: Hit) {
@@ -33,7 +34,7 @@ fn sky_serve() -> Play {
 
 test "a serve that's 16 m high is one flight, with its own landing" {
   expect_despite_noise(exact_frames(sky_serve()), [], :in_98_of_100, report => {
-    outline(report) == "serve floor"
+    story(report, :ends) == "serve floor"
       and is_seen_to_land(report, (3.567, point(5.64, 1.0, floor_height)))
   })
 }
@@ -41,7 +42,7 @@ test "a serve that's 16 m high is one flight, with its own landing" {
 test "so it is with any cameras" {
   rig = each(Rig.all)
   report = split(frames_of(rig.camera(each(0..2)).film(sky_serve())), rig.settings())
-  expect outline(report) == "serve floor"
+  expect story(report, :ends) == "serve floor"
   expect (report.floor_contacts[0].position - point(5.64, 1.0, floor_height)).length() <= 0.15
 }
 
@@ -63,7 +64,8 @@ fn swaying_lob() -> Play {
 
 test "a lob that sways is one flight, with its own landing" {
   expect_despite_noise(exact_frames(swaying_lob()), [], :in_98_of_100, report => {
-    outline(report) == "floor" and is_seen_to_land(report, (2.4, point(6.0, 1.0, floor_height)))
+    story(report, :ends) == "floor"
+      and is_seen_to_land(report, (2.4, point(6.0, 1.0, floor_height)))
   })
 }
 
@@ -118,7 +120,8 @@ test "a light touch at the end of a sky-high flight is found" {
   velocity = real.fly(Hit { velocity: point(9.0, 0.0, 25.0), drag: 0.042, until_height: 3.5 })
   kick = each(point(3.0, 0.0, 0.0), point(0.0, 3.0, 0.0), point(0.0, 0.0, 3.0))
   real.land(Hit { velocity: velocity + kick, until_height: floor_height })
-  expect outline(split(frames_of(Camera { seed: each(0..10) }.film(real)))) == "serve touch, floor"
+  expect story(split(frames_of(Camera { seed: each(0..10) }.film(real))), :ends)
+    == "serve touch, floor"
 }
 
 // It's in the air for 1.5 to 3 s, and sways with a period of 0.6 to 1.2 s.
@@ -148,7 +151,7 @@ fn split_lob(seed: Int) -> Report {
 }
 
 test "a sway that makes two long arcs meet at an angle isn't a touch" {
-  expect outline(split_lob(each(58, 921, 966))) == "floor"
+  expect story(split_lob(each(58, 921, 966)), :ends) == "floor"
 }
 
 test "a landing in full view isn't an estimate, even if a sway took the ball off its arc" {
@@ -161,7 +164,7 @@ test "a light touch on a swaying lob is found" {
   kick = each(point(3.0, 0.0, 0.0), point(0.0, 3.0, 0.0), point(0.0, 0.0, 3.0))
   real.land(Hit { velocity: velocity + kick, until_height: floor_height })
   real.sway(period: 0.8, phase: each(0.0, 1.5, 3.0, 4.5))
-  expect outline(split(frames_of(Camera { seed: each(0..3) }.film(real)))) == "touch, floor"
+  expect story(split(frames_of(Camera { seed: each(0..3) }.film(real))), :ends) == "touch, floor"
 }
 
 test "one stray gives a swaying lob no touch" (hides_ball: Bool, seed: u32) {

@@ -5,7 +5,8 @@ import ./feed { Blast, Frame, changes_nothing, replay, split }
 import ./gym { floor_height, point }
 import ./noise { expect_despite_noise }
 import ./plays { ace, kill, spiked, thrown_to_server }
-import ./sketch { Waypoint, add_path, hidden, later, sketch, story, whistle }
+import ./sketch { Waypoint, add_path, hidden, later, sketch, whistle }
+import ./story { story }
 
 // How long after we were told the first rally is reported.
 fn delay(frames: [Frame], blast: Blast) -> Duration {

@@ -7,7 +7,8 @@ import ./feed { Frame, frames_of, hide, split }
 import ./gym { Camera, Play, between, float_serve, floor_height, jump_serve, point, toss }
 import ./noise { expect_despite_noise }
 import ./plays { ace, kill, tossed }
-import ./sketch { Waypoint, add_path, hidden, is_seen_to_land, sketch, story }
+import ./sketch { Waypoint, add_path, hidden, is_seen_to_land, sketch }
+import ./story { story }
 
 fn is_kill(report: Report, landing: Waypoint) -> Bool {
   report.rallies.map(it => (it.outcome.winner, it.outcome.ending)) == [(:right, :kill)]

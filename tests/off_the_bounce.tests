@@ -4,7 +4,8 @@ import ./feed { Frame }
 import ./gym { floor_height, point, toss }
 import ./noise { expect_despite_noise }
 import ./plays { ace, spiked, the_kill, tossed }
-import ./sketch { Waypoint, later, moment, sketch, story }
+import ./sketch { Waypoint, later, moment, sketch }
+import ./story { story }
 
 // The kill's bounce gets to a defender.
 const bounced: List<Waypoint> =

@@ -5,10 +5,11 @@ import /src/lines { Call }
 import /src/outcome { Outcome }
 import /src/settings { Settings }
 import ./feed { Frame, split }
-import ./gym { floor_height, point }
+import ./gym { floor_height, point, toss }
 import ./noise { expect_despite_noise }
 import ./plays { ace, kill, passed, set_up, spiked, thrown_across, thrown_to_server, tossed }
 import ./sketch { Waypoint, add_path, hidden, later, sketch, turned }
+import ./story { story }
 
 const serve_flights = "toss left, serve left"
 const built_up = "toss left, serve left, pass right, set right"
@@ -18,23 +19,7 @@ fn landing(path: [Waypoint], seconds: F64, x: F64, y: F64) -> List<Frame> {
   sketch([path + [(seconds, point(x, y, floor_height))]])
 }
 
-fn names(report: Report) -> Text {
-  report.flights
-    .map(it => if it.side is some(side) { "{it.kind.name} {side.name}" } else { "{it.kind.name}" })
-    .join(", ")
-}
-
-fn result_of(outcome: Outcome) -> Text {
-  mark = if outcome.is_estimate { " (estimate)" } else { "" }
-  "{outcome.winner?.name else "nobody"} by {outcome.ending.name}{mark}"
-}
-
-const no_winner = "nobody by unknown"
-
-fn describe(report: Report) -> Text {
-  calls = report.floor_contacts.map(it => "{it.call.name}").join(", ")
-  "{names(report)}; {calls}; {report.rallies.map(it => result_of(it.outcome)).join(", ")}"
-}
+const no_winner = "nobody unknown"
 
 fn swap_sides(text: Str) -> Text {
   text.replace("left", "?").replace("right", "left").replace("?", "right")
@@ -42,9 +27,9 @@ fn swap_sides(text: Str) -> Text {
 
 // The point is called like this with no noise, from either end, and in 95 runs of 100 with noise.
 fn expect_point(frames: [Frame], flights: Str, call: Call, result: Str) {
-  expected = "{flights}; {call.name}; {result}"
-  expect_despite_noise(frames, [], :in_95_of_100, report => describe(report) == expected)
-  expect describe(split(turned(frames))) == swap_sides(expected)
+  expected = "{flights}: {call.name}, {result}"
+  expect_despite_noise(frames, [], :in_95_of_100, report => story(report, :full) == expected)
+  expect story(split(turned(frames)), :full) == swap_sides(expected)
 }
 
 fn expect_margin(frames: [Frame], margin: F64, doubt: F64) {
@@ -54,9 +39,9 @@ fn expect_margin(frames: [Frame], margin: F64, doubt: F64) {
 
 test "a serve that lands in, on the line or out" {
   (x, y, margin, call, result) = each(
-    (7.0, 2.0, 2.05, Call.in, "left by ace"),
+    (7.0, 2.0, 2.05, Call.in, "left ace"),
     (9.05, 2.0, 0.0, Call.too_close, no_winner),
-    (9.35, 4.9, -0.48, Call.out, "right by serve_error"),
+    (9.35, 4.9, -0.48, Call.out, "right serve_error"),
   )
 
   frames = landing(tossed, 2.3, x, y)
@@ -66,7 +51,7 @@ test "a serve that lands in, on the line or out" {
 
 test "a serve whose landing is hidden" {
   (x, margin, call, result) =
-    each((8.88, 0.17, Call.too_close, no_winner), (7.0, 2.05, Call.in, "left by ace (estimate)"))
+    each((8.88, 0.17, Call.too_close, no_winner), (7.0, 2.05, Call.in, "left ace (estimate)"))
 
   frames = hidden(landing(tossed, 2.3, x, 2.0), 2.24, 2.3)
   expect_point(frames, serve_flights, call, result)
@@ -76,21 +61,21 @@ test "a serve whose landing is hidden" {
 test "a serve into the net" {
   (y_at_net, y, call) = each((0.5, 0.5, Call.in), (4.0, 5.5, Call.out))
   frames = landing(tossed + [(1.9, point(-0.1, y_at_net, 2.1))], 2.5, -1.0, y)
-  expect_point(frames, "{serve_flights}, net", call, "right by serve_error")
+  expect_point(frames, "{serve_flights}, net", call, "right serve_error")
 }
 
 test "a spike that lands in" {
-  expect_point(sketch([kill]), "{built_up}, attack right", :in, "right by kill")
+  expect_point(sketch([kill]), "{built_up}, attack right", :in, "right kill")
 }
 
 test "a spike that's dug onto the diggers' own line" {
   frames = landing(spiked + [(5.25, point(-7.0, -2.0, 0.8))], 6.45, -9.05, -3.0)
-  expect_point(frames, "{built_up}, attack right, pass left", :too_close, "right by kill")
+  expect_point(frames, "{built_up}, attack right, pass left", :too_close, "right kill")
 }
 
 test "a spike that's blocked in or out" {
   (seconds, x, y, call, result) =
-    each((5.5, 3.0, 2.0, Call.in, "left by block"), (5.9, 2.0, 7.0, Call.out, "right by kill"))
+    each((5.5, 3.0, 2.0, Call.in, "left block"), (5.9, 2.0, 7.0, Call.out, "right kill"))
 
   path = set_up + [(4.8, point(3.0, 3.0, 3.25)), (5.0, point(0.1, 3.0, 2.9))]
   expect_point(landing(path, seconds, x, y), "{built_up}, attack right, block left", call, result)
@@ -98,8 +83,8 @@ test "a spike that's blocked in or out" {
 
 test "a spike that's blocked too soon to be seen" {
   (seconds, x, y, call, result) = each(
-    (5.34, 3.0, 2.0, Call.in, "left by block"),
-    (5.74, 2.0, 7.0, Call.out, "right by kill (estimate)"),
+    (5.34, 3.0, 2.0, Call.in, "left block"),
+    (5.74, 2.0, 7.0, Call.out, "right kill (estimate)"),
   )
 
   frames = landing(spiked + [(4.84, point(0.1, 3.3, 2.9))], seconds, x, y)
@@ -111,7 +96,7 @@ test "a spike that's blocked too soon to be seen" {
 }
 
 test "a free ball that crosses outside the antenna, or inside it" {
-  (y, result) = each((8.0, "left by error"), (3.0, "right by kill"))
+  (y, result) = each((8.0, "left error"), (3.0, "right kill"))
   frames = landing(passed + [(3.9, point(4.0, y, 1.0))], 5.7, -6.0, 3.0)
   expect_point(frames, "{serve_flights}, pass right, free_ball right", :in, result)
 }
@@ -126,14 +111,14 @@ test "a ball that's thrown across the court" {
 }
 
 test "a rally whose ball is never seen to land has no winner" {
-  expect describe(split(hidden(sketch([ace]), 2.0, 2.3))) == "{serve_flights}; ; {no_winner}"
+  expect story(split(hidden(sketch([ace]), 2.0, 2.3)), :full) == "{serve_flights}: {no_winner}"
 }
 
 test "a rally's serve and flights don't count in the next" {
-  (lost_from, first) = each((2.3, "left by ace"), (2.0, no_winner))
+  (lost_from, first) = each((2.3, "in, left ace"), (2.0, no_winner))
   var frames = hidden(sketch([ace]), lost_from, 2.3)
   add_path(edit frames, later(thrown_across, 8.0))
-  expect split(frames).rallies.map(it => result_of(it.outcome)) == [first, no_winner]
+  expect story(split(frames), :full) == "{serve_flights}: {first}; unknown: in, {no_winner}"
 }
 
 test "a toss is named while another ball is lost, whether or not it gets over the court" {
@@ -144,36 +129,38 @@ test "a toss is named while another ball is lost, whether or not it gets over th
     (5.8, point(7.0, 2.0, floor_height)),
   ]
 
-  expect names(split(sketch([thrown_to_server, serve]))) == "unknown, {serve_flights}"
+  expect story(split(sketch([thrown_to_server, serve])), :full)
+    == "unknown: {no_winner}; {serve_flights}: in, left ace"
 }
 
 test "a toss stays one when the next flight turns out to be a pass" {
   frames = landing(tossed + [(2.3, point(-1.5, 0.0, 2.0))], 3.9, 6.0, 0.0)
-  expect names(split(frames)) == "toss left, pass left, free_ball left"
+  expect story(split(frames), :full) == "toss left, pass left, free_ball left: in, {no_winner}"
 }
 
 test "a first flight that leads to a slow ball is no toss" {
-  expect names(split(landing(tossed, 2.8, -3.0, 0.0))) == "unknown, unknown left"
+  expect story(split(landing(tossed, 2.8, -3.0, 0.0)), :full)
+    == "unknown, unknown left: in, {no_winner}"
 }
 
 test "nor is a spike that opens a rally, and is dug back as hard as a serve" {
   frames = landing([(0.0, point(0.9, 3.5, 3.25)), (0.5, point(-7.5, 0.0, 0.8))], 2.2, 6.0, 0.0)
-  expect names(split(frames)) == "unknown, free_ball left"
+  expect story(split(frames), :full) == "unknown, free_ball left: in, {no_winner}"
 }
 
 test "a serve that lands just past a corner is called by its distance from the corner" {
   (x, y, margin, call, result) = each(
-    (9.13, 4.63, -0.13, Call.out, "right by serve_error"),
+    (9.13, 4.63, -0.13, Call.out, "right serve_error"),
     (9.08, 4.58, -0.06, Call.too_close, no_winner),
   )
 
   report = split(sketch([tossed + [(2.3, point(x, y, floor_height))]], 14s))
-  expect describe(report) == "{serve_flights}; {call.name}; {result}"
+  expect story(report, :full) == "{serve_flights}: {call.name}, {result}"
   expect report.floor_contacts[0].margin.is_near(margin, 0.01)
 }
 
 test "a serve that crosses 2.33 m up is an ace with the women's net, and an error with the men's" {
-  (net_height, result) = each((2.24, "left by ace"), (2.43, "right by serve_error"))
+  (net_height, result) = each((2.24, "left ace"), (2.43, "right serve_error"))
   frames = sketch([tossed + [(2.1, point(7.0, 2.0, floor_height))]], 14s)
-  expect describe(split(frames, Settings { net_height })) == "{serve_flights}; in; {result}"
+  expect story(split(frames, Settings { net_height }), :full) == "{serve_flights}: in, {result}"
 }

@@ -8,12 +8,13 @@ import ./feed { Frame, hide, split }
 import ./gym { at_ms, between, floor_height, point }
 import ./noise { expect_despite_noise, with_noise }
 import ./plays { ace, lone_set, thrown_to_server }
-import ./sketch { Waypoint, add_path, is_seen_to_land, later, moment, outline, sketch, turned }
+import ./sketch { Waypoint, add_path, is_seen_to_land, later, moment, sketch, turned }
+import ./story { story }
 
 const landing_spot = point(7.0, 2.0, floor_height)
 
 fn is_throw_then_ace(report: Report, lands_at: F64, speed: F64) -> Bool {
-  outline(report) == "unseen; touch, serve floor"
+  story(report, :ends) == "unseen; touch, serve floor"
     and report.rallies.map(it => (it.touch_count, it.ends_on_floor)) == [(0, false), (1, true)]
     and report.rallies[0].end == report.flights[0].end.time
     and is_seen_to_land(report, (lands_at, landing_spot))
@@ -57,7 +58,7 @@ test "a lost ball that's bumped over from the back stays in its rally" {
   ])
 
   expect_despite_noise(frames, [], :in_98_of_100, report => {
-    outline(report) == "touch, unseen, touch, floor"
+    story(report, :ends) == "touch, unseen, touch, floor"
   })
 }
 
@@ -69,7 +70,7 @@ test "so does one that's set to the back row, and hit from there" {
   ])
 
   expect_despite_noise(frames, [], :in_98_of_100, report => {
-    outline(report) == "touch, unseen, touch, floor"
+    story(report, :ends) == "touch, unseen, touch, floor"
   })
 }
 
@@ -102,7 +103,7 @@ test "a serve that's tossed and hit starts its own rally, whenever another ball 
 
   if rng.chance(0.5) { frames = turned(frames) }
   report = split(with_noise(frames, seed), Settings { max_gap: max_gap * 1ms })
-  expect outline(report) == "unseen; touch, serve floor"
+  expect story(report, :ends) == "unseen; touch, serve floor"
   expect report.rallies.map(it => it.ends_on_floor) == [false, true]
   expect report.rallies[0].end < at_ms(1200)
   expect (report.rallies[1].start - moment(tossed_at)).abs() <= 100ms
@@ -120,7 +121,7 @@ const same_rally = "unseen, touch, floor"
 test "the toss is first seen 8.5 m or more from the net" {
   (x, expected) = each((-8.6, new_rally), (-8.4, same_rally))
   frames = after_throw(point(x, 0.0, 1.5), 1.0, point(-8.0, 0.0, 3.0), landing_spot)
-  expect outline(split(frames)) == expected
+  expect story(split(frames), :ends) == expected
 }
 
 test "it's first seen on its way up" {
@@ -128,14 +129,14 @@ test "it's first seen on its way up" {
   (z, is_new) = each((3.9, true), (4.55, false))
   (x, otherwise) = each((-8.8, same_rally), (-9.6, "unseen, floor"))
   frames = after_throw(point(x, 0.0, z), 0.5, point(x, 0.0, 3.0), landing_spot)
-  expect outline(split(frames)) == if is_new { new_rally } else { otherwise }
+  expect story(split(frames), :ends) == if is_new { new_rally } else { otherwise }
 }
 
 test "it's hit at least 2 m up" {
   (z, is_new) = each((2.1, true), (1.9, false))
   (x, otherwise) = each((-8.8, same_rally), (-9.6, "unseen, floor"))
   frames = after_throw(point(x, 0.0, 1.5), 1.0, point(x, 0.0, z), landing_spot)
-  expect outline(split(frames)) == if is_new { new_rally } else { otherwise }
+  expect story(split(frames), :ends) == if is_new { new_rally } else { otherwise }
 }
 
 test "it's hit 7 m or more from the net, and leaves toward it at 6 m/s or more" {
@@ -147,7 +148,8 @@ test "it's hit 7 m or more from the net, and leaves toward it at 6 m/s or more" 
   )
 
   to = point(x + 1.2 * speed, 2.0, floor_height)
-  expect outline(split(after_throw(point(-9.0, 0.0, 1.5), 1.0, point(x, 0.0, 3.0), to))) == expected
+  expect story(split(after_throw(point(-9.0, 0.0, 1.5), 1.0, point(x, 0.0, 3.0), to)), :ends)
+    == expected
 }
 
 test "what follows the toss isn't marked as a serve if it's played again on its own side" {
@@ -162,7 +164,7 @@ test "what follows the toss isn't marked as a serve if it's played again on its 
     ],
   ])
 
-  expect outline(split(with_noise(frames, each(0..3)))) == "unseen; touch, touch, floor"
+  expect story(split(with_noise(frames, each(0..3))), :ends) == "unseen; touch, touch, floor"
 }
 
 test "a spare that's tossed and hit beside the court leaves the lost ball's rally alone" {
@@ -172,5 +174,5 @@ test "a spare that's tossed and hit beside the court leaves the lost ball's rall
     [(4.5, point(3.0, 0.0, 2.0)), (5.5, landing_spot)],
   ])
 
-  expect outline(split(with_noise(frames, each(0..3)))) == "unseen, floor"
+  expect story(split(with_noise(frames, each(0..3))), :ends) == "unseen, floor"
 }

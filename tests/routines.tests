@@ -7,7 +7,8 @@ import ./feed { Blast, Frame, changes_nothing, replay, split }
 import ./gym { floor_height, point }
 import ./noise { expect_despite_noise }
 import ./plays { ace, far_toss, kill, spiked, the_kill }
-import ./sketch { Waypoint, add_hold, held_between, hidden, later, moment, sketch, story, whistle }
+import ./sketch { Waypoint, add_hold, held_between, hidden, later, moment, sketch, whistle }
+import ./story { story }
 
 fn at_server(z: F64) -> Point { point(-10.6, 0.0, z) }
 

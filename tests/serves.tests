@@ -11,7 +11,8 @@ import ./gym {
   toss,
 }
 import ./noise { expect_despite_noise, with_noise }
-import ./sketch { outline, sketch }
+import ./sketch { sketch }
+import ./story { story }
 
 fn at_either_end(play: Play) -> Report {
   split(frames_of(Camera { seed: each(0..2) }.film(each(play, play.turned()))))
@@ -209,7 +210,7 @@ fn passed_to(from_net: F64) -> List<Frame> {
 
 test "a tight pass isn't a serve" {
   expect_despite_noise(passed_to(0.6), [], :in_98_of_100, report => {
-    outline(report) == "touch, touch, floor"
+    story(report, :ends) == "touch, touch, floor"
   })
 }
 

@@ -92,29 +92,6 @@ pub fn hidden(take frames: List<Frame>, from: F64, to: F64) -> List<Frame> {
   frames
 }
 
-// Gives each rally's flights and how it ended, as in "toss serve: whistled; toss serve: left ace".
-pub fn story(report: Report) -> Text {
-  report.rallies
-    .map(rally => {
-      kinds = report.flights.filter(it => it.rally == rally.number).map(it => "{it.kind.name}")
-      result = "{rally.outcome.winner?.name else "nobody"} {rally.outcome.ending.name}"
-      "{kinds.join(" ")}: {if rally.is_whistled { "whistled" } else { result }}"
-    })
-    .join("; ")
-}
-
-// Says how each flight ends, rally by rally, as in "unseen; touch, serve floor".
-pub fn outline(report: Report) -> Text {
-  report.rallies
-    .map(rally => {
-      report.flights
-        .filter(it => it.rally == rally.number)
-        .map(it => "{if it.is_serve { "serve " } else { "" }}{it.end.kind.name}")
-        .join(", ")
-    })
-    .join("; ")
-}
-
 // Whether the only floor contact is within 20 ms and 10 cm of a waypoint, and isn't an estimate.
 pub fn is_seen_to_land(report: Report, at: Waypoint) -> Bool {
   [landing] = report.floor_contacts[..] else return false

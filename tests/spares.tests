@@ -9,6 +9,7 @@ import ./gym {
   Camera, Hit, Play, Rig, any_rally, at_ms, between, floor_height, jump_serve, point, rally_of,
   side_out, spike_near_line, toss,
 }
+import ./story { story }
 
 // A ball that's let go, and bounces twice.
 fn let_go(from: Point, velocity: Point = point(0.0, 0.0, 0.0)) -> Play {
@@ -24,8 +25,6 @@ fn expect_no_difference(frames: [Frame], spare: Play, start: Moment, rig: Rig, s
   expect together.rallies == alone.rallies and together.floor_contacts == alone.floor_contacts
   expect together.flights.map(it => it.arc) == alone.flights.map(it => it.arc)
 }
-
-fn endings(report: Report) -> List<Str> { report.flights.map(it => it.end.kind.name) }
 
 test "a spare just outside a line isn't taken for a ball that's lost" {
   (rig, seed) = (each(Rig.all), each(0..2))
@@ -56,7 +55,7 @@ fn set_from_the_sideline(seed: Int) -> (Play, List<Frame>) {
 
   var frames = frames_of(Camera { seed }.film(real))
   hide(edit frames, real.contacts[2] - 200ms, real.contacts[2] + 600ms)
-  expect endings(split(frames)) == ["touch", "touch", "touch", "touch", "floor"]
+  expect story(split(frames), :ends) == "touch, serve touch, touch, touch, floor"
   (real, frames)
 }
 
@@ -83,7 +82,7 @@ test "a hidden save from beside the court is still a touch" {
 
   var frames = frames_of(Camera { seed: each(0..5) }.film(real))
   hide(edit frames, real.contacts[2] - 150ms, real.contacts[2] + 150ms)
-  expect endings(split(frames)) == ["touch", "touch", "touch", "floor"]
+  expect story(split(frames), :ends) == "touch, serve touch, touch, floor"
 }
 
 test "a touch that's seen counts even if the ball never comes back over the court" {
@@ -91,7 +90,7 @@ test "a touch that's seen counts even if the ball never comes back over the cour
   real.aim(point(5.0, 7.0, 1.0), 1.6)
   real.aim(point(4.0, 9.0, floor_height), 1.2)
   real.bounce()
-  expect endings(split(frames_of(Camera {}.film(real)))) == ["touch", "touch", "touch", "floor"]
+  expect story(split(frames_of(Camera {}.film(real))), :ends) == "touch, serve touch, touch, floor"
 }
 
 test "a serve that goes out has landed, even if that was hidden" {

@@ -8,7 +8,8 @@ import ./feed { Blast, changes_nothing, replay, split }
 import ./gym { floor_height, point, toss }
 import ./noise { expect_despite_noise, with_noise }
 import ./plays { ace, kill, set_up, the_kill, thrown_across, tossed }
-import ./sketch { Waypoint, at_us, hidden, later, moment, sketch, story, turned, whistle }
+import ./sketch { Waypoint, at_us, hidden, later, moment, sketch, turned, whistle }
+import ./story { story }
 
 // The first rally was stopped, and it and its last flight end unseen at this many microseconds.
 fn stops_at(report: Report, micros: Int) -> Bool {
