@@ -5,9 +5,9 @@ import random
 import /src/court { Point }
 import /src/ledger { Report }
 import ./feed { Frame, frames_of, hide, split, touch_times }
+import ./film { filmed }
 import ./gym {
-  Camera, Play, Rig, at_ms, between, floor_height, inside_lines, point, rally_of, side_out,
-  spike_near_line,
+  Play, Rig, at_ms, between, floor_height, inside_lines, point, rally_of, side_out, spike_near_line,
 }
 import ./noise { expect_despite_noise }
 import ./plays { lone_set }
@@ -130,7 +130,7 @@ fn dig_anywhere(edit real: Play, edit rng: random.Rng) {
 
 // The end of the spike is hidden for 0.14 to 0.3 s.
 fn film_with_hidden_dig(real: Play, edit rng: random.Rng, seed: Int) -> List<Frame> {
-  var frames = frames_of(Camera { seed }.film(real))
+  var frames = filmed(real, seed)
   from = real.contacts[1] - rng.between(10, 130) * 1ms
   hide(edit frames, from, from + rng.between(140, 300) * 1ms)
   frames
@@ -228,7 +228,7 @@ test "a tip that's dug 20 cm above the floor hasn't landed" {
   real.aim(point(5.0, 0.0, floor_height), 1.5)
   real.bounce()
 
-  var frames = frames_of(Camera { seed: each(0..3) }.film(real))
+  var frames = filmed(real, seed: each(0..3))
   hide(edit frames, real.contacts[0], real.contacts[0] + each(0ms, 40ms))
   expect story(split(frames), :ends) == "touch, touch, floor"
 }
@@ -240,13 +240,13 @@ test "a contact in view ends the rally exactly when it's the floor" (is_dug: Boo
   var real = spike_near_line(edit rng, inside, height)
   if is_dug { dig_anywhere(edit real, edit rng) } else { real.bounce() }
 
-  report = split(frames_of(Camera { seed }.film(real)))
+  report = split(filmed(real, seed))
   expect story(report, :ends) == if is_dug { "touch, touch, floor" } else { "touch, floor" }
 }
 
 test "a serve that's passed back toward the net while it's hidden isn't an ace" {
   real = rally_of(side_out)
-  var frames = frames_of(Camera { seed: each(0..3) }.film(real))
+  var frames = filmed(real, seed: each(0..3))
   hide(edit frames, real.contacts[1] - 500ms, real.contacts[1] + 60ms)
   expect split(frames).floor_contacts.map(it => (it.time - real.contacts[4]).abs() < 10ms) == [true]
 }
@@ -261,7 +261,7 @@ test "a fast ball that's sent back the way it came hasn't landed" (seed: u32) {
   real.aim(Point { ..back, z: floor_height }, between(edit rng, 1.4, 2.0))
   real.bounce()
 
-  var frames = frames_of(Camera { seed }.film(real))
+  var frames = filmed(real, seed)
   from = real.contacts[1] - rng.between(150, 450) * 1ms
   hide(edit frames, from, real.contacts[1] + rng.between(0, 400) * 1ms)
   expect split(frames).floor_contacts.all(it => (it.time - real.contacts[2]).abs() <= 25ms)

@@ -144,10 +144,10 @@ pub fn Play.aim(edit self, target: Point, seconds: F64, style: Hit = high_ball) 
 pub fn any_rally(edit rng: random.Rng) -> Play {
   var play = Play(point(between(edit rng, -11.5, -10.0), between(edit rng, -4.2, 4.2), 1.5), [toss])
   (serve, seconds) = if rng.chance(0.5) { (jump_serve, 0.8) } else { (float_serve, 1.1) }
-  play.aim(spot(edit rng, 5.0, 8.5, 4.4, 0.8), seconds, serve)
-  play.aim(spot(edit rng, 1.0, 4.0, 6.0, 2.3), between(edit rng, 1.2, 1.9))
-  play.aim(spot(edit rng, 0.8, 2.0, 4.4, 3.1), between(edit rng, 0.9, 1.5))
-  play.aim(spot(edit rng, -9.5, -3.0, 5.0, floor_height), between(edit rng, 0.4, 1.2))
+  play.aim(anywhere(edit rng, 5.0, 8.5, 0.8, max_y: 4.4), seconds, serve)
+  play.aim(anywhere(edit rng, 1.0, 4.0, 2.3, max_y: 6.0), between(edit rng, 1.2, 1.9))
+  play.aim(anywhere(edit rng, 0.8, 2.0, 3.1, max_y: 4.4), between(edit rng, 0.9, 1.5))
+  play.aim(anywhere(edit rng, -9.5, -3.0, floor_height, max_y: 5.0), between(edit rng, 0.4, 1.2))
   play.bounce()
   if rng.chance(0.5) { play.turned() } else { play }
 }
@@ -156,7 +156,7 @@ pub fn any_rally(edit rng: random.Rng) -> Play {
 // sideline. That's beyond the line if it's negative.
 pub fn spike_near_line(edit rng: random.Rng, inside: F64, height: F64) -> Play {
   var play = Play(point(1.2, 0.5, 2.6), [])
-  play.aim(spot(edit rng, 0.8, 1.2, 4.0, 3.2), 1.1)
+  play.aim(anywhere(edit rng, 0.8, 1.2, 3.2), 1.1)
   target = if rng.chance(0.5) {
     point(inside - 9.0, between(edit rng, -3.5, 3.5), height)
   } else {
@@ -171,8 +171,23 @@ pub fn spike_near_line(edit rng: random.Rng, inside: F64, height: F64) -> Play {
 // How far the middle of a ball is inside the nearest line.
 pub fn inside_lines(position: Point) -> F64 { min(9.0 - position.x.abs(), 4.5 - position.y.abs()) }
 
-fn spot(edit rng: random.Rng, from_x: F64, to_x: F64, max_y: F64, z: F64) -> Point {
+// A place between two distances along the court, and up to `max_y` to either side of its middle.
+pub fn anywhere(edit rng: random.Rng, from_x: F64, to_x: F64, z: F64, max_y: F64 = 4.0) -> Point {
   point(between(edit rng, from_x, to_x), between(edit rng, -max_y, max_y), z)
+}
+
+// A toss, and a serve that comes down to a height between two distances from the net. It's a float
+// serve, or if `may_jump`, half of the time a jump serve.
+pub fn served(edit rng: random.Rng, from_x: F64, to_x: F64, height: F64, may_jump: Bool) -> Play {
+  var play = Play(anywhere(edit rng, -10.0, -11.5, 1.5), [toss])
+  (style, seconds) = if may_jump and rng.chance(0.5) {
+    (jump_serve, 0.8)
+  } else {
+    (float_serve, 1.1)
+  }
+
+  play.aim(anywhere(edit rng, from_x, to_x, height), seconds, style)
+  play
 }
 
 // Cameras from one end of what the settings allow to the other.

@@ -4,7 +4,8 @@ import math { tau }
 import random
 import /src/ledger { Report }
 import ./feed { Frame, frames_of, split, touch_times }
-import ./gym { Camera, Hit, Play, Rig, between, floor_height, point }
+import ./film { filmed }
+import ./gym { Hit, Play, Rig, between, floor_height, point }
 import ./noise { expect_despite_noise }
 import ./sketch { empty_frames, is_seen_to_land }
 import ./story { story }
@@ -108,7 +109,7 @@ test "however high a ball goes, it's one flight, until it lands or is passed" (
   }
 
   if rng.chance(0.5) { real = real.turned() }
-  report = split(frames_of(Camera { seed }.film(real)))
+  report = split(filmed(real, seed))
   expect_flights(report, real, count: 1 + Int(is_passed))
 
   flight = report.flights[0]
@@ -120,8 +121,7 @@ test "a light touch at the end of a sky-high flight is found" {
   velocity = real.fly(Hit { velocity: point(9.0, 0.0, 25.0), drag: 0.042, until_height: 3.5 })
   kick = each(point(3.0, 0.0, 0.0), point(0.0, 3.0, 0.0), point(0.0, 0.0, 3.0))
   real.land(Hit { velocity: velocity + kick, until_height: floor_height })
-  expect story(split(frames_of(Camera { seed: each(0..10) }.film(real))), :ends)
-    == "serve touch, floor"
+  expect story(split(filmed(real, seed: each(0..10))), :ends) == "serve touch, floor"
 }
 
 // It's in the air for 1.5 to 3 s, and sways with a period of 0.6 to 1.2 s.
@@ -142,12 +142,12 @@ test "however a lob sways, it's one flight, until it lands or is passed" (
 ) {
   var rng = random.new(seed)
   real = any_swaying_lob(edit rng, is_passed)
-  expect_flights(split(frames_of(Camera { seed }.film(real))), real, count: 1 + Int(is_passed))
+  expect_flights(split(filmed(real, seed)), real, count: 1 + Int(is_passed))
 }
 
 fn split_lob(seed: Int) -> Report {
   var rng = random.new(seed)
-  split(frames_of(Camera { seed }.film(any_swaying_lob(edit rng, is_passed: false))))
+  split(filmed(any_swaying_lob(edit rng, is_passed: false), seed))
 }
 
 test "a sway that makes two long arcs meet at an angle isn't a touch" {
@@ -164,13 +164,13 @@ test "a light touch on a swaying lob is found" {
   kick = each(point(3.0, 0.0, 0.0), point(0.0, 3.0, 0.0), point(0.0, 0.0, 3.0))
   real.land(Hit { velocity: velocity + kick, until_height: floor_height })
   real.sway(period: 0.8, phase: each(0.0, 1.5, 3.0, 4.5))
-  expect story(split(frames_of(Camera { seed: each(0..3) }.film(real))), :ends) == "touch, floor"
+  expect story(split(filmed(real, seed: each(0..3))), :ends) == "touch, floor"
 }
 
 test "one stray gives a swaying lob no touch" (hides_ball: Bool, seed: u32) {
   var rng = random.new(seed)
   real = any_swaying_lob(edit rng, is_passed: false)
-  var frames = frames_of(Camera { seed }.film(real))
+  var frames = filmed(real, seed)
   edit frame = frames[rng.below(frames.count(it => it.time < real.contacts[0] + 100ms))]
   if hides_ball { frame.positions.clear() }
   error = point(rng.normal(), rng.normal(), rng.normal()) * 0.09

@@ -3,8 +3,9 @@
 import random
 import /src/court { Point }
 import /src/ledger { Report }
-import ./feed { Frame, frames_of, hide, split }
-import ./gym { Camera, Play, between, float_serve, floor_height, jump_serve, point, toss }
+import ./feed { Frame, hide, split }
+import ./film { filmed }
+import ./gym { Play, between, floor_height, point, served }
 import ./noise { expect_despite_noise }
 import ./plays { ace, kill, tossed }
 import ./sketch { Waypoint, add_path, hidden, is_seen_to_land, sketch }
@@ -68,19 +69,11 @@ test "a ball that's held on the court, or a spare beside it, takes no hidden lan
   expect_despite_noise(frames, [], :in_95_of_100, report => story(report) == "toss serve: left ace")
 }
 
-// A toss, and a serve that comes down to a height.
-fn served(edit rng: random.Rng, height: F64) -> Play {
-  var play = Play(point(between(edit rng, -11.5, -10.0), between(edit rng, -4.0, 4.0), 1.5), [toss])
-  (style, seconds) = if rng.chance(0.5) { (jump_serve, 0.8) } else { (float_serve, 1.1) }
-  play.aim(point(between(edit rng, 5.0, 8.5), between(edit rng, -4.0, 4.0), height), seconds, style)
-  play
-}
-
 // The ball is hidden from just before the serve's end until `back` after it. It's then seen for
 // `count` frames, and is lost for good.
-fn film(real: Play, back: Duration, count: Int, edit rng: random.Rng) -> List<Frame> {
+fn film_glimpse(real: Play, back: Duration, count: Int, edit rng: random.Rng) -> List<Frame> {
   play = if rng.chance(0.5) { real.turned() } else { real }
-  var frames = frames_of(Camera { seed: rng.below(1 << 32) }.film(play))
+  var frames = filmed(play, seed: rng.below(1 << 32))
   end = real.contacts[1]
   if back > 0s { hide(edit frames, end - rng.below(50) * 1ms, end + back) }
   frames.first_items(frames.count(it => it.time <= end + back) + count)
@@ -96,11 +89,11 @@ test "a serve that's seen on its way back toward the net has no landing" (
 ) {
   var rng = random.new(seed)
   height = between(edit rng, 0.5, 1.3)
-  var real = served(edit rng, height)
+  var real = served(edit rng, 5.0, 8.5, height, may_jump: true)
   seconds = between(edit rng, 1.3, 1.9)
   x = real.position_at(real.end()).x - between(edit rng, 2.0, 4.0) * seconds
   real.aim(point(x, between(edit rng, -3.0, 3.0), 2.3), seconds)
-  expect split(film(real, back * 1ms, count, edit rng)).floor_contacts.is_empty()
+  expect split(film_glimpse(real, back * 1ms, count, edit rng)).floor_contacts.is_empty()
 }
 
 // After a longer gap, a bounce that's seen six times may pass for a flight, as README.md says.
@@ -109,9 +102,9 @@ test "one that lands keeps its landing, however little of its bounce is seen" (
   count: FrameCount,
   seed: u32,
 ) {
-  var rng = random.new(seed), real = served(edit rng, floor_height)
+  var rng = random.new(seed), real = served(edit rng, 5.0, 8.5, floor_height, may_jump: true)
   real.bounce()
   seen = if back <= 500 { count - 4 } else { 1 + count % 5 }
-  report = split(film(real, back * 1ms, seen, edit rng))
+  report = split(film_glimpse(real, back * 1ms, seen, edit rng))
   expect report.floor_contacts.map(it => (it.time - real.contacts[1]).abs() <= 50ms) == [true]
 }

@@ -2,13 +2,9 @@
 
 import random
 import /src/court { Point }
-import ./feed { Blast, Frame, frames_of, hide, split }
-import ./film { add_ball }
-import ./gym { Camera, Hit, Play, between, float_serve, floor_height, point, toss }
-
-fn anywhere(edit rng: random.Rng, side: F64, from_x: F64, to_x: F64, z: F64) -> Point {
-  point(side * between(edit rng, from_x, to_x), between(edit rng, -4.0, 4.0), z)
-}
+import ./feed { Blast, Frame, hide, split }
+import ./film { add_ball, filmed }
+import ./gym { Camera, Hit, Play, anywhere, between, floor_height, point, served }
 
 // Plays the ball up to six more times, and lets it land. Many touches are at the back of the court,
 // where they look like a toss or a serve.
@@ -20,15 +16,16 @@ fn play_on(edit play: Play, edit rng: random.Rng) {
     if is_spike and rng.chance(0.3) {
       // It's blocked at once.
       start = play.positions.size
-      play.aim(anywhere(edit rng, -from.x.sign(), 4.0, 8.0, 0.8), 0.45)
+      across = -from.x.sign()
+      play.aim(anywhere(edit rng, across * 4.0, across * 8.0, 0.8), 0.45)
       play.positions.truncate(start + rng.between(30, 100))
       play.contacts[play.contacts.size - 1] = play.end()
     }
 
     target = match rng.below(4) {
-      0 => anywhere(edit rng, side, 0.8, 2.0, 3.2)
-      1 => anywhere(edit rng, side, 7.0, 10.0, between(edit rng, 2.0, 3.0))
-      else => anywhere(edit rng, side, 5.0, 10.5, between(edit rng, 0.6, 1.2))
+      0 => anywhere(edit rng, side * 0.8, side * 2.0, 3.2)
+      1 => anywhere(edit rng, side * 7.0, side * 10.0, between(edit rng, 2.0, 3.0))
+      else => anywhere(edit rng, side * 5.0, side * 10.5, between(edit rng, 0.6, 1.2))
     }
 
     seconds = if is_spike and target.z < 2.0 { 0.55 } else { between(edit rng, 1.1, 1.7) }
@@ -36,18 +33,11 @@ fn play_on(edit play: Play, edit rng: random.Rng) {
   }
 
   side = -play.position_at(play.end()).x.sign()
-  play.aim(anywhere(edit rng, side, 3.0, 8.0, floor_height), between(edit rng, 1.0, 1.7))
+  play.aim(anywhere(edit rng, side * 3.0, side * 8.0, floor_height), between(edit rng, 1.0, 1.7))
 }
 
-// A toss, and a serve that comes down to a height.
-fn served(edit rng: random.Rng, height: F64) -> Play {
-  var play = Play(anywhere(edit rng, -1.0, 10.0, 11.5, 1.5), [toss])
-  play.aim(anywhere(edit rng, 1.0, 6.0, 11.5, height), 1.1, float_serve)
-  play
-}
-
-fn film(play: Play, seed: Int) -> List<Frame> {
-  frames_of(Camera { seed }.film(if seed % 2 == 0 { play } else { play.turned() }))
+fn film_from_either_end(play: Play, seed: Int) -> List<Frame> {
+  filmed(if seed % 2 == 0 { play } else { play.turned() }, seed)
 }
 
 // Throws a spare from beside the court, so that it bounces across it.
@@ -62,11 +52,11 @@ fn add_spare(edit frames: List<Frame>, start: Moment, edit rng: random.Rng) {
 // The whistle blows during the serve. One later touch may be hidden for 0.14 s, and a spare may
 // come at any time while the ball is played on.
 fn rallies_after_whistle(is_hidden: Bool, has_spare: Bool, seed: Int) -> List<Bool> {
-  var rng = random.new(seed), real = served(edit rng, 0.8)
+  var rng = random.new(seed), real = served(edit rng, 6.0, 11.5, 0.8, may_jump: false)
   play_on(edit real, edit rng)
   real.bounce()
 
-  var frames = film(real, seed)
+  var frames = film_from_either_end(real, seed)
   time = frames[frames.count(it => it.time < real.contacts[0] + 300ms)].time
   touch = real.contacts[1 + rng.below(real.contacts.size - 4)]
   if is_hidden { hide(edit frames, touch - 70ms, touch + 70ms) }
@@ -98,14 +88,14 @@ fn bounce_for_a_while(edit play: Play, edit rng: random.Rng) {
 
 // The serve lands, and is played off its bounce. It may be played on from its next landing too.
 fn rallies_after_landing(is_whistled: Bool, has_spare: Bool, seed: Int) -> List<Bool> {
-  var rng = random.new(seed), real = served(edit rng, floor_height)
+  var rng = random.new(seed), real = served(edit rng, 6.0, 11.5, floor_height, may_jump: false)
   for _ in 0..rng.between(1, 2) {
     bounce_for_a_while(edit real, edit rng)
     play_on(edit real, edit rng)
   }
 
   real.bounce()
-  var frames = film(real, seed)
+  var frames = film_from_either_end(real, seed)
   if has_spare {
     add_spare(edit frames, real.contacts[1] + rng.below(2000) * 1ms - 1s, edit rng)
   }

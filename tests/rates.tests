@@ -7,7 +7,7 @@ import random
 import /src/court { Point, Side }
 import ./feed { frames_of, hide, split }
 import ./gym {
-  Hit, Play, Rig, between, float_serve, floor_height, high_ball, jump_serve, point, toss,
+  Hit, Play, Rig, anywhere, between, float_serve, floor_height, high_ball, jump_serve, point, toss,
 }
 
 // How the point ends. Left serves, and right attacks.
@@ -27,10 +27,6 @@ type Finish =
 type View = clear | gap | lost_landing
 
 data Played { play: Play, last_touch: Side }
-
-fn anywhere(edit rng: random.Rng, from_x: F64, to_x: F64, z: F64) -> Point {
-  point(between(edit rng, from_x, to_x), between(edit rng, -4.0, 4.0), z)
-}
 
 // A spot on the floor within half a meter of a line, on the half where x has this sign.
 fn near_line(edit rng: random.Rng, sign: F64) -> Point {

@@ -6,16 +6,16 @@ import /src/court { Point }
 import /src/ledger { Report }
 import /src/settings { Settings }
 import ./feed { Frame, frames_of, hide, split }
+import ./film { delayed, filmed }
 import ./gym {
-  Camera, Hit, Play, Rig, at_ms, between, float_serve, floor_height, jump_serve, point, rally_of,
-  toss,
+  Hit, Play, Rig, at_ms, between, float_serve, floor_height, jump_serve, point, rally_of, toss,
 }
 import ./noise { expect_despite_noise, with_noise }
 import ./sketch { sketch }
 import ./story { story }
 
 fn at_either_end(play: Play) -> Report {
-  split(frames_of(Camera { seed: each(0..2) }.film(each(play, play.turned()))))
+  split(filmed(each(play, play.turned()), seed: each(0..2)))
 }
 
 // A ball that's tossed straight up, and hit as it comes down through 3 m.
@@ -71,11 +71,8 @@ test "a hard serve counts even if it's first seen inside the service line" {
 }
 
 test "so it starts a rally while the last one's ball may still be bouncing" {
-  var frames = frames_of(Camera {}.film(rally_of([toss, jump_serve])))
-  frames.extend(
-    frames_of(Camera {}.film(hard_serve()).filter(it => it.time > at_ms(50)))
-      .map(frame => Frame { ..frame, time: frame.time + 6s })
-  )
+  var frames = filmed(rally_of([toss, jump_serve]))
+  frames.extend(delayed(filmed(hard_serve()).filter(it => it.time > at_ms(50)), 6s))
 
   expect serves_in(split(frames)) == [false, true, true]
 }
@@ -124,7 +121,7 @@ test "a rally starts with a ball that has drifted up to half a meter wide" {
 
 test "an ace that's hidden for as long as it's high over the court is still a serve" {
   real = rally_of([toss, jump_serve])
-  var frames = frames_of(Camera { seed: each(0..3) }.film(real))
+  var frames = filmed(real, seed: each(0..3))
   hide(edit frames, real.contacts[0] + 65ms, real.contacts[1] - 200ms)
   report = split(frames)
   expect serves_in(report) == [false, true] and report.floor_contacts.size == 1
@@ -145,7 +142,7 @@ test "a serve that was seen over the end line is reported, whatever is hidden af
   var rng = random.new(seed)
   (from_net, seconds) = (between(edit rng, 10.5, 12.0), between(edit rng, 1.1, 1.6))
   real = ace(edit rng, from_net, seconds)
-  var frames = frames_of(Camera { seed }.film(real))
+  var frames = filmed(real, seed)
 
   // It takes six sightings to confirm the hit.
   inside = real.positions.find_where(it => it.x.abs() < 8.5) else panic("it crosses the court")
@@ -155,7 +152,7 @@ test "a serve that was seen over the end line is reported, whatever is hidden af
 }
 
 test "a serve from far behind the court keeps its toss, with a short max_gap" {
-  frames = frames_of(Camera {}.film(tossed_and_hit(17.0, point(15.0, 0.0, 9.0))))
+  frames = filmed(tossed_and_hit(17.0, point(15.0, 0.0, 9.0)))
   report = split(frames, Settings { max_gap: 200ms })
   expect serves_in(report) == [false, true] and report.flights[1].launch_speed?.is_estimate == false
 }
@@ -168,7 +165,7 @@ test "a serve that's never hidden starts at its hit, whatever max_gap is" (
 ) {
   var rng = random.new(seed)
   (from_net, seconds) = (between(edit rng, 10.5, 17.0), between(edit rng, 1.2, 2.4))
-  frames = frames_of(Camera { seed }.film(ace(edit rng, from_net, seconds)))
+  frames = filmed(ace(edit rng, from_net, seconds), seed)
   report = split(frames, Settings { max_gap: max_gap * 1ms })
   expect serves_in(report).first_items(2) == [false, true]
     and report.flights[1].start.kind == :touch
@@ -191,8 +188,7 @@ test "a ball from the back is a serve exactly when it gets to the net" (
   real.aim(point(x, between(edit rng, -3.0, 3.0), 2.0), between(edit rng, 0.7, 1.0))
   real.aim(point(x, 0.0, floor_height), 1.5)
 
-  report =
-    split(frames_of(Camera { seed }.film(if rng.chance(0.5) { real.turned() } else { real })))
+  report = split(filmed(if rng.chance(0.5) { real.turned() } else { real }, seed))
   expect serves_in(report) == [gets_there, false]
 }
 

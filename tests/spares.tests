@@ -4,10 +4,10 @@ import random
 import /src/court { Point }
 import /src/ledger { Report }
 import ./feed { Frame, frames_of, hide, split }
-import ./film { add_ball }
+import ./film { add_ball, filmed }
 import ./gym {
-  Camera, Hit, Play, Rig, any_rally, at_ms, between, floor_height, jump_serve, point, rally_of,
-  side_out, spike_near_line, toss,
+  Hit, Play, Rig, any_rally, at_ms, between, floor_height, jump_serve, point, rally_of, side_out,
+  spike_near_line, toss,
 }
 import ./story { story }
 
@@ -42,7 +42,7 @@ test "a spare just outside a line isn't taken for a ball that's lost" {
 test "a ball that's tossed up just outside the sideline starts no rally, and one on it does" {
   (y, rallies) = each((4.85, 0), (4.62, 0), (-4.62, 0), (4.5, 1), (-4.5, 1))
   ball = let_go(point(2.0, y, 1.5), point(1.0, 0.0, 6.0))
-  expect split(frames_of(Camera { seed: each(0..5) }.film(ball))).rallies.size == rallies
+  expect split(filmed(ball, seed: each(0..5))).rallies.size == rallies
 }
 
 // The pass goes to the sideline, and is set from there while it's hidden.
@@ -53,7 +53,7 @@ fn set_from_the_sideline(seed: Int) -> (Play, List<Frame>) {
   real.aim(point(-6.0, 0.0, floor_height), 0.5)
   real.bounce()
 
-  var frames = frames_of(Camera { seed }.film(real))
+  var frames = filmed(real, seed)
   hide(edit frames, real.contacts[2] - 200ms, real.contacts[2] + 600ms)
   expect story(split(frames), :ends) == "touch, serve touch, touch, touch, floor"
   (real, frames)
@@ -80,7 +80,7 @@ test "a hidden save from beside the court is still a touch" {
   real.aim(point(-4.0, 0.0, floor_height), 2.0)
   real.bounce()
 
-  var frames = frames_of(Camera { seed: each(0..5) }.film(real))
+  var frames = filmed(real, seed: each(0..5))
   hide(edit frames, real.contacts[2] - 150ms, real.contacts[2] + 150ms)
   expect story(split(frames), :ends) == "touch, serve touch, touch, floor"
 }
@@ -90,7 +90,7 @@ test "a touch that's seen counts even if the ball never comes back over the cour
   real.aim(point(5.0, 7.0, 1.0), 1.6)
   real.aim(point(4.0, 9.0, floor_height), 1.2)
   real.bounce()
-  expect story(split(frames_of(Camera {}.film(real))), :ends) == "touch, serve touch, touch, floor"
+  expect story(split(filmed(real)), :ends) == "touch, serve touch, touch, floor"
 }
 
 test "a serve that goes out has landed, even if that was hidden" {
@@ -99,7 +99,7 @@ test "a serve that goes out has landed, even if that was hidden" {
   landing = real.position_at(real.contacts[1])
   expect landing.x > 9.3 or landing.y > 4.8
 
-  var frames = frames_of(Camera { seed: each(0..5) }.film(real))
+  var frames = filmed(real, seed: each(0..5))
   hide(edit frames, real.contacts[1] - 250ms, real.contacts[1] + 150ms)
   report = split(frames)
   expect report.floor_contacts.map(it => (it.position - landing).length() < 0.5) == [true]

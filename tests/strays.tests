@@ -6,6 +6,7 @@ import /src/ledger { Report }
 import /src/settings { Settings }
 import /volley { Splitter }
 import ./feed { frames_of, hide, split, touch_times }
+import ./film { filmed }
 import ./gym {
   Camera, Hit, Play, Rig, any_rally, at_ms, float_serve, floor_height, jump_serve, point, rally_of,
   side_out, toss,
@@ -45,7 +46,7 @@ test "nor does one that starts a short track, with three true positions after a 
 
 fn try_stray(stray: Stray, seed: Int) {
   real = rally_of([toss, jump_serve])
-  var frames = frames_of(Camera { seed }.film(real)).filter(it => it.time <= at_ms(2300))
+  var frames = filmed(real, seed).filter(it => it.time <= at_ms(2300))
   at = 7 + Int(stray.frame) % 122
   for i in at - stray.missed[0]..=at + stray.missed[1] {
     if i != at or stray.hides_ball { frames[i].positions.clear() }
@@ -151,7 +152,7 @@ test "a touch takes six departures" {
 
 test "a rally survives missed frames and strays in every frame" {
   seed = each(0..4)
-  var rng = random.new(seed), frames = frames_of(Camera { seed }.film(rally_of(side_out)))
+  var rng = random.new(seed), frames = filmed(rally_of(side_out), seed)
   for edit frame in frames {
     if rng.chance(0.15) { frame.positions.clear() }
     for _ in 0..2 {
@@ -182,7 +183,7 @@ fn Spare.position(self, seconds: F64) -> Point {
 
 test "a spare ball is never part of a rally, even while the ball in play is hidden" {
   real = rally_of(side_out)
-  var frames = frames_of(Camera {}.film(real))
+  var frames = filmed(real)
   hide(edit frames, real.contacts[1] - 100ms, real.contacts[1] + 200ms)
 
   // The second is long enough for the ball to be lost.
@@ -215,7 +216,7 @@ test "a spare ball alone makes no rally, and is rejected as time goes by" {
 
 test "a ball that crosses the path of the one in play doesn't touch it" {
   real = rally_of(side_out)
-  var frames = frames_of(Camera {}.film(real))
+  var frames = filmed(real)
   meeting = real.contacts[1] + 700ms
   hide(edit frames, meeting - 100ms, meeting + 200ms)
   for edit frame in frames {
@@ -239,13 +240,13 @@ test "a server who bounces the ball first starts no rally until the serve" {
 
   for hit in [toss, jump_serve] { _ = real.fly(hit) }
   real.bounce()
-  report = split(frames_of(Camera { seed: each(0..3) }.film(real)))
+  report = split(filmed(real, seed: each(0..3)))
   expect report.flights.map(it => (it.is_serve, it.end.kind)) == [(false, :touch), (true, :floor)]
 }
 
 test "a ball that's reported twice in each frame is still one ball" {
   real = rally_of(side_out)
-  var frames = frames_of(Camera {}.film(real))
+  var frames = filmed(real)
   for edit frame in frames {
     frame.positions.push(frame.positions[0] + point(0.01, 0.0, 0.0))
   }
@@ -266,7 +267,7 @@ test "a ball is followed as far as the hall goes, and no farther" {
 }
 
 test "a position that can't be a ball is rejected" {
-  var frames = frames_of(Camera {}.film(rally_of([toss, jump_serve])))
+  var frames = filmed(rally_of([toss, jump_serve]))
   bad = each(F64.nan(), F64.infinity(), F64.max_value(), -1000.0)
   for edit frame in frames { frame.positions.insert(0, point(0.0, 0.0, bad)) }
   expect split(frames).rallies.map(it => (it.touch_count, it.ends_on_floor)) == [(1, true)]
