@@ -71,7 +71,7 @@ test "a touch high at the net is a block only after an attack" {
   expect name_of(contact(:touch, 0, 0.2, 3.0), lands(-5.0), previous) == "attack right"
 }
 
-test "an unseen start there is a block only after a flight that has a side" {
+test "an unseen start high at the net is a block only after a flight that has a side" {
   start = contact(:unseen, 50, 0.2, 3.0)
   expect name_of(start, lands(3.0), earlier(:unknown, :left)) == "block right"
   expect name_of(start, lands(3.0), earlier(each(FlightKind.net, :unknown), none)) == "unknown"
@@ -84,7 +84,7 @@ test "a ball that crosses is an attack from above the net's top, and otherwise a
   expect name_of(start, lands(3.0), earlier(:pass, :left), net_height) == expected
 }
 
-test "one that doesn't is an attack if it ends within 30 cm, having closed at 5 m/s" {
+test "a ball that doesn't cross is an attack if it ends within 30 cm, having closed at 5 m/s" {
   (z, ms, x, expected) = each(
     (3.0, 500, 0.25, "attack"),
     (3.0, 501, 0.25, "set"),
@@ -98,7 +98,7 @@ test "one that doesn't is an attack if it ends within 30 cm, having closed at 5 
   expect name_of(start, end, earlier(:pass, side)) == "{expected} {side.name}"
 }
 
-test "any other is a set after a pass, unknown after an unknown, and otherwise a pass" {
+test "an ordinary touch is a set after a pass, unknown after an unknown, and otherwise a pass" {
   kind = each(FlightKind.all)
   expected = match kind {
     :pass => "set right"

@@ -73,7 +73,7 @@ test "a ball is out if it crosses below the net's top or beyond an antenna, what
     == won(:right, :kill)
 }
 
-test "that doesn't go for a net flight or a block, or for any flight but the last" {
+test "a low or wide crossing doesn't count for the net, a block, or any flight but the last" {
   attack = flight(:attack, :right)
   expect after_serve([attack, crossing(flight(:net), 0.0, 2.0)], -1.0) == won(:right, :kill)
   expect after_serve([attack, crossing(flight(:block, :left), 5.0, 3.0)], 1.0) == won(:left, :block)
@@ -96,7 +96,7 @@ test "the ending passes over the losers' passes and blocks, but not their sets" 
   expect after_serve(blocked, -5.0) == won(:right, :kill)
 }
 
-test "the ending is unknown if that flight has no side" {
+test "the ending is unknown if the flight that decided the point has no side" {
   expect after_serve([flight(:unknown), flight(:net)], 5.0) == won(:left, :unknown)
   expect after_serve([flight(:unknown), flight(:unknown, :right)], 5.0) == won(:left, :error)
 }

@@ -156,7 +156,7 @@ test "a ball that's held, tossed and served starts its own rally, whatever it di
   expect is_own_rally(served, served.frames)
 }
 
-test "so it does in 98 plays of 100 with noise, however much of the hold is seen" {
+test "a held ball's serve starts its own rally in 98 noisy plays of 100, seen or not" {
   set_time_limit(120s)
   view = each(View.all)
   expect_runs(:in_98_of_100, seed => {
@@ -185,7 +185,7 @@ test "a ball that's played straight on, in view, starts no rally, whatever it di
 
 // In the first two, a dribble is too short to be plainly flying. In the next two, a bounce's arc
 // picks up a position from the bounce after it. In the last, a bounce's arc starts in its fall.
-test "nor does one whose dribbles are hard to follow" {
+test "a ball that's played straight on starts no rally when its dribbles are hard to follow" {
   (arrival, dribbles, seed) = each<(Arrival, Dribbles, Int)>(
     (:bounced_throw, 2, 3154),
     (:throw, 2, 7350),

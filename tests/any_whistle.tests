@@ -107,7 +107,10 @@ test "a whistle stops the rally that's under way, and changes nothing else" (
   expect Trial(seed, rig, hidden * 1ms, is_told_late).fault() is none
 }
 
-test "so it does in full view" (is_told_late: Bool, seed: u32) {
+test "a whistle stops a rally in full view, and changes nothing else" (
+  is_told_late: Bool,
+  seed: u32,
+) {
   expect Trial(seed, :usual, hidden: 0s, is_told_late).fault() is none
 }
 

@@ -20,7 +20,7 @@ test "a whistled serve starts no rally when it comes back into sight" {
   expect_despite_noise(frames, [whistle(1.44)], :in_95_of_100, is_stopped_serve)
 }
 
-test "nor does a sky-high one, which outlasts its arc" {
+test "a whistled serve starts no rally if it's sky-high, and outlasts its arc" {
   frames = sketch([tossed + [(4.6, point(13.0, 2.0, floor_height))]])
   blast = whistle(each(1.6, 4.4))
   report = split(frames, whistles: [blast])
@@ -35,7 +35,7 @@ test "nor does a sky-high one, which outlasts its arc" {
 const dug_over: List<Waypoint> =
   spiked + [(5.25, point(-8.0, -2.0, 0.8)), (6.9, point(6.0, 0.0, floor_height))]
 
-test "nor does a ball that's played on from the back, in view or not" {
+test "a whistled ball that's played on from the back starts no rally, in view or not" {
   (from, to) = each((0.0, 0.0), (5.15, 5.35), (4.7, 4.95), (3.0, 4.9))
   frames = hidden(sketch([dug_over]), from, to)
   expect_despite_noise(frames, [whistle(each(1.6, 2.9))], :in_95_of_100, report => {
@@ -43,7 +43,7 @@ test "nor does a ball that's played on from the back, in view or not" {
   })
 }
 
-test "nor one that's dug up behind the end line, and hit as a serve would be" {
+test "a whistled ball that's dug behind the end line, and hit like a serve, starts no rally" {
   path = spiked + [
     (5.25, point(-9.0, -2.0, 0.8)),
     (6.6, point(-8.5, -1.0, 2.8)),
@@ -53,7 +53,7 @@ test "nor one that's dug up behind the end line, and hit as a serve would be" {
   expect_despite_noise(sketch([path]), [whistle(1.6)], :in_95_of_100, is_stopped_serve)
 }
 
-test "nor one that's played on for over 5 s, and bounces high" {
+test "a whistled ball that's played on for over 5 s, and bounces high, starts no rally" {
   path = spiked + [
     (5.25, point(-6.0, -2.0, 0.8)),
     (6.8, point(-1.5, 0.0, 2.6)),
@@ -65,7 +65,7 @@ test "nor one that's played on for over 5 s, and bounces high" {
   expect_despite_noise(sketch([path]), [whistle(1.6)], :in_95_of_100, is_stopped_serve)
 }
 
-test "a throw starts a rally after those 5 s, once the dead ball is down" {
+test "a throw starts a rally 5 s after a whistle, once the dead ball is down" {
   throw = later(thrown_across, 6.7)
   expect story(split(sketch([kill, throw]), whistles: [whistle(1.6)]))
     == "{stopped_serve}; unknown: nobody unknown"
@@ -79,7 +79,7 @@ test "a new serve starts a rally, however soon it's tossed" {
   expect story(split(frames, whistles: [whistle(1.6)])) == "{stopped_serve}; {new_ace}"
 }
 
-test "so does one whose toss wasn't seen" {
+test "a new serve starts a rally after a whistle, even if its toss wasn't seen" {
   (path, hit_at) = each((ace, 2.6), (caught, 3.3))
   frames = sketch([path, later(ace[1..], hit_at - 1.3)])
   expect_despite_noise(frames, [whistle(1.6)], :in_95_of_100, report => {
@@ -87,7 +87,7 @@ test "so does one whose toss wasn't seen" {
   })
 }
 
-test "so does one that's tossed just as the dead ball gets to the server" {
+test "a serve that's tossed just as the dead ball gets to the server starts a rally" {
   thrown_back = caught + [(4.2, point(-10.6, 0.0, 1.5))]
   frames = sketch([thrown_back, later(ace, each(4.35, 4.6, 5.5))])
   expect_despite_noise(frames, [whistle(1.6)], :in_95_of_100, report => {
@@ -120,7 +120,7 @@ test "a whistled serve that's passed out of sight, and bumped back, starts no ra
   })
 }
 
-test "nor does one that's played on while a spare bounces onto the court" {
+test "a whistled ball that's played on while a spare bounces onto the court starts no rally" {
   path = spiked + [
     (5.25, point(-6.0, -2.0, 0.8)),
     (6.65, point(-1.2, 0.5, 2.6)),

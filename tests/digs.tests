@@ -74,13 +74,13 @@ test "a hidden dig that lands behind the court is a touch" {
   expect report.rejected.is_empty()
 }
 
-test "so is one at the other end" {
+test "a hidden dig that lands behind the other end of the court is a touch" {
   report = split_steadily(turned(dug_spike(hidden_ms: 1510)))
   expect_dig(report, point(8.3, 2.8, 0.8), point(13.9, 3.8, floor_height))
   expect report.rejected.is_empty()
 }
 
-test "so is one that lands past the sideline" {
+test "a hidden dig that lands past the sideline is a touch" {
   (dig, landing) = (point(-5.3, -4.1, 0.8), point(-9.5, -7.8, floor_height))
   report = split_steadily(dug_spike(1510, dig, landing))
   expect_dig(report, dig, landing)
@@ -140,7 +140,7 @@ test "a hidden dig over the court is a touch, wherever the ball goes next" (seed
   try_hidden_dig(seed)
 }
 
-test "though a low one that carries on may pass for the bounce, and one may be 26 ms out" {
+test "a low hidden dig that carries on may pass for the bounce, and a dig may be 26 ms out" {
   try_hidden_dig(each(1_105_539_378, 1_386_295_388))
 }
 

@@ -36,7 +36,7 @@ test "a ball on the line is too close to call, however little of its bounce is s
 
 // Even in full view, noise has it called in about 4 times in 100. That's too near the limit to
 // judge by 100 runs, so each count gets its own noise, and they're taken together.
-test "so it is in 95 runs of 100 with noise, and it's never out" {
+test "a ball on the line is too close to call in 95 noisy runs of 100, and is never out" {
   var wrong = 0
   for count in 0..=8 {
     frames = glimpsed_spike(on_line, count)
@@ -50,11 +50,11 @@ test "so it is in 95 runs of 100 with noise, and it's never out" {
   expect wrong <= 45
 }
 
-test "nor is it out when noise leaves the start of its bounce on the spike's arc" {
+test "a ball on the line isn't out when noise leaves its bounce's start on the spike's arc" {
   expect is_too_close(split(with_noise(glimpsed_spike(on_line, 8), each(212, 269, 271))))
 }
 
-test "one that's 25 cm inside the line is in" {
+test "a ball that's 25 cm inside the line is in, however little of its bounce is seen" {
   frames = glimpsed_spike(point(-8.75, 2.0, floor_height), each(0..=8))
   expect_despite_noise(frames, [], :in_95_of_100, report => {
     story(report) == the_kill

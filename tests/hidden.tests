@@ -251,7 +251,7 @@ test "a dig of a hidden spike that goes across the court isn't the spike's bounc
 }
 
 // Each heads away from the net, and its arc leads back to the floor, as a bounce's does.
-test "nor is any that turns the ball back across the court" (seed: u32) {
+test "no dig that turns a hidden spike back across the court is taken for its bounce" (seed: u32) {
   var rng = random.new(seed)
   dig = point(between(edit rng, -6.0, -4.0), between(edit rng, -4.0, -1.0), 0.8)
   way = point(between(edit rng, -2.0, -0.5), between(edit rng, 3.0, 5.5), floor_height - dig.z)

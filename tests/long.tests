@@ -40,7 +40,7 @@ test "a serve that's 16 m high is one flight, with its own landing" {
   })
 }
 
-test "so it is with any cameras" {
+test "a serve that's 16 m high is one flight with any cameras" {
   rig = each(Rig.all)
   report = split(frames_of(rig.camera(each(0..2)).film(sky_serve())), rig.settings())
   expect story(report, :ends) == "serve floor"

@@ -27,7 +27,7 @@ test "a lost ball that landed before the whistle keeps its result, however late 
   expect changes_nothing(frames, [whistle(F64(landed.ms() + 1) / 1000.0)])
 }
 
-test "one that landed after it has none" {
+test "a lost ball that landed after the whistle has no result" {
   frames = hidden(sketch([bounced]), 4.75, each(5.05, 5.5, 6.0, 6.35))
   expect story(split(frames, whistles: [whistle(4.95)])) == "toss serve pass set: whistled"
   expect delay(frames, whistle(4.95)) <= 1500ms
@@ -56,7 +56,7 @@ test "a whistle before the next toss stops the lost ball's rally, and not the ne
   expect delay(frames, blast) <= 1500ms
 }
 
-test "so it does if that toss isn't seen" {
+test "a whistle stops the lost ball's rally, and not the next, if the next toss isn't seen" {
   frames = sketch([thrown_to_server, later(ace[1..], 2.5)])
   expect_despite_noise(frames, [whistle(3.0, told: each(3.0, 3.95))], :in_95_of_100, report => {
     story(report) == "unknown: whistled; serve: left ace"
@@ -76,13 +76,13 @@ test "a whistle that's told during the next toss stops the lost ball's rally, if
   expect report.rallies[0].end.micros() == 2_983_393
 }
 
-test "a whistle during that toss changes nothing" {
+test "a whistle during a toss changes nothing while another ball is lost" {
   frames = sketch([thrown_to_server, high_tossed(each(2.5, 3.5))])
   expect story(split(frames)) == "unknown: nobody unknown; toss serve: left ace"
   expect changes_nothing(frames, [whistle(each(3.55, 4.4))])
 }
 
-test "one after its hit stops the new rally, and not the old" {
+test "a whistle after the next serve's hit stops the new rally, and not the lost ball's" {
   frames = sketch([thrown_to_server, high_tossed(2.3)])
   expect story(split(frames, whistles: [whistle(4.45)]))
     == "unknown: nobody unknown; toss serve: whistled"

@@ -31,14 +31,14 @@ const passed_float: List<Waypoint> = [
   (4.85, point(-6.0, -2.0, floor_height)),
 ]
 
-test "nor if its pass is hidden, and is next seen on its way back toward the net" {
+test "a serve isn't an ace if its pass is hidden, and is next seen heading back to the net" {
   (from, to) = each((1.9, 2.8), (1.95, 2.75))
   expect_despite_noise(hidden(sketch([passed_float], 14s), from, to), [], :in_95_of_100, report => {
     is_kill(report, passed_float[5])
   })
 }
 
-test "it is one if its bounce is only glimpsed, or is hidden at first" {
+test "a serve is an ace if its bounce is only glimpsed, or is hidden at first" {
   (from, to, is_estimate) = each((2.38, 14.0, false), (2.2, 2.8, true))
   frames = sketch([ace + [(3.5, point(19.0, 3.5, floor_height))]], 14s)
   expect_despite_noise(hidden(frames, from, to), [], :in_95_of_100, report => {
@@ -97,7 +97,7 @@ test "a serve that's seen on its way back toward the net has no landing" (
 }
 
 // After a longer gap, a bounce that's seen six times may pass for a flight, as README.md says.
-test "one that lands keeps its landing, however little of its bounce is seen" (
+test "a serve that lands keeps its landing, however little of its bounce is seen" (
   back: BackMs,
   count: FrameCount,
   seed: u32,

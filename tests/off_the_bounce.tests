@@ -24,7 +24,7 @@ test "a kill whose bounce is bumped back over the net is one rally" {
   })
 }
 
-test "so is a long serve that's passed off its bounce, and played out" {
+test "a long serve that's passed off its bounce, and played out, is one rally" {
   path = tossed + [
     (2.3, point(9.3, 2.0, floor_height)),
     (2.45, point(10.5, 2.0, 0.8)),
@@ -69,7 +69,7 @@ test "a bounce that's caught, and thrown hard from the back, still counts as a s
   })
 }
 
-test "one that the server catches and tosses starts the next rally, however soon" {
+test "a bounce that the server catches and tosses starts the next rally, however soon" {
   expect_despite_noise(caught(each(0.15, 0.4), ace), [], :in_95_of_100, report => {
     story(report) == "{the_kill}; toss serve: left ace"
   })

@@ -105,7 +105,7 @@ fn rallies_after_landing(is_whistled: Bool, has_spare: Bool, seed: Int) -> List<
   split(frames, whistles: whistles).rallies.map(it => it.end < real.contacts[2])
 }
 
-test "nor does one that's played off its bounce, with a whistle or without" (
+test "a ball that's played off its bounce starts no rally, with a whistle or without" (
   is_whistled: Bool,
   has_spare: Bool,
   seed: u32,
@@ -114,11 +114,11 @@ test "nor does one that's played off its bounce, with a whistle or without" (
 }
 
 // Each is played within 0.1 s of landing, and most are then spiked and blocked at once.
-test "nor one whose bounce is too short to make a track of its own" {
+test "a ball that's played off a bounce too short to make a track starts no rally" {
   seed = each(404, 1571, 3945, 5048, 9568)
   expect rallies_after_landing(each(false, true), has_spare: false, seed) == [true]
 }
 
-test "nor one that's played within a meter of a spare's bounce" {
+test "a dead ball that's played within a meter of a spare's bounce starts no rally" {
   expect rallies_after_landing(is_whistled: false, has_spare: true, each(2073, 5102)) == [true]
 }

@@ -143,7 +143,7 @@ test "a first flight that leads to a slow ball is no toss" {
     == "unknown, unknown left: in, {no_winner}"
 }
 
-test "nor is a spike that opens a rally, and is dug back as hard as a serve" {
+test "a spike that opens a rally, and is dug back as hard as a serve, is no toss" {
   frames = landing([(0.0, point(0.9, 3.5, 3.25)), (0.5, point(-7.5, 0.0, 0.8))], 2.2, 6.0, 0.0)
   expect story(split(frames), :full) == "unknown, free_ball left: in, {no_winner}"
 }

@@ -31,7 +31,7 @@ test "a quick serve whose toss gets over the court starts its own rally" {
   })
 }
 
-test "so does one whose toss stays behind the end line" {
+test "a quick serve whose toss stays behind the end line starts its own rally" {
   frames = sketch([
     thrown_to_server,
     [(3.5, point(-10.0, 0.0, 1.5)), (4.2, point(-9.4, 0.0, 3.0)), (5.3, landing_spot)],
@@ -62,7 +62,7 @@ test "a lost ball that's bumped over from the back stays in its rally" {
   })
 }
 
-test "so does one that's set to the back row, and hit from there" {
+test "a lost ball that's set to the back row, and hit from there, stays in its rally" {
   frames = after_lost_spike([
     (2.9, point(-4.0, 0.0, 2.4)),
     (4.2, point(-7.5, -1.0, 3.1)),
@@ -118,13 +118,13 @@ fn after_throw(from: Point, seconds: F64, hit: Point, to: Point) -> List<Frame> 
 const new_rally = "unseen; touch, serve floor"
 const same_rally = "unseen, touch, floor"
 
-test "the toss is first seen 8.5 m or more from the net" {
+test "a quick serve's toss is first seen 8.5 m or more from the net" {
   (x, expected) = each((-8.6, new_rally), (-8.4, same_rally))
   frames = after_throw(point(x, 0.0, 1.5), 1.0, point(-8.0, 0.0, 3.0), landing_spot)
   expect story(split(frames), :ends) == expected
 }
 
-test "it's first seen on its way up" {
+test "a quick serve's toss is first seen on its way up" {
   // In the 0.5 s before its hit, a ball that's at its highest falls by 1.23 m.
   (z, is_new) = each((3.9, true), (4.55, false))
   (x, otherwise) = each((-8.8, same_rally), (-9.6, "unseen, floor"))
@@ -132,14 +132,14 @@ test "it's first seen on its way up" {
   expect story(split(frames), :ends) == if is_new { new_rally } else { otherwise }
 }
 
-test "it's hit at least 2 m up" {
+test "a quick serve's toss is hit at least 2 m up" {
   (z, is_new) = each((2.1, true), (1.9, false))
   (x, otherwise) = each((-8.8, same_rally), (-9.6, "unseen, floor"))
   frames = after_throw(point(x, 0.0, 1.5), 1.0, point(x, 0.0, z), landing_spot)
   expect story(split(frames), :ends) == if is_new { new_rally } else { otherwise }
 }
 
-test "it's hit 7 m or more from the net, and leaves toward it at 6 m/s or more" {
+test "a quick serve is hit 7 m or more from the net, and leaves toward it at 6 m/s or more" {
   (x, speed, expected) = each(
     (-7.15, 12.0, new_rally),
     (-6.85, 12.0, same_rally),
@@ -152,7 +152,7 @@ test "it's hit 7 m or more from the net, and leaves toward it at 6 m/s or more" 
     == expected
 }
 
-test "what follows the toss isn't marked as a serve if it's played again on its own side" {
+test "what follows a toss isn't marked as a serve if it's played again on its own side" {
   x = each(-8.8, -9.6)
   frames = sketch([
     thrown_to_server,

@@ -48,12 +48,12 @@ test "a kill's bounce that's dribbled, held and served starts the next rally" {
   expect_jump_serve(frames, the_kill, tossed_at)
 }
 
-test "so it does if that hold is hidden" {
+test "a ball that's dribbled, held and served starts the next rally if the hold is hidden" {
   frames = routine(tossed_at: 7.8)
   expect_jump_serve(hidden(frames, 7.4, 7.8), the_kill, tossed_at: 7.8)
 }
 
-test "so it does if it's held before the dribbles too, and the toss stays behind the line" {
+test "a ball that's held before its dribbles too, and served from behind the line, starts a rally" {
   frames = held_between([
     kill_to_server,
     [(6.7, at_server(1.2))] + two_dribbles(6.7),
@@ -65,7 +65,7 @@ test "so it does if it's held before the dribbles too, and the toss stays behind
   })
 }
 
-test "so does a ball that a teammate bounces to the server" {
+test "a ball that a teammate bounces to the server is served into the next rally" {
   throw: List<Waypoint> = [
     (0.0, point(-3.0, 1.0, 1.5)),
     (1.1, point(-7.5, 0.0, floor_height)),
@@ -76,7 +76,7 @@ test "so does a ball that a teammate bounces to the server" {
   expect_jump_serve(frames, "unknown: nobody unknown", tossed_at: 3.2)
 }
 
-test "so does a whistled serve that's passed to the server, with no dribble" {
+test "a whistled serve that's passed to the server, with no dribble, is served into a new rally" {
   path = far_toss + [(2.3, point(-7.0, 2.0, 0.8)), (3.5, at_server(1.2))]
   tossed_at = each(3.8, 3.9, 4.0, 4.1)
   frames = held_between([path, later(ace, tossed_at)])
@@ -157,7 +157,7 @@ test "a deep dig that's hidden isn't a catch" {
   expect story(split(hidden(sketch([dug_deep]), each(5.1, 5.2, 5.3), 5.6))) == one_rally
 }
 
-test "nor is one beside a spare that someone holds still" {
+test "a deep dig isn't a catch beside a spare that someone holds still" {
   var frames = sketch([dug_deep])
   spare = point(-9.7, -0.25, 0.85)
   add_hold(edit frames, (4.0, spare), (7.0, spare))

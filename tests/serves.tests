@@ -38,7 +38,7 @@ test "a serve is hit 7 m or more from the net" {
   expect serves_in(report) == [false, is_serve]
 }
 
-test "that goes for a hit from beside the court too, whose toss can't start the rally itself" {
+test "a serve from beside the court, whose toss can't start the rally, is hit 7 m or more back" {
   (from_net, is_serve) = each((7.15, true), (6.85, false))
   var real = tossed_and_hit(from_net, point(18.0, -4.0, 2.0))
   for edit position in real.positions { position.y += 5.3 }
@@ -70,7 +70,7 @@ test "a hard serve counts even if it's first seen inside the service line" {
   expect serves_in(split(frames, rig.settings())) == [true]
 }
 
-test "so it starts a rally while the last one's ball may still be bouncing" {
+test "a hard serve that's first seen late starts a rally while the last ball may be bouncing" {
   var frames = filmed(rally_of([toss, jump_serve]))
   frames.extend(delayed(filmed(hard_serve()).filter(it => it.time > at_ms(50)), 6s))
 

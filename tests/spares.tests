@@ -115,7 +115,7 @@ test "a spare that's dropped at the line isn't a lost spike's dig" (
   drop_by_lost_spike(rig, has_stray, seed)
 }
 
-test "nor is one whose arc a stray has bent over the line" {
+test "a spare whose arc a stray has bent over the line isn't a lost spike's dig" {
   drop_by_lost_spike(:slow, has_stray: true, seed: each(1_777_494_478, 3_013_054_264, 375_858_130))
 }
 

@@ -28,14 +28,14 @@ type Missed = Int where 0 <= it <= 6
 
 test "one stray position never creates a touch" (stray: Stray, seed: u16) { try_stray(stray, seed) }
 
-test "nor does one that gets through the gate after a gap, and bends the arc" {
+test "a stray that gets through the gate after a gap, and bends the arc, creates no touch" {
   try_stray(
     Stray { frame: 226, offset: [12, 19, 8], is_far: false, hides_ball: true, missed: [5, 0] },
     25_000,
   )
 }
 
-test "nor does one that starts a short track, with three true positions after a hidden touch" {
+test "a stray that starts a short track with three true positions creates no touch" {
   real = rally_of(side_out[..1] + [Hit { ..float_serve, until_height: 0.8 }] + side_out[2..])
   var frames = frames_of(Camera { interval: 40ms, seed: 272_583 }.film(real))
   hide(edit frames, at_ms(2170), at_ms(2500))
@@ -68,7 +68,7 @@ fn try_stray(stray: Stray, seed: Int) {
 type ContactIndex = Int where 0 <= it < 5
 type FramesAway = Int where -8 <= it <= 8
 
-test "nor does one in any rally, with any cameras" (
+test "one stray creates no touch in any rally, with any cameras" (
   stray: Stray,
   near: (ContactIndex, FramesAway)?,
   rig: Rig,
@@ -98,7 +98,7 @@ test "nor does one in any rally, with any cameras" (
   expect made_up_touches(split(frames, rig.settings()), real, rig) <= without_stray
 }
 
-test "nor does one that keeps an arc from following the ball up to a real touch" {
+test "a stray that keeps an arc from following the ball up to a real touch creates no other" {
   var rng = random.new(79_925)
   real = any_rally(edit rng)
   var frames = frames_of(Rig.poor.camera(79_925).film(real))
@@ -108,7 +108,7 @@ test "nor does one that keeps an arc from following the ball up to a real touch"
   expect made_up_touches(split(frames, Rig.poor.settings()), real, :poor) == 0
 }
 
-test "nor does one at the end of a gap that hides a spike's landing" {
+test "a stray at the end of a gap that hides a spike's landing creates no touch" {
   var rng = random.new(56_488)
   real = any_rally(edit rng)
   var frames = frames_of(Rig.usual.camera(56_488).film(real))

@@ -32,14 +32,14 @@ test "a flight is bridged over a gap of up to max_gap" {
 
 const high_toss = Hit { ..toss, velocity: point(0.6, 0.0, 15.0) }
 
-test "so is a toss, before its rally has started" {
+test "a toss is bridged over a gap of up to max_gap, before its rally has started" {
   (settings, hidden, is_bridged) = around_max_gap()
   var frames = filmed(rally_of([high_toss, jump_serve]))
   hide(edit frames, at_ms(300), at_ms(300) + hidden)
   expect (split(frames, settings).flights[0].start.time < at_ms(300)) == is_bridged
 }
 
-test "and so is the server's hit" {
+test "the server's hit is bridged over a gap of up to max_gap" {
   (hidden, is_bridged) = each((350ms, true), (450ms, false))
   real = rally_of([high_toss, jump_serve])
   var frames = filmed(real)
@@ -104,7 +104,11 @@ test "a flight is reported within 0.2 s of a contact that's seen, and a toss wit
 
 type HiddenMs = Int where 0 <= it <= 3000
 
-test "and within 1.5 s, however the ball is hidden" (hidden: HiddenMs, rig: Rig, seed: u32) {
+test "a flight is reported within 1.5 s, however the ball is hidden" (
+  hidden: HiddenMs,
+  rig: Rig,
+  seed: u32,
+) {
   var rng = random.new(seed)
   real = any_rally(edit rng)
   var frames = frames_of(rig.camera(seed).film(real))

@@ -40,7 +40,7 @@ test "a whistle at the very time of a frame keeps that frame, and one just befor
   expect story(report) == "toss serve pass set: whistled" and stops_at(report, end)
 }
 
-test "what's left of a flight ends where the ball was, and has a speed if it's long enough" {
+test "a whistled flight ends where the ball was, and has a speed if enough of it is left" {
   (seconds, has_speed) = each((3.82, false), (3.84, true), (4.4, true))
   frames = sketch([kill])
   set = split(frames, whistles: [whistle(seconds)]).flights[3]
@@ -66,7 +66,7 @@ test "the rest of a serve that's whistled for a foot fault starts no rally" {
   })
 }
 
-test "nor does it if too little of it is left for a flight" {
+test "a whistled serve starts no rally if too little of it is left for a flight" {
   report = split(sketch([ace]), whistles: [whistle(1.33)])
   expect story(report) == "unknown: whistled" and stops_at(report, 1_300_026)
   expect story(split(hidden(sketch([ace]), 0.0, 1.3), whistles: [whistle(1.33)])) == ""
@@ -80,7 +80,7 @@ test "a serve that's whistled just before it lands has its crossing, but no land
   })
 }
 
-test "nor has one that would have been estimated to land after the whistle" {
+test "a hidden serve has no landing if that would be estimated after the whistle" {
   (seconds, expected) = each((2.28, "toss serve: whistled"), (2.32, "toss serve: left ace"))
   expect story(split(hidden(sketch([ace]), 2.22, 2.3), whistles: [whistle(seconds)])) == expected
 }
@@ -100,7 +100,7 @@ test "a whistle before the serve, or during its toss, changes nothing" {
   })
 }
 
-test "nor does a second whistle, and the next serve starts a rally" {
+test "a second whistle changes nothing, and the next serve starts a rally" {
   frames = sketch([kill, later(ace, 6.5)])
   expect_despite_noise(frames, [whistle(4.4), whistle(5.0)], :in_95_of_100, report => {
     story(report) == "toss serve pass set: whistled; toss serve: left ace"
@@ -108,13 +108,13 @@ test "nor does a second whistle, and the next serve starts a rally" {
   })
 }
 
-test "a rally whose ball was lost ends there" {
+test "a whistled rally whose ball was lost ends there" {
   expect_despite_noise(hidden(sketch([kill]), 3.0, 4.9), [whistle(4.5)], :in_95_of_100, report => {
     story(report) == "toss serve pass: whistled" and stops_at(report, 2_983_393)
   })
 }
 
-test "it's no longer under way once its ball has been lost for 3 s" {
+test "a rally is no longer under way once its ball has been lost for 3 s" {
   (seconds, ending) = each((5.95, "whistled"), (6.0, "nobody unknown"))
   expect story(split(hidden(sketch([kill]), 3.0, 6.0), whistles: [whistle(seconds)]))
     == "toss serve pass: {ending}"
@@ -173,7 +173,7 @@ test "a whistle that's too late to stop a rally is answered with its number" {
 const quick_serve: List<Waypoint> =
   tossed + [(1.9, point(7.0, 2.0, floor_height)), (2.9, point(23.0, 4.0, floor_height))]
 
-test "that's any whistle from the serve's hit until just before the landing, however many there are" {
+test "every late whistle from the serve's hit until just before the landing is answered" {
   frames = sketch([later(quick_serve, 1.0), later(quick_serve, 6.0)])
   serve = split(frames).flights[3]
   whistles = [serve.start.time - 1us, serve.start.time, serve.end.time - 1us, serve.end.time].map(
@@ -183,7 +183,7 @@ test "that's any whistle from the serve's hit until just before the landing, how
   expect replay(frames, whistles: whistles).answers == [none, 2, 2, none]
 }
 
-test "it's still that rally once the next has started, or has landed too" {
+test "a late whistle is answered with its own rally once the next has started, or landed too" {
   next = later(quick_serve[1..], 0.66).map(it => (it.0, Point { ..it.1, y: it.1.y - 4.0 }))
   frames = sketch([quick_serve, next])
   expect split(frames).floor_contacts.map(it => it.time < moment(2.6)) == [true, true]
