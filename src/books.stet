@@ -5,7 +5,7 @@ import ./flight { Flight, Summary }
 import ./ledger { Rally, Report }
 import ./lines { FloorContact }
 import ./rulebook { is_judged, judges_each_rally, with_flight, with_rally }
-import ./score { after_flight, after_landing, after_loss, keeps_score, lands_at, takes_in }
+import ./score { after_flight, after_landing, after_loss, keeps_score, lands_at }
 
 // All that the ledger has decided. `open` is the rally that's under way, and `played` its flights.
 pub spec data Books {

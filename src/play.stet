@@ -1,11 +1,11 @@
 // What volleyball says about a track: whether it's the ball in play, and where it landed.
 
 import ./arc { Fit, Velocity }
-import ./court { Observation, Point, ball_radius, end_line, gravity, net_reach, side_line }
+import ./court { Observation, Point, ball_radius, end_line, gravity, side_line }
 import ./flight { Contact }
 import ./link { Meeting }
 import ./serves { service_line }
-import ./track { Track, carrying_speed, gate, max_blink, max_speed }
+import ./track { Track, gate, max_blink, max_speed }
 
 // A serve that goes wide may have drifted this far outside the sideline when it's first in play.
 const max_drift = 0.5

@@ -1,11 +1,11 @@
 // Says what a later track is to a dead ball: its next flight, its bounce, or another ball.
 
 import ./holds { Sightings }
-import ./link { Meeting }
+import ./link
 import ./play
 import ./serves
 import ./settings { Settings }
-import ./track { Track, is_frame_at, max_overlap }
+import ./track { Track, max_overlap }
 
 // It takes longer than this to catch a ball, and then throw or toss it.
 const min_catch = 200ms

@@ -1,6 +1,5 @@
 // Whistles that blow while the ball is lost, and what turns up afterward.
 
-import /src/settings { Settings }
 import ./feed { Blast, Frame, changes_nothing, replay, split }
 import ./gym { floor_height, point }
 import ./noise { expect_despite_noise }

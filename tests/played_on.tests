@@ -1,7 +1,6 @@
 // Dead balls that the players go on with, in any way and for any time.
 
 import random
-import /src/court { Point }
 import ./feed { Blast, Frame, hide, split }
 import ./film { add_ball, filmed }
 import ./gym { Camera, Hit, Play, anywhere, between, floor_height, point, served }

@@ -1,8 +1,6 @@
 // Whole points, and how they're called.
 
-import /src/ledger { Report }
 import /src/lines { Call }
-import /src/outcome { Outcome }
 import /src/settings { Settings }
 import ./feed { Frame, split }
 import ./gym { floor_height, point, toss }

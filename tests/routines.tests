@@ -2,7 +2,6 @@
 
 import /src/court { Point }
 import /src/ledger { Report }
-import /src/settings { Settings }
 import ./feed { Blast, Frame, changes_nothing, replay, split }
 import ./gym { floor_height, point }
 import ./noise { expect_despite_noise }

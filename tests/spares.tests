@@ -2,7 +2,6 @@
 
 import random
 import /src/court { Point }
-import /src/ledger { Report }
 import ./feed { Frame, frames_of, hide, split }
 import ./film { add_ball, filmed }
 import ./gym {
