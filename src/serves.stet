@@ -70,7 +70,9 @@ pub fn is_toss_and_serve(hit: Meeting, serve: Track) -> Bool {
 // pair of tracks between rallies, so it judges the launch by the toss's last sighting, and only
 // then looks for where their arcs meet.
 pub fn hit_between(toss: Track, serve: Track) -> Meeting? {
-  if not is_serve(serve, launch: toss.last().position) { return none }
+  // Most tracks end too near the net, and this rules those out faster than `is_serve` does.
+  launch = toss.last().position
+  if launch.x.abs() < service_line or not is_serve(serve, launch) { return none }
 
   hit = try play.lead_in(toss, serve)
   if play.is_on_floor(hit) { none } else { hit }

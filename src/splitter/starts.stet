@@ -21,8 +21,9 @@ fn Splitter.find_ball(edit self, now: Moment?) -> Bool {
       return true
     }
 
-    if @dead_ball.is_bounce(track) { continue }
-    if play.can_start_rally(track, free, @settings.max_gap) and @start_rally(track, free) {
+    if play.can_start_rally(track, free, @settings.max_gap)
+        and not @dead_ball.is_bounce(track)
+        and @start_rally(track, free) {
       return true
     }
   }
